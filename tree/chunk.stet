@@ -1,0 +1,33 @@
+// A flat run of tokens, which is what a leaf of the tree holds.
+
+import ./summary { Kind }
+
+pub data Token<T: Owned> { kind: Kind, value: T }
+
+// The kinds are kept apart from the values, so that a search reads one byte for each token, however
+// large the values are.
+pub type Chunk<T: Owned> { pub readonly kinds: List<Kind>, pub readonly values: List<T> }
+  where kinds.size == values.size
+
+pub fn Chunk.of(take tokens: List<Token<T>>) -> Chunk<T> {
+  kinds = tokens.map(token => token.kind)
+  var values = List<T>()
+  values.reserve_exact(kinds.size)
+  for token in take tokens { values.push(take token.value) }
+  Chunk { kinds, values }
+}
+
+pub fn Chunk.insert(edit self, at: Int, take more: Chunk<T>) {
+  require 0 <= at <= @kinds.size
+
+  Chunk { kinds, values } = take more
+  @kinds.replace_range(at, at, kinds)
+  @values.replace_range(at, at, values)
+}
+
+// Removes and returns the tokens from `at` on.
+pub fn Chunk.split_off(edit self, at: Int) -> Chunk<T> {
+  require 0 <= at <= @kinds.size
+
+  Chunk { kinds: @kinds.split_off(at), values: @values.split_off(at) }
+}

@@ -1,0 +1,124 @@
+// A B-tree of tokens, in which every node has a summary of all the tokens below it.
+//
+// All leaves are equally deep, and every node but the root is between a quarter full and full. An
+// edit may leave a node outside those limits, and its parent then mends that on the way back up.
+
+import ./chunk { Chunk }
+import ./summary { Kind, Summary }
+
+const leaf_capacity = 64
+const branch_capacity = 16
+
+pub type Node<T: Owned> { pub readonly summary: Summary, pub readonly contents: Contents<T> }
+pub type Contents<T: Owned> = leaf(Chunk<T>) | branch(List<Node<T>>)
+
+pub fn Node.empty() -> Node<T> { Node.of(:leaf(Chunk.of([]))) }
+
+fn Node.of(take contents: Contents<T>) -> Node<T> {
+  Node { summary: contents.summarize(), contents }
+}
+
+pub fn Node.size(self) -> Size { @summary.size }
+
+// Returns the leaf that has a token, and the token's position in that leaf.
+pub fn Node.leaf_at(self, at: Int) -> (read Chunk<T>, Int) {
+  require 0 <= at < @size()
+
+  match @contents {
+    :leaf(chunk) => (chunk, at)
+    :branch(children) => {
+      (index, offset) = locate(children, at)
+      children[index].leaf_at(at - offset)
+    }
+  }
+}
+
+// Returns the child that has the token at a position, and the number of tokens before that child.
+// The position after the last token belongs to the last child.
+pub fn locate<T: Owned>(children: [Node<T>], at: Int) -> (Int, Int) {
+  var index = 0, offset = 0
+  while index < children.size - 1 and at >= offset + children[index].size() {
+    offset += children[index].size()
+    index += 1
+  }
+
+  (index, offset)
+}
+
+// Inserts any number of tokens into a whole tree, which gets taller if its root overflows.
+pub fn insert<T: Owned>(edit root: Node<T>, at: Int, take more: Chunk<T>) {
+  require 0 <= at <= root.size()
+
+  root.insert(at, more)
+  while root.contents.is_overfull() {
+    root = Node.of(:branch(split(replace(edit root, Node.empty()))))
+  }
+}
+
+fn Node.insert(edit self, at: Int, take more: Chunk<T>) {
+  match edit @contents {
+    :leaf(chunk) => chunk.insert(at, more)
+    :branch(children) => {
+      (index, offset) = locate(children, at)
+      children[index].insert(at - offset, more)
+      split_if_overfull(edit children, index)
+    }
+  }
+
+  @summary = @contents.summarize()
+}
+
+fn split_if_overfull<T: Owned>(edit nodes: List<Node<T>>, index: Int) {
+  if not nodes[index].contents.is_overfull() { return }
+  pieces = split(nodes.remove(index))
+  nodes.replace_range(index, index, pieces)
+}
+
+// Cuts a node into as few pieces as will fit, of nearly equal widths.
+fn split<T: Owned>(take node: Node<T>) -> List<Node<T>> {
+  var rest = take node.contents, pieces = List<Node<T>>()
+
+  // Cutting from the end moves each item once. The first piece is cut off too, so that it doesn't
+  // keep the memory of a large paste.
+  for remaining in reverse 1..=rest.width().ceil_div(rest.capacity()) {
+    pieces.push(Node.of(rest.split_off(rest.width() - rest.width() / remaining)))
+  }
+
+  pieces.reverse()
+  pieces
+}
+
+fn Contents.summarize(self) -> Summary {
+  match self {
+    :leaf(chunk) => Summary.of_kinds(chunk.kinds)
+    :branch(children) => {
+      var summary = Summary {}
+      for child in children { summary = summary.then(child.summary) }
+      summary
+    }
+  }
+}
+
+// Counts a leaf's tokens or a branch's children.
+fn Contents.width(self) -> Size {
+  match self {
+    :leaf(chunk) => chunk.kinds.size
+    :branch(children) => children.size
+  }
+}
+
+fn Contents.capacity(self) -> Size {
+  match self {
+    :leaf(_) => leaf_capacity
+    :branch(_) => branch_capacity
+  }
+}
+
+fn Contents.is_overfull(self) -> Bool { @width() > @capacity() }
+
+fn Contents.split_off(edit self, at: Int) -> Contents<T> {
+  match edit self {
+    :leaf(chunk) => :leaf(chunk.split_off(at))
+    :branch(children) => :branch(children.split_off(at))
+  }
+}
