@@ -25,6 +25,16 @@ pub fn Chunk.insert(edit self, at: Int, take more: Chunk<T>) {
   @values.replace_range(at, at, values)
 }
 
+// Moves the tokens from `start` up to `end` onto the end of `removed`.
+pub fn Chunk.remove(edit self, start: Int, end: Int, edit removed: List<Token<T>>) {
+  require 0 <= start <= end <= @kinds.size
+
+  after = @split_off(end)
+  Chunk { kinds, values } = @split_off(start)
+  for at, value in take values { removed.push(Token { kind: kinds[at], value }) }
+  @insert(start, after)
+}
+
 // Removes and returns the tokens from `at` on.
 pub fn Chunk.split_off(edit self, at: Int) -> Chunk<T> {
   require 0 <= at <= @kinds.size

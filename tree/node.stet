@@ -3,7 +3,7 @@
 // All leaves are equally deep, and every node but the root is between a quarter full and full. An
 // edit may leave a node outside those limits, and its parent then mends that on the way back up.
 
-import ./chunk { Chunk }
+import ./chunk { Chunk, Token }
 import ./summary { Kind, Summary }
 
 const leaf_capacity = 64
@@ -68,6 +68,79 @@ fn Node.insert(edit self, at: Int, take more: Chunk<T>) {
   @summary = @contents.summarize()
 }
 
+// Removes a range from a whole tree, which gets shorter while its root has only one child.
+pub fn remove<T: Owned>(edit root: Node<T>, start: Int, end: Int) -> List<Token<T>> {
+  require 0 <= start <= end <= root.size()
+
+  var removed = List<Token<T>>()
+  root.remove(start, end, edit removed)
+  while root.contents is :branch([_]) { root = only_child(replace(edit root, Node.empty())) }
+  removed
+}
+
+fn only_child<T: Owned>(take node: Node<T>) -> Node<T> {
+  match take node.contents {
+    :leaf(_) => panic("only a branch has a child")
+    :branch(children) => {
+      var rest = take children
+      rest.remove(0)
+    }
+  }
+}
+
+fn Node.remove(edit self, start: Int, end: Int, edit removed: List<Token<T>>) {
+  match edit @contents {
+    :leaf(chunk) => chunk.remove(start, end, edit removed)
+    :branch(children) => {
+      var offset = 0
+      for edit child in children {
+        size = child.size()
+        if start < offset + size and offset < end {
+          child.remove(max(start - offset, 0), min(end - offset, size), edit removed)
+        }
+
+        offset += size
+      }
+
+      merge_underfull(edit children)
+    }
+  }
+
+  @summary = @contents.summarize()
+}
+
+// Merges each underfull node with a neighbor. A node that has no neighbor stays underfull, but then
+// so is its parent, and merging that parent gives it one.
+fn merge_underfull<T: Owned>(edit nodes: List<Node<T>>) {
+  var index = 0
+  while index < nodes.size and nodes.size > 1 {
+    if nodes[index].contents.is_underfull() {
+      index = min(index, nodes.size - 2)
+      next = nodes.remove(index + 1)
+      nodes[index].append(next)
+      split_if_overfull(edit nodes, index)
+    } else {
+      index += 1
+    }
+  }
+}
+
+fn Node.append(edit self, take next: Node<T>) {
+  match edit @contents {
+    :leaf(chunk) => {
+      :leaf(more) = take next.contents else panic("neighbors are equally tall")
+      chunk.insert(chunk.kinds.size, more)
+    }
+    :branch(children) => {
+      :branch(more) = take next.contents else panic("neighbors are equally tall")
+      children.append(more)
+      merge_underfull(edit children)
+    }
+  }
+
+  @summary = @contents.summarize()
+}
+
 fn split_if_overfull<T: Owned>(edit nodes: List<Node<T>>, index: Int) {
   if not nodes[index].contents.is_overfull() { return }
   pieces = split(nodes.remove(index))
@@ -115,6 +188,9 @@ fn Contents.capacity(self) -> Size {
 }
 
 fn Contents.is_overfull(self) -> Bool { @width() > @capacity() }
+
+// A split leaves its pieces half full, so the next few removals don't have to merge them again.
+fn Contents.is_underfull(self) -> Bool { @width() < @capacity() / 4 }
 
 fn Contents.split_off(edit self, at: Int) -> Contents<T> {
   match edit self {

@@ -60,3 +60,52 @@ test "typing in one spot keeps the tree balanced" {
 
   expect inspect(root) == (model, 4)
 }
+
+test "a cut that leaves only scraps of a tall tree keeps it balanced" {
+  keep_front = each(0, 1, 70, 1100)
+  keep_back = each(0, 1, 70, 1100)
+  var rng = random.new(3), root = Node<Int>.empty()
+  tokens = numbered(edit rng, 0, 20_000)
+  insert(edit root, 0, Chunk.of(tokens))
+
+  end = tokens.size - keep_back
+  expect remove(edit root, keep_front, end) == tokens[keep_front..end]
+  expect inspect(root).0 == tokens[..keep_front] + tokens[end..]
+}
+
+test "deleting in one spot keeps the tree balanced" {
+  spot = each(Spot.all)
+  var rng = random.new(4), root = Node<Int>.empty(), model = numbered(edit rng, 0, 3000)
+  insert(edit root, 0, Chunk.of(model))
+  while not model.is_empty() {
+    at = match spot {
+      :front => 0
+      :middle => model.size / 2
+      :back => model.size - 1
+    }
+
+    expect remove(edit root, at, at + 1) == [model.remove(at)]
+    if model.size % 50 == 0 { expect inspect(root).0 == model }
+  }
+}
+
+test "cuts and pastes of every scale agree with a list, and keep the tree balanced" {
+  var rng = random.new(each(0..6)), root = Node<Int>.empty(), model = List<Token<Int>>(), made = 0
+  for _ in 0..120 {
+    count = rng.below(1 << rng.below(16))
+    if rng.below(30_000) >= model.size {
+      at = rng.below(model.size + 1)
+      tokens = numbered(edit rng, made, count)
+      made += count
+      insert(edit root, at, Chunk.of(tokens))
+      model.replace_range(at, at, tokens)
+    } else {
+      start = rng.below(model.size + 1)
+      end = min(start + count, model.size)
+      expect remove(edit root, start, end) == model[start..end]
+      model.remove_range(start, end)
+    }
+
+    expect inspect(root).0 == model
+  }
+}
