@@ -1,0 +1,24 @@
+// Ways to write a sequence down in a test.
+
+import nesting { Kind, Sequence, Span, Token }
+
+// Makes a token of each character. Only ( and ) are brackets.
+pub fn lex(text: Str) -> List<Token<Char>> {
+  text.char_list().map(value => Token { kind: kind_of(value), value })
+}
+
+table kind_of(character: Char) -> Kind {
+  '('  => :opener
+  ')'  => :closer
+  else => :plain
+}
+
+pub fn sample(text: Str) -> Sequence<Char> { Sequence.of(lex(text)) }
+
+pub fn spelled(sequence: Sequence<Char>) -> Text {
+  var text = ""
+  sequence.each(sequence.whole(), (_, _, character) => text.push_char(character))
+  text
+}
+
+pub fn span(start: Size, end: Size) -> Span { Span { start, end } }
