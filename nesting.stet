@@ -7,6 +7,7 @@ pub module
 
 import ./tree/chunk { Chunk }
 import ./tree/node { Node }
+import ./tree/search
 import ./tree/summary
 
 // A token is an `:opener`, a `:closer` or `:plain`.
@@ -17,6 +18,14 @@ pub type Token<T: Owned> = chunk.Token<T>
 
 // The tokens from gap `start` to gap `end`.
 pub data Span { start: Size, end: Size } where start <= end
+
+// The positions of two brackets that are partners.
+pub data Pair { opener: Size, closer: Size } where opener < closer
+
+// The pair's brackets and all that's between them.
+pub fn Pair.outside(self) -> Span { Span { start: @opener, end: @closer + 1 } }
+
+pub fn Pair.inside(self) -> Span { Span { start: @opener + 1, end: @closer } }
 
 pub type Sequence<T: Owned> { root: Node<T> }
 
@@ -95,4 +104,40 @@ pub fn Sequence.remove_all(edit self, span: Span) -> ignorable List<Token<T>> {
   require span.end <= @size()
 
   node.remove(edit @root, span.start, span.end)
+}
+
+// Returns none for a plain token or an unmatched bracket.
+pub fn Sequence.partner(self, at: Int) -> Size? {
+  require 0 <= at < @size()
+
+  match @kind(at) {
+    :opener => @closer_after(at + 1, 1)
+    :closer => @opener_before(at, 1)
+    :plain => none
+  }
+}
+
+// Counts the openers that are still open at a gap, including any that will never be closed.
+pub fn Sequence.depth(self, gap: Int) -> Size {
+  require 0 <= gap <= @size()
+
+  search.summarize(@root, 0, gap).loose_openers()
+}
+
+// Returns the innermost pair that has its opener before a gap and its closer after it.
+pub fn Sequence.enclosing(self, gap: Int) -> Pair? {
+  require 0 <= gap <= @size()
+
+  // If the innermost open bracket is never closed, then neither are those around it.
+  Pair { opener: try @opener_before(gap, 1), closer: try @closer_after(gap, 1) }
+}
+
+// Finds the opener that's `count` from the top of a scan's stack at a gap, where 1 is the top.
+fn Sequence.opener_before(self, gap: Int, count: Int) -> Size? {
+  if search.opener_before(@root, gap, count) is :found(at) { at } else { none }
+}
+
+// Finds the closer that would close that opener, whether or not there is one.
+fn Sequence.closer_after(self, gap: Int, count: Int) -> Size? {
+  if search.closer_after(@root, gap, count) is :found(at) { at } else { none }
 }

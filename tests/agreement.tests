@@ -1,0 +1,87 @@
+// Compares every query with the model: on all short sequences, and on long ones as they're edited.
+
+import nesting { Kind, Sequence, Token }
+import random
+import ./model { Scan }
+
+fn check_gap(sequence: Sequence<Int>, scan: Scan, gap: Size) {
+  expect sequence.depth(gap) == scan.depths[gap]
+  expect sequence.enclosing(gap) == scan.enclosing(gap)
+  if gap < scan.kinds.size { expect sequence.partner(gap) == scan.partners[gap] }
+}
+
+fn check_everything(sequence: Sequence<Int>, kinds: [Kind]) {
+  scan = Scan(kinds)
+  for gap in 0..=kinds.size { check_gap(sequence, scan, gap) }
+}
+
+fn tokens_of(kinds: [Kind]) -> List<Token<Int>> { kinds.map(kind => Token { kind, value: 0 }) }
+
+test "every sequence of up to seven tokens agrees with a scan" {
+  size = each(0..=7)
+  for number in 0..3.pow(size) {
+    kinds = List.filled_by(size, digit => Kind.all[number / 3.pow(digit) % 3])
+    check_everything(Sequence.of(tokens_of(kinds)), kinds)
+  }
+}
+
+// A position is taken modulo the number of places that there are.
+type Step = insert(u8, Kind) | remove(u8)
+
+test "generated keystrokes agree with a scan" (steps: List<Step>) {
+  var sequence = Sequence<Int>.new(), kinds = List<Kind>()
+  for step in steps {
+    match step {
+      :insert(pick, kind) => {
+        gap = Int(pick) % (kinds.size + 1)
+        sequence.insert(gap, kind, 0)
+        kinds.insert(gap, kind)
+      }
+      :remove(pick) => if not kinds.is_empty() {
+        at = Int(pick) % kinds.size
+        expect sequence.remove(at).kind == kinds.remove(at)
+      }
+    }
+  }
+
+  check_everything(sequence, kinds)
+}
+
+// Each run leans its own way, which makes deep nests, long plain stretches and distant partners.
+fn random_run(edit rng: random.Rng, size: Int) -> List<Kind> {
+  opener = rng.below(4)
+  closer = rng.below(4)
+  List.filled_by(size, _ => {
+    roll = rng.below(opener + closer + 1)
+    if roll < opener { Kind.opener } else if roll < opener + closer { :closer } else { :plain }
+  })
+}
+
+test "a long sequence agrees with a scan after each cut and paste" {
+  var rng = random.new(each(0..8)), sequence = Sequence<Int>.new(), kinds = List<Kind>()
+  for _ in 0..60 {
+    start = rng.below(kinds.size + 1)
+    count = rng.below(1 << rng.below(14))
+    if rng.chance(0.7) {
+      run = random_run(edit rng, count)
+      sequence.insert_all(start, tokens_of(run))
+      kinds.replace_range(start, start, run)
+    } else {
+      end = min(start + count, kinds.size)
+      sequence.remove_all(nesting.Span { start, end })
+      kinds.remove_range(start, end)
+    }
+
+    scan = Scan(kinds)
+    for gap in [0, start, kinds.size] { check_gap(sequence, scan, gap) }
+    for _ in 0..20 { check_gap(sequence, scan, rng.below(kinds.size + 1)) }
+  }
+}
+
+test "every position of a three-level tree agrees with a scan" {
+  var rng = random.new(each(0..4)), kinds = List<Kind>()
+  for _ in 0..25 { kinds.append(random_run(edit rng, 100)) }
+  sequence = Sequence.of(tokens_of(kinds))
+  scan = Scan(kinds)
+  for gap in 0..=kinds.size { check_gap(sequence, scan, gap) }
+}
