@@ -132,6 +132,42 @@ pub fn Sequence.enclosing(self, gap: Int) -> Pair? {
   Pair { opener: try @opener_before(gap, 1), closer: try @closer_after(gap, 1) }
 }
 
+// Whether every bracket in a span has its partner in that span.
+pub fn Sequence.is_balanced(self, span: Span) -> Bool {
+  require span.end <= @size()
+
+  inside = search.summarize(@root, span.start, span.end)
+  inside.loose_closers() == 0 and inside.loose_openers() == 0
+}
+
+// Counts the whole sequence's unmatched brackets, in constant time.
+pub fn Sequence.unmatched_count(self) -> Size {
+  @root.summary.loose_closers() + @root.summary.loose_openers()
+}
+
+// Lists, in order, the brackets in a span that have no partner anywhere in the sequence. Each one
+// takes logarithmic time, so pass the span that's on screen if there may be many.
+pub fn Sequence.unmatched(self, span: Span) -> List<Size> {
+  require span.end <= @size()
+
+  inside = search.summarize(@root, span.start, span.end)
+  var found = List<Size>()
+  for count in @depth(span.start) + 1..inside.loose_closers() + 1 {
+    found.push(@closer_after(span.start, count) else panic("the summary counted this closer"))
+  }
+
+  for count in reverse @closers_left(span.end) + 1..inside.loose_openers() + 1 {
+    found.push(@opener_before(span.end, count) else panic("the summary counted this opener"))
+  }
+
+  found
+}
+
+// The mirror image of `depth`: counts the closers after a gap that have no opener after it.
+fn Sequence.closers_left(self, gap: Int) -> Size {
+  search.summarize(@root, gap, @size()).loose_closers()
+}
+
 // Finds the opener that's `count` from the top of a scan's stack at a gap, where 1 is the top.
 fn Sequence.opener_before(self, gap: Int, count: Int) -> Size? {
   if search.opener_before(@root, gap, count) is :found(at) { at } else { none }

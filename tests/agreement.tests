@@ -1,6 +1,6 @@
 // Compares every query with the model: on all short sequences, and on long ones as they're edited.
 
-import nesting { Kind, Sequence, Token }
+import nesting { Kind, Sequence, Span, Token }
 import random
 import ./model { Scan }
 
@@ -10,9 +10,24 @@ fn check_gap(sequence: Sequence<Int>, scan: Scan, gap: Size) {
   if gap < scan.kinds.size { expect sequence.partner(gap) == scan.partners[gap] }
 }
 
+fn check_span(sequence: Sequence<Int>, scan: Scan, span: Span) {
+  expect sequence.unmatched(span) == scan.unmatched(span)
+  expect sequence.is_balanced(span) == scan.is_balanced(span)
+}
+
+fn check_whole(sequence: Sequence<Int>, scan: Scan) {
+  check_span(sequence, scan, sequence.whole())
+  expect sequence.unmatched_count()
+    == scan.kinds.count(kind => kind != :plain) - 2 * scan.pairs.size
+}
+
 fn check_everything(sequence: Sequence<Int>, kinds: [Kind]) {
   scan = Scan(kinds)
-  for gap in 0..=kinds.size { check_gap(sequence, scan, gap) }
+  check_whole(sequence, scan)
+  for end in 0..=kinds.size {
+    check_gap(sequence, scan, end)
+    for start in 0..=end { check_span(sequence, scan, Span { start, end }) }
+  }
 }
 
 fn tokens_of(kinds: [Kind]) -> List<Token<Int>> { kinds.map(kind => Token { kind, value: 0 }) }
@@ -57,6 +72,11 @@ fn random_run(edit rng: random.Rng, size: Int) -> List<Kind> {
   })
 }
 
+fn random_span(edit rng: random.Rng, size: Int) -> Span {
+  start = rng.below(size + 1)
+  Span { start, end: min(start + rng.below(1 << rng.below(14)), size) }
+}
+
 test "a long sequence agrees with a scan after each cut and paste" {
   var rng = random.new(each(0..8)), sequence = Sequence<Int>.new(), kinds = List<Kind>()
   for _ in 0..60 {
@@ -68,13 +88,18 @@ test "a long sequence agrees with a scan after each cut and paste" {
       kinds.replace_range(start, start, run)
     } else {
       end = min(start + count, kinds.size)
-      sequence.remove_all(nesting.Span { start, end })
+      sequence.remove_all(Span { start, end })
       kinds.remove_range(start, end)
     }
 
     scan = Scan(kinds)
     for gap in [0, start, kinds.size] { check_gap(sequence, scan, gap) }
-    for _ in 0..20 { check_gap(sequence, scan, rng.below(kinds.size + 1)) }
+    check_whole(sequence, scan)
+    for _ in 0..20 {
+      span = random_span(edit rng, kinds.size)
+      check_gap(sequence, scan, span.start)
+      check_span(sequence, scan, span)
+    }
   }
 }
 

@@ -1,5 +1,5 @@
 import nesting { Pair }
-import ./sample { sample }
+import ./sample { sample, span }
 
 test "brackets find their partners while others are unmatched" {
   code = sample(")(a(b))((c)")
@@ -26,4 +26,18 @@ test "one keystroke changes a partner that's far away" {
   expect code.partner(0) is none and code.partner(90_002) == 45_001
   code.remove(45_001)
   expect code.partner(90_001) == 0
+}
+
+test "stray closers and unclosed openers are both unmatched" {
+  code = sample("a)())(()b(")
+  expect code.unmatched(code.whole()) == [1, 4, 5, 9] and code.unmatched_count() == 4
+
+  // The closer at 3 and the opener at 6 have partners, though those are outside the span.
+  expect code.unmatched(span(3, 7)) == [4, 5]
+}
+
+test "equal counts of openers and closers aren't enough to be balanced" {
+  code = sample("(a)(b))(")
+  expect code.is_balanced(each(span(0, 6), span(1, 2), span(7, 7)))
+  expect not code.is_balanced(each(span(2, 4), span(6, 8), span(0, 2), span(0, 7)))
 }
