@@ -153,14 +153,47 @@ pub fn Sequence.unmatched(self, span: Span) -> List<Size> {
   inside = search.summarize(@root, span.start, span.end)
   var found = List<Size>()
   for count in @depth(span.start) + 1..inside.loose_closers() + 1 {
-    found.push(@closer_after(span.start, count) else panic("the summary counted this closer"))
+    found.push(@counted_closer(span.start, count))
   }
 
   for count in reverse @closers_left(span.end) + 1..inside.loose_openers() + 1 {
-    found.push(@opener_before(span.end, count) else panic("the summary counted this opener"))
+    found.push(@counted_opener(span.end, count))
   }
 
   found
+}
+
+// Returns the smallest span that holds a selection and separates no pair. An unmatched bracket
+// isn't part of a pair, so it doesn't make a selection grow.
+pub fn Sequence.grow(self, selection: Span) -> Span {
+  require selection.end <= @size()
+
+  Span { start, end } = selection
+  inside = search.summarize(@root, start, end)
+
+  // These count the selected brackets whose partners are to the left and to the right. Pairs nest,
+  // so reaching the farthest partner on a side takes in the others, and separates no new pair.
+  left = min(inside.loose_closers(), @depth(start))
+  right = min(inside.loose_openers(), @closers_left(end))
+  Span {
+    start: if left == 0 { start } else { @counted_opener(start, left) },
+    end: if right == 0 { end } else { @counted_closer(end, right) + 1 },
+  }
+}
+
+// Takes one step of an editor's "expand selection". That's the first of these that's larger than
+// the selection: `grow`, the inside of the pair around it, that whole pair, and the whole sequence.
+// Returns none if everything is already selected.
+pub fn Sequence.expand(self, selection: Span) -> Span? {
+  require selection.end <= @size()
+
+  grown = @grow(selection)
+  if grown != selection { return grown }
+  if @enclosing(selection.start) is some(pair) {
+    return if pair.inside() == selection { pair.outside() } else { pair.inside() }
+  }
+
+  if selection == @whole() { none } else { @whole() }
 }
 
 // The mirror image of `depth`: counts the closers after a gap that have no opener after it.
@@ -176,4 +209,12 @@ fn Sequence.opener_before(self, gap: Int, count: Int) -> Size? {
 // Finds the closer that would close that opener, whether or not there is one.
 fn Sequence.closer_after(self, gap: Int, count: Int) -> Size? {
   if search.closer_after(@root, gap, count) is :found(at) { at } else { none }
+}
+
+fn Sequence.counted_opener(self, gap: Int, count: Int) -> Size {
+  @opener_before(gap, count) else panic("a summary counted this opener")
+}
+
+fn Sequence.counted_closer(self, gap: Int, count: Int) -> Size {
+  @closer_after(gap, count) else panic("a summary counted this closer")
 }

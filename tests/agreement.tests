@@ -2,7 +2,7 @@
 
 import nesting { Kind, Sequence, Span, Token }
 import random
-import ./model { Scan }
+import ./model { Scan, covers }
 
 fn check_gap(sequence: Sequence<Int>, scan: Scan, gap: Size) {
   expect sequence.depth(gap) == scan.depths[gap]
@@ -13,6 +13,8 @@ fn check_gap(sequence: Sequence<Int>, scan: Scan, gap: Size) {
 fn check_span(sequence: Sequence<Int>, scan: Scan, span: Span) {
   expect sequence.unmatched(span) == scan.unmatched(span)
   expect sequence.is_balanced(span) == scan.is_balanced(span)
+  expect sequence.grow(span) == scan.grow(span)
+  expect sequence.expand(span) == scan.expand(span)
 }
 
 fn check_whole(sequence: Sequence<Int>, scan: Scan) {
@@ -24,19 +26,40 @@ fn check_whole(sequence: Sequence<Int>, scan: Scan) {
 fn check_everything(sequence: Sequence<Int>, kinds: [Kind]) {
   scan = Scan(kinds)
   check_whole(sequence, scan)
-  for end in 0..=kinds.size {
-    check_gap(sequence, scan, end)
-    for start in 0..=end { check_span(sequence, scan, Span { start, end }) }
-  }
+  for gap in 0..=kinds.size { check_gap(sequence, scan, gap) }
+  for span in all_spans(kinds.size) { check_span(sequence, scan, span) }
 }
 
 fn tokens_of(kinds: [Kind]) -> List<Token<Int>> { kinds.map(kind => Token { kind, value: 0 }) }
 
+fn all_sequences(size: Int) -> List<List<Kind>> {
+  List.filled_by(3.pow(size), n => List.filled_by(size, digit => Kind.all[n / 3.pow(digit) % 3]))
+}
+
+fn all_spans(size: Int) -> List<Span> {
+  var spans = List<Span>()
+  for end in 0..=size {
+    for start in 0..=end { spans.push(Span { start, end }) }
+  }
+
+  spans
+}
+
 test "every sequence of up to seven tokens agrees with a scan" {
-  size = each(0..=7)
-  for number in 0..3.pow(size) {
-    kinds = List.filled_by(size, digit => Kind.all[number / 3.pow(digit) % 3])
-    check_everything(Sequence.of(tokens_of(kinds)), kinds)
+  for kinds in all_sequences(each(0..=7)) { check_everything(Sequence.of(tokens_of(kinds)), kinds) }
+}
+
+test "a grown selection separates no pair, and lies inside every other span that would do" {
+  size = each(0..=6)
+  spans = all_spans(size)
+  for kinds in all_sequences(size) {
+    sequence = Sequence.of(tokens_of(kinds))
+    scan = Scan(kinds)
+    for selection in spans {
+      grown = sequence.grow(selection)
+      fitting = spans.filter(span => covers(span, selection) and not scan.separates_a_pair(span))
+      expect fitting.has(grown) and fitting.all(span => covers(span, grown))
+    }
   }
 }
 

@@ -43,4 +43,34 @@ pub fn Scan.is_balanced(self, span: Span) -> Bool {
   @unmatched(span).is_empty() and not @separates_a_pair(span)
 }
 
+// Takes in the partner of each selected bracket, until that adds nothing.
+pub fn Scan.grow(self, selection: Span) -> Span {
+  var start = selection.start, end = selection.end
+  for at in selection.start..selection.end {
+    partner = @partners[at] else continue
+    start = min(start, partner)
+    end = max(end, partner + 1)
+  }
+
+  grown = Span { start, end }
+  if grown == selection { grown } else { @grow(grown) }
+}
+
+pub fn Scan.expand(self, selection: Span) -> Span? {
+  var candidates: List<Span> = [@grow(selection), Span { start: 0, end: @kinds.size }]
+  for pair in @pairs {
+    inside = Span { start: pair.opener + 1, end: pair.closer }
+    outside = Span { start: pair.opener, end: pair.closer + 1 }
+    if covers(inside, selection) { candidates.extend([inside, outside]) }
+  }
+
+  candidates
+    .filter(span => span != selection and covers(span, selection))
+    .min_by(span => span.end - span.start)
+}
+
+pub fn covers(outer: Span, inner: Span) -> Bool {
+  outer.start <= inner.start and inner.end <= outer.end
+}
+
 fn holds(span: Span, at: Int) -> Bool { span.start <= at < span.end }

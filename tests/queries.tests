@@ -41,3 +41,33 @@ test "equal counts of openers and closers aren't enough to be balanced" {
   expect code.is_balanced(each(span(0, 6), span(1, 2), span(7, 7)))
   expect not code.is_balanced(each(span(2, 4), span(6, 8), span(0, 2), span(0, 7)))
 }
+
+test "a selection grows over the partners of its brackets, and no further" {
+  code = sample("(a(b)c(d)e)")
+  expect code.grow(span(3, 8)) == span(2, 9)
+  expect code.grow(span(0, 1)) == span(0, 11)
+  expect code.grow(span(1, 6)) == span(1, 6)
+  expect code.grow(span(4, 4)) == span(4, 4)
+}
+
+test "an unmatched bracket doesn't make a selection grow" {
+  code = sample("a(b))c((d)e")
+  expect code.grow(span(3, 8)) == span(1, 10)
+  expect code.grow(span(4, 7)) == span(4, 7)
+}
+
+test "expanding steps outward until everything is selected" {
+  text = "f(a(bc)d)("
+  code = sample(text)
+  var selection = span(5, 5), steps = List<Text>()
+  while code.expand(selection) is some(larger) {
+    selection = larger
+    steps.push(text[larger.start..larger.end])
+  }
+
+  expect steps == ["bc", "(bc)", "a(bc)d", "(a(bc)d)", text]
+}
+
+test "a cursor that only touches a pair isn't inside it" {
+  expect sample("(()())").expand(span(3, 3)) == span(1, 5)
+}
