@@ -196,6 +196,36 @@ pub fn Sequence.expand(self, selection: Span) -> Span? {
   if selection == @whole() { none } else { @whole() }
 }
 
+// Returns the item that a token belongs to. For a matched bracket that's its whole pair, and any
+// other token is an item by itself.
+pub fn Sequence.item(self, at: Int) -> Span {
+  require 0 <= at < @size()
+
+  other = @partner(at) else at
+  Span { start: min(at, other), end: max(at, other) + 1 }
+}
+
+// Returns the item after a token's own, or none at the end of the enclosing pair or the sequence.
+pub fn Sequence.next_sibling(self, at: Int) -> Span? {
+  require 0 <= at < @size()
+
+  gap = @item(at).end
+  if gap == @size() { return none }
+  next = @item(gap)
+  if next.start == gap { next } else { none }
+}
+
+// Returns the item before a token's own, or none at the start of the enclosing pair or the
+// sequence.
+pub fn Sequence.previous_sibling(self, at: Int) -> Span? {
+  require 0 <= at < @size()
+
+  gap = @item(at).start
+  if gap == 0 { return none }
+  previous = @item(gap - 1)
+  if previous.end == gap { previous } else { none }
+}
+
 // The mirror image of `depth`: counts the closers after a gap that have no opener after it.
 fn Sequence.closers_left(self, gap: Int) -> Size {
   search.summarize(@root, gap, @size()).loose_closers()

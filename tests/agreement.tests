@@ -7,7 +7,14 @@ import ./model { Scan, covers }
 fn check_gap(sequence: Sequence<Int>, scan: Scan, gap: Size) {
   expect sequence.depth(gap) == scan.depths[gap]
   expect sequence.enclosing(gap) == scan.enclosing(gap)
-  if gap < scan.kinds.size { expect sequence.partner(gap) == scan.partners[gap] }
+  if gap < scan.kinds.size { check_token(sequence, scan, gap) }
+}
+
+fn check_token(sequence: Sequence<Int>, scan: Scan, at: Size) {
+  expect sequence.partner(at) == scan.partners[at]
+  expect sequence.item(at) == scan.item(at)
+  expect sequence.next_sibling(at) == scan.next_sibling(at)
+  expect sequence.previous_sibling(at) == scan.previous_sibling(at)
 }
 
 fn check_span(sequence: Sequence<Int>, scan: Scan, span: Span) {

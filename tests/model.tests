@@ -69,6 +69,19 @@ pub fn Scan.expand(self, selection: Span) -> Span? {
     .min_by(span => span.end - span.start)
 }
 
+pub fn Scan.item(self, at: Size) -> Span { @grow(Span { start: at, end: at + 1 }) }
+
+// Siblings are items that touch, and have the same pair around them.
+pub fn Scan.next_sibling(self, at: Size) -> Span? {
+  end = @item(at).end
+  if end == @kinds.size or @enclosing(end)?.closer == end { none } else { @item(end) }
+}
+
+pub fn Scan.previous_sibling(self, at: Size) -> Span? {
+  start = @item(at).start
+  if start == 0 or @enclosing(start)?.opener == start - 1 { none } else { @item(start - 1) }
+}
+
 pub fn covers(outer: Span, inner: Span) -> Bool {
   outer.start <= inner.start and inner.end <= outer.end
 }

@@ -71,3 +71,18 @@ test "expanding steps outward until everything is selected" {
 test "a cursor that only touches a pair isn't inside it" {
   expect sample("(()())").expand(span(3, 3)) == span(1, 5)
 }
+
+test "siblings leap over whole pairs, and stop at the pair around them" {
+  code = sample("(a(bc)d)e")
+  expect code.next_sibling(1) == span(2, 6) and code.previous_sibling(6) == span(2, 6)
+  expect code.next_sibling(each(2, 5)) == span(6, 7)
+  expect code.next_sibling(each(4, 6, 8)) is none
+  expect code.previous_sibling(each(0, 1, 3, 7)) is none
+}
+
+test "an unmatched bracket is an item like any plain token" {
+  code = sample("a)(b")
+  at = each(0..3)
+  expect code.next_sibling(at) == span(at + 1, at + 2)
+  expect code.previous_sibling(at + 1) == span(at, at + 1)
+}
