@@ -27,6 +27,15 @@ pub fn Pair.outside(self) -> Span { Span { start: @opener, end: @closer + 1 } }
 
 pub fn Pair.inside(self) -> Span { Span { start: @opener + 1, end: @closer } }
 
+// A span couldn't be wrapped, since one of its brackets has no partner inside it.
+pub data Unbalanced { span: Span }
+
+Unbalanced is Shown {
+  fn text(self) -> Text {
+    "the tokens from {@span.start} to {@span.end} aren't balanced"
+  }
+}
+
 pub type Sequence<T: Owned> { root: Node<T> }
 
 pub fn Sequence.new() -> Sequence<T> { Sequence { root: Node.empty() } }
@@ -104,6 +113,19 @@ pub fn Sequence.remove_all(edit self, span: Span) -> ignorable List<Token<T>> {
   require span.end <= @size()
 
   node.remove(edit @root, span.start, span.end)
+}
+
+// Puts a new pair around a balanced span, and returns it. Every other bracket keeps its partner, or
+// stays unmatched. Around any other span the new brackets would take partners from the old, so that
+// fails and changes nothing.
+pub fn Sequence.wrap(edit self, span: Span, take opener: T, take closer: T) -> ignorable Pair
+    fails Unbalanced {
+  require span.end <= @size()
+
+  if not @is_balanced(span) { fail Unbalanced { span } }
+  @insert(span.end, :closer, closer)
+  @insert(span.start, :opener, opener)
+  Pair { opener: span.start, closer: span.end + 1 }
 }
 
 // Returns none for a plain token or an unmatched bracket.

@@ -1,6 +1,6 @@
 // Compares every query with the model: on all short sequences, and on long ones as they're edited.
 
-import nesting { Kind, Sequence, Span, Token }
+import nesting { Kind, Sequence, Span, Token, Unbalanced }
 import random
 import ./model { Scan, covers }
 
@@ -70,6 +70,35 @@ test "a grown selection separates no pair, and lies inside every other span that
   }
 }
 
+// Wraps a copy of the sequence, and checks that every old token has the partner that it had before.
+fn check_wrap(sequence: Sequence<Int>, scan: Scan, span: Span) {
+  var wrapped = copy sequence
+  if not scan.is_balanced(span) {
+    expect wrapped.wrap(span, 1, 2) fails Unbalanced { .. }
+    expect wrapped.tokens(wrapped.whole()) == sequence.tokens(sequence.whole())
+    return
+  }
+
+  pair = wrapped.wrap(span, 1, 2)
+  expect wrapped.partner(pair.opener) == pair.closer
+  expect wrapped.value(pair.opener) == 1 and wrapped.value(pair.closer) == 2
+  expect wrapped.tokens(pair.inside()) == sequence.tokens(span)
+  for at, partner in scan.partners {
+    expect wrapped.partner(moved(at, span)) == partner.map(other => moved(other, span))
+  }
+}
+
+fn moved(at: Size, span: Span) -> Size { at + Int(at >= span.start) + Int(at >= span.end) }
+
+test "wrapping any span of a short sequence changes no other partner" {
+  size = each(0..=6)
+  for kinds in all_sequences(size) {
+    sequence = Sequence.of(tokens_of(kinds))
+    scan = Scan(kinds)
+    for span in all_spans(size) { check_wrap(sequence, scan, span) }
+  }
+}
+
 // A position is taken modulo the number of places that there are.
 type Step = insert(u8, Kind) | remove(u8)
 
@@ -125,6 +154,7 @@ test "a long sequence agrees with a scan after each cut and paste" {
     scan = Scan(kinds)
     for gap in [0, start, kinds.size] { check_gap(sequence, scan, gap) }
     check_whole(sequence, scan)
+    check_wrap(sequence, scan, sequence.grow(random_span(edit rng, kinds.size)))
     for _ in 0..20 {
       span = random_span(edit rng, kinds.size)
       check_gap(sequence, scan, span.start)

@@ -1,4 +1,4 @@
-import nesting { Sequence, Token }
+import nesting { Pair, Sequence, Token, Unbalanced }
 import sim
 import tasks
 import ./sample { lex, sample, span, spelled }
@@ -30,6 +30,23 @@ test "a span is read across many chunks" {
   code.each(span(start, end), (at, _, _) => visited.push(at))
   expect visited == List.filled_by(end - start, i => start + i)
 }
+
+test "a balanced span is wrapped, even between unmatched brackets" {
+  var code = sample(")a(b)(")
+  expect code.wrap(span(1, 5), '[', ']') == Pair { opener: 1, closer: 6 }
+  expect code.wrap(span(8, 8), '<', '>') == Pair { opener: 8, closer: 9 }
+  expect spelled(code) == ")[a(b)](<>"
+  expect code.partner(1) == 6 and code.unmatched(code.whole()) == [0, 7]
+}
+
+test "a span that cuts a pair, or holds an unmatched bracket, isn't wrapped" {
+  var code = sample(")(a)(b)(")
+  refused = each(span(0, 1), span(1, 3), span(3, 5), span(4, 8), span(0, 8))
+  expect code.wrap(refused, '[', ']') fails Unbalanced { .. }
+  expect spelled(code) == ")(a)(b)("
+}
+
+expect "{Unbalanced { span: span(1, 3) }}" == "the tokens from 1 to 3 aren't balanced"
 
 data Found { at: Int }
 
