@@ -41,3 +41,12 @@ pub fn Chunk.split_off(edit self, at: Int) -> Chunk<T> {
 
   Chunk { kinds: @kinds.split_off(at), values: @values.split_off(at) }
 }
+
+pub spec fn Chunk.tokens(self) -> [Token<T>] {
+  claim result.size == @kinds.size
+  claim every at, token in result {
+    token.kind == @kinds[at] and identical(token.value, @values[at])
+  }
+
+  range_list(0, @kinds.size).map(at => Token { kind: @kinds[at], value: @values[at] })
+}

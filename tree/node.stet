@@ -4,12 +4,14 @@
 // edit may leave a node outside those limits, and its parent then mends that on the way back up.
 
 import ./chunk { Chunk, Token }
-import ./summary { Kind, Summary }
+import ./summary { Kind, Summary, lies_at, summaries_join, summary_of_part }
 
 const leaf_capacity = 64
 const branch_capacity = 16
 
 pub type Node<T: Owned> { pub readonly summary: Summary, pub readonly contents: Contents<T> }
+  claim @summary.describes(@contents.kinds())
+
 pub type Contents<T: Owned> = leaf(Chunk<T>) | branch(List<Node<T>>)
 
 pub fn Node.empty() -> Node<T> { Node.of(:leaf(Chunk.of([]))) }
@@ -162,11 +164,25 @@ fn split<T: Owned>(take node: Node<T>) -> List<Node<T>> {
 }
 
 fn Contents.summarize(self) -> Summary {
+  claim result.describes(@kinds())
+
   match self {
-    :leaf(chunk) => Summary.of_kinds(chunk.kinds)
+    :leaf(chunk) => {
+      prove @kinds() == chunk.kinds
+      Summary.of_kinds(chunk.kinds)
+    }
     :branch(children) => {
       var summary = Summary {}
-      for child in children { summary = summary.then(child.summary) }
+      for index, child in children {
+        invariant summary.covers(@kinds(), 0, offset_of(children, index))
+
+        spec offset = offset_of(children, index)
+        proof child_lies_at(children, index)
+        proof summary_of_part(@kinds(), child.kinds(), offset, 0, child.size(), child.summary)
+        proof summaries_join(@kinds(), 0, offset, offset + child.size(), summary, child.summary)
+        summary = summary.then(child.summary)
+      }
+
       summary
     }
   }
@@ -197,4 +213,39 @@ fn Contents.split_off(edit self, at: Int) -> Contents<T> {
     :leaf(chunk) => :leaf(chunk.split_off(at))
     :branch(children) => :branch(children.split_off(at))
   }
+}
+
+pub spec fn Contents.tokens(self) -> [Token<T>] {
+  match self {
+    :leaf(chunk) => chunk.tokens()
+    :branch(children) => children.flat_map(child => child.contents.tokens())
+  }
+}
+
+pub spec fn Contents.kinds(self) -> [Kind] { @tokens().map(token => token.kind) }
+
+pub spec fn Node.tokens(self) -> [Token<T>] { @contents.tokens() }
+
+pub spec fn Node.kinds(self) -> [Kind] { @contents.kinds() }
+
+pub spec fn tokens_of<T: Owned>(nodes: [Node<T>]) -> [Token<T>] {
+  nodes.flat_map(node => node.contents.tokens())
+}
+
+pub spec fn offset_of<T: Owned>(nodes: [Node<T>], index: Int) -> Int {
+  tokens_of(nodes[..index]).size
+}
+
+pub proof fn child_lies_at<T: Owned>(nodes: [Node<T>], index: Int) {
+  require 0 <= index < nodes.size
+  claim offset_of(nodes, index + 1) == offset_of(nodes, index) + nodes[index].size()
+  claim identical(
+    tokens_of(nodes),
+    tokens_of(nodes[..index]) + nodes[index].tokens() + tokens_of(nodes[index + 1..]),
+  )
+  claim lies_at(
+    tokens_of(nodes).map(token => token.kind),
+    nodes[index].kinds(),
+    offset_of(nodes, index),
+  )
 }

@@ -16,8 +16,12 @@ pub table Kind | step: Int {
 pub data Summary { size: Size = 0, net: Int = 0, lowest: Int = 0 }
 
 pub fn Summary.of_kinds(kinds: [Kind]) -> Summary {
+  claim result.describes(kinds)
+
   var net = 0, lowest = 0
-  for kind in kinds {
+  for at, kind in kinds {
+    invariant net == level(kinds, at) and is_lowest(kinds, 0, at, lowest)
+
     net += kind.step
     lowest = min(lowest, net)
   }
@@ -39,3 +43,87 @@ pub fn Summary.loose_closers(self) -> Int { -@lowest }
 
 // Counts the openers that have no partner inside the run. They all follow its loose closers.
 pub fn Summary.loose_openers(self) -> Int { @net - @lowest }
+
+pub spec fn level(kinds: [Kind], gap: Int) -> Int {
+  if gap <= 0 or gap > kinds.size { 0 } else { level(kinds, gap - 1) + kinds[gap - 1].step }
+}
+
+// No gap from `start` to `end`, including both, is lower than `floor`.
+pub spec fn never_below(kinds: [Kind], start: Int, end: Int, floor: Int) -> Bool {
+  every gap in start..=end { level(kinds, gap) >= floor }
+}
+
+pub spec fn is_lowest(kinds: [Kind], start: Int, end: Int, floor: Int) -> Bool {
+  never_below(kinds, start, end, floor) and not never_below(kinds, start, end, floor + 1)
+}
+
+pub spec fn Summary.covers(self, kinds: [Kind], start: Int, end: Int) -> Bool {
+  @size == end - start
+    and @net == level(kinds, end) - level(kinds, start)
+    and is_lowest(kinds, start, end, level(kinds, start) + @lowest)
+}
+
+pub spec fn Summary.describes(self, kinds: [Kind]) -> Bool { @covers(kinds, 0, kinds.size) }
+
+// `part` is the tokens of `whole` that start at `offset`.
+pub spec fn lies_at(whole: [Kind], part: [Kind], offset: Int) -> Bool {
+  0 <= offset <= whole.size - part.size
+    and every at in 0..part.size { whole[offset + at] == part[at] }
+}
+
+pub proof fn level_of_part(whole: [Kind], part: [Kind], offset: Int, gap: Int) {
+  require lies_at(whole, part, offset), 0 <= gap <= part.size
+  claim level(whole, offset + gap) == level(whole, offset) + level(part, gap)
+
+  if gap > 0 { level_of_part(whole, part, offset, gap - 1) }
+}
+
+pub proof fn floor_of_part(
+  whole: [Kind],
+  part: [Kind],
+  offset: Int,
+  start: Int,
+  end: Int,
+  floor: Int,
+) {
+  require lies_at(whole, part, offset), 0 <= start, end <= part.size
+  claim never_below(part, start, end, floor)
+    == never_below(whole, offset + start, offset + end, level(whole, offset) + floor)
+  decreases end - start + 1
+
+  if start <= end {
+    level_of_part(whole, part, offset, end)
+    floor_of_part(whole, part, offset, start, end - 1, floor)
+  }
+}
+
+pub proof fn summary_of_part(
+  whole: [Kind],
+  part: [Kind],
+  offset: Int,
+  start: Int,
+  end: Int,
+  summary: Summary,
+) {
+  require lies_at(whole, part, offset),
+    0 <= start <= end <= part.size,
+    summary.covers(part, start, end)
+  claim summary.covers(whole, offset + start, offset + end)
+
+  level_of_part(whole, part, offset, start)
+  level_of_part(whole, part, offset, end)
+  floor_of_part(whole, part, offset, start, end, level(part, start) + summary.lowest)
+  floor_of_part(whole, part, offset, start, end, level(part, start) + summary.lowest + 1)
+}
+
+pub proof fn summaries_join(
+  kinds: [Kind],
+  start: Int,
+  middle: Int,
+  end: Int,
+  left: Summary,
+  right: Summary,
+) {
+  require left.covers(kinds, start, middle), right.covers(kinds, middle, end)
+  claim left.then(right).covers(kinds, start, end)
+}
