@@ -250,23 +250,33 @@ pub fn Sequence.previous_sibling(self, at: Int) -> Span? {
 
 // The mirror image of `depth`: counts the closers after a gap that have no opener after it.
 fn Sequence.closers_left(self, gap: Int) -> Size {
+  proved require 0 <= gap <= @size()
+
   search.summarize(@root, gap, @size()).loose_closers()
 }
 
 // Finds the opener that's `count` from the top of a scan's stack at a gap, where 1 is the top.
 fn Sequence.opener_before(self, gap: Int, count: Int) -> Size? {
+  proved require 0 <= gap <= @size(), count > 0
+
   if search.opener_before(@root, gap, count) is :found(at) { at } else { none }
 }
 
 // Finds the closer that would close that opener, whether or not there is one.
 fn Sequence.closer_after(self, gap: Int, count: Int) -> Size? {
+  proved require 0 <= gap <= @size(), count > 0
+
   if search.closer_after(@root, gap, count) is :found(at) { at } else { none }
 }
 
 fn Sequence.counted_opener(self, gap: Int, count: Int) -> Size {
+  proved require 0 <= gap <= @size(), count > 0
+
   @opener_before(gap, count) else panic("a summary counted this opener")
 }
 
 fn Sequence.counted_closer(self, gap: Int, count: Int) -> Size {
+  proved require 0 <= gap <= @size(), count > 0
+
   @closer_after(gap, count) else panic("a summary counted this closer")
 }
