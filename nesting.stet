@@ -5,6 +5,7 @@
 
 pub module
 
+import ./rules { are_partners, depth_by_levels, is_pair, stack }
 import ./tree/chunk { Chunk }
 import ./tree/node { Node }
 import ./tree/search
@@ -47,12 +48,17 @@ pub fn Sequence.of(take tokens: List<Token<T>>) -> Sequence<T> {
   sequence
 }
 
-pub fn Sequence.size(self) -> Size { @root.size() }
+pub fn Sequence.size(self) -> Size {
+  claim result == @contents().size
+
+  @root.size()
+}
 
 pub fn Sequence.whole(self) -> Span { Span { start: 0, end: @size() } }
 
 pub fn Sequence.kind(self, at: Int) -> Kind {
   require 0 <= at < @size()
+  claim result == @kinds()[at]
 
   (leaf, inside) = @root.leaf_at(at)
   leaf.kinds[inside]
@@ -60,6 +66,7 @@ pub fn Sequence.kind(self, at: Int) -> Kind {
 
 pub fn Sequence.value(self, at: Int) -> read T {
   require 0 <= at < @size()
+  claim identical(result, @contents()[at].value)
 
   (leaf, inside) = @root.leaf_at(at)
   leaf.values[inside]
@@ -131,6 +138,7 @@ pub fn Sequence.wrap(edit self, span: Span, take opener: T, take closer: T) -> i
 // Returns none for a plain token or an unmatched bracket.
 pub fn Sequence.partner(self, at: Int) -> Size? {
   require 0 <= at < @size()
+  claim every other: Int { (result == other) == are_partners(@kinds(), at, other) }
 
   match @kind(at) {
     :opener => @closer_after(at + 1, 1)
@@ -142,6 +150,7 @@ pub fn Sequence.partner(self, at: Int) -> Size? {
 // Counts the openers that are still open at a gap, including any that will never be closed.
 pub fn Sequence.depth(self, gap: Int) -> Size {
   require 0 <= gap <= @size()
+  claim result == stack(@kinds(), gap).size by { depth_by_levels(@kinds(), gap) }
 
   search.summarize(@root, 0, gap).loose_openers()
 }
@@ -149,6 +158,17 @@ pub fn Sequence.depth(self, gap: Int) -> Size {
 // Returns the innermost pair that has its opener before a gap and its closer after it.
 pub fn Sequence.enclosing(self, gap: Int) -> Pair? {
   require 0 <= gap <= @size()
+  claim if result is some(pair) {
+    is_pair(@kinds(), pair.opener, pair.closer) and pair.opener < gap <= pair.closer
+  }
+
+  claim every opener in 0..gap {
+    every closer in gap..@size() {
+      if is_pair(@kinds(), opener, closer) {
+        result is some(pair) and opener <= pair.opener and pair.closer <= closer
+      }
+    }
+  }
 
   // If the innermost open bracket is never closed, then neither are those around it.
   Pair { opener: try @opener_before(gap, 1), closer: try @closer_after(gap, 1) }
@@ -280,3 +300,8 @@ fn Sequence.counted_closer(self, gap: Int, count: Int) -> Size {
 
   @closer_after(gap, count) else panic("a summary counted this closer")
 }
+
+// All the tokens as one list, for claims.
+pub spec fn Sequence.contents(self) -> [Token<T>] { @root.tokens() }
+
+pub spec fn Sequence.kinds(self) -> [Kind] { @root.kinds() }

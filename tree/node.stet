@@ -25,11 +25,14 @@ pub fn Node.size(self) -> Size { @summary.size }
 // Returns the leaf that has a token, and the token's position in that leaf.
 pub fn Node.leaf_at(self, at: Int) -> (read Chunk<T>, Int) {
   require 0 <= at < @size()
+  claim 0 <= result.1 < result.0.kinds.size
+    and identical(result.0.tokens()[result.1], @tokens()[at])
 
   match @contents {
     :leaf(chunk) => (chunk, at)
     :branch(children) => {
       (index, offset) = locate(children, at)
+      proof child_lies_at(children, index)
       children[index].leaf_at(at - offset)
     }
   }
@@ -37,9 +40,17 @@ pub fn Node.leaf_at(self, at: Int) -> (read Chunk<T>, Int) {
 
 // Returns the child that has the token at a position, and the number of tokens before that child.
 // The position after the last token belongs to the last child.
-pub fn locate<T: Owned>(children: [Node<T>], at: Int) -> (Int, Int) {
+fn locate<T: Owned>(children: [Node<T>], at: Int) -> (Int, Int) {
+  require not children.is_empty()
+  proved require 0 <= at <= tokens_of(children).size
+  claim 0 <= result.0 < children.size and result.1 == offset_of(children, result.0) <= at
+  claim result.0 == children.size - 1 or at < offset_of(children, result.0 + 1)
+
   var index = 0, offset = 0
   while index < children.size - 1 and at >= offset + children[index].size() {
+    invariant offset == offset_of(children, index) and offset <= at
+
+    proof child_lies_at(children, index)
     offset += children[index].size()
     index += 1
   }
@@ -58,10 +69,13 @@ pub fn insert<T: Owned>(edit root: Node<T>, at: Int, take more: Chunk<T>) {
 }
 
 fn Node.insert(edit self, at: Int, take more: Chunk<T>) {
+  proved require 0 <= at <= @size()
+
   match edit @contents {
     :leaf(chunk) => chunk.insert(at, more)
     :branch(children) => {
       (index, offset) = locate(children, at)
+      proof child_lies_at(children, index)
       children[index].insert(at - offset, more)
       split_if_overfull(edit children, index)
     }

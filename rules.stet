@@ -1,0 +1,27 @@
+// The spec's rules, in terms of a left-to-right scan with a stack. The package's claims are written
+// in these words. Nothing here is compiled, and none of it mentions levels, summaries or the tree.
+
+part lemmas/rules
+
+import ./tree/summary { Kind, is_lowest, level, never_below }
+
+// The positions of the openers that are open when the scan reaches a gap, outermost first.
+pub spec fn stack(kinds: [Kind], gap: Int) -> [Int] {
+  if gap <= 0 or gap > kinds.size { return [] }
+  before = stack(kinds, gap - 1)
+  match kinds[gap - 1] {
+    :opener => before + [gap - 1]
+    :closer => before[..max(before.size - 1, 0)]
+    :plain => before
+  }
+}
+
+// The closer pops the opener off the stack.
+pub spec fn is_pair(kinds: [Kind], opener: Int, closer: Int) -> Bool {
+  opaque
+  0 <= closer < kinds.size and kinds[closer] == :closer and stack(kinds, closer).last() == opener
+}
+
+pub spec fn are_partners(kinds: [Kind], a: Int, b: Int) -> Bool {
+  is_pair(kinds, a, b) or is_pair(kinds, b, a)
+}
