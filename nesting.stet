@@ -6,7 +6,7 @@
 pub module
 
 import ./rules { are_partners, depth_by_levels, is_pair, stack }
-import ./tree/chunk { Chunk }
+import ./tree/chunk { Chunk, spliced }
 import ./tree/node { Node }
 import ./tree/search
 import ./tree/summary
@@ -39,10 +39,16 @@ Unbalanced is Shown {
 
 pub type Sequence<T: Owned> { root: Node<T> }
 
-pub fn Sequence.new() -> Sequence<T> { Sequence { root: Node.empty() } }
+pub fn Sequence.new() -> Sequence<T> {
+  claim result.size() == 0
+
+  Sequence { root: Node.empty() }
+}
 
 // Takes linear time.
 pub fn Sequence.of(take tokens: List<Token<T>>) -> Sequence<T> {
+  claim identical(result.contents(), old tokens)
+
   var sequence = Sequence<T>.new()
   sequence.insert_all(0, tokens)
   sequence
@@ -99,18 +105,25 @@ pub fn Sequence.tokens<T: Owned + Copy>(self, span: Span) -> List<Token<T>> {
 
 pub fn Sequence.insert(edit self, gap: Int, kind: Kind, take value: T) {
   require 0 <= gap <= @size()
+  claim identical(
+    @contents(),
+    spliced((old self).contents(), gap, gap, [Token { kind, value: old value }]),
+  )
 
   @insert_all(gap, [Token { kind, value }])
 }
 
 pub fn Sequence.insert_all(edit self, gap: Int, take tokens: List<Token<T>>) {
   require 0 <= gap <= @size()
+  claim identical(@contents(), spliced((old self).contents(), gap, gap, old tokens))
 
   node.insert(edit @root, gap, Chunk.of(tokens))
 }
 
 pub fn Sequence.remove(edit self, at: Int) -> ignorable Token<T> {
   require 0 <= at < @size()
+  claim identical(@contents(), (old self).contents().without(at))
+  claim identical(result, (old self).contents()[at])
 
   var removed = @remove_all(Span { start: at, end: at + 1 })
   removed.remove(0)
@@ -118,6 +131,8 @@ pub fn Sequence.remove(edit self, at: Int) -> ignorable Token<T> {
 
 pub fn Sequence.remove_all(edit self, span: Span) -> ignorable List<Token<T>> {
   require span.end <= @size()
+  claim identical(@contents(), spliced((old self).contents(), span.start, span.end, []))
+  claim identical(result, (old self).contents()[span.start..span.end])
 
   node.remove(edit @root, span.start, span.end)
 }

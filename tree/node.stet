@@ -3,7 +3,7 @@
 // All leaves are equally deep, and every node but the root is between a quarter full and full. An
 // edit may leave a node outside those limits, and its parent then mends that on the way back up.
 
-import ./chunk { Chunk, Token }
+import ./chunk { Chunk, Token, spliced }
 import ./summary { Kind, Summary, lies_at, summaries_join, summary_of_part }
 
 const leaf_capacity = 64
@@ -61,6 +61,7 @@ fn locate<T: Owned>(children: [Node<T>], at: Int) -> (Int, Int) {
 // Inserts any number of tokens into a whole tree, which gets taller if its root overflows.
 pub fn insert<T: Owned>(edit root: Node<T>, at: Int, take more: Chunk<T>) {
   require 0 <= at <= root.size()
+  claim identical(root.tokens(), spliced((old root).tokens(), at, at, (old more).tokens()))
 
   root.insert(at, more)
   while root.contents.is_overfull() {
@@ -70,6 +71,7 @@ pub fn insert<T: Owned>(edit root: Node<T>, at: Int, take more: Chunk<T>) {
 
 fn Node.insert(edit self, at: Int, take more: Chunk<T>) {
   proved require 0 <= at <= @size()
+  claim identical(@tokens(), spliced((old self).tokens(), at, at, (old more).tokens()))
 
   match edit @contents {
     :leaf(chunk) => chunk.insert(at, more)
@@ -87,6 +89,8 @@ fn Node.insert(edit self, at: Int, take more: Chunk<T>) {
 // Removes a range from a whole tree, which gets shorter while its root has only one child.
 pub fn remove<T: Owned>(edit root: Node<T>, start: Int, end: Int) -> List<Token<T>> {
   require 0 <= start <= end <= root.size()
+  claim identical(root.tokens(), spliced((old root).tokens(), start, end, []))
+  claim identical(result, (old root).tokens()[start..end])
 
   var removed = List<Token<T>>()
   root.remove(start, end, edit removed)
@@ -105,11 +109,26 @@ fn only_child<T: Owned>(take node: Node<T>) -> Node<T> {
 }
 
 fn Node.remove(edit self, start: Int, end: Int, edit removed: List<Token<T>>) {
+  proved require 0 <= start <= end <= @size()
+  claim identical(@tokens(), spliced((old self).tokens(), start, end, []))
+  claim identical(removed, old removed + (old self).tokens()[start..end])
+
   match edit @contents {
     :leaf(chunk) => chunk.remove(start, end, edit removed)
     :branch(children) => {
+      spec before = children
+      spec all = tokens_of(before)
       var offset = 0
-      for edit child in children {
+      for index, edit child in children {
+        invariant children.size == before.size and identical(children[index..], before[index..])
+        invariant offset == offset_of(before, index) <= all.size
+        invariant identical(
+          tokens_of(children[..index]),
+          spliced(all[..offset], min(start, offset), min(end, offset), []),
+        )
+        invariant identical(removed, old removed + all[min(start, offset)..min(end, offset)])
+
+        proof child_lies_at(before, index)
         size = child.size()
         if start < offset + size and offset < end {
           child.remove(max(start - offset, 0), min(end - offset, size), edit removed)
@@ -128,12 +147,18 @@ fn Node.remove(edit self, start: Int, end: Int, edit removed: List<Token<T>>) {
 // Merges each underfull node with a neighbor. A node that has no neighbor stays underfull, but then
 // so is its parent, and merging that parent gives it one.
 fn merge_underfull<T: Owned>(edit nodes: List<Node<T>>) {
+  claim identical(tokens_of(nodes), tokens_of(old nodes))
+
   var index = 0
   while index < nodes.size and nodes.size > 1 {
+    invariant identical(tokens_of(nodes), tokens_of(old nodes))
+
     if nodes[index].contents.is_underfull() {
+      spec before = nodes
       index = min(index, nodes.size - 2)
       next = nodes.remove(index + 1)
       nodes[index].append(next)
+      proof regrouped(before, nodes, index, index + 2, [nodes[index]])
       split_if_overfull(edit nodes, index)
     } else {
       index += 1
@@ -142,6 +167,8 @@ fn merge_underfull<T: Owned>(edit nodes: List<Node<T>>) {
 }
 
 fn Node.append(edit self, take next: Node<T>) {
+  claim identical(@tokens(), (old self).tokens() + (old next).tokens())
+
   match edit @contents {
     :leaf(chunk) => {
       :leaf(more) = take next.contents else panic("neighbors are equally tall")
@@ -158,19 +185,29 @@ fn Node.append(edit self, take next: Node<T>) {
 }
 
 fn split_if_overfull<T: Owned>(edit nodes: List<Node<T>>, index: Int) {
+  claim identical(tokens_of(nodes), tokens_of(old nodes))
+
   if not nodes[index].contents.is_overfull() { return }
   pieces = split(nodes.remove(index))
+  spec inserted = pieces
   nodes.replace_range(index, index, pieces)
+  proof regrouped(old nodes, nodes, index, index + 1, inserted)
 }
 
 // Cuts a node into as few pieces as will fit, of nearly equal widths.
 fn split<T: Owned>(take node: Node<T>) -> List<Node<T>> {
+  claim identical(tokens_of(result), (old node).tokens())
+
   var rest = take node.contents, pieces = List<Node<T>>()
 
   // Cutting from the end moves each item once. The first piece is cut off too, so that it doesn't
   // keep the memory of a large paste.
-  for remaining in reverse 1..=rest.width().ceil_div(rest.capacity()) {
-    pieces.push(Node.of(rest.split_off(rest.width() - rest.width() / remaining)))
+  for piece in reverse 0..rest.width().ceil_div(rest.capacity()) {
+    invariant identical(rest.tokens() + tokens_of(pieces.reversed()), (old node).tokens())
+    invariant piece > 0 or rest.width() == 0
+
+    width = rest.width() / (piece + 1)
+    pieces.push(Node.of(rest.split_off(rest.width() - width)))
   }
 
   pieces.reverse()
@@ -223,6 +260,8 @@ fn Contents.is_overfull(self) -> Bool { @width() > @capacity() }
 fn Contents.is_underfull(self) -> Bool { @width() < @capacity() / 4 }
 
 fn Contents.split_off(edit self, at: Int) -> Contents<T> {
+  claim @width() == at and identical(@tokens() + result.tokens(), (old self).tokens())
+
   match edit self {
     :leaf(chunk) => :leaf(chunk.split_off(at))
     :branch(children) => :branch(children.split_off(at))
@@ -262,4 +301,20 @@ pub proof fn child_lies_at<T: Owned>(nodes: [Node<T>], index: Int) {
     nodes[index].kinds(),
     offset_of(nodes, index),
   )
+}
+
+// Replacing some nodes with others that have the same tokens changes no token.
+proof fn regrouped<T: Owned>(
+  before: [Node<T>],
+  after: [Node<T>],
+  start: Int,
+  end: Int,
+  others: [Node<T>],
+) {
+  require 0 <= start <= end <= before.size
+  require identical(after, before[..start] + others + before[end..])
+  require identical(tokens_of(others), tokens_of(before[start..end]))
+  claim identical(tokens_of(after), tokens_of(before))
+
+  prove identical(before, before[..start] + before[start..end] + before[end..])
 }
