@@ -5,11 +5,14 @@
 
 pub module
 
-import ./rules { are_partners, depth_by_levels, is_pair, stack }
+import ./rules {
+  are_partners, balance_by_levels, depth_by_levels, is_pair, is_stray, is_unclosed, is_unmatched,
+  stack,
+}
 import ./tree/chunk { Chunk, spliced }
 import ./tree/node { Node }
 import ./tree/search
-import ./tree/summary
+import ./tree/summary { level, never_below }
 
 // A token is an `:opener`, a `:closer` or `:plain`.
 pub type Kind = summary.Kind
@@ -192,6 +195,9 @@ pub fn Sequence.enclosing(self, gap: Int) -> Pair? {
 // Whether every bracket in a span has its partner in that span.
 pub fn Sequence.is_balanced(self, span: Span) -> Bool {
   require span.end <= @size()
+  claim result == rules.is_balanced(@kinds(), span.start, span.end) by {
+    balance_by_levels(@kinds(), span.start, span.end)
+  }
 
   inside = search.summarize(@root, span.start, span.end)
   inside.loose_closers() == 0 and inside.loose_openers() == 0
@@ -206,14 +212,36 @@ pub fn Sequence.unmatched_count(self) -> Size {
 // takes logarithmic time, so pass the span that's on screen if there may be many.
 pub fn Sequence.unmatched(self, span: Span) -> List<Size> {
   require span.end <= @size()
+  claim every at: Size {
+    result.has(at) == (span.start <= at < span.end and is_unmatched(@kinds(), at))
+  }
+
+  claim every index in 1..result.size { result[index - 1] < result[index] }
 
   inside = search.summarize(@root, span.start, span.end)
   var found = List<Size>()
+  proof depth_by_levels(@kinds(), span.start)
   for count in @depth(span.start) + 1..inside.loose_closers() + 1 {
+    invariant lists_unmatched(
+      @kinds(),
+      span,
+      found,
+      level(@kinds(), span.start) - count,
+      level(@kinds(), span.start) + inside.lowest - 1,
+    )
+
     found.push(@counted_closer(span.start, count))
   }
 
   for count in reverse @closers_left(span.end) + 1..inside.loose_openers() + 1 {
+    invariant lists_unmatched(
+      @kinds(),
+      span,
+      found,
+      level(@kinds(), span.start) + inside.lowest - 1,
+      level(@kinds(), span.end) - count,
+    )
+
     found.push(@counted_opener(span.end, count))
   }
 
@@ -320,3 +348,14 @@ fn Sequence.counted_closer(self, gap: Int, count: Int) -> Size {
 pub spec fn Sequence.contents(self) -> [Token<T>] { @root.tokens() }
 
 pub spec fn Sequence.kinds(self) -> [Kind] { @root.kinds() }
+
+// `found` is, in order, a span's stray closers that stay above one level, and its unclosed openers
+// that start at or below another.
+spec fn lists_unmatched(kinds: [Kind], span: Span, found: [Size], above: Int, up_to: Int) -> Bool {
+  (every index in 1..found.size { found[index - 1] < found[index] }) and every at: Size {
+    found.has(at)
+      == (span.start <= at < span.end
+        and ((is_stray(kinds, at) and level(kinds, at + 1) > above)
+          or (is_unclosed(kinds, at) and level(kinds, at) <= up_to)))
+  }
+}

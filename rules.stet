@@ -25,3 +25,20 @@ pub spec fn is_pair(kinds: [Kind], opener: Int, closer: Int) -> Bool {
 pub spec fn are_partners(kinds: [Kind], a: Int, b: Int) -> Bool {
   is_pair(kinds, a, b) or is_pair(kinds, b, a)
 }
+
+pub spec fn is_unmatched(kinds: [Kind], at: Int) -> Bool {
+  opaque
+  0 <= at < kinds.size and kinds[at] != :plain and not has_partner_in(kinds, at, 0, kinds.size)
+}
+
+pub spec fn has_partner_in(kinds: [Kind], at: Int, start: Int, end: Int) -> Bool {
+  any other in start..end { are_partners(kinds, at, other) }
+}
+
+// Every bracket from `start` up to `end` has its partner there too.
+pub spec fn is_balanced(kinds: [Kind], start: Int, end: Int) -> Bool {
+  opaque
+  every at in start..end {
+    kinds.get(at) == :plain or has_partner_in(kinds, at, start, end)
+  }
+}

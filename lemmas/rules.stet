@@ -43,3 +43,107 @@ pub proof fn pair_by_levels(kinds: [Kind], opener: Int, closer: Int) {
     }
   }
 }
+
+// Returns the token that first takes the level from `start` down to `target`, which it's known to
+// reach by `end`.
+spec fn first_drop(kinds: [Kind], start: Int, end: Int, target: Int) -> Int {
+  decreases end - start
+  claim if 0 <= start
+      and end <= kinds.size
+      and level(kinds, start) > target
+      and not never_below(kinds, start, end, target + 1) {
+    start <= result < end
+      and level(kinds, result + 1) == target
+      and never_below(kinds, start, result, target + 1)
+  }
+
+  if start >= end or level(kinds, start + 1) <= target {
+    start
+  } else {
+    first_drop(kinds, start + 1, end, target)
+  }
+}
+
+// The mirror image, going back from `end`.
+spec fn last_rise(kinds: [Kind], start: Int, end: Int, target: Int) -> Int {
+  decreases end - start
+  claim if 0 <= start
+      and end <= kinds.size
+      and level(kinds, end) > target
+      and not never_below(kinds, start, end, target + 1) {
+    start <= result < end
+      and level(kinds, result) == target
+      and never_below(kinds, result + 1, end, target + 1)
+  }
+
+  if start >= end or level(kinds, end - 1) <= target {
+    end - 1
+  } else {
+    last_rise(kinds, start, end - 1, target)
+  }
+}
+
+// A bracket has a partner in a span if the level gets back down on its inner side.
+proof fn partner_by_levels(kinds: [Kind], at: Int, start: Int, end: Int) {
+  require 0 <= start <= at < end <= kinds.size
+  claim has_partner_in(kinds, at, start, end) == match kinds[at] {
+    :opener => not never_below(kinds, at + 1, end, level(kinds, at + 1))
+    :closer => not never_below(kinds, start, at, level(kinds, at))
+    :plain => false
+  }
+
+  prove level(kinds, at + 1) == level(kinds, at) + kinds[at].step
+
+  if kinds[at] == :opener and not never_below(kinds, at + 1, end, level(kinds, at + 1)) {
+    prove are_partners(kinds, at, first_drop(kinds, at + 1, end, level(kinds, at)))
+  }
+
+  if kinds[at] == :closer and not never_below(kinds, start, at, level(kinds, at)) {
+    prove are_partners(kinds, at, last_rise(kinds, start, at, level(kinds, at + 1)))
+  }
+}
+
+// The token takes the level lower than it has ever been.
+pub spec fn is_stray(kinds: [Kind], at: Int) -> Bool {
+  0 <= at < kinds.size
+    and level(kinds, at + 1) == level(kinds, at) - 1
+    and never_below(kinds, 0, at, level(kinds, at))
+}
+
+// The token raises the level for good.
+pub spec fn is_unclosed(kinds: [Kind], at: Int) -> Bool {
+  0 <= at < kinds.size
+    and level(kinds, at + 1) == level(kinds, at) + 1
+    and never_below(kinds, at + 1, kinds.size, level(kinds, at + 1))
+}
+
+pub proof fn unmatched_by_levels(kinds: [Kind], at: Int) {
+  about is_unmatched(kinds, at)
+  claim is_unmatched(kinds, at) == (is_stray(kinds, at) or is_unclosed(kinds, at))
+
+  if 0 <= at < kinds.size { partner_by_levels(kinds, at, 0, kinds.size) }
+}
+
+pub proof fn balance_by_levels(kinds: [Kind], start: Int, end: Int) {
+  require 0 <= start <= end <= kinds.size
+
+  spec base = level(kinds, start)
+  claim is_balanced(kinds, start, end)
+    == (level(kinds, end) == base and never_below(kinds, start, end, base))
+
+  if not never_below(kinds, start, end, base) {
+    closer = first_drop(kinds, start, end, base - 1)
+    partner_by_levels(kinds, closer, start, end)
+    prove kinds[closer] == :closer
+  } else if level(kinds, end) > base {
+    opener = last_rise(kinds, start, end, base)
+    partner_by_levels(kinds, opener, start, end)
+    prove kinds[opener] == :opener
+  } else {
+    prove every at in start..end {
+      kinds[at] == :plain or has_partner_in(kinds, at, start, end)
+    } by {
+      partner_by_levels(kinds, at, start, end)
+    }
+  }
+}
