@@ -7,7 +7,7 @@ pub module
 
 import ./rules {
   are_partners, balance_by_levels, depth_by_levels, is_pair, is_stray, is_unclosed, is_unmatched,
-  stack,
+  has_partner_in, separates_no_pair, nothing_crosses, opener_is_needed, closer_is_needed, stack,
 }
 import ./tree/chunk { Chunk, spliced }
 import ./tree/node { Node }
@@ -252,6 +252,13 @@ pub fn Sequence.unmatched(self, span: Span) -> List<Size> {
 // isn't part of a pair, so it doesn't make a selection grow.
 pub fn Sequence.grow(self, selection: Span) -> Span {
   require selection.end <= @size()
+  claim result.start <= selection.start and selection.end <= result.end <= @size()
+  claim separates_no_pair(@kinds(), result.start, result.end)
+  claim every start in 0..=selection.start {
+    every end in selection.end..=@size() {
+      if separates_no_pair(@kinds(), start, end) { start <= result.start and result.end <= end }
+    }
+  }
 
   Span { start, end } = selection
   inside = search.summarize(@root, start, end)
@@ -260,10 +267,16 @@ pub fn Sequence.grow(self, selection: Span) -> Span {
   // so reaching the farthest partner on a side takes in the others, and separates no new pair.
   left = min(inside.loose_closers(), @depth(start))
   right = min(inside.loose_openers(), @closers_left(end))
-  Span {
+  grown = Span {
     start: if left == 0 { start } else { @counted_opener(start, left) },
     end: if right == 0 { end } else { @counted_closer(end, right) + 1 },
   }
+
+  proof depth_by_levels(@kinds(), start)
+  proof nothing_crosses(@kinds(), grown.start, grown.end)
+  proof if left > 0 { opener_is_needed(@kinds(), grown.start, start, end) }
+  proof if right > 0 { closer_is_needed(@kinds(), grown.end - 1, start, end) }
+  grown
 }
 
 // Takes one step of an editor's "expand selection". That's the first of these that's larger than
@@ -285,6 +298,12 @@ pub fn Sequence.expand(self, selection: Span) -> Span? {
 // other token is an item by itself.
 pub fn Sequence.item(self, at: Int) -> Span {
   require 0 <= at < @size()
+  claim result.start <= at < result.end <= @size()
+  claim if has_partner_in(@kinds(), at, 0, @size()) {
+    is_pair(@kinds(), result.start, result.end - 1) and (at == result.start or at == result.end - 1)
+  } else {
+    result.end == result.start + 1
+  }
 
   other = @partner(at) else at
   Span { start: min(at, other), end: max(at, other) + 1 }

@@ -42,3 +42,12 @@ pub spec fn is_balanced(kinds: [Kind], start: Int, end: Int) -> Bool {
     kinds.get(at) == :plain or has_partner_in(kinds, at, start, end)
   }
 }
+
+// Each pair has both of its brackets from `start` up to `end`, or neither.
+pub spec fn separates_no_pair(kinds: [Kind], start: Int, end: Int) -> Bool {
+  every closer in 0..kinds.size {
+    every opener in 0..closer {
+      if is_pair(kinds, opener, closer) { (start <= opener < end) == (start <= closer < end) }
+    }
+  }
+}

@@ -147,3 +147,41 @@ pub proof fn balance_by_levels(kinds: [Kind], start: Int, end: Int) {
     }
   }
 }
+
+// An opener that's open at `start` and closed by `end` is in every span that holds those two gaps
+// and separates no pair.
+pub proof fn opener_is_needed(kinds: [Kind], opener: Int, start: Int, end: Int) {
+  require 0 <= opener < start <= end <= kinds.size
+  require never_below(kinds, opener + 1, start, level(kinds, opener) + 1)
+  require not never_below(kinds, start, end, level(kinds, opener) + 1)
+  claim every low in 0..=start {
+    every high in end..=kinds.size {
+      if separates_no_pair(kinds, low, high) { low <= opener }
+    }
+  }
+
+  prove is_pair(kinds, opener, first_drop(kinds, start, end, level(kinds, opener)))
+}
+
+pub proof fn closer_is_needed(kinds: [Kind], closer: Int, start: Int, end: Int) {
+  require 0 <= start <= end <= closer < kinds.size
+  require never_below(kinds, end, closer, level(kinds, closer + 1) + 1)
+  require not never_below(kinds, start, end, level(kinds, closer + 1) + 1)
+  claim every low in 0..=start {
+    every high in end..=kinds.size {
+      if separates_no_pair(kinds, low, high) { closer < high }
+    }
+  }
+
+  prove is_pair(kinds, last_rise(kinds, start, end, level(kinds, closer + 1)), closer)
+}
+
+// No pair crosses a gap if the level never dips below that gap's on one side of it.
+pub proof fn nothing_crosses(kinds: [Kind], start: Int, end: Int) {
+  require 0 <= start <= end <= kinds.size
+  require never_below(kinds, start, end, level(kinds, start))
+    or never_below(kinds, 0, start, level(kinds, start))
+  require never_below(kinds, start, end, level(kinds, end))
+    or never_below(kinds, end, kinds.size, level(kinds, end))
+  claim separates_no_pair(kinds, start, end)
+}
