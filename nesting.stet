@@ -7,7 +7,8 @@ pub module
 
 import ./rules {
   are_partners, balance_by_levels, depth_by_levels, is_pair, is_stray, is_unclosed, is_unmatched,
-  has_partner_in, separates_no_pair, nothing_crosses, opener_is_needed, closer_is_needed, stack,
+  keeps_pairs, wrapping_keeps_pairs, has_partner_in, separates_no_pair, nothing_crosses,
+  opener_is_needed, closer_is_needed, stack,
 }
 import ./tree/chunk { Chunk, spliced }
 import ./tree/node { Node }
@@ -146,10 +147,35 @@ pub fn Sequence.remove_all(edit self, span: Span) -> ignorable List<Token<T>> {
 pub fn Sequence.wrap(edit self, span: Span, take opener: T, take closer: T) -> ignorable Pair
     fails Unbalanced {
   require span.end <= @size()
+  spec before = (old self).contents()
+  claim fails == not rules.is_balanced((old self).kinds(), span.start, span.end)
+  claim if fails { identical(self, old self) }
+  claim if succeeds {
+    identical(
+      @contents(),
+      spliced(
+        before,
+        span.start,
+        span.end,
+        [Token { kind: :opener, value: old opener }]
+          + before[span.start..span.end]
+          + [Token { kind: :closer, value: old closer }],
+      ),
+    )
+  }
+
+  claim if succeeds {
+    result.opener == span.start and is_pair(@kinds(), result.opener, result.closer)
+  }
+
+  claim if succeeds {
+    keeps_pairs((old self).kinds(), @kinds(), span.start, span.end)
+  }
 
   if not @is_balanced(span) { fail Unbalanced { span } }
   @insert(span.end, :closer, closer)
   @insert(span.start, :opener, opener)
+  proof wrapping_keeps_pairs((old self).kinds(), @kinds(), span.start, span.end)
   Pair { opener: span.start, closer: span.end + 1 }
 }
 

@@ -51,3 +51,18 @@ pub spec fn separates_no_pair(kinds: [Kind], start: Int, end: Int) -> Bool {
     }
   }
 }
+
+// Where a token ends up when the tokens from `start` up to `end` are wrapped.
+pub spec fn moved(at: Int, start: Int, end: Int) -> Int {
+  if at < start { at } else if at < end { at + 1 } else { at + 2 }
+}
+
+// Two of the old tokens are a pair after the wrapping exactly if they were one before.
+pub spec fn keeps_pairs(before: [Kind], after: [Kind], start: Int, end: Int) -> Bool {
+  every opener in 0..before.size {
+    every closer in 0..before.size {
+      is_pair(after, moved(opener, start, end), moved(closer, start, end))
+        == is_pair(before, opener, closer)
+    }
+  }
+}

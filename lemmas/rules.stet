@@ -185,3 +185,65 @@ pub proof fn nothing_crosses(kinds: [Kind], start: Int, end: Int) {
     or never_below(kinds, end, kinds.size, level(kinds, end))
   claim separates_no_pair(kinds, start, end)
 }
+
+// Wrapping raises the span's gaps by one level, and leaves the others as they were.
+spec fn is_raised(before: [Kind], after: [Kind], start: Int, end: Int, upto: Int) -> Bool {
+  every gap in 0..=upto {
+    level(after, gap)
+      == if gap <= start {
+        level(before, gap)
+      } else if gap <= end + 1 {
+        level(before, gap - 1) + 1
+      } else {
+        level(before, gap - 2)
+      }
+  }
+}
+
+pub proof fn wrapping_keeps_pairs(before: [Kind], after: [Kind], start: Int, end: Int) {
+  require 0 <= start <= end <= before.size, is_balanced(before, start, end)
+  require after == before[..start] + [:opener] + before[start..end] + [:closer] + before[end..]
+  claim is_pair(after, start, end + 1) and keeps_pairs(before, after, start, end)
+
+  balance_by_levels(before, start, end)
+  wrapping_raises(before, after, start, end, after.size)
+  prove every opener in 0..before.size {
+    every closer in 0..before.size {
+      is_arch(after, moved(opener, start, end), moved(closer, start, end))
+        == is_arch(before, opener, closer)
+    }
+  } by {
+    raising_keeps_arch(before, after, start, end, opener, closer)
+  }
+}
+
+proof fn wrapping_raises(before: [Kind], after: [Kind], start: Int, end: Int, upto: Int) {
+  require 0 <= start <= end <= before.size, 0 <= upto <= after.size
+  require after == before[..start] + [:opener] + before[start..end] + [:closer] + before[end..]
+  claim is_raised(before, after, start, end, upto)
+
+  if upto > 0 { wrapping_raises(before, after, start, end, upto - 1) }
+}
+
+proof fn raising_keeps_arch(
+  before: [Kind],
+  after: [Kind],
+  start: Int,
+  end: Int,
+  opener: Int,
+  closer: Int,
+) {
+  require 0 <= start <= end <= before.size, after.size == before.size + 2
+  require 0 <= opener < before.size, 0 <= closer < before.size
+  require level(before, end) == level(before, start),
+    never_below(before, start, end, level(before, start))
+  require is_raised(before, after, start, end, after.size)
+  claim is_arch(after, moved(opener, start, end), moved(closer, start, end))
+    == is_arch(before, opener, closer)
+
+  prove every gap in 0..=before.size {
+    (gap > start or level(after, gap) == level(before, gap))
+      and (gap < start or gap > end or level(after, gap + 1) == level(before, gap) + 1)
+      and (gap < end or level(after, gap + 2) == level(before, gap))
+  }
+}
