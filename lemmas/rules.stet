@@ -37,10 +37,6 @@ pub proof fn pair_by_levels(kinds: [Kind], opener: Int, closer: Int) {
     depth = stack(kinds, closer).size
     depth_by_levels(kinds, closer)
     if depth > 0 { stack_by_levels(kinds, closer, depth - 1) }
-    prove level(kinds, closer + 1) == level(kinds, closer) + kinds[closer].step
-    if 0 <= opener < kinds.size {
-      prove level(kinds, opener + 1) == level(kinds, opener) + kinds[opener].step
-    }
   }
 }
 
@@ -90,12 +86,6 @@ proof fn partner_by_levels(kinds: [Kind], at: Int, start: Int, end: Int) {
     :opener => not never_below(kinds, at + 1, end, level(kinds, at + 1))
     :closer => not never_below(kinds, start, at, level(kinds, at))
     :plain => false
-  }
-
-  prove level(kinds, at + 1) == level(kinds, at) + kinds[at].step
-
-  if kinds[at] == :opener and not never_below(kinds, at + 1, end, level(kinds, at + 1)) {
-    prove are_partners(kinds, at, first_drop(kinds, at + 1, end, level(kinds, at)))
   }
 
   if kinds[at] == :closer and not never_below(kinds, start, at, level(kinds, at)) {
@@ -240,10 +230,4 @@ proof fn raising_keeps_arch(
   require is_raised(before, after, start, end, after.size)
   claim is_arch(after, moved(opener, start, end), moved(closer, start, end))
     == is_arch(before, opener, closer)
-
-  prove every gap in 0..=before.size {
-    (gap > start or level(after, gap) == level(before, gap))
-      and (gap < start or gap > end or level(after, gap + 1) == level(before, gap) + 1)
-      and (gap < end or level(after, gap + 2) == level(before, gap))
-  }
 }

@@ -4,7 +4,7 @@
 // edit may leave a node outside those limits, and its parent then mends that on the way back up.
 
 import ./chunk { Chunk, Token, spliced }
-import ./summary { Kind, Summary, lies_at, summaries_join, summary_of_part }
+import ./summary { Kind, Summary, lies_at, summary_of_part }
 
 const leaf_capacity = 64
 const branch_capacity = 16
@@ -32,7 +32,6 @@ pub fn Node.leaf_at(self, at: Int) -> (read Chunk<T>, Int) {
     :leaf(chunk) => (chunk, at)
     :branch(children) => {
       (index, offset) = locate(children, at)
-      proof child_lies_at(children, index)
       children[index].leaf_at(at - offset)
     }
   }
@@ -48,9 +47,6 @@ fn locate<T: Owned>(children: [Node<T>], at: Int) -> (Int, Int) {
 
   var index = 0, offset = 0
   while index < children.size - 1 and at >= offset + children[index].size() {
-    invariant offset == offset_of(children, index) and offset <= at
-
-    proof child_lies_at(children, index)
     offset += children[index].size()
     index += 1
   }
@@ -151,8 +147,6 @@ fn merge_underfull<T: Owned>(edit nodes: List<Node<T>>) {
 
   var index = 0
   while index < nodes.size and nodes.size > 1 {
-    invariant identical(tokens_of(nodes), tokens_of(old nodes))
-
     if nodes[index].contents.is_underfull() {
       spec before = nodes
       index = min(index, nodes.size - 2)
@@ -218,10 +212,7 @@ fn Contents.summarize(self) -> Summary {
   claim result.describes(@kinds())
 
   match self {
-    :leaf(chunk) => {
-      prove @kinds() == chunk.kinds
-      Summary.of_kinds(chunk.kinds)
-    }
+    :leaf(chunk) => Summary.of_kinds(chunk.kinds)
     :branch(children) => {
       var summary = Summary {}
       for index, child in children {
@@ -230,7 +221,6 @@ fn Contents.summarize(self) -> Summary {
         spec offset = offset_of(children, index)
         proof child_lies_at(children, index)
         proof summary_of_part(@kinds(), child.kinds(), offset, 0, child.size(), child.summary)
-        proof summaries_join(@kinds(), 0, offset, offset + child.size(), summary, child.summary)
         summary = summary.then(child.summary)
       }
 
@@ -315,6 +305,4 @@ proof fn regrouped<T: Owned>(
   require identical(after, before[..start] + others + before[end..])
   require identical(tokens_of(others), tokens_of(before[start..end]))
   claim identical(tokens_of(after), tokens_of(before))
-
-  prove identical(before, before[..start] + before[start..end] + before[end..])
 }

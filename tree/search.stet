@@ -3,8 +3,7 @@
 
 import ./node { Node, child_lies_at, offset_of }
 import ./summary {
-  Kind, Summary, floor_of_part, level, level_of_part, lies_at, never_below, summaries_join,
-  summary_of_part,
+  Kind, Summary, floor_of_part, level, level_of_part, lies_at, never_below, summary_of_part,
 }
 
 // A search looks for the nearest gap that's `drop` levels below the gap where it started. If that
@@ -19,10 +18,7 @@ pub fn closer_after<T: Owned>(node: Node<T>, gap: Int, drop: Int) -> Outcome {
   if gap == 0 and node.summary.loose_closers() < drop { return :missed(drop + node.summary.net) }
 
   match node.contents {
-    :leaf(chunk) => {
-      prove node.kinds() == chunk.kinds
-      scan_forward(chunk.kinds, gap, drop)
-    }
+    :leaf(chunk) => scan_forward(chunk.kinds, gap, drop)
     :branch(children) => {
       var offset = 0, left = drop
       for index, child in children {
@@ -65,10 +61,7 @@ pub fn opener_before<T: Owned>(node: Node<T>, gap: Int, drop: Int) -> Outcome {
   }
 
   match node.contents {
-    :leaf(chunk) => {
-      prove node.kinds() == chunk.kinds
-      scan_backward(chunk.kinds, gap, drop)
-    }
+    :leaf(chunk) => scan_backward(chunk.kinds, gap, drop)
     :branch(children) => {
       var offset: Int = node.size(), left = drop
       for index, child in reverse children {
@@ -139,7 +132,6 @@ pub fn summarize<T: Owned>(node: Node<T>, start: Int, end: Int) -> Summary {
 
   match node.contents {
     :leaf(chunk) => {
-      prove node.kinds() == chunk.kinds
       summary = Summary.of_kinds(chunk.kinds[start..end])
       proof summary_of_part(chunk.kinds, chunk.kinds[start..end], start, 0, end - start, summary)
       summary
@@ -156,7 +148,6 @@ pub fn summarize<T: Owned>(node: Node<T>, start: Int, end: Int) -> Summary {
           high = min(end - offset, child.size())
           part = summarize(child, low, high)
           proof summary_of_part(node.kinds(), child.kinds(), offset, low, high, part)
-          proof summaries_join(node.kinds(), start, offset + low, offset + high, summary, part)
           summary = summary.then(part)
         }
 
@@ -220,7 +211,6 @@ proof fn outcome_after_in_part(
 
   end = if outcome is :found(at) { at } else { part.size }
   level_of_part(whole, part, offset, gap)
-  level_of_part(whole, part, offset, min(end + 1, part.size))
   floor_of_part(whole, part, offset, gap, end, level(part, gap) - drop + 1)
 }
 
@@ -243,6 +233,5 @@ proof fn outcome_before_in_part(
 
   start = if outcome is :found(at) { at + 1 } else { 0 }
   level_of_part(whole, part, offset, gap)
-  level_of_part(whole, part, offset, max(start - 1, 0))
   floor_of_part(whole, part, offset, start, gap, level(part, gap) - drop + 1)
 }

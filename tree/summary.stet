@@ -19,9 +19,7 @@ pub fn Summary.of_kinds(kinds: [Kind]) -> Summary {
   claim result.describes(kinds)
 
   var net = 0, lowest = 0
-  for at, kind in kinds {
-    invariant net == level(kinds, at) and is_lowest(kinds, 0, at, lowest)
-
+  for kind in kinds {
     net += kind.step
     lowest = min(lowest, net)
   }
@@ -111,19 +109,5 @@ pub proof fn summary_of_part(
   claim summary.covers(whole, offset + start, offset + end)
 
   level_of_part(whole, part, offset, start)
-  level_of_part(whole, part, offset, end)
   floor_of_part(whole, part, offset, start, end, level(part, start) + summary.lowest)
-  floor_of_part(whole, part, offset, start, end, level(part, start) + summary.lowest + 1)
-}
-
-pub proof fn summaries_join(
-  kinds: [Kind],
-  start: Int,
-  middle: Int,
-  end: Int,
-  left: Summary,
-  right: Summary,
-) {
-  require left.covers(kinds, start, middle), right.covers(kinds, middle, end)
-  claim left.then(right).covers(kinds, start, end)
 }
