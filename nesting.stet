@@ -6,14 +6,12 @@
 pub module
 
 import ./rules {
-  are_partners, balance_by_levels, depth_by_levels, is_pair, is_stray, is_unclosed, is_unmatched,
-  keeps_pairs, wrapping_keeps_pairs, has_partner_in, separates_no_pair, nothing_crosses,
-  opener_is_needed, closer_is_needed, stack,
+  are_partners, has_partner_in, is_pair, is_unmatched, keeps_pairs, separates_no_pair, stack,
 }
 import ./tree/chunk { Chunk, spliced }
 import ./tree/node { Node }
 import ./tree/search
-import ./tree/summary { level, never_below }
+import ./tree/summary { level }
 
 // A token is an `:opener`, a `:closer` or `:plain`.
 pub type Kind = summary.Kind
@@ -148,20 +146,13 @@ pub fn Sequence.wrap(edit self, span: Span, take opener: T, take closer: T) -> i
     fails Unbalanced {
   require span.end <= @size()
   spec before = (old self).contents()
+  spec wrapped = [Token { kind: :opener, value: old opener }]
+    + before[span.start..span.end]
+    + [Token { kind: :closer, value: old closer }]
   claim fails == not rules.is_balanced((old self).kinds(), span.start, span.end)
   claim if fails { identical(self, old self) }
   claim if succeeds {
-    identical(
-      @contents(),
-      spliced(
-        before,
-        span.start,
-        span.end,
-        [Token { kind: :opener, value: old opener }]
-          + before[span.start..span.end]
-          + [Token { kind: :closer, value: old closer }],
-      ),
-    )
+    identical(@contents(), spliced(before, span.start, span.end, wrapped))
   }
 
   claim if succeeds {
@@ -175,7 +166,7 @@ pub fn Sequence.wrap(edit self, span: Span, take opener: T, take closer: T) -> i
   if not @is_balanced(span) { fail Unbalanced { span } }
   @insert(span.end, :closer, closer)
   @insert(span.start, :opener, opener)
-  proof wrapping_keeps_pairs((old self).kinds(), @kinds(), span.start, span.end)
+  proof rules.wrapping_keeps_pairs((old self).kinds(), @kinds(), span.start, span.end)
   Pair { opener: span.start, closer: span.end + 1 }
 }
 
@@ -194,7 +185,7 @@ pub fn Sequence.partner(self, at: Int) -> Size? {
 // Counts the openers that are still open at a gap, including any that will never be closed.
 pub fn Sequence.depth(self, gap: Int) -> Size {
   require 0 <= gap <= @size()
-  claim result == stack(@kinds(), gap).size by { depth_by_levels(@kinds(), gap) }
+  claim result == stack(@kinds(), gap).size by { rules.depth_by_levels(@kinds(), gap) }
 
   search.summarize(@root, 0, gap).loose_openers()
 }
@@ -222,7 +213,7 @@ pub fn Sequence.enclosing(self, gap: Int) -> Pair? {
 pub fn Sequence.is_balanced(self, span: Span) -> Bool {
   require span.end <= @size()
   claim result == rules.is_balanced(@kinds(), span.start, span.end) by {
-    balance_by_levels(@kinds(), span.start, span.end)
+    rules.balance_by_levels(@kinds(), span.start, span.end)
   }
 
   inside = search.summarize(@root, span.start, span.end)
@@ -246,26 +237,34 @@ pub fn Sequence.unmatched(self, span: Span) -> List<Size> {
 
   inside = search.summarize(@root, span.start, span.end)
   var found = List<Size>()
-  proof depth_by_levels(@kinds(), span.start)
+  spec start = span.start
+  spec end = span.end
+  spec floor = level(@kinds(), start) + inside.lowest - 1
+  proof rules.depth_by_levels(@kinds(), start)
+
+  // The first loose closers pair up with the openers that are open where the span starts.
   for count in @depth(span.start) + 1..inside.loose_closers() + 1 {
-    invariant lists_unmatched(
+    invariant rules.lists_unmatched(
       @kinds(),
-      span,
+      start,
+      end,
       found,
-      level(@kinds(), span.start) - count,
-      level(@kinds(), span.start) + inside.lowest - 1,
+      level(@kinds(), start) - count,
+      floor,
     )
 
     found.push(@counted_closer(span.start, count))
   }
 
+  // Likewise, the last loose openers are closed after the span.
   for count in reverse @closers_left(span.end) + 1..inside.loose_openers() + 1 {
-    invariant lists_unmatched(
+    invariant rules.lists_unmatched(
       @kinds(),
-      span,
+      start,
+      end,
       found,
-      level(@kinds(), span.start) + inside.lowest - 1,
-      level(@kinds(), span.end) - count,
+      floor,
+      level(@kinds(), end) - count,
     )
 
     found.push(@counted_opener(span.end, count))
@@ -298,10 +297,10 @@ pub fn Sequence.grow(self, selection: Span) -> Span {
     end: if right == 0 { end } else { @counted_closer(end, right) + 1 },
   }
 
-  proof depth_by_levels(@kinds(), start)
-  proof nothing_crosses(@kinds(), grown.start, grown.end)
-  proof if left > 0 { opener_is_needed(@kinds(), grown.start, start, end) }
-  proof if right > 0 { closer_is_needed(@kinds(), grown.end - 1, start, end) }
+  proof rules.depth_by_levels(@kinds(), start)
+  proof rules.nothing_crosses(@kinds(), grown.start, grown.end)
+  proof if left > 0 { rules.opener_is_needed(@kinds(), grown.start, start, end) }
+  proof if right > 0 { rules.closer_is_needed(@kinds(), grown.end - 1, start, end) }
   grown
 }
 
@@ -393,14 +392,3 @@ fn Sequence.counted_closer(self, gap: Int, count: Int) -> Size {
 pub spec fn Sequence.contents(self) -> [Token<T>] { @root.tokens() }
 
 pub spec fn Sequence.kinds(self) -> [Kind] { @root.kinds() }
-
-// `found` is, in order, a span's stray closers that stay above one level, and its unclosed openers
-// that start at or below another.
-spec fn lists_unmatched(kinds: [Kind], span: Span, found: [Size], above: Int, up_to: Int) -> Bool {
-  (every index in 1..found.size { found[index - 1] < found[index] }) and every at: Size {
-    found.has(at)
-      == (span.start <= at < span.end
-        and ((is_stray(kinds, at) and level(kinds, at + 1) > above)
-          or (is_unclosed(kinds, at) and level(kinds, at) <= up_to)))
-  }
-}

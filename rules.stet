@@ -1,5 +1,5 @@
 // The spec's rules, in terms of a left-to-right scan with a stack. The package's claims are written
-// in these words. Nothing here is compiled, and none of it mentions levels, summaries or the tree.
+// in these words. Nothing here is compiled, and no rule depends on levels, summaries or the tree.
 
 part lemmas/rules
 

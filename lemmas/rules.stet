@@ -94,14 +94,14 @@ proof fn partner_by_levels(kinds: [Kind], at: Int, start: Int, end: Int) {
 }
 
 // The token takes the level lower than it has ever been.
-pub spec fn is_stray(kinds: [Kind], at: Int) -> Bool {
+spec fn is_stray(kinds: [Kind], at: Int) -> Bool {
   0 <= at < kinds.size
     and level(kinds, at + 1) == level(kinds, at) - 1
     and never_below(kinds, 0, at, level(kinds, at))
 }
 
 // The token raises the level for good.
-pub spec fn is_unclosed(kinds: [Kind], at: Int) -> Bool {
+spec fn is_unclosed(kinds: [Kind], at: Int) -> Bool {
   0 <= at < kinds.size
     and level(kinds, at + 1) == level(kinds, at) + 1
     and never_below(kinds, at + 1, kinds.size, level(kinds, at + 1))
@@ -112,6 +112,27 @@ pub proof fn unmatched_by_levels(kinds: [Kind], at: Int) {
   claim is_unmatched(kinds, at) == (is_stray(kinds, at) or is_unclosed(kinds, at))
 
   if 0 <= at < kinds.size { partner_by_levels(kinds, at, 0, kinds.size) }
+}
+
+// `found` is, in order, a span's stray closers that stay above one level, and its unclosed openers
+// that start at or below another.
+pub spec fn lists_unmatched(
+  kinds: [Kind],
+  start: Int,
+  end: Int,
+  found: [Size],
+  above: Int,
+  up_to: Int,
+) -> Bool {
+  is_rising = every index in 1..found.size { found[index - 1] < found[index] }
+  is_rising and every at: Size {
+    found.has(at) == (start <= at < end and is_reached(kinds, at, above, up_to))
+  }
+}
+
+spec fn is_reached(kinds: [Kind], at: Int, above: Int, up_to: Int) -> Bool {
+  (is_stray(kinds, at) and level(kinds, at + 1) > above)
+    or (is_unclosed(kinds, at) and level(kinds, at) <= up_to)
 }
 
 pub proof fn balance_by_levels(kinds: [Kind], start: Int, end: Int) {

@@ -3,6 +3,8 @@
 // All leaves are equally deep, and every node but the root is between a quarter full and full. An
 // edit may leave a node outside those limits, and its parent then mends that on the way back up.
 
+part lemmas/node
+
 import ./chunk { Chunk, Token, spliced }
 import ./summary { Kind, Summary, lies_at, summary_of_part }
 
@@ -275,34 +277,7 @@ pub spec fn tokens_of<T: Owned>(nodes: [Node<T>]) -> [Token<T>] {
   nodes.flat_map(node => node.contents.tokens())
 }
 
+// Counts the tokens before one of the nodes.
 pub spec fn offset_of<T: Owned>(nodes: [Node<T>], index: Int) -> Int {
   tokens_of(nodes[..index]).size
-}
-
-pub proof fn child_lies_at<T: Owned>(nodes: [Node<T>], index: Int) {
-  require 0 <= index < nodes.size
-  claim offset_of(nodes, index + 1) == offset_of(nodes, index) + nodes[index].size()
-  claim identical(
-    tokens_of(nodes),
-    tokens_of(nodes[..index]) + nodes[index].tokens() + tokens_of(nodes[index + 1..]),
-  )
-  claim lies_at(
-    tokens_of(nodes).map(token => token.kind),
-    nodes[index].kinds(),
-    offset_of(nodes, index),
-  )
-}
-
-// Replacing some nodes with others that have the same tokens changes no token.
-proof fn regrouped<T: Owned>(
-  before: [Node<T>],
-  after: [Node<T>],
-  start: Int,
-  end: Int,
-  others: [Node<T>],
-) {
-  require 0 <= start <= end <= before.size
-  require identical(after, before[..start] + others + before[end..])
-  require identical(tokens_of(others), tokens_of(before[start..end]))
-  claim identical(tokens_of(after), tokens_of(before))
 }

@@ -1,6 +1,8 @@
 // Searches that leap over each node whose summary shows that the answer isn't inside it. A search
 // only enters the nodes that hold its start or its answer, so it takes logarithmic time.
 
+part lemmas/search
+
 import ./node { Node, child_lies_at, offset_of }
 import ./summary {
   Kind, Summary, floor_of_part, level, level_of_part, lies_at, never_below, summary_of_part,
@@ -159,6 +161,7 @@ pub fn summarize<T: Owned>(node: Node<T>, start: Int, end: Int) -> Summary {
   }
 }
 
+// This is the right outcome of a search that goes forward from `gap`.
 pub spec fn Outcome.is_after(self, kinds: [Kind], gap: Int, drop: Int) -> Bool {
   target = level(kinds, gap) - drop
   match self {
@@ -189,49 +192,4 @@ pub spec fn has_to_drop(
   left: Int,
 ) -> Bool {
   never_below(kinds, start, end, target + 1) and left == level(kinds, edge) - target and left > 0
-}
-
-proof fn outcome_after_in_part(
-  whole: [Kind],
-  part: [Kind],
-  offset: Int,
-  gap: Int,
-  drop: Int,
-  outcome: Outcome,
-) {
-  require lies_at(whole, part, offset), 0 <= gap <= part.size, outcome.is_after(part, gap, drop)
-
-  spec target = level(whole, offset + gap) - drop
-  claim match outcome {
-    :found(at) => level(whole, offset + at + 1) == target
-      and never_below(whole, offset + gap, offset + at, target + 1)
-    :missed(left) =>
-      has_to_drop(whole, offset + gap, offset + part.size, target, offset + part.size, left)
-  }
-
-  end = if outcome is :found(at) { at } else { part.size }
-  level_of_part(whole, part, offset, gap)
-  floor_of_part(whole, part, offset, gap, end, level(part, gap) - drop + 1)
-}
-
-proof fn outcome_before_in_part(
-  whole: [Kind],
-  part: [Kind],
-  offset: Int,
-  gap: Int,
-  drop: Int,
-  outcome: Outcome,
-) {
-  require lies_at(whole, part, offset), 0 <= gap <= part.size, outcome.is_before(part, gap, drop)
-
-  spec target = level(whole, offset + gap) - drop
-  claim match outcome {
-    :found(at) => level(whole, offset + at) == target
-      and never_below(whole, offset + at + 1, offset + gap, target + 1)
-    :missed(left) => has_to_drop(whole, offset, offset + gap, target, offset, left)
-  }
-
-  start = if outcome is :found(at) { at + 1 } else { 0 }
-  level_of_part(whole, part, offset, gap)
-  floor_of_part(whole, part, offset, start, gap, level(part, gap) - drop + 1)
 }

@@ -4,6 +4,8 @@
 // depth it can be negative, so a run's levels don't depend on what came before the run. A pair is
 // an opener and the first closer after it that returns to the opener's level.
 
+part lemmas/summary
+
 // A token's step is what it adds to the level.
 pub table Kind | step: Int {
   opener       | 1
@@ -55,6 +57,7 @@ pub spec fn is_lowest(kinds: [Kind], start: Int, end: Int, floor: Int) -> Bool {
   never_below(kinds, start, end, floor) and not never_below(kinds, start, end, floor + 1)
 }
 
+// This is the summary of the tokens from `start` up to `end`.
 pub spec fn Summary.covers(self, kinds: [Kind], start: Int, end: Int) -> Bool {
   @size == end - start
     and @net == level(kinds, end) - level(kinds, start)
@@ -62,52 +65,3 @@ pub spec fn Summary.covers(self, kinds: [Kind], start: Int, end: Int) -> Bool {
 }
 
 pub spec fn Summary.describes(self, kinds: [Kind]) -> Bool { @covers(kinds, 0, kinds.size) }
-
-// `part` is the tokens of `whole` that start at `offset`.
-pub spec fn lies_at(whole: [Kind], part: [Kind], offset: Int) -> Bool {
-  0 <= offset <= whole.size - part.size
-    and every at in 0..part.size { whole[offset + at] == part[at] }
-}
-
-pub proof fn level_of_part(whole: [Kind], part: [Kind], offset: Int, gap: Int) {
-  require lies_at(whole, part, offset), 0 <= gap <= part.size
-  claim level(whole, offset + gap) == level(whole, offset) + level(part, gap)
-
-  if gap > 0 { level_of_part(whole, part, offset, gap - 1) }
-}
-
-pub proof fn floor_of_part(
-  whole: [Kind],
-  part: [Kind],
-  offset: Int,
-  start: Int,
-  end: Int,
-  floor: Int,
-) {
-  require lies_at(whole, part, offset), 0 <= start, end <= part.size
-  claim never_below(part, start, end, floor)
-    == never_below(whole, offset + start, offset + end, level(whole, offset) + floor)
-  decreases end - start + 1
-
-  if start <= end {
-    level_of_part(whole, part, offset, end)
-    floor_of_part(whole, part, offset, start, end - 1, floor)
-  }
-}
-
-pub proof fn summary_of_part(
-  whole: [Kind],
-  part: [Kind],
-  offset: Int,
-  start: Int,
-  end: Int,
-  summary: Summary,
-) {
-  require lies_at(whole, part, offset),
-    0 <= start <= end <= part.size,
-    summary.covers(part, start, end)
-  claim summary.covers(whole, offset + start, offset + end)
-
-  level_of_part(whole, part, offset, start)
-  floor_of_part(whole, part, offset, start, end, level(part, start) + summary.lowest)
-}
