@@ -106,6 +106,7 @@ fn only_child<T: Owned>(take node: Node<T>) -> Node<T> {
   }
 }
 
+// allow(may-not-terminate): Each call goes one level down the tree.
 fn Node.remove(edit self, start: Int, end: Int, edit removed: List<Token<T>>) {
   proved require 0 <= start <= end <= @size()
   claim identical(@tokens(), spliced((old self).tokens(), start, end, []))
@@ -144,6 +145,7 @@ fn Node.remove(edit self, start: Int, end: Int, edit removed: List<Token<T>>) {
 
 // Merges each underfull node with a neighbor. A node that has no neighbor stays underfull, but then
 // so is its parent, and merging that parent gives it one.
+// allow(may-not-terminate): Each merge leaves fewer underfull nodes, and recurses one level down.
 fn merge_underfull<T: Owned>(edit nodes: List<Node<T>>) {
   claim identical(tokens_of(nodes), tokens_of(old nodes))
 
