@@ -21,3 +21,10 @@
    refused, and changes nothing.
 6. A keystroke or a query takes logarithmic time, however far away its answer is and whatever edits
    came before.
+
+## Other rules
+- An unmatched bracket is an item like any plain token, so the tokens after an unclosed opener are
+  its siblings, though they're deeper.
+- Either bracket of a pair stands for the whole pair when asking for a sibling.
+- An empty span is balanced, can be wrapped, and stays empty under `grow`.
+- A cursor that touches a pair from outside isn't in it, so `expand` goes to the pair around both.
