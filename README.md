@@ -74,7 +74,7 @@ that returns:
 - `wrap` succeeds exactly when the span is balanced. The two new brackets are then partners, and no
   other bracket's partner changes. If it fails, nothing changes.
 
-The proofs are checked for sequences of Int and of Char. No code looks inside a token's value.
+The proofs are checked for sequences of Int. No code looks inside a token's value.
 
 ## What's only tested
 - The siblings, `expand` and `unmatched_count` are compared with a plain model, on every sequence of
