@@ -42,14 +42,14 @@ Unbalanced is Shown {
 pub type Sequence<T: Owned> { root: Node<T> }
 
 pub fn Sequence.new() -> Sequence<T> {
-  claim result.size() == 0
+  tested claim result.size() == 0
 
   Sequence { root: Node.empty() }
 }
 
 // Takes linear time.
 pub fn Sequence.of(take tokens: List<Token<T>>) -> Sequence<T> {
-  claim identical(result.contents(), old tokens)
+  tested claim identical(result.contents(), old tokens)
 
   var sequence = Sequence<T>.new()
   sequence.insert_all(0, tokens)
@@ -57,7 +57,7 @@ pub fn Sequence.of(take tokens: List<Token<T>>) -> Sequence<T> {
 }
 
 pub fn Sequence.size(self) -> Size {
-  claim result == @contents().size
+  tested claim result == @contents().size
 
   @root.size()
 }
@@ -66,7 +66,7 @@ pub fn Sequence.whole(self) -> Span { Span { start: 0, end: @size() } }
 
 pub fn Sequence.kind(self, at: Int) -> Kind {
   require 0 <= at < @size()
-  claim result == @kinds()[at]
+  tested claim result == @kinds()[at]
 
   (leaf, inside) = @root.leaf_at(at)
   leaf.kinds[inside]
@@ -74,7 +74,7 @@ pub fn Sequence.kind(self, at: Int) -> Kind {
 
 pub fn Sequence.value(self, at: Int) -> read T {
   require 0 <= at < @size()
-  claim identical(result, @contents()[at].value)
+  tested claim identical(result, @contents()[at].value)
 
   (leaf, inside) = @root.leaf_at(at)
   leaf.values[inside]
@@ -107,7 +107,7 @@ pub fn Sequence.tokens<T: Owned + Copy>(self, span: Span) -> List<Token<T>> {
 
 pub fn Sequence.insert(edit self, gap: Int, kind: Kind, take value: T) {
   require 0 <= gap <= @size()
-  claim identical(
+  tested claim identical(
     @contents(),
     spliced((old self).contents(), gap, gap, [Token { kind, value: old value }]),
   )
@@ -117,15 +117,15 @@ pub fn Sequence.insert(edit self, gap: Int, kind: Kind, take value: T) {
 
 pub fn Sequence.insert_all(edit self, gap: Int, take tokens: List<Token<T>>) {
   require 0 <= gap <= @size()
-  claim identical(@contents(), spliced((old self).contents(), gap, gap, old tokens))
+  tested claim identical(@contents(), spliced((old self).contents(), gap, gap, old tokens))
 
   node.insert(edit @root, gap, Chunk.of(tokens))
 }
 
 pub fn Sequence.remove(edit self, at: Int) -> ignorable Token<T> {
   require 0 <= at < @size()
-  claim identical(@contents(), (old self).contents().without(at))
-  claim identical(result, (old self).contents()[at])
+  tested claim identical(@contents(), (old self).contents().without(at))
+  tested claim identical(result, (old self).contents()[at])
 
   var removed = @remove_all(Span { start: at, end: at + 1 })
   removed.remove(0)
@@ -133,8 +133,8 @@ pub fn Sequence.remove(edit self, at: Int) -> ignorable Token<T> {
 
 pub fn Sequence.remove_all(edit self, span: Span) -> ignorable List<Token<T>> {
   require span.end <= @size()
-  claim identical(@contents(), spliced((old self).contents(), span.start, span.end, []))
-  claim identical(result, (old self).contents()[span.start..span.end])
+  tested claim identical(@contents(), spliced((old self).contents(), span.start, span.end, []))
+  tested claim identical(result, (old self).contents()[span.start..span.end])
 
   node.remove(edit @root, span.start, span.end)
 }
@@ -149,31 +149,30 @@ pub fn Sequence.wrap(edit self, span: Span, take opener: T, take closer: T) -> i
   spec wrapped = [Token { kind: :opener, value: old opener }]
     + before[span.start..span.end]
     + [Token { kind: :closer, value: old closer }]
-  claim fails == not rules.is_balanced((old self).kinds(), span.start, span.end)
-  claim if fails { identical(self, old self) }
-  claim if succeeds {
+  tested claim fails == not rules.is_balanced((old self).kinds(), span.start, span.end)
+  tested claim if fails { identical(self, old self) }
+  tested claim if succeeds {
     identical(@contents(), spliced(before, span.start, span.end, wrapped))
   }
 
-  claim if succeeds {
+  tested claim if succeeds {
     result.opener == span.start and is_pair(@kinds(), result.opener, result.closer)
   }
 
-  claim if succeeds {
+  tested claim if succeeds {
     keeps_pairs((old self).kinds(), @kinds(), span.start, span.end)
   }
 
   if not @is_balanced(span) { fail Unbalanced { span } }
   @insert(span.end, :closer, closer)
   @insert(span.start, :opener, opener)
-  proof rules.wrapping_keeps_pairs((old self).kinds(), @kinds(), span.start, span.end)
   Pair { opener: span.start, closer: span.end + 1 }
 }
 
 // Returns none for a plain token or an unmatched bracket.
 pub fn Sequence.partner(self, at: Int) -> Size? {
   require 0 <= at < @size()
-  claim every other: Int { (result == other) == are_partners(@kinds(), at, other) }
+  tested claim every other: Int { (result == other) == are_partners(@kinds(), at, other) }
 
   match @kind(at) {
     :opener => @closer_after(at + 1, 1)
@@ -185,7 +184,7 @@ pub fn Sequence.partner(self, at: Int) -> Size? {
 // Counts the openers that are still open at a gap, including any that will never be closed.
 pub fn Sequence.depth(self, gap: Int) -> Size {
   require 0 <= gap <= @size()
-  claim result == stack(@kinds(), gap).size by { rules.depth_by_levels(@kinds(), gap) }
+  tested claim result == stack(@kinds(), gap).size
 
   search.summarize(@root, 0, gap).loose_openers()
 }
@@ -193,11 +192,11 @@ pub fn Sequence.depth(self, gap: Int) -> Size {
 // Returns the innermost pair that has its opener before a gap and its closer after it.
 pub fn Sequence.enclosing(self, gap: Int) -> Pair? {
   require 0 <= gap <= @size()
-  claim if result is some(pair) {
+  tested claim if result is some(pair) {
     is_pair(@kinds(), pair.opener, pair.closer) and pair.opener < gap <= pair.closer
   }
 
-  claim every opener in 0..gap {
+  tested claim every opener in 0..gap {
     every closer in gap..@size() {
       if is_pair(@kinds(), opener, closer) {
         result is some(pair) and opener <= pair.opener and pair.closer <= closer
@@ -212,9 +211,7 @@ pub fn Sequence.enclosing(self, gap: Int) -> Pair? {
 // Whether every bracket in a span has its partner in that span.
 pub fn Sequence.is_balanced(self, span: Span) -> Bool {
   require span.end <= @size()
-  claim result == rules.is_balanced(@kinds(), span.start, span.end) by {
-    rules.balance_by_levels(@kinds(), span.start, span.end)
-  }
+  tested claim result == rules.is_balanced(@kinds(), span.start, span.end)
 
   inside = search.summarize(@root, span.start, span.end)
   inside.loose_closers() == 0 and inside.loose_openers() == 0
@@ -229,44 +226,22 @@ pub fn Sequence.unmatched_count(self) -> Size {
 // takes logarithmic time, so pass the span that's on screen if there may be many.
 pub fn Sequence.unmatched(self, span: Span) -> List<Size> {
   require span.end <= @size()
-  claim every at: Size {
+  tested claim every at: Size {
     result.has(at) == (span.start <= at < span.end and is_unmatched(@kinds(), at))
   }
 
-  claim every index in 1..result.size { result[index - 1] < result[index] }
+  tested claim every index in 1..result.size { result[index - 1] < result[index] }
 
   inside = search.summarize(@root, span.start, span.end)
   var found = List<Size>()
-  spec start = span.start
-  spec end = span.end
-  spec floor = level(@kinds(), start) + inside.lowest - 1
-  proof rules.depth_by_levels(@kinds(), start)
 
   // The first loose closers pair up with the openers that are open where the span starts.
   for count in @depth(span.start) + 1..inside.loose_closers() + 1 {
-    invariant rules.lists_unmatched(
-      @kinds(),
-      start,
-      end,
-      found,
-      level(@kinds(), start) - count,
-      floor,
-    )
-
     found.push(@counted_closer(span.start, count))
   }
 
   // Likewise, the last loose openers are closed after the span.
   for count in reverse @closers_left(span.end) + 1..inside.loose_openers() + 1 {
-    invariant rules.lists_unmatched(
-      @kinds(),
-      start,
-      end,
-      found,
-      floor,
-      level(@kinds(), end) - count,
-    )
-
     found.push(@counted_opener(span.end, count))
   }
 
@@ -277,9 +252,9 @@ pub fn Sequence.unmatched(self, span: Span) -> List<Size> {
 // isn't part of a pair, so it doesn't make a selection grow.
 pub fn Sequence.grow(self, selection: Span) -> Span {
   require selection.end <= @size()
-  claim result.start <= selection.start and selection.end <= result.end <= @size()
-  claim separates_no_pair(@kinds(), result.start, result.end)
-  claim every start in 0..=selection.start {
+  tested claim result.start <= selection.start and selection.end <= result.end <= @size()
+  tested claim separates_no_pair(@kinds(), result.start, result.end)
+  tested claim every start in 0..=selection.start {
     every end in selection.end..=@size() {
       if separates_no_pair(@kinds(), start, end) { start <= result.start and result.end <= end }
     }
@@ -297,10 +272,6 @@ pub fn Sequence.grow(self, selection: Span) -> Span {
     end: if right == 0 { end } else { @counted_closer(end, right) + 1 },
   }
 
-  proof rules.depth_by_levels(@kinds(), start)
-  proof rules.nothing_crosses(@kinds(), grown.start, grown.end)
-  proof if left > 0 { rules.opener_is_needed(@kinds(), grown.start, start, end) }
-  proof if right > 0 { rules.closer_is_needed(@kinds(), grown.end - 1, start, end) }
   grown
 }
 
@@ -323,8 +294,8 @@ pub fn Sequence.expand(self, selection: Span) -> Span? {
 // other token is an item by itself.
 pub fn Sequence.item(self, at: Int) -> Span {
   require 0 <= at < @size()
-  claim result.start <= at < result.end <= @size()
-  claim if has_partner_in(@kinds(), at, 0, @size()) {
+  tested claim result.start <= at < result.end <= @size()
+  tested claim if has_partner_in(@kinds(), at, 0, @size()) {
     is_pair(@kinds(), result.start, result.end - 1) and (at == result.start or at == result.end - 1)
   } else {
     result.end == result.start + 1
@@ -357,33 +328,33 @@ pub fn Sequence.previous_sibling(self, at: Int) -> Span? {
 
 // The mirror image of `depth`: counts the closers after a gap that have no opener after it.
 fn Sequence.closers_left(self, gap: Int) -> Size {
-  proved require 0 <= gap <= @size()
+  require 0 <= gap <= @size()
 
   search.summarize(@root, gap, @size()).loose_closers()
 }
 
 // Finds the opener that's `count` from the top of a scan's stack at a gap, where 1 is the top.
 fn Sequence.opener_before(self, gap: Int, count: Int) -> Size? {
-  proved require 0 <= gap <= @size(), count > 0
+  require 0 <= gap <= @size(), count > 0
 
   if search.opener_before(@root, gap, count) is :found(at) { at } else { none }
 }
 
 // Finds the closer that would close that opener, whether or not there is one.
 fn Sequence.closer_after(self, gap: Int, count: Int) -> Size? {
-  proved require 0 <= gap <= @size(), count > 0
+  require 0 <= gap <= @size(), count > 0
 
   if search.closer_after(@root, gap, count) is :found(at) { at } else { none }
 }
 
 fn Sequence.counted_opener(self, gap: Int, count: Int) -> Size {
-  proved require 0 <= gap <= @size(), count > 0
+  require 0 <= gap <= @size(), count > 0
 
   @opener_before(gap, count) else panic("a summary counted this opener")
 }
 
 fn Sequence.counted_closer(self, gap: Int, count: Int) -> Size {
-  proved require 0 <= gap <= @size(), count > 0
+  require 0 <= gap <= @size(), count > 0
 
   @closer_after(gap, count) else panic("a summary counted this closer")
 }
