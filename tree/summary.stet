@@ -13,6 +13,12 @@ pub table Kind | step: Int {
   plain        | 0
 }
 
+const kinds_by_step: [Kind; 3] = [:closer, :plain, :opener]
+
+// The kind of the token that's between two neighboring levels. This is a lookup so that it takes no
+// branch, which would be mispredicted at each bracket.
+pub fn kind_between(before: Int, after: Int) -> Kind { kinds_by_step[after - before + 1] }
+
 // `net` is the level at the run's end, and `lowest` is the least level of any of its gaps. The
 // first gap is at level 0.
 pub data Summary { size: Size = 0, net: Int = 0, lowest: Int = 0 }

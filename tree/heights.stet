@@ -1,0 +1,168 @@
+// The nesting of up to 255 tokens, in a form that vector instructions can search at once.
+//
+// A gap's *height* is its level above the run's lowest gap. It can't exceed the number of tokens,
+// so it fits in a byte. A token's kind isn't stored, since it's the step between two heights.
+//
+// The loops go over rows of 64 bytes, and choose with `&` and `if` in place of skipping work. That
+// lets the compiler turn each into a few instructions with no branch.
+
+import masks
+import ./summary { Kind, Summary, kind_between }
+
+pub const capacity = 255
+
+const gaps = capacity + 1
+const row_size = 64
+const rows = gaps / row_size
+
+// This fills the bytes after the last gap. A search is for something lower than where it starts, so
+// it never stops at one.
+const unused: u8 = 255
+
+pub type Heights { of_gap: [u8; gaps], pub readonly size: u8 }
+
+pub simd fn Heights.of(size: u8, kind_at: fn(Int) -> Kind) -> Heights {
+  var levels = [i16(0); gaps], level: i16 = 0
+  for at in 0..Int(size) {
+    level += i16(kind_at(at).step)
+    levels[at + 1] = level
+  }
+
+  var lowest: i16 = 0, of_gap = [unused; gaps]
+  for gap in 0..gaps { lowest = min(lowest, levels[gap]) }
+  for gap in 0..gaps { of_gap[gap] = u8(levels[gap] - lowest) }
+  var heights = Heights { of_gap, size }
+  heights.truncate(size)
+  heights
+}
+
+pub fn Heights.at(self, gap: u8) -> u8 { @of_gap[gap] }
+
+pub fn Heights.kind(self, at: u8) -> Kind { kind_between(@of_gap[at], @of_gap[at + 1]) }
+
+pub fn Heights.summary(self) -> Summary {
+  Summary { size: @size, net: Int(@at(@size)) - @at(0), lowest: -Int(@at(0)) }
+}
+
+// The least height from gap `start` to gap `end`, including both.
+pub inline fn Heights.lowest(self, start: u8, end: u8) -> u8 {
+  var lows = [unused; row_size]
+  for row in 0..rows {
+    for lane in 0..row_size {
+      gap = u8(row * row_size + lane)
+      lows[lane] =
+        min(lows[lane], if (start <= gap) & (gap <= end) { @of_gap[gap] } else { unused })
+    }
+  }
+
+  var lowest = unused
+  for lane in 0..row_size { lowest = min(lowest, lows[lane]) }
+  lowest
+}
+
+// Finds the first gap from `start` on that's at a height, which is below `start`'s own.
+pub inline fn Heights.first_at(self, start: u8, height: u8) -> Int? {
+  var first = gaps
+  for row in reverse 0..rows {
+    hits = masks.bitmask_x64(lane => {
+      gap = u8(row * row_size + lane)
+      (@of_gap[gap] == height) & (gap >= start)
+    })
+
+    found = row * row_size + hits.trailing_zeros()
+    first = if hits == 0 { first } else { found }
+  }
+
+  if first < gaps { first } else { none }
+}
+
+// The mirror image of `first_at`.
+pub inline fn Heights.last_at(self, end: u8, height: u8) -> Int? {
+  var last = -1
+  for row in 0..rows {
+    hits = masks.bitmask_x64(lane => {
+      gap = u8(row * row_size + lane)
+      (@of_gap[gap] == height) & (gap <= end)
+    })
+
+    found = row * row_size + row_size - 1 - hits.leading_zeros()
+    last = if hits == 0 { last } else { found }
+  }
+
+  if last >= 0 { last } else { none }
+}
+
+pub simd fn Heights.insert(edit self, at: u8, more: Heights) {
+  require at <= @size, Int(@size) + more.size <= capacity
+
+  // These are the lowest gaps of the new tokens and of the whole, by the old heights.
+  added = more.summary()
+  floor = @at(at) + added.lowest
+  lowest = min(min(Int(@lowest(0, at)), floor), @lowest(at, @size) + added.net)
+
+  end = at + more.size
+  @of_gap.copy_items(at, end, Int(@size - at) + 1)
+  @of_gap[Int(at) + 1..Int(end) + 1].copy_from(more.of_gap[1..Int(more.size) + 1])
+  @size += more.size
+  @raise(at, -lowest, end, floor - lowest, added.net - lowest)
+}
+
+// Removes the tokens from `start` up to `end`.
+pub simd fn Heights.remove(edit self, start: u8, end: u8) {
+  require start <= end <= @size
+
+  net = Int(@at(end)) - @at(start)
+  lowest = min(Int(@lowest(0, start)), @lowest(end, @size) - net)
+  @of_gap.copy_items(Int(end) + 1, Int(start) + 1, @size - end)
+  @truncate(@size - (end - start))
+  @raise(start, -lowest, start, 0, -net - lowest)
+}
+
+inline fn Heights.truncate(edit self, size: u8) {
+  for row in 0..rows {
+    for lane in 0..row_size {
+      gap = u8(row * row_size + lane)
+      @of_gap[gap] = if gap <= size { @of_gap[gap] } else { unused }
+    }
+  }
+
+  @size = size
+}
+
+// Adds `front` to the gaps as far as `start`, `middle` to the others as far as `end`, and `back` to
+// the rest. Each may be negative.
+inline fn Heights.raise(edit self, start: u8, front: Int, end: u8, middle: Int, back: Int) {
+  (front_up, front_down) = up_and_down(front)
+  (middle_up, middle_down) = up_and_down(middle)
+  (back_up, back_down) = up_and_down(back)
+  size = @size
+  for row in 0..rows {
+    for lane in 0..row_size {
+      gap = u8(row * row_size + lane)
+      up = if gap <= start {
+        front_up
+      } else if gap <= end {
+        middle_up
+      } else if gap <= size {
+        back_up
+      } else {
+        0
+      }
+
+      down = if gap <= start {
+        front_down
+      } else if gap <= end {
+        middle_down
+      } else if gap <= size {
+        back_down
+      } else {
+        0
+      }
+
+      @of_gap[gap] = @of_gap[gap] + up - down
+    }
+  }
+}
+
+// A byte can't hold a change of either sign, so one is a rise and a fall, of which one is 0.
+inline fn up_and_down(change: Int) -> (u8, u8) { (u8(max(change, 0)), u8(max(-change, 0))) }
