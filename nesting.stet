@@ -8,16 +8,16 @@ pub module
 import ./rules {
   are_partners, has_partner_in, is_pair, is_unmatched, keeps_pairs, separates_no_pair, stack,
 }
-import ./tree/chunk { Chunk, spliced }
-import ./tree/node { Node }
+import ./tree/leaf { Leaf, spliced }
+import ./tree/node { Branch }
 import ./tree/search
-import ./tree/summary { level }
+import ./tree/summary
 
 // A token is an `:opener`, a `:closer` or `:plain`.
 pub type Kind = summary.Kind
 
 // A token's `kind`, and any `value` that you want to keep with it.
-pub type Token<T: Owned> = chunk.Token<T>
+pub type Token<T: Owned> = leaf.Token<T>
 
 // The tokens from gap `start` to gap `end`.
 pub data Span { start: Size, end: Size } where start <= end
@@ -39,12 +39,13 @@ Unbalanced is Shown {
   }
 }
 
-pub type Sequence<T: Owned> { root: Node<T> }
+pub type Sequence<T: Owned> { root: Branch<T> }
+  tested claim @root.is_sound()
 
 pub fn Sequence.new() -> Sequence<T> {
   tested claim result.size() == 0
 
-  Sequence { root: Node.empty() }
+  Sequence { root: Branch.empty() }
 }
 
 // Takes linear time.
@@ -68,16 +69,16 @@ pub fn Sequence.kind(self, at: Int) -> Kind {
   require 0 <= at < @size()
   tested claim result == @kinds()[at]
 
-  (leaf, inside) = @root.leaf_at(at)
-  leaf.kinds[inside]
+  place = search.locate(@root, at)
+  place.leaf.heights.kind(place.at)
 }
 
 pub fn Sequence.value(self, at: Int) -> read T {
   require 0 <= at < @size()
   tested claim identical(result, @contents()[at].value)
 
-  (leaf, inside) = @root.leaf_at(at)
-  leaf.values[inside]
+  place = search.locate(@root, at)
+  place.leaf.values[place.at]
 }
 
 // Calls `visit` with the position, kind and value of each token in a span, in order. It stops at
@@ -89,9 +90,12 @@ pub fn Sequence.each<T: Owned, E>(self, span: Span, visit: fn(Int, Kind, T) fail
   while at < span.end {
     decreases span.end - at
 
-    (leaf, first) = @root.leaf_at(at)
-    count = min(leaf.kinds.size - first, span.end - at)
-    for i in 0..count { visit(at + i, leaf.kinds[first + i], leaf.values[first + i]) }
+    place = search.locate(@root, at)
+    count = min(Int(place.leaf.size() - place.at), span.end - at)
+    for i in 0..count {
+      visit(at + i, place.leaf.heights.kind(u8(place.at + i)), place.leaf.values[place.at + i])
+    }
+
     at += count
   }
 }
@@ -101,6 +105,7 @@ pub fn Sequence.tokens<T: Owned + Copy>(self, span: Span) -> List<Token<T>> {
   require span.end <= @size()
 
   var tokens = List<Token<T>>()
+  tokens.reserve_exact(span.end - span.start)
   @each(span, (_, kind, value) => tokens.push(Token { kind, value }))
   tokens
 }
@@ -112,14 +117,14 @@ pub fn Sequence.insert(edit self, gap: Int, kind: Kind, take value: T) {
     spliced((old self).contents(), gap, gap, [Token { kind, value: old value }]),
   )
 
-  @insert_all(gap, [Token { kind, value }])
+  node.insert(edit @root, gap, Leaf.of([value], _ => kind))
 }
 
 pub fn Sequence.insert_all(edit self, gap: Int, take tokens: List<Token<T>>) {
   require 0 <= gap <= @size()
   tested claim identical(@contents(), spliced((old self).contents(), gap, gap, old tokens))
 
-  node.insert(edit @root, gap, Chunk.of(tokens))
+  node.insert_all(edit @root, gap, tokens)
 }
 
 pub fn Sequence.remove(edit self, at: Int) -> ignorable Token<T> {
@@ -175,8 +180,8 @@ pub fn Sequence.partner(self, at: Int) -> Size? {
   tested claim every other: Int { (result == other) == are_partners(@kinds(), at, other) }
 
   match @kind(at) {
-    :opener => @closer_after(at + 1, 1)
-    :closer => @opener_before(at, 1)
+    :opener => @closer_after(at + 1, @height(at))
+    :closer => @opener_before(at, @height(at + 1))
     :plain => none
   }
 }
@@ -186,7 +191,7 @@ pub fn Sequence.depth(self, gap: Int) -> Size {
   require 0 <= gap <= @size()
   tested claim result == stack(@kinds(), gap).size
 
-  search.summarize(@root, 0, gap).loose_openers()
+  @height(gap) - @lowest(0, gap)
 }
 
 // Returns the innermost pair that has its opener before a gap and its closer after it.
@@ -205,7 +210,8 @@ pub fn Sequence.enclosing(self, gap: Int) -> Pair? {
   }
 
   // If the innermost open bracket is never closed, then neither are those around it.
-  Pair { opener: try @opener_before(gap, 1), closer: try @closer_after(gap, 1) }
+  outside = @height(gap) - 1
+  Pair { opener: try @opener_before(gap, outside), closer: try @closer_after(gap, outside) }
 }
 
 // Whether every bracket in a span has its partner in that span.
@@ -213,13 +219,13 @@ pub fn Sequence.is_balanced(self, span: Span) -> Bool {
   require span.end <= @size()
   tested claim result == rules.is_balanced(@kinds(), span.start, span.end)
 
-  inside = search.summarize(@root, span.start, span.end)
-  inside.loose_closers() == 0 and inside.loose_openers() == 0
+  height = @height(span.start)
+  @height(span.end) == height and @lowest(span.start, span.end) == height
 }
 
 // Counts the whole sequence's unmatched brackets, in constant time.
 pub fn Sequence.unmatched_count(self) -> Size {
-  @root.summary.loose_closers() + @root.summary.loose_openers()
+  @root.summary().loose_closers() + @root.summary().loose_openers()
 }
 
 // Lists, in order, the brackets in a span that have no partner anywhere in the sequence. Each one
@@ -232,17 +238,18 @@ pub fn Sequence.unmatched(self, span: Span) -> List<Size> {
 
   tested claim every index in 1..result.size { result[index - 1] < result[index] }
 
-  inside = search.summarize(@root, span.start, span.end)
+  Span { start, end } = span
+  lowest = @lowest(start, end)
   var found = List<Size>()
 
-  // The first loose closers pair up with the openers that are open where the span starts.
-  for count in @depth(span.start) + 1..inside.loose_closers() + 1 {
-    found.push(@counted_closer(span.start, count))
+  // A stray closer goes lower than every gap before it.
+  for height in reverse lowest..@lowest(0, start) {
+    found.push(@closer_after(start, height) else panic("the span goes this low"))
   }
 
-  // Likewise, the last loose openers are closed after the span.
-  for count in reverse @closers_left(span.end) + 1..inside.loose_openers() + 1 {
-    found.push(@counted_opener(span.end, count))
+  // Likewise, an unclosed opener starts lower than every gap after it.
+  for height in lowest..@lowest(end, @size()) {
+    found.push(@opener_before(end, height) else panic("the span goes this low"))
   }
 
   found
@@ -261,18 +268,12 @@ pub fn Sequence.grow(self, selection: Span) -> Span {
   }
 
   Span { start, end } = selection
-  inside = search.summarize(@root, start, end)
+  lowest = @lowest(start, end)
 
-  // These count the selected brackets whose partners are to the left and to the right. Pairs nest,
-  // so reaching the farthest partner on a side takes in the others, and separates no new pair.
-  left = min(inside.loose_closers(), @depth(start))
-  right = min(inside.loose_openers(), @closers_left(end))
-  grown = Span {
-    start: if left == 0 { start } else { @counted_opener(start, left) },
-    end: if right == 0 { end } else { @counted_closer(end, right) + 1 },
-  }
-
-  grown
+  // The selected brackets that have partners outside it are those that lead down to its lowest gap.
+  // Pairs nest, so reaching the farthest partner on a side takes in the others, and separates no
+  // new pair.
+  Span { start: @reach_back(start, lowest), end: @reach_forward(end, lowest) }
 }
 
 // Takes one step of an editor's "expand selection". That's the first of these that's larger than
@@ -326,37 +327,36 @@ pub fn Sequence.previous_sibling(self, at: Int) -> Span? {
   if previous.end == gap { previous } else { none }
 }
 
-// The mirror image of `depth`: counts the closers after a gap that have no opener after it.
-fn Sequence.closers_left(self, gap: Int) -> Size {
-  require 0 <= gap <= @size()
-
-  search.summarize(@root, gap, @size()).loose_closers()
+// Returns the nearest gap up to `end` that's at a height, or that's lowest if none goes so low.
+fn Sequence.reach_back(self, end: Size, height: Int) -> Size {
+  if @height(end) == height { return end }
+  if @opener_before(end, height) is some(opener) { return opener }
+  lowest = @lowest(0, end)
+  if @height(end) == lowest { return end }
+  @opener_before(end, lowest) else panic("some gap is lowest")
 }
 
-// Finds the opener that's `count` from the top of a scan's stack at a gap, where 1 is the top.
-fn Sequence.opener_before(self, gap: Int, count: Int) -> Size? {
-  require 0 <= gap <= @size(), count > 0
-
-  if search.opener_before(@root, gap, count) is :found(at) { at } else { none }
+// The mirror image of `reach_back`.
+fn Sequence.reach_forward(self, start: Size, height: Int) -> Size {
+  if @height(start) == height { return start }
+  if @closer_after(start, height) is some(closer) { return closer + 1 }
+  lowest = @lowest(start, @size())
+  if @height(start) == lowest { return start }
+  1 + (@closer_after(start, lowest) else panic("some gap is lowest"))
 }
 
-// Finds the closer that would close that opener, whether or not there is one.
-fn Sequence.closer_after(self, gap: Int, count: Int) -> Size? {
-  require 0 <= gap <= @size(), count > 0
+fn Sequence.height(self, gap: Int) -> Int { search.locate(@root, gap).height() }
 
-  if search.closer_after(@root, gap, count) is :found(at) { at } else { none }
+fn Sequence.lowest(self, start: Int, end: Int) -> Int { search.lowest(@root, start, end) }
+
+// Finds the last opener before a gap that rises from a height, which is below the gap's own.
+fn Sequence.opener_before(self, gap: Int, height: Int) -> Size? {
+  try search.last_at(@root, gap, height)
 }
 
-fn Sequence.counted_opener(self, gap: Int, count: Int) -> Size {
-  require 0 <= gap <= @size(), count > 0
-
-  @opener_before(gap, count) else panic("a summary counted this opener")
-}
-
-fn Sequence.counted_closer(self, gap: Int, count: Int) -> Size {
-  require 0 <= gap <= @size(), count > 0
-
-  @closer_after(gap, count) else panic("a summary counted this closer")
+// Finds the first closer after a gap that falls to a height, which is below the gap's own.
+fn Sequence.closer_after(self, gap: Int, height: Int) -> Size? {
+  (try search.first_at(@root, gap, height)) - 1
 }
 
 // All the tokens as one list, for claims.

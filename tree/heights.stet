@@ -166,3 +166,10 @@ inline fn Heights.raise(edit self, start: u8, front: Int, end: u8, middle: Int, 
 
 // A byte can't hold a change of either sign, so one is a rise and a fall, of which one is 0.
 inline fn up_and_down(change: Int) -> (u8, u8) { (u8(max(change, 0)), u8(max(-change, 0))) }
+
+// Some run of tokens has these heights.
+pub spec fn Heights.is_sound(self) -> Bool {
+  @of_gap[..=@size].has(0)
+    and every at in 0..@size { -1 <= @of_gap[at + 1] - @of_gap[at] <= 1 }
+    and every gap in @size + 1..gaps { @of_gap[gap] == unused }
+}

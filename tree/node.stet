@@ -1,285 +1,277 @@
-// A B-tree of tokens, in which every node has a summary of all the tokens below it.
+// A B-tree of tokens, in which every branch records each child's size and lowest height.
 //
-// All leaves are equally deep, and every node but the root is between a quarter full and full. An
-// edit may leave a node outside those limits, and its parent then mends that on the way back up.
+// All leaves are equally deep, and the root is always a branch. Every other node is between a
+// quarter full and full, except for the leaf of a tree that has only one. An edit may leave a node
+// outside those limits, and its parent then mends that on the way back up.
 
-part lemmas/node
+import ./heights
+import ./index { Index }
+import ./leaf { Leaf, Token, leaves_of, spliced }
+import ./summary { Kind, Summary }
 
-import ./chunk { Chunk, Token, spliced }
-import ./summary { Kind, Summary, lies_at, summary_of_part }
+pub type Branch<T: Owned> { pub readonly index: Index, pub readonly children: Children<T> }
 
-const leaf_capacity = 64
-const branch_capacity = 16
+pub type Children<T: Owned> = leaves(List<Leaf<T>>) | branches(List<Branch<T>>)
 
-pub type Node<T: Owned> { pub readonly summary: Summary, pub readonly contents: Contents<T> }
-  claim @summary.describes(@contents.kinds())
+pub fn Branch.empty() -> Branch<T> { Branch.of(:leaves([Leaf.empty()])) }
 
-pub type Contents<T: Owned> = leaf(Chunk<T>) | branch(List<Node<T>>)
-
-pub fn Node.empty() -> Node<T> { Node.of(:leaf(Chunk.of([]))) }
-
-fn Node.of(take contents: Contents<T>) -> Node<T> {
-  Node { summary: contents.summarize(), contents }
+fn Branch.of(take children: Children<T>) -> Branch<T> {
+  Branch { index: children.index(), children }
 }
 
-pub fn Node.size(self) -> Size { @summary.size }
+pub fn Branch.summary(self) -> Summary { @index.summary }
 
-// Returns the leaf that has a token, and the token's position in that leaf.
-pub fn Node.leaf_at(self, at: Int) -> (read Chunk<T>, Int) {
-  require 0 <= at < @size()
-  claim 0 <= result.1 < result.0.kinds.size
-    and identical(result.0.tokens()[result.1], @tokens()[at])
+pub fn Branch.size(self) -> Size { @index.summary.size }
 
-  match @contents {
-    :leaf(chunk) => (chunk, at)
-    :branch(children) => {
-      (index, offset) = locate(children, at)
-      children[index].leaf_at(at - offset)
+// Inserts one leaf's tokens into a whole tree.
+pub fn insert<T: Owned>(edit root: Branch<T>, gap: Int, take more: Leaf<T>) {
+  require 0 <= gap <= root.size()
+
+  root.insert(gap, more)
+  grow_taller(edit root)
+}
+
+simd fn Branch.insert(edit self, gap: Int, take more: Leaf<T>) {
+  slot = @index.slot_at(gap)
+  inside = gap - @index.starts[slot]
+  match edit @children {
+    :leaves(leaves) => {
+      before = leaves[slot].heights.summary()
+      if take leaves[slot].insert(u8(inside), more) is some(rest) {
+        leaves.reserve_exact(1)
+        leaves.insert(slot + 1, rest)
+      } else {
+        return @index.update(slot, before, leaves[slot].heights.summary())
+      }
     }
-  }
-}
+    :branches(branches) => {
+      before = branches[slot].summary()
+      branches[slot].insert(inside, more)
+      if not branches[slot].is_overfull() {
+        return @index.update(slot, before, branches[slot].summary())
+      }
 
-// Returns the child that has the token at a position, and the number of tokens before that child.
-// The position after the last token belongs to the last child.
-fn locate<T: Owned>(children: [Node<T>], at: Int) -> (Int, Int) {
-  require not children.is_empty()
-  proved require 0 <= at <= tokens_of(children).size
-  claim 0 <= result.0 < children.size and result.1 == offset_of(children, result.0) <= at
-  claim result.0 == children.size - 1 or at < offset_of(children, result.0 + 1)
-
-  var index = 0, offset = 0
-  while index < children.size - 1 and at >= offset + children[index].size() {
-    offset += children[index].size()
-    index += 1
-  }
-
-  (index, offset)
-}
-
-// Inserts any number of tokens into a whole tree, which gets taller if its root overflows.
-pub fn insert<T: Owned>(edit root: Node<T>, at: Int, take more: Chunk<T>) {
-  require 0 <= at <= root.size()
-  claim identical(root.tokens(), spliced((old root).tokens(), at, at, (old more).tokens()))
-
-  root.insert(at, more)
-  while root.contents.is_overfull() {
-    root = Node.of(:branch(split(replace(edit root, Node.empty()))))
-  }
-}
-
-fn Node.insert(edit self, at: Int, take more: Chunk<T>) {
-  proved require 0 <= at <= @size()
-  claim identical(@tokens(), spliced((old self).tokens(), at, at, (old more).tokens()))
-
-  match edit @contents {
-    :leaf(chunk) => chunk.insert(at, more)
-    :branch(children) => {
-      (index, offset) = locate(children, at)
-      proof child_lies_at(children, index)
-      children[index].insert(at - offset, more)
-      split_if_overfull(edit children, index)
+      split_if_overfull(edit branches, slot)
     }
   }
 
-  @summary = @contents.summarize()
+  @reindex()
+}
+
+// Inserts any number of tokens into a whole tree.
+pub fn insert_all<T: Owned>(edit root: Branch<T>, gap: Int, take tokens: List<Token<T>>) {
+  require 0 <= gap <= root.size()
+
+  var more = leaves_of(tokens)
+  if more.size == 1 { return insert(edit root, gap, more.remove(0)) }
+  if more.is_empty() { return }
+  root.insert_leaves(gap, more)
+  grow_taller(edit root)
+}
+
+fn Branch.insert_leaves(edit self, gap: Int, take more: List<Leaf<T>>) {
+  slot = @index.slot_at(gap)
+  inside = gap - @index.starts[slot]
+  match edit @children {
+    :leaves(leaves) => {
+      rest = leaves[slot].split_off(u8(inside))
+      leaves.reserve_exact(more.size + 1)
+      leaves.insert(slot + 1, rest)
+      leaves.replace_range(slot + 1, slot + 1, more)
+      merge_leaves(edit leaves)
+    }
+    :branches(branches) => {
+      branches[slot].insert_leaves(inside, more)
+      split_if_overfull(edit branches, slot)
+    }
+  }
+
+  @reindex()
+}
+
+fn grow_taller<T: Owned>(edit root: Branch<T>) {
+  while root.is_overfull() {
+    root.children = :branches(split(replace(edit root.children, :leaves([]))))
+    root.reindex()
+  }
 }
 
 // Removes a range from a whole tree, which gets shorter while its root has only one child.
-pub fn remove<T: Owned>(edit root: Node<T>, start: Int, end: Int) -> List<Token<T>> {
+pub fn remove<T: Owned>(edit root: Branch<T>, start: Int, end: Int) -> List<Token<T>> {
   require 0 <= start <= end <= root.size()
-  claim identical(root.tokens(), spliced((old root).tokens(), start, end, []))
-  claim identical(result, (old root).tokens()[start..end])
 
   var removed = List<Token<T>>()
+  if start == end { return removed }
+  removed.reserve_exact(end - start)
   root.remove(start, end, edit removed)
-  while root.contents is :branch([_]) { root = only_child(replace(edit root, Node.empty())) }
+  while edit root.children is :branches(branches) and branches.size == 1 {
+    root = branches.remove(0)
+  }
+
   removed
 }
 
-fn only_child<T: Owned>(take node: Node<T>) -> Node<T> {
-  match take node.contents {
-    :leaf(_) => panic("only a branch has a child")
-    :branch(children) => {
-      var rest = take children
-      rest.remove(0)
-    }
-  }
-}
-
 // allow(may-not-terminate): Each call goes one level down the tree.
-fn Node.remove(edit self, start: Int, end: Int, edit removed: List<Token<T>>) {
-  proved require 0 <= start <= end <= @size()
-  claim identical(@tokens(), spliced((old self).tokens(), start, end, []))
-  claim identical(removed, old removed + (old self).tokens()[start..end])
-
-  match edit @contents {
-    :leaf(chunk) => chunk.remove(start, end, edit removed)
-    :branch(children) => {
-      spec before = children
-      spec all = tokens_of(before)
-      var offset = 0
-      for index, edit child in children {
-        invariant children.size == before.size and identical(children[index..], before[index..])
-        invariant offset == offset_of(before, index) <= all.size
-        invariant identical(
-          tokens_of(children[..index]),
-          spliced(all[..offset], min(start, offset), min(end, offset), []),
-        )
-        invariant identical(removed, old removed + all[min(start, offset)..min(end, offset)])
-
-        proof child_lies_at(before, index)
-        size = child.size()
-        if start < offset + size and offset < end {
-          child.remove(max(start - offset, 0), min(end - offset, size), edit removed)
-        }
-
-        offset += size
+simd fn Branch.remove(edit self, start: Int, end: Int, edit removed: List<Token<T>>) {
+  first = @index.slot_at(start)
+  last = @index.slot_at(end - 1)
+  match edit @children {
+    :leaves(leaves) => {
+      before = leaves[first].heights.summary()
+      for slot in first..=last {
+        offset = @index.starts[slot]
+        edit leaf = leaves[slot]
+        leaf.remove(u8(max(start - offset, 0)), u8(min(end - offset, leaf.size())), edit removed)
       }
 
-      merge_underfull(edit children)
+      if first == last and not is_underfull(leaves[first]) {
+        return @index.update(first, before, leaves[first].heights.summary())
+      }
+
+      if first < last { leaves.remove_range(first + 1, last) }
+      merge_leaves(edit leaves)
+    }
+    :branches(branches) => {
+      before = branches[first].summary()
+      for slot in first..=last {
+        offset = @index.starts[slot]
+        edit branch = branches[slot]
+        branch.remove(max(start - offset, 0), min(end - offset, branch.size()), edit removed)
+      }
+
+      if first == last and not branches[first].is_underfull() {
+        return @index.update(first, before, branches[first].summary())
+      }
+
+      if first < last { branches.remove_range(first + 1, last) }
+      merge_branches(edit branches)
     }
   }
 
-  @summary = @contents.summarize()
+  @reindex()
 }
 
-// Merges each underfull node with a neighbor. A node that has no neighbor stays underfull, but then
+// Merges each underfull leaf with a neighbor. A leaf that has no neighbor stays underfull, but then
 // so is its parent, and merging that parent gives it one.
-// allow(may-not-terminate): Each merge leaves fewer underfull nodes, and recurses one level down.
-fn merge_underfull<T: Owned>(edit nodes: List<Node<T>>) {
-  claim identical(tokens_of(nodes), tokens_of(old nodes))
+fn merge_leaves<T: Owned>(edit leaves: List<Leaf<T>>) {
+  var slot = 0
 
-  var index = 0
-  while index < nodes.size and nodes.size > 1 {
-    if nodes[index].contents.is_underfull() {
-      spec before = nodes
-      index = min(index, nodes.size - 2)
-      next = nodes.remove(index + 1)
-      nodes[index].append(next)
-      proof regrouped(before, nodes, index, index + 2, [nodes[index]])
-      split_if_overfull(edit nodes, index)
+  // allow(may-not-terminate): Each merge leaves fewer leaves, or fewer that are underfull.
+  while slot < leaves.size and leaves.size > 1 {
+    if is_underfull(leaves[slot]) {
+      slot = min(slot, leaves.size - 2)
+      next = leaves.remove(slot + 1)
+      if take leaves[slot].insert(leaves[slot].size(), next) is some(rest) {
+        leaves.insert(slot + 1, rest)
+      }
     } else {
-      index += 1
+      slot += 1
     }
   }
 }
 
-fn Node.append(edit self, take next: Node<T>) {
-  claim identical(@tokens(), (old self).tokens() + (old next).tokens())
-
-  match edit @contents {
-    :leaf(chunk) => {
-      :leaf(more) = take next.contents else panic("neighbors are equally tall")
-      chunk.insert(chunk.kinds.size, more)
+// allow(may-not-terminate): Each merge leaves fewer underfull nodes, and recurses one level down.
+fn merge_branches<T: Owned>(edit branches: List<Branch<T>>) {
+  var slot = 0
+  while slot < branches.size and branches.size > 1 {
+    if branches[slot].is_underfull() {
+      slot = min(slot, branches.size - 2)
+      next = branches.remove(slot + 1)
+      branches[slot].append(next)
+      split_if_overfull(edit branches, slot)
+    } else {
+      slot += 1
     }
-    :branch(children) => {
-      :branch(more) = take next.contents else panic("neighbors are equally tall")
-      children.append(more)
-      merge_underfull(edit children)
+  }
+}
+
+fn Branch.append(edit self, take next: Branch<T>) {
+  match edit @children {
+    :leaves(leaves) => {
+      :leaves(more) = take next.children else panic("neighbors are equally tall")
+      leaves.append(more)
+      merge_leaves(edit leaves)
+    }
+    :branches(branches) => {
+      :branches(more) = take next.children else panic("neighbors are equally tall")
+      branches.append(more)
+      merge_branches(edit branches)
     }
   }
 
-  @summary = @contents.summarize()
+  @reindex()
 }
 
-fn split_if_overfull<T: Owned>(edit nodes: List<Node<T>>, index: Int) {
-  claim identical(tokens_of(nodes), tokens_of(old nodes))
-
-  if not nodes[index].contents.is_overfull() { return }
-  pieces = split(nodes.remove(index))
-  spec inserted = pieces
-  nodes.replace_range(index, index, pieces)
-  proof regrouped(old nodes, nodes, index, index + 1, inserted)
+fn split_if_overfull<T: Owned>(edit branches: List<Branch<T>>, slot: Int) {
+  if not branches[slot].is_overfull() { return }
+  pieces = split(replace(edit branches[slot].children, :leaves([])))
+  branches.reserve_exact(pieces.size - 1)
+  branches.replace_range(slot, slot + 1, pieces)
 }
 
-// Cuts a node into as few pieces as will fit, of nearly equal widths.
-fn split<T: Owned>(take node: Node<T>) -> List<Node<T>> {
-  claim identical(tokens_of(result), (old node).tokens())
+// Shares children among as few branches as they fit in, of nearly equal widths.
+fn split<T: Owned>(take children: Children<T>) -> List<Branch<T>> {
+  var pieces = List<Branch<T>>()
 
-  var rest = take node.contents, pieces = List<Node<T>>()
-
-  // Cutting from the end moves each item once. The first piece is cut off too, so that it doesn't
+  // Cutting from the end moves each child once. The first piece is cut off too, so that it doesn't
   // keep the memory of a large paste.
-  for piece in reverse 0..rest.width().ceil_div(rest.capacity()) {
-    invariant identical(rest.tokens() + tokens_of(pieces.reversed()), (old node).tokens())
-    invariant piece > 0 or rest.width() == 0
-
-    width = rest.width() / (piece + 1)
-    pieces.push(Node.of(rest.split_off(rest.width() - width)))
+  for piece in reverse 0..children.count().ceil_div(index.capacity) {
+    width = children.count() / (piece + 1)
+    pieces.push(Branch.of(children.split_off(children.count() - width)))
   }
 
   pieces.reverse()
   pieces
 }
 
-fn Contents.summarize(self) -> Summary {
-  claim result.describes(@kinds())
-
-  match self {
-    :leaf(chunk) => Summary.of_kinds(chunk.kinds)
-    :branch(children) => {
-      var summary = Summary {}
-      for index, child in children {
-        invariant summary.covers(@kinds(), 0, offset_of(children, index))
-
-        spec offset = offset_of(children, index)
-        proof child_lies_at(children, index)
-        proof summary_of_part(@kinds(), child.kinds(), offset, 0, child.size(), child.summary)
-        summary = summary.then(child.summary)
-      }
-
-      summary
-    }
-  }
+// An index has no room for an overfull branch, but its parent is about to split that.
+fn Branch.reindex(edit self) {
+  if not @is_overfull() { @index = @children.index() }
 }
 
-// Counts a leaf's tokens or a branch's children.
-fn Contents.width(self) -> Size {
-  match self {
-    :leaf(chunk) => chunk.kinds.size
-    :branch(children) => children.size
-  }
-}
-
-fn Contents.capacity(self) -> Size {
-  match self {
-    :leaf(_) => leaf_capacity
-    :branch(_) => branch_capacity
-  }
-}
-
-fn Contents.is_overfull(self) -> Bool { @width() > @capacity() }
+fn Branch.is_overfull(self) -> Bool { @children.count() > index.capacity }
 
 // A split leaves its pieces half full, so the next few removals don't have to merge them again.
-fn Contents.is_underfull(self) -> Bool { @width() < @capacity() / 4 }
+fn Branch.is_underfull(self) -> Bool { @children.count() < index.capacity / 4 }
 
-fn Contents.split_off(edit self, at: Int) -> Contents<T> {
-  claim @width() == at and identical(@tokens() + result.tokens(), (old self).tokens())
+fn is_underfull<T: Owned>(leaf: Leaf<T>) -> Bool { leaf.size() <= heights.capacity / 4 }
 
-  match edit self {
-    :leaf(chunk) => :leaf(chunk.split_off(at))
-    :branch(children) => :branch(children.split_off(at))
-  }
-}
-
-pub spec fn Contents.tokens(self) -> [Token<T>] {
+fn Children.index(self) -> Index {
   match self {
-    :leaf(chunk) => chunk.tokens()
-    :branch(children) => children.flat_map(child => child.contents.tokens())
+    :leaves(leaves) => Index.of(leaves.size, slot => leaves[slot].heights.summary())
+    :branches(branches) => Index.of(branches.size, slot => branches[slot].summary())
   }
 }
 
-pub spec fn Contents.kinds(self) -> [Kind] { @tokens().map(token => token.kind) }
-
-pub spec fn Node.tokens(self) -> [Token<T>] { @contents.tokens() }
-
-pub spec fn Node.kinds(self) -> [Kind] { @contents.kinds() }
-
-pub spec fn tokens_of<T: Owned>(nodes: [Node<T>]) -> [Token<T>] {
-  nodes.flat_map(node => node.contents.tokens())
+fn Children.count(self) -> Size {
+  match self {
+    :leaves(leaves) => leaves.size
+    :branches(branches) => branches.size
+  }
 }
 
-// Counts the tokens before one of the nodes.
-pub spec fn offset_of<T: Owned>(nodes: [Node<T>], index: Int) -> Int {
-  tokens_of(nodes[..index]).size
+fn Children.split_off(edit self, at: Int) -> Children<T> {
+  match edit self {
+    :leaves(leaves) => :leaves(leaves.split_off(at))
+    :branches(branches) => :branches(branches.split_off(at))
+  }
 }
+
+// Every index describes the tokens below it.
+pub spec fn Branch.is_sound(self) -> Bool {
+  0 < @children.count() <= index.capacity
+    and match @children {
+      :leaves(leaves) => every leaf in leaves { leaf.is_sound() }
+      :branches(branches) => every branch in branches { branch.is_sound() }
+    }
+    and @index == @children.index()
+}
+
+pub spec fn Branch.tokens(self) -> [Token<T>] {
+  match @children {
+    :leaves(leaves) => leaves.flat_map(leaf => leaf.tokens())
+    :branches(branches) => branches.flat_map(branch => branch.tokens())
+  }
+}
+
+pub spec fn Branch.kinds(self) -> [Kind] { @tokens().map(token => token.kind) }

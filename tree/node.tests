@@ -1,44 +1,52 @@
 import random
-import ./chunk { Token }
+import ./search
 
 // Each token has a number of its own, so that one which is lost or moved is noticed.
 fn numbered(edit rng: random.Rng, first: Int, count: Int) -> List<Token<Int>> {
   List.filled_by(count, i => Token { kind: Kind.all[rng.below(3)], value: first + i })
 }
 
-// Checks the shape and the summaries of a whole tree, and returns its tokens and its height.
-fn inspect(node: Node<Int>, is_root: Bool = true) -> (List<Token<Int>>, Int) {
-  var tokens = List<Token<Int>>(), height = 1
-  match node.contents {
-    :leaf(chunk) => {
-      expect (if is_root { 0 } else { 16 }) <= chunk.kinds.size <= 64
-      for at, kind in chunk.kinds { tokens.push(Token { kind, value: chunk.values[at] }) }
+// Checks the shape and the indexes of a whole tree, and returns its tokens and its branches'
+// height.
+fn inspect(branch: Branch<Int>, is_root: Bool = true) -> (List<Token<Int>>, Int) {
+  var parts = List<List<Token<Int>>>(), height = 1
+  match branch.children {
+    :leaves(leaves) => {
+      expect (if is_root { 1 } else { 8 }) <= leaves.size <= 32
+      for leaf in leaves {
+        expect leaf.values.size == leaf.size() and (leaves.size == 1 or leaf.size() >= 64)
+        parts.push(List.filled_by(leaf.size(), at => {
+          Token { kind: leaf.heights.kind(u8(at)), value: leaf.values[at] }
+        }))
+      }
     }
-    :branch(children) => {
-      expect (if is_root { 2 } else { 4 }) <= children.size <= 16
-      for index, child in children {
+    :branches(branches) => {
+      expect (if is_root { 2 } else { 8 }) <= branches.size <= 32
+      for slot, child in branches {
         (below, child_height) = inspect(child, is_root: false)
-        expect index == 0 or height == child_height + 1
+        expect slot == 0 or height == child_height + 1
         height = child_height + 1
-        tokens.append(below)
+        parts.push(below)
       }
     }
   }
 
-  expect node.summary == Summary.of_kinds(tokens.map(token => token.kind))
-  (tokens, height)
+  expect branch.index
+    == Index.of(parts.size, slot => Summary.of_kinds(parts[slot].map(token => token.kind)))
+  (parts.flatten(), height)
 }
 
 test "a paste of any size makes a tree of the least height" {
-  (count, height) = each((0, 1), (64, 1), (65, 2), (1024, 2), (1025, 3), (16_384, 3), (16_385, 4))
-  var rng = random.new(1), root = Node<Int>.empty()
+  (count, height) =
+    each((0, 1), (255, 1), (256, 1), (8160, 1), (8161, 2), (261_120, 2), (261_121, 3))
+  var rng = random.new(1), root = Branch<Int>.empty()
   tokens = numbered(edit rng, 0, count)
-  insert(edit root, 0, Chunk.of(tokens))
+  insert_all(edit root, 0, tokens)
   expect inspect(root) == (tokens, height)
 
   for at, token in tokens {
-    (chunk, inside) = root.leaf_at(at)
-    expect chunk.values[inside] == token.value
+    place = search.locate(root, at)
+    expect place.leaf.values[place.at] == token.value
   }
 }
 
@@ -46,7 +54,7 @@ type Spot = front | middle | back
 
 test "typing in one spot keeps the tree balanced" {
   spot = each(Spot.all)
-  var rng = random.new(2), root = Node<Int>.empty(), model = List<Token<Int>>()
+  var rng = random.new(2), root = Branch<Int>.empty(), model = List<Token<Int>>()
   for token in numbered(edit rng, 0, 12_000) {
     at = match spot {
       :front => 0
@@ -54,19 +62,19 @@ test "typing in one spot keeps the tree balanced" {
       :back => model.size
     }
 
-    insert(edit root, at, Chunk.of([token]))
+    insert_all(edit root, at, [token])
     model.insert(at, token)
   }
 
-  expect inspect(root) == (model, 4)
+  expect inspect(root) == (model, 2)
 }
 
 test "a cut that leaves only scraps of a tall tree keeps it balanced" {
-  keep_front = each(0, 1, 70, 1100)
-  keep_back = each(0, 1, 70, 1100)
-  var rng = random.new(3), root = Node<Int>.empty()
-  tokens = numbered(edit rng, 0, 20_000)
-  insert(edit root, 0, Chunk.of(tokens))
+  keep_front = each(0, 1, 70, 1100, 9000)
+  keep_back = each(0, 1, 70, 1100, 9000)
+  var rng = random.new(3), root = Branch<Int>.empty()
+  tokens = numbered(edit rng, 0, 270_000)
+  insert_all(edit root, 0, tokens)
 
   end = tokens.size - keep_back
   expect remove(edit root, keep_front, end) == tokens[keep_front..end]
@@ -75,8 +83,8 @@ test "a cut that leaves only scraps of a tall tree keeps it balanced" {
 
 test "deleting in one spot keeps the tree balanced" {
   spot = each(Spot.all)
-  var rng = random.new(4), root = Node<Int>.empty(), model = numbered(edit rng, 0, 3000)
-  insert(edit root, 0, Chunk.of(model))
+  var rng = random.new(4), root = Branch<Int>.empty(), model = numbered(edit rng, 0, 9000)
+  insert_all(edit root, 0, model)
   while not model.is_empty() {
     at = match spot {
       :front => 0
@@ -90,14 +98,14 @@ test "deleting in one spot keeps the tree balanced" {
 }
 
 test "cuts and pastes of every scale agree with a list, and keep the tree balanced" {
-  var rng = random.new(each(0..6)), root = Node<Int>.empty(), model = List<Token<Int>>(), made = 0
+  var rng = random.new(each(0..6)), root = Branch<Int>.empty(), model = List<Token<Int>>(), made = 0
   for _ in 0..120 {
     count = rng.below(1 << rng.below(16))
     if rng.below(30_000) >= model.size {
       at = rng.below(model.size + 1)
       tokens = numbered(edit rng, made, count)
       made += count
-      insert(edit root, at, Chunk.of(tokens))
+      insert_all(edit root, at, tokens)
       model.replace_range(at, at, tokens)
     } else {
       start = rng.below(model.size + 1)

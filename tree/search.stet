@@ -1,195 +1,94 @@
-// Searches that leap over each node whose summary shows that the answer isn't inside it. A search
+// Searches that leap over each child whose floor shows that the answer isn't inside it. A search
 // only enters the nodes that hold its start or its answer, so it takes logarithmic time.
+//
+// Heights here are above the lowest gap of the branch that's searched.
 
-part lemmas/search
+import ./leaf { Leaf }
+import ./node { Branch }
 
-import ./node { Node, child_lies_at, offset_of }
-import ./summary {
-  Kind, Summary, floor_of_part, level, level_of_part, lies_at, never_below, summary_of_part,
-}
+// A leaf, a position in it, and what to add to its heights to get the tree's.
+pub data Place<T: Owned> { leaf: read Leaf<T>, at: u8, floor: Int }
 
-// A search looks for the nearest gap that's `drop` levels below the gap where it started. If that
-// isn't in a node, it says how far the level still has to drop from the node's far edge.
-pub type Outcome = found(Int) | missed(Int)
+pub fn Place.height(self) -> Int { @floor + @leaf.heights.at(@at) }
 
-// Finds the `drop`th closer after a gap that has no opener after that gap.
-pub fn closer_after<T: Owned>(node: Node<T>, gap: Int, drop: Int) -> Outcome {
-  proved require 0 <= gap <= node.size(), drop > 0
-  claim result.is_after(node.kinds(), gap, drop)
+// Finds the leaf that has the token after a gap. The last gap belongs to the last leaf.
+pub simd fn locate<T: Owned>(root: Branch<T>, gap: Int) -> Place<T> {
+  var branch: read Branch<T> = root, at = gap, floor = 0
 
-  if gap == 0 and node.summary.loose_closers() < drop { return :missed(drop + node.summary.net) }
-
-  match node.contents {
-    :leaf(chunk) => scan_forward(chunk.kinds, gap, drop)
-    :branch(children) => {
-      var offset = 0, left = drop
-      for index, child in children {
-        invariant offset == offset_of(children, index)
-        invariant has_to_drop(
-          node.kinds(),
-          gap,
-          max(gap, offset),
-          level(node.kinds(), gap) - drop,
-          max(gap, offset),
-          left,
-        )
-
-        proof child_lies_at(children, index)
-        if gap < offset + child.size() {
-          start = max(gap - offset, 0)
-          outcome = closer_after(child, start, left)
-          proof outcome_after_in_part(node.kinds(), child.kinds(), offset, start, left, outcome)
-          match outcome {
-            :found(at) => return :found(offset + at)
-            :missed(rest) => left = rest
-          }
-        }
-
-        offset += child.size()
-      }
-
-      :missed(left)
+  // allow(may-not-terminate): Each pass goes one level down the tree.
+  loop {
+    slot = branch.index.slot_at(at)
+    at -= branch.index.starts[slot]
+    floor += branch.index.floors[slot]
+    match branch.children {
+      :leaves(leaves) => return Place { leaf: leaves[slot], at: u8(at), floor }
+      :branches(branches) => branch = branches[slot]
     }
   }
 }
 
-// Finds the `drop`th opener before a gap that has no closer before that gap, counting backward.
-pub fn opener_before<T: Owned>(node: Node<T>, gap: Int, drop: Int) -> Outcome {
-  proved require 0 <= gap <= node.size(), drop > 0
-  claim result.is_before(node.kinds(), gap, drop)
-
-  if gap == node.size() and node.summary.loose_openers() < drop {
-    return :missed(drop - node.summary.net)
+// Finds the first gap after `start` that's at a height, which is below `start`'s own.
+pub simd fn first_at<T: Owned>(branch: Branch<T>, start: Int, height: Int) -> Int? {
+  slot = branch.index.slot_at(start)
+  if branch.index.floors[slot] <= height
+      and first_in_child(branch, slot, start - branch.index.starts[slot], height) is some(gap) {
+    return gap
   }
 
-  match node.contents {
-    :leaf(chunk) => scan_backward(chunk.kinds, gap, drop)
-    :branch(children) => {
-      var offset: Int = node.size(), left = drop
-      for index, child in reverse children {
-        invariant offset == offset_of(children, index)
-        invariant has_to_drop(
-          node.kinds(),
-          min(gap, offset),
-          gap,
-          level(node.kinds(), gap) - drop,
-          min(gap, offset),
-          left,
-        )
+  first_in_child(branch, try branch.index.first_reaching(slot, height), 0, height)
+}
 
-        proof child_lies_at(children, index)
-        offset -= child.size()
-        if offset < gap {
-          end = min(gap - offset, child.size())
-          outcome = opener_before(child, end, left)
-          proof outcome_before_in_part(node.kinds(), child.kinds(), offset, end, left, outcome)
-          match outcome {
-            :found(at) => return :found(offset + at)
-            :missed(rest) => left = rest
-          }
-        }
-      }
-
-      :missed(left)
-    }
+inline fn first_in_child<T: Owned>(branch: Branch<T>, slot: Int, start: Int, height: Int) -> Int? {
+  above_floor = height - branch.index.floors[slot]
+  branch.index.starts[slot] + try match branch.children {
+    :leaves(leaves) => leaves[slot].heights.first_at(u8(start), u8(above_floor))
+    :branches(branches) => first_at(branches[slot], start, above_floor)
   }
 }
 
-fn scan_forward(kinds: [Kind], gap: Int, drop: Int) -> Outcome {
-  proved require 0 <= gap <= kinds.size, drop > 0
-  claim result.is_after(kinds, gap, drop)
-
-  var left = drop
-  for at in gap..kinds.size {
-    invariant has_to_drop(kinds, gap, at, level(kinds, gap) - drop, at, left)
-
-    left += kinds[at].step
-    if left == 0 { return :found(at) }
+// The mirror image of `first_at`.
+pub simd fn last_at<T: Owned>(branch: Branch<T>, end: Int, height: Int) -> Int? {
+  slot = branch.index.slot_at(end)
+  if branch.index.floors[slot] <= height and last_in_child(branch, slot, end, height) is some(gap) {
+    return gap
   }
 
-  :missed(left)
+  earlier = try branch.index.last_reaching(slot, height)
+  last_in_child(branch, earlier, branch.index.starts[earlier + 1], height)
 }
 
-fn scan_backward(kinds: [Kind], gap: Int, drop: Int) -> Outcome {
-  proved require 0 <= gap <= kinds.size, drop > 0
-  claim result.is_before(kinds, gap, drop)
-
-  var left = drop
-  for at in reverse 0..gap {
-    invariant has_to_drop(kinds, at, gap, level(kinds, gap) - drop, at, left)
-
-    left -= kinds[at].step
-    if left == 0 { return :found(at) }
-  }
-
-  :missed(left)
-}
-
-// Summarizes the tokens between two gaps.
-pub fn summarize<T: Owned>(node: Node<T>, start: Int, end: Int) -> Summary {
-  proved require 0 <= start <= end <= node.size()
-  claim result.covers(node.kinds(), start, end)
-
-  if start == 0 and end == node.size() { return node.summary }
-
-  match node.contents {
-    :leaf(chunk) => {
-      summary = Summary.of_kinds(chunk.kinds[start..end])
-      proof summary_of_part(chunk.kinds, chunk.kinds[start..end], start, 0, end - start, summary)
-      summary
-    }
-    :branch(children) => {
-      var summary = Summary {}, offset = 0
-      for index, child in children {
-        invariant offset == offset_of(children, index)
-        invariant summary.covers(node.kinds(), start, offset.clamp(start, end))
-
-        proof child_lies_at(children, index)
-        if start < offset + child.size() and offset < end {
-          low = max(start - offset, 0)
-          high = min(end - offset, child.size())
-          part = summarize(child, low, high)
-          proof summary_of_part(node.kinds(), child.kinds(), offset, low, high, part)
-          summary = summary.then(part)
-        }
-
-        offset += child.size()
-      }
-
-      summary
-    }
+inline fn last_in_child<T: Owned>(branch: Branch<T>, slot: Int, end: Int, height: Int) -> Int? {
+  offset = branch.index.starts[slot]
+  above_floor = height - branch.index.floors[slot]
+  offset + try match branch.children {
+    :leaves(leaves) => leaves[slot].heights.last_at(u8(end - offset), u8(above_floor))
+    :branches(branches) => last_at(branches[slot], end - offset, above_floor)
   }
 }
 
-// This is the right outcome of a search that goes forward from `gap`.
-pub spec fn Outcome.is_after(self, kinds: [Kind], gap: Int, drop: Int) -> Bool {
-  target = level(kinds, gap) - drop
-  match self {
-    :found(at) => gap <= at < kinds.size
-      and level(kinds, at + 1) == target
-      and never_below(kinds, gap, at, target + 1)
-    :missed(left) => has_to_drop(kinds, gap, kinds.size, target, kinds.size, left)
+// The least height from gap `start` to gap `end`, including both.
+pub simd fn lowest<T: Owned>(branch: Branch<T>, start: Int, end: Int) -> Int {
+  first = branch.index.slot_at(start)
+  last = branch.index.slot_at(end)
+  if first == last { return lowest_in_child(branch, first, start, end) }
+
+  // A child at either end only has to be entered if it goes lower than those that are covered.
+  var least = branch.index.lowest(first + Int(start > 0), last - Int(end < branch.size()))
+  if branch.index.floors[first] < least {
+    least = min(least, lowest_in_child(branch, first, start, branch.index.starts[first + 1]))
   }
+
+  if branch.index.floors[last] < least {
+    least = min(least, lowest_in_child(branch, last, branch.index.starts[last], end))
+  }
+
+  least
 }
 
-pub spec fn Outcome.is_before(self, kinds: [Kind], gap: Int, drop: Int) -> Bool {
-  target = level(kinds, gap) - drop
-  match self {
-    :found(at) =>
-      0 <= at < gap and level(kinds, at) == target and never_below(kinds, at + 1, gap, target + 1)
-    :missed(left) => has_to_drop(kinds, 0, gap, target, 0, left)
+inline fn lowest_in_child<T: Owned>(branch: Branch<T>, slot: Int, start: Int, end: Int) -> Int {
+  offset = branch.index.starts[slot]
+  branch.index.floors[slot] + match branch.children {
+    :leaves(leaves) => Int(leaves[slot].heights.lowest(u8(start - offset), u8(end - offset)))
+    :branches(branches) => lowest(branches[slot], start - offset, end - offset)
   }
-}
-
-// The gaps from `start` to `end` are all above the target, and the one at `edge` is `left` above
-// it.
-pub spec fn has_to_drop(
-  kinds: [Kind],
-  start: Int,
-  end: Int,
-  target: Int,
-  edge: Int,
-  left: Int,
-) -> Bool {
-  never_below(kinds, start, end, target + 1) and left == level(kinds, edge) - target and left > 0
 }
