@@ -8,9 +8,9 @@ pub module
 import ./rules {
   are_partners, has_partner_in, is_pair, is_unmatched, keeps_pairs, separates_no_pair, stack,
 }
-import ./tree/leaf { Leaf, spliced }
-import ./tree/node { Branch }
-import ./tree/search
+import ./tree/buffer { Buffer }
+import ./tree/heights
+import ./tree/leaf { spliced }
 import ./tree/summary
 
 // A token is an `:opener`, a `:closer` or `:plain`.
@@ -39,13 +39,13 @@ Unbalanced is Shown {
   }
 }
 
-pub type Sequence<T: Owned> { root: Branch<T> }
-  tested claim @root.is_sound()
+pub type Sequence<T: Owned> { buffer: Buffer<T> }
+  tested claim @buffer.is_sound()
 
 pub fn Sequence.new() -> Sequence<T> {
   tested claim result.size() == 0
 
-  Sequence { root: Branch.empty() }
+  Sequence { buffer: Buffer.new() }
 }
 
 // Takes linear time.
@@ -57,10 +57,10 @@ pub fn Sequence.of(take tokens: List<Token<T>>) -> Sequence<T> {
   sequence
 }
 
-pub fn Sequence.size(self) -> Size {
+pub inline fn Sequence.size(self) -> Size {
   tested claim result == @contents().size
 
-  @root.size()
+  @buffer.size()
 }
 
 pub fn Sequence.whole(self) -> Span { Span { start: 0, end: @size() } }
@@ -69,16 +69,14 @@ pub fn Sequence.kind(self, at: Int) -> Kind {
   require 0 <= at < @size()
   tested claim result == @kinds()[at]
 
-  place = search.locate(@root, at)
-  place.leaf.heights.kind(place.at)
+  @buffer.kind(at)
 }
 
 pub fn Sequence.value(self, at: Int) -> read T {
   require 0 <= at < @size()
   tested claim identical(result, @contents()[at].value)
 
-  place = search.locate(@root, at)
-  place.leaf.values[place.at]
+  @buffer.value(at)
 }
 
 // Calls `visit` with the position, kind and value of each token in a span, in order. It stops at
@@ -86,16 +84,14 @@ pub fn Sequence.value(self, at: Int) -> read T {
 pub fn Sequence.each<T: Owned, E>(self, span: Span, visit: fn(Int, Kind, T) fails E) fails E {
   require span.end <= @size()
 
-  var at = span.start
+  var at = span.start, kinds = [Kind.plain; heights.capacity + 1]
   while at < span.end {
     decreases span.end - at
 
-    place = search.locate(@root, at)
-    count = min(Int(place.leaf.size() - place.at), span.end - at)
-    for i in 0..count {
-      visit(at + i, place.leaf.heights.kind(u8(place.at + i)), place.leaf.values[place.at + i])
-    }
-
+    (values, first) = @buffer.run_at(at, edit kinds)
+    count = min(values.size - first, span.end - at)
+    (run_kinds, run_values) = (kinds[first..first + count], values[first..first + count])
+    for i in 0..count { visit(at + i, run_kinds[i], run_values[i]) }
     at += count
   }
 }
@@ -110,30 +106,29 @@ pub fn Sequence.tokens<T: Owned + Copy>(self, span: Span) -> List<Token<T>> {
   tokens
 }
 
-pub fn Sequence.insert(edit self, gap: Int, kind: Kind, take value: T) {
+pub inline fn Sequence.insert(edit self, gap: Int, kind: Kind, take value: T) {
   require 0 <= gap <= @size()
   tested claim identical(
     @contents(),
     spliced((old self).contents(), gap, gap, [Token { kind, value: old value }]),
   )
 
-  node.insert(edit @root, gap, Leaf.of([value], _ => kind))
+  @buffer.type_in(gap, kind, value)
 }
 
 pub fn Sequence.insert_all(edit self, gap: Int, take tokens: List<Token<T>>) {
   require 0 <= gap <= @size()
   tested claim identical(@contents(), spliced((old self).contents(), gap, gap, old tokens))
 
-  node.insert_all(edit @root, gap, tokens)
+  @buffer.insert_all(gap, tokens)
 }
 
-pub fn Sequence.remove(edit self, at: Int) -> ignorable Token<T> {
+pub inline fn Sequence.remove(edit self, at: Int) -> ignorable Token<T> {
   require 0 <= at < @size()
   tested claim identical(@contents(), (old self).contents().without(at))
   tested claim identical(result, (old self).contents()[at])
 
-  var removed = @remove_all(Span { start: at, end: at + 1 })
-  removed.remove(0)
+  @buffer.remove(at)
 }
 
 pub fn Sequence.remove_all(edit self, span: Span) -> ignorable List<Token<T>> {
@@ -141,7 +136,7 @@ pub fn Sequence.remove_all(edit self, span: Span) -> ignorable List<Token<T>> {
   tested claim identical(@contents(), spliced((old self).contents(), span.start, span.end, []))
   tested claim identical(result, (old self).contents()[span.start..span.end])
 
-  node.remove(edit @root, span.start, span.end)
+  @buffer.remove_all(span.start, span.end)
 }
 
 // Puts a new pair around a balanced span, and returns it. Every other bracket keeps its partner, or
@@ -169,17 +164,21 @@ pub fn Sequence.wrap(edit self, span: Span, take opener: T, take closer: T) -> i
   }
 
   if not @is_balanced(span) { fail Unbalanced { span } }
-  @insert(span.end, :closer, closer)
-  @insert(span.start, :opener, opener)
+  @buffer.insert(span.end, :closer, closer)
+  @buffer.insert(span.start, :opener, opener)
   Pair { opener: span.start, closer: span.end + 1 }
 }
 
 // Returns none for a plain token or an unmatched bracket.
-pub fn Sequence.partner(self, at: Int) -> Size? {
+pub inline fn Sequence.partner(self, at: Int) -> Size? {
   require 0 <= at < @size()
   tested claim every other: Int { (result == other) == are_partners(@kinds(), at, other) }
 
-  match @kind(at) {
+  if @buffer.is_last_typed(at) { @buffer.mark.partner } else { @find_partner(at) }
+}
+
+fn Sequence.find_partner(self, at: Int) -> Size? {
+  match @buffer.kind(at) {
     :opener => @closer_after(at + 1, @height(at))
     :closer => @opener_before(at, @height(at + 1))
     :plain => none
@@ -187,15 +186,15 @@ pub fn Sequence.partner(self, at: Int) -> Size? {
 }
 
 // Counts the openers that are still open at a gap, including any that will never be closed.
-pub fn Sequence.depth(self, gap: Int) -> Size {
+pub inline fn Sequence.depth(self, gap: Int) -> Size {
   require 0 <= gap <= @size()
   tested claim result == stack(@kinds(), gap).size
 
-  @height(gap) - @lowest(0, gap)
+  if @buffer.is_cursor(gap) { @buffer.mark.depth } else { @height(gap) - @lowest(0, gap) }
 }
 
 // Returns the innermost pair that has its opener before a gap and its closer after it.
-pub fn Sequence.enclosing(self, gap: Int) -> Pair? {
+pub inline fn Sequence.enclosing(self, gap: Int) -> Pair? {
   require 0 <= gap <= @size()
   tested claim if result is some(pair) {
     is_pair(@kinds(), pair.opener, pair.closer) and pair.opener < gap <= pair.closer
@@ -209,6 +208,11 @@ pub fn Sequence.enclosing(self, gap: Int) -> Pair? {
     }
   }
 
+  if not @buffer.is_cursor(gap) { return @find_enclosing(gap) }
+  Pair { opener: try @buffer.mark.opener, closer: try @buffer.closer_ahead() }
+}
+
+fn Sequence.find_enclosing(self, gap: Int) -> Pair? {
   // If the innermost open bracket is never closed, then neither are those around it.
   outside = @height(gap) - 1
   Pair { opener: try @opener_before(gap, outside), closer: try @closer_after(gap, outside) }
@@ -224,9 +228,7 @@ pub fn Sequence.is_balanced(self, span: Span) -> Bool {
 }
 
 // Counts the whole sequence's unmatched brackets, in constant time.
-pub fn Sequence.unmatched_count(self) -> Size {
-  @root.summary().loose_closers() + @root.summary().loose_openers()
-}
+pub inline fn Sequence.unmatched_count(self) -> Size { @buffer.unmatched_count() }
 
 // Lists, in order, the brackets in a span that have no partner anywhere in the sequence. Each one
 // takes logarithmic time, so pass the span that's on screen if there may be many.
@@ -241,6 +243,7 @@ pub fn Sequence.unmatched(self, span: Span) -> List<Size> {
   Span { start, end } = span
   lowest = @lowest(start, end)
   var found = List<Size>()
+  if @buffer.is_known_above(start, end, lowest) { return found }
 
   // A stray closer goes lower than every gap before it.
   for height in reverse lowest..@lowest(0, start) {
@@ -282,9 +285,18 @@ pub fn Sequence.grow(self, selection: Span) -> Span {
 pub fn Sequence.expand(self, selection: Span) -> Span? {
   require selection.end <= @size()
 
-  grown = @grow(selection)
-  if grown != selection { return grown }
-  if @enclosing(selection.start) is some(pair) {
+  around = @enclosing(selection.start)
+
+  // A selection that's in a pair, and ends as deep as it starts, has nothing to grow over.
+  is_whole = around is some(pair)
+    and selection.end <= pair.closer
+    and @height(selection.start) == @height(selection.end)
+  if not is_whole {
+    grown = @grow(selection)
+    if grown != selection { return grown }
+  }
+
+  if around is some(pair) {
     return if pair.inside() == selection { pair.outside() } else { pair.inside() }
   }
 
@@ -345,21 +357,19 @@ fn Sequence.reach_forward(self, start: Size, height: Int) -> Size {
   1 + (@closer_after(start, lowest) else panic("some gap is lowest"))
 }
 
-fn Sequence.height(self, gap: Int) -> Int { search.locate(@root, gap).height() }
+fn Sequence.height(self, gap: Int) -> Int { @buffer.height(gap) }
 
-fn Sequence.lowest(self, start: Int, end: Int) -> Int { search.lowest(@root, start, end) }
+fn Sequence.lowest(self, start: Int, end: Int) -> Int { @buffer.lowest(start, end) }
 
 // Finds the last opener before a gap that rises from a height, which is below the gap's own.
-fn Sequence.opener_before(self, gap: Int, height: Int) -> Size? {
-  try search.last_at(@root, gap, height)
-}
+fn Sequence.opener_before(self, gap: Int, height: Int) -> Size? { @buffer.last_at(gap, height) }
 
 // Finds the first closer after a gap that falls to a height, which is below the gap's own.
 fn Sequence.closer_after(self, gap: Int, height: Int) -> Size? {
-  (try search.first_at(@root, gap, height)) - 1
+  (try @buffer.first_at(gap, height)) - 1
 }
 
 // All the tokens as one list, for claims.
-pub spec fn Sequence.contents(self) -> [Token<T>] { @root.tokens() }
+pub spec fn Sequence.contents(self) -> [Token<T>] { @buffer.tokens() }
 
-pub spec fn Sequence.kinds(self) -> [Kind] { @root.kinds() }
+pub spec fn Sequence.kinds(self) -> [Kind] { @contents().map(token => token.kind) }

@@ -170,3 +170,67 @@ test "every position of a three-level tree agrees with a scan" {
   scan = Scan(kinds)
   for gap in 0..=kinds.size { check_gap(sequence, scan, gap) }
 }
+
+// Checks what an editor asks after a keystroke.
+fn check_cursor(sequence: Sequence<Int>, scan: Scan, cursor: Size) {
+  check_gap(sequence, scan, cursor)
+  if cursor > 0 { check_token(sequence, scan, cursor - 1) }
+  expect sequence.unmatched_count()
+    == scan.kinds.count(kind => kind != :plain) - 2 * scan.pairs.size
+}
+
+// What was typed last isn't in the tree yet, so these questions start and end on every side of it.
+fn check_around(sequence: Sequence<Int>, tokens: [Token<Int>], cursor: Size, edit rng: random.Rng) {
+  scan = Scan(tokens.map(token => token.kind))
+  expect sequence.tokens(sequence.whole()) == tokens
+  check_whole(sequence, scan)
+  for _ in 0..25 {
+    a = (cursor + rng.between(-1, 1) * rng.below(1 << rng.below(11))).clamp(0, tokens.size)
+    b = (cursor + rng.between(-1, 1) * rng.below(1 << rng.below(11))).clamp(0, tokens.size)
+    span = Span { start: min(a, b), end: max(a, b) }
+    check_gap(sequence, scan, a)
+    check_span(sequence, scan, span)
+    expect sequence.tokens(span) == tokens[span.start..span.end]
+    if a < tokens.size {
+      expect Token { kind: sequence.kind(a), value: sequence.value(a) } == tokens[a]
+    }
+  }
+}
+
+test "bursts of typing agree with a scan after each keystroke" {
+  var rng = random.new(each(0..8)), kinds = List<Kind>()
+  for _ in 0..8 { kinds.append(random_run(edit rng, 1 << rng.below(9))) }
+  var tokens = tokens_of(kinds), sequence = Sequence.of(tokens), pressed = 0
+  for _ in 0..12 {
+    var cursor = [0, tokens.size, rng.below(tokens.size + 1)][min(rng.below(8), 2)]
+    backspaces = [0.0, 0.2, 0.5, 0.9][rng.below(4)]
+    for kind in random_run(edit rng, [3, 40, 40, 150][rng.below(4)]) {
+      pressed += 1
+      if not rng.chance(backspaces) {
+        sequence.insert(cursor, kind, pressed)
+        tokens.insert(cursor, Token { kind, value: pressed })
+        cursor += 1
+      } else if cursor > 0 {
+        cursor -= 1
+        expect sequence.remove(cursor) == tokens.remove(cursor)
+      }
+
+      check_cursor(sequence, Scan(tokens.map(token => token.kind)), cursor)
+    }
+
+    check_around(sequence, tokens, cursor, edit rng)
+    scan = Scan(tokens.map(token => token.kind))
+    check_wrap(sequence, scan, sequence.grow(random_span(edit rng, tokens.size)))
+  }
+}
+
+test "a short sequence agrees with a scan wherever it was typed into" {
+  size = each(0..=5)
+  for kinds in all_sequences(size) {
+    for typed in all_spans(size) {
+      var sequence = Sequence.of(tokens_of(kinds[..typed.start] + kinds[typed.end..]))
+      for at in typed.start..typed.end { sequence.insert(at, kinds[at], 0) }
+      check_everything(sequence, kinds)
+    }
+  }
+}

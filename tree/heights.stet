@@ -40,6 +40,18 @@ pub fn Heights.at(self, gap: u8) -> u8 { @of_gap[gap] }
 
 pub fn Heights.kind(self, at: u8) -> Kind { kind_between(@of_gap[at], @of_gap[at + 1]) }
 
+// Writes every token's kind at once. What's written after the last means nothing.
+pub inline fn Heights.write_kinds(self, edit kinds: [Kind; gaps]) {
+  for row in 0..rows {
+    for lane in 0..row_size {
+      // There's one token fewer than there are gaps, so the last row overlaps the one before.
+      at = min(row * row_size, capacity - row_size) + lane
+      (before, after) = (@of_gap[at], @of_gap[at + 1])
+      kinds[at] = if after > before { :opener } else if after < before { :closer } else { :plain }
+    }
+  }
+}
+
 pub fn Heights.summary(self) -> Summary {
   Summary { size: @size, net: Int(@at(@size)) - @at(0), lowest: -Int(@at(0)) }
 }

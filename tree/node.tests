@@ -46,7 +46,7 @@ test "a paste of any size makes a tree of the least height" {
 
   for at, token in tokens {
     place = search.locate(root, at)
-    expect place.leaf.values[place.at] == token.value
+    expect place.leaf().values[place.at] == token.value
   }
 }
 

@@ -3,13 +3,17 @@
 //
 // Heights here are above the lowest gap of the branch that's searched.
 
+import ./index { Index }
 import ./leaf { Leaf }
 import ./node { Branch }
 
-// A leaf, a position in it, and what to add to its heights to get the tree's.
-pub data Place<T: Owned> { leaf: read Leaf<T>, at: u8, floor: Int }
+// A position in a leaf, with that leaf's neighbors and their parent's index. `floor` is the height
+// of the parent's lowest gap.
+pub data Place<T: Owned> { leaves: [Leaf<T>], index: read Index, floor: Int, slot: Int, at: u8 }
 
-pub fn Place.height(self) -> Int { @floor + @leaf.heights.at(@at) }
+pub inline fn Place.leaf(self) -> read Leaf<T> { @leaves[@slot] }
+
+pub inline fn Place.height(self) -> Int { @floor + @index.floors[@slot] + @leaf().heights.at(@at) }
 
 // Finds the leaf that has the token after a gap. The last gap belongs to the last leaf.
 pub simd fn locate<T: Owned>(root: Branch<T>, gap: Int) -> Place<T> {
@@ -19,10 +23,12 @@ pub simd fn locate<T: Owned>(root: Branch<T>, gap: Int) -> Place<T> {
   loop {
     slot = branch.index.slot_at(at)
     at -= branch.index.starts[slot]
-    floor += branch.index.floors[slot]
     match branch.children {
-      :leaves(leaves) => return Place { leaf: leaves[slot], at: u8(at), floor }
-      :branches(branches) => branch = branches[slot]
+      :leaves(leaves) => return Place { leaves, index: branch.index, floor, slot, at: u8(at) }
+      :branches(branches) => {
+        floor += branch.index.floors[slot]
+        branch = branches[slot]
+      }
     }
   }
 }

@@ -1,0 +1,263 @@
+// The tree, and a cursor that makes typing in one place take constant time.
+//
+// What's typed at the cursor is kept beside the tree, until an edit elsewhere moves it in. So a gap
+// after the cursor is further along and at another height than the tree says, and this module makes
+// up for that. Heights are measured from the tree's lowest gap, and typing can go below it.
+
+import ./heights
+import ./leaf { Leaf, Token, spliced }
+import ./node { Branch }
+import ./search
+import ./summary { Kind }
+import ./window { Window, typing_room }
+
+// What an editor asks after each keystroke: the cursor's depth, the innermost opener that's open
+// there, and the partner of the token that was typed last.
+pub data Mark { depth: Int = 0, opener: Size? = none, partner: Size? = none }
+
+// What follows the cursor, which typing doesn't change. Its first loose closer is at a distance.
+pub data Ahead { loose_closers: Int = 0, loose_openers: Int = 0, closer_distance: Size? = none }
+
+pub type Buffer<T: Owned> {
+  root: Branch<T>,
+  window: Window = Window.closed(),
+  typed: List<T> = [],
+  pub readonly mark: Mark = Mark {},
+  ahead: Ahead = Ahead {},
+
+  // The mark from before each typed token, for a backspace to restore.
+  earlier_marks: List<Mark> = [],
+}
+
+pub fn Buffer.new() -> Buffer<T> { Buffer { root: Branch.empty() } }
+
+pub inline fn Buffer.size(self) -> Size { @root.size() + @typed.size }
+
+pub inline fn Buffer.is_cursor(self, gap: Int) -> Bool { gap == @window.cursor }
+
+pub inline fn Buffer.is_last_typed(self, at: Int) -> Bool {
+  at + 1 == @window.cursor and not @typed.is_empty()
+}
+
+// The first closer after the cursor that has no opener after it.
+pub inline fn Buffer.closer_ahead(self) -> Size? { @window.cursor + try @ahead.closer_distance }
+
+pub inline fn Buffer.unmatched_count(self) -> Size {
+  summary = @root.summary()
+  if not @window.is_open() { return summary.loose_closers() + summary.loose_openers() }
+
+  strays = summary.loose_closers() - (@window.height - @mark.depth)
+  strays + (@mark.depth - @ahead.loose_closers).abs() + @ahead.loose_openers
+}
+
+pub inline fn Buffer.type_in(edit self, gap: Int, kind: Kind, take value: T) {
+  if gap != @window.cursor or @typed.size == typing_room { @move_cursor(gap) }
+
+  @typed.push(value)
+  @earlier_marks.push(@mark)
+  @window.push(kind)
+  match kind {
+    :plain => @mark.partner = none
+    :opener => @mark = Mark { depth: @mark.depth + 1, opener: gap, partner: @closer_ahead() }
+    :closer => @close_pair()
+  }
+}
+
+fn Buffer.close_pair(edit self) {
+  partner = @mark.opener
+  if partner is some(at) and @mark.depth > 1 {
+    @mark = Mark { depth: @mark.depth - 1, opener: @last_at(at, @window.height - 1), partner }
+  } else {
+    @mark = Mark { partner }
+  }
+}
+
+pub inline fn Buffer.remove(edit self, at: Int) -> Token<T> {
+  if not @is_last_typed(at) { return @remove_from_tree(at) }
+
+  @mark = @earlier_marks.pop() else panic("each typed token has a mark")
+  Token { kind: @window.pop(), value: @typed.pop() else panic("a token was typed") }
+}
+
+fn Buffer.remove_from_tree(edit self, at: Int) -> Token<T> {
+  var removed = @remove_all(at, at + 1)
+  @move_cursor(at)
+  removed.remove(0)
+}
+
+// Inserts a token, without expecting more to be typed after it.
+pub fn Buffer.insert(edit self, gap: Int, kind: Kind, take value: T) {
+  @settle()
+  node.insert(edit @root, gap, Leaf.of([value], _ => kind))
+}
+
+pub fn Buffer.insert_all(edit self, gap: Int, take tokens: List<Token<T>>) {
+  @settle()
+  node.insert_all(edit @root, gap, tokens)
+}
+
+pub fn Buffer.remove_all(edit self, start: Int, end: Int) -> List<Token<T>> {
+  @settle()
+  node.remove(edit @root, start, end)
+}
+
+// Moves what was typed into the tree, and leaves no cursor.
+fn Buffer.settle(edit self) {
+  if not @typed.is_empty() {
+    start = @typed_start()
+    node.insert(edit @root, start, Leaf.of(@typed.take(), at => @window.kind(start + at)))
+    @earlier_marks.clear()
+  }
+
+  @window.close()
+}
+
+fn Buffer.move_cursor(edit self, gap: Int) {
+  @settle()
+  @window.fill(gap, search.locate(@root, gap))
+  @typed.reserve_exact(typing_room)
+
+  height = @window.height
+  depth = height - search.lowest(@root, 0, gap)
+  @mark = Mark { depth, opener: if depth > 0 { @last_at(gap, height - 1) } else { none } }
+
+  lowest = search.lowest(@root, gap, @root.size())
+  past_closer = if height > lowest { @first_at(gap, height - 1) } else { none }
+  @ahead = Ahead {
+    loose_closers: height - lowest,
+    loose_openers: @root.summary().loose_openers() - lowest,
+    closer_distance: past_closer.map(past => past - 1 - gap),
+  }
+}
+
+inline fn Buffer.typed_start(self) -> Int { @window.cursor - @typed.size }
+
+// How much typing has raised the gaps after the cursor.
+inline fn Buffer.typed_net(self) -> Int { @window.height - @window.base }
+
+// Where the tree has a token that wasn't typed, or the gap before that token.
+inline fn Buffer.in_tree(self, at: Int) -> Int {
+  if at < @window.cursor { at } else { at - @typed.size }
+}
+
+pub inline fn Buffer.kind(self, at: Int) -> Kind {
+  if @window.start <= at < @window.end { return @window.kind(at) }
+  place = search.locate(@root, @in_tree(at))
+  place.leaf().heights.kind(place.at)
+}
+
+pub fn Buffer.value(self, at: Int) -> read T {
+  if @typed_start() <= at < @window.cursor { return @typed[at - @typed_start()] }
+  place = search.locate(@root, @in_tree(at))
+  place.leaf().values[place.at]
+}
+
+// Returns the values of some tokens from `at` on that lie together, and writes their kinds.
+pub simd fn Buffer.run_at(self, at: Int, edit kinds: [Kind; heights.capacity + 1]) -> ([T], Int) {
+  from self
+
+  start = @typed_start()
+  if start <= at < @window.cursor {
+    for i in 0..@typed.size { kinds[i] = @window.kind(start + i) }
+    return (@typed, at - start)
+  }
+
+  place = search.locate(@root, @in_tree(at))
+  leaf = place.leaf()
+  leaf.heights.write_kinds(edit kinds)
+  end = if at < start {
+    min(leaf.values.size, place.at + min(start - at, leaf.values.size))
+  } else {
+    leaf.values.size
+  }
+
+  (leaf.values[..end], Int(place.at))
+}
+
+pub inline fn Buffer.height(self, gap: Int) -> Int {
+  if @window.start <= gap <= @window.end { return @window.height_at(gap) }
+  search.locate(@root, @in_tree(gap)).height() + if gap < @window.start { 0 } else { @typed_net() }
+}
+
+// Finds the first gap after `start` that's at a height, which is below `start`'s own.
+pub fn Buffer.first_at(self, start: Int, height: Int) -> Size? {
+  if start < @window.start {
+    found = search.first_at(@root, start, height)
+    if not @window.is_open() or (found is some(gap) and gap <= @window.start) { return try found }
+  }
+
+  if start < @window.end and @window.first_at(max(start, @window.start), height) is some(gap) {
+    return gap
+  }
+
+  beyond = max(start, @window.end) - @typed.size
+  @typed.size + try search.first_at(@root, beyond, height - @typed_net())
+}
+
+// The mirror image of `first_at`.
+pub fn Buffer.last_at(self, end: Int, height: Int) -> Size? {
+  if end > @window.end
+      and search.last_at(@root, end - @typed.size, height - @typed_net()) is some(gap)
+      and gap + @typed.size >= @window.end {
+    return gap + @typed.size
+  }
+
+  if end > @window.start and @window.last_at(min(end, @window.end), height) is some(gap) {
+    return gap
+  }
+
+  try search.last_at(@root, min(end, @window.start), height)
+}
+
+// The least height from gap `start` to gap `end`, including both.
+pub fn Buffer.lowest(self, start: Int, end: Int) -> Int {
+  var least = Int.max_value()
+  if start <= @window.end and @window.start <= end {
+    least = @window.lowest(max(start, @window.start), min(end, @window.end))
+  }
+
+  if start < @window.start {
+    least = min(least, search.lowest(@root, start, min(end, @window.start)))
+  }
+
+  if end > @window.end {
+    beyond = search.lowest(@root, max(start, @window.end) - @typed.size, end - @typed.size)
+    least = min(least, beyond + @typed_net())
+  }
+
+  least
+}
+
+// Whether the gaps on both sides of a span are known to go lower than its lowest.
+pub inline fn Buffer.is_known_above(self, start: Int, end: Int, lowest: Int) -> Bool {
+  start <= @window.cursor <= end
+    and @window.height - min(@mark.depth, @ahead.loose_closers) < lowest
+}
+
+pub spec fn Buffer.tokens(self) -> [Token<T>] {
+  if @typed.size == 0 { return @root.tokens() }
+  start = @typed_start()
+  typed = range_list(0, @typed.size)
+    .map(at => Token { kind: @window.kind(start + at), value: @typed[at] })
+  spliced(@root.tokens(), start, start, typed)
+}
+
+// The tree is sound, and the window is a true copy of its part.
+pub spec fn Buffer.is_sound(self) -> Bool {
+  @root.is_sound()
+    and @earlier_marks.size == @typed.size
+    and if @window.is_open() {
+      0 <= @window.start <= @typed_start()
+        and @window.cursor <= @window.end <= @size()
+        and every gap in @window.start..=@typed_start() {
+          @window.height_at(gap) == @tree_height(gap)
+        }
+        and every gap in @window.cursor..=@window.end {
+          @window.height_at(gap) == @tree_height(gap - @typed.size) + @typed_net()
+        }
+    } else {
+      @typed.size == 0 and @window.start == @window.cursor == @window.end
+    }
+}
+
+spec fn Buffer.tree_height(self, gap: Int) -> Int { search.locate(@root, gap).height() }
