@@ -9,7 +9,6 @@ import ./rules {
   are_partners, has_partner_in, is_pair, is_unmatched, keeps_pairs, separates_no_pair, stack,
 }
 import ./tree/buffer { Buffer }
-import ./tree/heights
 import ./tree/leaf { spliced }
 import ./tree/summary
 
@@ -84,16 +83,7 @@ pub fn Sequence.value(self, at: Int) -> read T {
 pub fn Sequence.each<T: Owned, E>(self, span: Span, visit: fn(Int, Kind, T) fails E) fails E {
   require span.end <= @size()
 
-  var at = span.start, kinds = [Kind.plain; heights.capacity + 1]
-  while at < span.end {
-    decreases span.end - at
-
-    (values, first) = @buffer.run_at(at, edit kinds)
-    count = min(values.size - first, span.end - at)
-    (run_kinds, run_values) = (kinds[first..first + count], values[first..first + count])
-    for i in 0..count { visit(at + i, run_kinds[i], run_values[i]) }
-    at += count
-  }
+  @buffer.each(span.start, span.end, (at, kind, value) => visit(at, kind, value))
 }
 
 // Returns a copy of the tokens in a span.

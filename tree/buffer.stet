@@ -114,7 +114,11 @@ fn Buffer.settle(edit self) {
 
 fn Buffer.move_cursor(edit self, gap: Int) {
   @settle()
-  @window.fill(gap, search.locate(@root, gap))
+  place = search.locate(@root, gap)
+  @window.fill(gap, place)
+
+  // These values are about to be edited or drawn, and can arrive while the typing goes on.
+  for leaf in place.leaves[max(place.slot - 1, 0)..].first_items(3) { leaf.prefetch() }
   @typed.reserve_exact(typing_room)
 
   height = @window.height
@@ -152,26 +156,49 @@ pub fn Buffer.value(self, at: Int) -> read T {
   place.leaf().values[place.at]
 }
 
-// Returns the values of some tokens from `at` on that lie together, and writes their kinds.
-pub simd fn Buffer.run_at(self, at: Int, edit kinds: [Kind; heights.capacity + 1]) -> ([T], Int) {
-  from self
+// Calls `visit` with the position, kind and value of each token from `start` up to `end`.
+pub inline fn Buffer.each<T: Owned, E>(
+  self,
+  start: Size,
+  end: Size,
+  visit: fn(Size, Kind, T) fails E,
+) fails E {
+  var at = start, kinds = [Kind.plain; heights.capacity]
 
-  start = @typed_start()
-  if start <= at < @window.cursor {
-    for i in 0..@typed.size { kinds[i] = @window.kind(start + i) }
-    return (@typed, at - start)
+  // The rest of the leaves under one parent, and the first token in them that's still to come.
+  var leaves: [Leaf<T>] = [], first = 0
+  while at < end {
+    var values: [T] = @typed, offset = at - @typed_start()
+    if 0 <= offset < @typed.size {
+      @window.write_kinds(@typed_start(), edit kinds[..@typed.size])
+    } else {
+      if leaves.is_empty() {
+        place = search.locate(@root, @in_tree(at))
+        (leaves, first) = (place.leaves[place.slot..], Int(place.at))
+      }
+
+      leaf = leaves[0]
+      if leaves.size > 1 and leaf.values.size - first < end - at { leaves[1].prefetch() }
+      leaf.heights.write_kinds(edit kinds)
+      values = if offset < 0 {
+        leaf.values.first_items(first + min(-offset, end - at))
+      } else {
+        leaf.values
+      }
+
+      offset = first
+      (leaves, first) = if values.size < leaf.values.size {
+        (leaves, values.size)
+      } else {
+        (leaves[1..], 0)
+      }
+    }
+
+    run = values[offset..].first_items(end - at)
+    stop: Size = at + run.size
+    for i, kind in kinds[offset..offset + run.size] { visit(at + i, kind, run[i]) }
+    at = stop
   }
-
-  place = search.locate(@root, @in_tree(at))
-  leaf = place.leaf()
-  leaf.heights.write_kinds(edit kinds)
-  end = if at < start {
-    min(leaf.values.size, place.at + min(start - at, leaf.values.size))
-  } else {
-    leaf.values.size
-  }
-
-  (leaf.values[..end], Int(place.at))
 }
 
 pub inline fn Buffer.height(self, gap: Int) -> Int {

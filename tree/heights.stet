@@ -7,7 +7,7 @@
 // lets the compiler turn each into a few instructions with no branch.
 
 import masks
-import ./summary { Kind, Summary, kind_between }
+import ./summary { Kind, Summary, kind_between, kinds_between }
 
 pub const capacity = 255
 
@@ -41,15 +41,10 @@ pub fn Heights.at(self, gap: u8) -> u8 { @of_gap[gap] }
 pub fn Heights.kind(self, at: u8) -> Kind { kind_between(@of_gap[at], @of_gap[at + 1]) }
 
 // Writes every token's kind at once. What's written after the last means nothing.
-pub inline fn Heights.write_kinds(self, edit kinds: [Kind; gaps]) {
-  for row in 0..rows {
-    for lane in 0..row_size {
-      // There's one token fewer than there are gaps, so the last row overlaps the one before.
-      at = min(row * row_size, capacity - row_size) + lane
-      (before, after) = (@of_gap[at], @of_gap[at + 1])
-      kinds[at] = if after > before { :opener } else if after < before { :closer } else { :plain }
-    }
-  }
+pub simd fn Heights.write_kinds(self, edit kinds: [Kind; capacity]) {
+  // These two overlap by a token, so that each is a whole number of vectors.
+  kinds_between(@of_gap[..=gaps / 2], edit kinds[..gaps / 2])
+  kinds_between(@of_gap[gaps / 2 - 1..], edit kinds[gaps / 2 - 1..])
 }
 
 pub fn Heights.summary(self) -> Summary {

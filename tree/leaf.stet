@@ -38,6 +38,11 @@ pub fn leaves_of<T: Owned>(take tokens: List<Token<T>>) -> List<Leaf<T>> {
 
 pub fn Leaf.size(self) -> u8 { @heights.size }
 
+// Starts to bring the values into the cache. There are eight Ints to a cache line.
+pub inline fn Leaf.prefetch(self) {
+  for at in 0..@values.size by 8 { @values.prefetch(at) }
+}
+
 // If the tokens don't all fit, this keeps the first half of them, and returns the second.
 pub fn Leaf.insert(edit self, at: u8, take more: Leaf<T>) -> Leaf<T>? {
   require at <= @size()

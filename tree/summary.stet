@@ -19,6 +19,21 @@ const kinds_by_step: [Kind; 3] = [:closer, :plain, :opener]
 // branch, which would be mispredicted at each bracket.
 pub fn kind_between(before: Int, after: Int) -> Kind { kinds_by_step[after - before + 1] }
 
+// The same for a run of tokens, in the form that vectorizes.
+pub inline fn kinds_between<N: Ordered>(levels: [N], edit kinds: [Kind]) {
+  require levels.size == kinds.size + 1
+
+  for at in 0..kinds.size {
+    kinds[at] = if levels[at + 1] > levels[at] {
+      :opener
+    } else if levels[at + 1] < levels[at] {
+      :closer
+    } else {
+      :plain
+    }
+  }
+}
+
 // `net` is the level at the run's end, and `lowest` is the least level of any of its gaps. The
 // first gap is at level 0.
 pub data Summary { size: Size = 0, net: Int = 0, lowest: Int = 0 }

@@ -7,7 +7,7 @@
 import masks
 import ./heights { Heights }
 import ./search { Place }
-import ./summary { Kind, kind_between }
+import ./summary { Kind, kind_between, kinds_between }
 
 // How many more tokens a window has room for when it's filled.
 pub const typing_room = 127
@@ -118,6 +118,11 @@ pub inline fn Window.kind(self, at: Int) -> Kind {
   } else {
     kind_between(@after[@index_after(at)], @after[@index_after(at) + 1])
   }
+}
+
+// Writes the kinds of as many tokens as there's room for, which all have to be before the cursor.
+pub simd fn Window.write_kinds(self, start: Int, edit kinds: [Kind]) {
+  kinds_between(@before[@index_before(start)..@index_before(start) + kinds.size + 1], edit kinds)
 }
 
 // Finds the first gap from `start` to the window's end that's at a height.
