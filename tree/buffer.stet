@@ -88,7 +88,7 @@ fn Buffer.remove_from_tree(edit self, at: Int) -> Token<T> {
 // Inserts a token, without expecting more to be typed after it.
 pub fn Buffer.insert(edit self, gap: Int, kind: Kind, take value: T) {
   @settle()
-  node.insert(edit @root, gap, Leaf.of([value], _ => kind))
+  node.insert(edit @root, gap, Token { kind, value })
 }
 
 pub fn Buffer.insert_all(edit self, gap: Int, take tokens: List<Token<T>>) {
@@ -105,7 +105,7 @@ pub fn Buffer.remove_all(edit self, start: Int, end: Int) -> List<Token<T>> {
 fn Buffer.settle(edit self) {
   if not @typed.is_empty() {
     start = @typed_start()
-    node.insert(edit @root, start, Leaf.of(@typed.take(), at => @window.kind(start + at)))
+    node.insert_leaf(edit @root, start, Leaf.of(@typed.take(), @window.levels_from(start)))
     @earlier_marks.clear()
   }
 

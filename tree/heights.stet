@@ -11,7 +11,7 @@ import ./summary { Kind, Summary, kind_between, kinds_between }
 
 pub const capacity = 255
 
-const gaps = capacity + 1
+pub const gaps = capacity + 1
 const row_size = 64
 const rows = gaps / row_size
 
@@ -19,21 +19,35 @@ const rows = gaps / row_size
 // it never stops at one.
 const unused: u8 = 255
 
-pub type Heights { of_gap: [u8; gaps], pub readonly size: u8 }
+// It doesn't know how many tokens there are, so that it fills exactly four cache lines.
+pub type Heights { of_gap: [u8; gaps] }
 
-pub simd fn Heights.of(size: u8, kind_at: fn(Int) -> Kind) -> Heights {
-  var levels = [i16(0); gaps], level: i16 = 0
-  for at in 0..Int(size) {
-    level += i16(kind_at(at).step)
-    levels[at + 1] = level
+// Room for the levels of a run's gaps, measured from anywhere.
+pub type Levels = [i16; gaps]
+
+// Takes the levels of gaps 0 to `size`, and ignores the others.
+pub simd fn Heights.of(size: u8, levels: [i16]) -> Heights {
+  require levels.size == gaps
+
+  last = i16(size)
+  var lowest = i16.max_value(), of_gap = [unused; gaps]
+  for gap in 0..gaps {
+    level = levels[gap]
+    lowest = min(lowest, if i16(gap) <= last { level } else { i16.max_value() })
   }
 
-  var lowest: i16 = 0, of_gap = [unused; gaps]
-  for gap in 0..gaps { lowest = min(lowest, levels[gap]) }
-  for gap in 0..gaps { of_gap[gap] = u8(levels[gap] - lowest) }
-  var heights = Heights { of_gap, size }
-  heights.truncate(size)
-  heights
+  for gap in 0..gaps {
+    height = levels[gap] - lowest
+    of_gap[gap] = u8(if i16(gap) <= last { height } else { i16(unused) })
+  }
+
+  Heights { of_gap }
+}
+
+pub fn Heights.of_kinds(kinds: [Kind]) -> Heights {
+  var levels: Levels = [0; gaps]
+  for at, kind in kinds { levels[at + 1] = levels[at] + i16(kind.step) }
+  Heights.of(u8(kinds.size), levels)
 }
 
 pub fn Heights.at(self, gap: u8) -> u8 { @of_gap[gap] }
@@ -47,8 +61,8 @@ pub simd fn Heights.write_kinds(self, edit kinds: [Kind; capacity]) {
   kinds_between(@of_gap[gaps / 2 - 1..], edit kinds[gaps / 2 - 1..])
 }
 
-pub fn Heights.summary(self) -> Summary {
-  Summary { size: @size, net: Int(@at(@size)) - @at(0), lowest: -Int(@at(0)) }
+pub fn Heights.summary(self, size: u8) -> Summary {
+  Summary { size, net: Int(@at(size)) - @at(0), lowest: -Int(@at(0)) }
 }
 
 // The least height from gap `start` to gap `end`, including both.
@@ -99,74 +113,43 @@ pub inline fn Heights.last_at(self, end: u8, height: u8) -> Int? {
   if last >= 0 { last } else { none }
 }
 
-pub simd fn Heights.insert(edit self, at: u8, more: Heights) {
-  require at <= @size, Int(@size) + more.size <= capacity
+// Inserts a run of `count` tokens into one of `size`.
+pub simd fn Heights.insert(edit self, size: u8, at: u8, more: Heights, count: u8) {
+  require at <= size, Int(size) + count <= capacity
 
   // These are the lowest gaps of the new tokens and of the whole, by the old heights.
-  added = more.summary()
+  added = more.summary(count)
   floor = @at(at) + added.lowest
-  lowest = min(min(Int(@lowest(0, at)), floor), @lowest(at, @size) + added.net)
+  lowest = min(min(Int(@lowest(0, at)), floor), @lowest(at, size) + added.net)
 
-  end = at + more.size
-  @of_gap.copy_items(at, end, Int(@size - at) + 1)
-  @of_gap[Int(at) + 1..Int(end) + 1].copy_from(more.of_gap[1..Int(more.size) + 1])
-  @size += more.size
-  @raise(at, -lowest, end, floor - lowest, added.net - lowest)
+  end = at + count
+  @of_gap.copy_items(at, end, Int(size - at) + 1)
+  @of_gap[Int(at) + 1..Int(end) + 1].copy_from(more.of_gap[1..Int(count) + 1])
+  @raise(size + count, at, end, [-lowest, floor - lowest, added.net - lowest])
 }
 
-// Removes the tokens from `start` up to `end`.
-pub simd fn Heights.remove(edit self, start: u8, end: u8) {
-  require start <= end <= @size
+// Removes the tokens from `start` up to `end`, out of `size`.
+pub simd fn Heights.remove(edit self, size: u8, start: u8, end: u8) {
+  require start <= end <= size
 
   net = Int(@at(end)) - @at(start)
-  lowest = min(Int(@lowest(0, start)), @lowest(end, @size) - net)
-  @of_gap.copy_items(Int(end) + 1, Int(start) + 1, @size - end)
-  @truncate(@size - (end - start))
-  @raise(start, -lowest, start, 0, -net - lowest)
+  lowest = min(Int(@lowest(0, start)), @lowest(end, size) - net)
+  @of_gap.copy_items(Int(end) + 1, Int(start) + 1, size - end)
+  @raise(size - (end - start), start, start, [-lowest, 0, -net - lowest])
 }
 
-inline fn Heights.truncate(edit self, size: u8) {
+// Adds one change to the gaps as far as `start`, another to those as far as `end`, and a third to
+// those as far as `size`. The rest become unused.
+inline fn Heights.raise(edit self, size: u8, start: u8, end: u8, changes: [Int; 3]) {
+  (front_up, front_down) = up_and_down(changes[0])
+  (middle_up, middle_down) = up_and_down(changes[1])
+  (back_up, back_down) = up_and_down(changes[2])
   for row in 0..rows {
     for lane in 0..row_size {
       gap = u8(row * row_size + lane)
-      @of_gap[gap] = if gap <= size { @of_gap[gap] } else { unused }
-    }
-  }
-
-  @size = size
-}
-
-// Adds `front` to the gaps as far as `start`, `middle` to the others as far as `end`, and `back` to
-// the rest. Each may be negative.
-inline fn Heights.raise(edit self, start: u8, front: Int, end: u8, middle: Int, back: Int) {
-  (front_up, front_down) = up_and_down(front)
-  (middle_up, middle_down) = up_and_down(middle)
-  (back_up, back_down) = up_and_down(back)
-  size = @size
-  for row in 0..rows {
-    for lane in 0..row_size {
-      gap = u8(row * row_size + lane)
-      up = if gap <= start {
-        front_up
-      } else if gap <= end {
-        middle_up
-      } else if gap <= size {
-        back_up
-      } else {
-        0
-      }
-
-      down = if gap <= start {
-        front_down
-      } else if gap <= end {
-        middle_down
-      } else if gap <= size {
-        back_down
-      } else {
-        0
-      }
-
-      @of_gap[gap] = @of_gap[gap] + up - down
+      up = if gap <= start { front_up } else if gap <= end { middle_up } else { back_up }
+      down = if gap <= start { front_down } else if gap <= end { middle_down } else { back_down }
+      @of_gap[gap] = if gap <= size { @of_gap[gap] + up - down } else { unused }
     }
   }
 }
@@ -174,9 +157,9 @@ inline fn Heights.raise(edit self, start: u8, front: Int, end: u8, middle: Int, 
 // A byte can't hold a change of either sign, so one is a rise and a fall, of which one is 0.
 inline fn up_and_down(change: Int) -> (u8, u8) { (u8(max(change, 0)), u8(max(-change, 0))) }
 
-// Some run of tokens has these heights.
-pub spec fn Heights.is_sound(self) -> Bool {
-  @of_gap[..=@size].has(0)
-    and every at in 0..@size { -1 <= @of_gap[at + 1] - @of_gap[at] <= 1 }
-    and every gap in @size + 1..gaps { @of_gap[gap] == unused }
+// Some run of `size` tokens has these heights.
+pub spec fn Heights.is_sound(self, size: Int) -> Bool {
+  @of_gap[..=size].has(0)
+    and every at in 0..size { -1 <= @of_gap[at + 1] - @of_gap[at] <= 1 }
+    and every gap in size + 1..gaps { @of_gap[gap] == unused }
 }

@@ -1,7 +1,5 @@
 import random
 
-fn heights_of(kinds: [Kind]) -> Heights { Heights.of(u8(kinds.size), at => kinds[at]) }
-
 fn plain_heights(kinds: [Kind]) -> List<Int> {
   var levels: List<Int> = [0]
   for at, kind in kinds { levels.push(levels[at] + kind.step) }
@@ -23,9 +21,9 @@ fn run(edit rng: random.Rng, mix: Mix, size: Int) -> List<Kind> {
 test "kinds, heights and searches are those of a plain list" {
   var rng = random.new(1)
   kinds = run(edit rng, each(Mix.all), each(0, 1, 63, 64, 200, capacity))
-  heights = heights_of(kinds)
+  heights = Heights.of_kinds(kinds)
   plain = plain_heights(kinds)
-  expect heights.summary() == Summary.of_kinds(kinds)
+  expect heights.summary(u8(kinds.size)) == Summary.of_kinds(kinds)
   for at, kind in kinds { expect heights.kind(u8(at)) == kind }
   for gap, height in plain {
     end = rng.between(gap, kinds.size)
@@ -49,10 +47,10 @@ test "an edit leaves the heights that its tokens would have been given" {
     kinds = run(edit rng, outer, size - more.size)
     at = [0, kinds.size, rng.below(kinds.size + 1)][round % 3]
 
-    var heights = heights_of(kinds)
-    heights.insert(u8(at), heights_of(more))
-    expect heights == heights_of(kinds[..at] + more + kinds[at..])
-    heights.remove(u8(at), u8(at + more.size))
-    expect heights == heights_of(kinds)
+    var heights = Heights.of_kinds(kinds)
+    heights.insert(u8(kinds.size), u8(at), Heights.of_kinds(more), u8(more.size))
+    expect heights == Heights.of_kinds(kinds[..at] + more + kinds[at..])
+    heights.remove(u8(size), u8(at), u8(at + more.size))
+    expect heights == Heights.of_kinds(kinds)
   }
 }

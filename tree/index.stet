@@ -8,8 +8,9 @@ pub const capacity = 32
 const row_size = 8
 const rows = capacity / row_size
 
-// This fills the slots after the last child, so that no search chooses one.
-const unused = Int.max_value()
+// The slots after the last child act as empty children, this far after the last gap and this far
+// above it. So no search chooses one, and an update needn't treat them specially.
+const far = 1 << 62
 
 // A child's *start* is the number of tokens before it. Its *floor* is the height of its lowest gap,
 // above the branch's lowest. So a gap's height is the sum of the floors on the way to its leaf, and
@@ -18,13 +19,12 @@ pub type Index {
   pub readonly starts: [Int; capacity],
   pub readonly floors: [Int; capacity],
   pub readonly summary: Summary,
-  pub readonly count: Int,
 }
 
 pub fn Index.of(count: Int, summary_at: fn(Int) -> Summary) -> Index {
   require 0 < count <= capacity
 
-  var starts = [unused; capacity], floors = [unused; capacity], summary = Summary {}
+  var starts = [0; capacity], floors = [0; capacity], summary = Summary {}
   for slot in 0..count {
     child = summary_at(slot)
     starts[slot] = summary.size
@@ -32,8 +32,12 @@ pub fn Index.of(count: Int, summary_at: fn(Int) -> Summary) -> Index {
     summary = summary.then(child)
   }
 
-  for slot in 0..count { floors[slot] -= summary.lowest }
-  Index { starts, floors, summary, count }
+  for slot in count..capacity {
+    (starts[slot], floors[slot]) = (far + summary.size, far + summary.net)
+  }
+
+  for slot in 0..capacity { floors[slot] -= summary.lowest }
+  Index { starts, floors, summary }
 }
 
 // Records that one child's summary has changed.
@@ -41,22 +45,20 @@ pub inline fn Index.update(edit self, slot: Int, before: Summary, after: Summary
   added = after.size - before.size
   net = after.net - before.net
   sunk = after.lowest - before.lowest
-  count = @count
-  var lows = [unused; row_size]
-  for row in 0..rows {
-    for lane in 0..row_size {
-      other = row * row_size + lane
-      is_later = (slot < other) & (other < count)
-      @starts[other] += if is_later { added } else { 0 }
-      @floors[other] += if is_later { net } else if other == slot { sunk } else { 0 }
-      lows[lane] = min(lows[lane], @floors[other])
-    }
+  for other in 0..capacity {
+    @starts[other] += if other > slot { added } else { 0 }
   }
 
-  var lowest = unused
-  for lane in 0..row_size { lowest = min(lowest, lows[lane]) }
-  for other in 0..capacity {
-    @floors[other] -= if other < count { lowest } else { 0 }
+  var lowest = 0
+  if (net | sunk) != 0 {
+    for other in 0..capacity {
+      @floors[other] += if other > slot { net } else if other == slot { sunk } else { 0 }
+    }
+
+    lowest = @lowest(0, capacity - 1)
+    if lowest != 0 {
+      for other in 0..capacity { @floors[other] -= lowest }
+    }
   }
 
   @summary = Summary {
@@ -84,16 +86,16 @@ pub inline fn Index.last_reaching(self, before: Int, height: Int) -> Int? {
 
 // The least floor of the children from `first` to `last`, or a huge number if there are none.
 pub inline fn Index.lowest(self, first: Int, last: Int) -> Int {
-  var lows = [unused; row_size]
+  var lows = [far; row_size]
   for row in 0..rows {
     for lane in 0..row_size {
       slot = row * row_size + lane
       lows[lane] =
-        min(lows[lane], if (first <= slot) & (slot <= last) { @floors[slot] } else { unused })
+        min(lows[lane], if (first <= slot) & (slot <= last) { @floors[slot] } else { far })
     }
   }
 
-  var lowest = unused
+  var lowest = far
   for lane in 0..row_size { lowest = min(lowest, lows[lane]) }
   lowest
 }

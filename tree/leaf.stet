@@ -1,42 +1,49 @@
 // A flat run of tokens, at the bottom of the tree.
 
-import ./heights { Heights, capacity }
+import ./heights { Heights, Levels, capacity }
 import ./summary { Kind, Summary }
 
 pub data Token<T: Owned> { kind: Kind, value: T }
 
 // The values have no more room than they need, since they take most of a sequence's memory.
 pub type Leaf<T: Owned> { pub readonly values: List<T>, pub readonly heights: Heights }
+  where values.size <= capacity
 
-pub fn Leaf.empty() -> Leaf<T> { Leaf.of([], _ => :plain) }
+const no_heights = Heights.of_kinds([])
+const heights_of_one = Kind.all.map(kind => Heights.of_kinds([kind]))
 
-pub fn Leaf.of(take values: List<T>, kind_at: fn(Int) -> Kind) -> Leaf<T> {
-  require values.size <= capacity
+pub fn Leaf.empty() -> Leaf<T> { Leaf { values: [], heights: no_heights } }
 
-  heights = Heights.of(u8(values.size), kind_at)
+// `levels` starts with those of the values' gaps.
+pub fn Leaf.of(take values: List<T>, levels: [i16]) -> Leaf<T> {
+  heights = Heights.of(u8(values.size), levels)
   Leaf { values, heights }
 }
 
 // Cuts tokens into leaves, of which all but the last are full.
 pub fn leaves_of<T: Owned>(take tokens: List<Token<T>>) -> List<Leaf<T>> {
-  var leaves = List<Leaf<T>>()
-  leaves.reserve_exact(tokens.size.ceil_div(capacity))
-  for part in tokens.chunks(capacity) {
-    var values = List<T>()
-    values.reserve_exact(part.size)
-    leaves.push(Leaf { values, heights: Heights.of(u8(part.size), at => part[at].kind) })
-  }
-
-  var filling = 0
+  var left = tokens.size, leaves = List<Leaf<T>>(), values = List<T>()
+  var levels: Levels = [0; heights.gaps], level = 0
+  leaves.reserve_exact(left.ceil_div(capacity))
+  values.reserve_exact(min(left, capacity))
   for token in take tokens {
-    if leaves[filling].values.size == capacity { filling += 1 }
-    leaves[filling].values.push(take token.value)
+    level += token.kind.step
+    values.push(take token.value)
+    levels[values.size] = i16(level)
+    if values.size == capacity {
+      leaves.push(Leaf.of(values.take(), levels))
+      (left, level) = (left - capacity, 0)
+      values.reserve_exact(min(left, capacity))
+    }
   }
 
+  if not values.is_empty() { leaves.push(Leaf.of(values, levels)) }
   leaves
 }
 
-pub fn Leaf.size(self) -> u8 { @heights.size }
+pub fn Leaf.size(self) -> u8 { u8(@values.size) }
+
+pub fn Leaf.summary(self) -> Summary { @heights.summary(@size()) }
 
 // Starts to bring the values into the cache. There are eight Ints to a cache line.
 pub inline fn Leaf.prefetch(self) {
@@ -67,35 +74,56 @@ pub fn Leaf.insert(edit self, at: u8, take more: Leaf<T>) -> Leaf<T>? {
 }
 
 fn Leaf.insert_fitting(edit self, at: u8, take more: Leaf<T>) {
-  @heights.insert(at, more.heights)
+  @heights.insert(@size(), at, more.heights, more.size())
   @values.reserve_exact(more.values.size)
   @values.replace_range(at, at, take more.values)
+}
+
+// The same as `insert`, but it seldom has to make a leaf for the token.
+pub fn Leaf.insert_one(edit self, at: u8, take token: Token<T>) -> Leaf<T>? {
+  one = heights_of_one[Int(token.kind)]
+  if @size() == capacity {
+    return @insert(at, Leaf { values: [take token.value], heights: one })
+  }
+
+  @heights.insert(@size(), at, one, 1)
+  @values.reserve_exact(1)
+  @values.insert(at, take token.value)
+  none
 }
 
 // Moves the tokens from `start` up to `end` onto the end of `removed`.
 pub fn Leaf.remove(edit self, start: u8, end: u8, edit removed: List<Token<T>>) {
   require start <= end <= @size()
 
-  after = @values.split_off(end)
-  for at, value in take @values.split_off(start) {
-    removed.push(Token { kind: @heights.kind(u8(start + at)), value })
+  size = @size()
+  if end - start == 1 {
+    removed.push(Token { kind: @heights.kind(start), value: @values.remove(start) })
+  } else {
+    var kinds = [Kind.plain; capacity]
+    @heights.write_kinds(edit kinds)
+    after = @values.split_off(end)
+    values = if start == 0 { @values.take() } else { @values.split_off(start) }
+    removed_kinds = kinds[start..]
+    for at, value in take values { removed.push(Token { kind: removed_kinds[at], value }) }
+    @values.append(after)
   }
 
-  @values.append(after)
-  @heights.remove(start, end)
+  @heights.remove(size, start, end)
 }
 
 // Removes and returns the tokens from `at` on.
 pub fn Leaf.split_off(edit self, at: u8) -> Leaf<T> {
   require at <= @size()
 
+  size = @size()
   var rest = Leaf { values: @values.split_off(at), heights: @heights }
-  rest.heights.remove(0, at)
-  @heights.remove(at, @size())
+  rest.heights.remove(size, 0, at)
+  @heights.remove(size, at, size)
   rest
 }
 
-pub spec fn Leaf.is_sound(self) -> Bool { @values.size == @size() and @heights.is_sound() }
+pub spec fn Leaf.is_sound(self) -> Bool { @heights.is_sound(@values.size) }
 
 pub spec fn Leaf.tokens(self) -> [Token<T>] {
   range_list(0, @values.size).map(at => Token { kind: @heights.kind(u8(at)), value: @values[at] })

@@ -23,30 +23,44 @@ pub fn Branch.summary(self) -> Summary { @index.summary }
 
 pub fn Branch.size(self) -> Size { @index.summary.size }
 
-// Inserts one leaf's tokens into a whole tree.
-pub fn insert<T: Owned>(edit root: Branch<T>, gap: Int, take more: Leaf<T>) {
+// Inserts one token into a whole tree.
+pub fn insert<T: Owned>(edit root: Branch<T>, gap: Int, take token: Token<T>) {
   require 0 <= gap <= root.size()
 
-  root.insert(gap, more)
+  root.insert(gap, token, (edit leaf, at, take one) => leaf.insert_one(at, one))
   grow_taller(edit root)
 }
 
-simd fn Branch.insert(edit self, gap: Int, take more: Leaf<T>) {
+// Inserts one leaf's tokens into a whole tree.
+pub fn insert_leaf<T: Owned>(edit root: Branch<T>, gap: Int, take more: Leaf<T>) {
+  require 0 <= gap <= root.size()
+
+  root.insert(gap, more, (edit leaf, at, take run) => leaf.insert(at, run))
+  grow_taller(edit root)
+}
+
+// `put` inserts into a leaf, and returns a second leaf if that one overflowed.
+simd fn Branch.insert<T: Owned, More: Owned>(
+  edit self,
+  gap: Int,
+  take more: More,
+  put: fn(edit Leaf<T>, u8, take More) -> Leaf<T>?,
+) {
   slot = @index.slot_at(gap)
   inside = gap - @index.starts[slot]
   match edit @children {
     :leaves(leaves) => {
-      before = leaves[slot].heights.summary()
-      if take leaves[slot].insert(u8(inside), more) is some(rest) {
+      before = leaves[slot].summary()
+      if take put(edit leaves[slot], u8(inside), more) is some(rest) {
         leaves.reserve_exact(1)
         leaves.insert(slot + 1, rest)
       } else {
-        return @index.update(slot, before, leaves[slot].heights.summary())
+        return @index.update(slot, before, leaves[slot].summary())
       }
     }
     :branches(branches) => {
       before = branches[slot].summary()
-      branches[slot].insert(inside, more)
+      branches[slot].insert(inside, more, put)
       if not branches[slot].is_overfull() {
         return @index.update(slot, before, branches[slot].summary())
       }
@@ -63,7 +77,7 @@ pub fn insert_all<T: Owned>(edit root: Branch<T>, gap: Int, take tokens: List<To
   require 0 <= gap <= root.size()
 
   var more = leaves_of(tokens)
-  if more.size == 1 { return insert(edit root, gap, more.remove(0)) }
+  if more.size == 1 { return insert_leaf(edit root, gap, more.remove(0)) }
   if more.is_empty() { return }
   root.insert_leaves(gap, more)
   grow_taller(edit root)
@@ -117,7 +131,7 @@ simd fn Branch.remove(edit self, start: Int, end: Int, edit removed: List<Token<
   last = @index.slot_at(end - 1)
   match edit @children {
     :leaves(leaves) => {
-      before = leaves[first].heights.summary()
+      before = leaves[first].summary()
       for slot in first..=last {
         offset = @index.starts[slot]
         edit leaf = leaves[slot]
@@ -125,7 +139,7 @@ simd fn Branch.remove(edit self, start: Int, end: Int, edit removed: List<Token<
       }
 
       if first == last and not is_underfull(leaves[first]) {
-        return @index.update(first, before, leaves[first].heights.summary())
+        return @index.update(first, before, leaves[first].summary())
       }
 
       if first < last { leaves.remove_range(first + 1, last) }
@@ -238,7 +252,7 @@ fn is_underfull<T: Owned>(leaf: Leaf<T>) -> Bool { leaf.size() <= heights.capaci
 
 fn Children.index(self) -> Index {
   match self {
-    :leaves(leaves) => Index.of(leaves.size, slot => leaves[slot].heights.summary())
+    :leaves(leaves) => Index.of(leaves.size, slot => leaves[slot].summary())
     :branches(branches) => Index.of(branches.size, slot => branches[slot].summary())
   }
 }

@@ -14,7 +14,7 @@ fn inspect(branch: Branch<Int>, is_root: Bool = true) -> (List<Token<Int>>, Int)
     :leaves(leaves) => {
       expect (if is_root { 1 } else { 8 }) <= leaves.size <= 32
       for leaf in leaves {
-        expect leaf.values.size == leaf.size() and (leaves.size == 1 or leaf.size() >= 64)
+        expect leaves.size == 1 or leaf.size() >= 64
         parts.push(List.filled_by(leaf.size(), at => {
           Token { kind: leaf.heights.kind(u8(at)), value: leaf.values[at] }
         }))
@@ -62,7 +62,7 @@ test "typing in one spot keeps the tree balanced" {
       :back => model.size
     }
 
-    insert_all(edit root, at, [token])
+    insert(edit root, at, token)
     model.insert(at, token)
   }
 

@@ -5,7 +5,7 @@
 // from the cursor, so typing doesn't change them.
 
 import masks
-import ./heights { Heights }
+import ./heights { Heights, gaps }
 import ./search { Place }
 import ./summary { Kind, kind_between, kinds_between }
 
@@ -13,10 +13,10 @@ import ./summary { Kind, kind_between, kinds_between }
 pub const typing_room = 127
 
 const row_size = 32
-const leaf_gaps = heights.capacity + 1
 
-// Each side has two leaves and a spare row at both ends, so that a search can read whole rows.
-const side_size = row_size + 2 * leaf_gaps + typing_room + 1 + row_size
+// Each side has room for two leaves, a spare row before them, and a third leaf after them. That
+// takes in the typing, and lets the levels be read in whole rows.
+const side_size = row_size + 3 * gaps
 
 pub type Window {
   // The gaps where the window starts, where the cursor is, and where the window ends.
@@ -73,9 +73,9 @@ pub simd fn Window.fill<T: Owned>(edit self, gap: Int, place: Place<T>) {
 }
 
 inline fn copy_heights(heights: Heights, floor: Int, edit levels: [i16]) {
-  require leaf_gaps <= levels.size, -2 * leaf_gaps <= floor <= leaf_gaps
+  require gaps <= levels.size, -2 * gaps <= floor <= gaps
 
-  for row in 0..leaf_gaps / row_size {
+  for row in 0..gaps / row_size {
     for lane in 0..row_size {
       gap = row * row_size + lane
       levels[gap] = i16(floor) + i16(heights.at(u8(gap)))
@@ -119,6 +119,9 @@ pub inline fn Window.kind(self, at: Int) -> Kind {
     kind_between(@after[@index_after(at)], @after[@index_after(at) + 1])
   }
 }
+
+// A leaf's worth of levels from a gap on. Those past the cursor mean nothing.
+pub fn Window.levels_from(self, gap: Int) -> [i16] { @before[@index_before(gap)..][..gaps] }
 
 // Writes the kinds of as many tokens as there's room for, which all have to be before the cursor.
 pub simd fn Window.write_kinds(self, start: Int, edit kinds: [Kind]) {
