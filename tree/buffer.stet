@@ -114,7 +114,7 @@ fn Buffer.settle(edit self) {
 
 fn Buffer.move_cursor(edit self, gap: Int) {
   @settle()
-  place = search.locate(@root, gap)
+  (place, lowest_before, lowest) = search.survey(@root, gap)
   @window.fill(gap, place)
 
   // These values are about to be edited or drawn, and can arrive while the typing goes on.
@@ -122,10 +122,9 @@ fn Buffer.move_cursor(edit self, gap: Int) {
   @typed.reserve_exact(typing_room)
 
   height = @window.height
-  depth = height - search.lowest(@root, 0, gap)
+  depth = height - lowest_before
   @mark = Mark { depth, opener: if depth > 0 { @last_at(gap, height - 1) } else { none } }
 
-  lowest = search.lowest(@root, gap, @root.size())
   past_closer = if height > lowest { @first_at(gap, height - 1) } else { none }
   @ahead = Ahead {
     loose_closers: height - lowest,

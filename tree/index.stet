@@ -68,6 +68,18 @@ pub inline fn Index.update(edit self, slot: Int, before: Summary, after: Summary
   }
 }
 
+// Records that one child has become two. There has to be a slot to spare.
+pub fn Index.divide(edit self, slot: Int, before: Summary, left: Summary, right: Summary) {
+  both = left.then(right)
+  @update(slot, before, both)
+  height = @floors[slot] - both.lowest
+  @starts.copy_items(slot, slot + 1, capacity - 1 - slot)
+  @floors.copy_items(slot, slot + 1, capacity - 1 - slot)
+  @starts[slot + 1] += left.size
+  @floors[slot] = height + left.lowest
+  @floors[slot + 1] = height + left.net + right.lowest
+}
+
 // Finds the child that has the token after a gap. The last gap belongs to the last child.
 pub inline fn Index.slot_at(self, gap: Int) -> Int {
   capacity - 1 - slots_where(slot => @starts[slot] > gap).count_ones()

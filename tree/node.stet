@@ -52,24 +52,27 @@ simd fn Branch.insert<T: Owned, More: Owned>(
     :leaves(leaves) => {
       before = leaves[slot].summary()
       if take put(edit leaves[slot], u8(inside), more) is some(rest) {
+        if leaves.size < index.capacity {
+          @index.divide(slot, before, leaves[slot].summary(), rest.summary())
+        }
+
         leaves.reserve_exact(1)
         leaves.insert(slot + 1, rest)
       } else {
-        return @index.update(slot, before, leaves[slot].summary())
+        @index.update(slot, before, leaves[slot].summary())
       }
     }
     :branches(branches) => {
       before = branches[slot].summary()
       branches[slot].insert(inside, more, put)
-      if not branches[slot].is_overfull() {
-        return @index.update(slot, before, branches[slot].summary())
+      if branches[slot].is_overfull() {
+        split_if_overfull(edit branches, slot)
+        @reindex()
+      } else {
+        @index.update(slot, before, branches[slot].summary())
       }
-
-      split_if_overfull(edit branches, slot)
     }
   }
-
-  @reindex()
 }
 
 // Inserts any number of tokens into a whole tree.
@@ -89,9 +92,11 @@ fn Branch.insert_leaves(edit self, gap: Int, take more: List<Leaf<T>>) {
   match edit @children {
     :leaves(leaves) => {
       rest = leaves[slot].split_off(u8(inside))
-      leaves.reserve_exact(more.size + 1)
-      leaves.insert(slot + 1, rest)
-      leaves.replace_range(slot + 1, slot + 1, more)
+      after = leaves.split_off(slot + 1)
+      leaves.reserve_exact(more.size + 1 + after.size)
+      leaves.append(more)
+      leaves.push(rest)
+      leaves.append(after)
       merge_leaves(edit leaves)
     }
     :branches(branches) => {
@@ -142,7 +147,7 @@ simd fn Branch.remove(edit self, start: Int, end: Int, edit removed: List<Token<
         return @index.update(first, before, leaves[first].summary())
       }
 
-      if first < last { leaves.remove_range(first + 1, last) }
+      drop_between(edit leaves, first, last)
       merge_leaves(edit leaves)
     }
     :branches(branches) => {
@@ -157,12 +162,21 @@ simd fn Branch.remove(edit self, start: Int, end: Int, edit removed: List<Token<
         return @index.update(first, before, branches[first].summary())
       }
 
-      if first < last { branches.remove_range(first + 1, last) }
+      drop_between(edit branches, first, last)
       merge_branches(edit branches)
     }
   }
 
   @reindex()
+}
+
+// This is several times as fast as `remove_range`, on items as large as a node.
+fn drop_between<Node: Owned>(edit nodes: List<Node>, first: Int, last: Int) {
+  if last <= first + 1 { return }
+  after = nodes.split_off(last)
+  nodes.truncate(first + 1)
+  nodes.append(after)
+  nodes.shrink_to_fit()
 }
 
 // Merges each underfull leaf with a neighbor. A leaf that has no neighbor stays underfull, but then

@@ -3,6 +3,7 @@
 //
 // Heights here are above the lowest gap of the branch that's searched.
 
+import ./heights
 import ./index { Index }
 import ./leaf { Leaf }
 import ./node { Branch }
@@ -13,15 +14,37 @@ pub data Place<T: Owned> { leaves: [Leaf<T>], index: read Index, floor: Int, slo
 
 pub inline fn Place.leaf(self) -> read Leaf<T> { @leaves[@slot] }
 
-pub inline fn Place.height(self) -> Int { @floor + @index.floors[@slot] + @leaf().heights.at(@at) }
+inline fn Place.leaf_floor(self) -> Int { @floor + @index.floors[@slot] }
+
+pub inline fn Place.height(self) -> Int { @leaf_floor() + @leaf().heights.at(@at) }
 
 // Finds the leaf that has the token after a gap. The last gap belongs to the last leaf.
-pub simd fn locate<T: Owned>(root: Branch<T>, gap: Int) -> Place<T> {
-  var branch: read Branch<T> = root, at = gap, floor = 0
+pub simd fn locate<T: Owned>(root: Branch<T>, gap: Size) -> Place<T> {
+  descend(root, gap, (_, _, _) => {})
+}
+
+// Also finds the least heights from the first gap to that one, and from that one to the last.
+pub simd fn survey<T: Owned>(root: Branch<T>, gap: Size) -> (Place<T>, Int, Int) {
+  var before = Int.max_value(), after = Int.max_value()
+  place = descend(root, gap, (passed, slot, floor) => {
+    before = min(before, floor + passed.lowest(0, slot - 1))
+    after = min(after, floor + passed.lowest(slot + 1, index.capacity - 1))
+  })
+
+  leaf = place.leaf()
+  before = min(before, place.leaf_floor() + leaf.heights.lowest(0, place.at))
+  after = min(after, place.leaf_floor() + leaf.heights.lowest(place.at, heights.capacity))
+  (place, before, after)
+}
+
+// Calls `pass` with each index on the way down, the slot that's taken, and that branch's floor.
+inline fn descend<T: Owned>(root: Branch<T>, gap: Size, pass: fn(Index, Int, Int)) -> Place<T> {
+  var branch: read Branch<T> = root, at: Int = gap, floor = 0
 
   // allow(may-not-terminate): Each pass goes one level down the tree.
   loop {
     slot = branch.index.slot_at(at)
+    pass(branch.index, slot, floor)
     at -= branch.index.starts[slot]
     match branch.children {
       :leaves(leaves) => return Place { leaves, index: branch.index, floor, slot, at: u8(at) }
@@ -54,7 +77,8 @@ inline fn first_in_child<T: Owned>(branch: Branch<T>, slot: Int, start: Int, hei
 
 // The mirror image of `first_at`.
 pub simd fn last_at<T: Owned>(branch: Branch<T>, end: Int, height: Int) -> Int? {
-  slot = branch.index.slot_at(end)
+  if end == 0 { return none }
+  slot = branch.index.slot_at(end - 1)
   if branch.index.floors[slot] <= height and last_in_child(branch, slot, end, height) is some(gap) {
     return gap
   }
