@@ -10,7 +10,7 @@ import ./rules {
 }
 import ./tree/buffer { Buffer }
 import ./tree/leaf { spliced }
-import ./tree/summary
+import ./tree/summary { Height }
 
 // A token is an `:opener`, a `:closer` or `:plain`.
 pub type Kind = summary.Kind
@@ -59,7 +59,7 @@ pub fn Sequence.of(take tokens: List<Token<T>>) -> Sequence<T> {
 pub inline fn Sequence.size(self) -> Size {
   tested claim result == @contents().size
 
-  @buffer.size()
+  @buffer.size
 }
 
 pub fn Sequence.whole(self) -> Span { Span { start: 0, end: @size() } }
@@ -164,13 +164,13 @@ pub inline fn Sequence.partner(self, at: Int) -> Size? {
   require 0 <= at < @size()
   tested claim every other: Int { (result == other) == are_partners(@kinds(), at, other) }
 
-  if @buffer.is_last_typed(at) { @buffer.mark.partner } else { @find_partner(at) }
+  if @buffer.is_last_typed(at) { @buffer.last_typed_partner() } else { @find_partner(at) }
 }
 
-fn Sequence.find_partner(self, at: Int) -> Size? {
+fn Sequence.find_partner(self, at: Size) -> Size? {
   match @buffer.kind(at) {
-    :opener => @closer_after(at + 1, @height(at))
-    :closer => @opener_before(at, @height(at + 1))
+    :opener => @closer_after(at + 1, @buffer.height(at))
+    :closer => @opener_before(at, @buffer.height(at + 1))
     :plain => none
   }
 }
@@ -180,7 +180,11 @@ pub inline fn Sequence.depth(self, gap: Int) -> Size {
   require 0 <= gap <= @size()
   tested claim result == stack(@kinds(), gap).size
 
-  if @buffer.is_cursor(gap) { @buffer.mark.depth } else { @height(gap) - @lowest(0, gap) }
+  if @buffer.is_cursor(gap) {
+    @buffer.mark.depth
+  } else {
+    @buffer.height(gap) - @buffer.lowest(0, gap)
+  }
 }
 
 // Returns the innermost pair that has its opener before a gap and its closer after it.
@@ -198,14 +202,13 @@ pub inline fn Sequence.enclosing(self, gap: Int) -> Pair? {
     }
   }
 
-  if not @buffer.is_cursor(gap) { return @find_enclosing(gap) }
+  if not @buffer.is_cursor(gap) { return @pair_around(gap, @buffer.height(gap)) }
   Pair { opener: try @buffer.mark.opener, closer: try @buffer.closer_ahead() }
 }
 
-fn Sequence.find_enclosing(self, gap: Int) -> Pair? {
+fn Sequence.pair_around(self, gap: Size, height: Height) -> Pair? {
   // If the innermost open bracket is never closed, then neither are those around it.
-  outside = @height(gap) - 1
-  Pair { opener: try @opener_before(gap, outside), closer: try @closer_after(gap, outside) }
+  Pair { opener: try @opener_before(gap, height - 1), closer: try @closer_after(gap, height - 1) }
 }
 
 // Whether every bracket in a span has its partner in that span.
@@ -213,8 +216,8 @@ pub fn Sequence.is_balanced(self, span: Span) -> Bool {
   require span.end <= @size()
   tested claim result == rules.is_balanced(@kinds(), span.start, span.end)
 
-  height = @height(span.start)
-  @height(span.end) == height and @lowest(span.start, span.end) == height
+  height = @buffer.height(span.start)
+  @buffer.height(span.end) == height and @buffer.lowest(span.start, span.end) == height
 }
 
 // Counts the whole sequence's unmatched brackets, in constant time.
@@ -231,17 +234,17 @@ pub fn Sequence.unmatched(self, span: Span) -> List<Size> {
   tested claim every index in 1..result.size { result[index - 1] < result[index] }
 
   Span { start, end } = span
-  lowest = @lowest(start, end)
+  lowest = @buffer.lowest(start, end)
   var found = List<Size>()
   if @buffer.is_known_above(start, end, lowest) { return found }
 
   // A stray closer goes lower than every gap before it.
-  for height in reverse lowest..@lowest(0, start) {
+  for height in reverse lowest..@buffer.lowest(0, start) {
     found.push(@closer_after(start, height) else panic("the span goes this low"))
   }
 
   // Likewise, an unclosed opener starts lower than every gap after it.
-  for height in lowest..@lowest(end, @size()) {
+  for height in lowest..@buffer.lowest(end, @size()) {
     found.push(@opener_before(end, height) else panic("the span goes this low"))
   }
 
@@ -261,7 +264,7 @@ pub fn Sequence.grow(self, selection: Span) -> Span {
   }
 
   Span { start, end } = selection
-  lowest = @lowest(start, end)
+  lowest = @buffer.lowest(start, end)
 
   // The selected brackets that have partners outside it are those that lead down to its lowest gap.
   // Pairs nest, so reaching the farthest partner on a side takes in the others, and separates no
@@ -275,12 +278,12 @@ pub fn Sequence.grow(self, selection: Span) -> Span {
 pub fn Sequence.expand(self, selection: Span) -> Span? {
   require selection.end <= @size()
 
-  around = @enclosing(selection.start)
+  Span { start, end } = selection
+  height = @buffer.height(start)
+  around = if @buffer.is_cursor(start) { @enclosing(start) } else { @pair_around(start, height) }
 
   // A selection that's in a pair, and ends as deep as it starts, has nothing to grow over.
-  is_whole = around is some(pair)
-    and selection.end <= pair.closer
-    and @height(selection.start) == @height(selection.end)
+  is_whole = around is some(pair) and end <= pair.closer and @buffer.height(end) == height
   if not is_whole {
     grown = @grow(selection)
     if grown != selection { return grown }
@@ -330,32 +333,28 @@ pub fn Sequence.previous_sibling(self, at: Int) -> Span? {
 }
 
 // Returns the nearest gap up to `end` that's at a height, or that's lowest if none goes so low.
-fn Sequence.reach_back(self, end: Size, height: Int) -> Size {
-  if @height(end) == height { return end }
+fn Sequence.reach_back(self, end: Size, height: Height) -> Size {
+  if @buffer.height(end) == height { return end }
   if @opener_before(end, height) is some(opener) { return opener }
-  lowest = @lowest(0, end)
-  if @height(end) == lowest { return end }
+  lowest = @buffer.lowest(0, end)
+  if @buffer.height(end) == lowest { return end }
   @opener_before(end, lowest) else panic("some gap is lowest")
 }
 
 // The mirror image of `reach_back`.
-fn Sequence.reach_forward(self, start: Size, height: Int) -> Size {
-  if @height(start) == height { return start }
+fn Sequence.reach_forward(self, start: Size, height: Height) -> Size {
+  if @buffer.height(start) == height { return start }
   if @closer_after(start, height) is some(closer) { return closer + 1 }
-  lowest = @lowest(start, @size())
-  if @height(start) == lowest { return start }
+  lowest = @buffer.lowest(start, @size())
+  if @buffer.height(start) == lowest { return start }
   1 + (@closer_after(start, lowest) else panic("some gap is lowest"))
 }
 
-fn Sequence.height(self, gap: Int) -> Int { @buffer.height(gap) }
-
-fn Sequence.lowest(self, start: Int, end: Int) -> Int { @buffer.lowest(start, end) }
-
 // Finds the last opener before a gap that rises from a height, which is below the gap's own.
-fn Sequence.opener_before(self, gap: Int, height: Int) -> Size? { @buffer.last_at(gap, height) }
+fn Sequence.opener_before(self, gap: Size, height: Height) -> Size? { @buffer.last_at(gap, height) }
 
 // Finds the first closer after a gap that falls to a height, which is below the gap's own.
-fn Sequence.closer_after(self, gap: Int, height: Int) -> Size? {
+fn Sequence.closer_after(self, gap: Size, height: Height) -> Size? {
   (try @buffer.first_at(gap, height)) - 1
 }
 

@@ -8,96 +8,127 @@ import ./heights
 import ./leaf { Leaf, Token, spliced }
 import ./node { Branch }
 import ./search
-import ./summary { Kind }
+import ./summary { Height, Kind }
 import ./window { Window, typing_room }
 
-// What an editor asks after each keystroke: the cursor's depth, the innermost opener that's open
-// there, and the partner of the token that was typed last.
-pub data Mark { depth: Int = 0, opener: Size? = none, partner: Size? = none }
+// What an editor asks after each keystroke. Only a bracket changes it.
+pub data Mark {
+  depth: Size = 0,
+  unmatched: Size = 0,
+
+  // The innermost opener that's open at the cursor.
+  opener: Size? = none,
+
+  // The gap after the last bracket that was typed, and the partner that it had then.
+  past_bracket: Size = 0,
+  partner: Size? = none,
+}
 
 // What follows the cursor, which typing doesn't change. Its first loose closer is at a distance.
-pub data Ahead { loose_closers: Int = 0, loose_openers: Int = 0, closer_distance: Size? = none }
+data Ahead { loose_closers: Size = 0, closer_distance: Size? = none }
 
 pub type Buffer<T: Owned> {
   root: Branch<T>,
+  pub readonly size: Size = 0,
   window: Window = Window.closed(),
   typed: List<T> = [],
   pub readonly mark: Mark = Mark {},
   ahead: Ahead = Ahead {},
 
-  // The mark from before each typed token, for a backspace to restore.
+  // The mark from before each typed bracket, for a backspace to restore.
   earlier_marks: List<Mark> = [],
 }
 
 pub fn Buffer.new() -> Buffer<T> { Buffer { root: Branch.empty() } }
 
-pub inline fn Buffer.size(self) -> Size { @root.size() + @typed.size }
+pub inline fn Buffer.is_cursor(self, gap: Size) -> Bool { gap == @window.cursor }
 
-pub inline fn Buffer.is_cursor(self, gap: Int) -> Bool { gap == @window.cursor }
-
-pub inline fn Buffer.is_last_typed(self, at: Int) -> Bool {
+pub inline fn Buffer.is_last_typed(self, at: Size) -> Bool {
   at + 1 == @window.cursor and not @typed.is_empty()
+}
+
+pub inline fn Buffer.last_typed_partner(self) -> Size? {
+  if @mark.past_bracket == @window.cursor { @mark.partner } else { none }
 }
 
 // The first closer after the cursor that has no opener after it.
 pub inline fn Buffer.closer_ahead(self) -> Size? { @window.cursor + try @ahead.closer_distance }
 
 pub inline fn Buffer.unmatched_count(self) -> Size {
-  summary = @root.summary()
-  if not @window.is_open() { return summary.loose_closers() + summary.loose_openers() }
-
-  strays = summary.loose_closers() - (@window.height - @mark.depth)
-  strays + (@mark.depth - @ahead.loose_closers).abs() + @ahead.loose_openers
+  if @window.is_open() { @mark.unmatched } else { @root.summary().loose_brackets() }
 }
 
-pub inline fn Buffer.type_in(edit self, gap: Int, kind: Kind, take value: T) {
+pub inline fn Buffer.type_in(edit self, gap: Size, kind: Kind, take value: T) {
   if gap != @window.cursor or @typed.size == typing_room { @move_cursor(gap) }
 
   @typed.push(value)
-  @earlier_marks.push(@mark)
+  @size += 1
   @window.push(kind)
-  match kind {
-    :plain => @mark.partner = none
-    :opener => @mark = Mark { depth: @mark.depth + 1, opener: gap, partner: @closer_ahead() }
-    :closer => @close_pair()
-  }
+  if kind != :plain { @mark_bracket(kind) }
 }
 
-fn Buffer.close_pair(edit self) {
-  partner = @mark.opener
-  if partner is some(at) and @mark.depth > 1 {
-    @mark = Mark { depth: @mark.depth - 1, opener: @last_at(at, @window.height - 1), partner }
+// The closers ahead pair up with the openers that are open at the cursor, and the rest of whichever
+// there are more of are unmatched.
+fn Buffer.mark_bracket(edit self, kind: Kind) {
+  @earlier_marks.push(@mark)
+  Mark { depth, unmatched, opener, .. } = @mark
+  past_bracket = @window.cursor
+  @mark = if kind == :opener {
+    Mark {
+      depth: depth + 1,
+      unmatched: if depth < @ahead.loose_closers { unmatched - 1 } else { unmatched + 1 },
+      opener: past_bracket - 1,
+      past_bracket,
+      partner: @closer_ahead(),
+    }
   } else {
-    @mark = Mark { partner }
+    Mark {
+      depth: max(depth - 1, 0),
+      unmatched: if depth > @ahead.loose_closers { unmatched - 1 } else { unmatched + 1 },
+      opener: if depth > 1 and opener is some(at) {
+        @last_at(at, @window.height - 1)
+      } else {
+        none
+      },
+      past_bracket,
+      partner: opener,
+    }
   }
 }
 
-pub inline fn Buffer.remove(edit self, at: Int) -> Token<T> {
+pub inline fn Buffer.remove(edit self, at: Size) -> Token<T> {
   if not @is_last_typed(at) { return @remove_from_tree(at) }
 
-  @mark = @earlier_marks.pop() else panic("each typed token has a mark")
+  if @mark.past_bracket == @window.cursor {
+    @mark = @earlier_marks.pop() else panic("each typed bracket has a mark")
+  }
+
+  @size -= 1
   Token { kind: @window.pop(), value: @typed.pop() else panic("a token was typed") }
 }
 
-fn Buffer.remove_from_tree(edit self, at: Int) -> Token<T> {
+fn Buffer.remove_from_tree(edit self, at: Size) -> Token<T> {
   var removed = @remove_all(at, at + 1)
   @move_cursor(at)
   removed.remove(0)
 }
 
 // Inserts a token, without expecting more to be typed after it.
-pub fn Buffer.insert(edit self, gap: Int, kind: Kind, take value: T) {
+pub fn Buffer.insert(edit self, gap: Size, kind: Kind, take value: T) {
   @settle()
+  @size += 1
   node.insert(edit @root, gap, Token { kind, value })
 }
 
-pub fn Buffer.insert_all(edit self, gap: Int, take tokens: List<Token<T>>) {
+pub fn Buffer.insert_all(edit self, gap: Size, take tokens: List<Token<T>>) {
   @settle()
+  @size += tokens.size
   node.insert_all(edit @root, gap, tokens)
 }
 
-pub fn Buffer.remove_all(edit self, start: Int, end: Int) -> List<Token<T>> {
+pub fn Buffer.remove_all(edit self, start: Size, end: Size) -> List<Token<T>> {
   @settle()
+  @size -= end - start
   node.remove(edit @root, start, end)
 }
 
@@ -112,7 +143,7 @@ fn Buffer.settle(edit self) {
   @window.close()
 }
 
-fn Buffer.move_cursor(edit self, gap: Int) {
+fn Buffer.move_cursor(edit self, gap: Size) {
   @settle()
   (place, lowest_before, lowest) = search.survey(@root, gap)
   @window.fill(gap, place)
@@ -123,14 +154,15 @@ fn Buffer.move_cursor(edit self, gap: Int) {
 
   height = @window.height
   depth = height - lowest_before
-  @mark = Mark { depth, opener: if depth > 0 { @last_at(gap, height - 1) } else { none } }
-
-  past_closer = if height > lowest { @first_at(gap, height - 1) } else { none }
-  @ahead = Ahead {
-    loose_closers: height - lowest,
-    loose_openers: @root.summary().loose_openers() - lowest,
-    closer_distance: past_closer.map(past => past - 1 - gap),
+  loose_closers = height - lowest
+  @mark = Mark {
+    depth,
+    unmatched: @root.summary().loose_brackets(),
+    opener: if depth > 0 { @last_at(gap, height - 1) } else { none },
   }
+
+  past_closer = if loose_closers > 0 { @first_at(gap, height - 1) } else { none }
+  @ahead = Ahead { loose_closers, closer_distance: past_closer.map(past => past - 1 - gap) }
 }
 
 inline fn Buffer.typed_start(self) -> Int { @window.cursor - @typed.size }
@@ -139,17 +171,17 @@ inline fn Buffer.typed_start(self) -> Int { @window.cursor - @typed.size }
 inline fn Buffer.typed_net(self) -> Int { @window.height - @window.base }
 
 // Where the tree has a token that wasn't typed, or the gap before that token.
-inline fn Buffer.in_tree(self, at: Int) -> Int {
+inline fn Buffer.in_tree(self, at: Size) -> Int {
   if at < @window.cursor { at } else { at - @typed.size }
 }
 
-pub inline fn Buffer.kind(self, at: Int) -> Kind {
+pub inline fn Buffer.kind(self, at: Size) -> Kind {
   if @window.start <= at < @window.end { return @window.kind(at) }
   place = search.locate(@root, @in_tree(at))
   place.leaf().heights.kind(place.at)
 }
 
-pub fn Buffer.value(self, at: Int) -> read T {
+pub fn Buffer.value(self, at: Size) -> read T {
   if @typed_start() <= at < @window.cursor { return @typed[at - @typed_start()] }
   place = search.locate(@root, @in_tree(at))
   place.leaf().values[place.at]
@@ -200,13 +232,13 @@ pub inline fn Buffer.each<T: Owned, E>(
   }
 }
 
-pub inline fn Buffer.height(self, gap: Int) -> Int {
+pub inline fn Buffer.height(self, gap: Size) -> Height {
   if @window.start <= gap <= @window.end { return @window.height_at(gap) }
   search.locate(@root, @in_tree(gap)).height() + if gap < @window.start { 0 } else { @typed_net() }
 }
 
 // Finds the first gap after `start` that's at a height, which is below `start`'s own.
-pub fn Buffer.first_at(self, start: Int, height: Int) -> Size? {
+pub fn Buffer.first_at(self, start: Size, height: Height) -> Size? {
   if start < @window.start {
     found = search.first_at(@root, start, height)
     if not @window.is_open() or (found is some(gap) and gap <= @window.start) { return try found }
@@ -221,7 +253,7 @@ pub fn Buffer.first_at(self, start: Int, height: Int) -> Size? {
 }
 
 // The mirror image of `first_at`.
-pub fn Buffer.last_at(self, end: Int, height: Int) -> Size? {
+pub fn Buffer.last_at(self, end: Size, height: Height) -> Size? {
   if end > @window.end
       and search.last_at(@root, end - @typed.size, height - @typed_net()) is some(gap)
       and gap + @typed.size >= @window.end {
@@ -236,7 +268,7 @@ pub fn Buffer.last_at(self, end: Int, height: Int) -> Size? {
 }
 
 // The least height from gap `start` to gap `end`, including both.
-pub fn Buffer.lowest(self, start: Int, end: Int) -> Int {
+pub fn Buffer.lowest(self, start: Size, end: Size) -> Int {
   var least = Int.max_value()
   if start <= @window.end and @window.start <= end {
     least = @window.lowest(max(start, @window.start), min(end, @window.end))
@@ -255,7 +287,7 @@ pub fn Buffer.lowest(self, start: Int, end: Int) -> Int {
 }
 
 // Whether the gaps on both sides of a span are known to go lower than its lowest.
-pub inline fn Buffer.is_known_above(self, start: Int, end: Int, lowest: Int) -> Bool {
+pub inline fn Buffer.is_known_above(self, start: Size, end: Size, lowest: Height) -> Bool {
   start <= @window.cursor <= end
     and @window.height - min(@mark.depth, @ahead.loose_closers) < lowest
 }
@@ -271,10 +303,10 @@ pub spec fn Buffer.tokens(self) -> [Token<T>] {
 // The tree is sound, and the window is a true copy of its part.
 pub spec fn Buffer.is_sound(self) -> Bool {
   @root.is_sound()
-    and @earlier_marks.size == @typed.size
+    and @size == @root.size() + @typed.size
     and if @window.is_open() {
       0 <= @window.start <= @typed_start()
-        and @window.cursor <= @window.end <= @size()
+        and @window.cursor <= @window.end <= @size
         and every gap in @window.start..=@typed_start() {
           @window.height_at(gap) == @tree_height(gap)
         }

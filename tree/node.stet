@@ -138,6 +138,7 @@ simd fn Branch.remove(edit self, start: Int, end: Int, edit removed: List<Token<
     :leaves(leaves) => {
       before = leaves[first].summary()
       for slot in first..=last {
+        if slot < last { leaves[slot + 1].prefetch() }
         offset = @index.starts[slot]
         edit leaf = leaves[slot]
         leaf.remove(u8(max(start - offset, 0)), u8(min(end - offset, leaf.size())), edit removed)

@@ -13,6 +13,10 @@ pub table Kind | step: Int {
   plain        | 0
 }
 
+// A level that's measured from some lowest gap. No two levels are further apart than a Size, and
+// saying so spares the sums of heights their overflow tests.
+pub type Height = Int where -(1 << 57) <= it <= 1 << 57
+
 const kinds_by_step: [Kind; 3] = [:closer, :plain, :opener]
 
 // The kind of the token that's between two neighboring levels. This is a lookup so that it takes no
@@ -64,6 +68,8 @@ pub fn Summary.loose_closers(self) -> Int { -@lowest }
 
 // Counts the openers that have no partner inside the run. They all follow its loose closers.
 pub fn Summary.loose_openers(self) -> Int { @net - @lowest }
+
+pub fn Summary.loose_brackets(self) -> Int { @loose_closers() + @loose_openers() }
 
 pub spec fn level(kinds: [Kind], gap: Int) -> Int {
   if gap <= 0 or gap > kinds.size { 0 } else { level(kinds, gap - 1) + kinds[gap - 1].step }

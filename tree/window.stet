@@ -7,7 +7,7 @@
 import masks
 import ./heights { Heights, gaps }
 import ./search { Place }
-import ./summary { Kind, kind_between, kinds_between }
+import ./summary { Height, Kind, kind_between, kinds_between }
 
 // How many more tokens a window has room for when it's filled.
 pub const typing_room = 127
@@ -20,22 +20,22 @@ const side_size = row_size + 3 * gaps
 
 pub type Window {
   // The gaps where the window starts, where the cursor is, and where the window ends.
-  pub readonly start: Int = nowhere,
-  pub readonly cursor: Int = nowhere,
-  pub readonly end: Int = nowhere,
+  pub readonly start: Size = nowhere,
+  pub readonly cursor: Size = nowhere,
+  pub readonly end: Size = nowhere,
 
   // The cursor's height now, and when the window was filled. `before` is measured from the latter.
-  pub readonly height: Int = 0,
-  pub readonly base: Int = 0,
+  pub readonly height: Height = 0,
+  pub readonly base: Height = 0,
   before: List<i16> = [],
   after: List<i16> = [],
 
   // Where the cursor's gap is in `after`.
-  resume: Int = 0,
+  resume: Size = 0,
 }
 
 // A closed window is after every gap.
-const nowhere = Int.max_value()
+const nowhere = 1 << 56
 
 pub fn Window.closed() -> Window { Window {} }
 
@@ -44,7 +44,7 @@ pub fn Window.is_open(self) -> Bool { @cursor != nowhere }
 pub fn Window.close(edit self) { (@start, @cursor, @end) = (nowhere, nowhere, nowhere) }
 
 // Copies the heights of a gap's leaf, and of the leaves beside it that have the same parent.
-pub simd fn Window.fill<T: Owned>(edit self, gap: Int, place: Place<T>) {
+pub simd fn Window.fill<T: Owned>(edit self, gap: Size, place: Place<T>) {
   @before.grow_to(side_size, 0)
   @after.grow_to(side_size, 0)
   Place { leaves, index, slot, at, .. } = place
@@ -100,11 +100,11 @@ pub inline fn Window.pop(edit self) -> Kind {
   kind_between(@height, after)
 }
 
-inline fn Window.index_before(self, gap: Int) -> Int { row_size + (gap - @start) }
+inline fn Window.index_before(self, gap: Size) -> Int { row_size + (gap - @start) }
 
-inline fn Window.index_after(self, gap: Int) -> Int { @resume + (gap - @cursor) }
+inline fn Window.index_after(self, gap: Size) -> Int { @resume + (gap - @cursor) }
 
-pub inline fn Window.height_at(self, gap: Int) -> Int {
+pub inline fn Window.height_at(self, gap: Size) -> Int {
   if gap <= @cursor {
     @base + @before[@index_before(gap)]
   } else {
@@ -112,7 +112,7 @@ pub inline fn Window.height_at(self, gap: Int) -> Int {
   }
 }
 
-pub inline fn Window.kind(self, at: Int) -> Kind {
+pub inline fn Window.kind(self, at: Size) -> Kind {
   if at < @cursor {
     kind_between(@before[@index_before(at)], @before[@index_before(at) + 1])
   } else {
@@ -121,15 +121,15 @@ pub inline fn Window.kind(self, at: Int) -> Kind {
 }
 
 // A leaf's worth of levels from a gap on. Those past the cursor mean nothing.
-pub fn Window.levels_from(self, gap: Int) -> [i16] { @before[@index_before(gap)..][..gaps] }
+pub fn Window.levels_from(self, gap: Size) -> [i16] { @before[@index_before(gap)..][..gaps] }
 
 // Writes the kinds of as many tokens as there's room for, which all have to be before the cursor.
-pub simd fn Window.write_kinds(self, start: Int, edit kinds: [Kind]) {
+pub simd fn Window.write_kinds(self, start: Size, edit kinds: [Kind]) {
   kinds_between(@before[@index_before(start)..@index_before(start) + kinds.size + 1], edit kinds)
 }
 
 // Finds the first gap from `start` to the window's end that's at a height.
-pub simd fn Window.first_at(self, start: Int, height: Int) -> Int? {
+pub simd fn Window.first_at(self, start: Size, height: Height) -> Int? {
   if start < @cursor
       and find(@before, @index_before(start), @index_before(@cursor), height - @base)
         is some(distance) {
@@ -141,7 +141,7 @@ pub simd fn Window.first_at(self, start: Int, height: Int) -> Int? {
 }
 
 // The mirror image of `first_at`.
-pub simd fn Window.last_at(self, end: Int, height: Int) -> Int? {
+pub simd fn Window.last_at(self, end: Size, height: Height) -> Int? {
   if end > @cursor
       and find_last(@after, @resume, @index_after(end), height - @height) is some(distance) {
     return end - distance
@@ -152,7 +152,7 @@ pub simd fn Window.last_at(self, end: Int, height: Int) -> Int? {
 }
 
 // The least height from gap `start` to gap `end`, including both.
-pub simd fn Window.lowest(self, start: Int, end: Int) -> Int {
+pub simd fn Window.lowest(self, start: Size, end: Size) -> Int {
   var least = Int.max_value()
   if start <= @cursor {
     least = @base + lowest(@before, @index_before(start), @index_before(min(end, @cursor)))
