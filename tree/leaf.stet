@@ -9,6 +9,9 @@ pub data Token<T: Owned> { kind: Kind, value: T }
 pub type Leaf<T: Owned> { pub readonly values: List<T>, pub readonly heights: Heights }
   where values.size <= capacity
 
+// New leaves have some room, so that the first edit of each doesn't split it.
+const fill = 224
+
 const no_heights = Heights.of_kinds([])
 const heights_of_one = Kind.all.map(kind => Heights.of_kinds([kind]))
 
@@ -20,24 +23,30 @@ pub fn Leaf.of(take values: List<T>, levels: [i16]) -> Leaf<T> {
   Leaf { values, heights }
 }
 
-// Cuts tokens into leaves, of which all but the last are full.
+// Cuts tokens into leaves, of which only the last may be underfull.
 pub fn leaves_of<T: Owned>(take tokens: List<Token<T>>) -> List<Leaf<T>> {
-  var left = tokens.size, leaves = List<Leaf<T>>(), values = List<T>()
-  var levels: Levels = [0; heights.gaps], level = 0
-  leaves.reserve_exact(left.ceil_div(capacity))
-  values.reserve_exact(min(left, capacity))
-  for token in take tokens {
-    level += token.kind.step
-    values.push(take token.value)
-    levels[values.size] = i16(level)
-    if values.size == capacity {
-      leaves.push(Leaf.of(values.take(), levels))
-      (left, level) = (left - capacity, 0)
-      values.reserve_exact(min(left, capacity))
+  var leaves = List<Leaf<T>>(), levels: Levels = [0; heights.gaps]
+  count = tokens.size.ceil_div(fill)
+  leaves.reserve_exact(count)
+  for _ in 0..count { leaves.push(Leaf.empty()) }
+
+  // Working from the end reads the list just once, since that's where an item can be moved out.
+  for slot in reverse 0..count {
+    size = u8(tokens.size - slot * fill)
+    var values = List<T>(), level = 0
+    values.reserve_exact(size)
+    levels[size] = 0
+    for at in reverse 0..Int(size) {
+      token = tokens.pop() else panic("this leaf's tokens are left")
+      level -= token.kind.step
+      levels[at] = i16(level)
+      values.push(take token.value)
     }
+
+    values.reverse()
+    leaves[slot] = Leaf.of(values, levels)
   }
 
-  if not values.is_empty() { leaves.push(Leaf.of(values, levels)) }
   leaves
 }
 

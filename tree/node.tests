@@ -38,7 +38,7 @@ fn inspect(branch: Branch<Int>, is_root: Bool = true) -> (List<Token<Int>>, Int)
 
 test "a paste of any size makes a tree of the least height" {
   (count, height) =
-    each((0, 1), (255, 1), (256, 1), (8160, 1), (8161, 2), (261_120, 2), (261_121, 3))
+    each((0, 1), (224, 1), (225, 1), (7168, 1), (7232, 2), (229_376, 2), (229_440, 3))
   var rng = random.new(1), root = Branch<Int>.empty()
   tokens = numbered(edit rng, 0, count)
   insert_all(edit root, 0, tokens)
