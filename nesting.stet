@@ -44,16 +44,14 @@ pub type Sequence<T: Owned> { buffer: Buffer<T> }
 pub fn Sequence.new() -> Sequence<T> {
   tested claim result.size() == 0
 
-  Sequence { buffer: Buffer.new() }
+  Sequence { buffer: Buffer.of([]) }
 }
 
 // Takes linear time.
 pub fn Sequence.of(take tokens: List<Token<T>>) -> Sequence<T> {
   tested claim identical(result.contents(), old tokens)
 
-  var sequence = Sequence<T>.new()
-  sequence.insert_all(0, tokens)
-  sequence
+  Sequence { buffer: Buffer.of(tokens) }
 }
 
 pub inline fn Sequence.size(self) -> Size {

@@ -39,7 +39,9 @@ pub type Buffer<T: Owned> {
   earlier_marks: List<Mark> = [],
 }
 
-pub fn Buffer.new() -> Buffer<T> { Buffer { root: Branch.empty() } }
+pub fn Buffer.of(take tokens: List<Token<T>>) -> Buffer<T> {
+  Buffer { size: tokens.size, root: Branch.of_tokens(tokens) }
+}
 
 pub inline fn Buffer.is_cursor(self, gap: Size) -> Bool { gap == @window.cursor }
 
@@ -109,7 +111,6 @@ pub inline fn Buffer.remove(edit self, at: Size) -> Token<T> {
 
 fn Buffer.remove_from_tree(edit self, at: Size) -> Token<T> {
   var removed = @remove_all(at, at + 1)
-  @move_cursor(at)
   removed.remove(0)
 }
 
@@ -144,12 +145,16 @@ fn Buffer.settle(edit self) {
 }
 
 fn Buffer.move_cursor(edit self, gap: Size) {
+  is_jump = gap < @window.start or gap > @window.end
   @settle()
   (place, lowest_before, lowest) = search.survey(@root, gap)
   @window.fill(gap, place)
 
   // These values are about to be edited or drawn, and can arrive while the typing goes on.
-  for leaf in place.leaves[max(place.slot - 1, 0)..].first_items(3) { leaf.prefetch() }
+  if is_jump {
+    for leaf in place.leaves[max(place.slot - 1, 0)..].first_items(3) { leaf.prefetch() }
+  }
+
   @typed.reserve_exact(typing_room)
 
   height = @window.height

@@ -15,6 +15,21 @@ pub type Children<T: Owned> = leaves(List<Leaf<T>>) | branches(List<Branch<T>>)
 
 pub fn Branch.empty() -> Branch<T> { Branch.of(:leaves([Leaf.empty()])) }
 
+// Makes a whole tree, in linear time.
+pub fn Branch.of_tokens(take tokens: List<Token<T>>) -> Branch<T> {
+  if tokens.is_empty() { return Branch.empty() }
+  var leaves = leaves_of(tokens)
+  merge_leaves(edit leaves)
+  root_over(:leaves(leaves))
+}
+
+// Makes the shortest tree that has any number of nodes at its bottom.
+fn root_over<T: Owned>(take children: Children<T>) -> Branch<T> {
+  // allow(may-not-terminate): Each pass leaves fewer nodes.
+  while children.count() > index.capacity { children = :branches(split(children)) }
+  Branch.of(children)
+}
+
 fn Branch.of(take children: Children<T>) -> Branch<T> {
   Branch { index: children.index(), children }
 }
@@ -109,10 +124,7 @@ fn Branch.insert_leaves(edit self, gap: Int, take more: List<Leaf<T>>) {
 }
 
 fn grow_taller<T: Owned>(edit root: Branch<T>) {
-  while root.is_overfull() {
-    root.children = :branches(split(replace(edit root.children, :leaves([]))))
-    root.reindex()
-  }
+  if root.is_overfull() { root = root_over(replace(edit root.children, :leaves([]))) }
 }
 
 // Removes a range from a whole tree, which gets shorter while its root has only one child.

@@ -43,6 +43,7 @@ test "a paste of any size makes a tree of the least height" {
   tokens = numbered(edit rng, 0, count)
   insert_all(edit root, 0, tokens)
   expect inspect(root) == (tokens, height)
+  expect inspect(Branch.of_tokens(tokens)) == (tokens, height)
 
   for at, token in tokens {
     place = search.locate(root, at)
