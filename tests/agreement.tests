@@ -26,6 +26,10 @@ fn check_span(sequence: Sequence<Int>, scan: Scan, span: Span) {
 
 fn check_whole(sequence: Sequence<Int>, scan: Scan) {
   check_span(sequence, scan, sequence.whole())
+  check_count(sequence, scan)
+}
+
+fn check_count(sequence: Sequence<Int>, scan: Scan) {
   expect sequence.unmatched_count()
     == scan.kinds.count(kind => kind != :plain) - 2 * scan.pairs.size
 }
@@ -163,7 +167,7 @@ test "a long sequence agrees with a scan after each cut and paste" {
   }
 }
 
-test "every position of a three-level tree agrees with a scan" {
+test "every position of a dozen leaves agrees with a scan" {
   var rng = random.new(each(0..4)), kinds = List<Kind>()
   for _ in 0..25 { kinds.append(random_run(edit rng, 100)) }
   sequence = Sequence.of(tokens_of(kinds))
@@ -171,12 +175,30 @@ test "every position of a three-level tree agrees with a scan" {
   for gap in 0..=kinds.size { check_gap(sequence, scan, gap) }
 }
 
+test "a tree of three or four levels agrees with a scan, around something just typed" {
+  set_time_limit(120s)
+  var rng = random.new(1), kinds = List<Kind>()
+  for _ in 0..each(20, 460) { kinds.append(random_run(edit rng, 500)) }
+  var tokens = tokens_of(kinds), sequence = Sequence.of(tokens), cursor = tokens.size / 2
+  for kind in random_run(edit rng, 20) {
+    sequence.insert(cursor, kind, 1)
+    tokens.insert(cursor, Token { kind, value: 1 })
+    cursor += 1
+  }
+
+  scan = Scan(tokens.map(token => token.kind))
+  for at, partner in scan.partners {
+    expect sequence.partner(at) == partner and sequence.depth(at) == scan.depths[at]
+  }
+
+  check_around(sequence, tokens, cursor, edit rng)
+}
+
 // Checks what an editor asks after a keystroke.
 fn check_cursor(sequence: Sequence<Int>, scan: Scan, cursor: Size) {
   check_gap(sequence, scan, cursor)
   if cursor > 0 { check_token(sequence, scan, cursor - 1) }
-  expect sequence.unmatched_count()
-    == scan.kinds.count(kind => kind != :plain) - 2 * scan.pairs.size
+  check_count(sequence, scan)
 }
 
 // What was typed last isn't in the tree yet, so these questions start and end on every side of it.
