@@ -42,7 +42,7 @@ pub type Sequence<T: Owned> { buffer: Buffer<T> }
   tested claim @buffer.is_sound()
 
 pub fn Sequence.new() -> Sequence<T> {
-  tested claim result.size() == 0
+  claim result.size() == 0
 
   Sequence { buffer: Buffer.of([]) }
 }
@@ -138,7 +138,7 @@ pub fn Sequence.wrap(edit self, span: Span, take opener: T, take closer: T) -> i
     + before[span.start..span.end]
     + [Token { kind: :closer, value: old closer }]
   tested claim fails == not rules.is_balanced((old self).kinds(), span.start, span.end)
-  tested claim if fails { identical(self, old self) }
+  claim if fails { identical(self, old self) }
   tested claim if succeeds {
     identical(@contents(), spliced(before, span.start, span.end, wrapped))
   }
