@@ -50,35 +50,55 @@ to another. A position outside the sequence panics, as it does with a List.
 Any closer pairs with any opener. To flag `(` with `]`, compare the two tokens' values.
 
 ## Speed
-The tokens are in a B-tree, whose every node records the net change and the lowest depth of the
-tokens below it, so a search skips each node that can't hold its answer. A call on many tokens also
-takes time for each one, and `unmatched` takes logarithmic time for each bracket that it lists.
+The tokens are in a B-tree, whose every branch records the size and the lowest depth of each child,
+so a search skips each node that can't hold its answer. Nodes are searched with vector instructions.
+A call on many tokens also takes time for each one, and `unmatched` takes logarithmic time for each
+bracket that it lists.
+
+`insert` also leaves a cursor after its token. Typing there, backspacing over what was typed, and
+asking for the `depth`, the `enclosing` pair or the last token's `partner` seldom touch the tree.
+Moving the cursor is most of the cost of a lone `insert`, and the other edits don't place one.
+
+bench/session.stet loads 2 million tokens and gives them 3 million keystrokes, with the queries that
+an editor makes. That takes 0.6 s and 46 MB, of which the Int values are 32 MB. Without AVX-512 it
+takes about a sixth longer.
 
 bench/main.stet measured these at random positions, in a nest where partners are on average half the
 sequence apart:
 
 | Tokens | `partner` | `grow` | `insert`, `partner` and `remove` together |
 |-:|-:|-:|-:|
-| 10,000 | 0.4 µs | 1.0 µs | 0.7 µs |
-| 1,000,000 | 0.7 µs | 2.8 µs | 2.4 µs |
-| 30,000,000 | 2.7 µs | 6.5 µs | 5.4 µs |
+| 10,000 | 0.12 µs | 0.15 µs | 0.2 µs |
+| 1,000,000 | 0.17 µs | 0.26 µs | 0.5 µs |
+| 30,000,000 | 0.85 µs | 1.1 µs | 1.7 µs |
+
+bench/unusual.stet times other uses, such as tiny sequences. Even an empty one takes about 1 KB, and
+the first `insert` adds about 4 KB.
 
 ## What's proved
-rules.stet defines the left-to-right scan with a stack. These hold after any edits, for every call
-that returns:
+Little about the running code is proved at present:
+- A new sequence is empty.
+- A `wrap` that fails changes nothing.
+
+rules.stet defines the left-to-right scan with a stack. Its lemmas prove that pairs, depths,
+unmatched brackets and balance can be read from the running count of openers less closers, and that
+wrapping a balanced span keeps every other pair. That the tree finds those counts is only tested.
+
+## What's only tested
+These are written as `tested claim`s in nesting.stet. They're checked on the tests' calls, as long
+as the sequence is short enough:
 - Inserting or removing changes just the tokens that were named, and `kind` and `value` read the
   right token.
 - `partner`, `depth`, `enclosing`, `item` and `is_balanced` agree with the scan.
 - `unmatched` lists exactly the span's brackets that have no partner, in order.
 - `grow` returns the smallest span that holds the selection and separates no pair.
 - `wrap` succeeds exactly when the span is balanced. The two new brackets are then partners, and no
-  other bracket's partner changes. If it fails, nothing changes.
+  other bracket's partner changes.
 
-The proofs are checked for sequences of Int. No code looks inside a token's value.
-
-## What's only tested
-- The siblings, `expand` and `unmatched_count` are compared with a plain model, on every sequence of
-  up to seven tokens and on long ones as they're edited. `each` and `tokens` have example tests.
+Other tests cover these:
+- Every query, including the siblings, `expand` and `unmatched_count`, is compared with a plain
+  model, on every sequence of up to seven tokens, and on long ones as they're typed into, cut and
+  pasted. test/session.stet compares the built vector code with a scan, on 300,000 tokens.
 - That a call with valid positions returns, and doesn't panic. Positions and the tree's own
   assumptions are checked at run time.
 - The logarithmic time. Tests check that the tree stays balanced, and test/million.stet types into a

@@ -204,6 +204,7 @@ pub inline fn Buffer.each<T: Owned, E>(
   // The rest of the leaves under one parent, and the first token in them that's still to come.
   var leaves: [Leaf<T>] = [], first = 0
   while at < end {
+    // The next run starts at `offset` in both `values` and `kinds`.
     var values: [T] = @typed, offset = at - @typed_start()
     if 0 <= offset < @typed.size {
       @window.write_kinds(@typed_start(), edit kinds[..@typed.size])
@@ -216,6 +217,8 @@ pub inline fn Buffer.each<T: Owned, E>(
       leaf = leaves[0]
       if leaves.size > 1 and leaf.values.size - first < end - at { leaves[1].prefetch() }
       leaf.heights.write_kinds(edit kinds)
+
+      // A leaf that was typed into is read in two runs, with the typed tokens between them.
       values = if offset < 0 {
         leaf.values.first_items(first + min(-offset, end - at))
       } else {
@@ -231,6 +234,8 @@ pub inline fn Buffer.each<T: Owned, E>(
     }
 
     run = values[offset..].first_items(end - at)
+
+    // Its type tells the checker that each position that a caller gets is a Size.
     stop: Size = at + run.size
     for i, kind in kinds[offset..offset + run.size] { visit(at + i, kind, run[i]) }
     at = stop

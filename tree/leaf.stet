@@ -5,7 +5,7 @@ import ./summary { Kind, Summary }
 
 pub data Token<T: Owned> { kind: Kind, value: T }
 
-// The values have no more room than they need, since they take most of a sequence's memory.
+// The values grow by just what they need, since they take most of a sequence's memory.
 pub type Leaf<T: Owned> { pub readonly values: List<T>, pub readonly heights: Heights }
   where values.size <= capacity
 

@@ -49,21 +49,25 @@ pub simd fn Window.fill<T: Owned>(edit self, gap: Size, place: Place<T>) {
   @after.grow_to(side_size, 0)
   Place { leaves, index, slot, at, .. } = place
   leaf = leaves[slot]
-  depth = index.floors[slot] + leaf.heights.at(at)
+  origin = index.floors[slot] + leaf.heights.at(at)
 
   var earlier = 0, later = 0
   if slot > 0 {
     earlier = leaves[slot - 1].size()
-    copy_heights(leaves[slot - 1].heights, index.floors[slot - 1] - depth, edit @before[row_size..])
+    copy_heights(
+      leaves[slot - 1].heights,
+      index.floors[slot - 1] - origin,
+      edit @before[row_size..],
+    )
   }
 
-  copy_heights(leaf.heights, index.floors[slot] - depth, edit @before[row_size + earlier..])
-  copy_heights(leaf.heights, index.floors[slot] - depth, edit @after[row_size..])
+  copy_heights(leaf.heights, index.floors[slot] - origin, edit @before[row_size + earlier..])
+  copy_heights(leaf.heights, index.floors[slot] - origin, edit @after[row_size..])
   if slot + 1 < leaves.size {
     later = leaves[slot + 1].size()
     copy_heights(
       leaves[slot + 1].heights,
-      index.floors[slot + 1] - depth,
+      index.floors[slot + 1] - origin,
       edit @after[row_size + leaf.values.size..],
     )
   }
