@@ -1,6 +1,8 @@
 // A flat run of tokens, at the bottom of the tree.
 
-import ./heights { Heights, Levels, capacity }
+must only panic explicitly
+
+import ./heights { Heights, Levels, are_small, capacity, gaps }
 import ./summary { Kind, Summary }
 
 pub data Token<T: Owned> { kind: Kind, value: T }
@@ -8,6 +10,7 @@ pub data Token<T: Owned> { kind: Kind, value: T }
 // The values grow by just what they need, since they take most of a sequence's memory.
 pub type Leaf<T: Owned> { pub readonly values: List<T>, pub readonly heights: Heights }
   where values.size <= capacity
+  claim @heights.is_sound(@values.size)
 
 // New leaves have some room, so that the first edit of each doesn't split it.
 const fill = 224
@@ -15,36 +18,69 @@ const fill = 224
 const no_heights = Heights.of_kinds([])
 const heights_of_one = Kind.all.map(kind => Heights.of_kinds([kind]))
 
-pub fn Leaf.empty() -> Leaf<T> { Leaf { values: [], heights: no_heights } }
+pub fn Leaf.empty() -> Leaf<T> {
+  claim result.values.size == 0
+
+  Leaf { values: [], heights: no_heights }
+}
 
 // `levels` starts with those of the values' gaps.
 pub fn Leaf.of(take values: List<T>, levels: [i16]) -> Leaf<T> {
+  proved require values.size <= capacity, levels.size == gaps, are_small(levels)
+  proved require every at in 0..values.size { -1 <= levels[at + 1] - levels[at] <= 1 }
+  claim identical(result.values, values)
+  claim every at in 0..values.size { result.kinds()[at].step == levels[at + 1] - levels[at] }
+
   heights = Heights.of(u8(values.size), levels)
   Leaf { values, heights }
 }
 
 // Cuts tokens into leaves, of which only the last may be underfull.
 pub fn leaves_of<T: Owned>(take tokens: List<Token<T>>) -> List<Leaf<T>> {
-  var leaves = List<Leaf<T>>(), levels: Levels = [0; heights.gaps]
+  claim identical(tokens_in(result), tokens)
+  claim result.size == tokens.size.ceil_div(fill)
+  claim every slot in 0..result.size - 1 { result[slot].values.size == fill }
+
+  spec all = tokens
+  var leaves = List<Leaf<T>>(), levels: Levels = [0; gaps]
   count = tokens.size.ceil_div(fill)
   leaves.reserve_exact(count)
   for _ in 0..count { leaves.push(Leaf.empty()) }
 
   // Working from the end reads the list just once, since that's where an item can be moved out.
   for slot in reverse 0..count {
+    invariant leaves.size == count and are_small(levels)
+    invariant identical(tokens, all[..min(slot * fill, all.size)])
+    invariant identical(tokens_in(leaves[slot..]), all[tokens.size..])
+    invariant every done in slot..count - 1 { leaves[done].values.size == fill }
+
     size = u8(tokens.size - slot * fill)
     var values = List<T>(), level = 0
     values.reserve_exact(size)
     levels[size] = 0
+    spec first = slot * fill
     for at in reverse 0..Int(size) {
-      token = tokens.pop() else panic("this leaf's tokens are left")
+      invariant identical(tokens, all[..first + at]) and values.size == size - at
+      invariant level == levels[at] and at - size <= level <= size - at and are_small(levels)
+      invariant every done in 0..values.size {
+        identical(values[done], all[first + size - 1 - done].value)
+      }
+
+      invariant every done in at..Int(size) {
+        levels[done + 1] - levels[done] == all[first + done].kind.step
+      }
+
+      token = tokens.pop() else never
       level -= token.kind.step
       levels[at] = i16(level)
       values.push(take token.value)
     }
 
     values.reverse()
+    spec later = leaves[slot + 1..]
     leaves[slot] = Leaf.of(values, levels)
+    prove identical(leaves[slot].tokens(), all[first..first + size])
+    prove identical(leaves[slot..], [leaves[slot]] + later)
   }
 
   leaves
@@ -52,7 +88,11 @@ pub fn leaves_of<T: Owned>(take tokens: List<Token<T>>) -> List<Leaf<T>> {
 
 pub fn Leaf.size(self) -> u8 { u8(@values.size) }
 
-pub fn Leaf.summary(self) -> Summary { @heights.summary(@size()) }
+pub fn Leaf.summary(self) -> Summary {
+  claim result.describes(@kinds()) by { @heights.are_levels(@values.size) }
+
+  @heights.summary(@size())
+}
 
 // Starts to bring the values into the cache. There are eight Ints to a cache line.
 pub inline fn Leaf.prefetch(self) {
@@ -62,6 +102,7 @@ pub inline fn Leaf.prefetch(self) {
 // If the tokens don't all fit, this keeps the first half of them, and returns the second.
 pub fn Leaf.insert(edit self, at: u8, take more: Leaf<T>) -> Leaf<T>? {
   require at <= @size()
+  claim @has_inserted(old self, at, more.tokens(), result)
 
   total = Int(@size()) + more.size()
   if total <= capacity {
@@ -83,6 +124,9 @@ pub fn Leaf.insert(edit self, at: u8, take more: Leaf<T>) -> Leaf<T>? {
 }
 
 fn Leaf.insert_fitting(edit self, at: u8, take more: Leaf<T>) {
+  proved require at <= @size(), @values.size + more.values.size <= capacity
+  claim identical(@tokens(), spliced((old self).tokens(), at, at, more.tokens()))
+
   @heights.insert(@size(), at, more.heights, more.size())
   @values.reserve_exact(more.values.size)
   @values.replace_range(at, at, take more.values)
@@ -90,6 +134,9 @@ fn Leaf.insert_fitting(edit self, at: u8, take more: Leaf<T>) {
 
 // The same as `insert`, but it seldom has to make a leaf for the token.
 pub fn Leaf.insert_one(edit self, at: u8, take token: Token<T>) -> Leaf<T>? {
+  proved require at <= @size()
+  claim @has_inserted(old self, at, [token], result)
+
   one = heights_of_one[Int(token.kind)]
   if @size() == capacity {
     return @insert(at, Leaf { values: [take token.value], heights: one })
@@ -104,6 +151,8 @@ pub fn Leaf.insert_one(edit self, at: u8, take token: Token<T>) -> Leaf<T>? {
 // Moves the tokens from `start` up to `end` onto the end of `removed`.
 pub fn Leaf.remove(edit self, start: u8, end: u8, edit removed: List<Token<T>>) {
   require start <= end <= @size()
+  claim identical(@tokens(), spliced((old self).tokens(), start, end, []))
+  claim identical(removed, old removed + (old self).tokens()[start..end])
 
   size = @size()
   if end - start == 1 {
@@ -114,7 +163,12 @@ pub fn Leaf.remove(edit self, start: u8, end: u8, edit removed: List<Token<T>>) 
     after = @values.split_off(end)
     values = if start == 0 { @values.take() } else { @values.split_off(start) }
     removed_kinds = kinds[start..]
-    for at, value in take values { removed.push(Token { kind: removed_kinds[at], value }) }
+    for at, value in take values {
+      invariant identical(removed, old removed + (old self).tokens()[start..start + at])
+
+      removed.push(Token { kind: removed_kinds[at], value })
+    }
+
     @values.append(after)
   }
 
@@ -124,6 +178,8 @@ pub fn Leaf.remove(edit self, start: u8, end: u8, edit removed: List<Token<T>>) 
 // Removes and returns the tokens from `at` on.
 pub fn Leaf.split_off(edit self, at: u8) -> Leaf<T> {
   require at <= @size()
+  claim identical(@tokens(), (old self).tokens()[..at])
+  claim identical(result.tokens(), (old self).tokens()[at..])
 
   size = @size()
   var rest = Leaf { values: @values.split_off(at), heights: @heights }
@@ -132,11 +188,36 @@ pub fn Leaf.split_off(edit self, at: u8) -> Leaf<T> {
   rest
 }
 
-pub spec fn Leaf.is_sound(self) -> Bool { @heights.is_sound(@values.size) }
+pub spec fn Leaf.kinds(self) -> [Kind] { @heights.kinds(@values.size) }
 
 pub spec fn Leaf.tokens(self) -> [Token<T>] {
-  range_list(0, @values.size).map(at => Token { kind: @heights.kind(u8(at)), value: @values[at] })
+  claim result.size == @values.size
+
+  range_list(0, @values.size).map(at => Token { kind: @heights.kind_at(at), value: @values[at] })
 }
+
+// This leaf and any `rest` have an insertion's tokens. If there are two, each has about half.
+pub spec fn Leaf.has_inserted(
+  self,
+  was: Leaf<T>,
+  at: Int,
+  more: [Token<T>],
+  rest: Leaf<T>?,
+) -> Bool {
+  0 <= at <= was.values.size
+    and if rest is some(second) {
+      identical(@tokens() + second.tokens(), spliced(was.tokens(), at, at, more))
+        and min(@values.size, second.values.size) > capacity / 2
+    } else {
+      identical(@tokens(), spliced(was.tokens(), at, at, more))
+    }
+}
+
+pub spec fn tokens_in<T: Owned>(leaves: [Leaf<T>]) -> [Token<T>] {
+  leaves.flat_map(leaf => leaf.tokens())
+}
+
+pub spec fn kinds_of<T: Owned>(tokens: [Token<T>]) -> [Kind] { tokens.map(token => token.kind) }
 
 // The tokens, with those from `start` up to `end` replaced by `more`.
 pub spec fn spliced<T: Owned>(

@@ -302,7 +302,7 @@ fn Children.split_off(edit self, at: Int) -> Children<T> {
 pub spec fn Branch.is_sound(self) -> Bool {
   0 < @children.count() <= index.capacity
     and match @children {
-      :leaves(leaves) => every leaf in leaves { leaf.is_sound() }
+      :leaves(_) => true
       :branches(branches) => every branch in branches { branch.is_sound() }
     }
     and @index == @children.index()

@@ -21,11 +21,20 @@ const kinds_by_step: [Kind; 3] = [:closer, :plain, :opener]
 
 // The kind of the token that's between two neighboring levels. This is a lookup so that it takes no
 // branch, which would be mispredicted at each bracket.
-pub fn kind_between(before: Int, after: Int) -> Kind { kinds_by_step[after - before + 1] }
+pub fn kind_between(before: Int, after: Int) -> Kind {
+  proved require -1 <= after - before <= 1
+  claim result.step == after - before
+
+  kinds_by_step[after - before + 1]
+}
 
 // The same for a run of tokens, in the form that vectorizes.
 pub inline fn kinds_between<N: Ordered>(levels: [N], edit kinds: [Kind]) {
   require levels.size == kinds.size + 1
+  claim every at in 0..kinds.size {
+    (kinds[at] == :opener) == (levels[at + 1] > levels[at])
+      and (kinds[at] == :closer) == (levels[at + 1] < levels[at])
+  }
 
   for at in 0..kinds.size {
     kinds[at] = if levels[at + 1] > levels[at] {
@@ -82,6 +91,28 @@ pub spec fn never_below(kinds: [Kind], start: Int, end: Int, floor: Int) -> Bool
 
 pub spec fn is_lowest(kinds: [Kind], start: Int, end: Int, floor: Int) -> Bool {
   never_below(kinds, start, end, floor) and not never_below(kinds, start, end, floor + 1)
+}
+
+// `found` is the first gap from `start` to `end` that goes down to `target`, or none if none does.
+pub spec fn is_first_at(kinds: [Kind], start: Int, end: Int, target: Int, found: Int?) -> Bool {
+  if found is some(gap) {
+    start <= gap <= end
+      and level(kinds, gap) == target
+      and never_below(kinds, start, gap - 1, target + 1)
+  } else {
+    never_below(kinds, start, end, target + 1)
+  }
+}
+
+// The mirror image of `is_first_at`.
+pub spec fn is_last_at(kinds: [Kind], start: Int, end: Int, target: Int, found: Int?) -> Bool {
+  if found is some(gap) {
+    start <= gap <= end
+      and level(kinds, gap) == target
+      and never_below(kinds, gap + 1, end, target + 1)
+  } else {
+    never_below(kinds, start, end, target + 1)
+  }
 }
 
 // This is the summary of the tokens from `start` up to `end`.
