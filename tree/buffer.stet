@@ -312,7 +312,7 @@ pub spec fn Buffer.tokens(self) -> [Token<T>] {
 
 // The tree is sound, and the window is a true copy of its part.
 pub spec fn Buffer.is_sound(self) -> Bool {
-  @root.is_sound()
+  @root.is_root()
     and @size == @root.size() + @typed.size
     and if @window.is_open() {
       0 <= @window.start <= @typed_start()

@@ -290,6 +290,8 @@ inline fn Heights.raise(edit self, size: u8, start: u8, end: u8, changes: [Int; 
 inline fn up_and_down(change: Int) -> (u8, u8) { (u8(max(change, 0)), u8(max(-change, 0))) }
 
 pub spec fn Heights.height(self, gap: Int) -> Int {
+  claim 0 <= result <= 255
+
   if 0 <= gap < gaps { @of_gap[gap] } else { unused }
 }
 

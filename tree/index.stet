@@ -1,16 +1,25 @@
 // What a branch records about its children, side by side, so that vector instructions can choose a
 // child without visiting any. A child's place in the branch is its *slot*.
 
-import ./summary { Summary }
+part lemmas/index
+
+must only panic explicitly
+
+import ./summary { Summary, max_size }
 
 pub const capacity = 32
 
 const row_size = 8
 const rows = capacity / row_size
 
+type Slot = Int where 0 <= it < capacity
+
+// The summaries of a branch's children. Only proofs read them.
+pub type Parts = ProofOnly<List<Summary>>
+
 // The slots after the last child act as empty children, this far after the last gap and this far
 // above it. So no search chooses one, and an update needn't treat them specially.
-const far = 1 << 62
+pub const far = 1 << 62
 
 // A child's *start* is the number of tokens before it. Its *floor* is the height of its lowest gap,
 // above the branch's lowest. So a gap's height is the sum of the floors on the way to its leaf, and
@@ -21,45 +30,106 @@ pub type Index {
   pub readonly summary: Summary,
 }
 
-pub fn Index.of(count: Int, summary_at: fn(Int) -> Summary) -> Index {
+pub inline fn Index.of(count: Int, summary_at: fn(Int) -> Summary, parts: Parts) -> Index {
   require 0 < count <= capacity
+  proved require parts.size == count, are_possible(parts), parts.sum(part => part.size) <= max_size
+  proved require every slot in 0..count { summary_at(slot) == parts[slot] }
+  claim result.describes(parts)
 
   var starts = [0; capacity], floors = [0; capacity], summary = Summary {}
   for slot in 0..count {
+    invariant summary.is_possible() and summary.size == parts[..slot].sum(part => part.size)
+    invariant are_chained(starts, floors, parts[..slot], 0, summary)
+    invariant every done in 0..slot { summary.lowest <= floors[done] <= summary.size }
+    invariant if slot == 0 {
+      summary.lowest == 0
+    } else {
+      any done in 0..slot { floors[done] == summary.lowest }
+    }
+
     child = summary_at(slot)
     starts[slot] = summary.size
     floors[slot] = summary.net + child.lowest
     summary = summary.then(child)
   }
 
+  spec (first_starts, first_floors) = (starts, floors)
   for slot in count..capacity {
+    invariant every done in 0..count {
+      starts[done] == first_starts[done] and floors[done] == first_floors[done]
+    }
+
+    invariant every done in count..slot {
+      starts[done] == far + summary.size and floors[done] == far + summary.net
+    }
+
     (starts[slot], floors[slot]) = (far + summary.size, far + summary.net)
   }
 
-  for slot in 0..capacity { floors[slot] -= summary.lowest }
+  spec levels = floors
+  for slot in 0..capacity {
+    invariant every other in 0..capacity {
+      floors[other] == levels[other] - if other < slot { summary.lowest } else { 0 }
+    }
+
+    floors[slot] -= summary.lowest
+  }
+
   Index { starts, floors, summary }
 }
 
 // Records that one child's summary has changed.
-pub inline fn Index.update(edit self, slot: Int, before: Summary, after: Summary) {
+pub inline fn Index.update(edit self, slot: Int, before: Summary, after: Summary, parts: Parts) {
+  proved require @describes(parts), parts.get(slot) == before, after.is_possible()
+  proved require @summary.size - before.size + after.size <= max_size
+  claim @describes(parts.with_item_at(slot, after))
+  claim @summary.size == old @summary.size - before.size + after.size
+
+  spec was = self
+  proof @is_bounded(parts)
   added = after.size - before.size
   net = after.net - before.net
   sunk = after.lowest - before.lowest
   for other in 0..capacity {
+    invariant every each in 0..capacity {
+      @starts[each] == was.starts[each] + if slot < each < other { added } else { 0 }
+    }
+
     @starts[other] += if other > slot { added } else { 0 }
   }
 
   var lowest = 0
   if (net | sunk) != 0 {
     for other in 0..capacity {
+      invariant every each in 0..capacity {
+        @floors[each]
+          == was.floors[each] + if each < other { shift(each, slot, before, after) } else { 0 }
+      }
+
       @floors[other] += if other > slot { net } else if other == slot { sunk } else { 0 }
     }
 
     lowest = @lowest(0, capacity - 1)
     if lowest != 0 {
-      for other in 0..capacity { @floors[other] -= lowest }
+      for other in 0..capacity {
+        invariant every each in 0..capacity {
+          @floors[each]
+            == was.floors[each]
+              + shift(each, slot, before, after)
+              - if each < other { lowest } else { 0 }
+        }
+
+        @floors[other] -= lowest
+      }
     }
   }
+
+  prove every each in 0..capacity {
+    @floors[each] == was.floors[each] + shift(each, slot, before, after) - lowest
+  }
+
+  prove every each in 0..parts.size { @floors[each] >= 0 }
+  prove any each in 0..parts.size { @floors[each] == 0 }
 
   @summary = Summary {
     size: @summary.size + added,
@@ -69,38 +139,85 @@ pub inline fn Index.update(edit self, slot: Int, before: Summary, after: Summary
 }
 
 // Records that one child has become two. There has to be a slot to spare.
-pub fn Index.divide(edit self, slot: Int, before: Summary, left: Summary, right: Summary) {
+pub fn Index.divide(
+  edit self,
+  slot: Int,
+  before: Summary,
+  left: Summary,
+  right: Summary,
+  parts: Parts,
+) {
+  proved require @describes(parts), parts.get(slot) == before, parts.size < capacity
+  proved require left.is_possible(), right.is_possible()
+  proved require @summary.size - before.size + left.size + right.size <= max_size
+  claim @describes(parts[..slot] + [left, right] + parts[slot + 1..])
+
+  proof @is_bounded(parts)
   both = left.then(right)
-  @update(slot, before, both)
+  @update(slot, before, both, parts)
+  spec whole = self
+  proof @is_bounded(parts.with_item_at(slot, both))
   height = @floors[slot] - both.lowest
   @starts.copy_items(slot, slot + 1, capacity - 1 - slot)
   @floors.copy_items(slot, slot + 1, capacity - 1 - slot)
   @starts[slot + 1] += left.size
   @floors[slot] = height + left.lowest
   @floors[slot + 1] = height + left.net + right.lowest
+  proof @is_division(whole, parts.with_item_at(slot, both), slot, left, right)
+  prove parts.with_item_at(slot, both)[..slot] == parts[..slot]
+  prove parts.with_item_at(slot, both)[slot + 1..] == parts[slot + 1..]
 }
 
 // Finds the child that has the token after a gap. The last gap belongs to the last child.
 pub inline fn Index.slot_at(self, gap: Int) -> Int {
-  capacity - 1 - slots_where(slot => @starts[slot] > gap).count_ones()
+  proved require @is_sorted(), @starts[0] <= gap
+  claim 0 <= result < capacity and @starts[result] <= gap
+  claim result == capacity - 1 or gap < @starts[result + 1]
+
+  later = slots_where(slot => @starts[slot] > gap)
+  proof ones_at_top(later)
+  capacity - 1 - later.count_ones()
 }
 
 // Finds the first child after a slot that reaches down to a height.
 pub inline fn Index.first_reaching(self, after: Int, height: Int) -> Int? {
-  later = u64(~slots_where(slot => @floors[slot] > height)) >> (after + 1)
+  proved require 0 <= after < capacity
+  claim if result is some(slot) { after < slot < capacity and @floors[slot] <= height }
+  claim every slot in after + 1..(result else capacity) { @floors[slot] > height }
+
+  above = slots_where(slot => @floors[slot] > height)
+  later = u64(~above) >> (after + 1)
+  proof first_zero_after(above, after, later)
   if later == 0 { none } else { after + 1 + later.trailing_zeros() }
 }
 
 pub inline fn Index.last_reaching(self, before: Int, height: Int) -> Int? {
-  earlier = u64(~slots_where(slot => @floors[slot] > height)) & ((u64(1) << before) - 1)
+  proved require 0 <= before < capacity
+  claim if result is some(slot) { 0 <= slot < before and @floors[slot] <= height }
+  claim every slot in (result else -1) + 1..before { @floors[slot] > height }
+
+  above = slots_where(slot => @floors[slot] > height)
+  earlier = u64(~above) & ((u64(1) << before) - 1)
+  proof last_zero_before(above, before, earlier)
   if earlier == 0 { none } else { earlier.bit_width() - 1 }
 }
 
 // The least floor of the children from `first` to `last`, or a huge number if there are none.
 pub inline fn Index.lowest(self, first: Int, last: Int) -> Int {
+  claim result <= far
+  claim every slot in max(first, 0)..min(last + 1, capacity) { result <= @floors[slot] }
+  claim result == far
+    or any slot in max(first, 0)..min(last + 1, capacity) { result == @floors[slot] }
+
   var lows = [far; row_size]
   for row in 0..rows {
+    invariant every lane in 0..row_size { lows[lane] == @lane_low(first, last, lane, row) }
+
     for lane in 0..row_size {
+      invariant every other in 0..row_size {
+        lows[other] == @lane_low(first, last, other, row + Int(other < lane))
+      }
+
       slot = row * row_size + lane
       lows[lane] =
         min(lows[lane], if (first <= slot) & (slot <= last) { @floors[slot] } else { far })
@@ -108,12 +225,24 @@ pub inline fn Index.lowest(self, first: Int, last: Int) -> Int {
   }
 
   var lowest = far
-  for lane in 0..row_size { lowest = min(lowest, lows[lane]) }
+  for lane in 0..row_size {
+    invariant lowest <= far and every done in 0..lane { lowest <= lows[done] }
+    invariant lowest == far or any done in 0..lane { lowest == lows[done] }
+
+    lowest = min(lowest, lows[lane])
+  }
+
+  prove every slot in max(first, 0)..min(last + 1, capacity) { lowest <= @floors[slot] } by {
+    prove lowest <= lows[slot % row_size]
+  }
+
   lowest
 }
 
 // Has a bit for each slot.
-inline fn slots_where(holds: fn(Int) -> Bool) -> u32 {
+inline fn slots_where(holds: fn(Slot) -> Bool) -> u32 {
+  claim every slot in 0..capacity { has_bit(result, slot) == holds(slot) }
+
   var slots: u32 = 0
   for row in 0..rows {
     var bits: u8 = 0
@@ -125,4 +254,47 @@ inline fn slots_where(holds: fn(Int) -> Bool) -> u32 {
   }
 
   slots
+}
+
+// This is the index of children that have these summaries.
+pub spec fn Index.describes(self, parts: [Summary]) -> Bool {
+  0 < parts.size <= capacity
+    and are_possible(parts)
+    and @summary.size <= max_size
+    and are_chained(@starts, @floors, parts, -@summary.lowest, @summary)
+    and (every slot in 0..parts.size { @floors[slot] >= 0 })
+    and (any slot in 0..parts.size { @floors[slot] == 0 })
+    and every slot in parts.size..capacity {
+      @starts[slot] == far + @summary.size and @floors[slot] == far + @summary.net - @summary.lowest
+    }
+}
+
+// Each child begins where the one before it ends, and at that height. The first begins at `origin`.
+spec fn are_chained(
+  starts: [Int; capacity],
+  floors: [Int; capacity],
+  parts: [Summary],
+  origin: Int,
+  whole: Summary,
+) -> Bool {
+  last = parts.size - 1
+  if last < 0 { return whole.size == 0 and whole.net == 0 }
+  last < capacity
+    and starts[0] == 0
+    and floors[0] - parts[0].lowest == origin
+    and (every slot in 0..last {
+      starts[slot + 1] == starts[slot] + parts[slot].size
+        and floors[slot + 1] - parts[slot + 1].lowest
+          == floors[slot] - parts[slot].lowest + parts[slot].net
+    })
+    and whole.size == starts[last] + parts[last].size
+    and origin + whole.net == floors[last] - parts[last].lowest + parts[last].net
+}
+
+pub spec fn are_possible(parts: [Summary]) -> Bool {
+  every part in parts { part.is_possible() }
+}
+
+pub spec fn Index.is_sorted(self) -> Bool {
+  every slot in 0..capacity - 1 { @starts[slot] <= @starts[slot + 1] }
 }

@@ -89,7 +89,7 @@ pub fn leaves_of<T: Owned>(take tokens: List<Token<T>>) -> List<Leaf<T>> {
 pub fn Leaf.size(self) -> u8 { u8(@values.size) }
 
 pub fn Leaf.summary(self) -> Summary {
-  claim result.describes(@kinds()) by { @heights.are_levels(@values.size) }
+  claim result == @totals()
 
   @heights.summary(@size())
 }
@@ -190,8 +190,16 @@ pub fn Leaf.split_off(edit self, at: u8) -> Leaf<T> {
 
 pub spec fn Leaf.kinds(self) -> [Kind] { @heights.kinds(@values.size) }
 
+pub spec fn Leaf.totals(self) -> Summary {
+  claim result.describes(@kinds()) by { @heights.are_levels(@values.size) }
+  claim result.is_possible() by { summary.true_summary_is_possible(result, @kinds()) }
+
+  first = @heights.height(0)
+  Summary { size: @values.size, net: @heights.height(@values.size) - first, lowest: -first }
+}
+
 pub spec fn Leaf.tokens(self) -> [Token<T>] {
-  claim result.size == @values.size
+  claim result.size == @values.size and kinds_of(result) == @kinds()
 
   range_list(0, @values.size).map(at => Token { kind: @heights.kind_at(at), value: @values[at] })
 }

@@ -4,19 +4,34 @@
 // quarter full and full, except for the leaf of a tree that has only one. An edit may leave a node
 // outside those limits, and its parent then mends that on the way back up.
 
+part lemmas/node
+
+must only panic explicitly
+
 import ./heights
-import ./index { Index }
-import ./leaf { Leaf, Token, leaves_of, spliced }
-import ./summary { Kind, Summary }
+import ./index { Index, Parts, are_possible }
+import ./leaf { Leaf, Token, kinds_of, leaves_of, spliced, tokens_in }
+import ./summary { Kind, Summary, level, lies_at, max_size, never_below }
 
 pub type Branch<T: Owned> { pub readonly index: Index, pub readonly children: Children<T> }
+  claim @children.are_balanced()
+  claim if @children.fit() { @index.describes(@children.summaries()) }
 
 pub type Children<T: Owned> = leaves(List<Leaf<T>>) | branches(List<Branch<T>>)
 
-pub fn Branch.empty() -> Branch<T> { Branch.of(:leaves([Leaf.empty()])) }
+// What's put into a leaf.
+type More<T: Owned> = one(Token<T>) | run(Leaf<T>)
+
+pub fn Branch.empty() -> Branch<T> {
+  claim result.is_root() and result.tokens().size == 0
+
+  Branch.of(:leaves([Leaf.empty()]))
+}
 
 // Makes a whole tree, in linear time.
 pub fn Branch.of_tokens(take tokens: List<Token<T>>) -> Branch<T> {
+  claim result.is_root() and identical(result.tokens(), tokens)
+
   if tokens.is_empty() { return Branch.empty() }
   var leaves = leaves_of(tokens)
   merge_leaves(edit leaves)
@@ -25,12 +40,24 @@ pub fn Branch.of_tokens(take tokens: List<Token<T>>) -> Branch<T> {
 
 // Makes the shortest tree that has any number of nodes at its bottom.
 fn root_over<T: Owned>(take children: Children<T>) -> Branch<T> {
-  // allow(may-not-terminate): Each pass leaves fewer nodes.
-  while children.count() > index.capacity { children = :branches(split(children)) }
+  proved require children.are_balanced(), children.can_top(), children.tokens().size <= max_size
+  claim result.is_root() and identical(result.tokens(), children.tokens())
+
+  while children.count() > index.capacity {
+    invariant children.are_balanced() and children.can_top()
+    invariant identical(children.tokens(), (old children).tokens())
+    decreases children.count()
+
+    children = :branches(split(children))
+  }
+
   Branch.of(children)
 }
 
 fn Branch.of(take children: Children<T>) -> Branch<T> {
+  proved require children.are_balanced(), children.fit(), children.tokens().size <= max_size
+  claim identical(result.children, children)
+
   Branch { index: children.index(), children }
 }
 
@@ -40,59 +67,98 @@ pub fn Branch.size(self) -> Size { @index.summary.size }
 
 // Inserts one token into a whole tree.
 pub fn insert<T: Owned>(edit root: Branch<T>, gap: Int, take token: Token<T>) {
-  require 0 <= gap <= root.size()
+  proved require root.is_root(), 0 <= gap <= root.tokens().size < max_size
+  claim root.is_root() and identical(root.tokens(), spliced((old root).tokens(), gap, gap, [token]))
 
-  root.insert(gap, token, (edit leaf, at, take one) => leaf.insert_one(at, one))
+  root.insert(gap, :one(token))
   grow_taller(edit root)
 }
 
 // Inserts one leaf's tokens into a whole tree.
 pub fn insert_leaf<T: Owned>(edit root: Branch<T>, gap: Int, take more: Leaf<T>) {
-  require 0 <= gap <= root.size()
+  proved require root.is_root(), 0 <= gap <= root.tokens().size <= max_size - more.tokens().size
+  claim root.is_root()
+    and identical(root.tokens(), spliced((old root).tokens(), gap, gap, more.tokens()))
 
-  root.insert(gap, more, (edit leaf, at, take run) => leaf.insert(at, run))
+  root.insert(gap, :run(more))
   grow_taller(edit root)
 }
 
-// `put` inserts into a leaf, and returns a second leaf if that one overflowed.
-simd fn Branch.insert<T: Owned, More: Owned>(
-  edit self,
-  gap: Int,
-  take more: More,
-  put: fn(edit Leaf<T>, u8, take More) -> Leaf<T>?,
-) {
-  slot = @index.slot_at(gap)
+simd fn Branch.insert(edit self, gap: Int, take more: More<T>) {
+  proved require @children.fit(), 0 <= gap <= @tokens().size <= max_size - more.tokens().size
+  claim identical(@tokens(), spliced((old self).tokens(), gap, gap, more.tokens()))
+  claim @has_grown_from(old self)
+  decreases @children.height()
+
+  spec was = self
+  spec added = more.tokens()
+  parts: Parts = proof_only(@children.summaries())
+  slot = @slot_at(gap)
   inside = gap - @index.starts[slot]
   match edit @children {
     :leaves(leaves) => {
+      spec first = leaves
       before = leaves[slot].summary()
-      if take put(edit leaves[slot], u8(inside), more) is some(rest) {
+      if take more.put_in(edit leaves[slot], u8(inside)) is some(rest) {
+        spec halves = [leaves[slot], rest]
         if leaves.size < index.capacity {
-          @index.divide(slot, before, leaves[slot].summary(), rest.summary())
+          @index.divide(slot, before, leaves[slot].summary(), rest.summary(), parts)
         }
 
         leaves.reserve_exact(1)
         leaves.insert(slot + 1, rest)
+        proof leaves_replaced(first, leaves, slot, halves, inside, inside, added)
       } else {
-        @index.update(slot, before, leaves[slot].summary())
+        @index.update(slot, before, leaves[slot].summary(), parts)
+        proof leaves_replaced(first, leaves, slot, [leaves[slot]], inside, inside, added)
+        prove totals_of(leaves) == parts.with_item_at(slot, leaves[slot].totals())
       }
     }
     :branches(branches) => {
+      spec first = branches
       before = branches[slot].summary()
-      branches[slot].insert(inside, more, put)
+      branches[slot].insert(inside, more)
+      proof branch_replaced(first, branches, slot, inside, inside, added)
       if branches[slot].is_overfull() {
         split_if_overfull(edit branches, slot)
-        @reindex()
+        reindex(edit @index, @children)
       } else {
-        @index.update(slot, before, branches[slot].summary())
+        proof branches[slot].summary_is_true()
+        @index.update(slot, before, branches[slot].summary(), parts)
+        prove summaries_of(branches) == parts.with_item_at(slot, branches[slot].index.summary)
       }
     }
   }
 }
 
+// Returns a second leaf if that one overflowed.
+inline fn More.put_in(take self, edit leaf: Leaf<T>, at: u8) -> Leaf<T>? {
+  proved require at <= leaf.values.size
+  claim leaf.has_inserted(old leaf, at, @tokens(), result)
+
+  match take self {
+    :one(token) => leaf.insert_one(at, token)
+    :run(run) => leaf.insert(at, run)
+  }
+}
+
+// Finds the child that has the token after a gap. The last gap belongs to the last child.
+pub inline fn Branch.slot_at(self, gap: Int) -> Int {
+  proved require @children.fit(), 0 <= gap <= @tokens().size
+  claim @has_child(result) and @index.starts[result] <= gap <= @start(result + 1)
+  claim gap < @start(result + 1) or result == @children.count() - 1
+
+  proof @summary_is_true()
+  proof @index.is_bounded(@children.summaries())
+  slot = @index.slot_at(gap)
+  proof @child_is_indexed(slot)
+  slot
+}
+
 // Inserts any number of tokens into a whole tree.
 pub fn insert_all<T: Owned>(edit root: Branch<T>, gap: Int, take tokens: List<Token<T>>) {
-  require 0 <= gap <= root.size()
+  proved require root.is_root(), 0 <= gap <= root.tokens().size <= max_size - tokens.size
+  claim root.is_root() and identical(root.tokens(), spliced((old root).tokens(), gap, gap, tokens))
 
   var more = leaves_of(tokens)
   if more.size == 1 { return insert_leaf(edit root, gap, more.remove(0)) }
@@ -102,89 +168,226 @@ pub fn insert_all<T: Owned>(edit root: Branch<T>, gap: Int, take tokens: List<To
 }
 
 fn Branch.insert_leaves(edit self, gap: Int, take more: List<Leaf<T>>) {
-  slot = @index.slot_at(gap)
+  proved require @children.fit(), 0 <= gap <= @tokens().size <= max_size - tokens_in(more).size
+  proved require more.size > 0 and not is_underfull(more[0])
+  claim identical(@tokens(), spliced((old self).tokens(), gap, gap, tokens_in(more)))
+  claim @has_grown_from(old self)
+  decreases @children.height()
+
+  spec added = tokens_in(more)
+  slot = @slot_at(gap)
   inside = gap - @index.starts[slot]
   match edit @children {
     :leaves(leaves) => {
+      spec first = leaves
       rest = leaves[slot].split_off(u8(inside))
+      spec pieces = [leaves[slot]] + more + [rest]
       after = leaves.split_off(slot + 1)
       leaves.reserve_exact(more.size + 1 + after.size)
       leaves.append(more)
       leaves.push(rest)
       leaves.append(after)
+      proof leaves_replaced(first, leaves, slot, pieces, inside, inside, added)
+      proof full_leaves_remain(first, leaves, slot, pieces)
       merge_leaves(edit leaves)
     }
     :branches(branches) => {
+      spec first = branches
       branches[slot].insert_leaves(inside, more)
+      proof branch_replaced(first, branches, slot, inside, inside, added)
       split_if_overfull(edit branches, slot)
     }
   }
 
-  @reindex()
+  reindex(edit @index, @children)
 }
 
 fn grow_taller<T: Owned>(edit root: Branch<T>) {
+  proved require root.children.can_top(), root.tokens().size <= max_size
+  claim root.is_root() and identical(root.tokens(), (old root).tokens())
+
   if root.is_overfull() { root = root_over(replace(edit root.children, :leaves([]))) }
 }
 
 // Removes a range from a whole tree, which gets shorter while its root has only one child.
 pub fn remove<T: Owned>(edit root: Branch<T>, start: Int, end: Int) -> List<Token<T>> {
-  require 0 <= start <= end <= root.size()
+  proved require root.is_root(), 0 <= start <= end <= root.tokens().size
+  claim root.is_root() and identical(root.tokens(), spliced((old root).tokens(), start, end, []))
+  claim identical(result, (old root).tokens()[start..end])
 
   var removed = List<Token<T>>()
   if start == end { return removed }
+  proof root.summary_is_true()
   removed.reserve_exact(end - start)
   root.remove(start, end, edit removed)
+  spec left = root.tokens()
   while edit root.children is :branches(branches) and branches.size == 1 {
+    invariant root.children.fit() and identical(root.tokens(), left)
+    decreases root.children.height()
+
     root = branches.remove(0)
   }
 
   removed
 }
 
-// allow(may-not-terminate): Each call goes one level down the tree.
 simd fn Branch.remove(edit self, start: Int, end: Int, edit removed: List<Token<T>>) {
-  first = @index.slot_at(start)
-  last = @index.slot_at(end - 1)
+  proved require @children.fit(), 0 <= start < end <= @tokens().size
+  claim identical(@tokens(), spliced((old self).tokens(), start, end, []))
+  claim identical(removed, old removed + (old self).tokens()[start..end])
+  claim @children.fit() and @children.height() == (old self).children.height()
+  decreases (@children.height(), 1)
+
+  spec was = self
+  parts: Parts = proof_only(@children.summaries())
+  first = @slot_at(start)
+  last = @slot_at(end - 1)
+  proof @summary_is_true()
+  proof @children_are_in_order(first, last)
   match edit @children {
     :leaves(leaves) => {
       before = leaves[first].summary()
-      for slot in first..=last {
-        if slot < last { leaves[slot + 1].prefetch() }
-        offset = @index.starts[slot]
-        edit leaf = leaves[slot]
-        leaf.remove(u8(max(start - offset, 0)), u8(min(end - offset, leaf.size())), edit removed)
-      }
-
+      cut_leaves(edit leaves, @index, first, last, start, end, edit removed)
       if first == last and not is_underfull(leaves[first]) {
-        return @index.update(first, before, leaves[first].summary())
+        prove totals_of(leaves) == parts.with_item_at(first, leaves[first].totals())
+        return @index.update(first, before, leaves[first].summary(), parts)
       }
 
+      proof empty_leaves_dropped(leaves, first, last)
       drop_between(edit leaves, first, last)
       merge_leaves(edit leaves)
     }
     :branches(branches) => {
       before = branches[first].summary()
-      for slot in first..=last {
-        offset = @index.starts[slot]
-        edit branch = branches[slot]
-        branch.remove(max(start - offset, 0), min(end - offset, branch.size()), edit removed)
-      }
-
+      cut_branches(edit branches, @index, first, last, start, end, edit removed)
       if first == last and not branches[first].is_underfull() {
-        return @index.update(first, before, branches[first].summary())
+        proof branches[first].summary_is_true()
+        prove summaries_of(branches) == parts.with_item_at(first, branches[first].index.summary)
+        return @index.update(first, before, branches[first].summary(), parts)
       }
 
+      proof empty_branches_dropped(branches, first, last)
       drop_between(edit branches, first, last)
       merge_branches(edit branches)
     }
   }
 
-  @reindex()
+  reindex(edit @index, @children)
+}
+
+// Removes a range from the leaves that it lies in, which are those from `first` to `last`.
+inline fn cut_leaves<T: Owned>(
+  edit leaves: List<Leaf<T>>,
+  index: Index,
+  first: Int,
+  last: Int,
+  start: Int,
+  end: Int,
+  edit removed: List<Token<T>>,
+) {
+  spec all = tokens_in(old leaves)
+  proved require 0 <= first <= last < leaves.size <= 32, tokens_in(leaves).size <= max_size
+  proved require every slot in 0..leaves.size {
+    index.starts[slot] == tokens_in(leaves[..slot]).size
+  }
+
+  proved require index.starts[first] <= start < tokens_in(leaves[..first + 1]).size
+  proved require index.starts[last] < end <= tokens_in(leaves[..last + 1]).size,
+    start < end <= tokens_in(leaves).size
+  claim is_same_outside(leaves, old leaves, first, last + 1)
+  claim identical(tokens_in(leaves), spliced(all, start, end, []))
+  claim identical(removed, old removed + all[start..end])
+  claim every slot in first + 1..last { leaves[slot].tokens().size == 0 }
+  claim leaves[first].values.size <= (old leaves)[first].values.size
+
+  spec was = leaves
+  for slot in first..last + 1 {
+    spec reached = tokens_in(was[..slot]).size
+
+    invariant is_same_outside(leaves, was, first, slot) and reached <= all.size
+    invariant slot == first or start < reached
+    invariant identical(tokens_in(leaves[..slot]), cut_from(all, start, end, reached))
+    invariant identical(removed, old removed + all[start..max(start, min(end, reached))])
+    invariant every done in first + 1..min(slot, last) { leaves[done].tokens().size == 0 }
+    invariant leaves[first].values.size <= was[first].values.size
+
+    if slot < last { leaves[slot + 1].prefetch() }
+    offset = index.starts[slot]
+    proof leaf_lies_at(was, slot)
+    proof if slot < last { leaves_are_in_order(was, slot + 1, last) }
+    spec done = leaves[..slot]
+    edit leaf = leaves[slot]
+    leaf.remove(u8(max(start - offset, 0)), u8(min(end - offset, leaf.size())), edit removed)
+    prove identical(leaves[..slot + 1], done + [leaves[slot]])
+    proof cut_continues(all, start, end, offset, was[slot].tokens())
+  }
+
+  prove identical(leaves, leaves[..last + 1] + was[last + 1..])
+  proof leaf_lies_at(was, last)
+}
+
+// The same for branches.
+inline fn cut_branches<T: Owned>(
+  edit branches: List<Branch<T>>,
+  index: Index,
+  first: Int,
+  last: Int,
+  start: Int,
+  end: Int,
+  edit removed: List<Token<T>>,
+) {
+  spec all = tokens_under(old branches)
+  proved require 0 <= first <= last < branches.size <= 32, tokens_under(branches).size <= max_size
+  proved require are_level(branches, height_of(branches)),
+    branches.size == 1 or are_filled(branches)
+  proved require every slot in 0..branches.size {
+    index.starts[slot] == tokens_under(branches[..slot]).size
+  }
+
+  proved require index.starts[first] <= start < tokens_under(branches[..first + 1]).size
+  proved require index.starts[last] < end <= tokens_under(branches[..last + 1]).size,
+    start < end <= tokens_under(branches).size
+  claim is_same_outside(branches, old branches, first, last + 1)
+  claim are_level(branches, height_of(old branches))
+  claim identical(tokens_under(branches), spliced(all, start, end, []))
+  claim identical(removed, old removed + all[start..end])
+  claim every slot in first + 1..last { branches[slot].tokens().size == 0 }
+  claim branches[first].tokens().size <= (old branches)[first].tokens().size
+  decreases (height_of(branches) + 1, 0)
+
+  spec was = branches
+  for slot in first..last + 1 {
+    spec reached = tokens_under(was[..slot]).size
+
+    invariant is_same_outside(branches, was, first, slot) and reached <= all.size
+    invariant are_level(branches, height_of(was))
+    invariant slot == first or start < reached
+    invariant identical(tokens_under(branches[..slot]), cut_from(all, start, end, reached))
+    invariant identical(removed, old removed + all[start..max(start, min(end, reached))])
+    invariant every done in first + 1..min(slot, last) { branches[done].tokens().size == 0 }
+    invariant branches[first].tokens().size <= was[first].tokens().size
+
+    offset = index.starts[slot]
+    proof branch_lies_at(was, slot)
+    proof if slot < last { branches_are_in_order(was, slot + 1, last) }
+    proof was[slot].summary_is_true()
+    proof if was.size > 1 { was[slot].is_large() }
+    spec done = branches[..slot]
+    edit branch = branches[slot]
+    branch.remove(max(start - offset, 0), min(end - offset, branch.size()), edit removed)
+    prove identical(branches[..slot + 1], done + [branches[slot]])
+    proof cut_continues(all, start, end, offset, was[slot].tokens())
+  }
+
+  prove identical(branches, branches[..last + 1] + was[last + 1..])
+  proof branch_lies_at(was, last)
 }
 
 // This is several times as fast as `remove_range`, on items as large as a node.
 fn drop_between<Node: Owned>(edit nodes: List<Node>, first: Int, last: Int) {
+  proved require 0 <= first <= last < nodes.size
+  claim identical(nodes, (old nodes)[..first + 1] + (old nodes)[max(last, first + 1)..])
+
   if last <= first + 1 { return }
   after = nodes.split_off(last)
   nodes.truncate(first + 1)
@@ -195,15 +398,28 @@ fn drop_between<Node: Owned>(edit nodes: List<Node>, first: Int, last: Int) {
 // Merges each underfull leaf with a neighbor. A leaf that has no neighbor stays underfull, but then
 // so is its parent, and merging that parent gives it one.
 fn merge_leaves<T: Owned>(edit leaves: List<Leaf<T>>) {
-  var slot = 0
+  proved require leaves.size > 0
+  claim identical(tokens_in(leaves), tokens_in(old leaves))
+  claim leaves.size == 1 or every leaf in leaves { not is_underfull(leaf) }
+  claim max(1, full_leaves(old leaves)) <= leaves.size <= (old leaves).size
 
-  // allow(may-not-terminate): Each merge leaves fewer leaves, or fewer that are underfull.
+  var slot = 0
   while slot < leaves.size and leaves.size > 1 {
+    invariant 0 <= slot <= leaves.size and 0 < leaves.size <= (old leaves).size
+    invariant identical(tokens_in(leaves), tokens_in(old leaves))
+    invariant full_leaves(old leaves) <= full_leaves(leaves)
+    invariant every done in 0..slot { not is_underfull(leaves[done]) }
+    decreases (leaves.size, leaves.size - full_leaves(leaves), leaves.size - slot)
+
     if is_underfull(leaves[slot]) {
+      spec was = leaves
       slot = min(slot, leaves.size - 2)
       next = leaves.remove(slot + 1)
       if take leaves[slot].insert(leaves[slot].size(), next) is some(rest) {
         leaves.insert(slot + 1, rest)
+        proof leaves_regrouped(was, leaves, slot, [leaves[slot], leaves[slot + 1]])
+      } else {
+        proof leaves_regrouped(was, leaves, slot, [leaves[slot]])
       }
     } else {
       slot += 1
@@ -211,15 +427,34 @@ fn merge_leaves<T: Owned>(edit leaves: List<Leaf<T>>) {
   }
 }
 
-// allow(may-not-terminate): Each merge leaves fewer underfull nodes, and recurses one level down.
 fn merge_branches<T: Owned>(edit branches: List<Branch<T>>) {
+  spec height = height_of(old branches)
+  proved require branches.size > 0,
+    are_level(branches, height),
+    tokens_under(branches).size <= max_size
+  claim identical(tokens_under(branches), tokens_under(old branches))
+  claim are_level(branches, height) and (branches.size == 1 or are_filled(branches))
+  claim 0 < branches.size <= (old branches).size
+  decreases (height_of(branches), 1)
+
   var slot = 0
   while slot < branches.size and branches.size > 1 {
+    invariant 0 <= slot <= branches.size and 0 < branches.size <= (old branches).size
+    invariant identical(tokens_under(branches), tokens_under(old branches))
+    invariant are_level(branches, height)
+    invariant every done in 0..slot { not branches[done].is_underfull() }
+    decreases (branches.size, underfull_branches(branches), branches.size - slot)
+
     if branches[slot].is_underfull() {
+      spec was = branches
       slot = min(slot, branches.size - 2)
+      proof pair_lies_at(was, slot)
       next = branches.remove(slot + 1)
       branches[slot].append(next)
+      spec joined = branches
+      proof branches_joined(was, branches, slot)
       split_if_overfull(edit branches, slot)
+      prove if branches.size == was.size { underfull_branches(branches) < underfull_branches(was) }
     } else {
       slot += 1
     }
@@ -227,36 +462,74 @@ fn merge_branches<T: Owned>(edit branches: List<Branch<T>>) {
 }
 
 fn Branch.append(edit self, take next: Branch<T>) {
+  proved require @children.fit(), next.children.fit(), @children.height() == next.children.height()
+  proved require @tokens().size + next.tokens().size <= max_size
+  claim identical(@tokens(), (old self).tokens() + next.tokens())
+  claim @children.height() == next.children.height()
+  claim 0 < @children.count() <= 2 * index.capacity
+  decreases (@children.height(), 0)
+
   match edit @children {
     :leaves(leaves) => {
-      :leaves(more) = take next.children else panic("neighbors are equally tall")
+      :leaves(more) = take next.children else never
       leaves.append(more)
       merge_leaves(edit leaves)
     }
     :branches(branches) => {
-      :branches(more) = take next.children else panic("neighbors are equally tall")
+      :branches(more) = take next.children else never
       branches.append(more)
       merge_branches(edit branches)
     }
   }
 
-  @reindex()
+  reindex(edit @index, @children)
 }
 
 fn split_if_overfull<T: Owned>(edit branches: List<Branch<T>>, slot: Int) {
+  spec was = old branches
+  proved require 0 <= slot < branches.size, tokens_under(branches).size <= max_size
+  claim identical(tokens_under(branches), tokens_under(was))
+  claim if was[slot].is_overfull() {
+    end = slot + was[slot].children.count().ceil_div(index.capacity)
+    branches.size == was.size - 1 + end - slot
+      and identical(branches, was[..slot] + branches[slot..end] + was[slot + 1..])
+      and are_level(branches[slot..end], was[slot].children.height())
+      and are_filled(branches[slot..end])
+  } else {
+    identical(branches, was)
+  }
+
   if not branches[slot].is_overfull() { return }
+  proof branch_lies_at(branches, slot)
   pieces = split(replace(edit branches[slot].children, :leaves([])))
+  spec added = pieces
   branches.reserve_exact(pieces.size - 1)
   branches.replace_range(slot, slot + 1, pieces)
+  prove identical(branches, was[..slot] + added + was[slot + 1..])
 }
 
 // Shares children among as few branches as they fit in, of nearly equal widths.
 fn split<T: Owned>(take children: Children<T>) -> List<Branch<T>> {
+  proved require children.are_balanced(),
+    children.count() > index.capacity,
+    children.tokens().size <= max_size
+  claim identical(tokens_under(result), children.tokens())
+  claim result.size == children.count().ceil_div(index.capacity)
+  claim are_level(result, children.height()) and are_filled(result)
+
+  spec was = children
   var pieces = List<Branch<T>>()
 
   // Cutting from the end moves each child once. The first piece is cut off too, so that it doesn't
   // keep the memory of a large paste.
   for piece in reverse 0..children.count().ceil_div(index.capacity) {
+    invariant identical(children.tokens() + tokens_under(pieces.reversed()), was.tokens())
+    invariant pieces.size + piece == was.count().ceil_div(index.capacity)
+    invariant 16 * piece <= children.count() <= 32 * piece
+    invariant children.are_balanced() and (piece == 0 or children.height() == was.height())
+    invariant are_level(pieces, was.height()) and are_filled(pieces)
+
+    proof widths_are_even(children.count(), piece + 1)
     width = children.count() / (piece + 1)
     pieces.push(Branch.of(children.split_off(children.count() - width)))
   }
@@ -266,8 +539,11 @@ fn split<T: Owned>(take children: Children<T>) -> List<Branch<T>> {
 }
 
 // An index has no room for an overfull branch, but its parent is about to split that.
-fn Branch.reindex(edit self) {
-  if not @is_overfull() { @index = @children.index() }
+fn reindex<T: Owned>(edit stale: Index, children: Children<T>) {
+  proved require children.are_balanced(), children.count() > 0, children.tokens().size <= max_size
+  claim if children.fit() { stale.describes(children.summaries()) }
+
+  if children.count() <= index.capacity { stale = children.index() }
 }
 
 fn Branch.is_overfull(self) -> Bool { @children.count() > index.capacity }
@@ -278,13 +554,18 @@ fn Branch.is_underfull(self) -> Bool { @children.count() < index.capacity / 4 }
 fn is_underfull<T: Owned>(leaf: Leaf<T>) -> Bool { leaf.size() <= heights.capacity / 4 }
 
 fn Children.index(self) -> Index {
+  proved require @are_balanced(), @fit(), @tokens().size <= max_size
+  claim result.describes(@summaries())
+
+  parts: Parts = proof_only(@summaries())
+  proof @sizes_add_up(@count())
   match self {
-    :leaves(leaves) => Index.of(leaves.size, slot => leaves[slot].summary())
-    :branches(branches) => Index.of(branches.size, slot => branches[slot].summary())
+    :leaves(leaves) => Index.of(leaves.size, slot => leaves[slot].summary(), parts)
+    :branches(branches) => Index.of(branches.size, slot => branches[slot].summary(), parts)
   }
 }
 
-fn Children.count(self) -> Size {
+pub fn Children.count(self) -> Size {
   match self {
     :leaves(leaves) => leaves.size
     :branches(branches) => branches.size
@@ -292,27 +573,93 @@ fn Children.count(self) -> Size {
 }
 
 fn Children.split_off(edit self, at: Int) -> Children<T> {
+  proved require @are_balanced(), 0 <= at < @count()
+  claim @count() == at and result.count() == (old self).count() - at
+  claim identical(@tokens() + result.tokens(), (old self).tokens())
+  claim @are_balanced() and result.are_balanced()
+  claim result.height() == (old self).height() and (at == 0 or @height() == result.height())
+
   match edit self {
     :leaves(leaves) => :leaves(leaves.split_off(at))
     :branches(branches) => :branches(branches.split_off(at))
   }
 }
 
-// Every index describes the tokens below it.
-pub spec fn Branch.is_sound(self) -> Bool {
-  0 < @children.count() <= index.capacity
-    and match @children {
-      :leaves(_) => true
-      :branches(branches) => every branch in branches { branch.is_sound() }
-    }
-    and @index == @children.index()
-}
+pub spec fn Children.fit(self) -> Bool { 0 < @count() <= index.capacity }
 
-pub spec fn Branch.tokens(self) -> [Token<T>] {
-  match @children {
-    :leaves(leaves) => leaves.flat_map(leaf => leaf.tokens())
-    :branches(branches) => branches.flat_map(branch => branch.tokens())
+// The children are equally tall, and none is overfull. Only one that's alone may be underfull.
+pub spec fn Children.are_balanced(self) -> Bool {
+  match self {
+    :leaves(leaves) => leaves.size <= 1 or every leaf in leaves { not is_underfull(leaf) }
+    :branches(branches) =>
+      are_level(branches, height_of(branches)) and (branches.size <= 1 or are_filled(branches))
   }
 }
 
-pub spec fn Branch.kinds(self) -> [Kind] { @tokens().map(token => token.kind) }
+spec fn are_level<T: Owned>(branches: [Branch<T>], height: Int) -> Bool {
+  every branch in branches { branch.children.fit() and branch.children.height() == height }
+}
+
+spec fn are_filled<T: Owned>(branches: [Branch<T>]) -> Bool {
+  every branch in branches { not branch.is_underfull() }
+}
+
+// Counts the branches on the way from the children's parent to a leaf.
+pub spec fn Children.height(self) -> Int {
+  claim result >= 1
+
+  match self {
+    :leaves(_) => 1
+    :branches(branches) => 1 + if branches.size == 0 { 1 } else { branches[0].children.height() }
+  }
+}
+
+spec fn height_of<T: Owned>(branches: [Branch<T>]) -> Int {
+  if branches.size == 0 { 1 } else { branches[0].children.height() }
+}
+
+// A root's only child can be a leaf, but not a branch.
+spec fn Children.can_top(self) -> Bool {
+  @count() > if self is :leaves(_) { 0 } else { 1 }
+}
+
+pub spec fn Branch.is_root(self) -> Bool { @children.fit() and @children.can_top() }
+
+spec fn Branch.has_grown_from(self, was: Branch<T>) -> Bool {
+  @children.height() == was.children.height() and @children.count() >= was.children.count()
+}
+
+pub spec fn Children.summaries(self) -> [Summary] {
+  match self {
+    :leaves(leaves) => totals_of(leaves)
+    :branches(branches) => summaries_of(branches)
+  }
+}
+
+spec fn totals_of<T: Owned>(leaves: [Leaf<T>]) -> [Summary] { leaves.map(leaf => leaf.totals()) }
+
+spec fn summaries_of<T: Owned>(branches: [Branch<T>]) -> [Summary] {
+  branches.map(branch => branch.index.summary)
+}
+
+pub spec fn Children.tokens(self) -> [Token<T>] {
+  match self {
+    :leaves(leaves) => tokens_in(leaves)
+    :branches(branches) => branches.flat_map(branch => branch.children.tokens())
+  }
+}
+
+spec fn tokens_under<T: Owned>(branches: [Branch<T>]) -> [Token<T>] {
+  branches.flat_map(branch => branch.children.tokens())
+}
+
+spec fn More.tokens(self) -> [Token<T>] {
+  match self {
+    :one(token) => [token]
+    :run(run) => run.tokens()
+  }
+}
+
+pub spec fn Branch.tokens(self) -> [Token<T>] { @children.tokens() }
+
+pub spec fn Branch.kinds(self) -> [Kind] { kinds_of(@tokens()) }

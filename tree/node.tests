@@ -31,8 +31,8 @@ fn inspect(branch: Branch<Int>, is_root: Bool = true) -> (List<Token<Int>>, Int)
     }
   }
 
-  expect branch.index
-    == Index.of(parts.size, slot => Summary.of_kinds(parts[slot].map(token => token.kind)))
+  summaries = parts.map(part => Summary.of_kinds(part.map(token => token.kind)))
+  expect branch.index == Index.of(parts.size, slot => summaries[slot], proof_only(summaries))
   (parts.flatten(), height)
 }
 

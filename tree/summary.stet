@@ -6,6 +6,8 @@
 
 part lemmas/summary
 
+must only panic explicitly
+
 // A token's step is what it adds to the level.
 pub table Kind | step: Int {
   opener       | 1
@@ -16,6 +18,9 @@ pub table Kind | step: Int {
 // A level that's measured from some lowest gap. No two levels are further apart than a Size, and
 // saying so spares the sums of heights their overflow tests.
 pub type Height = Int where -(1 << 57) <= it <= 1 << 57
+
+// The most tokens that a sequence can hold. It's as many as a List can.
+pub const max_size = 1 << 48
 
 const kinds_by_step: [Kind; 3] = [:closer, :plain, :opener]
 
@@ -65,6 +70,9 @@ pub fn Summary.of_kinds(kinds: [Kind]) -> Summary {
 
 // Summarizes this run followed by the next.
 pub fn Summary.then(self, next: Summary) -> Summary {
+  proved require @is_possible(), next.is_possible(), @size + next.size <= max_size
+  claim result.is_possible()
+
   Summary {
     size: @size + next.size,
     net: @net + next.net,
@@ -73,12 +81,29 @@ pub fn Summary.then(self, next: Summary) -> Summary {
 }
 
 // Counts the closers that have no partner inside the run.
-pub fn Summary.loose_closers(self) -> Int { -@lowest }
+pub fn Summary.loose_closers(self) -> Int {
+  proved require @is_possible()
+
+  -@lowest
+}
 
 // Counts the openers that have no partner inside the run. They all follow its loose closers.
-pub fn Summary.loose_openers(self) -> Int { @net - @lowest }
+pub fn Summary.loose_openers(self) -> Int {
+  proved require @is_possible()
 
-pub fn Summary.loose_brackets(self) -> Int { @loose_closers() + @loose_openers() }
+  @net - @lowest
+}
+
+pub fn Summary.loose_brackets(self) -> Int {
+  proved require @is_possible()
+
+  @loose_closers() + @loose_openers()
+}
+
+// The run has room for its loose brackets.
+pub spec fn Summary.is_possible(self) -> Bool {
+  @lowest <= min(0, @net) and @net - 2 * @lowest <= @size
+}
 
 pub spec fn level(kinds: [Kind], gap: Int) -> Int {
   if gap <= 0 or gap > kinds.size { 0 } else { level(kinds, gap - 1) + kinds[gap - 1].step }

@@ -50,3 +50,40 @@ pub proof fn summary_of_part(
   level_of_part(whole, part, offset, start)
   floor_of_part(whole, part, offset, start, end, level(part, start) + summary.lowest)
 }
+
+pub proof fn levels_are_near(kinds: [Kind], start: Int, end: Int) {
+  require 0 <= start <= end <= kinds.size
+  claim start - end <= level(kinds, end) - level(kinds, start) <= end - start
+  decreases end - start
+
+  if start < end { levels_are_near(kinds, start, end - 1) }
+}
+
+pub proof fn true_summary_is_possible(summary: Summary, kinds: [Kind]) {
+  require summary.describes(kinds)
+  claim summary.is_possible()
+
+  prove every gap in 0..=kinds.size {
+    level(kinds, kinds.size) - 2 * level(kinds, gap) <= kinds.size
+  } by {
+    levels_are_near(kinds, 0, gap)
+    levels_are_near(kinds, gap, kinds.size)
+  }
+}
+
+// The level moves a step at a time, so it can't get below a target without being at it.
+pub proof fn stays_above(kinds: [Kind], start: Int, end: Int, target: Int) {
+  require 0 <= start, end <= kinds.size
+  require start > end or level(kinds, start) >= target or level(kinds, end) >= target
+  require every gap in start..=end { level(kinds, gap) != target }
+  claim never_below(kinds, start, end, target + 1)
+  decreases end - start + 1
+
+  if start < end {
+    if level(kinds, start) >= target {
+      stays_above(kinds, start + 1, end, target)
+    } else {
+      stays_above(kinds, start, end - 1, target)
+    }
+  }
+}
