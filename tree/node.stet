@@ -636,7 +636,9 @@ pub spec fn Children.summaries(self) -> [Summary] {
   }
 }
 
-spec fn totals_of<T: Owned>(leaves: [Leaf<T>]) -> [Summary] { leaves.map(leaf => leaf.totals()) }
+pub spec fn totals_of<T: Owned>(leaves: [Leaf<T>]) -> [Summary] {
+  leaves.map(leaf => leaf.totals())
+}
 
 spec fn summaries_of<T: Owned>(branches: [Branch<T>]) -> [Summary] {
   branches.map(branch => branch.index.summary)
@@ -663,3 +665,6 @@ spec fn More.tokens(self) -> [Token<T>] {
 pub spec fn Branch.tokens(self) -> [Token<T>] { @children.tokens() }
 
 pub spec fn Branch.kinds(self) -> [Kind] { kinds_of(@tokens()) }
+
+// The level of the branch's lowest gap. A gap's height is its level above this.
+pub spec fn Branch.bottom(self) -> Int { @index.summary.lowest }

@@ -3,51 +3,115 @@
 //
 // Heights here are above the lowest gap of the branch that's searched.
 
+part lemmas/search
+
+must only panic explicitly
+
 import ./heights
-import ./index { Index }
-import ./leaf { Leaf }
-import ./node { Branch }
+import ./index { Index, far }
+import ./leaf { Leaf, Token, kinds_of, tokens_in }
+import ./node { Branch, totals_of }
+import ./summary {
+  Kind, first_of_part, floor_of_part, is_first_at, is_last_at, is_lowest, last_of_part, level,
+  level_of_part, lies_at, lowest_of_part, never_below, shifted, stays_above,
+}
 
 // A position in a leaf, with that leaf's neighbors and their parent's index. `floor` is the height
 // of the parent's lowest gap.
 pub data Place<T: Owned> { leaves: [Leaf<T>], index: read Index, floor: Int, slot: Int, at: u8 }
 
-pub inline fn Place.leaf(self) -> read Leaf<T> { @leaves[@slot] }
+pub inline fn Place.leaf(self) -> read Leaf<T> {
+  proved require @is_in_range()
 
-inline fn Place.leaf_floor(self) -> Int { @floor + @index.floors[@slot] }
+  @leaves[@slot]
+}
 
-pub inline fn Place.height(self) -> Int { @leaf_floor() + @leaf().heights.at(@at) }
+inline fn Place.leaf_floor(self) -> Int {
+  proved require @is_in_range()
+
+  @floor + @index.floors[@slot]
+}
+
+pub inline fn Place.height(self) -> Int {
+  proved require @is_in_range()
+
+  @leaf_floor() + @leaf().heights.at(@at)
+}
 
 // Finds the leaf that has the token after a gap. The last gap belongs to the last leaf.
 pub simd fn locate<T: Owned>(root: Branch<T>, gap: Size) -> Place<T> {
-  descend(root, gap, (_, _, _) => {})
+  proved require root.children.fit(), gap <= root.tokens().size
+  claim result.is_at(root, gap)
+
+  descend(root, gap, measures: false).0
 }
 
 // Also finds the least heights from the first gap to that one, and from that one to the last.
 pub simd fn survey<T: Owned>(root: Branch<T>, gap: Size) -> (Place<T>, Int, Int) {
-  var before = Int.max_value(), after = Int.max_value()
-  place = descend(root, gap, (passed, slot, floor) => {
-    before = min(before, floor + passed.lowest(0, slot - 1))
-    after = min(after, floor + passed.lowest(slot + 1, index.capacity - 1))
-  })
+  proved require root.children.fit(), gap <= root.tokens().size
+  claim result.0.is_at(root, gap)
+  claim is_lowest(root.kinds(), 0, gap, root.bottom() + result.1)
+  claim is_lowest(root.kinds(), gap, root.tokens().size, root.bottom() + result.2)
 
+  (place, before, after) = descend(root, gap, measures: true)
   leaf = place.leaf()
-  before = min(before, place.leaf_floor() + leaf.heights.lowest(0, place.at))
-  after = min(after, place.leaf_floor() + leaf.heights.lowest(place.at, heights.capacity))
-  (place, before, after)
+  proof place.leaf_has_levels(root, place.slot, gap - place.at)
+  leaf_before = place.leaf_floor() + leaf.heights.lowest(0, place.at)
+  leaf_after = place.leaf_floor() + leaf.heights.lowest(place.at, heights.capacity)
+  spec first = gap - place.at
+  prove every at in 0..=leaf.values.size {
+    level(root.kinds(), first + at) == root.bottom() + place.leaf_floor() + leaf.heights.height(at)
+  }
+
+  prove is_lowest(root.kinds(), first, gap, root.bottom() + leaf_before)
+  prove is_lowest(root.kinds(), gap, first + leaf.values.size, root.bottom() + leaf_after)
+  (place, min(before, leaf_before), min(after, leaf_after))
 }
 
-// Calls `pass` with each index on the way down, the slot that's taken, and that branch's floor.
-inline fn descend<T: Owned>(root: Branch<T>, gap: Size, pass: fn(Index, Int, Int)) -> Place<T> {
-  var branch: read Branch<T> = root, at: Int = gap, floor = 0
+// If it `measures`, this also finds the least heights before the leaf and after it.
+inline fn descend<T: Owned>(root: Branch<T>, gap: Size, measures: Bool) -> (Place<T>, Int, Int) {
+  proved require root.children.fit(), gap <= root.tokens().size
+  claim result.0.is_at(root, gap)
+  claim if measures {
+    first = gap - result.0.at
+    are_least_outside(
+      root,
+      first,
+      first + result.0.leaves[result.0.slot].values.size,
+      result.1,
+      result.2,
+    )
+  }
 
-  // allow(may-not-terminate): Each pass goes one level down the tree.
+  var branch: read Branch<T> = root, at: Int = gap, floor = 0, before = far, after = far
   loop {
-    slot = branch.index.slot_at(at)
-    pass(branch.index, slot, floor)
+    invariant is_below(branch, root, gap - at, floor) and 0 <= at <= branch.tokens().size
+    invariant at < branch.tokens().size or gap == root.tokens().size
+    invariant if measures {
+      are_least_outside(root, gap - at, gap - at + branch.tokens().size, before, after)
+    }
+
+    decreases branch.children.height()
+
+    slot = branch.slot_at(at)
+    spec first = gap - at
+    proof floor_is_small(branch, root, first, floor, slot)
+    proof child_lies_in_root(branch, root, first, floor, slot)
+    if measures {
+      earlier = least_floor(branch, 0, slot - 1)
+      later = least_floor(branch, slot + 1, index.capacity - 1)
+      proof least_outside_child(branch, root, first, floor, slot, before, after, earlier, later)
+      before = min(before, floor + earlier)
+      after = min(after, floor + later)
+    }
+
     at -= branch.index.starts[slot]
     match branch.children {
-      :leaves(leaves) => return Place { leaves, index: branch.index, floor, slot, at: u8(at) }
+      :leaves(leaves) => {
+        place = Place { leaves, index: branch.index, floor, slot, at: u8(at) }
+        proof place.is_found(branch, root, gap)
+        return (place, before, after)
+      }
       :branches(branches) => {
         floor += branch.index.floors[slot]
         branch = branches[slot]
@@ -56,58 +120,166 @@ inline fn descend<T: Owned>(root: Branch<T>, gap: Size, pass: fn(Index, Int, Int
   }
 }
 
+// The least height in the children from `first` to `last`, or `far` if there are none.
+inline fn least_floor<T: Owned>(branch: Branch<T>, first: Int, last: Int) -> Int {
+  proved require branch.children.fit(), 0 <= first, last < index.capacity
+  claim is_least_of(branch, first, min(last + 1, branch.children.count()), result)
+
+  least = branch.index.lowest(first, last)
+  proof least_floor_is_true(branch, first, last, least)
+  least
+}
+
 // Finds the first gap after `start` that's at a height, which is below `start`'s own.
 pub simd fn first_at<T: Owned>(branch: Branch<T>, start: Int, height: Int) -> Int? {
-  slot = branch.index.slot_at(start)
+  proved require branch.children.fit(), 0 <= start <= branch.tokens().size
+  proved require branch.bottom() + height < level(branch.kinds(), start)
+  claim is_first_at(branch.kinds(), start, branch.tokens().size, branch.bottom() + height, result)
+  decreases (branch.children.height(), 1)
+
+  slot = branch.slot_at(start)
+  proof branch.summary_is_true()
+  proof branch.floors_hold(slot, slot + 1, branch.index.floors[slot])
   if branch.index.floors[slot] <= height
       and first_in_child(branch, slot, start - branch.index.starts[slot], height) is some(gap) {
     return gap
   }
 
-  first_in_child(branch, try branch.index.first_reaching(slot, height), 0, height)
+  reaching = branch.index.first_reaching(slot, height)
+  spec end = reaching else branch.children.count()
+  proof if slot + 1 < end { branch.floors_hold(slot + 1, end, height + 1) }
+  prove never_below(branch.kinds(), start, branch.start(end), branch.bottom() + height + 1)
+  later = try reaching
+  proof branch.floor_is_reached(later)
+  first_in_child(branch, later, 0, height)
 }
 
 inline fn first_in_child<T: Owned>(branch: Branch<T>, slot: Int, start: Int, height: Int) -> Int? {
+  spec from = branch.start(slot) + start
+  proved require branch.children.fit(), 0 <= slot < branch.children.count()
+  proved require 0 <= start, from <= branch.start(slot + 1)
+  proved require branch.index.floors[slot] <= height < level(branch.kinds(), from) - branch.bottom()
+  claim is_first_at(branch.kinds(), from, branch.start(slot + 1), branch.bottom() + height, result)
+  decreases (branch.children.height(), 0)
+
+  spec kinds = kinds_of(branch.children.tokens_at(slot))
+  proof child_has_level(branch, slot, start)
   above_floor = height - branch.index.floors[slot]
-  branch.index.starts[slot] + try match branch.children {
-    :leaves(leaves) => leaves[slot].heights.first_at(u8(start), u8(above_floor))
+  found = match branch.children {
+    :leaves(leaves) => first_in_leaf(leaves[slot], u8(start), u8(above_floor))
     :branches(branches) => first_at(branches[slot], start, above_floor)
   }
+
+  proof first_of_part(
+    branch.kinds(),
+    kinds,
+    branch.start(slot),
+    start,
+    branch.children.summaries()[slot].lowest + above_floor,
+    found,
+  )
+  branch.index.starts[slot] + try found
+}
+
+inline fn first_in_leaf<T: Owned>(leaf: Leaf<T>, start: u8, height: u8) -> Int? {
+  spec target = leaf.totals().lowest + height
+  proved require start <= leaf.values.size, height < leaf.heights.height(start)
+  claim is_first_at(leaf.kinds(), start, leaf.values.size, target, result)
+
+  found = leaf.heights.first_at(start, height)
+  proof leaf.heights.are_levels(leaf.values.size)
+  proof stays_above(leaf.kinds(), start, (found else leaf.values.size + 1) - 1, target)
+  found
 }
 
 // The mirror image of `first_at`.
 pub simd fn last_at<T: Owned>(branch: Branch<T>, end: Int, height: Int) -> Int? {
+  proved require branch.children.fit(), 0 <= end <= branch.tokens().size
+  proved require branch.bottom() + height < level(branch.kinds(), end)
+  claim is_last_at(branch.kinds(), 0, end, branch.bottom() + height, result)
+  decreases (branch.children.height(), 1)
+
   if end == 0 { return none }
-  slot = branch.index.slot_at(end - 1)
+  slot = branch.slot_at(end - 1)
+  proof branch.summary_is_true()
+  proof branch.floors_hold(slot, slot + 1, branch.index.floors[slot])
   if branch.index.floors[slot] <= height and last_in_child(branch, slot, end, height) is some(gap) {
     return gap
   }
 
-  earlier = try branch.index.last_reaching(slot, height)
+  reaching = branch.index.last_reaching(slot, height)
+  spec first = (reaching else -1) + 1
+  proof if first < slot { branch.floors_hold(first, slot, height + 1) }
+  prove never_below(branch.kinds(), branch.start(first), end, branch.bottom() + height + 1)
+  earlier = try reaching
+  proof branch.floor_is_reached(earlier)
+  proof branch.children_are_in_order(slot, earlier)
   last_in_child(branch, earlier, branch.index.starts[earlier + 1], height)
 }
 
 inline fn last_in_child<T: Owned>(branch: Branch<T>, slot: Int, end: Int, height: Int) -> Int? {
+  proved require branch.children.fit(), 0 <= slot < branch.children.count()
+  proved require branch.start(slot) <= end <= branch.start(slot + 1)
+  proved require branch.index.floors[slot] <= height < level(branch.kinds(), end) - branch.bottom()
+  claim is_last_at(branch.kinds(), branch.start(slot), end, branch.bottom() + height, result)
+  decreases (branch.children.height(), 0)
+
+  spec kinds = kinds_of(branch.children.tokens_at(slot))
   offset = branch.index.starts[slot]
+  proof child_has_level(branch, slot, end - offset)
   above_floor = height - branch.index.floors[slot]
-  offset + try match branch.children {
-    :leaves(leaves) => leaves[slot].heights.last_at(u8(end - offset), u8(above_floor))
+  found = match branch.children {
+    :leaves(leaves) => last_in_leaf(leaves[slot], u8(end - offset), u8(above_floor))
     :branches(branches) => last_at(branches[slot], end - offset, above_floor)
   }
+
+  proof last_of_part(
+    branch.kinds(),
+    kinds,
+    offset,
+    end - offset,
+    branch.children.summaries()[slot].lowest + above_floor,
+    found,
+  )
+  offset + try found
+}
+
+inline fn last_in_leaf<T: Owned>(leaf: Leaf<T>, end: u8, height: u8) -> Int? {
+  spec target = leaf.totals().lowest + height
+  proved require end <= leaf.values.size, height < leaf.heights.height(end)
+  claim is_last_at(leaf.kinds(), 0, end, target, result)
+
+  found = leaf.heights.last_at(end, height)
+  proof leaf.heights.are_levels(leaf.values.size)
+  proof stays_above(leaf.kinds(), (found else -1) + 1, end, target)
+  found
 }
 
 // The least height from gap `start` to gap `end`, including both.
 pub simd fn lowest<T: Owned>(branch: Branch<T>, start: Int, end: Int) -> Int {
-  first = branch.index.slot_at(start)
-  last = branch.index.slot_at(end)
+  proved require branch.children.fit(), 0 <= start <= end <= branch.tokens().size
+  claim is_lowest(branch.kinds(), start, end, branch.bottom() + result)
+  decreases (branch.children.height(), 1)
+
+  first = branch.slot_at(start)
+  last = branch.slot_at(end)
   if first == last { return lowest_in_child(branch, first, start, end) }
 
+  proof branch.summary_is_true()
+  proof branch.children_are_in_order(first, last)
+  proof branch.children_are_in_order(last, first)
+  proof branch.floors_hold(first, first + 1, branch.index.floors[first])
+  proof branch.floors_hold(last, last + 1, branch.index.floors[last])
+
   // A child at either end only has to be entered if it goes lower than those that are covered.
-  var least = branch.index.lowest(first + Int(start > 0), last - Int(end < branch.size()))
+  var least = least_floor(branch, first + Int(start > 0), last - Int(end < branch.size()))
+  prove least == far or not never_below(branch.kinds(), start, end, branch.bottom() + least + 1)
   if branch.index.floors[first] < least {
     least = min(least, lowest_in_child(branch, first, start, branch.index.starts[first + 1]))
   }
 
+  prove not never_below(branch.kinds(), start, end, branch.bottom() + least + 1)
+  prove never_below(branch.kinds(), start, branch.start(last), branch.bottom() + least)
   if branch.index.floors[last] < least {
     least = min(least, lowest_in_child(branch, last, branch.index.starts[last], end))
   }
@@ -116,9 +288,54 @@ pub simd fn lowest<T: Owned>(branch: Branch<T>, start: Int, end: Int) -> Int {
 }
 
 inline fn lowest_in_child<T: Owned>(branch: Branch<T>, slot: Int, start: Int, end: Int) -> Int {
+  proved require branch.children.fit(), 0 <= slot < branch.children.count()
+  proved require branch.start(slot) <= start <= end <= branch.start(slot + 1)
+  claim is_lowest(branch.kinds(), start, end, branch.bottom() + result)
+  decreases (branch.children.height(), 0)
+
+  spec kinds = kinds_of(branch.children.tokens_at(slot))
   offset = branch.index.starts[slot]
-  branch.index.floors[slot] + match branch.children {
+  proof child_has_level(branch, slot, start - offset)
+  least = match branch.children {
     :leaves(leaves) => Int(leaves[slot].heights.lowest(u8(start - offset), u8(end - offset)))
     :branches(branches) => lowest(branches[slot], start - offset, end - offset)
   }
+
+  spec floor = branch.children.summaries()[slot].lowest + least
+  prove is_lowest(kinds, start - offset, end - offset, floor)
+  proof lowest_of_part(branch.kinds(), kinds, offset, start - offset, end - offset, floor)
+  branch.index.floors[slot] + least
+}
+
+pub spec fn Place.is_in_range(self) -> Bool {
+  0 <= @slot < @leaves.size <= index.capacity
+    and @at <= @leaves[@slot].values.size
+    and 0 <= @floor <= 1 << 52
+    and every slot in 0..@leaves.size { 0 <= @index.floors[slot] <= 1 << 52 }
+}
+
+// This is the place of a tree's gap. The leaves have the tokens around it, and their true heights.
+pub spec fn Place.is_at(self, root: Branch<T>, gap: Int) -> Bool {
+  if not @is_in_range() { return false }
+  leaf = @leaves[@slot]
+  first = gap - @at
+  rest = tokens_in(@leaves[@slot..])
+  0 <= first <= root.tokens().size - rest.size
+    and identical(root.tokens()[first..first + rest.size], rest)
+    and (@at < leaf.values.size or gap == root.tokens().size)
+    and @floor + @index.floors[@slot] + leaf.heights.height(@at)
+      == level(root.kinds(), gap) - root.bottom()
+    and @has_leaf(root, @slot, first)
+    and (@slot == 0 or @has_leaf(root, @slot - 1, first - @leaves[@slot - 1].values.size))
+    and (@slot == @leaves.size - 1 or @has_leaf(root, @slot + 1, first + leaf.values.size))
+}
+
+// One of the leaves has a tree's tokens from `start` on, and its first gap is at the right height.
+pub spec fn Place.has_leaf(self, root: Branch<T>, slot: Int, start: Int) -> Bool {
+  if not (0 <= slot < @leaves.size <= index.capacity) { return false }
+  leaf = @leaves[slot]
+  0 <= start <= root.tokens().size - leaf.values.size
+    and identical(root.tokens()[start..start + leaf.values.size], leaf.tokens())
+    and @floor + @index.floors[slot] + leaf.heights.height(0)
+      == level(root.kinds(), start) - root.bottom()
 }

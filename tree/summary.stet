@@ -106,6 +106,8 @@ pub spec fn Summary.is_possible(self) -> Bool {
 }
 
 pub spec fn level(kinds: [Kind], gap: Int) -> Int {
+  claim -kinds.size <= result <= kinds.size and result.abs() <= gap.abs()
+
   if gap <= 0 or gap > kinds.size { 0 } else { level(kinds, gap - 1) + kinds[gap - 1].step }
 }
 

@@ -187,7 +187,10 @@ pub proof fn Branch.summary_is_true(self) {
 
 pub proof fn Branch.children_are_in_order(self, first: Int, last: Int) {
   require @children.fit(), 0 <= first < @children.count(), 0 <= last < @children.count()
-  claim if last < first { @start(last + 1) <= @start(first) }
+  claim if last < first {
+    @start(last) <= @start(last + 1) <= @start(first) <= @start(first + 1)
+  }
+
   claim every slot in 0..@children.count() { @index.starts[slot] == @children.offset(slot) }
 
   prove every slot in 0..@children.count() { @index.starts[slot] == @children.offset(slot) } by {
@@ -195,6 +198,8 @@ pub proof fn Branch.children_are_in_order(self, first: Int, last: Int) {
   }
 
   if last < first {
+    @child_is_indexed(first)
+    @child_is_indexed(last)
     if @children is :leaves(leaves) { leaves_are_in_order(leaves, last + 1, first) }
     if @children is :branches(branches) { branches_are_in_order(branches, last + 1, first) }
   }

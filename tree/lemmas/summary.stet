@@ -87,3 +87,78 @@ pub proof fn stays_above(kinds: [Kind], start: Int, end: Int, target: Int) {
     }
   }
 }
+
+// Moves a gap that may be missing.
+pub spec fn shifted(gap: Int?, offset: Int) -> Int? {
+  if gap is some(at) { at + offset } else { none }
+}
+
+pub proof fn lowest_of_part(
+  whole: [Kind],
+  part: [Kind],
+  offset: Int,
+  start: Int,
+  end: Int,
+  floor: Int,
+) {
+  require lies_at(whole, part, offset), 0 <= start, end <= part.size
+  claim is_lowest(part, start, end, floor)
+    == is_lowest(whole, offset + start, offset + end, level(whole, offset) + floor)
+
+  floor_of_part(whole, part, offset, start, end, floor)
+  floor_of_part(whole, part, offset, start, end, floor + 1)
+}
+
+pub proof fn first_of_part(
+  whole: [Kind],
+  part: [Kind],
+  offset: Int,
+  start: Int,
+  target: Int,
+  found: Int?,
+) {
+  require lies_at(whole, part, offset), 0 <= start
+  claim is_first_at(part, start, part.size, target, found) == is_first_at(
+    whole,
+    offset + start,
+    offset + part.size,
+    level(whole, offset) + target,
+    shifted(found, offset),
+  )
+
+  if found is some(gap) {
+    if 0 <= gap <= part.size {
+      level_of_part(whole, part, offset, gap)
+      floor_of_part(whole, part, offset, start, gap - 1, target + 1)
+    }
+  } else {
+    floor_of_part(whole, part, offset, start, part.size, target + 1)
+  }
+}
+
+pub proof fn last_of_part(
+  whole: [Kind],
+  part: [Kind],
+  offset: Int,
+  end: Int,
+  target: Int,
+  found: Int?,
+) {
+  require lies_at(whole, part, offset), end <= part.size
+  claim is_last_at(part, 0, end, target, found) == is_last_at(
+    whole,
+    offset,
+    offset + end,
+    level(whole, offset) + target,
+    shifted(found, offset),
+  )
+
+  if found is some(gap) {
+    if 0 <= gap <= part.size {
+      level_of_part(whole, part, offset, gap)
+      floor_of_part(whole, part, offset, gap + 1, end, target + 1)
+    }
+  } else {
+    floor_of_part(whole, part, offset, 0, end, target + 1)
+  }
+}
