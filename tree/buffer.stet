@@ -148,7 +148,7 @@ fn Buffer.move_cursor(edit self, gap: Size) {
   is_jump = gap < @window.start or gap > @window.end
   @settle()
   (place, lowest_before, lowest) = search.survey(@root, gap)
-  @window.fill(gap, place)
+  @window.fill(gap, place, proof_only(@root))
 
   // These values are about to be edited or drawn, and can arrive while the typing goes on.
   if is_jump {

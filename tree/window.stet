@@ -4,13 +4,24 @@
 // It's a gap buffer. Typing appends to the levels before the cursor. Those after it are measured
 // from the cursor, so typing doesn't change them.
 
+part lemmas/window
+
+must only panic explicitly
+
 import masks
-import ./heights { Heights, gaps }
+import ./heights { Heights, are_small, gaps }
+import ./node { Branch }
 import ./search { Place }
-import ./summary { Height, Kind, kind_between, kinds_between }
+import ./summary {
+  Height, Kind, is_first_at, is_last_at, is_lowest, kind_between, kinds_between, level,
+  levels_around, max_size, never_below, stays_above,
+}
 
 // How many more tokens a window has room for when it's filled.
 pub const typing_room = 127
+
+// The most tokens that a window has on either side of its cursor when it's filled.
+pub const reach = 2 * heights.capacity
 
 const row_size = 32
 
@@ -32,10 +43,15 @@ pub type Window {
 
   // Where the cursor's gap is in `after`.
   resume: Size = 0,
+
+  // The whole sequence that the window looks onto.
+  pub readonly kinds: ProofOnly<List<Kind>> = proof_only([]),
 }
+  claim @before.size <= side_size and @after.size <= side_size and are_small(@before)
+  claim if @cursor == nowhere { @start == nowhere and @end == nowhere } else { @is_true_copy() }
 
 // A closed window is after every gap.
-const nowhere = 1 << 56
+pub const nowhere = 1 << 56
 
 pub fn Window.closed() -> Window { Window {} }
 
@@ -44,63 +60,125 @@ pub fn Window.is_open(self) -> Bool { @cursor != nowhere }
 pub fn Window.close(edit self) { (@start, @cursor, @end) = (nowhere, nowhere, nowhere) }
 
 // Copies the heights of a gap's leaf, and of the leaves beside it that have the same parent.
-pub simd fn Window.fill<T: Owned>(edit self, gap: Size, place: Place<T>) {
+pub simd fn Window.fill<T: Owned>(
+  edit self,
+  gap: Size,
+  place: Place<T>,
+  root: ProofOnly<Branch<T>>,
+) {
+  proved require place.is_at(root, gap), root.children.fit()
+  claim @kinds == root.kinds() and @cursor == gap <= @start + reach and @is_open()
+  claim @height == @base == level(@kinds, gap) - root.bottom()
+
+  proof root.summary_is_true()
   @before.grow_to(side_size, 0)
   @after.grow_to(side_size, 0)
   Place { leaves, index, slot, at, .. } = place
   leaf = leaves[slot]
   origin = index.floors[slot] + leaf.heights.at(at)
+  spec kinds = root.kinds()
+  spec first = gap - at
+  proof place.leaf_has_levels(root, slot, first)
 
   var earlier = 0, later = 0
   if slot > 0 {
     earlier = leaves[slot - 1].size()
-    copy_heights(
-      leaves[slot - 1].heights,
-      index.floors[slot - 1] - origin,
-      edit @before[row_size..],
-    )
+    proof place.leaf_has_levels(root, slot - 1, first - earlier)
+    prove level(kinds, first) - root.bottom()
+      == place.floor + index.floors[slot - 1] + leaves[slot - 1].heights.height(earlier)
+    copy_heights(leaves[slot - 1].heights, index.floors[slot - 1] - origin, edit @before, row_size)
   }
 
-  copy_heights(leaf.heights, index.floors[slot] - origin, edit @before[row_size + earlier..])
-  copy_heights(leaf.heights, index.floors[slot] - origin, edit @after[row_size..])
+  prove every each in first - earlier..first {
+    @before[row_size + each - (first - earlier)] == level(kinds, each) - level(kinds, gap)
+  }
+
+  copy_heights(leaf.heights, index.floors[slot] - origin, edit @before, row_size + earlier)
+  prove copies(
+    @before,
+    row_size - (first - earlier),
+    kinds,
+    first - earlier,
+    gap,
+    -level(kinds, gap),
+  )
+  copy_heights(leaf.heights, index.floors[slot] - origin, edit @after, row_size)
+  prove copies(@after, row_size - first, kinds, gap, first + leaf.values.size, -level(kinds, gap))
   if slot + 1 < leaves.size {
     later = leaves[slot + 1].size()
+    proof place.leaf_has_levels(root, slot + 1, first + leaf.values.size)
     copy_heights(
       leaves[slot + 1].heights,
       index.floors[slot + 1] - origin,
-      edit @after[row_size + leaf.values.size..],
+      edit @after,
+      row_size + leaf.values.size,
     )
   }
 
+  prove copies(
+    @after,
+    row_size - first,
+    kinds,
+    gap,
+    first + leaf.values.size + later,
+    -level(kinds, gap),
+  )
   (@start, @cursor, @end) = (gap - at - earlier, gap, gap - at + leaf.size() + later)
   (@height, @base, @resume) = (place.height(), place.height(), row_size + Int(at))
+  @kinds = proof_only(kinds)
 }
 
-inline fn copy_heights(heights: Heights, floor: Int, edit levels: [i16]) {
-  require gaps <= levels.size, -2 * gaps <= floor <= gaps
+// Writes a leaf's worth of levels, from `first` on.
+inline fn copy_heights(heights: Heights, floor: Int, edit side: [i16], first: Int) {
+  require 0 <= first <= side.size - gaps, -2 * gaps <= floor <= gaps
+  claim is_copied(side, old side, heights, floor, first, gaps)
+  claim if are_small(old side) { are_small(side) }
 
   for row in 0..gaps / row_size {
+    invariant is_copied(side, old side, heights, floor, first, row * row_size)
+
     for lane in 0..row_size {
+      invariant is_copied(side, old side, heights, floor, first, row * row_size + lane)
+
       gap = row * row_size + lane
-      levels[gap] = i16(floor) + i16(heights.at(u8(gap)))
+      side[first + gap] = i16(floor) + i16(heights.at(u8(gap)))
     }
   }
 }
 
 // Adds a token before the cursor.
 pub inline fn Window.push(edit self, kind: Kind) {
+  proved require @is_open(), @cursor - @start < reach + typing_room, @kinds.size < max_size
+  proved require (@height - @base).abs() <= typing_room
+  claim @kinds == (old @kinds)[..old @cursor] + [kind] + (old @kinds)[old @cursor..]
+  claim @start == old @start and @cursor == old @cursor + 1 and @base == old @base
+  claim @height == old @height + kind.step
+
+  spec was = self
+  at = @index_before(@cursor) + 1
+  @kinds = proof_only(@kinds[..@cursor] + [kind] + @kinds[@cursor..])
   @cursor += 1
   @end += 1
   @height += kind.step
-  @before[@index_before(@cursor)] = i16(@height - @base)
+  @before[at] = i16(@height - @base)
+  proof levels_around(@kinds, was.kinds, was.cursor, 1)
 }
 
 // Removes the token before the cursor, which has to be one that was pushed.
 pub inline fn Window.pop(edit self) -> Kind {
+  proved require @start < @cursor
+  claim @kinds == (old @kinds).without(@cursor) and result == (old @kinds)[@cursor]
+  claim @start == old @start and @cursor == old @cursor - 1 and @base == old @base
+  claim @height == old @height - result.step
+
+  spec was = self
+  at = @index_before(@cursor) - 1
   @cursor -= 1
   @end -= 1
   after = @height
-  @height = @base + @before[@index_before(@cursor)]
+  @height = @base + @before[at]
+  @kinds = proof_only(@kinds.without(@cursor))
+  proof levels_around(was.kinds, @kinds, @cursor, 1)
   kind_between(@height, after)
 }
 
@@ -109,6 +187,9 @@ inline fn Window.index_before(self, gap: Size) -> Int { row_size + (gap - @start
 inline fn Window.index_after(self, gap: Size) -> Int { @resume + (gap - @cursor) }
 
 pub inline fn Window.height_at(self, gap: Size) -> Int {
+  proved require @is_open(), @start <= gap <= @end
+  claim result == level(@kinds, gap) - @bottom()
+
   if gap <= @cursor {
     @base + @before[@index_before(gap)]
   } else {
@@ -117,6 +198,10 @@ pub inline fn Window.height_at(self, gap: Size) -> Int {
 }
 
 pub inline fn Window.kind(self, at: Size) -> Kind {
+  proved require @start <= at < @end
+  claim result == @kinds[at]
+
+  prove level(@kinds, at + 1) - level(@kinds, at) == @kinds[at].step
   if at < @cursor {
     kind_between(@before[@index_before(at)], @before[@index_before(at) + 1])
   } else {
@@ -125,15 +210,37 @@ pub inline fn Window.kind(self, at: Size) -> Kind {
 }
 
 // A leaf's worth of levels from a gap on. Those past the cursor mean nothing.
-pub fn Window.levels_from(self, gap: Size) -> [i16] { @before[@index_before(gap)..][..gaps] }
+pub fn Window.levels_from(self, gap: Size) -> [i16] {
+  proved require @is_open(), @start <= gap <= @start + reach
+  claim result.size == gaps and are_small(result)
+  claim every at in 0..min(@cursor - gap, gaps - 1) {
+    result[at + 1] - result[at] == @kinds[gap + at].step
+  } by {
+    prove level(@kinds, gap + at + 1) - level(@kinds, gap + at) == @kinds[gap + at].step
+  }
+
+  @before[@index_before(gap)..][..gaps]
+}
 
 // Writes the kinds of as many tokens as there's room for, which all have to be before the cursor.
 pub simd fn Window.write_kinds(self, start: Size, edit kinds: [Kind]) {
+  proved require @is_open(), @start <= start <= @cursor - kinds.size
+  claim kinds == @kinds[start..start + kinds.size]
+
   kinds_between(@before[@index_before(start)..@index_before(start) + kinds.size + 1], edit kinds)
+  prove every at in 0..kinds.size { kinds[at] == @kinds[start + at] } by {
+    prove level(@kinds, start + at + 1) - level(@kinds, start + at) == @kinds[start + at].step
+  }
 }
 
-// Finds the first gap from `start` to the window's end that's at a height.
+// Finds the first gap from `start` to the window's end that's at a height, below `start`'s own.
 pub simd fn Window.first_at(self, start: Size, height: Height) -> Int? {
+  spec target = @bottom() + height
+  proved require @is_open(), @start <= start <= @end, target < level(@kinds, start)
+  claim is_first_at(@kinds, start, @end, target, result) by {
+    stays_above(@kinds, start, (result else @end + 1) - 1, target)
+  }
+
   if start < @cursor
       and find(@before, @index_before(start), @index_before(@cursor), height - @base)
         is some(distance) {
@@ -146,6 +253,12 @@ pub simd fn Window.first_at(self, start: Size, height: Height) -> Int? {
 
 // The mirror image of `first_at`.
 pub simd fn Window.last_at(self, end: Size, height: Height) -> Int? {
+  spec target = @bottom() + height
+  proved require @is_open(), @start <= end <= @end, target < level(@kinds, end)
+  claim is_last_at(@kinds, @start, end, target, result) by {
+    stays_above(@kinds, (result else @start - 1) + 1, end, target)
+  }
+
   if end > @cursor
       and find_last(@after, @resume, @index_after(end), height - @height) is some(distance) {
     return end - distance
@@ -157,40 +270,87 @@ pub simd fn Window.last_at(self, end: Size, height: Height) -> Int? {
 
 // The least height from gap `start` to gap `end`, including both.
 pub simd fn Window.lowest(self, start: Size, end: Size) -> Int {
+  proved require @is_open(), @start <= start <= end <= @end
+  claim is_lowest(@kinds, start, end, @bottom() + result)
+
   var least = Int.max_value()
   if start <= @cursor {
-    least = @base + lowest(@before, @index_before(start), @index_before(min(end, @cursor)))
+    low = lowest(@before, @index_before(start), @index_before(min(end, @cursor)))
+    proof lowest_of_copy(
+      @before,
+      row_size - @start,
+      @kinds,
+      start,
+      min(end, @cursor),
+      -@bottom() - @base,
+      low,
+    )
+    least = @base + low
   }
 
   if end > @cursor {
-    least =
-      min(least, @height + lowest(@after, @index_after(max(start, @cursor)), @index_after(end)))
+    low = lowest(@after, @index_after(max(start, @cursor)), @index_after(end))
+    proof lowest_of_copy(
+      @after,
+      @resume - @cursor,
+      @kinds,
+      max(start, @cursor),
+      end,
+      -level(@kinds, @cursor),
+      low,
+    )
+    least = min(least, @height + low)
   }
 
   least
 }
 
 // Returns how far after `first` a level is, if it's there by `last`.
-inline fn find(levels: [i16], first: Int, last: Int, level: Int) -> Int? {
-  wanted = try i16.of(level)
-  for at in first..last + 1 by row_size {
-    hits = matches(levels[at..at + row_size], wanted)
+inline fn find(levels: [i16], first: Int, last: Int, sought: Int) -> Int? {
+  proved require 0 <= first <= last <= levels.size - row_size
+  claim if result is some(distance) {
+    0 <= distance <= last - first and levels[first + distance] == sought
+  }
+
+  claim every at in first..first + (result else last + 1 - first) { levels[at] != sought }
+
+  wanted = try i16.of(sought)
+  var at = first
+  while at <= last {
+    invariant first <= at and every done in first..min(at, last + 1) { levels[done] != sought }
+    decreases last + row_size - at
+
+    hits = matches(levels, at, wanted)
     if hits != 0 {
+      proof lowest_bit(hits)
       found = at + hits.trailing_zeros()
       return if found <= last { found - first } else { none }
     }
+
+    at += row_size
   }
 
   none
 }
 
 // Returns how far before `last` a level is, if it's there by `first`.
-inline fn find_last(levels: [i16], first: Int, last: Int, level: Int) -> Int? {
-  wanted = try i16.of(level)
+inline fn find_last(levels: [i16], first: Int, last: Int, sought: Int) -> Int? {
+  proved require row_size <= first <= last < levels.size
+  claim if result is some(distance) {
+    0 <= distance <= last - first and levels[last - distance] == sought
+  }
+
+  claim every at in last + 1 - (result else last + 1 - first)..=last { levels[at] != sought }
+
+  wanted = try i16.of(sought)
   var at = last
   while at >= first {
-    hits = matches(levels[at + 1 - row_size..at + 1], wanted)
+    invariant 0 <= at <= last and every done in at + 1..=last { levels[done] != sought }
+    decreases at
+
+    hits = matches(levels, at + 1 - row_size, wanted)
     if hits != 0 {
+      proof highest_bit(hits)
       found = at - hits.leading_zeros()
       return if found >= first { last - found } else { none }
     }
@@ -201,23 +361,76 @@ inline fn find_last(levels: [i16], first: Int, last: Int, level: Int) -> Int? {
   none
 }
 
-inline fn matches(row: [i16], wanted: i16) -> u32 {
-  require row.size == row_size
+// Has a bit for each level in the row that starts at `first`.
+inline fn matches(levels: [i16], first: Int, wanted: i16) -> u32 {
+  require 0 <= first <= levels.size - row_size
+  claim every at in first..first + row_size {
+    has_bit(result, at - first) == (levels[at] == wanted)
+  }
 
+  row = levels[first..first + row_size]
   masks.bitmask_x32(lane => row[lane] == wanted)
 }
 
 inline fn lowest(levels: [i16], first: Int, last: Int) -> i16 {
-  var lows = [i16.max_value(); row_size]
-  for at in first..last + 1 by row_size {
+  proved require 0 <= first <= last <= levels.size - row_size, levels.size <= side_size
+  claim every at in first..=last { result <= levels[at] }
+  claim any at in first..=last { result == levels[at] }
+
+  var lows = [i16.max_value(); row_size], at = first
+  while at <= last {
+    invariant first <= at and (at - first) % row_size == 0
+    invariant are_lows(lows, levels, first, min(at, last + 1))
+    decreases last + row_size - at
+
     row = levels[at..at + row_size]
     left = i16(last - at)
+    spec was = lows
     for lane in 0..row_size {
+      invariant every other in 0..row_size {
+        lows[other]
+          == if other < lane and other <= left {
+            min(was[other], levels[at + other])
+          } else {
+            was[other]
+          }
+      }
+
       lows[lane] = min(lows[lane], if i16(lane) <= left { row[lane] } else { i16.max_value() })
     }
+
+    at += row_size
   }
 
   var least = i16.max_value()
-  for lane in 0..row_size { least = min(least, lows[lane]) }
+  for lane in 0..row_size {
+    invariant every done in 0..lane { least <= lows[done] }
+    invariant least == i16.max_value() or any done in 0..lane { least == lows[done] }
+
+    least = min(least, lows[lane])
+  }
+
+  prove least <= levels[first]
   least
+}
+
+// The level that the window's heights are measured from.
+pub spec fn Window.bottom(self) -> Int { level(@kinds, @cursor) - @height }
+
+// Each side has the levels of its gaps, and room to spare.
+spec fn Window.is_true_copy(self) -> Bool {
+  @before.size == @after.size == side_size
+    and @start <= @cursor <= @end <= @kinds.size <= max_size
+    and @cursor - @start <= reach + typing_room
+    and row_size <= @resume <= row_size + reach - (@end - @cursor)
+    and @base.abs() <= 4 * max_size
+    and copies(@before, row_size - @start, @kinds, @start, @cursor, -@bottom() - @base)
+    and copies(@after, @resume - @cursor, @kinds, @cursor, @end, -level(@kinds, @cursor))
+}
+
+// The levels from gap `start` to gap `end` are in a side, moved along by `offset` and up by `rise`.
+spec fn copies(side: [i16], offset: Int, kinds: [Kind], start: Int, end: Int, rise: Int) -> Bool {
+  0 <= offset + start
+    and offset + end < side.size
+    and every gap in start..=end { side[offset + gap] == level(kinds, gap) + rise }
 }

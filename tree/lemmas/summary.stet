@@ -162,3 +162,24 @@ pub proof fn last_of_part(
     floor_of_part(whole, part, offset, 0, end, target + 1)
   }
 }
+
+// `whole` has `count` more tokens than `rest`, at one gap. That moves the later levels all alike.
+pub proof fn levels_around(whole: [Kind], rest: [Kind], at: Int, count: Int) {
+  require 0 <= at <= rest.size, count >= 0, whole.size == rest.size + count
+  require rest == whole[..at] + whole[at + count..]
+
+  spec net = level(whole, at + count) - level(whole, at)
+  claim every gap in 0..=at { level(whole, gap) == level(rest, gap) } by {
+    level_of_part(whole, whole[..at], 0, gap)
+    level_of_part(rest, whole[..at], 0, gap)
+  }
+
+  claim every gap in at..=rest.size { level(whole, gap + count) == level(rest, gap) + net } by {
+    level_of_part(whole, whole[..at], 0, at)
+    level_of_part(rest, whole[..at], 0, at)
+    level_of_part(whole, whole[at + count..], at + count, gap - at)
+    level_of_part(rest, whole[at + count..], at, gap - at)
+  }
+
+  claim every gap in at + count..=whole.size { level(whole, gap) == level(rest, gap - count) + net }
+}
