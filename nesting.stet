@@ -39,7 +39,7 @@ Unbalanced is Shown {
 }
 
 pub type Sequence<T: Owned> { buffer: Buffer<T> }
-  tested claim @buffer.is_sound()
+  claim @buffer.is_sound()
 
 pub fn Sequence.new() -> Sequence<T> {
   claim result.size() == 0
@@ -179,7 +179,7 @@ pub inline fn Sequence.depth(self, gap: Int) -> Size {
   tested claim result == stack(@kinds(), gap).size
 
   if @buffer.is_cursor(gap) {
-    @buffer.mark.depth
+    @buffer.cursor_depth()
   } else {
     @buffer.height(gap) - @buffer.lowest(0, gap)
   }
@@ -201,7 +201,7 @@ pub inline fn Sequence.enclosing(self, gap: Int) -> Pair? {
   }
 
   if not @buffer.is_cursor(gap) { return @pair_around(gap, @buffer.height(gap)) }
-  Pair { opener: try @buffer.mark.opener, closer: try @buffer.closer_ahead() }
+  Pair { opener: try @buffer.opener_behind(), closer: try @buffer.closer_ahead() }
 }
 
 fn Sequence.pair_around(self, gap: Size, height: Height) -> Pair? {
@@ -357,6 +357,6 @@ fn Sequence.closer_after(self, gap: Size, height: Height) -> Size? {
 }
 
 // All the tokens as one list, for claims.
-pub spec fn Sequence.contents(self) -> [Token<T>] { @buffer.tokens() }
+pub spec fn Sequence.contents(self) -> [Token<T>] { @buffer.tokens }
 
 pub spec fn Sequence.kinds(self) -> [Kind] { @contents().map(token => token.kind) }

@@ -4,43 +4,42 @@
 // after the cursor is further along and at another height than the tree says, and this module makes
 // up for that. Heights are measured from the tree's lowest gap, and typing can go below it.
 
+part lemmas/buffer
+
+must only panic explicitly
+
 import ./heights
-import ./leaf { Leaf, Token, spliced }
+import ./leaf { Leaf, Token, kinds_of, spliced, tokens_in }
+import ./mark {
+  Ahead, Mark, are_marks, bracket_adds_mark, front_has_levels, marks_unfold, plain_keeps_marks,
+}
 import ./node { Branch }
 import ./search
-import ./summary { Height, Kind }
-import ./window { Window, typing_room }
-
-// What an editor asks after each keystroke. Only a bracket changes it.
-pub data Mark {
-  depth: Size = 0,
-  unmatched: Size = 0,
-
-  // The innermost opener that's open at the cursor.
-  opener: Size? = none,
-
-  // The gap after the last bracket that was typed, and the partner that it had then.
-  past_bracket: Size = 0,
-  partner: Size? = none,
+import ./summary {
+  Height, Kind, floor_around, is_first_at, is_last_at, is_lowest, least_level, level, levels_around,
+  max_size, never_below, shifted,
 }
-
-// What follows the cursor, which typing doesn't change. Its first loose closer is at a distance.
-data Ahead { loose_closers: Size = 0, closer_distance: Size? = none }
+import ./window { Window, typing_room }
 
 pub type Buffer<T: Owned> {
   root: Branch<T>,
   pub readonly size: Size = 0,
   window: Window = Window.closed(),
   typed: List<T> = [],
-  pub readonly mark: Mark = Mark {},
+  mark: Mark = Mark {},
   ahead: Ahead = Ahead {},
 
   // The mark from before each typed bracket, for a backspace to restore.
   earlier_marks: List<Mark> = [],
+
+  // The tokens that all this stands for. `is_sound` ties them to the other fields.
+  pub readonly tokens: ProofOnly<List<Token<T>>>,
 }
 
 pub fn Buffer.of(take tokens: List<Token<T>>) -> Buffer<T> {
-  Buffer { size: tokens.size, root: Branch.of_tokens(tokens) }
+  claim result.is_sound() and identical(result.tokens, tokens)
+
+  Buffer { size: tokens.size, tokens: proof_only(tokens), root: Branch.of_tokens(tokens) }
 }
 
 pub inline fn Buffer.is_cursor(self, gap: Size) -> Bool { gap == @window.cursor }
@@ -50,32 +49,109 @@ pub inline fn Buffer.is_last_typed(self, at: Size) -> Bool {
 }
 
 pub inline fn Buffer.last_typed_partner(self) -> Size? {
+  spec at = @window.cursor - 1
+  proved require @is_sound(), @typed.size > 0
+  claim match @kinds()[at] {
+    :opener => is_first_at(@kinds(), at + 1, @size, level(@kinds(), at), shifted(result, 1))
+    :closer => is_last_at(@kinds(), 0, at, level(@kinds(), at + 1), result)
+    :plain => result is none
+  }
+
+  proof @cursor_is_marked()
+  proof marks_unfold(@mark, @earlier_marks, @typed.size, @front(), @back(), @ahead)
+  proof front_has_levels(@kinds(), @window.cursor)
   if @mark.past_bracket == @window.cursor { @mark.partner } else { none }
 }
 
+pub inline fn Buffer.cursor_depth(self) -> Size {
+  proved require @is_sound(), @window.is_open()
+  claim is_lowest(@kinds(), 0, @window.cursor, @cursor_level() - result) by { @cursor_is_marked() }
+
+  @mark.depth
+}
+
+// The innermost opener that's open at the cursor.
+pub inline fn Buffer.opener_behind(self) -> Size? {
+  proved require @is_sound(), @window.is_open()
+  claim is_last_at(@kinds(), 0, @window.cursor, @cursor_level() - 1, result) by {
+    @cursor_is_marked()
+  }
+
+  @mark.opener
+}
+
 // The first closer after the cursor that has no opener after it.
-pub inline fn Buffer.closer_ahead(self) -> Size? { @window.cursor + try @ahead.closer_distance }
+pub inline fn Buffer.closer_ahead(self) -> Size? {
+  proved require @is_consistent(), @window.is_open(), @ahead.describes(@back())
+  claim is_first_at(@kinds(), @window.cursor, @size, @cursor_level() - 1, shifted(result, 1))
+
+  proof @ahead.is_true_of(@kinds(), @window.cursor)
+  @window.cursor + try @ahead.closer_distance
+}
 
 pub inline fn Buffer.unmatched_count(self) -> Size {
+  proved require @is_sound()
+  claim result == level(@kinds(), @size) - 2 * least_level(@kinds(), 0, @size)
+
+  proof if @window.is_open() { @cursor_is_marked() } else { @root.summary_is_true() }
   if @window.is_open() { @mark.unmatched } else { @root.summary().loose_brackets() }
 }
 
 pub inline fn Buffer.type_in(edit self, gap: Size, kind: Kind, take value: T) {
+  proved require @is_sound(), gap <= @size
+  claim @is_sound()
+  claim identical(@tokens, spliced(old @tokens, gap, gap, [Token { kind, value }]))
+
+  @check_room(1)
   if gap != @window.cursor or @typed.size == typing_room { @move_cursor(gap) }
 
+  spec was = self
+  @append_typed(kind, value)
+  if kind != :plain { @mark_bracket(kind) }
+  proof if kind == :plain {
+    plain_keeps_marks(@mark, @earlier_marks, was.typed.size, was.front(), was.back(), @ahead)
+  }
+}
+
+// This leaves the marks as they were.
+inline fn Buffer.append_typed(edit self, kind: Kind, take value: T) {
+  spec was = old self
+  spec gap = was.window.cursor
+  proved require @is_consistent(), @window.is_open(), @typed.size < typing_room, @size < max_size
+  claim @is_consistent() and @window.cursor == gap + 1 and @typed.size == was.typed.size + 1
+  claim identical(@tokens, spliced(was.tokens, gap, gap, [Token { kind, value }]))
+  claim @front() == was.front() + [kind] and @back() == was.back()
+  claim @mark == was.mark and @earlier_marks == was.earlier_marks and @ahead == was.ahead
+
+  proof summary.levels_are_near(@kinds(), @typed_start(), gap)
+  @tokens = proof_only(spliced(@tokens, gap, gap, [Token { kind, value }]))
   @typed.push(value)
   @size += 1
   @window.push(kind)
-  if kind != :plain { @mark_bracket(kind) }
+  prove @kinds() == @window.kinds
+  proof levels_around(@kinds(), was.kinds(), gap, 1)
 }
 
 // The closers ahead pair up with the openers that are open at the cursor, and the rest of whichever
 // there are more of are unmatched.
 fn Buffer.mark_bracket(edit self, kind: Kind) {
-  @earlier_marks.push(@mark)
+  spec was = old self
+  spec gap = was.window.cursor - 1
+  proved require @is_consistent(), @typed.size > 0, @kinds()[gap] == kind, kind != :plain
+  proved require @ahead.describes(@back())
+  proved require are_marks(@mark, @earlier_marks, @typed.size - 1, @kinds()[..gap], @back(), @ahead)
+  claim @is_sound() and identical(@tokens, was.tokens)
+
+  spec front = @kinds()[..gap]
+  proof marks_unfold(@mark, @earlier_marks, @typed.size - 1, front, @back(), @ahead)
+  proof front_has_levels(@kinds(), gap)
+  proof front_has_levels(@kinds(), gap + 1)
+  prove @cursor_level() == level(@kinds(), gap) + kind.step
   Mark { depth, unmatched, opener, .. } = @mark
+  prove depth <= 2 * max_size and @ahead.loose_closers <= max_size
+  prove unmatched >= (depth - @ahead.loose_closers).abs()
   past_bracket = @window.cursor
-  @mark = if kind == :opener {
+  next = if kind == :opener {
     Mark {
       depth: depth + 1,
       unmatched: if depth < @ahead.loose_closers { unmatched - 1 } else { unmatched + 1 },
@@ -96,55 +172,120 @@ fn Buffer.mark_bracket(edit self, kind: Kind) {
       partner: opener,
     }
   }
+
+  prove is_last_at(@kinds(), 0, gap + 1, @cursor_level() - 1, next.opener)
+  prove @front() == front + [kind]
+  proof bracket_adds_mark(
+    @mark,
+    @earlier_marks,
+    @typed.size - 1,
+    front,
+    @back(),
+    @ahead,
+    kind,
+    next,
+  )
+  @earlier_marks.push(@mark)
+  @mark = next
 }
 
 pub inline fn Buffer.remove(edit self, at: Size) -> Token<T> {
+  proved require @is_sound(), at < @size
+  claim @is_sound()
+  claim identical(@tokens, (old @tokens).without(at)) and identical(result, (old @tokens)[at])
+
   if not @is_last_typed(at) { return @remove_from_tree(at) }
 
-  if @mark.past_bracket == @window.cursor {
-    @mark = @earlier_marks.pop() else panic("each typed bracket has a mark")
-  }
+  spec was = self
+  proof marks_unfold(@mark, @earlier_marks, @typed.size, @front(), @back(), @ahead)
+  if @mark.past_bracket == @window.cursor { @mark = @earlier_marks.pop() else never }
 
   @size -= 1
-  Token { kind: @window.pop(), value: @typed.pop() else panic("a token was typed") }
+  @tokens = proof_only(@tokens.without(at))
+  token = Token { kind: @window.pop(), value: @typed.pop() else never }
+  prove @kinds() == @window.kinds
+  proof levels_around(was.kinds(), @kinds(), at, 1)
+  prove @is_consistent()
+  prove @front() == was.front()[..at] and @back() == was.back()
+  token
 }
 
 fn Buffer.remove_from_tree(edit self, at: Size) -> Token<T> {
+  proved require @is_sound(), at < @size
+  claim @is_sound()
+  claim identical(@tokens, (old @tokens).without(at)) and identical(result, (old @tokens)[at])
+
   var removed = @remove_all(at, at + 1)
   removed.remove(0)
 }
 
 // Inserts a token, without expecting more to be typed after it.
 pub fn Buffer.insert(edit self, gap: Size, kind: Kind, take value: T) {
+  proved require @is_sound(), gap <= @size
+  claim @is_sound()
+  claim identical(@tokens, spliced(old @tokens, gap, gap, [Token { kind, value }]))
+
+  @check_room(1)
   @settle()
   @size += 1
   node.insert(edit @root, gap, Token { kind, value })
+  @tokens = proof_only(@root.tokens())
 }
 
 pub fn Buffer.insert_all(edit self, gap: Size, take tokens: List<Token<T>>) {
+  proved require @is_sound(), gap <= @size
+  claim @is_sound() and identical(@tokens, spliced(old @tokens, gap, gap, tokens))
+
+  @check_room(tokens.size)
   @settle()
   @size += tokens.size
   node.insert_all(edit @root, gap, tokens)
+  @tokens = proof_only(@root.tokens())
 }
 
 pub fn Buffer.remove_all(edit self, start: Size, end: Size) -> List<Token<T>> {
+  proved require @is_sound(), start <= end <= @size
+  claim @is_sound() and identical(@tokens, spliced(old @tokens, start, end, []))
+  claim identical(result, (old @tokens)[start..end])
+
   @settle()
   @size -= end - start
-  node.remove(edit @root, start, end)
+  removed = node.remove(edit @root, start, end)
+  @tokens = proof_only(@root.tokens())
+  removed
+}
+
+// Memory runs out long before a sequence is this large.
+pub inline fn Buffer.check_room(self, count: Size) {
+  if @size + count > max_size { panic("a sequence can't hold more than 2^48 tokens") }
 }
 
 // Moves what was typed into the tree, and leaves no cursor.
 fn Buffer.settle(edit self) {
+  proved require @is_sound()
+  claim @is_sound() and not @window.is_open() and identical(@tokens, old @tokens)
+
+  proof if @window.is_open() {
+    marks_unfold(@mark, @earlier_marks, @typed.size, @front(), @back(), @ahead)
+  }
+
   if not @typed.is_empty() {
     start = @typed_start()
-    node.insert_leaf(edit @root, start, Leaf.of(@typed.take(), @window.levels_from(start)))
+    run = Leaf.of(@typed.take(), @window.levels_from(start))
+    prove identical(run.tokens(), @tokens[start..@window.cursor])
+    node.insert_leaf(edit @root, start, run)
     @earlier_marks.clear()
   }
 
+  prove identical(@root.tokens(), @tokens)
   @window.close()
 }
 
 fn Buffer.move_cursor(edit self, gap: Size) {
+  proved require @is_sound(), gap <= @size
+  claim @is_sound() and @window.cursor == gap and @typed.size == 0
+  claim identical(@tokens, old @tokens)
+
   is_jump = gap < @window.start or gap > @window.end
   @settle()
   (place, lowest_before, lowest) = search.survey(@root, gap)
@@ -156,18 +297,37 @@ fn Buffer.move_cursor(edit self, gap: Size) {
   }
 
   @typed.reserve_exact(typing_room)
+  prove @is_consistent()
+  @mark_cursor(lowest_before, lowest)
+}
 
+// Takes the least heights before the cursor and after it.
+inline fn Buffer.mark_cursor(edit self, lowest_before: Int, lowest: Int) {
+  proved require @is_consistent(), @window.is_open(), @typed.size == 0, @earlier_marks.size == 0
+  proved require is_lowest(@kinds(), 0, @window.cursor, @bottom() + lowest_before)
+  proved require is_lowest(@kinds(), @window.cursor, @size, @bottom() + lowest)
+  claim @is_sound() and @window.cursor == old @window.cursor and @typed.size == 0
+  claim identical(@tokens, old @tokens)
+
+  gap = @window.cursor
   height = @window.height
+  proof @root.summary_is_true()
+  prove @root.kinds() == @kinds()
+  prove min(lowest_before, lowest) == 0 and max(lowest_before, lowest) <= height
   depth = height - lowest_before
   loose_closers = height - lowest
-  @mark = Mark {
-    depth,
-    unmatched: @root.summary().loose_brackets(),
-    opener: if depth > 0 { @last_at(gap, height - 1) } else { none },
+  opener = if depth > 0 { @last_at(gap, height - 1) } else { none }
+  past_closer = if loose_closers > 0 { @first_at(gap, height - 1) } else { none }
+  @mark = Mark { depth, unmatched: @root.summary().loose_brackets(), opener }
+  @ahead = Ahead {
+    loose_closers,
+    closer_distance: if past_closer is some(past) { past - 1 - gap } else { none },
   }
 
-  past_closer = if loose_closers > 0 { @first_at(gap, height - 1) } else { none }
-  @ahead = Ahead { loose_closers, closer_distance: past_closer.map(past => past - 1 - gap) }
+  proof front_has_levels(@kinds(), gap)
+  proof @ahead.is_true_of(@kinds(), gap)
+  prove @mark.describes(@front(), @back(), @ahead)
+  proof unfold are_marks(@mark, @earlier_marks, 0, @front(), @back(), @ahead)
 }
 
 inline fn Buffer.typed_start(self) -> Int { @window.cursor - @typed.size }
@@ -181,14 +341,22 @@ inline fn Buffer.in_tree(self, at: Size) -> Int {
 }
 
 pub inline fn Buffer.kind(self, at: Size) -> Kind {
+  proved require @is_consistent(), at < @size
+  claim result == @kinds()[at]
+
   if @window.start <= at < @window.end { return @window.kind(at) }
   place = search.locate(@root, @in_tree(at))
+  prove identical(place.leaves[place.slot].tokens()[place.at], @tokens[at])
   place.leaf().heights.kind(place.at)
 }
 
 pub fn Buffer.value(self, at: Size) -> read T {
+  proved require @is_consistent(), at < @size
+  claim identical(result, @tokens[at].value)
+
   if @typed_start() <= at < @window.cursor { return @typed[at - @typed_start()] }
   place = search.locate(@root, @in_tree(at))
+  prove identical(place.leaves[place.slot].tokens()[place.at], @tokens[at])
   place.leaf().values[place.at]
 }
 
@@ -199,21 +367,28 @@ pub inline fn Buffer.each<T: Owned, E>(
   end: Size,
   visit: fn(Size, Kind, T) fails E,
 ) fails E {
+  proved require @is_consistent(), start <= end <= @size
+
   var at = start, kinds = [Kind.plain; heights.capacity]
 
   // The rest of the leaves under one parent, and the first token in them that's still to come.
   var leaves: [Leaf<T>] = [], first = 0
   while at < end {
+    invariant start <= at <= end and (at == end or @continues_in(leaves, first, at))
+    decreases (end - at, leaves.size)
+
     // The next run starts at `offset` in both `values` and `kinds`.
     var values: [T] = @typed, offset = at - @typed_start()
     if 0 <= offset < @typed.size {
       @window.write_kinds(@typed_start(), edit kinds[..@typed.size])
+      prove @has_run(at, kinds, values, offset)
     } else {
       if leaves.is_empty() {
         place = search.locate(@root, @in_tree(at))
         (leaves, first) = (place.leaves[place.slot..], Int(place.at))
       }
 
+      prove @continues_in(leaves, first, at)
       leaf = leaves[0]
       if leaves.size > 1 and leaf.values.size - first < end - at { leaves[1].prefetch() }
       leaf.heights.write_kinds(edit kinds)
@@ -225,6 +400,7 @@ pub inline fn Buffer.each<T: Owned, E>(
         leaf.values
       }
 
+      proof @leaf_has_run(leaves, first, at, kinds, values)
       offset = first
       (leaves, first) = if values.size < leaf.values.size {
         (leaves, values.size)
@@ -237,48 +413,80 @@ pub inline fn Buffer.each<T: Owned, E>(
 
     // Its type tells the checker that each position that a caller gets is a Size.
     stop: Size = at + run.size
-    for i, kind in kinds[offset..offset + run.size] { visit(at + i, kind, run[i]) }
+    for i, kind in kinds[offset..offset + run.size] {
+      prove kind == @tokens[at + i].kind and identical(run[i], @tokens[at + i].value)
+      visit(at + i, kind, run[i])
+    }
+
     at = stop
   }
 }
 
 pub inline fn Buffer.height(self, gap: Size) -> Height {
+  proved require @is_consistent(), gap <= @size
+  claim result == level(@kinds(), gap) - @bottom()
+
+  proof @tree_has_levels()
   if @window.start <= gap <= @window.end { return @window.height_at(gap) }
   search.locate(@root, @in_tree(gap)).height() + if gap < @window.start { 0 } else { @typed_net() }
 }
 
 // Finds the first gap after `start` that's at a height, which is below `start`'s own.
 pub fn Buffer.first_at(self, start: Size, height: Height) -> Size? {
+  spec target = @bottom() + height
+  proved require @is_consistent(), start <= @size, target < level(@kinds(), start)
+  claim is_first_at(@kinds(), start, @size, target, result)
+
+  proof @tree_has_levels()
   if start < @window.start {
     found = search.first_at(@root, start, height)
     if not @window.is_open() or (found is some(gap) and gap <= @window.start) { return try found }
   }
 
+  prove never_below(@kinds(), start, max(start, @window.start), target + 1)
   if start < @window.end and @window.first_at(max(start, @window.start), height) is some(gap) {
     return gap
   }
 
+  prove never_below(@kinds(), start, max(start, @window.end), target + 1)
   beyond = max(start, @window.end) - @typed.size
-  @typed.size + try search.first_at(@root, beyond, height - @typed_net())
+  found = search.first_at(@root, beyond, height - @typed_net())
+  proof @floor_beyond(beyond, (found else @root.tokens().size + 1) - 1, target - @typed_net() + 1)
+  @typed.size + try found
 }
 
 // The mirror image of `first_at`.
 pub fn Buffer.last_at(self, end: Size, height: Height) -> Size? {
-  if end > @window.end
-      and search.last_at(@root, end - @typed.size, height - @typed_net()) is some(gap)
-      and gap + @typed.size >= @window.end {
-    return gap + @typed.size
+  spec target = @bottom() + height
+  proved require @is_consistent(), end <= @size, target < level(@kinds(), end)
+  claim is_last_at(@kinds(), 0, end, target, result)
+
+  proof @tree_has_levels()
+  if end > @window.end {
+    found = search.last_at(@root, end - @typed.size, height - @typed_net())
+    proof @floor_beyond(
+      max((found else -1) + 1, @window.end - @typed.size),
+      end - @typed.size,
+      target - @typed_net() + 1,
+    )
+    if found is some(gap) and gap + @typed.size >= @window.end { return gap + @typed.size }
   }
 
+  prove never_below(@kinds(), min(end, @window.end), end, target + 1)
   if end > @window.start and @window.last_at(min(end, @window.end), height) is some(gap) {
     return gap
   }
 
+  prove never_below(@kinds(), min(end, @window.start), end, target + 1)
   try search.last_at(@root, min(end, @window.start), height)
 }
 
 // The least height from gap `start` to gap `end`, including both.
 pub fn Buffer.lowest(self, start: Size, end: Size) -> Int {
+  proved require @is_consistent(), start <= end <= @size
+  claim is_lowest(@kinds(), start, end, @bottom() + result)
+
+  proof @tree_has_levels()
   var least = Int.max_value()
   if start <= @window.end and @window.start <= end {
     least = @window.lowest(max(start, @window.start), min(end, @window.end))
@@ -288,8 +496,15 @@ pub fn Buffer.lowest(self, start: Size, end: Size) -> Int {
     least = min(least, search.lowest(@root, start, min(end, @window.start)))
   }
 
+  prove if start <= @window.end {
+    is_lowest(@kinds(), start, min(end, @window.end), @bottom() + least)
+  }
+
   if end > @window.end {
-    beyond = search.lowest(@root, max(start, @window.end) - @typed.size, end - @typed.size)
+    from = max(start, @window.end) - @typed.size
+    beyond = search.lowest(@root, from, end - @typed.size)
+    proof @floor_beyond(from, end - @typed.size, @bottom() + beyond)
+    proof @floor_beyond(from, end - @typed.size, @bottom() + beyond + 1)
     least = min(least, beyond + @typed_net())
   }
 
@@ -298,34 +513,52 @@ pub fn Buffer.lowest(self, start: Size, end: Size) -> Int {
 
 // Whether the gaps on both sides of a span are known to go lower than its lowest.
 pub inline fn Buffer.is_known_above(self, start: Size, end: Size, lowest: Height) -> Bool {
+  spec floor = @bottom() + lowest
+  proved require @is_sound(), end <= @size, never_below(@kinds(), start, end, floor)
+  claim if result {
+    not never_below(@kinds(), 0, start, floor) and not never_below(@kinds(), end, @size, floor)
+  }
+
+  proof if @window.is_open() { @cursor_is_marked() }
   start <= @window.cursor <= end
     and @window.height - min(@mark.depth, @ahead.loose_closers) < lowest
 }
 
-pub spec fn Buffer.tokens(self) -> [Token<T>] {
-  if @typed.size == 0 { return @root.tokens() }
-  start = @typed_start()
-  typed = range_list(0, @typed.size)
-    .map(at => Token { kind: @window.kind(start + at), value: @typed[at] })
-  spliced(@root.tokens(), start, start, typed)
-}
+pub spec fn Buffer.kinds(self) -> [Kind] { kinds_of(@tokens) }
 
-// The tree is sound, and the window is a true copy of its part.
+// The level that heights are measured from.
+pub spec fn Buffer.bottom(self) -> Int { @root.bottom() }
+
+// The tokens are all there, and the answers that are ready at the cursor are right.
 pub spec fn Buffer.is_sound(self) -> Bool {
-  @root.is_root()
-    and @size == @root.size() + @typed.size
+  @is_consistent()
     and if @window.is_open() {
-      0 <= @window.start <= @typed_start()
-        and @window.cursor <= @window.end <= @size
-        and every gap in @window.start..=@typed_start() {
-          @window.height_at(gap) == @tree_height(gap)
-        }
-        and every gap in @window.cursor..=@window.end {
-          @window.height_at(gap) == @tree_height(gap - @typed.size) + @typed_net()
-        }
+      @ahead.describes(@back())
+        and are_marks(@mark, @earlier_marks, @typed.size, @front(), @back(), @ahead)
     } else {
-      @typed.size == 0 and @window.start == @window.cursor == @window.end
+      @earlier_marks.size == 0
     }
 }
 
-spec fn Buffer.tree_height(self, gap: Int) -> Int { search.locate(@root, gap).height() }
+// The tree has the tokens that weren't typed, and the window looks onto them all.
+pub spec fn Buffer.is_consistent(self) -> Bool {
+  if not (@root.is_root() and @size == @tokens.size <= max_size) { return false }
+  if not @window.is_open() {
+    return @typed.size == 0 and identical(@root.tokens(), @tokens)
+  }
+
+  start = @typed_start()
+  @window.kinds == @kinds()
+    and @typed.size <= typing_room
+    and @window.start <= start <= @window.start + window.reach
+    and identical(@root.tokens(), @tokens[..start] + @tokens[@window.cursor..])
+    and (every at in 0..@typed.size { identical(@typed[at], @tokens[start + at].value) })
+    and @window.base == level(@kinds(), start) - @bottom()
+    and @window.height == @cursor_level() - @bottom()
+}
+
+pub spec fn Buffer.cursor_level(self) -> Int { level(@kinds(), @window.cursor) }
+
+spec fn Buffer.front(self) -> [Kind] { @kinds()[..min(@window.cursor, @tokens.size)] }
+
+spec fn Buffer.back(self) -> [Kind] { @kinds()[min(@window.cursor, @tokens.size)..] }

@@ -120,6 +120,20 @@ pub spec fn is_lowest(kinds: [Kind], start: Int, end: Int, floor: Int) -> Bool {
   never_below(kinds, start, end, floor) and not never_below(kinds, start, end, floor + 1)
 }
 
+// The least level from gap `start` to gap `end`, including both.
+pub spec fn least_level(kinds: [Kind], start: Int, end: Int) -> Int {
+  opaque
+
+  decreases end - start
+  claim if start <= end { is_lowest(kinds, start, end, result) }
+
+  if start >= end {
+    level(kinds, end)
+  } else {
+    min(least_level(kinds, start, end - 1), level(kinds, end))
+  }
+}
+
 // `found` is the first gap from `start` to `end` that goes down to `target`, or none if none does.
 pub spec fn is_first_at(kinds: [Kind], start: Int, end: Int, target: Int, found: Int?) -> Bool {
   if found is some(gap) {

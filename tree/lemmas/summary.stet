@@ -183,3 +183,26 @@ pub proof fn levels_around(whole: [Kind], rest: [Kind], at: Int, count: Int) {
 
   claim every gap in at + count..=whole.size { level(whole, gap) == level(rest, gap - count) + net }
 }
+
+// The same, for a floor under the later levels.
+pub proof fn floor_around(
+  whole: [Kind],
+  rest: [Kind],
+  at: Int,
+  count: Int,
+  start: Int,
+  end: Int,
+  floor: Int,
+) {
+  require 0 <= at <= rest.size, count >= 0, whole.size == rest.size + count
+  require rest == whole[..at] + whole[at + count..], at <= start, end <= rest.size
+
+  spec net = level(whole, at + count) - level(whole, at)
+  claim never_below(rest, start, end, floor)
+    == never_below(whole, start + count, end + count, floor + net)
+
+  decreases end - start + 1
+
+  levels_around(whole, rest, at, count)
+  if start <= end { floor_around(whole, rest, at, count, start, end - 1, floor) }
+}

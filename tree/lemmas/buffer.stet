@@ -1,0 +1,104 @@
+// What the tree and the marks say of the whole sequence.
+
+part of buffer
+
+// The tree's levels are the sequence's, once those after the cursor are moved.
+pub proof fn Buffer.tree_has_levels(self) {
+  require @is_consistent()
+  claim @root.tokens().size == @size - @typed.size and -max_size <= @bottom() <= 0
+  claim every gap in 0..=min(@typed_start(), @size) {
+    level(@root.kinds(), gap) == level(@kinds(), gap)
+  }
+
+  claim if @window.is_open() {
+    @typed_net().abs() <= typing_room and every gap in @typed_start()..=@root.tokens().size {
+      level(@root.kinds(), gap) + @typed_net() == level(@kinds(), gap + @typed.size)
+    }
+  }
+
+  @root.summary_is_true()
+  if @window.is_open() {
+    levels_around(@kinds(), @root.kinds(), @typed_start(), @typed.size)
+    summary.levels_are_near(@kinds(), @typed_start(), @window.cursor)
+  }
+}
+
+proof fn Buffer.floor_beyond(self, start: Int, end: Int, floor: Int) {
+  require @is_consistent(), @window.is_open(), @typed_start() <= start, end <= @root.tokens().size
+  claim never_below(@root.kinds(), start, end, floor)
+    == never_below(@kinds(), start + @typed.size, end + @typed.size, floor + @typed_net())
+
+  floor_around(@kinds(), @root.kinds(), @typed_start(), @typed.size, start, end, floor)
+}
+
+proof fn Buffer.cursor_is_marked(self) {
+  require @is_sound(), @window.is_open()
+
+  spec here = @cursor_level()
+  claim is_lowest(@kinds(), 0, @window.cursor, here - @mark.depth)
+  claim is_last_at(@kinds(), 0, @window.cursor, here - 1, @mark.opener)
+  claim is_lowest(@kinds(), @window.cursor, @size, here - @ahead.loose_closers)
+  claim is_first_at(
+    @kinds(),
+    @window.cursor,
+    @size,
+    here - 1,
+    shifted(@ahead.closer_distance, @window.cursor + 1),
+  )
+  claim @mark.unmatched
+    == level(@kinds(), @size) - 2 * (here - max(@mark.depth, @ahead.loose_closers))
+
+  marks_unfold(@mark, @earlier_marks, @typed.size, @front(), @back(), @ahead)
+  front_has_levels(@kinds(), @window.cursor)
+  @ahead.is_true_of(@kinds(), @window.cursor)
+}
+
+// From `first` on, any leaves have the tree's tokens that come after a gap.
+spec fn Buffer.continues_in(self, leaves: [Leaf<T>], first: Int, gap: Int) -> Bool {
+  if leaves.size == 0 { return true }
+  start = (if gap < @window.cursor { min(gap, @typed_start()) } else { gap - @typed.size }) - first
+  tokens = tokens_in(leaves)
+  0 <= first <= leaves[0].values.size
+    and 0 <= start <= @root.tokens().size - tokens.size
+    and identical(@root.tokens()[start..start + tokens.size], tokens)
+}
+
+// From `offset` on, the kinds and values are those of the tokens after a gap.
+spec fn Buffer.has_run(self, gap: Int, kinds: [Kind], values: [T], offset: Int) -> Bool {
+  0 <= offset <= values.size <= kinds.size
+    and 0 <= gap <= @tokens.size - (values.size - offset)
+    and every at in offset..values.size {
+      kinds[at] == @tokens[gap + at - offset].kind
+        and identical(values[at], @tokens[gap + at - offset].value)
+    }
+}
+
+proof fn Buffer.leaf_has_run(
+  self,
+  leaves: [Leaf<T>],
+  first: Int,
+  gap: Int,
+  kinds: [Kind],
+  values: [T],
+) {
+  spec stop = gap + values.size - first
+
+  require @is_consistent(), leaves.size > 0, @continues_in(leaves, first, gap), 0 <= gap
+  require kinds.size == heights.capacity,
+    every at in 0..kinds.size { kinds[at] == leaves[0].heights.kind_at(at) }
+  require first <= values.size <= leaves[0].values.size,
+    identical(values, leaves[0].values[..values.size])
+  require @window.cursor <= gap or stop <= @typed_start()
+
+  claim @has_run(gap, kinds, values, first)
+  claim @continues_in(leaves, values.size, stop)
+  claim if values.size == leaves[0].values.size { @continues_in(leaves[1..], 0, stop) }
+
+  node.leaf_lies_at(leaves, 0)
+  prove identical(tokens_in(leaves), leaves[0].tokens() + tokens_in(leaves[1..]))
+  prove every at in first..values.size {
+    identical(leaves[0].tokens()[at], @tokens[gap + at - first])
+  } by {
+    prove identical(leaves[0].tokens()[at], tokens_in(leaves)[at])
+  }
+}
