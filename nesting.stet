@@ -10,7 +10,7 @@ import ./rules {
 }
 import ./tree/buffer { Buffer }
 import ./tree/leaf { spliced }
-import ./tree/summary { Height }
+import ./tree/summary { Height, is_first_at, is_last_at, least_level, level }
 
 // A token is an `:opener`, a `:closer` or `:plain`.
 pub type Kind = summary.Kind
@@ -49,13 +49,13 @@ pub fn Sequence.new() -> Sequence<T> {
 
 // Takes linear time.
 pub fn Sequence.of(take tokens: List<Token<T>>) -> Sequence<T> {
-  tested claim identical(result.contents(), old tokens)
+  claim identical(result.contents(), old tokens)
 
   Sequence { buffer: Buffer.of(tokens) }
 }
 
 pub inline fn Sequence.size(self) -> Size {
-  tested claim result == @contents().size
+  claim result == @contents().size
 
   @buffer.size
 }
@@ -64,14 +64,14 @@ pub fn Sequence.whole(self) -> Span { Span { start: 0, end: @size() } }
 
 pub fn Sequence.kind(self, at: Int) -> Kind {
   require 0 <= at < @size()
-  tested claim result == @kinds()[at]
+  claim result == @kinds()[at]
 
   @buffer.kind(at)
 }
 
 pub fn Sequence.value(self, at: Int) -> read T {
   require 0 <= at < @size()
-  tested claim identical(result, @contents()[at].value)
+  claim identical(result, @contents()[at].value)
 
   @buffer.value(at)
 }
@@ -96,7 +96,7 @@ pub fn Sequence.tokens<T: Owned + Copy>(self, span: Span) -> List<Token<T>> {
 
 pub inline fn Sequence.insert(edit self, gap: Int, kind: Kind, take value: T) {
   require 0 <= gap <= @size()
-  tested claim identical(
+  claim identical(
     @contents(),
     spliced((old self).contents(), gap, gap, [Token { kind, value: old value }]),
   )
@@ -106,23 +106,23 @@ pub inline fn Sequence.insert(edit self, gap: Int, kind: Kind, take value: T) {
 
 pub fn Sequence.insert_all(edit self, gap: Int, take tokens: List<Token<T>>) {
   require 0 <= gap <= @size()
-  tested claim identical(@contents(), spliced((old self).contents(), gap, gap, old tokens))
+  claim identical(@contents(), spliced((old self).contents(), gap, gap, old tokens))
 
   @buffer.insert_all(gap, tokens)
 }
 
 pub inline fn Sequence.remove(edit self, at: Int) -> ignorable Token<T> {
   require 0 <= at < @size()
-  tested claim identical(@contents(), (old self).contents().without(at))
-  tested claim identical(result, (old self).contents()[at])
+  claim identical(@contents(), (old self).contents().without(at))
+  claim identical(result, (old self).contents()[at])
 
   @buffer.remove(at)
 }
 
 pub fn Sequence.remove_all(edit self, span: Span) -> ignorable List<Token<T>> {
   require span.end <= @size()
-  tested claim identical(@contents(), spliced((old self).contents(), span.start, span.end, []))
-  tested claim identical(result, (old self).contents()[span.start..span.end])
+  claim identical(@contents(), spliced((old self).contents(), span.start, span.end, []))
+  claim identical(result, (old self).contents()[span.start..span.end])
 
   @buffer.remove_all(span.start, span.end)
 }
@@ -137,35 +137,38 @@ pub fn Sequence.wrap(edit self, span: Span, take opener: T, take closer: T) -> i
   spec wrapped = [Token { kind: :opener, value: old opener }]
     + before[span.start..span.end]
     + [Token { kind: :closer, value: old closer }]
-  tested claim fails == not rules.is_balanced((old self).kinds(), span.start, span.end)
+  claim fails == not rules.is_balanced((old self).kinds(), span.start, span.end)
   claim if fails { identical(self, old self) }
-  tested claim if succeeds {
+  claim if succeeds {
     identical(@contents(), spliced(before, span.start, span.end, wrapped))
   }
 
-  tested claim if succeeds {
+  claim if succeeds {
     result.opener == span.start and is_pair(@kinds(), result.opener, result.closer)
   }
 
-  tested claim if succeeds {
+  claim if succeeds {
     keeps_pairs((old self).kinds(), @kinds(), span.start, span.end)
   }
 
   if not @is_balanced(span) { fail Unbalanced { span } }
   @buffer.insert(span.end, :closer, closer)
   @buffer.insert(span.start, :opener, opener)
+  proof rules.wrapping_keeps_pairs((old self).kinds(), @kinds(), span.start, span.end)
   Pair { opener: span.start, closer: span.end + 1 }
 }
 
 // Returns none for a plain token or an unmatched bracket.
 pub inline fn Sequence.partner(self, at: Int) -> Size? {
   require 0 <= at < @size()
-  tested claim every other: Int { (result == other) == are_partners(@kinds(), at, other) }
+  claim every other: Int { (result == other) == are_partners(@kinds(), at, other) }
 
   if @buffer.is_last_typed(at) { @buffer.last_typed_partner() } else { @find_partner(at) }
 }
 
 fn Sequence.find_partner(self, at: Size) -> Size? {
+  proved require at < @size()
+
   match @buffer.kind(at) {
     :opener => @closer_after(at + 1, @buffer.height(at))
     :closer => @opener_before(at, @buffer.height(at + 1))
@@ -176,7 +179,7 @@ fn Sequence.find_partner(self, at: Size) -> Size? {
 // Counts the openers that are still open at a gap, including any that will never be closed.
 pub inline fn Sequence.depth(self, gap: Int) -> Size {
   require 0 <= gap <= @size()
-  tested claim result == stack(@kinds(), gap).size
+  claim result == stack(@kinds(), gap).size by { rules.depth_by_levels(@kinds(), gap) }
 
   if @buffer.is_cursor(gap) {
     @buffer.cursor_depth()
@@ -188,11 +191,11 @@ pub inline fn Sequence.depth(self, gap: Int) -> Size {
 // Returns the innermost pair that has its opener before a gap and its closer after it.
 pub inline fn Sequence.enclosing(self, gap: Int) -> Pair? {
   require 0 <= gap <= @size()
-  tested claim if result is some(pair) {
+  claim if result is some(pair) {
     is_pair(@kinds(), pair.opener, pair.closer) and pair.opener < gap <= pair.closer
   }
 
-  tested claim every opener in 0..gap {
+  claim every opener in 0..gap {
     every closer in gap..@size() {
       if is_pair(@kinds(), opener, closer) {
         result is some(pair) and opener <= pair.opener and pair.closer <= closer
@@ -205,6 +208,8 @@ pub inline fn Sequence.enclosing(self, gap: Int) -> Pair? {
 }
 
 fn Sequence.pair_around(self, gap: Size, height: Height) -> Pair? {
+  proved require gap <= @size(), @level_of(height) == level(@kinds(), gap)
+
   // If the innermost open bracket is never closed, then neither are those around it.
   Pair { opener: try @opener_before(gap, height - 1), closer: try @closer_after(gap, height - 1) }
 }
@@ -212,7 +217,9 @@ fn Sequence.pair_around(self, gap: Size, height: Height) -> Pair? {
 // Whether every bracket in a span has its partner in that span.
 pub fn Sequence.is_balanced(self, span: Span) -> Bool {
   require span.end <= @size()
-  tested claim result == rules.is_balanced(@kinds(), span.start, span.end)
+  claim result == rules.is_balanced(@kinds(), span.start, span.end) by {
+    rules.balance_by_levels(@kinds(), span.start, span.end)
+  }
 
   height = @buffer.height(span.start)
   @buffer.height(span.end) == height and @buffer.lowest(span.start, span.end) == height
@@ -225,11 +232,11 @@ pub inline fn Sequence.unmatched_count(self) -> Size { @buffer.unmatched_count()
 // takes logarithmic time, so pass the span that's on screen if there may be many.
 pub fn Sequence.unmatched(self, span: Span) -> List<Size> {
   require span.end <= @size()
-  tested claim every at: Size {
+  claim every at: Size {
     result.has(at) == (span.start <= at < span.end and is_unmatched(@kinds(), at))
   }
 
-  tested claim every index in 1..result.size { result[index - 1] < result[index] }
+  claim every index in 1..result.size { result[index - 1] < result[index] }
 
   Span { start, end } = span
   lowest = @buffer.lowest(start, end)
@@ -237,13 +244,22 @@ pub fn Sequence.unmatched(self, span: Span) -> List<Size> {
   if @buffer.is_known_above(start, end, lowest) { return found }
 
   // A stray closer goes lower than every gap before it.
+  spec floor = @level_of(lowest) - 1
   for height in reverse lowest..@buffer.lowest(0, start) {
-    found.push(@closer_after(start, height) else panic("the span goes this low"))
+    invariant rules.lists_unmatched(@kinds(), start, end, found, @level_of(height) - 1, floor)
+
+    closer = @closer_after(start, height) else never
+    proof rules.stray_is_next(@kinds(), start, end, found, @level_of(height), floor, closer)
+    found.push(closer)
   }
 
   // Likewise, an unclosed opener starts lower than every gap after it.
   for height in lowest..@buffer.lowest(end, @size()) {
-    found.push(@opener_before(end, height) else panic("the span goes this low"))
+    invariant rules.lists_unmatched(@kinds(), start, end, found, floor, @level_of(height) - 1)
+
+    opener = @opener_before(end, height) else never
+    proof rules.unclosed_is_next(@kinds(), start, end, found, floor, @level_of(height), opener)
+    found.push(opener)
   }
 
   found
@@ -253,9 +269,9 @@ pub fn Sequence.unmatched(self, span: Span) -> List<Size> {
 // isn't part of a pair, so it doesn't make a selection grow.
 pub fn Sequence.grow(self, selection: Span) -> Span {
   require selection.end <= @size()
-  tested claim result.start <= selection.start and selection.end <= result.end <= @size()
-  tested claim separates_no_pair(@kinds(), result.start, result.end)
-  tested claim every start in 0..=selection.start {
+  claim result.start <= selection.start and selection.end <= result.end <= @size()
+  claim separates_no_pair(@kinds(), result.start, result.end)
+  claim every start in 0..=selection.start {
     every end in selection.end..=@size() {
       if separates_no_pair(@kinds(), start, end) { start <= result.start and result.end <= end }
     }
@@ -267,7 +283,11 @@ pub fn Sequence.grow(self, selection: Span) -> Span {
   // The selected brackets that have partners outside it are those that lead down to its lowest gap.
   // Pairs nest, so reaching the farthest partner on a side takes in the others, and separates no
   // new pair.
-  Span { start: @reach_back(start, lowest), end: @reach_forward(end, lowest) }
+  grown = Span { start: @reach_back(start, lowest), end: @reach_forward(end, lowest) }
+  proof rules.nothing_crosses(@kinds(), grown.start, grown.end)
+  proof if grown.start < start { rules.opener_is_needed(@kinds(), grown.start, start, end) }
+  proof if grown.end > end { rules.closer_is_needed(@kinds(), grown.end - 1, start, end) }
+  grown
 }
 
 // Takes one step of an editor's "expand selection". That's the first of these that's larger than
@@ -298,8 +318,8 @@ pub fn Sequence.expand(self, selection: Span) -> Span? {
 // other token is an item by itself.
 pub fn Sequence.item(self, at: Int) -> Span {
   require 0 <= at < @size()
-  tested claim result.start <= at < result.end <= @size()
-  tested claim if has_partner_in(@kinds(), at, 0, @size()) {
+  claim result.start <= at < result.end <= @size()
+  claim if has_partner_in(@kinds(), at, 0, @size()) {
     is_pair(@kinds(), result.start, result.end - 1) and (at == result.start or at == result.end - 1)
   } else {
     result.end == result.start + 1
@@ -332,31 +352,47 @@ pub fn Sequence.previous_sibling(self, at: Int) -> Span? {
 
 // Returns the nearest gap up to `end` that's at a height, or that's lowest if none goes so low.
 fn Sequence.reach_back(self, end: Size, height: Height) -> Size {
+  spec target = max(@level_of(height), least_level(@kinds(), 0, end))
+  proved require end <= @size(), @level_of(height) <= level(@kinds(), end)
+  claim is_last_at(@kinds(), 0, end, target, result)
+
   if @buffer.height(end) == height { return end }
   if @opener_before(end, height) is some(opener) { return opener }
   lowest = @buffer.lowest(0, end)
   if @buffer.height(end) == lowest { return end }
-  @opener_before(end, lowest) else panic("some gap is lowest")
+  @opener_before(end, lowest) else never
 }
 
 // The mirror image of `reach_back`.
 fn Sequence.reach_forward(self, start: Size, height: Height) -> Size {
+  spec target = max(@level_of(height), least_level(@kinds(), start, @size()))
+  proved require start <= @size(), @level_of(height) <= level(@kinds(), start)
+  claim is_first_at(@kinds(), start, @size(), target, result)
+
   if @buffer.height(start) == height { return start }
   if @closer_after(start, height) is some(closer) { return closer + 1 }
   lowest = @buffer.lowest(start, @size())
   if @buffer.height(start) == lowest { return start }
-  1 + (@closer_after(start, lowest) else panic("some gap is lowest"))
+  1 + (@closer_after(start, lowest) else never)
 }
 
 // Finds the last opener before a gap that rises from a height, which is below the gap's own.
-fn Sequence.opener_before(self, gap: Size, height: Height) -> Size? { @buffer.last_at(gap, height) }
+fn Sequence.opener_before(self, gap: Size, height: Height) -> Size? {
+  proved require gap <= @size(), @level_of(height) < level(@kinds(), gap)
+
+  @buffer.last_at(gap, height)
+}
 
 // Finds the first closer after a gap that falls to a height, which is below the gap's own.
 fn Sequence.closer_after(self, gap: Size, height: Height) -> Size? {
+  proved require gap <= @size(), @level_of(height) < level(@kinds(), gap)
+
   (try @buffer.first_at(gap, height)) - 1
 }
+
+spec fn Sequence.level_of(self, height: Int) -> Int { @buffer.bottom() + height }
 
 // All the tokens as one list, for claims.
 pub spec fn Sequence.contents(self) -> [Token<T>] { @buffer.tokens }
 
-pub spec fn Sequence.kinds(self) -> [Kind] { @contents().map(token => token.kind) }
+pub spec fn Sequence.kinds(self) -> [Kind] { @buffer.kinds() }

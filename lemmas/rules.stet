@@ -135,6 +135,54 @@ spec fn is_reached(kinds: [Kind], at: Int, above: Int, up_to: Int) -> Bool {
     or (is_unclosed(kinds, at) and level(kinds, at) <= up_to)
 }
 
+// The first closer that takes a span down to a level that nothing before it has reached.
+pub proof fn stray_is_next(
+  kinds: [Kind],
+  start: Int,
+  end: Int,
+  found: [Size],
+  target: Int,
+  floor: Int,
+  closer: Size,
+) {
+  require 0 <= start <= closer < end <= kinds.size, never_below(kinds, start, end, floor + 1)
+  require lists_unmatched(kinds, start, end, found, target, floor)
+  require level(kinds, closer + 1) == target, never_below(kinds, 0, closer, target + 1)
+  claim lists_unmatched(kinds, start, end, found + [closer], target - 1, floor)
+
+  prove is_stray(kinds, closer)
+  prove every at in start..end {
+    is_reached(kinds, at, target - 1, floor)
+      == (at == closer or is_reached(kinds, at, target, floor))
+  }
+
+  prove every at in found { at < closer } by { prove found.has(at) }
+}
+
+// The last opener that rises from a level that nothing after it comes back to.
+pub proof fn unclosed_is_next(
+  kinds: [Kind],
+  start: Int,
+  end: Int,
+  found: [Size],
+  floor: Int,
+  target: Int,
+  opener: Size,
+) {
+  require 0 <= start <= opener < end <= kinds.size
+  require lists_unmatched(kinds, start, end, found, floor, target - 1)
+  require level(kinds, opener) == target, never_below(kinds, opener + 1, kinds.size, target + 1)
+  claim lists_unmatched(kinds, start, end, found + [opener], floor, target)
+
+  prove is_unclosed(kinds, opener)
+  prove every at in start..end {
+    is_reached(kinds, at, floor, target)
+      == (at == opener or is_reached(kinds, at, floor, target - 1))
+  }
+
+  prove every at in found { at < opener } by { prove found.has(at) }
+}
+
 pub proof fn balance_by_levels(kinds: [Kind], start: Int, end: Int) {
   require 0 <= start <= end <= kinds.size
 
