@@ -6,11 +6,12 @@
 pub module
 
 import ./rules {
-  are_partners, has_partner_in, is_pair, is_unmatched, keeps_pairs, separates_no_pair, stack,
+  are_partners, has_partner_in, is_item, is_pair, is_paired_closer, is_paired_opener, is_unmatched,
+  keeps_pairs, separates_no_pair, stack,
 }
 import ./tree/buffer { Buffer }
 import ./tree/leaf { spliced }
-import ./tree/summary { Height, is_first_at, is_last_at, least_level, level }
+import ./tree/summary { Height, is_first_at, is_last_at, least_level, level, max_size }
 
 // A token is an `:opener`, a `:closer` or `:plain`.
 pub type Kind = summary.Kind
@@ -22,12 +23,20 @@ pub type Token<T: Owned> = leaf.Token<T>
 pub data Span { start: Size, end: Size } where start <= end
 
 // The positions of two brackets that are partners.
-pub data Pair { opener: Size, closer: Size } where opener < closer
+pub data Pair { opener: Size, closer: Size } where opener < closer < max_size
 
 // The pair's brackets and all that's between them.
-pub fn Pair.outside(self) -> Span { Span { start: @opener, end: @closer + 1 } }
+pub fn Pair.outside(self) -> Span {
+  claim result.start == @opener and result.end == @closer + 1
 
-pub fn Pair.inside(self) -> Span { Span { start: @opener + 1, end: @closer } }
+  Span { start: @opener, end: @closer + 1 }
+}
+
+pub fn Pair.inside(self) -> Span {
+  claim result.start == @opener + 1 and result.end == @closer
+
+  Span { start: @opener + 1, end: @closer }
+}
 
 // A span couldn't be wrapped, since one of its brackets has no partner inside it.
 pub data Unbalanced { span: Span }
@@ -60,7 +69,11 @@ pub inline fn Sequence.size(self) -> Size {
   @buffer.size
 }
 
-pub fn Sequence.whole(self) -> Span { Span { start: 0, end: @size() } }
+pub fn Sequence.whole(self) -> Span {
+  claim result.start == 0 and result.end == @contents().size
+
+  Span { start: 0, end: @size() }
+}
 
 pub fn Sequence.kind(self, at: Int) -> Kind {
   require 0 <= at < @size()
@@ -226,7 +239,13 @@ pub fn Sequence.is_balanced(self, span: Span) -> Bool {
 }
 
 // Counts the whole sequence's unmatched brackets, in constant time.
-pub inline fn Sequence.unmatched_count(self) -> Size { @buffer.unmatched_count() }
+pub inline fn Sequence.unmatched_count(self) -> Size {
+  claim result == range_list(0, @size()).count(at => is_unmatched(@kinds(), at)) by {
+    rules.unmatched_are_counted(@kinds())
+  }
+
+  @buffer.unmatched_count()
+}
 
 // Lists, in order, the brackets in a span that have no partner anywhere in the sequence. Each one
 // takes logarithmic time, so pass the span that's on screen if there may be many.
@@ -295,6 +314,25 @@ pub fn Sequence.grow(self, selection: Span) -> Span {
 // Returns none if everything is already selected.
 pub fn Sequence.expand(self, selection: Span) -> Span? {
   require selection.end <= @size()
+  claim result
+    == if @grow(selection) != selection {
+      @grow(selection)
+    } else if @enclosing(selection.start) is some(pair) {
+      if pair.inside() == selection { pair.outside() } else { pair.inside() }
+    } else if selection != @whole() {
+      @whole()
+    } else {
+      none
+    }
+
+  // No step drops a selected token, cuts a pair or gets stuck.
+  claim (result is none) == (selection == @whole())
+  claim if result is some(next) {
+    next.start <= selection.start
+      and selection.end <= next.end <= @size()
+      and next != selection
+      and separates_no_pair(@kinds(), next.start, next.end)
+  }
 
   Span { start, end } = selection
   height = @buffer.height(start)
@@ -302,12 +340,14 @@ pub fn Sequence.expand(self, selection: Span) -> Span? {
 
   // A selection that's in a pair, and ends as deep as it starts, has nothing to grow over.
   is_whole = around is some(pair) and end <= pair.closer and @buffer.height(end) == height
+  proof if is_whole { rules.nothing_crosses(@kinds(), start, end) }
   if not is_whole {
     grown = @grow(selection)
     if grown != selection { return grown }
   }
 
   if around is some(pair) {
+    proof rules.pair_is_whole(@kinds(), pair.opener, pair.closer)
     return if pair.inside() == selection { pair.outside() } else { pair.inside() }
   }
 
@@ -332,10 +372,19 @@ pub fn Sequence.item(self, at: Int) -> Span {
 // Returns the item after a token's own, or none at the end of the enclosing pair or the sequence.
 pub fn Sequence.next_sibling(self, at: Int) -> Span? {
   require 0 <= at < @size()
+  spec own = @item(at)
+  claim (result is none) == (own.end == @size() or is_paired_closer(@kinds(), own.end))
+  claim if result is some(next) {
+    next.start == own.end and is_item(@kinds(), next.start, next.end)
+  }
+
+  // A step never enters or leaves a pair.
+  claim if result is some(next) { separates_no_pair(@kinds(), own.start, next.end) }
 
   gap = @item(at).end
   if gap == @size() { return none }
   next = @item(gap)
+  proof if next.start == gap { rules.items_are_whole(@kinds(), own.start, gap, next.end) }
   if next.start == gap { next } else { none }
 }
 
@@ -343,10 +392,21 @@ pub fn Sequence.next_sibling(self, at: Int) -> Span? {
 // sequence.
 pub fn Sequence.previous_sibling(self, at: Int) -> Span? {
   require 0 <= at < @size()
+  spec own = @item(at)
+  claim (result is none) == (own.start == 0 or is_paired_opener(@kinds(), own.start - 1))
+  claim if result is some(previous) {
+    previous.end == own.start and is_item(@kinds(), previous.start, previous.end)
+  }
+
+  claim if result is some(previous) { separates_no_pair(@kinds(), previous.start, own.end) }
 
   gap = @item(at).start
   if gap == 0 { return none }
   previous = @item(gap - 1)
+  proof if previous.end == gap {
+    rules.items_are_whole(@kinds(), previous.start, gap, own.end)
+  }
+
   if previous.end == gap { previous } else { none }
 }
 

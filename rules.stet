@@ -3,7 +3,7 @@
 
 part lemmas/rules
 
-import ./tree/summary { Kind, is_lowest, level, never_below }
+import ./tree/summary { Kind, is_lowest, least_level, level, never_below }
 
 // The positions of the openers that are open when the scan reaches a gap, outermost first.
 pub spec fn stack(kinds: [Kind], gap: Int) -> [Int] {
@@ -33,6 +33,22 @@ pub spec fn is_unmatched(kinds: [Kind], at: Int) -> Bool {
 
 pub spec fn has_partner_in(kinds: [Kind], at: Int, start: Int, end: Int) -> Bool {
   any other in start..end { are_partners(kinds, at, other) }
+}
+
+pub spec fn is_paired_opener(kinds: [Kind], at: Int) -> Bool {
+  any closer in 0..kinds.size { is_pair(kinds, at, closer) }
+}
+
+pub spec fn is_paired_closer(kinds: [Kind], at: Int) -> Bool {
+  any opener in 0..kinds.size { is_pair(kinds, opener, at) }
+}
+
+// The tokens from `start` up to `end` are a whole pair, or one token that has no partner.
+pub spec fn is_item(kinds: [Kind], start: Int, end: Int) -> Bool {
+  is_pair(kinds, start, end - 1)
+    or (0 <= start < kinds.size
+      and end == start + 1
+      and not has_partner_in(kinds, start, 0, kinds.size))
 }
 
 // Every bracket from `start` up to `end` has its partner there too.

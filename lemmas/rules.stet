@@ -114,6 +114,37 @@ pub proof fn unmatched_by_levels(kinds: [Kind], at: Int) {
   if 0 <= at < kinds.size { partner_by_levels(kinds, at, 0, kinds.size) }
 }
 
+// Each stray closer lowers the least level so far by one.
+proof fn strays_are_counted(kinds: [Kind], end: Int) {
+  require 0 <= end <= kinds.size
+  claim range_list(0, end).count(at => is_stray(kinds, at)) == -least_level(kinds, 0, end)
+
+  if end > 0 { strays_are_counted(kinds, end - 1) }
+}
+
+proof fn unclosed_are_counted(kinds: [Kind], start: Int) {
+  require 0 <= start <= kinds.size
+  claim range_list(start, kinds.size).count(at => is_unclosed(kinds, at))
+    == level(kinds, kinds.size) - least_level(kinds, start, kinds.size)
+  decreases kinds.size - start
+
+  if start < kinds.size { unclosed_are_counted(kinds, start + 1) }
+}
+
+pub proof fn unmatched_are_counted(kinds: [Kind]) {
+  spec all = range_list(0, kinds.size)
+  claim all.count(at => is_unmatched(kinds, at))
+    == level(kinds, kinds.size) - 2 * least_level(kinds, 0, kinds.size)
+
+  strays_are_counted(kinds, kinds.size)
+  unclosed_are_counted(kinds, 0)
+  prove every end in 0..=kinds.size {
+    range_list(0, end).count(at => is_unmatched(kinds, at))
+      == range_list(0, end).count(at => is_stray(kinds, at))
+        + range_list(0, end).count(at => is_unclosed(kinds, at))
+  }
+}
+
 // `found` is, in order, a span's stray closers that stay above one level, and its unclosed openers
 // that start at or below another.
 pub spec fn lists_unmatched(
@@ -243,6 +274,25 @@ pub proof fn nothing_crosses(kinds: [Kind], start: Int, end: Int) {
   require never_below(kinds, start, end, level(kinds, end))
     or never_below(kinds, end, kinds.size, level(kinds, end))
   claim separates_no_pair(kinds, start, end)
+}
+
+pub proof fn pair_is_whole(kinds: [Kind], opener: Int, closer: Int) {
+  require is_pair(kinds, opener, closer)
+  claim separates_no_pair(kinds, opener + 1, closer)
+    and separates_no_pair(kinds, opener, closer + 1)
+
+  nothing_crosses(kinds, opener + 1, closer)
+  nothing_crosses(kinds, opener, closer + 1)
+}
+
+// Two items that touch separate no pair.
+pub proof fn items_are_whole(kinds: [Kind], start: Int, middle: Int, end: Int) {
+  require is_item(kinds, start, middle), is_item(kinds, middle, end)
+  claim separates_no_pair(kinds, start, end)
+
+  if is_pair(kinds, start, middle - 1) { pair_is_whole(kinds, start, middle - 1) }
+  if is_pair(kinds, middle, end - 1) { pair_is_whole(kinds, middle, end - 1) }
+  prove separates_no_pair(kinds, start, middle) and separates_no_pair(kinds, middle, end)
 }
 
 // Wrapping raises the span's gaps by one level, and leaves the others as they were.
