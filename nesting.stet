@@ -9,7 +9,7 @@ import ./rules {
   are_partners, has_partner_in, is_item, is_pair, is_paired_closer, is_paired_opener, is_unmatched,
   keeps_pairs, separates_no_pair, stack,
 }
-import ./tree/buffer { Buffer }
+import ./tree/buffer { Buffer, hand_over }
 import ./tree/leaf { spliced }
 import ./tree/summary { Height, is_first_at, is_last_at, least_level, level, max_size }
 
@@ -93,6 +93,17 @@ pub fn Sequence.value(self, at: Int) -> read T {
 // the first call that fails.
 pub fn Sequence.each<T: Owned, E>(self, span: Span, visit: fn(Int, Kind, T) fails E) fails E {
   require span.end <= @size()
+  claim before hand_over<T>(at, kind, value) {
+    at == span.start + hand_over.calls.size
+      and at < span.end
+      and kind == @kinds()[at]
+      and identical(value, @contents()[at].value)
+  }
+
+  claim before hand_over(_) { hand_over never failed }
+  claim if succeeds {
+    hand_over.calls.size == span.end - span.start and hand_over never failed
+  }
 
   @buffer.each(span.start, span.end, (at, kind, value) => visit(at, kind, value))
 }
@@ -100,10 +111,16 @@ pub fn Sequence.each<T: Owned, E>(self, span: Span, visit: fn(Int, Kind, T) fail
 // Returns a copy of the tokens in a span.
 pub fn Sequence.tokens<T: Owned + Copy>(self, span: Span) -> List<Token<T>> {
   require span.end <= @size()
+  claim identical(result, @contents()[span.start..span.end])
 
   var tokens = List<Token<T>>()
   tokens.reserve_exact(span.end - span.start)
-  @each(span, (_, kind, value) => tokens.push(Token { kind, value }))
+  @each(span, (_at, kind, value) => {
+    invariant identical(tokens, @contents()[span.start.._at])
+
+    tokens.push(Token { kind, value })
+  })
+
   tokens
 }
 

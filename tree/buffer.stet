@@ -365,61 +365,92 @@ pub inline fn Buffer.each<T: Owned, E>(
   self,
   start: Size,
   end: Size,
-  visit: fn(Size, Kind, T) fails E,
+  visit: fn(Int, Kind, T) fails E,
 ) fails E {
   proved require @is_consistent(), start <= end <= @size
-
-  var at = start, kinds = [Kind.plain; heights.capacity]
-
-  // The rest of the leaves under one parent, and the first token in them that's still to come.
-  var leaves: [Leaf<T>] = [], first = 0
-  while at < end {
-    invariant start <= at <= end and (at == end or @continues_in(leaves, first, at))
-    decreases (end - at, leaves.size)
-
-    // The next run starts at `offset` in both `values` and `kinds`.
-    var values: [T] = @typed, offset = at - @typed_start()
-    if 0 <= offset < @typed.size {
-      @window.write_kinds(@typed_start(), edit kinds[..@typed.size])
-      prove @has_run(at, kinds, values, offset)
-    } else {
-      if leaves.is_empty() {
-        place = search.locate(@root, @in_tree(at))
-        (leaves, first) = (place.leaves[place.slot..], Int(place.at))
-      }
-
-      prove @continues_in(leaves, first, at)
-      leaf = leaves[0]
-      if leaves.size > 1 and leaf.values.size - first < end - at { leaves[1].prefetch() }
-      leaf.heights.write_kinds(edit kinds)
-
-      // A leaf that was typed into is read in two runs, with the typed tokens between them.
-      values = if offset < 0 {
-        leaf.values.first_items(first + min(-offset, end - at))
-      } else {
-        leaf.values
-      }
-
-      proof @leaf_has_run(leaves, first, at, kinds, values)
-      offset = first
-      (leaves, first) = if values.size < leaf.values.size {
-        (leaves, values.size)
-      } else {
-        (leaves[1..], 0)
-      }
-    }
-
-    run = values[offset..].first_items(end - at)
-
-    // Its type tells the checker that each position that a caller gets is a Size.
-    stop: Size = at + run.size
-    for i, kind in kinds[offset..offset + run.size] {
-      prove kind == @tokens[at + i].kind and identical(run[i], @tokens[at + i].value)
-      visit(at + i, kind, run[i])
-    }
-
-    at = stop
+  claim before hand_over<T>(at, kind, value) {
+    at == start + hand_over.calls.size
+      and at < end
+      and kind == @kinds()[at]
+      and identical(value, @tokens[at].value)
   }
+
+  claim if succeeds {
+    hand_over.calls.size == end - start and hand_over never failed
+  }
+
+  var at = start, rest = Rest<T> {}, kinds = [Kind.plain; heights.capacity]
+  while at < end {
+    invariant start <= at <= end and (at == end or @continues_in(rest.leaves, rest.first, at))
+    invariant hand_over.calls.size == at - start and hand_over never failed
+    decreases (end - at, rest.leaves.size)
+
+    run = @next_run(at, end, rest, edit kinds)
+    values = run.values.first_items(end - at)
+    for i, kind in kinds[run.offset..run.offset + values.size] {
+      invariant hand_over.calls.size == at + i - start and hand_over never failed
+
+      hand_over(at + i, kind, values[i], visit)
+    }
+
+    (at, rest) = (at + values.size, run.rest)
+  }
+}
+
+// The rest of the leaves under one parent, and the first token in them that's still to come.
+data Rest<T: Owned> { leaves: [Leaf<T>] = [], first: Int = 0 }
+
+// Some neighboring tokens' values. Their kinds are in an array of the caller's, from `offset` on.
+data Run<T: Owned> { values: [T], offset: Size, rest: Rest<T> }
+  where offset + values.size <= heights.capacity
+
+// Reads on from a gap, to the end of a leaf or of what was typed.
+fn Buffer.next_run(
+  self,
+  at: Size,
+  end: Size,
+  rest: Rest<T>,
+  edit kinds: [Kind; heights.capacity],
+) -> Run<T> {
+  proved require @is_consistent(), at < end <= @size, @continues_in(rest.leaves, rest.first, at)
+  claim @has_run(at, kinds, result.values, result.offset)
+  claim @continues_in(result.rest.leaves, result.rest.first, at + result.values.size)
+  claim result.values.size > 0 or result.rest.leaves.size < rest.leaves.size
+
+  offset = at - @typed_start()
+  if 0 <= offset < @typed.size {
+    @window.write_kinds(@typed_start(), edit kinds[..@typed.size])
+    return Run { values: @typed[offset..], offset, rest }
+  }
+
+  var leaves = rest.leaves, first = rest.first
+  if leaves.is_empty() {
+    place = search.locate(@root, @in_tree(at))
+    (leaves, first) = (place.leaves[place.slot..], Int(place.at))
+  }
+
+  leaf = leaves[0]
+  if leaves.size > 1 and leaf.values.size - first < end - at { leaves[1].prefetch() }
+  leaf.heights.write_kinds(edit kinds)
+
+  // A leaf that was typed into is read in two runs, with the typed tokens between them.
+  stop = if offset < 0 { min(first - offset, leaf.values.size) } else { leaf.values.size }
+  proof @leaf_has_run(leaves, first, stop, at, kinds)
+  Run {
+    values: leaf.values[first..stop],
+    offset: first,
+    rest: if stop < leaf.values.size {
+      Rest { leaves, first: stop }
+    } else {
+      Rest { leaves: leaves[1..] }
+    },
+  }
+}
+
+// `each` calls `visit` through this, since a claim can't name a closure's calls.
+pub inline fn hand_over<T: Owned, E>(at: Int, kind: Kind, value: T, visit: fn(Int, Kind, T) fails E)
+    fails E {
+  visit(at, kind, value)
 }
 
 pub inline fn Buffer.height(self, gap: Size) -> Height {

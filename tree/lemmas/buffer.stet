@@ -63,13 +63,13 @@ spec fn Buffer.continues_in(self, leaves: [Leaf<T>], first: Int, gap: Int) -> Bo
     and identical(@root.tokens()[start..start + tokens.size], tokens)
 }
 
-// From `offset` on, the kinds and values are those of the tokens after a gap.
+// These are the values of the tokens after a gap, and their kinds start at `offset`.
 spec fn Buffer.has_run(self, gap: Int, kinds: [Kind], values: [T], offset: Int) -> Bool {
-  0 <= offset <= values.size <= kinds.size
-    and 0 <= gap <= @tokens.size - (values.size - offset)
-    and every at in offset..values.size {
-      kinds[at] == @tokens[gap + at - offset].kind
-        and identical(values[at], @tokens[gap + at - offset].value)
+  0 <= offset <= kinds.size - values.size
+    and 0 <= gap <= @tokens.size - values.size
+    and every at in 0..values.size {
+      kinds[offset + at] == @tokens[gap + at].kind
+        and identical(values[at], @tokens[gap + at].value)
     }
 }
 
@@ -77,28 +77,26 @@ proof fn Buffer.leaf_has_run(
   self,
   leaves: [Leaf<T>],
   first: Int,
+  stop: Int,
   gap: Int,
   kinds: [Kind],
-  values: [T],
 ) {
-  spec stop = gap + values.size - first
+  spec next = gap + stop - first
 
   require @is_consistent(), leaves.size > 0, @continues_in(leaves, first, gap), 0 <= gap
   require kinds.size == heights.capacity,
     every at in 0..kinds.size { kinds[at] == leaves[0].heights.kind_at(at) }
-  require first <= values.size <= leaves[0].values.size,
-    identical(values, leaves[0].values[..values.size])
-  require @window.cursor <= gap or stop <= @typed_start()
+  require first <= stop <= leaves[0].values.size
+  require @window.cursor <= gap or next <= @typed_start()
 
-  claim @has_run(gap, kinds, values, first)
-  claim @continues_in(leaves, values.size, stop)
-  claim if values.size == leaves[0].values.size { @continues_in(leaves[1..], 0, stop) }
+  claim @has_run(gap, kinds, leaves[0].values[first..stop], first)
+  claim @continues_in(leaves, stop, next)
+  claim if stop == leaves[0].values.size { @continues_in(leaves[1..], 0, next) }
 
-  node.leaf_lies_at(leaves, 0)
   prove identical(tokens_in(leaves), leaves[0].tokens() + tokens_in(leaves[1..]))
-  prove every at in first..values.size {
-    identical(leaves[0].tokens()[at], @tokens[gap + at - first])
+  prove every at in 0..stop - first {
+    identical(leaves[0].tokens()[first + at], @tokens[gap + at])
   } by {
-    prove identical(leaves[0].tokens()[at], tokens_in(leaves)[at])
+    prove identical(leaves[0].tokens()[first + at], tokens_in(leaves)[first + at])
   }
 }
