@@ -5,6 +5,8 @@
 
 pub module
 
+must only panic explicitly
+
 import ./rules {
   are_partners, has_partner_in, is_item, is_pair, is_paired_closer, is_paired_opener, is_unmatched,
   keeps_pairs, separates_no_pair, stack,
@@ -27,12 +29,16 @@ pub data Pair { opener: Size, closer: Size } where opener < closer < max_size
 
 // The pair's brackets and all that's between them.
 pub fn Pair.outside(self) -> Span {
+  claim terminates
+  claim never panics
   claim result.start == @opener and result.end == @closer + 1
 
   Span { start: @opener, end: @closer + 1 }
 }
 
 pub fn Pair.inside(self) -> Span {
+  claim terminates
+  claim never panics
   claim result.start == @opener + 1 and result.end == @closer
 
   Span { start: @opener + 1, end: @closer }
@@ -51,6 +57,8 @@ pub type Sequence<T: Owned> { buffer: Buffer<T> }
   claim @buffer.is_sound()
 
 pub fn Sequence.new() -> Sequence<T> {
+  claim terminates
+  claim never panics
   claim result.size() == 0
 
   Sequence { buffer: Buffer.of([]) }
@@ -58,18 +66,24 @@ pub fn Sequence.new() -> Sequence<T> {
 
 // Takes linear time.
 pub fn Sequence.of(take tokens: List<Token<T>>) -> Sequence<T> {
+  claim terminates
+  claim never panics
   claim identical(result.contents(), old tokens)
 
   Sequence { buffer: Buffer.of(tokens) }
 }
 
 pub inline fn Sequence.size(self) -> Size {
+  claim terminates
+  claim never panics
   claim result == @contents().size
 
   @buffer.size
 }
 
 pub fn Sequence.whole(self) -> Span {
+  claim terminates
+  claim never panics
   claim result.start == 0 and result.end == @contents().size
 
   Span { start: 0, end: @size() }
@@ -77,6 +91,8 @@ pub fn Sequence.whole(self) -> Span {
 
 pub fn Sequence.kind(self, at: Int) -> Kind {
   require 0 <= at < @size()
+  claim terminates
+  claim never panics
   claim result == @kinds()[at]
 
   @buffer.kind(at)
@@ -84,6 +100,8 @@ pub fn Sequence.kind(self, at: Int) -> Kind {
 
 pub fn Sequence.value(self, at: Int) -> read T {
   require 0 <= at < @size()
+  claim terminates
+  claim never panics
   claim identical(result, @contents()[at].value)
 
   @buffer.value(at)
@@ -93,6 +111,8 @@ pub fn Sequence.value(self, at: Int) -> read T {
 // the first call that fails.
 pub fn Sequence.each<T: Owned, E>(self, span: Span, visit: fn(Int, Kind, T) fails E) fails E {
   require span.end <= @size()
+  claim terminates
+  claim never panics
   claim before hand_over<T>(at, kind, value) {
     at == span.start + hand_over.calls.size
       and at < span.end
@@ -111,6 +131,8 @@ pub fn Sequence.each<T: Owned, E>(self, span: Span, visit: fn(Int, Kind, T) fail
 // Returns a copy of the tokens in a span.
 pub fn Sequence.tokens<T: Owned + Copy>(self, span: Span) -> List<Token<T>> {
   require span.end <= @size()
+  claim terminates
+  claim never panics
   claim identical(result, @contents()[span.start..span.end])
 
   var tokens = List<Token<T>>()
@@ -126,6 +148,8 @@ pub fn Sequence.tokens<T: Owned + Copy>(self, span: Span) -> List<Token<T>> {
 
 pub inline fn Sequence.insert(edit self, gap: Int, kind: Kind, take value: T) {
   require 0 <= gap <= @size()
+  claim terminates
+  claim never panics except [Buffer.check_room, "deep recursion"]
   claim identical(
     @contents(),
     spliced((old self).contents(), gap, gap, [Token { kind, value: old value }]),
@@ -136,6 +160,8 @@ pub inline fn Sequence.insert(edit self, gap: Int, kind: Kind, take value: T) {
 
 pub fn Sequence.insert_all(edit self, gap: Int, take tokens: List<Token<T>>) {
   require 0 <= gap <= @size()
+  claim terminates
+  claim never panics except [Buffer.check_room, "deep recursion"]
   claim identical(@contents(), spliced((old self).contents(), gap, gap, old tokens))
 
   @buffer.insert_all(gap, tokens)
@@ -143,6 +169,8 @@ pub fn Sequence.insert_all(edit self, gap: Int, take tokens: List<Token<T>>) {
 
 pub inline fn Sequence.remove(edit self, at: Int) -> ignorable Token<T> {
   require 0 <= at < @size()
+  claim terminates
+  claim never panics except ["deep recursion"]
   claim identical(@contents(), (old self).contents().without(at))
   claim identical(result, (old self).contents()[at])
 
@@ -151,6 +179,8 @@ pub inline fn Sequence.remove(edit self, at: Int) -> ignorable Token<T> {
 
 pub fn Sequence.remove_all(edit self, span: Span) -> ignorable List<Token<T>> {
   require span.end <= @size()
+  claim terminates
+  claim never panics except ["deep recursion"]
   claim identical(@contents(), spliced((old self).contents(), span.start, span.end, []))
   claim identical(result, (old self).contents()[span.start..span.end])
 
@@ -163,6 +193,8 @@ pub fn Sequence.remove_all(edit self, span: Span) -> ignorable List<Token<T>> {
 pub fn Sequence.wrap(edit self, span: Span, take opener: T, take closer: T) -> ignorable Pair
     fails Unbalanced {
   require span.end <= @size()
+  claim terminates
+  claim never panics except [Buffer.check_room, "deep recursion"]
   spec before = (old self).contents()
   spec wrapped = [Token { kind: :opener, value: old opener }]
     + before[span.start..span.end]
@@ -191,6 +223,8 @@ pub fn Sequence.wrap(edit self, span: Span, take opener: T, take closer: T) -> i
 // Returns none for a plain token or an unmatched bracket.
 pub inline fn Sequence.partner(self, at: Int) -> Size? {
   require 0 <= at < @size()
+  claim terminates
+  claim never panics except ["deep recursion"]
   claim every other: Int { (result == other) == are_partners(@kinds(), at, other) }
 
   if @buffer.is_last_typed(at) { @buffer.last_typed_partner() } else { @find_partner(at) }
@@ -209,6 +243,8 @@ fn Sequence.find_partner(self, at: Size) -> Size? {
 // Counts the openers that are still open at a gap, including any that will never be closed.
 pub inline fn Sequence.depth(self, gap: Int) -> Size {
   require 0 <= gap <= @size()
+  claim terminates
+  claim never panics except ["deep recursion"]
   claim result == stack(@kinds(), gap).size by { rules.depth_by_levels(@kinds(), gap) }
 
   if @buffer.is_cursor(gap) {
@@ -221,6 +257,8 @@ pub inline fn Sequence.depth(self, gap: Int) -> Size {
 // Returns the innermost pair that has its opener before a gap and its closer after it.
 pub inline fn Sequence.enclosing(self, gap: Int) -> Pair? {
   require 0 <= gap <= @size()
+  claim terminates
+  claim never panics except ["deep recursion"]
   claim if result is some(pair) {
     is_pair(@kinds(), pair.opener, pair.closer) and pair.opener < gap <= pair.closer
   }
@@ -247,6 +285,8 @@ fn Sequence.pair_around(self, gap: Size, height: Height) -> Pair? {
 // Whether every bracket in a span has its partner in that span.
 pub fn Sequence.is_balanced(self, span: Span) -> Bool {
   require span.end <= @size()
+  claim terminates
+  claim never panics except ["deep recursion"]
   claim result == rules.is_balanced(@kinds(), span.start, span.end) by {
     rules.balance_by_levels(@kinds(), span.start, span.end)
   }
@@ -257,6 +297,8 @@ pub fn Sequence.is_balanced(self, span: Span) -> Bool {
 
 // Counts the whole sequence's unmatched brackets, in constant time.
 pub inline fn Sequence.unmatched_count(self) -> Size {
+  claim terminates
+  claim never panics
   claim result == range_list(0, @size()).count(at => is_unmatched(@kinds(), at)) by {
     rules.unmatched_are_counted(@kinds())
   }
@@ -268,6 +310,8 @@ pub inline fn Sequence.unmatched_count(self) -> Size {
 // takes logarithmic time, so pass the span that's on screen if there may be many.
 pub fn Sequence.unmatched(self, span: Span) -> List<Size> {
   require span.end <= @size()
+  claim terminates
+  claim never panics except ["deep recursion"]
   claim every at: Size {
     result.has(at) == (span.start <= at < span.end and is_unmatched(@kinds(), at))
   }
@@ -305,6 +349,8 @@ pub fn Sequence.unmatched(self, span: Span) -> List<Size> {
 // isn't part of a pair, so it doesn't make a selection grow.
 pub fn Sequence.grow(self, selection: Span) -> Span {
   require selection.end <= @size()
+  claim terminates
+  claim never panics except ["deep recursion"]
   claim result.start <= selection.start and selection.end <= result.end <= @size()
   claim separates_no_pair(@kinds(), result.start, result.end)
   claim every start in 0..=selection.start {
@@ -331,6 +377,8 @@ pub fn Sequence.grow(self, selection: Span) -> Span {
 // Returns none if everything is already selected.
 pub fn Sequence.expand(self, selection: Span) -> Span? {
   require selection.end <= @size()
+  claim terminates
+  claim never panics except ["deep recursion"]
   claim result
     == if @grow(selection) != selection {
       @grow(selection)
@@ -375,6 +423,8 @@ pub fn Sequence.expand(self, selection: Span) -> Span? {
 // other token is an item by itself.
 pub fn Sequence.item(self, at: Int) -> Span {
   require 0 <= at < @size()
+  claim terminates
+  claim never panics except ["deep recursion"]
   claim result.start <= at < result.end <= @size()
   claim if has_partner_in(@kinds(), at, 0, @size()) {
     is_pair(@kinds(), result.start, result.end - 1) and (at == result.start or at == result.end - 1)
@@ -389,6 +439,8 @@ pub fn Sequence.item(self, at: Int) -> Span {
 // Returns the item after a token's own, or none at the end of the enclosing pair or the sequence.
 pub fn Sequence.next_sibling(self, at: Int) -> Span? {
   require 0 <= at < @size()
+  claim terminates
+  claim never panics except ["deep recursion"]
   spec own = @item(at)
   claim (result is none) == (own.end == @size() or is_paired_closer(@kinds(), own.end))
   claim if result is some(next) {
@@ -409,6 +461,8 @@ pub fn Sequence.next_sibling(self, at: Int) -> Span? {
 // sequence.
 pub fn Sequence.previous_sibling(self, at: Int) -> Span? {
   require 0 <= at < @size()
+  claim terminates
+  claim never panics except ["deep recursion"]
   spec own = @item(at)
   claim (result is none) == (own.start == 0 or is_paired_opener(@kinds(), own.start - 1))
   claim if result is some(previous) {

@@ -435,6 +435,7 @@ fn merge_branches<T: Owned>(edit branches: List<Branch<T>>) {
   claim identical(tokens_under(branches), tokens_under(old branches))
   claim are_level(branches, height) and (branches.size == 1 or are_filled(branches))
   claim 0 < branches.size <= (old branches).size
+  claim terminates
   decreases (height_of(branches), 1)
 
   var slot = 0
