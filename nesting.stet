@@ -321,11 +321,16 @@ pub fn Sequence.unmatched(self, span: Span) -> List<Size> {
   Span { start, end } = span
   lowest = @buffer.lowest(start, end)
   var found = List<Size>()
-  if @buffer.is_known_above(start, end, lowest) { return found }
+  if @buffer.is_known_above(start, end, lowest) {
+    proof rules.none_is_unmatched(@kinds(), start, end, @level_of(lowest))
+    return found
+  }
 
   // A stray closer goes lower than every gap before it.
   spec floor = @level_of(lowest) - 1
-  for height in reverse lowest..@buffer.lowest(0, start) {
+  lowest_before = @buffer.lowest(0, start)
+  proof rules.none_is_reached(@kinds(), start, end, @level_of(lowest_before), floor)
+  for height in reverse lowest..lowest_before {
     invariant rules.lists_unmatched(@kinds(), start, end, found, @level_of(height) - 1, floor)
 
     closer = @closer_after(start, height) else never
@@ -334,7 +339,9 @@ pub fn Sequence.unmatched(self, span: Span) -> List<Size> {
   }
 
   // Likewise, an unclosed opener starts lower than every gap after it.
-  for height in lowest..@buffer.lowest(end, @size()) {
+  prove rules.lists_unmatched(@kinds(), start, end, found, floor, floor)
+  lowest_after = @buffer.lowest(end, @size())
+  for height in lowest..lowest_after {
     invariant rules.lists_unmatched(@kinds(), start, end, found, floor, @level_of(height) - 1)
 
     opener = @opener_before(end, height) else never
@@ -342,6 +349,14 @@ pub fn Sequence.unmatched(self, span: Span) -> List<Size> {
     found.push(opener)
   }
 
+  proof rules.all_are_reached(
+    @kinds(),
+    start,
+    end,
+    found,
+    floor,
+    @level_of(max(lowest, lowest_after)),
+  )
   found
 }
 

@@ -155,6 +155,7 @@ pub spec fn lists_unmatched(
   above: Int,
   up_to: Int,
 ) -> Bool {
+  opaque
   is_rising = every index in 1..found.size { found[index - 1] < found[index] }
   is_rising and every at: Size {
     found.has(at) == (start <= at < end and is_reached(kinds, at, above, up_to))
@@ -164,6 +165,39 @@ pub spec fn lists_unmatched(
 spec fn is_reached(kinds: [Kind], at: Int, above: Int, up_to: Int) -> Bool {
   (is_stray(kinds, at) and level(kinds, at + 1) > above)
     or (is_unclosed(kinds, at) and level(kinds, at) <= up_to)
+}
+
+// The level goes lower on both sides of the span than it does inside.
+pub proof fn none_is_unmatched(kinds: [Kind], start: Int, end: Int, lowest: Int) {
+  require 0 <= start <= end <= kinds.size, never_below(kinds, start, end, lowest)
+  require not never_below(kinds, 0, start, lowest), not never_below(kinds, end, kinds.size, lowest)
+  claim every at in start..end { not is_unmatched(kinds, at) }
+}
+
+// No stray closer stays as high as a gap before it.
+pub proof fn none_is_reached(kinds: [Kind], start: Int, end: Int, lowest: Int, floor: Int) {
+  require 0 <= start <= end <= kinds.size, never_below(kinds, start, end, floor + 1)
+  require not never_below(kinds, 0, start, lowest + 1)
+  claim lists_unmatched(kinds, start, end, [], lowest - 1, floor)
+}
+
+// Nor does an unclosed opener start as high as a gap after it.
+pub proof fn all_are_reached(
+  kinds: [Kind],
+  start: Int,
+  end: Int,
+  found: [Size],
+  floor: Int,
+  top: Int,
+) {
+  require 0 <= start <= end <= kinds.size, never_below(kinds, start, end, floor + 1)
+  require not never_below(kinds, end, kinds.size, top + 1)
+  require lists_unmatched(kinds, start, end, found, floor, top - 1)
+  claim every at: Size {
+    found.has(at) == (start <= at < end and is_unmatched(kinds, at))
+  }
+
+  claim every index in 1..found.size { found[index - 1] < found[index] }
 }
 
 // The first closer that takes a span down to a level that nothing before it has reached.

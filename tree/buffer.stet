@@ -383,7 +383,7 @@ pub inline fn Buffer.each<T: Owned, E>(
   while at < end {
     invariant start <= at <= end and (at == end or @continues_in(rest.leaves, rest.first, at))
     invariant hand_over.calls.size == at - start and hand_over never failed
-    decreases (end - at, rest.leaves.size)
+    decreases end - at
 
     run = @next_run(at, end, rest, edit kinds)
     values = run.values.first_items(end - at)
@@ -402,7 +402,7 @@ data Rest<T: Owned> { leaves: [Leaf<T>] = [], first: Int = 0 }
 
 // Some neighboring tokens' values. Their kinds are in an array of the caller's, from `offset` on.
 data Run<T: Owned> { values: [T], offset: Size, rest: Rest<T> }
-  where offset + values.size <= heights.capacity
+  where 0 < values.size <= heights.capacity - offset
 
 // Reads on from a gap, to the end of a leaf or of what was typed.
 fn Buffer.next_run(
@@ -415,7 +415,6 @@ fn Buffer.next_run(
   proved require @is_consistent(), at < end <= @size, @continues_in(rest.leaves, rest.first, at)
   claim @has_run(at, kinds, result.values, result.offset)
   claim @continues_in(result.rest.leaves, result.rest.first, at + result.values.size)
-  claim result.values.size > 0 or result.rest.leaves.size < rest.leaves.size
 
   offset = at - @typed_start()
   if 0 <= offset < @typed.size {

@@ -84,6 +84,21 @@ pub fn Heights.of_kinds(kinds: [Kind]) -> Heights {
   Heights.of(u8(kinds.size), levels)
 }
 
+const no_heights = Heights.of_kinds([])
+const heights_of_one = Kind.all.map(kind => Heights.of_kinds([kind]))
+
+pub inline fn Heights.empty() -> Heights {
+  claim result.is_sound(0)
+
+  no_heights
+}
+
+pub inline fn Heights.of_one(kind: Kind) -> Heights {
+  claim result.is_sound(1) and result.kinds(1) == [kind] by { cases kind }
+
+  heights_of_one[Int(kind)]
+}
+
 pub fn Heights.at(self, gap: u8) -> u8 { @of_gap[gap] }
 
 pub fn Heights.kind(self, at: u8) -> Kind {
@@ -281,7 +296,11 @@ inline fn Heights.raise(edit self, size: u8, start: u8, end: u8, changes: [Int; 
       gap = u8(row * row_size + lane)
       up = if gap <= start { front_up } else if gap <= end { middle_up } else { back_up }
       down = if gap <= start { front_down } else if gap <= end { middle_down } else { back_down }
+      prove Int(up) - down == change_at(gap, start, end, changes) and min(up, down) == 0
+      prove @height(gap) == (old self).height(gap)
+      spec was = self
       @of_gap[gap] = if gap <= size { @of_gap[gap] + up - down } else { unused }
+      prove every other in 0..gaps { other == gap or @height(other) == was.height(other) }
     }
   }
 }
@@ -309,6 +328,7 @@ pub spec fn Heights.kinds(self, size: Int) -> [Kind] { range_list(0, size).map(a
 
 // Some run of `size` tokens has these heights.
 pub spec fn Heights.is_sound(self, size: Int) -> Bool {
+  opaque
   0 <= size <= capacity
     and (any gap in 0..=size { @height(gap) == 0 })
     and (every at in 0..size { -1 <= @height(at + 1) - @height(at) <= 1 })

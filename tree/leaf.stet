@@ -15,13 +15,10 @@ pub type Leaf<T: Owned> { pub readonly values: List<T>, pub readonly heights: He
 // New leaves have some room, so that the first edit of each doesn't split it.
 const fill = 224
 
-const no_heights = Heights.of_kinds([])
-const heights_of_one = Kind.all.map(kind => Heights.of_kinds([kind]))
-
 pub fn Leaf.empty() -> Leaf<T> {
   claim result.values.size == 0
 
-  Leaf { values: [], heights: no_heights }
+  Leaf { values: [], heights: Heights.empty() }
 }
 
 // `levels` starts with those of the values' gaps.
@@ -137,7 +134,8 @@ pub fn Leaf.insert_one(edit self, at: u8, take token: Token<T>) -> Leaf<T>? {
   proved require at <= @size()
   claim @has_inserted(old self, at, [token], result)
 
-  one = heights_of_one[Int(token.kind)]
+  spec kind = token.kind
+  one = Heights.of_one(token.kind)
   if @size() == capacity {
     return @insert(at, Leaf { values: [take token.value], heights: one })
   }
@@ -145,6 +143,8 @@ pub fn Leaf.insert_one(edit self, at: u8, take token: Token<T>) -> Leaf<T>? {
   @heights.insert(@size(), at, one, 1)
   @values.reserve_exact(1)
   @values.insert(at, take token.value)
+  prove @heights.is_sound(@values.size)
+  prove @kinds() == (old self).kinds()[..at] + [kind] + (old self).kinds()[at..]
   none
 }
 

@@ -409,7 +409,7 @@ fn merge_leaves<T: Owned>(edit leaves: List<Leaf<T>>) {
     invariant identical(tokens_in(leaves), tokens_in(old leaves))
     invariant full_leaves(old leaves) <= full_leaves(leaves)
     invariant every done in 0..slot { not is_underfull(leaves[done]) }
-    decreases (leaves.size, leaves.size - full_leaves(leaves), leaves.size - slot)
+    decreases (leaves.size - slot, leaves.size)
 
     if is_underfull(leaves[slot]) {
       spec was = leaves
@@ -418,6 +418,7 @@ fn merge_leaves<T: Owned>(edit leaves: List<Leaf<T>>) {
       if take leaves[slot].insert(leaves[slot].size(), next) is some(rest) {
         leaves.insert(slot + 1, rest)
         proof leaves_regrouped(was, leaves, slot, [leaves[slot], leaves[slot + 1]])
+        slot += 2
       } else {
         proof leaves_regrouped(was, leaves, slot, [leaves[slot]])
       }
@@ -444,7 +445,7 @@ fn merge_branches<T: Owned>(edit branches: List<Branch<T>>) {
     invariant identical(tokens_under(branches), tokens_under(old branches))
     invariant are_level(branches, height)
     invariant every done in 0..slot { not branches[done].is_underfull() }
-    decreases (branches.size, underfull_branches(branches), branches.size - slot)
+    decreases (branches.size - slot, branches.size)
 
     if branches[slot].is_underfull() {
       spec was = branches
@@ -452,10 +453,10 @@ fn merge_branches<T: Owned>(edit branches: List<Branch<T>>) {
       proof pair_lies_at(was, slot)
       next = branches.remove(slot + 1)
       branches[slot].append(next)
-      spec joined = branches
       proof branches_joined(was, branches, slot)
+      count = branches.size
       split_if_overfull(edit branches, slot)
-      prove if branches.size == was.size { underfull_branches(branches) < underfull_branches(was) }
+      if branches.size > count { slot += branches.size - count + 1 }
     } else {
       slot += 1
     }

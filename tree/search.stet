@@ -322,6 +322,7 @@ pub spec fn Place.is_at(self, root: Branch<T>, gap: Int) -> Bool {
   rest = tokens_in(@leaves[@slot..])
   0 <= first <= root.tokens().size - rest.size
     and identical(root.tokens()[first..first + rest.size], rest)
+    and (@leaves.size == 1 or every each in @leaves { each.values.size > 0 })
     and (@at < leaf.values.size or gap == root.tokens().size)
     and @floor + @index.floors[@slot] + leaf.heights.height(@at)
       == level(root.kinds(), gap) - root.bottom()

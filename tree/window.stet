@@ -157,8 +157,7 @@ pub inline fn Window.push(edit self, kind: Kind) {
   spec was = self
   at = @index_before(@cursor) + 1
   @kinds = proof_only(@kinds[..@cursor] + [kind] + @kinds[@cursor..])
-  @cursor += 1
-  @end += 1
+  (@cursor, @end) = (@cursor + 1, @end + 1)
   @height += kind.step
   @before[at] = i16(@height - @base)
   proof levels_around(@kinds, was.kinds, was.cursor, 1)

@@ -58,7 +58,8 @@ spec fn Buffer.continues_in(self, leaves: [Leaf<T>], first: Int, gap: Int) -> Bo
   if leaves.size == 0 { return true }
   start = (if gap < @window.cursor { min(gap, @typed_start()) } else { gap - @typed.size }) - first
   tokens = tokens_in(leaves)
-  0 <= first <= leaves[0].values.size
+  0 <= first < leaves[0].values.size
+    and (every leaf in leaves { leaf.values.size > 0 })
     and 0 <= start <= @root.tokens().size - tokens.size
     and identical(@root.tokens()[start..start + tokens.size], tokens)
 }
@@ -90,8 +91,11 @@ proof fn Buffer.leaf_has_run(
   require @window.cursor <= gap or next <= @typed_start()
 
   claim @has_run(gap, kinds, leaves[0].values[first..stop], first)
-  claim @continues_in(leaves, stop, next)
-  claim if stop == leaves[0].values.size { @continues_in(leaves[1..], 0, next) }
+  claim if stop < leaves[0].values.size {
+    @continues_in(leaves, stop, next)
+  } else {
+    @continues_in(leaves[1..], 0, next)
+  }
 
   prove identical(tokens_in(leaves), leaves[0].tokens() + tokens_in(leaves[1..]))
   prove every at in 0..stop - first {

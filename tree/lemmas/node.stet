@@ -330,10 +330,6 @@ spec fn full_leaves<T: Owned>(leaves: [Leaf<T>]) -> Int {
   leaves.count(leaf => leaf.values.size > heights.capacity / 4)
 }
 
-spec fn underfull_branches<T: Owned>(branches: [Branch<T>]) -> Int {
-  branches.count(branch => branch.is_underfull())
-}
-
 proof fn full_leaves_remain<T: Owned>(
   before: [Leaf<T>],
   after: [Leaf<T>],
@@ -372,8 +368,6 @@ proof fn branches_joined<T: Owned>(before: [Branch<T>], after: [Branch<T>], slot
   require identical(after, before[..slot] + [after[slot]] + before[slot + 2..])
   require identical(after[slot].tokens(), before[slot].tokens() + before[slot + 1].tokens())
   claim identical(tokens_under(after), tokens_under(before))
-  claim underfull_branches(after[..slot]) + underfull_branches(after[slot + 1..])
-    == underfull_branches(before) - underfull_branches([before[slot], before[slot + 1]])
 
   prove identical(before, before[..slot] + [before[slot], before[slot + 1]] + before[slot + 2..])
 }
