@@ -5,6 +5,8 @@
 
 pub module
 
+// A public call that has a guard mustn't be `inline`. That would move the guard into an importer's
+// code, where our claims can't prove it, and so stop their release.
 must only panic explicitly
 
 import ./rules {
@@ -146,7 +148,7 @@ pub fn Sequence.tokens<T: Owned + Copy>(self, span: Span) -> List<Token<T>> {
   tokens
 }
 
-pub inline fn Sequence.insert(edit self, gap: Int, kind: Kind, take value: T) {
+pub fn Sequence.insert(edit self, gap: Int, kind: Kind, take value: T) {
   require 0 <= gap <= @size()
   claim terminates
   claim never panics except [Buffer.check_room, "deep recursion"]
@@ -167,7 +169,7 @@ pub fn Sequence.insert_all(edit self, gap: Int, take tokens: List<Token<T>>) {
   @buffer.insert_all(gap, tokens)
 }
 
-pub inline fn Sequence.remove(edit self, at: Int) -> ignorable Token<T> {
+pub fn Sequence.remove(edit self, at: Int) -> ignorable Token<T> {
   require 0 <= at < @size()
   claim terminates
   claim never panics except ["deep recursion"]
@@ -221,7 +223,7 @@ pub fn Sequence.wrap(edit self, span: Span, take opener: T, take closer: T) -> i
 }
 
 // Returns none for a plain token or an unmatched bracket.
-pub inline fn Sequence.partner(self, at: Int) -> Size? {
+pub fn Sequence.partner(self, at: Int) -> Size? {
   require 0 <= at < @size()
   claim terminates
   claim never panics except ["deep recursion"]
@@ -241,7 +243,7 @@ fn Sequence.find_partner(self, at: Size) -> Size? {
 }
 
 // Counts the openers that are still open at a gap, including any that will never be closed.
-pub inline fn Sequence.depth(self, gap: Int) -> Size {
+pub fn Sequence.depth(self, gap: Int) -> Size {
   require 0 <= gap <= @size()
   claim terminates
   claim never panics except ["deep recursion"]
@@ -255,7 +257,7 @@ pub inline fn Sequence.depth(self, gap: Int) -> Size {
 }
 
 // Returns the innermost pair that has its opener before a gap and its closer after it.
-pub inline fn Sequence.enclosing(self, gap: Int) -> Pair? {
+pub fn Sequence.enclosing(self, gap: Int) -> Pair? {
   require 0 <= gap <= @size()
   claim terminates
   claim never panics except ["deep recursion"]
@@ -296,7 +298,7 @@ pub fn Sequence.is_balanced(self, span: Span) -> Bool {
 }
 
 // Counts the whole sequence's unmatched brackets, in constant time.
-pub inline fn Sequence.unmatched_count(self) -> Size {
+pub fn Sequence.unmatched_count(self) -> Size {
   claim terminates
   claim never panics
   claim result == range_list(0, @size()).count(at => is_unmatched(@kinds(), at)) by {

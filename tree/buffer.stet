@@ -6,8 +6,6 @@
 
 part lemmas/buffer
 
-must only panic explicitly
-
 import ./heights
 import ./leaf { Leaf, Token, kinds_of, spliced, tokens_in }
 import ./mark {

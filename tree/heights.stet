@@ -8,8 +8,6 @@
 
 part lemmas/heights
 
-must only panic explicitly
-
 import masks
 import ./summary { Kind, Summary, kind_between, kinds_between, level }
 

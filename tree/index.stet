@@ -3,8 +3,6 @@
 
 part lemmas/index
 
-must only panic explicitly
-
 import ./summary { Summary, max_size }
 
 pub const capacity = 32

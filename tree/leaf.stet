@@ -1,7 +1,5 @@
 // A flat run of tokens, at the bottom of the tree.
 
-must only panic explicitly
-
 import ./heights { Heights, Levels, are_small, capacity, gaps }
 import ./summary { Kind, Summary }
 

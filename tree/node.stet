@@ -6,8 +6,6 @@
 
 part lemmas/node
 
-must only panic explicitly
-
 import ./heights
 import ./index { Index, Parts, are_possible }
 import ./leaf { Leaf, Token, kinds_of, leaves_of, spliced, tokens_in }

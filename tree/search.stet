@@ -5,8 +5,6 @@
 
 part lemmas/search
 
-must only panic explicitly
-
 import ./heights
 import ./index { Index, far }
 import ./leaf { Leaf, Token, kinds_of, tokens_in }

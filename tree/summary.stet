@@ -6,8 +6,6 @@
 
 part lemmas/summary
 
-must only panic explicitly
-
 // A token's step is what it adds to the level.
 pub table Kind | step: Int {
   opener       | 1

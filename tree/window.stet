@@ -6,8 +6,6 @@
 
 part lemmas/window
 
-must only panic explicitly
-
 import masks
 import ./heights { Heights, are_small, gaps }
 import ./node { Branch }

@@ -1,0 +1,56 @@
+#!/bin/sh
+# Adds the package to a new project, and proves a program that leans on its claims. An importer
+# proves them again for its own types, which the package's own proof can't try. Run it from the
+# package's top. It takes a few minutes.
+set -eu
+
+package=$PWD
+project=$(mktemp -d)
+trap 'rm -rf "$project"' EXIT
+cd "$project"
+stet new . tool empty > /dev/null
+stet add "$package" local/nesting
+
+cat > src/main.stet <<'END'
+import local/nesting { Sequence, Span, Token }
+
+data Word { text: Text, weight: F64, notes: Map<Text, Int> = Map() }
+
+unique type Ticket { number: Int }
+
+// This claim rests on the package's.
+pub fn type_pair(edit code: Sequence<Word>, gap: Size) -> Size? {
+  require gap <= code.size()
+  claim result == gap + 1 and code.size() == (old code).size() + 2
+
+  code.insert(gap, :opener, Word { text: "(", weight: 1.0 })
+  code.insert(gap + 1, :closer, Word { text: ")", weight: 1.0 })
+  code.partner(gap)
+}
+
+fn use_every_call<T: Owned>(make: fn() -> T) -> Int {
+  var code = Sequence.of([Token { kind: :plain, value: make() }]), total = 0
+  code.insert(0, :opener, make())
+  code.insert_all(2, [Token { kind: :closer, value: make() }])
+  pair = code.wrap(code.grow(Span { start: 1, end: 3 }), make(), make()) catch _ { return -1 }
+  code.each(pair.inside(), (at, _, _) => code.each(pair.outside(), (_, _, _) => total += at))
+  total += (code.partner(0) else 0) + code.depth(2) + (code.enclosing(2)?.closer else 0)
+  total += (code.next_sibling(1)?.end else 0) + (code.previous_sibling(1)?.end else 0)
+  total += (code.expand(code.item(2))?.end else 0) + Int(code.is_balanced(code.whole()))
+  _ = code.remove(0)
+  total += code.unmatched(code.whole()).sum() + code.unmatched_count() + code.kind(0).step
+  _ = code.value(0)
+  total + code.remove_all(code.whole()).size
+}
+
+fn main() {
+  var words = Sequence<Word>.new()
+  Console.print("{type_pair(edit words, 0) else -1} {words.tokens(words.whole()).size}")
+  Console.print("{use_every_call(() => Word { text: "x", weight: 0.5 })}")
+  Console.print("{use_every_call(() => Ticket { number: 1 })}")
+  Console.print("{use_every_call(() => u8(1))}")
+}
+END
+
+stet prove --time-limit none
+test "$(stet run src/main.stet | xargs)" = "1 2 53 53 53"
