@@ -544,3 +544,13 @@ spec fn Sequence.level_of(self, height: Int) -> Int { @buffer.bottom() + height 
 pub spec fn Sequence.contents(self) -> [Token<T>] { @buffer.tokens }
 
 pub spec fn Sequence.kinds(self) -> [Kind] { @buffer.kinds() }
+
+// Counts the branches on the way to any leaf, since all leaves are equally deep.
+pub spec fn Sequence.tree_height(self) -> Int { @buffer.tree_height() }
+
+// The tree's height is logarithmic in the size, whatever edits came before.
+pub proof fn Sequence.tree_is_short(self) {
+  claim @tree_height() == 1 or 16 * 8.power(@tree_height()) <= @size()
+
+  @buffer.is_short()
+}

@@ -23,6 +23,13 @@ pub proof fn Buffer.tree_has_levels(self) {
   }
 }
 
+pub proof fn Buffer.is_short(self) {
+  require @is_consistent()
+  claim @tree_height() == 1 or 16 * 8.power(@tree_height()) <= @size
+
+  @root.is_short()
+}
+
 proof fn Buffer.floor_beyond(self, start: Int, end: Int, floor: Int) {
   require @is_consistent(), @window.is_open(), @typed_start() <= start, end <= @root.tokens().size
   claim never_below(@root.kinds(), start, end, floor)

@@ -380,7 +380,7 @@ proof fn widths_are_even(count: Int, pieces: Int) {
 
 // The fewest tokens that a branch can have, if it isn't underfull.
 spec fn least_size(height: Int) -> Int {
-  claim result >= 64
+  claim result == 64 * 8.power(max(height, 0)) and result >= 64
 
   if height <= 0 { 64 } else { 8 * least_size(height - 1) }
 }
@@ -393,6 +393,19 @@ proof fn Branch.is_large(self) {
   @children.are_large(8)
   if @children is :leaves(leaves) { leaves_are_in_order(leaves, 8, leaves.size) }
   if @children is :branches(branches) { branches_are_in_order(branches, 8, branches.size) }
+}
+
+// Each level of a tree multiplies its tokens by at least eight.
+pub proof fn Branch.is_short(self) {
+  require @is_root()
+
+  spec height = @children.height()
+  claim height == 1 or 16 * 8.power(height) <= @tokens().size
+
+  if @children is :branches(branches) {
+    @children.are_large(2)
+    branches_are_in_order(branches, 2, branches.size)
+  }
 }
 
 proof fn Children.are_large(self, count: Int) {
