@@ -6,6 +6,7 @@
 
 part lemmas/buffer
 
+import cost
 import ./heights
 import ./leaf { Leaf, Token, kinds_of, spliced, tokens_in }
 import ./mark {
@@ -341,6 +342,7 @@ inline fn Buffer.in_tree(self, at: Size) -> Int {
 pub inline fn Buffer.kind(self, at: Size) -> Kind {
   proved require @is_consistent(), at < @size
   claim result == @kinds()[at]
+  claim cost.steps() <= 500 * @tree_height()
 
   if @window.start <= at < @window.end { return @window.kind(at) }
   place = search.locate(@root, @in_tree(at))
@@ -351,6 +353,7 @@ pub inline fn Buffer.kind(self, at: Size) -> Kind {
 pub fn Buffer.value(self, at: Size) -> read T {
   proved require @is_consistent(), at < @size
   claim identical(result, @tokens[at].value)
+  claim cost.steps() <= 500 * @tree_height()
 
   if @typed_start() <= at < @window.cursor { return @typed[at - @typed_start()] }
   place = search.locate(@root, @in_tree(at))
@@ -453,6 +456,7 @@ pub inline fn hand_over<T: Owned, E>(at: Int, kind: Kind, value: T, visit: fn(In
 pub inline fn Buffer.height(self, gap: Size) -> Height {
   proved require @is_consistent(), gap <= @size
   claim result == level(@kinds(), gap) - @bottom()
+  claim cost.steps() <= 500 * @tree_height()
 
   proof @tree_has_levels()
   if @window.start <= gap <= @window.end { return @window.height_at(gap) }
@@ -464,6 +468,7 @@ pub fn Buffer.first_at(self, start: Size, height: Height) -> Size? {
   spec target = @bottom() + height
   proved require @is_consistent(), start <= @size, target < level(@kinds(), start)
   claim is_first_at(@kinds(), start, @size, target, result)
+  claim cost.steps() <= 8000 * @tree_height()
 
   proof @tree_has_levels()
   if start < @window.start {
@@ -488,6 +493,7 @@ pub fn Buffer.last_at(self, end: Size, height: Height) -> Size? {
   spec target = @bottom() + height
   proved require @is_consistent(), end <= @size, target < level(@kinds(), end)
   claim is_last_at(@kinds(), 0, end, target, result)
+  claim cost.steps() <= 8000 * @tree_height()
 
   proof @tree_has_levels()
   if end > @window.end {
@@ -513,6 +519,7 @@ pub fn Buffer.last_at(self, end: Size, height: Height) -> Size? {
 pub fn Buffer.lowest(self, start: Size, end: Size) -> Int {
   proved require @is_consistent(), start <= end <= @size
   claim is_lowest(@kinds(), start, end, @bottom() + result)
+  claim cost.steps() <= 8000 * @tree_height()
 
   proof @tree_has_levels()
   var least = Int.max_value()

@@ -6,6 +6,7 @@
 
 part lemmas/window
 
+import cost
 import masks
 import ./heights { Heights, are_small, gaps }
 import ./node { Branch }
@@ -238,6 +239,8 @@ pub simd fn Window.first_at(self, start: Size, height: Height) -> Int? {
     stays_above(@kinds, start, (result else @end + 1) - 1, target)
   }
 
+  claim cost.steps() <= 4000
+
   if start < @cursor
       and find(@before, @index_before(start), @index_before(@cursor), height - @base)
         is some(distance) {
@@ -256,6 +259,8 @@ pub simd fn Window.last_at(self, end: Size, height: Height) -> Int? {
     stays_above(@kinds, (result else @start - 1) + 1, end, target)
   }
 
+  claim cost.steps() <= 4000
+
   if end > @cursor
       and find_last(@after, @resume, @index_after(end), height - @height) is some(distance) {
     return end - distance
@@ -269,6 +274,7 @@ pub simd fn Window.last_at(self, end: Size, height: Height) -> Int? {
 pub simd fn Window.lowest(self, start: Size, end: Size) -> Int {
   proved require @is_open(), @start <= start <= end <= @end
   claim is_lowest(@kinds, start, end, @bottom() + result)
+  claim cost.steps() <= 4000
 
   var least = Int.max_value()
   if start <= @cursor {
@@ -309,12 +315,15 @@ inline fn find(levels: [i16], first: Int, last: Int, sought: Int) -> Int? {
     0 <= distance <= last - first and levels[first + distance] == sought
   }
 
+  claim cost.steps() <= 100 + 3 * (last - first)
+
   claim every at in first..first + (result else last + 1 - first) { levels[at] != sought }
 
   wanted = try i16.of(sought)
   var at = first
   while at <= last {
     invariant first <= at and every done in first..min(at, last + 1) { levels[done] != sought }
+    invariant cost.steps() <= 3 * (at - first)
     decreases last + row_size - at
 
     hits = matches(levels, at, wanted)
@@ -337,12 +346,15 @@ inline fn find_last(levels: [i16], first: Int, last: Int, sought: Int) -> Int? {
     0 <= distance <= last - first and levels[last - distance] == sought
   }
 
+  claim cost.steps() <= 100 + 3 * (last - first)
+
   claim every at in last + 1 - (result else last + 1 - first)..=last { levels[at] != sought }
 
   wanted = try i16.of(sought)
   var at = last
   while at >= first {
     invariant 0 <= at <= last and every done in at + 1..=last { levels[done] != sought }
+    invariant cost.steps() <= 3 * (last - at)
     decreases at
 
     hits = matches(levels, at + 1 - row_size, wanted)
@@ -373,11 +385,13 @@ inline fn lowest(levels: [i16], first: Int, last: Int) -> i16 {
   proved require 0 <= first <= last <= levels.size - row_size, levels.size <= side_size
   claim every at in first..=last { result <= levels[at] }
   claim any at in first..=last { result == levels[at] }
+  claim cost.steps() <= 200 + 3 * (last - first)
 
   var lows = [i16.max_value(); row_size], at = first
   while at <= last {
     invariant first <= at and (at - first) % row_size == 0
     invariant are_lows(lows, levels, first, min(at, last + 1))
+    invariant cost.steps() <= 20 + 3 * (at - first)
     decreases last + row_size - at
 
     row = levels[at..at + row_size]
