@@ -151,7 +151,7 @@ pub fn Sequence.tokens<T: Owned + Copy>(self, span: Span) -> List<Token<T>> {
 
 pub fn Sequence.insert(edit self, gap: Int, kind: Kind, take value: T) {
   require 0 <= gap <= @size()
-  claim terminates
+  claim cost.steps() <= (old self).searches(10)
   claim never panics except [Buffer.check_room, "deep recursion"]
   claim identical(
     @contents(),
@@ -196,7 +196,7 @@ pub fn Sequence.remove_all(edit self, span: Span) -> ignorable List<Token<T>> {
 pub fn Sequence.wrap(edit self, span: Span, take opener: T, take closer: T) -> ignorable Pair
     fails Unbalanced {
   require span.end <= @size()
-  claim terminates
+  claim cost.steps() <= (old self).searches(40)
   claim never panics except [Buffer.check_room, "deep recursion"]
   spec before = (old self).contents()
   spec wrapped = [Token { kind: :opener, value: old opener }]

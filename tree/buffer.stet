@@ -100,6 +100,8 @@ pub inline fn Buffer.type_in(edit self, gap: Size, kind: Kind, take value: T) {
   proved require @is_sound(), gap <= @size
   claim @is_sound()
   claim identical(@tokens, spliced(old @tokens, gap, gap, [Token { kind, value }]))
+  claim @tree_height() <= (old self).tree_height() + 1
+  claim cost.steps() <= 100_000 * (old self).tree_height()
 
   @check_room(1)
   if gap != @window.cursor or @typed.size == typing_room { @move_cursor(gap) }
@@ -121,6 +123,7 @@ inline fn Buffer.append_typed(edit self, kind: Kind, take value: T) {
   claim identical(@tokens, spliced(was.tokens, gap, gap, [Token { kind, value }]))
   claim @front() == was.front() + [kind] and @back() == was.back()
   claim @mark == was.mark and @earlier_marks == was.earlier_marks and @ahead == was.ahead
+  claim @tree_height() == was.tree_height()
 
   proof summary.levels_are_near(@kinds(), @typed_start(), gap)
   @tokens = proof_only(spliced(@tokens, gap, gap, [Token { kind, value }]))
@@ -140,6 +143,8 @@ fn Buffer.mark_bracket(edit self, kind: Kind) {
   proved require @ahead.describes(@back())
   proved require are_marks(@mark, @earlier_marks, @typed.size - 1, @kinds()[..gap], @back(), @ahead)
   claim @is_sound() and identical(@tokens, was.tokens)
+  claim @tree_height() == (old self).tree_height()
+  claim cost.steps() <= 9000 * @tree_height()
 
   spec front = @kinds()[..gap]
   proof marks_unfold(@mark, @earlier_marks, @typed.size - 1, front, @back(), @ahead)
@@ -223,6 +228,8 @@ pub fn Buffer.insert(edit self, gap: Size, kind: Kind, take value: T) {
   proved require @is_sound(), gap <= @size
   claim @is_sound()
   claim identical(@tokens, spliced(old @tokens, gap, gap, [Token { kind, value }]))
+  claim @tree_height() <= (old self).tree_height() + 2
+  claim cost.steps() <= 80_000 * (old self).tree_height()
 
   @check_room(1)
   @settle()
@@ -263,6 +270,8 @@ pub inline fn Buffer.check_room(self, count: Size) {
 fn Buffer.settle(edit self) {
   proved require @is_sound()
   claim @is_sound() and not @window.is_open() and identical(@tokens, old @tokens)
+  claim @tree_height() <= (old self).tree_height() + 1
+  claim cost.steps() <= 27_000 * (old self).tree_height()
 
   proof if @window.is_open() {
     marks_unfold(@mark, @earlier_marks, @typed.size, @front(), @back(), @ahead)
@@ -284,6 +293,8 @@ fn Buffer.move_cursor(edit self, gap: Size) {
   proved require @is_sound(), gap <= @size
   claim @is_sound() and @window.cursor == gap and @typed.size == 0
   claim identical(@tokens, old @tokens)
+  claim @tree_height() <= (old self).tree_height() + 1
+  claim cost.steps() <= 80_000 * (old self).tree_height()
 
   is_jump = gap < @window.start or gap > @window.end
   @settle()
@@ -307,6 +318,8 @@ inline fn Buffer.mark_cursor(edit self, lowest_before: Int, lowest: Int) {
   proved require is_lowest(@kinds(), @window.cursor, @size, @bottom() + lowest)
   claim @is_sound() and @window.cursor == old @window.cursor and @typed.size == 0
   claim identical(@tokens, old @tokens)
+  claim @tree_height() == (old self).tree_height()
+  claim cost.steps() <= 17_000 * @tree_height()
 
   gap = @window.cursor
   height = @window.height

@@ -6,6 +6,7 @@
 
 part lemmas/node
 
+import cost
 import ./heights
 import ./index { Index, Parts, are_possible }
 import ./leaf { Leaf, Token, kinds_of, leaves_of, spliced, tokens_in }
@@ -40,10 +41,20 @@ pub fn Branch.of_tokens(take tokens: List<Token<T>>) -> Branch<T> {
 fn root_over<T: Owned>(take children: Children<T>) -> Branch<T> {
   proved require children.are_balanced(), children.can_top(), children.tokens().size <= max_size
   claim result.is_root() and identical(result.tokens(), children.tokens())
+  claim if children.count() <= 2 * index.capacity {
+    result.children.height() <= children.height() + 1
+  }
+
+  claim cost.steps() <= 200 * children.count() + 500
 
   while children.count() > index.capacity {
     invariant children.are_balanced() and children.can_top()
     invariant identical(children.tokens(), (old children).tokens())
+    invariant cost.steps() <= 200 * ((old children).count() - children.count())
+    invariant if (old children).count() <= 2 * index.capacity {
+      children.height() <= (old children).height() + Int(children.count() <= 2)
+    }
+
     decreases children.count()
 
     children = :branches(split(children))
@@ -67,6 +78,8 @@ pub fn Branch.size(self) -> Size { @index.summary.size }
 pub fn insert<T: Owned>(edit root: Branch<T>, gap: Int, take token: Token<T>) {
   proved require root.is_root(), 0 <= gap <= root.tokens().size < max_size
   claim root.is_root() and identical(root.tokens(), spliced((old root).tokens(), gap, gap, [token]))
+  claim root.children.height() <= (old root).children.height() + 1
+  claim cost.steps() <= 25_000 * (old root).children.height()
 
   root.insert(gap, :one(token))
   grow_taller(edit root)
@@ -77,6 +90,8 @@ pub fn insert_leaf<T: Owned>(edit root: Branch<T>, gap: Int, take more: Leaf<T>)
   proved require root.is_root(), 0 <= gap <= root.tokens().size <= max_size - more.tokens().size
   claim root.is_root()
     and identical(root.tokens(), spliced((old root).tokens(), gap, gap, more.tokens()))
+  claim root.children.height() <= (old root).children.height() + 1
+  claim cost.steps() <= 25_000 * (old root).children.height()
 
   root.insert(gap, :run(more))
   grow_taller(edit root)
@@ -86,6 +101,8 @@ simd fn Branch.insert(edit self, gap: Int, take more: More<T>) {
   proved require @children.fit(), 0 <= gap <= @tokens().size <= max_size - more.tokens().size
   claim identical(@tokens(), spliced((old self).tokens(), gap, gap, more.tokens()))
   claim @has_grown_from(old self)
+  claim @children.count() <= (old self).children.count() + 1
+  claim cost.steps() <= 15_000 * @children.height()
   decreases @children.height()
 
   spec was = self
@@ -203,6 +220,11 @@ fn Branch.insert_leaves(edit self, gap: Int, take more: List<Leaf<T>>) {
 fn grow_taller<T: Owned>(edit root: Branch<T>) {
   proved require root.children.can_top(), root.tokens().size <= max_size
   claim root.is_root() and identical(root.tokens(), (old root).tokens())
+  claim if (old root).children.count() <= 2 * index.capacity {
+    root.children.height() <= (old root).children.height() + 1
+  }
+
+  claim cost.steps() <= 200 * (old root).children.count() + 1000
 
   if root.is_overfull() { root = root_over(replace(edit root.children, :leaves([]))) }
 }
@@ -499,6 +521,8 @@ fn split_if_overfull<T: Owned>(edit branches: List<Branch<T>>, slot: Int) {
     identical(branches, was)
   }
 
+  claim cost.steps() <= 150 * (was.size + was[slot].children.count()) + 200
+
   if not branches[slot].is_overfull() { return }
   proof branch_lies_at(branches, slot)
   pieces = split(replace(edit branches[slot].children, :leaves([])))
@@ -516,6 +540,7 @@ fn split<T: Owned>(take children: Children<T>) -> List<Branch<T>> {
   claim identical(tokens_under(result), children.tokens())
   claim result.size == children.count().ceil_div(index.capacity)
   claim are_level(result, children.height()) and are_filled(result)
+  claim cost.steps() <= 100 * children.count()
 
   spec was = children
   var pieces = List<Branch<T>>()
@@ -528,6 +553,7 @@ fn split<T: Owned>(take children: Children<T>) -> List<Branch<T>> {
     invariant 16 * piece <= children.count() <= 32 * piece
     invariant children.are_balanced() and (piece == 0 or children.height() == was.height())
     invariant are_level(pieces, was.height()) and are_filled(pieces)
+    invariant cost.steps() <= 90 * (was.count() - children.count())
 
     proof widths_are_even(children.count(), piece + 1)
     width = children.count() / (piece + 1)
@@ -556,6 +582,7 @@ fn is_underfull<T: Owned>(leaf: Leaf<T>) -> Bool { leaf.size() <= heights.capaci
 fn Children.index(self) -> Index {
   proved require @are_balanced(), @fit(), @tokens().size <= max_size
   claim result.describes(@summaries())
+  claim cost.steps() <= 300
 
   parts: Parts = proof_only(@summaries())
   proof @sizes_add_up(@count())
@@ -578,6 +605,7 @@ fn Children.split_off(edit self, at: Int) -> Children<T> {
   claim identical(@tokens() + result.tokens(), (old self).tokens())
   claim @are_balanced() and result.are_balanced()
   claim result.height() == (old self).height() and (at == 0 or @height() == result.height())
+  claim cost.steps() <= 40 * result.count() + 10
 
   match edit self {
     :leaves(leaves) => :leaves(leaves.split_off(at))
