@@ -172,7 +172,7 @@ pub fn Sequence.insert_all(edit self, gap: Int, take tokens: List<Token<T>>) {
 
 pub fn Sequence.remove(edit self, at: Int) -> ignorable Token<T> {
   require 0 <= at < @size()
-  claim terminates
+  claim cost.steps() <= (old self).searches(10)
   claim never panics except ["deep recursion"]
   claim identical(@contents(), (old self).contents().without(at))
   claim identical(result, (old self).contents()[at])

@@ -197,6 +197,7 @@ pub inline fn Buffer.remove(edit self, at: Size) -> Token<T> {
   proved require @is_sound(), at < @size
   claim @is_sound()
   claim identical(@tokens, (old @tokens).without(at)) and identical(result, (old @tokens)[at])
+  claim cost.steps() <= 100_000 * (old self).tree_height()
 
   if not @is_last_typed(at) { return @remove_from_tree(at) }
 
@@ -218,6 +219,7 @@ fn Buffer.remove_from_tree(edit self, at: Size) -> Token<T> {
   proved require @is_sound(), at < @size
   claim @is_sound()
   claim identical(@tokens, (old @tokens).without(at)) and identical(result, (old @tokens)[at])
+  claim cost.steps() <= 99_500 * (old self).tree_height()
 
   var removed = @remove_all(at, at + 1)
   removed.remove(0)
@@ -253,6 +255,7 @@ pub fn Buffer.remove_all(edit self, start: Size, end: Size) -> List<Token<T>> {
   proved require @is_sound(), start <= end <= @size
   claim @is_sound() and identical(@tokens, spliced(old @tokens, start, end, []))
   claim identical(result, (old @tokens)[start..end])
+  claim if end == start + 1 { cost.steps() <= 99_000 * (old self).tree_height() }
 
   @settle()
   @size -= end - start

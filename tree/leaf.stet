@@ -156,6 +156,7 @@ pub fn Leaf.remove(edit self, start: u8, end: u8, edit removed: List<Token<T>>) 
   require start <= end <= @size()
   claim identical(@tokens(), spliced((old self).tokens(), start, end, []))
   claim identical(removed, old removed + (old self).tokens()[start..end])
+  claim if end - start == 1 { cost.steps() <= 3000 }
 
   size = @size()
   if end - start == 1 {

@@ -234,6 +234,7 @@ pub fn remove<T: Owned>(edit root: Branch<T>, start: Int, end: Int) -> List<Toke
   proved require root.is_root(), 0 <= start <= end <= root.tokens().size
   claim root.is_root() and identical(root.tokens(), spliced((old root).tokens(), start, end, []))
   claim identical(result, (old root).tokens()[start..end])
+  claim if end == start + 1 { cost.steps() <= 36_000 * (old root).children.height() }
 
   var removed = List<Token<T>>()
   if start == end { return removed }
@@ -243,6 +244,10 @@ pub fn remove<T: Owned>(edit root: Branch<T>, start: Int, end: Int) -> List<Toke
   spec left = root.tokens()
   while edit root.children is :branches(branches) and branches.size == 1 {
     invariant root.children.fit() and identical(root.tokens(), left)
+    invariant if end == start + 1 {
+      cost.steps() <= 36_000 * (old root).children.height() - 500 * root.children.height()
+    }
+
     decreases root.children.height()
 
     root = branches.remove(0)
@@ -256,6 +261,11 @@ simd fn Branch.remove(edit self, start: Int, end: Int, edit removed: List<Token<
   claim identical(@tokens(), spliced((old self).tokens(), start, end, []))
   claim identical(removed, old removed + (old self).tokens()[start..end])
   claim @children.fit() and @children.height() == (old self).children.height()
+  claim if end == start + 1 and (old self).children.can_top() {
+    @children.count() >= (old self).children.count() - 1
+      and cost.steps() <= 35_000 * @children.height()
+  }
+
   decreases (@children.height(), 1)
 
   spec was = self
@@ -274,6 +284,7 @@ simd fn Branch.remove(edit self, start: Int, end: Int, edit removed: List<Token<
       }
 
       proof empty_leaves_dropped(leaves, first, last)
+      proof if first == last { other_leaves_are_full(leaves, first) }
       drop_between(edit leaves, first, last)
       merge_leaves(edit leaves)
     }
@@ -287,6 +298,7 @@ simd fn Branch.remove(edit self, start: Int, end: Int, edit removed: List<Token<
       }
 
       proof empty_branches_dropped(branches, first, last)
+      proof if first == last { other_branches_are_full(branches, first) }
       drop_between(edit branches, first, last)
       merge_branches(edit branches)
     }
@@ -311,9 +323,12 @@ inline fn cut_leaves<T: Owned>(
     index.starts[slot] == tokens_in(leaves[..slot]).size
   }
 
+  claim if end == start + 1 { cost.steps() <= 4000 }
+
   proved require index.starts[first] <= start < tokens_in(leaves[..first + 1]).size
   proved require index.starts[last] < end <= tokens_in(leaves[..last + 1]).size,
     start < end <= tokens_in(leaves).size
+  proved require end > start + 1 or first == last
   claim is_same_outside(leaves, old leaves, first, last + 1)
   claim identical(tokens_in(leaves), spliced(all, start, end, []))
   claim identical(removed, old removed + all[start..end])
@@ -330,6 +345,7 @@ inline fn cut_leaves<T: Owned>(
     invariant identical(removed, old removed + all[start..max(start, min(end, reached))])
     invariant every done in first + 1..min(slot, last) { leaves[done].tokens().size == 0 }
     invariant leaves[first].values.size <= was[first].values.size
+    invariant if end == start + 1 { first == last and cost.steps() <= 3500 * (slot - first) }
 
     if slot < last { leaves[slot + 1].prefetch() }
     offset = index.starts[slot]
@@ -364,9 +380,14 @@ inline fn cut_branches<T: Owned>(
     index.starts[slot] == tokens_under(branches[..slot]).size
   }
 
+  claim if end == start + 1 and branches.size > 1 {
+    branches[first].children.count() > 1 and cost.steps() <= 100 + 35_000 * height_of(branches)
+  }
+
   proved require index.starts[first] <= start < tokens_under(branches[..first + 1]).size
   proved require index.starts[last] < end <= tokens_under(branches[..last + 1]).size,
     start < end <= tokens_under(branches).size
+  proved require end > start + 1 or first == last
   claim is_same_outside(branches, old branches, first, last + 1)
   claim are_level(branches, height_of(old branches))
   claim identical(tokens_under(branches), spliced(all, start, end, []))
@@ -386,6 +407,11 @@ inline fn cut_branches<T: Owned>(
     invariant identical(removed, old removed + all[start..max(start, min(end, reached))])
     invariant every done in first + 1..min(slot, last) { branches[done].tokens().size == 0 }
     invariant branches[first].tokens().size <= was[first].tokens().size
+    invariant if end == start + 1 and was.size > 1 {
+      first == last
+        and branches[first].children.count() > 1
+        and cost.steps() <= if slot == first { 0 } else { 100 + 35_000 * height_of(was) }
+    }
 
     offset = index.starts[slot]
     proof branch_lies_at(was, slot)
@@ -407,6 +433,7 @@ inline fn cut_branches<T: Owned>(
 fn drop_between<Node: Owned>(edit nodes: List<Node>, first: Int, last: Int) {
   proved require 0 <= first <= last < nodes.size
   claim identical(nodes, (old nodes)[..first + 1] + (old nodes)[max(last, first + 1)..])
+  claim if last <= first + 1 { cost.steps() <= 10 }
 
   if last <= first + 1 { return }
   after = nodes.split_off(last)
@@ -422,6 +449,9 @@ fn merge_leaves<T: Owned>(edit leaves: List<Leaf<T>>) {
   claim identical(tokens_in(leaves), tokens_in(old leaves))
   claim leaves.size == 1 or every leaf in leaves { not is_underfull(leaf) }
   claim max(1, full_leaves(old leaves)) <= leaves.size <= (old leaves).size
+  claim if (old leaves).size <= 2 * index.capacity {
+    cost.steps() <= 200 + 15_000 * ((old leaves).size - full_leaves(old leaves))
+  }
 
   var slot = 0
   while slot < leaves.size and leaves.size > 1 {
@@ -429,6 +459,13 @@ fn merge_leaves<T: Owned>(edit leaves: List<Leaf<T>>) {
     invariant identical(tokens_in(leaves), tokens_in(old leaves))
     invariant full_leaves(old leaves) <= full_leaves(leaves)
     invariant every done in 0..slot { not is_underfull(leaves[done]) }
+    invariant if (old leaves).size <= 2 * index.capacity {
+      cost.steps()
+        <= slot + 15_000 * (
+          (old leaves).size - full_leaves(old leaves) - (leaves.size - full_leaves(leaves))
+        )
+    }
+
     decreases (leaves.size - slot, leaves.size)
 
     if is_underfull(leaves[slot]) {
@@ -457,6 +494,11 @@ fn merge_branches<T: Owned>(edit branches: List<Branch<T>>) {
   claim are_level(branches, height) and (branches.size == 1 or are_filled(branches))
   claim 0 < branches.size <= (old branches).size
   claim terminates
+  claim if are_easily_merged(old branches) {
+    full_branches(old branches) <= branches.size
+      and cost.steps() <= 200 + 30_000 * ((old branches).size - full_branches(old branches))
+  }
+
   decreases (height_of(branches), 1)
 
   var slot = 0
@@ -465,6 +507,16 @@ fn merge_branches<T: Owned>(edit branches: List<Branch<T>>) {
     invariant identical(tokens_under(branches), tokens_under(old branches))
     invariant are_level(branches, height)
     invariant every done in 0..slot { not branches[done].is_underfull() }
+    invariant if are_easily_merged(old branches) {
+      are_easily_merged(branches)
+        and full_branches(old branches) <= full_branches(branches)
+        and cost.steps()
+          <= slot + 30_000 * (
+            (old branches).size - full_branches(old branches)
+              - (branches.size - full_branches(branches))
+          )
+    }
+
     decreases (branches.size - slot, branches.size)
 
     if branches[slot].is_underfull() {
@@ -474,8 +526,10 @@ fn merge_branches<T: Owned>(edit branches: List<Branch<T>>) {
       next = branches.remove(slot + 1)
       branches[slot].append(next)
       proof branches_joined(was, branches, slot)
+      spec joined = branches
       count = branches.size
       split_if_overfull(edit branches, slot)
+      prove full_branches(branches) >= full_branches(joined) + branches.size - count
       if branches.size > count { slot += branches.size - count + 1 }
     } else {
       slot += 1
@@ -489,6 +543,11 @@ fn Branch.append(edit self, take next: Branch<T>) {
   claim identical(@tokens(), (old self).tokens() + next.tokens())
   claim @children.height() == next.children.height()
   claim 0 < @children.count() <= 2 * index.capacity
+  claim if min((old self).children.count(), next.children.count()) > 1 {
+    @children.count() == (old self).children.count() + next.children.count()
+      and cost.steps() <= 5000
+  }
+
   decreases (@children.height(), 0)
 
   match edit @children {
