@@ -32,6 +32,17 @@ fn main() {
     check(code.enclosing(gap) == Pair { opener: gap - 1, closer: mirror + 2 }, "enclosing", gap)
     check(code.unmatched(code.whole()) == [0], "unmatched", gap)
     check(code.next_sibling(0) == Span { start: 1, end: 2 * pairs + 1 }, "next_sibling", gap)
+    check(code.previous_sibling(2 * pairs) == Span { start: 0, end: 1 }, "previous_sibling", gap)
+
+    // These steps start at the cursor, beside it, and from a selection that cuts many pairs.
+    inside = Span { start: gap + 1, end: mirror + 1 }
+    check(code.expand(Span { start: gap + 1, end: gap + 1 }) == inside, "expand", gap)
+    check(
+      code.expand(Span { start: gap, end: mirror + 2 }) == Span { start: gap - 1, end: mirror + 3 },
+      "expand",
+      gap,
+    )
+    check(code.expand(Span { start: gap + 1, end: pairs + 1 }) == inside, "expand", gap)
     check(code.remove(gap).value == -1, "remove", gap)
 
     grown = code.grow(Span { start: gap, end: pairs })

@@ -141,7 +141,7 @@ fn random_span(edit rng: random.Rng, size: Int) -> Span {
 }
 
 test "a long sequence agrees with a scan after each cut and paste" {
-  set_time_limit(120s)  // Most of its time goes to checking the tested claims.
+  set_time_limit(120s)
   var rng = random.new(each(0..8)), sequence = Sequence<Int>.new(), kinds = List<Kind>()
   for _ in 0..60 {
     start = rng.below(kinds.size + 1)

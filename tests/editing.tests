@@ -66,9 +66,67 @@ test "a value that can't be copied is stored, read and given back" {
   expect tickets.remove(70).value.number == 70 and tickets.value(70).number == 71
 }
 
-test "a position outside the sequence panics" {
-  sim.allow_panics(3)
-  expect tasks.isolated(() => sample("ab").kind(-1)) fails tasks.StopReport { .. }
-  expect tasks.isolated(() => sample("ab").kind(2)) fails tasks.StopReport { .. }
-  expect tasks.isolated(() => sample("ab").tokens(span(1, 3))) fails tasks.StopReport { .. }
+// Three tokens. A cursor after the last has answers ready, which mustn't get past the checks.
+fn three_tokens(is_typed: Bool) -> Sequence<Char> {
+  var code = sample(if is_typed { "(a" } else { "(a)" })
+  if is_typed { code.insert(2, :closer, ')') }
+  code
+}
+
+// Returns whether a call on three tokens panics.
+fn panics(is_typed: Bool, call: fn(edit Sequence<Char>)) -> Bool {
+  sim.allow_panics(1)
+  tasks.isolated(() => {
+    var code = three_tokens(is_typed)
+    call(edit code)
+  }) catch tasks.StopReport { .. } {
+    return true
+  }
+
+  false
+}
+
+// 2^56 is where a sequence that has no cursor says that its cursor is.
+const positions = [Int.min_value(), -1, 0, 2, 3, 4, (1 << 56) - 1, 1 << 56, Int.max_value()]
+
+test "a call panics exactly when its token is outside the sequence" {
+  is_typed = each(false, true)
+  at = positions[each(0..positions.size)]
+  is_outside = not (0 <= at < 3)
+  expect panics(is_typed, (edit code) => { _ = code.kind(at) }) == is_outside
+  expect panics(is_typed, (edit code) => { _ = code.value(at) }) == is_outside
+  expect panics(is_typed, (edit code) => { _ = code.remove(at) }) == is_outside
+  expect panics(is_typed, (edit code) => { _ = code.partner(at) }) == is_outside
+  expect panics(is_typed, (edit code) => { _ = code.item(at) }) == is_outside
+  expect panics(is_typed, (edit code) => { _ = code.next_sibling(at) }) == is_outside
+  expect panics(is_typed, (edit code) => { _ = code.previous_sibling(at) }) == is_outside
+}
+
+test "a call panics exactly when its gap is outside the sequence" {
+  is_typed = each(false, true)
+  gap = positions[each(0..positions.size)]
+  is_outside = not (0 <= gap <= 3)
+  expect panics(is_typed, (edit code) => code.insert(gap, :plain, 'x')) == is_outside
+  expect panics(is_typed, (edit code) => code.insert_all(gap, lex("x"))) == is_outside
+  expect panics(is_typed, (edit code) => code.insert_all(gap, [])) == is_outside
+  expect panics(is_typed, (edit code) => { _ = code.depth(gap) }) == is_outside
+  expect panics(is_typed, (edit code) => { _ = code.enclosing(gap) }) == is_outside
+}
+
+test "a call panics exactly when its span ends outside the sequence" {
+  is_typed = each(false, true)
+  given =
+    each(span(0, 3), span(3, 3), span(1, 4), span(4, 4), span(0, 1 << 56), span(1 << 56, 1 << 56))
+  is_outside = given.end > 3
+  expect panics(is_typed, (edit code) => code.each(given, (_, _, _) => {})) == is_outside
+  expect panics(is_typed, (edit code) => { _ = code.tokens(given) }) == is_outside
+  expect panics(is_typed, (edit code) => { _ = code.remove_all(given) }) == is_outside
+  expect panics(is_typed, (edit code) => {
+    _ = code.wrap(given, '[', ']') catch _ {}
+  }) == is_outside
+
+  expect panics(is_typed, (edit code) => { _ = code.is_balanced(given) }) == is_outside
+  expect panics(is_typed, (edit code) => { _ = code.unmatched(given) }) == is_outside
+  expect panics(is_typed, (edit code) => { _ = code.grow(given) }) == is_outside
+  expect panics(is_typed, (edit code) => { _ = code.expand(given) }) == is_outside
 }
