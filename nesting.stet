@@ -114,8 +114,8 @@ pub fn Sequence.value(self, at: Int) -> read T {
 // the first call that fails.
 pub fn Sequence.each<T: Owned, E>(self, span: Span, visit: fn(Int, Kind, T) fails E) fails E {
   require span.end <= @size()
-  claim terminates
-  claim never panics
+
+  // Whether this ends or panics is up to `visit`. `tokens` shows that the walk itself is safe.
   claim before hand_over<T>(at, kind, value) {
     at == span.start + hand_over.calls.size
       and at < span.end

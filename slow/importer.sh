@@ -46,6 +46,7 @@ fn use_every_call<T: Owned>(make: fn() -> T) -> Int {
 fn main() {
   var words = Sequence<Word>.new()
   Console.print("{type_pair(edit words, 0) else -1} {words.tokens(words.whole()).size}")
+  words.each(words.whole(), (at, _, word) => if at > 1 { panic("too far") } else { Console.print(word.text) })
   Console.print("{use_every_call(() => Word { text: "x", weight: 0.5 })}")
   Console.print("{use_every_call(() => Ticket { number: 1 })}")
   Console.print("{use_every_call(() => u8(1))}")
@@ -53,4 +54,4 @@ fn main() {
 END
 
 stet prove --time-limit none
-test "$(stet run src/main.stet | xargs)" = "1 2 53 53 53"
+test "$(stet run src/main.stet | xargs)" = "1 2 ( ) 53 53 53"
