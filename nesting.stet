@@ -325,6 +325,7 @@ pub fn Sequence.unmatched(self, span: Span) -> List<Size> {
   lowest = @buffer.lowest(start, end)
   var found = List<Size>()
   if @buffer.is_known_above(start, end, lowest) {
+    // Every bracket here finds its partner on the way down to those gaps.
     proof rules.none_is_unmatched(@kinds(), start, end, @level_of(lowest))
     return found
   }
@@ -332,8 +333,11 @@ pub fn Sequence.unmatched(self, span: Span) -> List<Size> {
   // A stray closer goes lower than every gap before it.
   spec floor = @level_of(lowest) - 1
   lowest_before = @buffer.lowest(0, start)
+
+  // None is missed by starting at that height.
   proof rules.none_is_reached(@kinds(), start, end, @level_of(lowest_before), floor)
   for height in reverse lowest..lowest_before {
+    // The closers that fall to the heights done so far have been found.
     invariant rules.lists_unmatched(@kinds(), start, end, found, @level_of(height) - 1, floor)
     invariant cost.steps() <= @searches(2 + found.size)
 
@@ -346,6 +350,7 @@ pub fn Sequence.unmatched(self, span: Span) -> List<Size> {
   prove rules.lists_unmatched(@kinds(), start, end, found, floor, floor)
   lowest_after = @buffer.lowest(end, @size())
   for height in lowest..lowest_after {
+    // So have the openers that rise from them, with a search for each.
     invariant rules.lists_unmatched(@kinds(), start, end, found, floor, @level_of(height) - 1)
     invariant cost.steps() <= @searches(3 + found.size)
 
@@ -354,6 +359,7 @@ pub fn Sequence.unmatched(self, span: Span) -> List<Size> {
     found.push(opener)
   }
 
+  // None is missed by stopping at that height.
   proof rules.all_are_reached(
     @kinds(),
     start,
@@ -386,6 +392,8 @@ pub fn Sequence.grow(self, selection: Span) -> Span {
   // Pairs nest, so reaching the farthest partner on a side takes in the others, and separates no
   // new pair.
   grown = Span { start: @reach_back(start, lowest), end: @reach_forward(end, lowest) }
+
+  // The result is enough, and each end that moved had to.
   proof rules.nothing_crosses(@kinds(), grown.start, grown.end)
   proof if grown.start < start { rules.opener_is_needed(@kinds(), grown.start, start, end) }
   proof if grown.end > end { rules.closer_is_needed(@kinds(), grown.end - 1, start, end) }
@@ -473,6 +481,8 @@ pub fn Sequence.next_sibling(self, at: Int) -> Span? {
   gap = @item(at).end
   if gap == @size() { return none }
   next = @item(gap)
+
+  // An item that starts earlier is the pair that ends here.
   proof if next.start == gap { rules.items_are_whole(@kinds(), own.start, gap, next.end) }
   if next.start == gap { next } else { none }
 }
@@ -494,6 +504,8 @@ pub fn Sequence.previous_sibling(self, at: Int) -> Span? {
   gap = @item(at).start
   if gap == 0 { return none }
   previous = @item(gap - 1)
+
+  // An item that ends later is the pair that starts here.
   proof if previous.end == gap {
     rules.items_are_whole(@kinds(), previous.start, gap, own.end)
   }

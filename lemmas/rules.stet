@@ -138,11 +138,6 @@ pub proof fn unmatched_are_counted(kinds: [Kind]) {
 
   strays_are_counted(kinds, kinds.size)
   unclosed_are_counted(kinds, 0)
-  prove every end in 0..=kinds.size {
-    range_list(0, end).count(at => is_unmatched(kinds, at))
-      == range_list(0, end).count(at => is_stray(kinds, at))
-        + range_list(0, end).count(at => is_unclosed(kinds, at))
-  }
 }
 
 // `found` is, in order, a span's stray closers that stay above one level, and its unclosed openers
@@ -215,12 +210,6 @@ pub proof fn stray_is_next(
   require level(kinds, closer + 1) == target, never_below(kinds, 0, closer, target + 1)
   claim lists_unmatched(kinds, start, end, found + [closer], target - 1, floor)
 
-  prove is_stray(kinds, closer)
-  prove every at in start..end {
-    is_reached(kinds, at, target - 1, floor)
-      == (at == closer or is_reached(kinds, at, target, floor))
-  }
-
   prove every at in found { at < closer } by { prove found.has(at) }
 }
 
@@ -238,14 +227,6 @@ pub proof fn unclosed_is_next(
   require lists_unmatched(kinds, start, end, found, floor, target - 1)
   require level(kinds, opener) == target, never_below(kinds, opener + 1, kinds.size, target + 1)
   claim lists_unmatched(kinds, start, end, found + [opener], floor, target)
-
-  prove is_unclosed(kinds, opener)
-  prove every at in start..end {
-    is_reached(kinds, at, floor, target)
-      == (at == opener or is_reached(kinds, at, floor, target - 1))
-  }
-
-  prove every at in found { at < opener } by { prove found.has(at) }
 }
 
 pub proof fn balance_by_levels(kinds: [Kind], start: Int, end: Int) {
@@ -256,13 +237,11 @@ pub proof fn balance_by_levels(kinds: [Kind], start: Int, end: Int) {
     == (level(kinds, end) == base and never_below(kinds, start, end, base))
 
   if not never_below(kinds, start, end, base) {
-    closer = first_drop(kinds, start, end, base - 1)
-    partner_by_levels(kinds, closer, start, end)
-    prove kinds[closer] == :closer
+    // The closer that first dips below the start has no partner in the span.
+    partner_by_levels(kinds, first_drop(kinds, start, end, base - 1), start, end)
   } else if level(kinds, end) > base {
     opener = last_rise(kinds, start, end, base)
     partner_by_levels(kinds, opener, start, end)
-    prove kinds[opener] == :opener
   } else {
     prove every at in start..end {
       kinds[at] == :plain or has_partner_in(kinds, at, start, end)
@@ -314,19 +293,12 @@ pub proof fn pair_is_whole(kinds: [Kind], opener: Int, closer: Int) {
   require is_pair(kinds, opener, closer)
   claim separates_no_pair(kinds, opener + 1, closer)
     and separates_no_pair(kinds, opener, closer + 1)
-
-  nothing_crosses(kinds, opener + 1, closer)
-  nothing_crosses(kinds, opener, closer + 1)
 }
 
 // Two items that touch separate no pair.
 pub proof fn items_are_whole(kinds: [Kind], start: Int, middle: Int, end: Int) {
   require is_item(kinds, start, middle), is_item(kinds, middle, end)
   claim separates_no_pair(kinds, start, end)
-
-  if is_pair(kinds, start, middle - 1) { pair_is_whole(kinds, start, middle - 1) }
-  if is_pair(kinds, middle, end - 1) { pair_is_whole(kinds, middle, end - 1) }
-  prove separates_no_pair(kinds, start, middle) and separates_no_pair(kinds, middle, end)
 }
 
 // Wrapping raises the span's gaps by one level, and leaves the others as they were.

@@ -131,7 +131,6 @@ inline fn Buffer.append_typed(edit self, kind: Kind, take value: T) {
   @size += 1
   @window.push(kind)
   prove @kinds() == @window.kinds
-  proof levels_around(@kinds(), was.kinds(), gap, 1)
 }
 
 // The closers ahead pair up with the openers that are open at the cursor, and the rest of whichever
@@ -208,9 +207,7 @@ pub inline fn Buffer.remove(edit self, at: Size) -> Token<T> {
   @size -= 1
   @tokens = proof_only(@tokens.without(at))
   token = Token { kind: @window.pop(), value: @typed.pop() else never }
-  prove @kinds() == @window.kinds
   proof levels_around(was.kinds(), @kinds(), at, 1)
-  prove @is_consistent()
   prove @front() == was.front()[..at] and @back() == was.back()
   token
 }
@@ -276,10 +273,6 @@ fn Buffer.settle(edit self) {
   claim @tree_height() <= (old self).tree_height() + 1
   claim cost.steps() <= 27_000 * (old self).tree_height()
 
-  proof if @window.is_open() {
-    marks_unfold(@mark, @earlier_marks, @typed.size, @front(), @back(), @ahead)
-  }
-
   if not @typed.is_empty() {
     start = @typed_start()
     run = Leaf.of(@typed.take(), @window.levels_from(start))
@@ -288,7 +281,6 @@ fn Buffer.settle(edit self) {
     @earlier_marks.clear()
   }
 
-  prove identical(@root.tokens(), @tokens)
   @window.close()
 }
 
@@ -342,7 +334,6 @@ inline fn Buffer.mark_cursor(edit self, lowest_before: Int, lowest: Int) {
   proof front_has_levels(@kinds(), gap)
   proof @ahead.is_true_of(@kinds(), gap)
   prove @mark.describes(@front(), @back(), @ahead)
-  proof unfold are_marks(@mark, @earlier_marks, 0, @front(), @back(), @ahead)
 }
 
 inline fn Buffer.typed_start(self) -> Int { @window.cursor - @typed.size }
@@ -373,7 +364,6 @@ pub fn Buffer.value(self, at: Size) -> read T {
 
   if @typed_start() <= at < @window.cursor { return @typed[at - @typed_start()] }
   place = search.locate(@root, @in_tree(at))
-  prove identical(place.leaves[place.slot].tokens()[place.at], @tokens[at])
   place.leaf().values[place.at]
 }
 
@@ -497,7 +487,6 @@ pub fn Buffer.first_at(self, start: Size, height: Height) -> Size? {
     return gap
   }
 
-  prove never_below(@kinds(), start, max(start, @window.end), target + 1)
   beyond = max(start, @window.end) - @typed.size
   found = search.first_at(@root, beyond, height - @typed_net())
   proof @floor_beyond(beyond, (found else @root.tokens().size + 1) - 1, target - @typed_net() + 1)
@@ -514,11 +503,6 @@ pub fn Buffer.last_at(self, end: Size, height: Height) -> Size? {
   proof @tree_has_levels()
   if end > @window.end {
     found = search.last_at(@root, end - @typed.size, height - @typed_net())
-    proof @floor_beyond(
-      max((found else -1) + 1, @window.end - @typed.size),
-      end - @typed.size,
-      target - @typed_net() + 1,
-    )
     if found is some(gap) and gap + @typed.size >= @window.end { return gap + @typed.size }
   }
 
@@ -547,15 +531,10 @@ pub fn Buffer.lowest(self, start: Size, end: Size) -> Int {
     least = min(least, search.lowest(@root, start, min(end, @window.start)))
   }
 
-  prove if start <= @window.end {
-    is_lowest(@kinds(), start, min(end, @window.end), @bottom() + least)
-  }
-
   if end > @window.end {
     from = max(start, @window.end) - @typed.size
     beyond = search.lowest(@root, from, end - @typed.size)
     proof @floor_beyond(from, end - @typed.size, @bottom() + beyond)
-    proof @floor_beyond(from, end - @typed.size, @bottom() + beyond + 1)
     least = min(least, beyond + @typed_net())
   }
 

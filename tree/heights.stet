@@ -49,17 +49,7 @@ pub simd fn Heights.of(size: u8, levels: [i16]) -> Heights {
     lowest = min(lowest, if i16(gap) <= last { here } else { i16.max_value() })
   }
 
-  prove every gap in 0..=Int(size) { levels[gap] - lowest <= size } by {
-    prove every other in 0..=Int(size) { levels[gap] - levels[other] <= size } by {
-      steps_are_short(levels.map(each => Int(each)), size, min(gap, other), max(gap, other))
-    }
-  }
-
   for gap in 0..gaps {
-    invariant every done in 0..gap {
-      of_gap[done] == if done <= size { levels[done] - lowest } else { unused }
-    }
-
     height = levels[gap] - lowest
     of_gap[gap] = u8(if i16(gap) <= last { height } else { i16(unused) })
   }
@@ -133,10 +123,6 @@ pub inline fn Heights.lowest(self, start: u8, end: u8) -> u8 {
     invariant every lane in 0..row_size { lows[lane] == @lane_low(start, end, lane, row) }
 
     for lane in 0..row_size {
-      invariant every other in 0..row_size {
-        lows[other] == @lane_low(start, end, other, row + Int(other < lane))
-      }
-
       gap = u8(row * row_size + lane)
       lows[lane] =
         min(lows[lane], if (start <= gap) & (gap <= end) { @of_gap[gap] } else { unused })
@@ -155,8 +141,6 @@ pub inline fn Heights.lowest(self, start: u8, end: u8) -> u8 {
     prove lowest <= lows[gap % row_size]
   }
 
-  prove lowest == unused or any gap in Int(start)..=Int(end) { lowest == @height(gap) }
-  prove lowest <= @height(start)
   lowest
 }
 
@@ -167,17 +151,12 @@ pub inline fn Heights.first_at(self, start: u8, height: u8) -> Int? {
 
   var first = gaps
   for row in reverse 0..rows {
-    invariant first == gaps or (start <= first < gaps and @height(first) == height)
     invariant every gap in max(Int(start), row * row_size)..first { @height(gap) != height }
 
     hits = masks.bitmask_x64(lane => {
       gap = u8(row * row_size + lane)
       (@of_gap[gap] == height) & (gap >= start)
     })
-
-    prove every gap in row * row_size..(row + 1) * row_size {
-      has_bit(hits, gap - row * row_size) == (@height(gap) == height and gap >= start)
-    }
 
     found = row * row_size + hits.trailing_zeros()
     first = if hits == 0 { first } else { found }
@@ -193,17 +172,12 @@ pub inline fn Heights.last_at(self, end: u8, height: u8) -> Int? {
 
   var last = -1
   for row in 0..rows {
-    invariant last == -1 or (0 <= last <= end and @height(last) == height)
     invariant every gap in last + 1..min(end + 1, row * row_size) { @height(gap) != height }
 
     hits = masks.bitmask_x64(lane => {
       gap = u8(row * row_size + lane)
       (@of_gap[gap] == height) & (gap <= end)
     })
-
-    prove every gap in row * row_size..(row + 1) * row_size {
-      has_bit(hits, gap - row * row_size) == (@height(gap) == height and gap <= end)
-    }
 
     proof highest_bit(hits)
     found = row * row_size + row_size - 1 - hits.leading_zeros()
@@ -229,23 +203,11 @@ pub simd fn Heights.insert(edit self, size: u8, at: u8, more: Heights, count: u8
   spec was = self
   proof was.stays_near(size, at)
   proof more.is_low(count)
-  proof was.is_low(size)
   end = at + count
   @of_gap.copy_items(at, end, Int(size - at) + 1)
   @of_gap[Int(at) + 1..Int(end) + 1].copy_from(more.of_gap[1..Int(count) + 1])
-  prove every gap in 0..=size + count {
-    @height(gap)
-      == if gap <= at {
-        was.height(gap)
-      } else if gap <= end {
-        more.height(gap - at)
-      } else {
-        was.height(gap - count)
-      }
-  }
 
   @raise(size + count, at, end, [-lowest, floor - lowest, added.net - lowest])
-  prove every gap in 0..=size + count { @height(gap) == was.joined(at, more, count, gap) - lowest }
   proof was.insertion_is_sound(size, at, more, count, lowest, self)
 }
 
@@ -263,12 +225,8 @@ pub simd fn Heights.remove(edit self, size: u8, start: u8, end: u8) {
   proof was.stays_near(size, start)
   proof was.stays_near(size, end)
   @of_gap.copy_items(Int(end) + 1, Int(start) + 1, size - end)
-  prove every gap in 0..=size - (end - start) {
-    @height(gap) == was.height(if gap <= start { gap } else { gap + (end - start) })
-  }
 
   @raise(size - (end - start), start, start, [-lowest, 0, -net - lowest])
-  prove every gap in 0..=size - (end - start) { @height(gap) == was.cut(start, end, gap) - lowest }
   proof was.removal_is_sound(size, start, end, lowest, self)
 }
 
@@ -289,16 +247,10 @@ inline fn Heights.raise(edit self, size: u8, start: u8, end: u8, changes: [Int; 
     invariant @is_raised_until(old self, size, start, end, changes, row * row_size)
 
     for lane in 0..row_size {
-      invariant @is_raised_until(old self, size, start, end, changes, row * row_size + lane)
-
       gap = u8(row * row_size + lane)
       up = if gap <= start { front_up } else if gap <= end { middle_up } else { back_up }
       down = if gap <= start { front_down } else if gap <= end { middle_down } else { back_down }
-      prove Int(up) - down == change_at(gap, start, end, changes) and min(up, down) == 0
-      prove @height(gap) == (old self).height(gap)
-      spec was = self
       @of_gap[gap] = if gap <= size { @of_gap[gap] + up - down } else { unused }
-      prove every other in 0..gaps { other == gap or @height(other) == was.height(other) }
     }
   }
 }

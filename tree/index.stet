@@ -99,11 +99,6 @@ pub inline fn Index.update(edit self, slot: Int, before: Summary, after: Summary
   var lowest = 0
   if (net | sunk) != 0 {
     for other in 0..capacity {
-      invariant every each in 0..capacity {
-        @floors[each]
-          == was.floors[each] + if each < other { shift(each, slot, before, after) } else { 0 }
-      }
-
       @floors[other] += if other > slot { net } else if other == slot { sunk } else { 0 }
     }
 
@@ -162,8 +157,6 @@ pub fn Index.divide(
   @floors[slot] = height + left.lowest
   @floors[slot + 1] = height + left.net + right.lowest
   proof @is_division(whole, parts.with_item_at(slot, both), slot, left, right)
-  prove parts.with_item_at(slot, both)[..slot] == parts[..slot]
-  prove parts.with_item_at(slot, both)[slot + 1..] == parts[slot + 1..]
 }
 
 // Finds the child that has the token after a gap. The last gap belongs to the last child.
@@ -173,7 +166,6 @@ pub inline fn Index.slot_at(self, gap: Int) -> Int {
   claim result == capacity - 1 or gap < @starts[result + 1]
 
   later = slots_where(slot => @starts[slot] > gap)
-  proof ones_at_top(later)
   capacity - 1 - later.count_ones()
 }
 
@@ -185,7 +177,6 @@ pub inline fn Index.first_reaching(self, after: Int, height: Int) -> Int? {
 
   above = slots_where(slot => @floors[slot] > height)
   later = u64(~above) >> (after + 1)
-  proof first_zero_after(above, after, later)
   if later == 0 { none } else { after + 1 + later.trailing_zeros() }
 }
 
@@ -209,13 +200,7 @@ pub inline fn Index.lowest(self, first: Int, last: Int) -> Int {
 
   var lows = [far; row_size]
   for row in 0..rows {
-    invariant every lane in 0..row_size { lows[lane] == @lane_low(first, last, lane, row) }
-
     for lane in 0..row_size {
-      invariant every other in 0..row_size {
-        lows[other] == @lane_low(first, last, other, row + Int(other < lane))
-      }
-
       slot = row * row_size + lane
       lows[lane] =
         min(lows[lane], if (first <= slot) & (slot <= last) { @floors[slot] } else { far })
@@ -223,16 +208,7 @@ pub inline fn Index.lowest(self, first: Int, last: Int) -> Int {
   }
 
   var lowest = far
-  for lane in 0..row_size {
-    invariant lowest <= far and every done in 0..lane { lowest <= lows[done] }
-    invariant lowest == far or any done in 0..lane { lowest == lows[done] }
-
-    lowest = min(lowest, lows[lane])
-  }
-
-  prove every slot in max(first, 0)..min(last + 1, capacity) { lowest <= @floors[slot] } by {
-    prove lowest <= lows[slot % row_size]
-  }
+  for lane in 0..row_size { lowest = min(lowest, lows[lane]) }
 
   lowest
 }

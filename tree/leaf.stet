@@ -46,7 +46,6 @@ pub fn leaves_of<T: Owned>(take tokens: List<Token<T>>) -> List<Leaf<T>> {
 
   // Working from the end reads the list just once, since that's where an item can be moved out.
   for slot in reverse 0..count {
-    invariant leaves.size == count and are_small(levels)
     invariant identical(tokens, all[..min(slot * fill, all.size)])
     invariant identical(tokens_in(leaves[slot..]), all[tokens.size..])
     invariant every done in slot..count - 1 { leaves[done].values.size == fill }
@@ -76,7 +75,6 @@ pub fn leaves_of<T: Owned>(take tokens: List<Token<T>>) -> List<Leaf<T>> {
     values.reverse()
     spec later = leaves[slot + 1..]
     leaves[slot] = Leaf.of(values, levels)
-    prove identical(leaves[slot].tokens(), all[first..first + size])
     prove identical(leaves[slot..], [leaves[slot]] + later)
   }
 
@@ -137,7 +135,6 @@ pub fn Leaf.insert_one(edit self, at: u8, take token: Token<T>) -> Leaf<T>? {
   claim @has_inserted(old self, at, [token], result)
   claim cost.steps() <= 11_000
 
-  spec kind = token.kind
   one = Heights.of_one(token.kind)
   if @size() == capacity {
     return @insert(at, Leaf { values: [take token.value], heights: one })
@@ -146,8 +143,6 @@ pub fn Leaf.insert_one(edit self, at: u8, take token: Token<T>) -> Leaf<T>? {
   @heights.insert(@size(), at, one, 1)
   @values.reserve_exact(1)
   @values.insert(at, take token.value)
-  prove @heights.is_sound(@values.size)
-  prove @kinds() == (old self).kinds()[..at] + [kind] + (old self).kinds()[at..]
   none
 }
 

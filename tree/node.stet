@@ -238,7 +238,6 @@ pub fn remove<T: Owned>(edit root: Branch<T>, start: Int, end: Int) -> List<Toke
 
   var removed = List<Token<T>>()
   if start == end { return removed }
-  proof root.summary_is_true()
   removed.reserve_exact(end - start)
   root.remove(start, end, edit removed)
   spec left = root.tokens()
@@ -339,11 +338,9 @@ inline fn cut_leaves<T: Owned>(
   for slot in first..last + 1 {
     spec reached = tokens_in(was[..slot]).size
 
-    invariant is_same_outside(leaves, was, first, slot) and reached <= all.size
     invariant slot == first or start < reached
     invariant identical(tokens_in(leaves[..slot]), cut_from(all, start, end, reached))
     invariant identical(removed, old removed + all[start..max(start, min(end, reached))])
-    invariant every done in first + 1..min(slot, last) { leaves[done].tokens().size == 0 }
     invariant leaves[first].values.size <= was[first].values.size
     invariant if end == start + 1 { first == last and cost.steps() <= 3500 * (slot - first) }
 
@@ -400,13 +397,9 @@ inline fn cut_branches<T: Owned>(
   for slot in first..last + 1 {
     spec reached = tokens_under(was[..slot]).size
 
-    invariant is_same_outside(branches, was, first, slot) and reached <= all.size
-    invariant are_level(branches, height_of(was))
     invariant slot == first or start < reached
     invariant identical(tokens_under(branches[..slot]), cut_from(all, start, end, reached))
     invariant identical(removed, old removed + all[start..max(start, min(end, reached))])
-    invariant every done in first + 1..min(slot, last) { branches[done].tokens().size == 0 }
-    invariant branches[first].tokens().size <= was[first].tokens().size
     invariant if end == start + 1 and was.size > 1 {
       first == last
         and branches[first].children.count() > 1
@@ -455,8 +448,6 @@ fn merge_leaves<T: Owned>(edit leaves: List<Leaf<T>>) {
 
   var slot = 0
   while slot < leaves.size and leaves.size > 1 {
-    invariant 0 <= slot <= leaves.size and 0 < leaves.size <= (old leaves).size
-    invariant identical(tokens_in(leaves), tokens_in(old leaves))
     invariant full_leaves(old leaves) <= full_leaves(leaves)
     invariant every done in 0..slot { not is_underfull(leaves[done]) }
     invariant if (old leaves).size <= 2 * index.capacity {
@@ -608,10 +599,10 @@ fn split<T: Owned>(take children: Children<T>) -> List<Branch<T>> {
   // keep the memory of a large paste.
   for piece in reverse 0..children.count().ceil_div(index.capacity) {
     invariant identical(children.tokens() + tokens_under(pieces.reversed()), was.tokens())
-    invariant pieces.size + piece == was.count().ceil_div(index.capacity)
+
+    // Each piece that's still to be cut will be at least half full.
     invariant 16 * piece <= children.count() <= 32 * piece
     invariant children.are_balanced() and (piece == 0 or children.height() == was.height())
-    invariant are_level(pieces, was.height()) and are_filled(pieces)
     invariant cost.steps() <= 90 * (was.count() - children.count())
 
     proof widths_are_even(children.count(), piece + 1)

@@ -64,7 +64,6 @@ pub simd fn survey<T: Owned>(root: Branch<T>, gap: Size) -> (Place<T>, Int, Int)
     level(root.kinds(), first + at) == root.bottom() + place.leaf_floor() + leaf.heights.height(at)
   }
 
-  prove is_lowest(root.kinds(), first, gap, root.bottom() + leaf_before)
   prove is_lowest(root.kinds(), gap, first + leaf.values.size, root.bottom() + leaf_after)
   (place, min(before, leaf_before), min(after, leaf_after))
 }
@@ -88,7 +87,6 @@ inline fn descend<T: Owned>(root: Branch<T>, gap: Size, measures: Bool) -> (Plac
 
   var branch: read Branch<T> = root, at: Int = gap, floor = 0, before = far, after = far
   loop {
-    invariant is_below(branch, root, gap - at, floor) and 0 <= at <= branch.tokens().size
     invariant at < branch.tokens().size or gap == root.tokens().size
     invariant if measures {
       are_least_outside(root, gap - at, gap - at + branch.tokens().size, before, after)
@@ -100,7 +98,6 @@ inline fn descend<T: Owned>(root: Branch<T>, gap: Size, measures: Bool) -> (Plac
     slot = branch.slot_at(at)
     spec first = gap - at
     proof floor_is_small(branch, root, first, floor, slot)
-    proof child_lies_in_root(branch, root, first, floor, slot)
     if measures {
       earlier = least_floor(branch, 0, slot - 1)
       later = least_floor(branch, slot + 1, index.capacity - 1)
@@ -195,7 +192,6 @@ inline fn first_in_leaf<T: Owned>(leaf: Leaf<T>, start: u8, height: u8) -> Int? 
 
   found = leaf.heights.first_at(start, height)
   proof leaf.heights.are_levels(leaf.values.size)
-  proof stays_above(leaf.kinds(), start, (found else leaf.values.size + 1) - 1, target)
   found
 }
 
@@ -219,7 +215,6 @@ pub simd fn last_at<T: Owned>(branch: Branch<T>, end: Int, height: Int) -> Int? 
   reaching = branch.index.last_reaching(slot, height)
   spec first = (reaching else -1) + 1
   proof if first < slot { branch.floors_hold(first, slot, height + 1) }
-  prove never_below(branch.kinds(), branch.start(first), end, branch.bottom() + height + 1)
   earlier = try reaching
   proof branch.floor_is_reached(earlier)
   proof branch.children_are_in_order(slot, earlier)
@@ -286,13 +281,10 @@ pub simd fn lowest<T: Owned>(branch: Branch<T>, start: Int, end: Int) -> Int {
 
   // A child at either end only has to be entered if it goes lower than those that are covered.
   var least = least_floor(branch, first + Int(start > 0), last - Int(end < branch.size()))
-  prove least == far or not never_below(branch.kinds(), start, end, branch.bottom() + least + 1)
   if branch.index.floors[first] < least {
     least = min(least, lowest_in_child(branch, first, start, branch.index.starts[first + 1]))
   }
 
-  prove not never_below(branch.kinds(), start, end, branch.bottom() + least + 1)
-  prove never_below(branch.kinds(), start, branch.start(last), branch.bottom() + least)
   if branch.index.floors[last] < least {
     least = min(least, lowest_in_child(branch, last, branch.index.starts[last], end))
   }

@@ -83,26 +83,11 @@ pub simd fn Window.fill<T: Owned>(
   if slot > 0 {
     earlier = leaves[slot - 1].size()
     proof place.leaf_has_levels(root, slot - 1, first - earlier)
-    prove level(kinds, first) - root.bottom()
-      == place.floor + index.floors[slot - 1] + leaves[slot - 1].heights.height(earlier)
     copy_heights(leaves[slot - 1].heights, index.floors[slot - 1] - origin, edit @before, row_size)
   }
 
-  prove every each in first - earlier..first {
-    @before[row_size + each - (first - earlier)] == level(kinds, each) - level(kinds, gap)
-  }
-
   copy_heights(leaf.heights, index.floors[slot] - origin, edit @before, row_size + earlier)
-  prove copies(
-    @before,
-    row_size - (first - earlier),
-    kinds,
-    first - earlier,
-    gap,
-    -level(kinds, gap),
-  )
   copy_heights(leaf.heights, index.floors[slot] - origin, edit @after, row_size)
-  prove copies(@after, row_size - first, kinds, gap, first + leaf.values.size, -level(kinds, gap))
   if slot + 1 < leaves.size {
     later = leaves[slot + 1].size()
     proof place.leaf_has_levels(root, slot + 1, first + leaf.values.size)
@@ -114,14 +99,6 @@ pub simd fn Window.fill<T: Owned>(
     )
   }
 
-  prove copies(
-    @after,
-    row_size - first,
-    kinds,
-    gap,
-    first + leaf.values.size + later,
-    -level(kinds, gap),
-  )
   (@start, @cursor, @end) = (gap - at - earlier, gap, gap - at + leaf.size() + later)
   (@height, @base, @resume) = (place.height(), place.height(), row_size + Int(at))
   @kinds = proof_only(kinds)
@@ -134,11 +111,7 @@ inline fn copy_heights(heights: Heights, floor: Int, edit side: [i16], first: In
   claim if are_small(old side) { are_small(side) }
 
   for row in 0..gaps / row_size {
-    invariant is_copied(side, old side, heights, floor, first, row * row_size)
-
     for lane in 0..row_size {
-      invariant is_copied(side, old side, heights, floor, first, row * row_size + lane)
-
       gap = row * row_size + lane
       side[first + gap] = i16(floor) + i16(heights.at(u8(gap)))
     }
@@ -169,14 +142,12 @@ pub inline fn Window.pop(edit self) -> Kind {
   claim @start == old @start and @cursor == old @cursor - 1 and @base == old @base
   claim @height == old @height - result.step
 
-  spec was = self
   at = @index_before(@cursor) - 1
   @cursor -= 1
   @end -= 1
   after = @height
   @height = @base + @before[at]
   @kinds = proof_only(@kinds.without(@cursor))
-  proof levels_around(was.kinds, @kinds, @cursor, 1)
   kind_between(@height, after)
 }
 
@@ -199,7 +170,6 @@ pub inline fn Window.kind(self, at: Size) -> Kind {
   proved require @start <= at < @end
   claim result == @kinds[at]
 
-  prove level(@kinds, at + 1) - level(@kinds, at) == @kinds[at].step
   if at < @cursor {
     kind_between(@before[@index_before(at)], @before[@index_before(at) + 1])
   } else {
@@ -213,8 +183,6 @@ pub fn Window.levels_from(self, gap: Size) -> [i16] {
   claim result.size == gaps and are_small(result)
   claim every at in 0..min(@cursor - gap, gaps - 1) {
     result[at + 1] - result[at] == @kinds[gap + at].step
-  } by {
-    prove level(@kinds, gap + at + 1) - level(@kinds, gap + at) == @kinds[gap + at].step
   }
 
   @before[@index_before(gap)..][..gaps]
@@ -226,18 +194,13 @@ pub simd fn Window.write_kinds(self, start: Size, edit kinds: [Kind]) {
   claim kinds == @kinds[start..start + kinds.size]
 
   kinds_between(@before[@index_before(start)..@index_before(start) + kinds.size + 1], edit kinds)
-  prove every at in 0..kinds.size { kinds[at] == @kinds[start + at] } by {
-    prove level(@kinds, start + at + 1) - level(@kinds, start + at) == @kinds[start + at].step
-  }
 }
 
 // Finds the first gap from `start` to the window's end that's at a height, below `start`'s own.
 pub simd fn Window.first_at(self, start: Size, height: Height) -> Int? {
   spec target = @bottom() + height
   proved require @is_open(), @start <= start <= @end, target < level(@kinds, start)
-  claim is_first_at(@kinds, start, @end, target, result) by {
-    stays_above(@kinds, start, (result else @end + 1) - 1, target)
-  }
+  claim is_first_at(@kinds, start, @end, target, result)
 
   claim cost.steps() <= 4000
 
@@ -279,29 +242,11 @@ pub simd fn Window.lowest(self, start: Size, end: Size) -> Int {
   var least = Int.max_value()
   if start <= @cursor {
     low = lowest(@before, @index_before(start), @index_before(min(end, @cursor)))
-    proof lowest_of_copy(
-      @before,
-      row_size - @start,
-      @kinds,
-      start,
-      min(end, @cursor),
-      -@bottom() - @base,
-      low,
-    )
     least = @base + low
   }
 
   if end > @cursor {
     low = lowest(@after, @index_after(max(start, @cursor)), @index_after(end))
-    proof lowest_of_copy(
-      @after,
-      @resume - @cursor,
-      @kinds,
-      max(start, @cursor),
-      end,
-      -level(@kinds, @cursor),
-      low,
-    )
     least = min(least, @height + low)
   }
 
@@ -322,13 +267,10 @@ inline fn find(levels: [i16], first: Int, last: Int, sought: Int) -> Int? {
   wanted = try i16.of(sought)
   var at = first
   while at <= last {
-    invariant first <= at and every done in first..min(at, last + 1) { levels[done] != sought }
-    invariant cost.steps() <= 3 * (at - first)
     decreases last + row_size - at
 
     hits = matches(levels, at, wanted)
     if hits != 0 {
-      proof lowest_bit(hits)
       found = at + hits.trailing_zeros()
       return if found <= last { found - first } else { none }
     }
@@ -354,7 +296,6 @@ inline fn find_last(levels: [i16], first: Int, last: Int, sought: Int) -> Int? {
   var at = last
   while at >= first {
     invariant 0 <= at <= last and every done in at + 1..=last { levels[done] != sought }
-    invariant cost.steps() <= 3 * (last - at)
     decreases at
 
     hits = matches(levels, at + 1 - row_size, wanted)
@@ -391,22 +332,11 @@ inline fn lowest(levels: [i16], first: Int, last: Int) -> i16 {
   while at <= last {
     invariant first <= at and (at - first) % row_size == 0
     invariant are_lows(lows, levels, first, min(at, last + 1))
-    invariant cost.steps() <= 20 + 3 * (at - first)
     decreases last + row_size - at
 
     row = levels[at..at + row_size]
     left = i16(last - at)
-    spec was = lows
     for lane in 0..row_size {
-      invariant every other in 0..row_size {
-        lows[other]
-          == if other < lane and other <= left {
-            min(was[other], levels[at + other])
-          } else {
-            was[other]
-          }
-      }
-
       lows[lane] = min(lows[lane], if i16(lane) <= left { row[lane] } else { i16.max_value() })
     }
 
@@ -421,7 +351,6 @@ inline fn lowest(levels: [i16], first: Int, last: Int) -> i16 {
     least = min(least, lows[lane])
   }
 
-  prove least <= levels[first]
   least
 }
 

@@ -18,7 +18,6 @@ pub proof fn Buffer.tree_has_levels(self) {
 
   @root.summary_is_true()
   if @window.is_open() {
-    levels_around(@kinds(), @root.kinds(), @typed_start(), @typed.size)
     summary.levels_are_near(@kinds(), @typed_start(), @window.cursor)
   }
 }
@@ -105,9 +104,5 @@ proof fn Buffer.leaf_has_run(
   }
 
   prove identical(tokens_in(leaves), leaves[0].tokens() + tokens_in(leaves[1..]))
-  prove every at in 0..stop - first {
-    identical(leaves[0].tokens()[first + at], @tokens[gap + at])
-  } by {
-    prove identical(leaves[0].tokens()[first + at], tokens_in(leaves)[first + at])
-  }
+  prove every at in 0..stop - first { identical(leaves[0].tokens()[first + at], @tokens[gap + at]) }
 }

@@ -2,27 +2,14 @@
 
 part of heights
 
-proof fn steps_are_short(levels: [Int], size: Int, start: Int, end: Int) {
-  require 0 <= start <= end <= size < levels.size
-  require every at in 0..size { -1 <= levels[at + 1] - levels[at] <= 1 }
-  claim start - end <= levels[end] - levels[start] <= end - start
-  decreases end - start
-
-  if start < end { steps_are_short(levels, size, start, end - 1) }
-}
-
 pub proof fn Heights.stays_near(self, size: Int, gap: Int) {
   require @is_sound(size), 0 <= gap <= size
-  claim every other in 0..=size {
-    (@height(other) - @height(gap)).abs() <= (other - gap).abs()
-  } by {
-    steps_are_short(@of_gap.map(each => Int(each)), size, min(gap, other), max(gap, other))
-  }
+  claim every other in 0..=size { (@height(other) - @height(gap)).abs() <= (other - gap).abs() }
 }
 
 pub proof fn Heights.is_low(self, size: Int) {
   require @is_sound(size)
-  claim every gap in 0..=size { @height(gap) <= size } by { @stays_near(size, gap) }
+  claim every gap in 0..=size { @height(gap) <= size }
 }
 
 pub proof fn Heights.are_levels(self, size: Int) {
@@ -112,22 +99,6 @@ proof fn Heights.insertion_is_sound(
   prove every gap in 0..=count {
     after.height(at + gap) == @height(at) + more.height(gap) - more.height(0) - lowest
   }
-
-  prove every gap in at..=size {
-    after.height(gap + count) == @height(gap) + more.height(count) - more.height(0) - lowest
-  }
-
-  prove any gap in 0..=size + count { after.height(gap) == 0 }
-  prove every token in 0..size + count {
-    after.height(token + 1) - after.height(token)
-      == if token < at {
-        @height(token + 1) - @height(token)
-      } else if token < at + count {
-        more.height(token - at + 1) - more.height(token - at)
-      } else {
-        @height(token - count + 1) - @height(token - count)
-      }
-  }
 }
 
 // The same after a removal.
@@ -157,19 +128,4 @@ proof fn Heights.removal_is_sound(
 
   claim after.is_sound(left)
   claim after.kinds(left) == @kinds(size)[..start] + @kinds(size)[end..]
-
-  prove every gap in 0..=start { after.height(gap) == @height(gap) - lowest }
-  prove every gap in end..=size {
-    after.height(gap - (end - start)) == @height(gap) - @height(end) + @height(start) - lowest
-  }
-
-  prove any gap in 0..=left { after.height(gap) == 0 }
-  prove every token in 0..left {
-    after.height(token + 1) - after.height(token)
-      == if token < start {
-        @height(token + 1) - @height(token)
-      } else {
-        @height(token + (end - start) + 1) - @height(token + (end - start))
-      }
-  }
 }

@@ -29,14 +29,10 @@ pub proof fn marks_unfold(
         )
     }
   }
-
-  unfold are_marks(mark, earlier, count, front, back, ahead) 2
 }
 
 proof fn levels_before_last(front: [Kind], kind: Kind) {
-  claim every gap in 0..=front.size { level(front + [kind], gap) == level(front, gap) } by {
-    level_of_part(front + [kind], front, 0, gap)
-  }
+  claim every gap in 0..=front.size { level(front + [kind], gap) == level(front, gap) }
 
   claim level(front + [kind], front.size + 1) == level(front, front.size) + kind.step
 }
@@ -52,11 +48,7 @@ pub proof fn plain_keeps_marks(
   require are_marks(mark, earlier, count, front, back, ahead), 0 <= count <= front.size
   claim are_marks(mark, earlier, count + 1, front + [:plain], back, ahead)
 
-  marks_unfold(mark, earlier, count, front, back, ahead)
-  levels_before_last(front, :plain)
   prove mark.describes(front + [:plain], back, ahead)
-  prove (front + [Kind.plain])[..front.size] == front
-  unfold are_marks(mark, earlier, count + 1, front + [:plain], back, ahead)
 }
 
 // `next` is the mark after a bracket is typed, if its innermost opener is right.
@@ -94,17 +86,12 @@ pub proof fn bracket_adds_mark(
   marks_unfold(mark, earlier, count, front, back, ahead)
   levels_before_last(front, kind)
   prove next.describes(longer, back, ahead)
-  prove next.has_partner(longer, ahead)
-  prove longer[..front.size] == front and (earlier + [mark])[..earlier.size] == earlier
-  unfold are_marks(next, earlier + [mark], count + 1, longer, back, ahead)
 }
 
 // The levels before a gap are those of the tokens before it.
 pub proof fn front_has_levels(kinds: [Kind], cursor: Int) {
   require 0 <= cursor <= kinds.size
-  claim every gap in 0..=cursor { level(kinds[..cursor], gap) == level(kinds, gap) } by {
-    level_of_part(kinds, kinds[..cursor], 0, gap)
-  }
+  claim every gap in 0..=cursor { level(kinds[..cursor], gap) == level(kinds, gap) }
 }
 
 pub proof fn Ahead.is_true_of(self, kinds: [Kind], cursor: Int) {

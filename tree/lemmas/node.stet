@@ -75,23 +75,16 @@ proof fn pair_lies_at<T: Owned>(branches: [Branch<T>], slot: Int) {
       + branches[slot + 1].tokens()
       + tokens_under(branches[slot + 2..]),
   )
-
-  branch_lies_at(branches, slot)
-  branch_lies_at(branches, slot + 1)
 }
 
 proof fn leaves_are_in_order<T: Owned>(leaves: [Leaf<T>], first: Int, last: Int) {
   require 0 <= first <= last <= leaves.size
   claim tokens_in(leaves[..first]).size <= tokens_in(leaves[..last]).size
-
-  prove identical(leaves[..last], leaves[..first] + leaves[first..last])
 }
 
 proof fn branches_are_in_order<T: Owned>(branches: [Branch<T>], first: Int, last: Int) {
   require 0 <= first <= last <= branches.size
   claim tokens_under(branches[..first]).size <= tokens_under(branches[..last]).size
-
-  prove identical(branches[..last], branches[..first] + branches[first..last])
 }
 
 // A child's summary is true of its own tokens, and of their place among its parent's.
@@ -114,7 +107,6 @@ pub proof fn Children.child_is_summarized(self, slot: Int) {
     branches[slot].summary_is_true()
   }
 
-  prove identical(@tokens()[start..start + tokens.size], tokens)
   summary.summary_of_part(
     kinds_of(@tokens()),
     kinds_of(tokens),
@@ -174,7 +166,6 @@ pub proof fn Branch.summary_is_true(self) {
   count = @children.count()
   @child_is_indexed(count - 1)
   @children.child_is_summarized(count - 1)
-  prove @children.offset(count) == @tokens().size
   @floors_hold(0, count, 0)
   prove every slot in 0..count {
     not never_below(@kinds(), 0, @tokens().size, @index.floors[slot] + @index.summary.lowest + 1)
@@ -195,13 +186,6 @@ pub proof fn Branch.children_are_in_order(self, first: Int, last: Int) {
 
   prove every slot in 0..@children.count() { @index.starts[slot] == @children.offset(slot) } by {
     @child_is_indexed(slot)
-  }
-
-  if last < first {
-    @child_is_indexed(first)
-    @child_is_indexed(last)
-    if @children is :leaves(leaves) { leaves_are_in_order(leaves, last + 1, first) }
-    if @children is :branches(branches) { branches_are_in_order(branches, last + 1, first) }
   }
 }
 
@@ -236,8 +220,6 @@ proof fn leaves_replaced<T: Owned>(
     and identical(tokens_in(after), spliced(tokens_in(before), offset + start, offset + end, more))
   claim totals_of(after)
     == totals_of(before)[..slot] + totals_of(pieces) + totals_of(before)[slot + 1..]
-
-  leaf_lies_at(before, slot)
 }
 
 proof fn branch_replaced<T: Owned>(
@@ -259,7 +241,6 @@ proof fn branch_replaced<T: Owned>(
       spliced(tokens_under(before), offset + start, offset + end, more),
     )
 
-  branch_lies_at(before, slot)
   branch_lies_at(after, slot)
 }
 
@@ -305,10 +286,7 @@ proof fn empty_leaves_dropped<T: Owned>(leaves: [Leaf<T>], first: Int, last: Int
   )
   decreases last
 
-  if last > first + 1 {
-    empty_leaves_dropped(leaves, first, last - 1)
-    prove identical(leaves[last - 1..], [leaves[last - 1]] + leaves[last..])
-  }
+  if last > first + 1 { empty_leaves_dropped(leaves, first, last - 1) }
 }
 
 proof fn empty_branches_dropped<T: Owned>(branches: [Branch<T>], first: Int, last: Int) {
@@ -343,20 +321,12 @@ proof fn other_leaves_are_full<T: Owned>(leaves: [Leaf<T>], slot: Int) {
   require 0 <= slot < leaves.size,
     every other, leaf in leaves { other == slot or not is_underfull(leaf) }
   claim full_leaves(leaves) >= leaves.size - 1
-
-  prove identical(leaves, leaves[..slot] + [leaves[slot]] + leaves[slot + 1..])
-  prove full_leaves(leaves[..slot]) == slot
-  prove full_leaves(leaves[slot + 1..]) == leaves.size - slot - 1
 }
 
 proof fn other_branches_are_full<T: Owned>(branches: [Branch<T>], slot: Int) {
   require 0 <= slot < branches.size,
     every other, branch in branches { other == slot or not branch.is_underfull() }
   claim full_branches(branches) >= branches.size - 1
-
-  prove identical(branches, branches[..slot] + [branches[slot]] + branches[slot + 1..])
-  prove full_branches(branches[..slot]) == slot
-  prove full_branches(branches[slot + 1..]) == branches.size - slot - 1
 }
 
 proof fn full_leaves_remain<T: Owned>(
@@ -372,7 +342,6 @@ proof fn full_leaves_remain<T: Owned>(
 
   prove full_leaves(before[..slot]) == slot
   prove full_leaves(before[slot + 1..]) == before.size - slot - 1
-  prove full_leaves(pieces) > 0
 }
 
 // Two neighbors are replaced by leaves that have the same tokens.
@@ -424,8 +393,6 @@ proof fn Branch.is_large(self) {
   decreases (@children.height(), 1, 0)
 
   @children.are_large(8)
-  if @children is :leaves(leaves) { leaves_are_in_order(leaves, 8, leaves.size) }
-  if @children is :branches(branches) { branches_are_in_order(branches, 8, branches.size) }
 }
 
 // Each level of a tree multiplies its tokens by at least eight.
@@ -435,10 +402,7 @@ pub proof fn Branch.is_short(self) {
   spec height = @children.height()
   claim height == 1 or 16 * 8.power(height) <= @tokens().size
 
-  if @children is :branches(branches) {
-    @children.are_large(2)
-    branches_are_in_order(branches, 2, branches.size)
-  }
+  if @children is :branches(branches) { @children.are_large(2) }
 }
 
 proof fn Children.are_large(self, count: Int) {
@@ -448,10 +412,6 @@ proof fn Children.are_large(self, count: Int) {
 
   if count > 0 {
     @are_large(count - 1)
-    if self is :leaves(leaves) { leaf_lies_at(leaves, count - 1) }
-    if self is :branches(branches) {
-      branch_lies_at(branches, count - 1)
-      branches[count - 1].is_large()
-    }
+    if self is :branches(branches) { branches[count - 1].is_large() }
   }
 }

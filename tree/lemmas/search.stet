@@ -11,8 +11,6 @@ pub proof fn Place.leaf_has_levels(self, root: Branch<T>, slot: Int, start: Int)
       == @floor + @index.floors[slot] + leaf.heights.height(gap - start)
   } by {
     leaf.heights.are_levels(leaf.values.size)
-    prove lies_at(root.kinds(), leaf.kinds(), start)
-    level_of_part(root.kinds(), leaf.kinds(), start, gap - start)
   }
 }
 
@@ -35,8 +33,6 @@ proof fn child_has_level<T: Owned>(branch: Branch<T>, slot: Int, gap: Int) {
 
   branch.summary_is_true()
   branch.child_is_indexed(slot)
-  branch.children.child_is_summarized(slot)
-  level_of_part(branch.kinds(), kinds, start, gap)
   if branch.children is :leaves(leaves) { leaves[slot].heights.are_levels(kinds.size) }
 }
 
@@ -73,8 +69,6 @@ proof fn least_floor_is_true<T: Owned>(branch: Branch<T>, first: Int, last: Int,
     } by {
       branch.floor_is_reached(slot)
       branch.children_are_in_order(slot, first)
-      branch.children_are_in_order(end - 1, slot)
-      branch.floor_is_reached(first)
     }
   }
 }
@@ -123,7 +117,6 @@ proof fn child_lies_in_root<T: Owned>(
   claim root.bottom() + floor + branch.index.floors[slot]
     == level(root.kinds(), first) + branch.children.summaries()[slot].lowest
 
-  floor_is_small(branch, root, start, floor, slot)
   branch.child_is_indexed(slot)
   level_of_part(root.kinds(), branch.kinds(), start, branch.start(slot))
 }
@@ -188,7 +181,6 @@ proof fn least_outside_child<T: Owned>(
   )
 
   floor_is_small(branch, root, start, floor, slot)
-  branch.floor_is_reached(slot)
   lowest_of_part(
     root.kinds(),
     branch.kinds(),

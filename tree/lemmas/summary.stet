@@ -62,13 +62,6 @@ pub proof fn levels_are_near(kinds: [Kind], start: Int, end: Int) {
 pub proof fn true_summary_is_possible(summary: Summary, kinds: [Kind]) {
   require summary.describes(kinds)
   claim summary.is_possible()
-
-  prove every gap in 0..=kinds.size {
-    level(kinds, kinds.size) - 2 * level(kinds, gap) <= kinds.size
-  } by {
-    levels_are_near(kinds, 0, gap)
-    levels_are_near(kinds, gap, kinds.size)
-  }
 }
 
 // The level moves a step at a time, so it can't get below a target without being at it.
@@ -169,17 +162,9 @@ pub proof fn levels_around(whole: [Kind], rest: [Kind], at: Int, count: Int) {
   require rest == whole[..at] + whole[at + count..]
 
   spec net = level(whole, at + count) - level(whole, at)
-  claim every gap in 0..=at { level(whole, gap) == level(rest, gap) } by {
-    level_of_part(whole, whole[..at], 0, gap)
-    level_of_part(rest, whole[..at], 0, gap)
-  }
+  claim every gap in 0..=at { level(whole, gap) == level(rest, gap) }
 
-  claim every gap in at..=rest.size { level(whole, gap + count) == level(rest, gap) + net } by {
-    level_of_part(whole, whole[..at], 0, at)
-    level_of_part(rest, whole[..at], 0, at)
-    level_of_part(whole, whole[at + count..], at + count, gap - at)
-    level_of_part(rest, whole[at + count..], at, gap - at)
-  }
+  claim every gap in at..=rest.size { level(whole, gap + count) == level(rest, gap) + net }
 
   claim every gap in at + count..=whole.size { level(whole, gap) == level(rest, gap - count) + net }
 }

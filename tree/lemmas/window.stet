@@ -26,29 +26,6 @@ spec fn are_lows(lows: [i16; row_size], levels: [i16], first: Int, end: Int) -> 
     }
 }
 
-proof fn lowest_of_copy(
-  side: [i16],
-  offset: Int,
-  kinds: [Kind],
-  start: Int,
-  end: Int,
-  rise: Int,
-  low: Int,
-) {
-  require copies(side, offset, kinds, start, end, rise)
-  require every at in offset + start..=offset + end { low <= side[at] }
-  require any at in offset + start..=offset + end { low == side[at] }
-  claim is_lowest(kinds, start, end, low - rise)
-
-  prove every at in offset + start..=offset + end { side[at] == level(kinds, at - offset) + rise }
-}
-
-proof fn lowest_bit(bits: u32) {
-  require bits != 0
-  claim bits.trailing_zeros() < 32 and has_bit(bits, bits.trailing_zeros())
-  claim every k in 0..bits.trailing_zeros() { not has_bit(bits, k) }
-}
-
 proof fn highest_bit(bits: u32) {
   require bits != 0
   claim has_bit(bits, 31 - bits.leading_zeros())
