@@ -28,6 +28,16 @@ pub fn type_pair(edit code: Sequence<Word>, gap: Size) -> Size? {
   code.partner(gap)
 }
 
+// So do these, though the package's limits on steps don't allow for copying so large a value.
+pub fn retype(edit code: Sequence<[Int; 200]>, at: Size) {
+  require at < code.size()
+  claim terminates
+  claim code.size() == (old code).size()
+
+  token = code.remove(at)
+  code.insert(at, token.kind, token.value)
+}
+
 fn use_every_call<T: Owned>(make: fn() -> T) -> Int {
   var code = Sequence.of([Token { kind: :plain, value: make() }]), total = 0
   code.insert(0, :opener, make())
@@ -44,12 +54,15 @@ fn use_every_call<T: Owned>(make: fn() -> T) -> Int {
 }
 
 fn main() {
+  var large = Sequence.of([Token { kind: :plain, value: [0; 200] }])
+  retype(edit large, 0)
+
   var words = Sequence<Word>.new()
   Console.print("{type_pair(edit words, 0) else -1} {words.tokens(words.whole()).size}")
   words.each(words.whole(), (at, _, word) => if at > 1 { panic("too far") } else { Console.print(word.text) })
   Console.print("{use_every_call(() => Word { text: "x", weight: 0.5 })}")
   Console.print("{use_every_call(() => Ticket { number: 1 })}")
-  Console.print("{use_every_call(() => u8(1))}")
+  Console.print("{use_every_call(() => [0; 200])}")
 }
 END
 

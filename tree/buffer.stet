@@ -556,7 +556,7 @@ pub inline fn Buffer.is_known_above(self, start: Size, end: Size, lowest: Height
 
 pub spec fn Buffer.kinds(self) -> [Kind] { kinds_of(@tokens) }
 
-pub spec fn Buffer.tree_height(self) -> Int { @root.children.height() }
+pub spec fn Buffer.tree_height(self) -> Int { @root.children.tree_height() }
 
 // The level that heights are measured from.
 pub spec fn Buffer.bottom(self) -> Int { @root.bottom() }

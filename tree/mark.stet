@@ -5,8 +5,8 @@
 part lemmas/mark
 
 import ./summary {
-  Kind, first_of_part, floor_of_part, is_first_at, is_last_at, is_lowest, last_of_part, level,
-  level_of_part, lowest_of_part, shifted,
+  Kind, first_of_part, is_first_at, is_last_at, is_lowest, level, level_of_part, lowest_of_part,
+  shifted,
 }
 
 // What an editor asks after each keystroke. Only a bracket changes it.

@@ -8,7 +8,7 @@ part lemmas/node
 
 import cost
 import ./heights
-import ./index { Index, Parts, are_possible }
+import ./index { Index, Parts }
 import ./leaf { Leaf, Token, kinds_of, leaves_of, spliced, tokens_in }
 import ./summary { Kind, Summary, level, lies_at, max_size, never_below }
 
@@ -42,7 +42,7 @@ fn root_over<T: Owned>(take children: Children<T>) -> Branch<T> {
   proved require children.are_balanced(), children.can_top(), children.tokens().size <= max_size
   claim result.is_root() and identical(result.tokens(), children.tokens())
   claim if children.count() <= 2 * index.capacity {
-    result.children.height() <= children.height() + 1
+    result.children.tree_height() <= children.tree_height() + 1
   }
 
   claim cost.steps() <= 200 * children.count() + 500
@@ -52,7 +52,7 @@ fn root_over<T: Owned>(take children: Children<T>) -> Branch<T> {
     invariant identical(children.tokens(), (old children).tokens())
     invariant cost.steps() <= 200 * ((old children).count() - children.count())
     invariant if (old children).count() <= 2 * index.capacity {
-      children.height() <= (old children).height() + Int(children.count() <= 2)
+      children.tree_height() <= (old children).tree_height() + Int(children.count() <= 2)
     }
 
     decreases children.count()
@@ -78,8 +78,8 @@ pub fn Branch.size(self) -> Size { @index.summary.size }
 pub fn insert<T: Owned>(edit root: Branch<T>, gap: Int, take token: Token<T>) {
   proved require root.is_root(), 0 <= gap <= root.tokens().size < max_size
   claim root.is_root() and identical(root.tokens(), spliced((old root).tokens(), gap, gap, [token]))
-  claim root.children.height() <= (old root).children.height() + 1
-  claim cost.steps() <= 25_000 * (old root).children.height()
+  claim root.children.tree_height() <= (old root).children.tree_height() + 1
+  claim cost.steps() <= 25_000 * (old root).children.tree_height()
 
   root.insert(gap, :one(token))
   grow_taller(edit root)
@@ -90,8 +90,8 @@ pub fn insert_leaf<T: Owned>(edit root: Branch<T>, gap: Int, take more: Leaf<T>)
   proved require root.is_root(), 0 <= gap <= root.tokens().size <= max_size - more.tokens().size
   claim root.is_root()
     and identical(root.tokens(), spliced((old root).tokens(), gap, gap, more.tokens()))
-  claim root.children.height() <= (old root).children.height() + 1
-  claim cost.steps() <= 25_000 * (old root).children.height()
+  claim root.children.tree_height() <= (old root).children.tree_height() + 1
+  claim cost.steps() <= 25_000 * (old root).children.tree_height()
 
   root.insert(gap, :run(more))
   grow_taller(edit root)
@@ -102,10 +102,9 @@ simd fn Branch.insert(edit self, gap: Int, take more: More<T>) {
   claim identical(@tokens(), spliced((old self).tokens(), gap, gap, more.tokens()))
   claim @has_grown_from(old self)
   claim @children.count() <= (old self).children.count() + 1
-  claim cost.steps() <= 15_000 * @children.height()
-  decreases @children.height()
+  claim cost.steps() <= 15_000 * @children.tree_height()
+  decreases @children.tree_height()
 
-  spec was = self
   spec added = more.tokens()
   parts: Parts = proof_only(@children.summaries())
   slot = @slot_at(gap)
@@ -187,7 +186,7 @@ fn Branch.insert_leaves(edit self, gap: Int, take more: List<Leaf<T>>) {
   proved require more.size > 0 and not is_underfull(more[0])
   claim identical(@tokens(), spliced((old self).tokens(), gap, gap, tokens_in(more)))
   claim @has_grown_from(old self)
-  decreases @children.height()
+  decreases @children.tree_height()
 
   spec added = tokens_in(more)
   slot = @slot_at(gap)
@@ -221,7 +220,7 @@ fn grow_taller<T: Owned>(edit root: Branch<T>) {
   proved require root.children.can_top(), root.tokens().size <= max_size
   claim root.is_root() and identical(root.tokens(), (old root).tokens())
   claim if (old root).children.count() <= 2 * index.capacity {
-    root.children.height() <= (old root).children.height() + 1
+    root.children.tree_height() <= (old root).children.tree_height() + 1
   }
 
   claim cost.steps() <= 200 * (old root).children.count() + 1000
@@ -234,7 +233,7 @@ pub fn remove<T: Owned>(edit root: Branch<T>, start: Int, end: Int) -> List<Toke
   proved require root.is_root(), 0 <= start <= end <= root.tokens().size
   claim root.is_root() and identical(root.tokens(), spliced((old root).tokens(), start, end, []))
   claim identical(result, (old root).tokens()[start..end])
-  claim if end == start + 1 { cost.steps() <= 36_000 * (old root).children.height() }
+  claim if end == start + 1 { cost.steps() <= 36_000 * (old root).children.tree_height() }
 
   var removed = List<Token<T>>()
   if start == end { return removed }
@@ -244,10 +243,10 @@ pub fn remove<T: Owned>(edit root: Branch<T>, start: Int, end: Int) -> List<Toke
   while edit root.children is :branches(branches) and branches.size == 1 {
     invariant root.children.fit() and identical(root.tokens(), left)
     invariant if end == start + 1 {
-      cost.steps() <= 36_000 * (old root).children.height() - 500 * root.children.height()
+      cost.steps() <= 36_000 * (old root).children.tree_height() - 500 * root.children.tree_height()
     }
 
-    decreases root.children.height()
+    decreases root.children.tree_height()
 
     root = branches.remove(0)
   }
@@ -259,15 +258,14 @@ simd fn Branch.remove(edit self, start: Int, end: Int, edit removed: List<Token<
   proved require @children.fit(), 0 <= start < end <= @tokens().size
   claim identical(@tokens(), spliced((old self).tokens(), start, end, []))
   claim identical(removed, old removed + (old self).tokens()[start..end])
-  claim @children.fit() and @children.height() == (old self).children.height()
+  claim @children.fit() and @children.tree_height() == (old self).children.tree_height()
   claim if end == start + 1 and (old self).children.can_top() {
     @children.count() >= (old self).children.count() - 1
-      and cost.steps() <= 35_000 * @children.height()
+      and cost.steps() <= 35_000 * @children.tree_height()
   }
 
-  decreases (@children.height(), 1)
+  decreases (@children.tree_height(), 1)
 
-  spec was = self
   parts: Parts = proof_only(@children.summaries())
   first = @slot_at(start)
   last = @slot_at(end - 1)
@@ -276,7 +274,7 @@ simd fn Branch.remove(edit self, start: Int, end: Int, edit removed: List<Token<
   match edit @children {
     :leaves(leaves) => {
       before = leaves[first].summary()
-      cut_leaves(edit leaves, @index, first, last, start, end, edit removed)
+      cut_leaves(edit leaves, @index.starts, first, last, start, end, edit removed)
       if first == last and not is_underfull(leaves[first]) {
         prove totals_of(leaves) == parts.with_item_at(first, leaves[first].totals())
         return @index.update(first, before, leaves[first].summary(), parts)
@@ -289,7 +287,7 @@ simd fn Branch.remove(edit self, start: Int, end: Int, edit removed: List<Token<
     }
     :branches(branches) => {
       before = branches[first].summary()
-      cut_branches(edit branches, @index, first, last, start, end, edit removed)
+      cut_branches(edit branches, @index.starts, first, last, start, end, edit removed)
       if first == last and not branches[first].is_underfull() {
         proof branches[first].summary_is_true()
         prove summaries_of(branches) == parts.with_item_at(first, branches[first].index.summary)
@@ -309,7 +307,7 @@ simd fn Branch.remove(edit self, start: Int, end: Int, edit removed: List<Token<
 // Removes a range from the leaves that it lies in, which are those from `first` to `last`.
 inline fn cut_leaves<T: Owned>(
   edit leaves: List<Leaf<T>>,
-  index: Index,
+  starts: [Int; index.capacity],
   first: Int,
   last: Int,
   start: Int,
@@ -317,15 +315,12 @@ inline fn cut_leaves<T: Owned>(
   edit removed: List<Token<T>>,
 ) {
   spec all = tokens_in(old leaves)
-  proved require 0 <= first <= last < leaves.size <= 32, tokens_in(leaves).size <= max_size
-  proved require every slot in 0..leaves.size {
-    index.starts[slot] == tokens_in(leaves[..slot]).size
-  }
+  proved require 0 <= first <= last < leaves.size <= index.capacity,
+    tokens_in(leaves).size <= max_size
+  proved require every slot in 0..leaves.size { starts[slot] == tokens_in(leaves[..slot]).size }
 
-  claim if end == start + 1 { cost.steps() <= 4000 }
-
-  proved require index.starts[first] <= start < tokens_in(leaves[..first + 1]).size
-  proved require index.starts[last] < end <= tokens_in(leaves[..last + 1]).size,
+  proved require starts[first] <= start < tokens_in(leaves[..first + 1]).size
+  proved require starts[last] < end <= tokens_in(leaves[..last + 1]).size,
     start < end <= tokens_in(leaves).size
   proved require end > start + 1 or first == last
   claim is_same_outside(leaves, old leaves, first, last + 1)
@@ -333,6 +328,7 @@ inline fn cut_leaves<T: Owned>(
   claim identical(removed, old removed + all[start..end])
   claim every slot in first + 1..last { leaves[slot].tokens().size == 0 }
   claim leaves[first].values.size <= (old leaves)[first].values.size
+  claim if end == start + 1 { cost.steps() <= 4000 }
 
   spec was = leaves
   for slot in first..last + 1 {
@@ -345,7 +341,7 @@ inline fn cut_leaves<T: Owned>(
     invariant if end == start + 1 { first == last and cost.steps() <= 3500 * (slot - first) }
 
     if slot < last { leaves[slot + 1].prefetch() }
-    offset = index.starts[slot]
+    offset = starts[slot]
     proof leaf_lies_at(was, slot)
     proof if slot < last { leaves_are_in_order(was, slot + 1, last) }
     spec done = leaves[..slot]
@@ -362,7 +358,7 @@ inline fn cut_leaves<T: Owned>(
 // The same for branches.
 inline fn cut_branches<T: Owned>(
   edit branches: List<Branch<T>>,
-  index: Index,
+  starts: [Int; index.capacity],
   first: Int,
   last: Int,
   start: Int,
@@ -370,19 +366,16 @@ inline fn cut_branches<T: Owned>(
   edit removed: List<Token<T>>,
 ) {
   spec all = tokens_under(old branches)
-  proved require 0 <= first <= last < branches.size <= 32, tokens_under(branches).size <= max_size
+  proved require 0 <= first <= last < branches.size <= index.capacity,
+    tokens_under(branches).size <= max_size
   proved require are_level(branches, height_of(branches)),
     branches.size == 1 or are_filled(branches)
   proved require every slot in 0..branches.size {
-    index.starts[slot] == tokens_under(branches[..slot]).size
+    starts[slot] == tokens_under(branches[..slot]).size
   }
 
-  claim if end == start + 1 and branches.size > 1 {
-    branches[first].children.count() > 1 and cost.steps() <= 100 + 35_000 * height_of(branches)
-  }
-
-  proved require index.starts[first] <= start < tokens_under(branches[..first + 1]).size
-  proved require index.starts[last] < end <= tokens_under(branches[..last + 1]).size,
+  proved require starts[first] <= start < tokens_under(branches[..first + 1]).size
+  proved require starts[last] < end <= tokens_under(branches[..last + 1]).size,
     start < end <= tokens_under(branches).size
   proved require end > start + 1 or first == last
   claim is_same_outside(branches, old branches, first, last + 1)
@@ -391,6 +384,10 @@ inline fn cut_branches<T: Owned>(
   claim identical(removed, old removed + all[start..end])
   claim every slot in first + 1..last { branches[slot].tokens().size == 0 }
   claim branches[first].tokens().size <= (old branches)[first].tokens().size
+  claim if end == start + 1 and branches.size > 1 {
+    branches[first].children.count() > 1 and cost.steps() <= 100 + 35_000 * height_of(branches)
+  }
+
   decreases (height_of(branches) + 1, 0)
 
   spec was = branches
@@ -406,7 +403,7 @@ inline fn cut_branches<T: Owned>(
         and cost.steps() <= if slot == first { 0 } else { 100 + 35_000 * height_of(was) }
     }
 
-    offset = index.starts[slot]
+    offset = starts[slot]
     proof branch_lies_at(was, slot)
     proof if slot < last { branches_are_in_order(was, slot + 1, last) }
     proof was[slot].summary_is_true()
@@ -476,6 +473,7 @@ fn merge_leaves<T: Owned>(edit leaves: List<Leaf<T>>) {
   }
 }
 
+// allow(deep-input): Each call goes one level down the tree, whose height is proved logarithmic.
 fn merge_branches<T: Owned>(edit branches: List<Branch<T>>) {
   spec height = height_of(old branches)
   proved require branches.size > 0,
@@ -529,17 +527,19 @@ fn merge_branches<T: Owned>(edit branches: List<Branch<T>>) {
 }
 
 fn Branch.append(edit self, take next: Branch<T>) {
-  proved require @children.fit(), next.children.fit(), @children.height() == next.children.height()
+  proved require @children.fit(),
+    next.children.fit(),
+    @children.tree_height() == next.children.tree_height()
   proved require @tokens().size + next.tokens().size <= max_size
   claim identical(@tokens(), (old self).tokens() + next.tokens())
-  claim @children.height() == next.children.height()
+  claim @children.tree_height() == next.children.tree_height()
   claim 0 < @children.count() <= 2 * index.capacity
   claim if min((old self).children.count(), next.children.count()) > 1 {
     @children.count() == (old self).children.count() + next.children.count()
       and cost.steps() <= 5000
   }
 
-  decreases (@children.height(), 0)
+  decreases (@children.tree_height(), 0)
 
   match edit @children {
     :leaves(leaves) => {
@@ -565,7 +565,7 @@ fn split_if_overfull<T: Owned>(edit branches: List<Branch<T>>, slot: Int) {
     end = slot + was[slot].children.count().ceil_div(index.capacity)
     branches.size == was.size - 1 + end - slot
       and identical(branches, was[..slot] + branches[slot..end] + was[slot + 1..])
-      and are_level(branches[slot..end], was[slot].children.height())
+      and are_level(branches[slot..end], was[slot].children.tree_height())
       and are_filled(branches[slot..end])
   } else {
     identical(branches, was)
@@ -589,7 +589,7 @@ fn split<T: Owned>(take children: Children<T>) -> List<Branch<T>> {
     children.tokens().size <= max_size
   claim identical(tokens_under(result), children.tokens())
   claim result.size == children.count().ceil_div(index.capacity)
-  claim are_level(result, children.height()) and are_filled(result)
+  claim are_level(result, children.tree_height()) and are_filled(result)
   claim cost.steps() <= 100 * children.count()
 
   spec was = children
@@ -602,7 +602,8 @@ fn split<T: Owned>(take children: Children<T>) -> List<Branch<T>> {
 
     // Each piece that's still to be cut will be at least half full.
     invariant 16 * piece <= children.count() <= 32 * piece
-    invariant children.are_balanced() and (piece == 0 or children.height() == was.height())
+    invariant children.are_balanced()
+      and (piece == 0 or children.tree_height() == was.tree_height())
     invariant cost.steps() <= 90 * (was.count() - children.count())
 
     proof widths_are_even(children.count(), piece + 1)
@@ -654,7 +655,8 @@ fn Children.split_off(edit self, at: Int) -> Children<T> {
   claim @count() == at and result.count() == (old self).count() - at
   claim identical(@tokens() + result.tokens(), (old self).tokens())
   claim @are_balanced() and result.are_balanced()
-  claim result.height() == (old self).height() and (at == 0 or @height() == result.height())
+  claim result.tree_height() == (old self).tree_height()
+    and (at == 0 or @tree_height() == result.tree_height())
   claim cost.steps() <= 40 * result.count() + 10
 
   match edit self {
@@ -675,7 +677,9 @@ pub spec fn Children.are_balanced(self) -> Bool {
 }
 
 spec fn are_level<T: Owned>(branches: [Branch<T>], height: Int) -> Bool {
-  every branch in branches { branch.children.fit() and branch.children.height() == height }
+  every branch in branches {
+    branch.children.fit() and branch.children.tree_height() == height
+  }
 }
 
 spec fn are_filled<T: Owned>(branches: [Branch<T>]) -> Bool {
@@ -683,17 +687,18 @@ spec fn are_filled<T: Owned>(branches: [Branch<T>]) -> Bool {
 }
 
 // Counts the branches on the way from the children's parent to a leaf.
-pub spec fn Children.height(self) -> Int {
+pub spec fn Children.tree_height(self) -> Int {
   claim result >= 1
 
   match self {
     :leaves(_) => 1
-    :branches(branches) => 1 + if branches.size == 0 { 1 } else { branches[0].children.height() }
+    :branches(branches) => 1
+      + if branches.size == 0 { 1 } else { branches[0].children.tree_height() }
   }
 }
 
 spec fn height_of<T: Owned>(branches: [Branch<T>]) -> Int {
-  if branches.size == 0 { 1 } else { branches[0].children.height() }
+  if branches.size == 0 { 1 } else { branches[0].children.tree_height() }
 }
 
 // A root's only child can be a leaf, but not a branch.
@@ -704,7 +709,8 @@ spec fn Children.can_top(self) -> Bool {
 pub spec fn Branch.is_root(self) -> Bool { @children.fit() and @children.can_top() }
 
 spec fn Branch.has_grown_from(self, was: Branch<T>) -> Bool {
-  @children.height() == was.children.height() and @children.count() >= was.children.count()
+  @children.tree_height() == was.children.tree_height()
+    and @children.count() >= was.children.count()
 }
 
 pub spec fn Children.summaries(self) -> [Summary] {

@@ -8,11 +8,11 @@ part lemmas/search
 import cost
 import ./heights
 import ./index { Index, far }
-import ./leaf { Leaf, Token, kinds_of, tokens_in }
-import ./node { Branch, totals_of }
+import ./leaf { Leaf, kinds_of, tokens_in }
+import ./node { Branch }
 import ./summary {
-  Kind, first_of_part, floor_of_part, is_first_at, is_last_at, is_lowest, last_of_part, level,
-  level_of_part, lies_at, lowest_of_part, never_below, shifted, stays_above,
+  first_of_part, is_first_at, is_last_at, is_lowest, last_of_part, level, level_of_part, lies_at,
+  lowest_of_part, never_below, stays_above,
 }
 
 // A position in a leaf, with that leaf's neighbors and their parent's index. `floor` is the height
@@ -41,7 +41,7 @@ pub inline fn Place.height(self) -> Int {
 pub simd fn locate<T: Owned>(root: Branch<T>, gap: Size) -> Place<T> {
   proved require root.children.fit(), gap <= root.tokens().size
   claim result.is_at(root, gap)
-  claim cost.steps() <= 500 * root.children.height()
+  claim cost.steps() <= 500 * root.children.tree_height()
 
   descend(root, gap, measures: false).0
 }
@@ -52,7 +52,7 @@ pub simd fn survey<T: Owned>(root: Branch<T>, gap: Size) -> (Place<T>, Int, Int)
   claim result.0.is_at(root, gap)
   claim is_lowest(root.kinds(), 0, gap, root.bottom() + result.1)
   claim is_lowest(root.kinds(), gap, root.tokens().size, root.bottom() + result.2)
-  claim cost.steps() <= 1500 * root.children.height()
+  claim cost.steps() <= 1500 * root.children.tree_height()
 
   (place, before, after) = descend(root, gap, measures: true)
   leaf = place.leaf()
@@ -83,7 +83,7 @@ inline fn descend<T: Owned>(root: Branch<T>, gap: Size, measures: Bool) -> (Plac
     )
   }
 
-  claim cost.steps() <= 500 * root.children.height()
+  claim cost.steps() <= 500 * root.children.tree_height()
 
   var branch: read Branch<T> = root, at: Int = gap, floor = 0, before = far, after = far
   loop {
@@ -92,8 +92,8 @@ inline fn descend<T: Owned>(root: Branch<T>, gap: Size, measures: Bool) -> (Plac
       are_least_outside(root, gap - at, gap - at + branch.tokens().size, before, after)
     }
 
-    invariant cost.steps() <= 500 * (root.children.height() - branch.children.height())
-    decreases branch.children.height()
+    invariant cost.steps() <= 500 * (root.children.tree_height() - branch.children.tree_height())
+    decreases branch.children.tree_height()
 
     slot = branch.slot_at(at)
     spec first = gap - at
@@ -136,8 +136,8 @@ pub simd fn first_at<T: Owned>(branch: Branch<T>, start: Int, height: Int) -> In
   proved require branch.children.fit(), 0 <= start <= branch.tokens().size
   proved require branch.bottom() + height < level(branch.kinds(), start)
   claim is_first_at(branch.kinds(), start, branch.tokens().size, branch.bottom() + height, result)
-  claim cost.steps() <= steps_down(result is none or start == 0, branch.children.height())
-  decreases (branch.children.height(), 1)
+  claim cost.steps() <= steps_down(result is none or start == 0, branch.children.tree_height())
+  decreases (branch.children.tree_height(), 1)
 
   slot = branch.slot_at(start)
   proof branch.summary_is_true()
@@ -163,8 +163,9 @@ inline fn first_in_child<T: Owned>(branch: Branch<T>, slot: Int, start: Int, hei
   proved require 0 <= start, from <= branch.start(slot + 1)
   proved require branch.index.floors[slot] <= height < level(branch.kinds(), from) - branch.bottom()
   claim is_first_at(branch.kinds(), from, branch.start(slot + 1), branch.bottom() + height, result)
-  claim cost.steps() <= 800 + steps_down(result is none or start == 0, branch.children.height() - 1)
-  decreases (branch.children.height(), 0)
+  claim cost.steps()
+    <= 800 + steps_down(result is none or start == 0, branch.children.tree_height() - 1)
+  decreases (branch.children.tree_height(), 0)
 
   spec kinds = kinds_of(branch.children.tokens_at(slot))
   proof child_has_level(branch, slot, start)
@@ -200,8 +201,9 @@ pub simd fn last_at<T: Owned>(branch: Branch<T>, end: Int, height: Int) -> Int? 
   proved require branch.children.fit(), 0 <= end <= branch.tokens().size
   proved require branch.bottom() + height < level(branch.kinds(), end)
   claim is_last_at(branch.kinds(), 0, end, branch.bottom() + height, result)
-  claim cost.steps() <= steps_down(result is none or end == branch.size(), branch.children.height())
-  decreases (branch.children.height(), 1)
+  claim cost.steps()
+    <= steps_down(result is none or end == branch.size(), branch.children.tree_height())
+  decreases (branch.children.tree_height(), 1)
 
   if end == 0 { return none }
   slot = branch.slot_at(end - 1)
@@ -227,9 +229,11 @@ inline fn last_in_child<T: Owned>(branch: Branch<T>, slot: Int, end: Int, height
   proved require branch.index.floors[slot] <= height < level(branch.kinds(), end) - branch.bottom()
   claim is_last_at(branch.kinds(), branch.start(slot), end, branch.bottom() + height, result)
   claim cost.steps()
-    <= 800
-      + steps_down(result is none or end == branch.start(slot + 1), branch.children.height() - 1)
-  decreases (branch.children.height(), 0)
+    <= 800 + steps_down(
+      result is none or end == branch.start(slot + 1),
+      branch.children.tree_height() - 1,
+    )
+  decreases (branch.children.tree_height(), 0)
 
   spec kinds = kinds_of(branch.children.tokens_at(slot))
   offset = branch.index.starts[slot]
@@ -266,8 +270,9 @@ inline fn last_in_leaf<T: Owned>(leaf: Leaf<T>, end: u8, height: u8) -> Int? {
 pub simd fn lowest<T: Owned>(branch: Branch<T>, start: Int, end: Int) -> Int {
   proved require branch.children.fit(), 0 <= start <= end <= branch.tokens().size
   claim is_lowest(branch.kinds(), start, end, branch.bottom() + result)
-  claim cost.steps() <= steps_down(start == 0 or end == branch.size(), branch.children.height())
-  decreases (branch.children.height(), 1)
+  claim cost.steps()
+    <= steps_down(start == 0 or end == branch.size(), branch.children.tree_height())
+  decreases (branch.children.tree_height(), 1)
 
   first = branch.slot_at(start)
   last = branch.slot_at(end)
@@ -299,9 +304,9 @@ inline fn lowest_in_child<T: Owned>(branch: Branch<T>, slot: Int, start: Int, en
   claim cost.steps()
     <= 800 + steps_down(
       start == branch.start(slot) or end == branch.start(slot + 1),
-      branch.children.height() - 1,
+      branch.children.tree_height() - 1,
     )
-  decreases (branch.children.height(), 0)
+  decreases (branch.children.tree_height(), 0)
 
   spec kinds = kinds_of(branch.children.tokens_at(slot))
   offset = branch.index.starts[slot]

@@ -13,7 +13,7 @@ import ./node { Branch }
 import ./search { Place }
 import ./summary {
   Height, Kind, is_first_at, is_last_at, is_lowest, kind_between, kinds_between, level,
-  levels_around, max_size, never_below, stays_above,
+  levels_around, max_size, stays_above,
 }
 
 // How many more tokens a window has room for when it's filled.
@@ -50,7 +50,7 @@ pub type Window {
   claim if @cursor == nowhere { @start == nowhere and @end == nowhere } else { @is_true_copy() }
 
 // A closed window is after every gap.
-pub const nowhere = 1 << 56
+const nowhere = 1 << 56
 
 pub fn Window.closed() -> Window { Window {} }
 
@@ -107,7 +107,15 @@ pub simd fn Window.fill<T: Owned>(
 // Writes a leaf's worth of levels, from `first` on.
 inline fn copy_heights(heights: Heights, floor: Int, edit side: [i16], first: Int) {
   require 0 <= first <= side.size - gaps, -2 * gaps <= floor <= gaps
-  claim is_copied(side, old side, heights, floor, first, gaps)
+  claim every at in 0..side.size {
+    side[at]
+      == if first <= at < first + gaps {
+        floor + heights.height(at - first)
+      } else {
+        (old side)[at]
+      }
+  }
+
   claim if are_small(old side) { are_small(side) }
 
   for row in 0..gaps / row_size {
@@ -201,7 +209,6 @@ pub simd fn Window.first_at(self, start: Size, height: Height) -> Int? {
   spec target = @bottom() + height
   proved require @is_open(), @start <= start <= @end, target < level(@kinds, start)
   claim is_first_at(@kinds, start, @end, target, result)
-
   claim cost.steps() <= 4000
 
   if start < @cursor
@@ -241,13 +248,12 @@ pub simd fn Window.lowest(self, start: Size, end: Size) -> Int {
 
   var least = Int.max_value()
   if start <= @cursor {
-    low = lowest(@before, @index_before(start), @index_before(min(end, @cursor)))
-    least = @base + low
+    least = @base + lowest(@before, @index_before(start), @index_before(min(end, @cursor)))
   }
 
   if end > @cursor {
-    low = lowest(@after, @index_after(max(start, @cursor)), @index_after(end))
-    least = min(least, @height + low)
+    least =
+      min(least, @height + lowest(@after, @index_after(max(start, @cursor)), @index_after(end)))
   }
 
   least
@@ -260,9 +266,8 @@ inline fn find(levels: [i16], first: Int, last: Int, sought: Int) -> Int? {
     0 <= distance <= last - first and levels[first + distance] == sought
   }
 
-  claim cost.steps() <= 100 + 3 * (last - first)
-
   claim every at in first..first + (result else last + 1 - first) { levels[at] != sought }
+  claim cost.steps() <= 100 + 3 * (last - first)
 
   wanted = try i16.of(sought)
   var at = first
@@ -288,9 +293,8 @@ inline fn find_last(levels: [i16], first: Int, last: Int, sought: Int) -> Int? {
     0 <= distance <= last - first and levels[last - distance] == sought
   }
 
-  claim cost.steps() <= 100 + 3 * (last - first)
-
   claim every at in last + 1 - (result else last + 1 - first)..=last { levels[at] != sought }
+  claim cost.steps() <= 100 + 3 * (last - first)
 
   wanted = try i16.of(sought)
   var at = last

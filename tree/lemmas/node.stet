@@ -99,7 +99,7 @@ pub proof fn Children.child_is_summarized(self, slot: Int) {
   claim @summaries()[slot].describes(kinds_of(tokens)) and @summaries()[slot].is_possible()
   claim @summaries()[slot].covers(kinds_of(@tokens()), start, start + tokens.size)
 
-  decreases (@height(), 0, 0)
+  decreases (@tree_height(), 0, 0)
 
   if self is :leaves(leaves) { leaf_lies_at(leaves, slot) }
   if self is :branches(branches) {
@@ -120,7 +120,7 @@ pub proof fn Children.child_is_summarized(self, slot: Int) {
 pub proof fn Branch.child_is_indexed(self, slot: Int) {
   require @children.fit(), 0 <= slot < @children.count()
   claim @has_child(slot)
-  decreases (@children.height(), 1, slot)
+  decreases (@children.tree_height(), 1, slot)
 
   @children.child_is_summarized(slot)
   if slot > 0 {
@@ -134,7 +134,7 @@ pub proof fn Branch.floors_hold(self, first: Int, end: Int, floor: Int) {
   require @children.fit(), 0 <= first < end <= @children.count()
   require every slot in first..end { @index.floors[slot] >= floor }
   claim never_below(@kinds(), @start(first), @start(end), floor + @index.summary.lowest)
-  decreases (@children.height(), 2, end)
+  decreases (@children.tree_height(), 2, end)
 
   @child_is_indexed(end - 1)
   @children.child_is_summarized(end - 1)
@@ -151,7 +151,7 @@ pub proof fn Branch.floor_is_reached(self, slot: Int) {
     @start(slot + 1),
     @index.floors[slot] + @index.summary.lowest + 1,
   )
-  decreases (@children.height(), 2, 0)
+  decreases (@children.tree_height(), 2, 0)
 
   @child_is_indexed(slot)
   @children.child_is_summarized(slot)
@@ -161,7 +161,7 @@ pub proof fn Branch.summary_is_true(self) {
   require @children.fit()
   claim @index.summary.describes(@kinds()) and @index.summary.is_possible()
   claim @index.summary.size == @tokens().size <= max_size
-  decreases (@children.height(), 3, 0)
+  decreases (@children.tree_height(), 3, 0)
 
   count = @children.count()
   @child_is_indexed(count - 1)
@@ -389,8 +389,8 @@ spec fn least_size(height: Int) -> Int {
 
 proof fn Branch.is_large(self) {
   require not @is_underfull()
-  claim @tokens().size >= least_size(@children.height())
-  decreases (@children.height(), 1, 0)
+  claim @tokens().size >= least_size(@children.tree_height())
+  decreases (@children.tree_height(), 1, 0)
 
   @children.are_large(8)
 }
@@ -399,7 +399,7 @@ proof fn Branch.is_large(self) {
 pub proof fn Branch.is_short(self) {
   require @is_root()
 
-  spec height = @children.height()
+  spec height = @children.tree_height()
   claim height == 1 or 16 * 8.power(height) <= @tokens().size
 
   if @children is :branches(branches) { @children.are_large(2) }
@@ -407,8 +407,8 @@ pub proof fn Branch.is_short(self) {
 
 proof fn Children.are_large(self, count: Int) {
   require @are_balanced(), @count() > 1, 0 <= count <= @count()
-  claim @offset(count) >= count * least_size(@height() - 1)
-  decreases (@height(), 0, count)
+  claim @offset(count) >= count * least_size(@tree_height() - 1)
+  decreases (@tree_height(), 0, count)
 
   if count > 0 {
     @are_large(count - 1)

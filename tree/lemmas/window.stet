@@ -2,20 +2,6 @@
 
 part of window
 
-spec fn is_copied(
-  side: [i16],
-  was: [i16],
-  heights: Heights,
-  floor: Int,
-  first: Int,
-  count: Int,
-) -> Bool {
-  side.size == was.size and every at in 0..side.size {
-    side[at]
-      == if first <= at < first + count { floor + heights.height(at - first) } else { was[at] }
-  }
-}
-
 // Each lane has the least of its levels, among those from `first` up to `end`.
 spec fn are_lows(lows: [i16; row_size], levels: [i16], first: Int, end: Int) -> Bool {
   0 <= first
