@@ -27,7 +27,8 @@ demo/main.stet is a longer example, which underlines what each call finds.
 
 ## The calls
 Token `i` lies between gap `i` and gap `i + 1`, so a cursor is a gap, and a `Span` runs from one gap
-to another. A position outside the sequence panics, as it does with a List.
+to another. As with a List, a position outside the sequence panics, and so does growing past 2^48
+tokens.
 
 | Call | What it does |
 |-|-|
@@ -76,30 +77,50 @@ bench/unusual.stet times other uses, such as tiny sequences. Even an empty one t
 the first `insert` adds about 4 KB.
 
 ## What's proved
-Little about the running code is proved at present:
-- A new sequence is empty.
-- A `wrap` that fails changes nothing.
+rules.stet defines the left-to-right scan with a stack, and the claims in nesting.stet are written
+in its words. They're proved of the code that runs, cursor and all, after any edits and at any size:
+- `of`, `insert`, `insert_all`, `remove` and `remove_all` add or take out just the tokens that were
+  named. `size`, `whole`, `kind`, `value` and `tokens` read what's there.
+- `each` hands over each of a span's tokens once, in order, and stops at the first failure.
+- `partner`, `depth`, `enclosing`, `item` and `is_balanced` agree with the scan.
+- `unmatched` lists exactly the span's brackets that have no partner, in order. `unmatched_count`
+  counts those of the whole sequence.
+- A sibling is the whole item that touches a token's own, and the two together separate no pair.
+  There's none only at the end of the sequence or of the pair around them.
+- `grow` returns the smallest span that holds the selection and separates no pair.
+- `expand` takes the step that the table describes. That's always to a larger span, which holds the
+  selection and separates no pair, until everything is selected.
+- `wrap` succeeds exactly when the span is balanced. The two new brackets are then partners, and no
+  other bracket's partner changes. A `wrap` that fails changes nothing.
+- A Pair's `inside` and `outside` are the spans without its brackets and with them.
+- A call with valid positions ends, and doesn't panic unless it would pass 2^48 tokens, or runs out
+  of memory or stack. For `each`, that's proved with the closure that `tokens` gives it.
+- The tree stays balanced: all its leaves are equally deep, and each level multiplies the tokens by
+  at least eight. So it's never more than 14 levels tall.
+- `insert`, `remove`, `wrap` and each query take a number of steps that's at most in proportion to
+  that height. `unmatched` takes as many again for each bracket that it lists, and `unmatched_count`
+  takes a constant number. `tokens` and `each` have no such limit.
 
-rules.stet defines the left-to-right scan with a stack. Its lemmas prove that pairs, depths,
-unmatched brackets and balance can be read from the running count of openers less closers, and that
-wrapping a balanced span keeps every other pair. That the tree finds those counts is only tested.
+### Where the proofs stop
+- The limits on steps are loose, from 10,000 for each level of the tree up to 400,000 for `wrap`.
+  They show how the time grows, and not that a call is fast. They don't allow for large values.
+- `each`'s claims are about its calls of a one-line helper, `hand_over`, which calls your closure.
+- The proofs here are for Int and Char values. Your own `stet prove` or release proves what it
+  relies on again, for your type. That includes the package's guards, so expect it to take from ten
+  seconds to a minute the first time.
+- `stet add` reports one `panic` and eight guards. The panic is the limit on size. The guards check
+  the stack in the tree's recursions, which go no deeper than its levels.
 
 ## What's only tested
-These are written as `tested claim`s in nesting.stet. They're checked on the tests' calls, as long
-as the sequence is short enough:
-- Inserting or removing changes just the tokens that were named, and `kind` and `value` read the
-  right token.
-- `partner`, `depth`, `enclosing`, `item` and `is_balanced` agree with the scan.
-- `unmatched` lists exactly the span's brackets that have no partner, in order.
-- `grow` returns the smallest span that holds the selection and separates no pair.
-- `wrap` succeeds exactly when the span is balanced. The two new brackets are then partners, and no
-  other bracket's partner changes.
-
-Other tests cover these:
-- Every query, including the siblings, `expand` and `unmatched_count`, is compared with a plain
+- That a position outside the sequence panics. It's checked on every call, and a test tries each.
+- The time that `of`, `insert_all`, `remove_all`, `tokens` and `each` take is only measured, by the
+  programs in bench/. So are the times and the memory above.
+- That the real calls are fast. test/million.stet types into a nest that's a million pairs deep, and
+  asks for far partners, siblings and selections, with a time limit.
+- That the compiler's vector instructions do what the proved code says. test/session.stet compares
+  the built code with a scan, between keystrokes too, on 9,000 tokens and on 300,000.
+- That rules.stet says what the spec means. Every query is also compared with a separate plain
   model, on every sequence of up to seven tokens, and on long ones as they're typed into, cut and
-  pasted. test/session.stet compares the built vector code with a scan, on 300,000 tokens.
-- That a call with valid positions returns, and doesn't panic. Positions and the tree's own
-  assumptions are checked at run time.
-- The logarithmic time. Tests check that the tree stays balanced, and test/million.stet types into a
-  nest that's a million pairs deep, with a time limit.
+  pasted.
+- That the proofs go through for other types. slow/importer.sh tries three in a new project. The
+  gate doesn't run it, so run it after changing a claim or a proof.
