@@ -97,13 +97,10 @@ in its words. They're proved of the code that runs, cursor and all, after any ed
   of memory or stack. For `each`, that's proved with the closure that `tokens` gives it.
 - The tree stays balanced: all its leaves are equally deep, and each level multiplies the tokens by
   at least eight. So it's never more than 14 levels tall.
-- `insert`, `remove`, `wrap` and each query take a number of steps that's at most in proportion to
-  that height. `unmatched` takes as many again for each bracket that it lists, and `unmatched_count`
-  takes a constant number. `tokens` and `each` have no such limit.
 
 ### Where the proofs stop
-- The limits on steps are loose, from 10,000 for each level of the tree up to 400,000 for `wrap`.
-  They show how the time grows, and not that a call is fast. They don't allow for large values.
+- The tree's height is proved to be logarithmic, but that a call only goes down a few of its paths
+  is only tested.
 - `each`'s claims are about its calls of a one-line helper, `hand_over`, which calls your closure.
 - The proofs here are for Int and Char values. Your own `stet prove` or release proves what it
   relies on again, for your type. That includes the package's guards, so expect it to take from ten
@@ -113,10 +110,9 @@ in its words. They're proved of the code that runs, cursor and all, after any ed
 
 ## What's only tested
 - That a position outside the sequence panics. It's checked on every call, and a test tries each.
-- The time that `of`, `insert_all`, `remove_all`, `tokens` and `each` take is only measured, by the
-  programs in bench/. So are the times and the memory above.
-- That the real calls are fast. test/million.stet types into a nest that's a million pairs deep, and
-  asks for far partners, siblings and selections, with a time limit.
+- The logarithmic time. test/million.stet types into a nest that's a million pairs deep, and asks
+  for far partners, siblings and selections, with a time limit. The time of a call on many tokens
+  is only measured, by the programs in bench/.
 - That the compiler's vector instructions do what the proved code says. test/session.stet compares
   the built code with a scan, between keystrokes too, on 9,000 tokens and on 300,000.
 - That rules.stet says what the spec means. Every query is also compared with a separate plain

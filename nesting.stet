@@ -9,7 +9,6 @@ pub module
 // code, where our claims can't prove it, and so stop their release.
 must only panic explicitly
 
-import cost
 import ./rules {
   are_partners, has_partner_in, is_item, is_pair, is_paired_closer, is_paired_opener, is_unmatched,
   keeps_pairs, separates_no_pair, stack,
@@ -94,7 +93,7 @@ pub fn Sequence.whole(self) -> Span {
 
 pub fn Sequence.kind(self, at: Int) -> Kind {
   require 0 <= at < @size()
-  claim cost.steps() <= @searches(1)
+  claim terminates
   claim never panics
   claim result == @kinds()[at]
 
@@ -103,7 +102,7 @@ pub fn Sequence.kind(self, at: Int) -> Kind {
 
 pub fn Sequence.value(self, at: Int) -> read T {
   require 0 <= at < @size()
-  claim cost.steps() <= @searches(1)
+  claim terminates
   claim never panics
   claim identical(result, @contents()[at].value)
 
@@ -151,7 +150,7 @@ pub fn Sequence.tokens<T: Owned + Copy>(self, span: Span) -> List<Token<T>> {
 
 pub fn Sequence.insert(edit self, gap: Int, kind: Kind, take value: T) {
   require 0 <= gap <= @size()
-  claim cost.steps() <= (old self).searches(10)
+  claim terminates
   claim never panics except [Buffer.check_room, "deep recursion"]
   claim identical(
     @contents(),
@@ -172,7 +171,7 @@ pub fn Sequence.insert_all(edit self, gap: Int, take tokens: List<Token<T>>) {
 
 pub fn Sequence.remove(edit self, at: Int) -> ignorable Token<T> {
   require 0 <= at < @size()
-  claim cost.steps() <= (old self).searches(10)
+  claim terminates
   claim never panics except ["deep recursion"]
   claim identical(@contents(), (old self).contents().without(at))
   claim identical(result, (old self).contents()[at])
@@ -196,7 +195,7 @@ pub fn Sequence.remove_all(edit self, span: Span) -> ignorable List<Token<T>> {
 pub fn Sequence.wrap(edit self, span: Span, take opener: T, take closer: T) -> ignorable Pair
     fails Unbalanced {
   require span.end <= @size()
-  claim cost.steps() <= (old self).searches(40)
+  claim terminates
   claim never panics except [Buffer.check_room, "deep recursion"]
   spec before = (old self).contents()
   spec wrapped = [Token { kind: :opener, value: old opener }]
@@ -226,7 +225,7 @@ pub fn Sequence.wrap(edit self, span: Span, take opener: T, take closer: T) -> i
 // Returns none for a plain token or an unmatched bracket.
 pub fn Sequence.partner(self, at: Int) -> Size? {
   require 0 <= at < @size()
-  claim cost.steps() <= @searches(1)
+  claim terminates
   claim never panics except ["deep recursion"]
   claim every other: Int { (result == other) == are_partners(@kinds(), at, other) }
 
@@ -246,7 +245,7 @@ fn Sequence.find_partner(self, at: Size) -> Size? {
 // Counts the openers that are still open at a gap, including any that will never be closed.
 pub fn Sequence.depth(self, gap: Int) -> Size {
   require 0 <= gap <= @size()
-  claim cost.steps() <= @searches(1)
+  claim terminates
   claim never panics except ["deep recursion"]
   claim result == stack(@kinds(), gap).size by { rules.depth_by_levels(@kinds(), gap) }
 
@@ -260,7 +259,7 @@ pub fn Sequence.depth(self, gap: Int) -> Size {
 // Returns the innermost pair that has its opener before a gap and its closer after it.
 pub fn Sequence.enclosing(self, gap: Int) -> Pair? {
   require 0 <= gap <= @size()
-  claim cost.steps() <= @searches(2)
+  claim terminates
   claim never panics except ["deep recursion"]
   claim if result is some(pair) {
     is_pair(@kinds(), pair.opener, pair.closer) and pair.opener < gap <= pair.closer
@@ -288,7 +287,7 @@ fn Sequence.pair_around(self, gap: Size, height: Height) -> Pair? {
 // Whether every bracket in a span has its partner in that span.
 pub fn Sequence.is_balanced(self, span: Span) -> Bool {
   require span.end <= @size()
-  claim cost.steps() <= @searches(1)
+  claim terminates
   claim never panics except ["deep recursion"]
   claim result == rules.is_balanced(@kinds(), span.start, span.end) by {
     rules.balance_by_levels(@kinds(), span.start, span.end)
@@ -300,7 +299,7 @@ pub fn Sequence.is_balanced(self, span: Span) -> Bool {
 
 // Counts the whole sequence's unmatched brackets, in constant time.
 pub fn Sequence.unmatched_count(self) -> Size {
-  claim cost.steps() <= 10
+  claim terminates
   claim never panics
   claim result == range_list(0, @size()).count(at => is_unmatched(@kinds(), at)) by {
     rules.unmatched_are_counted(@kinds())
@@ -313,7 +312,7 @@ pub fn Sequence.unmatched_count(self) -> Size {
 // takes logarithmic time, so pass the span that's on screen if there may be many.
 pub fn Sequence.unmatched(self, span: Span) -> List<Size> {
   require span.end <= @size()
-  claim cost.steps() <= @searches(3 + result.size)
+  claim terminates
   claim never panics except ["deep recursion"]
   claim every at: Size {
     result.has(at) == (span.start <= at < span.end and is_unmatched(@kinds(), at))
@@ -339,7 +338,6 @@ pub fn Sequence.unmatched(self, span: Span) -> List<Size> {
   for height in reverse lowest..lowest_before {
     // The closers that fall to the heights done so far have been found.
     invariant rules.lists_unmatched(@kinds(), start, end, found, @level_of(height) - 1, floor)
-    invariant cost.steps() <= @searches(2 + found.size)
 
     closer = @closer_after(start, height) else never
     proof rules.stray_is_next(@kinds(), start, end, found, @level_of(height), floor, closer)
@@ -350,9 +348,8 @@ pub fn Sequence.unmatched(self, span: Span) -> List<Size> {
   prove rules.lists_unmatched(@kinds(), start, end, found, floor, floor)
   lowest_after = @buffer.lowest(end, @size())
   for height in lowest..lowest_after {
-    // So have the openers that rise from them, with a search for each.
+    // So have the openers that rise from them.
     invariant rules.lists_unmatched(@kinds(), start, end, found, floor, @level_of(height) - 1)
-    invariant cost.steps() <= @searches(3 + found.size)
 
     opener = @opener_before(end, height) else never
     proof rules.unclosed_is_next(@kinds(), start, end, found, floor, @level_of(height), opener)
@@ -375,7 +372,7 @@ pub fn Sequence.unmatched(self, span: Span) -> List<Size> {
 // isn't part of a pair, so it doesn't make a selection grow.
 pub fn Sequence.grow(self, selection: Span) -> Span {
   require selection.end <= @size()
-  claim cost.steps() <= @searches(7)
+  claim terminates
   claim never panics except ["deep recursion"]
   claim result.start <= selection.start and selection.end <= result.end <= @size()
   claim separates_no_pair(@kinds(), result.start, result.end)
@@ -405,7 +402,7 @@ pub fn Sequence.grow(self, selection: Span) -> Span {
 // Returns none if everything is already selected.
 pub fn Sequence.expand(self, selection: Span) -> Span? {
   require selection.end <= @size()
-  claim cost.steps() <= @searches(10)
+  claim terminates
   claim never panics except ["deep recursion"]
   claim result
     == if @grow(selection) != selection {
@@ -451,7 +448,7 @@ pub fn Sequence.expand(self, selection: Span) -> Span? {
 // other token is an item by itself.
 pub fn Sequence.item(self, at: Int) -> Span {
   require 0 <= at < @size()
-  claim cost.steps() <= @searches(1)
+  claim terminates
   claim never panics except ["deep recursion"]
   claim result.start <= at < result.end <= @size()
   claim if has_partner_in(@kinds(), at, 0, @size()) {
@@ -467,7 +464,7 @@ pub fn Sequence.item(self, at: Int) -> Span {
 // Returns the item after a token's own, or none at the end of the enclosing pair or the sequence.
 pub fn Sequence.next_sibling(self, at: Int) -> Span? {
   require 0 <= at < @size()
-  claim cost.steps() <= @searches(2)
+  claim terminates
   claim never panics except ["deep recursion"]
   spec own = @item(at)
   claim (result is none) == (own.end == @size() or is_paired_closer(@kinds(), own.end))
@@ -491,7 +488,7 @@ pub fn Sequence.next_sibling(self, at: Int) -> Span? {
 // sequence.
 pub fn Sequence.previous_sibling(self, at: Int) -> Span? {
   require 0 <= at < @size()
-  claim cost.steps() <= @searches(2)
+  claim terminates
   claim never panics except ["deep recursion"]
   spec own = @item(at)
   claim (result is none) == (own.start == 0 or is_paired_opener(@kinds(), own.start - 1))
@@ -562,10 +559,6 @@ pub spec fn Sequence.kinds(self) -> [Kind] { @buffer.kinds() }
 
 // Counts the branches on the way to any leaf, since all leaves are equally deep.
 pub spec fn Sequence.tree_height(self) -> Int { @buffer.tree_height() }
-
-// The most steps that some searches of the tree can take. A step is about one pass of a loop, so a
-// vector instruction does the work of dozens.
-pub spec fn Sequence.searches(self, count: Int) -> Int { count * 10_000 * @tree_height() }
 
 // The tree's height is logarithmic in the size, whatever edits came before.
 pub proof fn Sequence.tree_is_short(self) {

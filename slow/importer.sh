@@ -28,7 +28,7 @@ pub fn type_pair(edit code: Sequence<Word>, gap: Size) -> Size? {
   code.partner(gap)
 }
 
-// So do these, though the package's limits on steps don't allow for copying so large a value.
+// So do these.
 pub fn retype(edit code: Sequence<[Int; 200]>, at: Size) {
   require at < code.size()
   claim terminates

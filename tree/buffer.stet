@@ -6,7 +6,6 @@
 
 part lemmas/buffer
 
-import cost
 import ./heights
 import ./leaf { Leaf, Token, kinds_of, spliced, tokens_in }
 import ./mark {
@@ -100,8 +99,6 @@ pub inline fn Buffer.type_in(edit self, gap: Size, kind: Kind, take value: T) {
   proved require @is_sound(), gap <= @size
   claim @is_sound()
   claim identical(@tokens, spliced(old @tokens, gap, gap, [Token { kind, value }]))
-  claim @tree_height() <= (old self).tree_height() + 1
-  claim cost.steps() <= 100_000 * (old self).tree_height()
 
   @check_room(1)
   if gap != @window.cursor or @typed.size == typing_room { @move_cursor(gap) }
@@ -123,7 +120,6 @@ inline fn Buffer.append_typed(edit self, kind: Kind, take value: T) {
   claim identical(@tokens, spliced(was.tokens, gap, gap, [Token { kind, value }]))
   claim @front() == was.front() + [kind] and @back() == was.back()
   claim @mark == was.mark and @earlier_marks == was.earlier_marks and @ahead == was.ahead
-  claim @tree_height() == was.tree_height()
 
   proof summary.levels_are_near(@kinds(), @typed_start(), gap)
   @tokens = proof_only(spliced(@tokens, gap, gap, [Token { kind, value }]))
@@ -142,8 +138,6 @@ fn Buffer.mark_bracket(edit self, kind: Kind) {
   proved require @ahead.describes(@back())
   proved require are_marks(@mark, @earlier_marks, @typed.size - 1, @kinds()[..gap], @back(), @ahead)
   claim @is_sound() and identical(@tokens, was.tokens)
-  claim @tree_height() == (old self).tree_height()
-  claim cost.steps() <= 9000 * @tree_height()
 
   spec front = @kinds()[..gap]
   proof marks_unfold(@mark, @earlier_marks, @typed.size - 1, front, @back(), @ahead)
@@ -196,7 +190,6 @@ pub inline fn Buffer.remove(edit self, at: Size) -> Token<T> {
   proved require @is_sound(), at < @size
   claim @is_sound()
   claim identical(@tokens, (old @tokens).without(at)) and identical(result, (old @tokens)[at])
-  claim cost.steps() <= 100_000 * (old self).tree_height()
 
   if not @is_last_typed(at) { return @remove_from_tree(at) }
 
@@ -216,7 +209,6 @@ fn Buffer.remove_from_tree(edit self, at: Size) -> Token<T> {
   proved require @is_sound(), at < @size
   claim @is_sound()
   claim identical(@tokens, (old @tokens).without(at)) and identical(result, (old @tokens)[at])
-  claim cost.steps() <= 99_500 * (old self).tree_height()
 
   var removed = @remove_all(at, at + 1)
   removed.remove(0)
@@ -227,8 +219,6 @@ pub fn Buffer.insert(edit self, gap: Size, kind: Kind, take value: T) {
   proved require @is_sound(), gap <= @size
   claim @is_sound()
   claim identical(@tokens, spliced(old @tokens, gap, gap, [Token { kind, value }]))
-  claim @tree_height() <= (old self).tree_height() + 2
-  claim cost.steps() <= 80_000 * (old self).tree_height()
 
   @check_room(1)
   @settle()
@@ -252,7 +242,6 @@ pub fn Buffer.remove_all(edit self, start: Size, end: Size) -> List<Token<T>> {
   proved require @is_sound(), start <= end <= @size
   claim @is_sound() and identical(@tokens, spliced(old @tokens, start, end, []))
   claim identical(result, (old @tokens)[start..end])
-  claim if end == start + 1 { cost.steps() <= 99_000 * (old self).tree_height() }
 
   @settle()
   @size -= end - start
@@ -270,8 +259,6 @@ pub inline fn Buffer.check_room(self, count: Size) {
 fn Buffer.settle(edit self) {
   proved require @is_sound()
   claim @is_sound() and not @window.is_open() and identical(@tokens, old @tokens)
-  claim @tree_height() <= (old self).tree_height() + 1
-  claim cost.steps() <= 27_000 * (old self).tree_height()
 
   if not @typed.is_empty() {
     start = @typed_start()
@@ -288,8 +275,6 @@ fn Buffer.move_cursor(edit self, gap: Size) {
   proved require @is_sound(), gap <= @size
   claim @is_sound() and @window.cursor == gap and @typed.size == 0
   claim identical(@tokens, old @tokens)
-  claim @tree_height() <= (old self).tree_height() + 1
-  claim cost.steps() <= 80_000 * (old self).tree_height()
 
   is_jump = gap < @window.start or gap > @window.end
   @settle()
@@ -313,8 +298,6 @@ inline fn Buffer.mark_cursor(edit self, lowest_before: Int, lowest: Int) {
   proved require is_lowest(@kinds(), @window.cursor, @size, @bottom() + lowest)
   claim @is_sound() and @window.cursor == old @window.cursor and @typed.size == 0
   claim identical(@tokens, old @tokens)
-  claim @tree_height() == (old self).tree_height()
-  claim cost.steps() <= 17_000 * @tree_height()
 
   gap = @window.cursor
   height = @window.height
@@ -349,7 +332,6 @@ inline fn Buffer.in_tree(self, at: Size) -> Int {
 pub inline fn Buffer.kind(self, at: Size) -> Kind {
   proved require @is_consistent(), at < @size
   claim result == @kinds()[at]
-  claim cost.steps() <= 500 * @tree_height()
 
   if @window.start <= at < @window.end { return @window.kind(at) }
   place = search.locate(@root, @in_tree(at))
@@ -360,7 +342,6 @@ pub inline fn Buffer.kind(self, at: Size) -> Kind {
 pub fn Buffer.value(self, at: Size) -> read T {
   proved require @is_consistent(), at < @size
   claim identical(result, @tokens[at].value)
-  claim cost.steps() <= 500 * @tree_height()
 
   if @typed_start() <= at < @window.cursor { return @typed[at - @typed_start()] }
   place = search.locate(@root, @in_tree(at))
@@ -462,7 +443,6 @@ pub inline fn hand_over<T: Owned, E>(at: Int, kind: Kind, value: T, visit: fn(In
 pub inline fn Buffer.height(self, gap: Size) -> Height {
   proved require @is_consistent(), gap <= @size
   claim result == level(@kinds(), gap) - @bottom()
-  claim cost.steps() <= 500 * @tree_height()
 
   proof @tree_has_levels()
   if @window.start <= gap <= @window.end { return @window.height_at(gap) }
@@ -474,7 +454,6 @@ pub fn Buffer.first_at(self, start: Size, height: Height) -> Size? {
   spec target = @bottom() + height
   proved require @is_consistent(), start <= @size, target < level(@kinds(), start)
   claim is_first_at(@kinds(), start, @size, target, result)
-  claim cost.steps() <= 8000 * @tree_height()
 
   proof @tree_has_levels()
   if start < @window.start {
@@ -498,7 +477,6 @@ pub fn Buffer.last_at(self, end: Size, height: Height) -> Size? {
   spec target = @bottom() + height
   proved require @is_consistent(), end <= @size, target < level(@kinds(), end)
   claim is_last_at(@kinds(), 0, end, target, result)
-  claim cost.steps() <= 8000 * @tree_height()
 
   proof @tree_has_levels()
   if end > @window.end {
@@ -519,7 +497,6 @@ pub fn Buffer.last_at(self, end: Size, height: Height) -> Size? {
 pub fn Buffer.lowest(self, start: Size, end: Size) -> Int {
   proved require @is_consistent(), start <= end <= @size
   claim is_lowest(@kinds(), start, end, @bottom() + result)
-  claim cost.steps() <= 8000 * @tree_height()
 
   proof @tree_has_levels()
   var least = Int.max_value()

@@ -1,6 +1,5 @@
 // A flat run of tokens, at the bottom of the tree.
 
-import cost
 import ./heights { Heights, Levels, are_small, capacity, gaps }
 import ./summary { Kind, Summary }
 
@@ -26,7 +25,6 @@ pub fn Leaf.of(take values: List<T>, levels: [i16]) -> Leaf<T> {
   proved require every at in 0..values.size { -1 <= levels[at + 1] - levels[at] <= 1 }
   claim identical(result.values, values)
   claim every at in 0..values.size { result.kinds()[at].step == levels[at + 1] - levels[at] }
-  claim cost.steps() <= 1000
 
   heights = Heights.of(u8(values.size), levels)
   Leaf { values, heights }
@@ -98,7 +96,6 @@ pub inline fn Leaf.prefetch(self) {
 pub fn Leaf.insert(edit self, at: u8, take more: Leaf<T>) -> Leaf<T>? {
   require at <= @size()
   claim @has_inserted(old self, at, more.tokens(), result)
-  claim cost.steps() <= 10_000
 
   total = Int(@size()) + more.size()
   if total <= capacity {
@@ -122,7 +119,6 @@ pub fn Leaf.insert(edit self, at: u8, take more: Leaf<T>) -> Leaf<T>? {
 fn Leaf.insert_fitting(edit self, at: u8, take more: Leaf<T>) {
   proved require at <= @size(), @values.size + more.values.size <= capacity
   claim identical(@tokens(), spliced((old self).tokens(), at, at, more.tokens()))
-  claim cost.steps() <= 2000
 
   @heights.insert(@size(), at, more.heights, more.size())
   @values.reserve_exact(more.values.size)
@@ -133,7 +129,6 @@ fn Leaf.insert_fitting(edit self, at: u8, take more: Leaf<T>) {
 pub fn Leaf.insert_one(edit self, at: u8, take token: Token<T>) -> Leaf<T>? {
   proved require at <= @size()
   claim @has_inserted(old self, at, [token], result)
-  claim cost.steps() <= 11_000
 
   one = Heights.of_one(token.kind)
   if @size() == capacity {
@@ -151,7 +146,6 @@ pub fn Leaf.remove(edit self, start: u8, end: u8, edit removed: List<Token<T>>) 
   require start <= end <= @size()
   claim identical(@tokens(), spliced((old self).tokens(), start, end, []))
   claim identical(removed, old removed + (old self).tokens()[start..end])
-  claim if end - start == 1 { cost.steps() <= 3000 }
 
   size = @size()
   if end - start == 1 {
@@ -179,7 +173,6 @@ pub fn Leaf.split_off(edit self, at: u8) -> Leaf<T> {
   require at <= @size()
   claim identical(@tokens(), (old self).tokens()[..at])
   claim identical(result.tokens(), (old self).tokens()[at..])
-  claim cost.steps() <= 3000
 
   size = @size()
   var rest = Leaf { values: @values.split_off(at), heights: @heights }

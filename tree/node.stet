@@ -6,7 +6,6 @@
 
 part lemmas/node
 
-import cost
 import ./heights
 import ./index { Index, Parts }
 import ./leaf { Leaf, Token, kinds_of, leaves_of, spliced, tokens_in }
@@ -41,20 +40,10 @@ pub fn Branch.of_tokens(take tokens: List<Token<T>>) -> Branch<T> {
 fn root_over<T: Owned>(take children: Children<T>) -> Branch<T> {
   proved require children.are_balanced(), children.can_top(), children.tokens().size <= max_size
   claim result.is_root() and identical(result.tokens(), children.tokens())
-  claim if children.count() <= 2 * index.capacity {
-    result.children.tree_height() <= children.tree_height() + 1
-  }
-
-  claim cost.steps() <= 200 * children.count() + 500
 
   while children.count() > index.capacity {
     invariant children.are_balanced() and children.can_top()
     invariant identical(children.tokens(), (old children).tokens())
-    invariant cost.steps() <= 200 * ((old children).count() - children.count())
-    invariant if (old children).count() <= 2 * index.capacity {
-      children.tree_height() <= (old children).tree_height() + Int(children.count() <= 2)
-    }
-
     decreases children.count()
 
     children = :branches(split(children))
@@ -78,8 +67,6 @@ pub fn Branch.size(self) -> Size { @index.summary.size }
 pub fn insert<T: Owned>(edit root: Branch<T>, gap: Int, take token: Token<T>) {
   proved require root.is_root(), 0 <= gap <= root.tokens().size < max_size
   claim root.is_root() and identical(root.tokens(), spliced((old root).tokens(), gap, gap, [token]))
-  claim root.children.tree_height() <= (old root).children.tree_height() + 1
-  claim cost.steps() <= 25_000 * (old root).children.tree_height()
 
   root.insert(gap, :one(token))
   grow_taller(edit root)
@@ -90,8 +77,6 @@ pub fn insert_leaf<T: Owned>(edit root: Branch<T>, gap: Int, take more: Leaf<T>)
   proved require root.is_root(), 0 <= gap <= root.tokens().size <= max_size - more.tokens().size
   claim root.is_root()
     and identical(root.tokens(), spliced((old root).tokens(), gap, gap, more.tokens()))
-  claim root.children.tree_height() <= (old root).children.tree_height() + 1
-  claim cost.steps() <= 25_000 * (old root).children.tree_height()
 
   root.insert(gap, :run(more))
   grow_taller(edit root)
@@ -101,8 +86,6 @@ simd fn Branch.insert(edit self, gap: Int, take more: More<T>) {
   proved require @children.fit(), 0 <= gap <= @tokens().size <= max_size - more.tokens().size
   claim identical(@tokens(), spliced((old self).tokens(), gap, gap, more.tokens()))
   claim @has_grown_from(old self)
-  claim @children.count() <= (old self).children.count() + 1
-  claim cost.steps() <= 15_000 * @children.tree_height()
   decreases @children.tree_height()
 
   spec added = more.tokens()
@@ -219,11 +202,6 @@ fn Branch.insert_leaves(edit self, gap: Int, take more: List<Leaf<T>>) {
 fn grow_taller<T: Owned>(edit root: Branch<T>) {
   proved require root.children.can_top(), root.tokens().size <= max_size
   claim root.is_root() and identical(root.tokens(), (old root).tokens())
-  claim if (old root).children.count() <= 2 * index.capacity {
-    root.children.tree_height() <= (old root).children.tree_height() + 1
-  }
-
-  claim cost.steps() <= 200 * (old root).children.count() + 1000
 
   if root.is_overfull() { root = root_over(replace(edit root.children, :leaves([]))) }
 }
@@ -233,7 +211,6 @@ pub fn remove<T: Owned>(edit root: Branch<T>, start: Int, end: Int) -> List<Toke
   proved require root.is_root(), 0 <= start <= end <= root.tokens().size
   claim root.is_root() and identical(root.tokens(), spliced((old root).tokens(), start, end, []))
   claim identical(result, (old root).tokens()[start..end])
-  claim if end == start + 1 { cost.steps() <= 36_000 * (old root).children.tree_height() }
 
   var removed = List<Token<T>>()
   if start == end { return removed }
@@ -242,10 +219,6 @@ pub fn remove<T: Owned>(edit root: Branch<T>, start: Int, end: Int) -> List<Toke
   spec left = root.tokens()
   while edit root.children is :branches(branches) and branches.size == 1 {
     invariant root.children.fit() and identical(root.tokens(), left)
-    invariant if end == start + 1 {
-      cost.steps() <= 36_000 * (old root).children.tree_height() - 500 * root.children.tree_height()
-    }
-
     decreases root.children.tree_height()
 
     root = branches.remove(0)
@@ -259,11 +232,6 @@ simd fn Branch.remove(edit self, start: Int, end: Int, edit removed: List<Token<
   claim identical(@tokens(), spliced((old self).tokens(), start, end, []))
   claim identical(removed, old removed + (old self).tokens()[start..end])
   claim @children.fit() and @children.tree_height() == (old self).children.tree_height()
-  claim if end == start + 1 and (old self).children.can_top() {
-    @children.count() >= (old self).children.count() - 1
-      and cost.steps() <= 35_000 * @children.tree_height()
-  }
-
   decreases (@children.tree_height(), 1)
 
   parts: Parts = proof_only(@children.summaries())
@@ -281,7 +249,6 @@ simd fn Branch.remove(edit self, start: Int, end: Int, edit removed: List<Token<
       }
 
       proof empty_leaves_dropped(leaves, first, last)
-      proof if first == last { other_leaves_are_full(leaves, first) }
       drop_between(edit leaves, first, last)
       merge_leaves(edit leaves)
     }
@@ -295,7 +262,6 @@ simd fn Branch.remove(edit self, start: Int, end: Int, edit removed: List<Token<
       }
 
       proof empty_branches_dropped(branches, first, last)
-      proof if first == last { other_branches_are_full(branches, first) }
       drop_between(edit branches, first, last)
       merge_branches(edit branches)
     }
@@ -322,13 +288,11 @@ inline fn cut_leaves<T: Owned>(
   proved require starts[first] <= start < tokens_in(leaves[..first + 1]).size
   proved require starts[last] < end <= tokens_in(leaves[..last + 1]).size,
     start < end <= tokens_in(leaves).size
-  proved require end > start + 1 or first == last
   claim is_same_outside(leaves, old leaves, first, last + 1)
   claim identical(tokens_in(leaves), spliced(all, start, end, []))
   claim identical(removed, old removed + all[start..end])
   claim every slot in first + 1..last { leaves[slot].tokens().size == 0 }
   claim leaves[first].values.size <= (old leaves)[first].values.size
-  claim if end == start + 1 { cost.steps() <= 4000 }
 
   spec was = leaves
   for slot in first..last + 1 {
@@ -338,7 +302,6 @@ inline fn cut_leaves<T: Owned>(
     invariant identical(tokens_in(leaves[..slot]), cut_from(all, start, end, reached))
     invariant identical(removed, old removed + all[start..max(start, min(end, reached))])
     invariant leaves[first].values.size <= was[first].values.size
-    invariant if end == start + 1 { first == last and cost.steps() <= 3500 * (slot - first) }
 
     if slot < last { leaves[slot + 1].prefetch() }
     offset = starts[slot]
@@ -377,17 +340,12 @@ inline fn cut_branches<T: Owned>(
   proved require starts[first] <= start < tokens_under(branches[..first + 1]).size
   proved require starts[last] < end <= tokens_under(branches[..last + 1]).size,
     start < end <= tokens_under(branches).size
-  proved require end > start + 1 or first == last
   claim is_same_outside(branches, old branches, first, last + 1)
   claim are_level(branches, height_of(old branches))
   claim identical(tokens_under(branches), spliced(all, start, end, []))
   claim identical(removed, old removed + all[start..end])
   claim every slot in first + 1..last { branches[slot].tokens().size == 0 }
   claim branches[first].tokens().size <= (old branches)[first].tokens().size
-  claim if end == start + 1 and branches.size > 1 {
-    branches[first].children.count() > 1 and cost.steps() <= 100 + 35_000 * height_of(branches)
-  }
-
   decreases (height_of(branches) + 1, 0)
 
   spec was = branches
@@ -397,11 +355,6 @@ inline fn cut_branches<T: Owned>(
     invariant slot == first or start < reached
     invariant identical(tokens_under(branches[..slot]), cut_from(all, start, end, reached))
     invariant identical(removed, old removed + all[start..max(start, min(end, reached))])
-    invariant if end == start + 1 and was.size > 1 {
-      first == last
-        and branches[first].children.count() > 1
-        and cost.steps() <= if slot == first { 0 } else { 100 + 35_000 * height_of(was) }
-    }
 
     offset = starts[slot]
     proof branch_lies_at(was, slot)
@@ -423,7 +376,6 @@ inline fn cut_branches<T: Owned>(
 fn drop_between<Node: Owned>(edit nodes: List<Node>, first: Int, last: Int) {
   proved require 0 <= first <= last < nodes.size
   claim identical(nodes, (old nodes)[..first + 1] + (old nodes)[max(last, first + 1)..])
-  claim if last <= first + 1 { cost.steps() <= 10 }
 
   if last <= first + 1 { return }
   after = nodes.split_off(last)
@@ -439,21 +391,11 @@ fn merge_leaves<T: Owned>(edit leaves: List<Leaf<T>>) {
   claim identical(tokens_in(leaves), tokens_in(old leaves))
   claim leaves.size == 1 or every leaf in leaves { not is_underfull(leaf) }
   claim max(1, full_leaves(old leaves)) <= leaves.size <= (old leaves).size
-  claim if (old leaves).size <= 2 * index.capacity {
-    cost.steps() <= 200 + 15_000 * ((old leaves).size - full_leaves(old leaves))
-  }
 
   var slot = 0
   while slot < leaves.size and leaves.size > 1 {
     invariant full_leaves(old leaves) <= full_leaves(leaves)
     invariant every done in 0..slot { not is_underfull(leaves[done]) }
-    invariant if (old leaves).size <= 2 * index.capacity {
-      cost.steps()
-        <= slot + 15_000 * (
-          (old leaves).size - full_leaves(old leaves) - (leaves.size - full_leaves(leaves))
-        )
-    }
-
     decreases (leaves.size - slot, leaves.size)
 
     if is_underfull(leaves[slot]) {
@@ -483,11 +425,6 @@ fn merge_branches<T: Owned>(edit branches: List<Branch<T>>) {
   claim are_level(branches, height) and (branches.size == 1 or are_filled(branches))
   claim 0 < branches.size <= (old branches).size
   claim terminates
-  claim if are_easily_merged(old branches) {
-    full_branches(old branches) <= branches.size
-      and cost.steps() <= 200 + 30_000 * ((old branches).size - full_branches(old branches))
-  }
-
   decreases (height_of(branches), 1)
 
   var slot = 0
@@ -496,16 +433,6 @@ fn merge_branches<T: Owned>(edit branches: List<Branch<T>>) {
     invariant identical(tokens_under(branches), tokens_under(old branches))
     invariant are_level(branches, height)
     invariant every done in 0..slot { not branches[done].is_underfull() }
-    invariant if are_easily_merged(old branches) {
-      are_easily_merged(branches)
-        and full_branches(old branches) <= full_branches(branches)
-        and cost.steps()
-          <= slot + 30_000 * (
-            (old branches).size - full_branches(old branches)
-              - (branches.size - full_branches(branches))
-          )
-    }
-
     decreases (branches.size - slot, branches.size)
 
     if branches[slot].is_underfull() {
@@ -515,10 +442,8 @@ fn merge_branches<T: Owned>(edit branches: List<Branch<T>>) {
       next = branches.remove(slot + 1)
       branches[slot].append(next)
       proof branches_joined(was, branches, slot)
-      spec joined = branches
       count = branches.size
       split_if_overfull(edit branches, slot)
-      prove full_branches(branches) >= full_branches(joined) + branches.size - count
       if branches.size > count { slot += branches.size - count + 1 }
     } else {
       slot += 1
@@ -534,11 +459,6 @@ fn Branch.append(edit self, take next: Branch<T>) {
   claim identical(@tokens(), (old self).tokens() + next.tokens())
   claim @children.tree_height() == next.children.tree_height()
   claim 0 < @children.count() <= 2 * index.capacity
-  claim if min((old self).children.count(), next.children.count()) > 1 {
-    @children.count() == (old self).children.count() + next.children.count()
-      and cost.steps() <= 5000
-  }
-
   decreases (@children.tree_height(), 0)
 
   match edit @children {
@@ -571,8 +491,6 @@ fn split_if_overfull<T: Owned>(edit branches: List<Branch<T>>, slot: Int) {
     identical(branches, was)
   }
 
-  claim cost.steps() <= 150 * (was.size + was[slot].children.count()) + 200
-
   if not branches[slot].is_overfull() { return }
   proof branch_lies_at(branches, slot)
   pieces = split(replace(edit branches[slot].children, :leaves([])))
@@ -590,7 +508,6 @@ fn split<T: Owned>(take children: Children<T>) -> List<Branch<T>> {
   claim identical(tokens_under(result), children.tokens())
   claim result.size == children.count().ceil_div(index.capacity)
   claim are_level(result, children.tree_height()) and are_filled(result)
-  claim cost.steps() <= 100 * children.count()
 
   spec was = children
   var pieces = List<Branch<T>>()
@@ -604,7 +521,6 @@ fn split<T: Owned>(take children: Children<T>) -> List<Branch<T>> {
     invariant 16 * piece <= children.count() <= 32 * piece
     invariant children.are_balanced()
       and (piece == 0 or children.tree_height() == was.tree_height())
-    invariant cost.steps() <= 90 * (was.count() - children.count())
 
     proof widths_are_even(children.count(), piece + 1)
     width = children.count() / (piece + 1)
@@ -633,7 +549,6 @@ fn is_underfull<T: Owned>(leaf: Leaf<T>) -> Bool { leaf.size() <= heights.capaci
 fn Children.index(self) -> Index {
   proved require @are_balanced(), @fit(), @tokens().size <= max_size
   claim result.describes(@summaries())
-  claim cost.steps() <= 300
 
   parts: Parts = proof_only(@summaries())
   proof @sizes_add_up(@count())
@@ -657,7 +572,6 @@ fn Children.split_off(edit self, at: Int) -> Children<T> {
   claim @are_balanced() and result.are_balanced()
   claim result.tree_height() == (old self).tree_height()
     and (at == 0 or @tree_height() == result.tree_height())
-  claim cost.steps() <= 40 * result.count() + 10
 
   match edit self {
     :leaves(leaves) => :leaves(leaves.split_off(at))

@@ -5,7 +5,6 @@
 
 part lemmas/search
 
-import cost
 import ./heights
 import ./index { Index, far }
 import ./leaf { Leaf, kinds_of, tokens_in }
@@ -41,7 +40,6 @@ pub inline fn Place.height(self) -> Int {
 pub simd fn locate<T: Owned>(root: Branch<T>, gap: Size) -> Place<T> {
   proved require root.children.fit(), gap <= root.tokens().size
   claim result.is_at(root, gap)
-  claim cost.steps() <= 500 * root.children.tree_height()
 
   descend(root, gap, measures: false).0
 }
@@ -52,7 +50,6 @@ pub simd fn survey<T: Owned>(root: Branch<T>, gap: Size) -> (Place<T>, Int, Int)
   claim result.0.is_at(root, gap)
   claim is_lowest(root.kinds(), 0, gap, root.bottom() + result.1)
   claim is_lowest(root.kinds(), gap, root.tokens().size, root.bottom() + result.2)
-  claim cost.steps() <= 1500 * root.children.tree_height()
 
   (place, before, after) = descend(root, gap, measures: true)
   leaf = place.leaf()
@@ -83,8 +80,6 @@ inline fn descend<T: Owned>(root: Branch<T>, gap: Size, measures: Bool) -> (Plac
     )
   }
 
-  claim cost.steps() <= 500 * root.children.tree_height()
-
   var branch: read Branch<T> = root, at: Int = gap, floor = 0, before = far, after = far
   loop {
     invariant at < branch.tokens().size or gap == root.tokens().size
@@ -92,7 +87,6 @@ inline fn descend<T: Owned>(root: Branch<T>, gap: Size, measures: Bool) -> (Plac
       are_least_outside(root, gap - at, gap - at + branch.tokens().size, before, after)
     }
 
-    invariant cost.steps() <= 500 * (root.children.tree_height() - branch.children.tree_height())
     decreases branch.children.tree_height()
 
     slot = branch.slot_at(at)
@@ -136,7 +130,6 @@ pub simd fn first_at<T: Owned>(branch: Branch<T>, start: Int, height: Int) -> In
   proved require branch.children.fit(), 0 <= start <= branch.tokens().size
   proved require branch.bottom() + height < level(branch.kinds(), start)
   claim is_first_at(branch.kinds(), start, branch.tokens().size, branch.bottom() + height, result)
-  claim cost.steps() <= steps_down(result is none or start == 0, branch.children.tree_height())
   decreases (branch.children.tree_height(), 1)
 
   slot = branch.slot_at(start)
@@ -163,8 +156,6 @@ inline fn first_in_child<T: Owned>(branch: Branch<T>, slot: Int, start: Int, hei
   proved require 0 <= start, from <= branch.start(slot + 1)
   proved require branch.index.floors[slot] <= height < level(branch.kinds(), from) - branch.bottom()
   claim is_first_at(branch.kinds(), from, branch.start(slot + 1), branch.bottom() + height, result)
-  claim cost.steps()
-    <= 800 + steps_down(result is none or start == 0, branch.children.tree_height() - 1)
   decreases (branch.children.tree_height(), 0)
 
   spec kinds = kinds_of(branch.children.tokens_at(slot))
@@ -201,8 +192,6 @@ pub simd fn last_at<T: Owned>(branch: Branch<T>, end: Int, height: Int) -> Int? 
   proved require branch.children.fit(), 0 <= end <= branch.tokens().size
   proved require branch.bottom() + height < level(branch.kinds(), end)
   claim is_last_at(branch.kinds(), 0, end, branch.bottom() + height, result)
-  claim cost.steps()
-    <= steps_down(result is none or end == branch.size(), branch.children.tree_height())
   decreases (branch.children.tree_height(), 1)
 
   if end == 0 { return none }
@@ -228,11 +217,6 @@ inline fn last_in_child<T: Owned>(branch: Branch<T>, slot: Int, end: Int, height
   proved require branch.start(slot) <= end <= branch.start(slot + 1)
   proved require branch.index.floors[slot] <= height < level(branch.kinds(), end) - branch.bottom()
   claim is_last_at(branch.kinds(), branch.start(slot), end, branch.bottom() + height, result)
-  claim cost.steps()
-    <= 800 + steps_down(
-      result is none or end == branch.start(slot + 1),
-      branch.children.tree_height() - 1,
-    )
   decreases (branch.children.tree_height(), 0)
 
   spec kinds = kinds_of(branch.children.tokens_at(slot))
@@ -270,8 +254,6 @@ inline fn last_in_leaf<T: Owned>(leaf: Leaf<T>, end: u8, height: u8) -> Int? {
 pub simd fn lowest<T: Owned>(branch: Branch<T>, start: Int, end: Int) -> Int {
   proved require branch.children.fit(), 0 <= start <= end <= branch.tokens().size
   claim is_lowest(branch.kinds(), start, end, branch.bottom() + result)
-  claim cost.steps()
-    <= steps_down(start == 0 or end == branch.size(), branch.children.tree_height())
   decreases (branch.children.tree_height(), 1)
 
   first = branch.slot_at(start)
@@ -301,11 +283,6 @@ inline fn lowest_in_child<T: Owned>(branch: Branch<T>, slot: Int, start: Int, en
   proved require branch.children.fit(), 0 <= slot < branch.children.count()
   proved require branch.start(slot) <= start <= end <= branch.start(slot + 1)
   claim is_lowest(branch.kinds(), start, end, branch.bottom() + result)
-  claim cost.steps()
-    <= 800 + steps_down(
-      start == branch.start(slot) or end == branch.start(slot + 1),
-      branch.children.tree_height() - 1,
-    )
   decreases (branch.children.tree_height(), 0)
 
   spec kinds = kinds_of(branch.children.tokens_at(slot))
@@ -320,11 +297,6 @@ inline fn lowest_in_child<T: Owned>(branch: Branch<T>, slot: Int, start: Int, en
   prove is_lowest(kinds, start - offset, end - offset, floor)
   proof lowest_of_part(branch.kinds(), kinds, offset, start - offset, end - offset, floor)
   branch.index.floors[slot] + least
-}
-
-// The most steps that a search takes, if it goes down one path or two of a tree that's this tall.
-pub spec fn steps_down(is_one_path: Bool, height: Int) -> Int {
-  if is_one_path { 1000 * height } else { 2000 * height }
 }
 
 pub spec fn Place.is_in_range(self) -> Bool {

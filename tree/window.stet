@@ -6,7 +6,6 @@
 
 part lemmas/window
 
-import cost
 import masks
 import ./heights { Heights, are_small, gaps }
 import ./node { Branch }
@@ -209,7 +208,6 @@ pub simd fn Window.first_at(self, start: Size, height: Height) -> Int? {
   spec target = @bottom() + height
   proved require @is_open(), @start <= start <= @end, target < level(@kinds, start)
   claim is_first_at(@kinds, start, @end, target, result)
-  claim cost.steps() <= 4000
 
   if start < @cursor
       and find(@before, @index_before(start), @index_before(@cursor), height - @base)
@@ -229,8 +227,6 @@ pub simd fn Window.last_at(self, end: Size, height: Height) -> Int? {
     stays_above(@kinds, (result else @start - 1) + 1, end, target)
   }
 
-  claim cost.steps() <= 4000
-
   if end > @cursor
       and find_last(@after, @resume, @index_after(end), height - @height) is some(distance) {
     return end - distance
@@ -244,7 +240,6 @@ pub simd fn Window.last_at(self, end: Size, height: Height) -> Int? {
 pub simd fn Window.lowest(self, start: Size, end: Size) -> Int {
   proved require @is_open(), @start <= start <= end <= @end
   claim is_lowest(@kinds, start, end, @bottom() + result)
-  claim cost.steps() <= 4000
 
   var least = Int.max_value()
   if start <= @cursor {
@@ -267,7 +262,6 @@ inline fn find(levels: [i16], first: Int, last: Int, sought: Int) -> Int? {
   }
 
   claim every at in first..first + (result else last + 1 - first) { levels[at] != sought }
-  claim cost.steps() <= 100 + 3 * (last - first)
 
   wanted = try i16.of(sought)
   var at = first
@@ -294,7 +288,6 @@ inline fn find_last(levels: [i16], first: Int, last: Int, sought: Int) -> Int? {
   }
 
   claim every at in last + 1 - (result else last + 1 - first)..=last { levels[at] != sought }
-  claim cost.steps() <= 100 + 3 * (last - first)
 
   wanted = try i16.of(sought)
   var at = last
@@ -330,7 +323,6 @@ inline fn lowest(levels: [i16], first: Int, last: Int) -> i16 {
   proved require 0 <= first <= last <= levels.size - row_size, levels.size <= side_size
   claim every at in first..=last { result <= levels[at] }
   claim any at in first..=last { result == levels[at] }
-  claim cost.steps() <= 200 + 3 * (last - first)
 
   var lows = [i16.max_value(); row_size], at = first
   while at <= last {

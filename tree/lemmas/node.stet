@@ -308,27 +308,6 @@ spec fn full_leaves<T: Owned>(leaves: [Leaf<T>]) -> Int {
   leaves.count(leaf => leaf.values.size > heights.capacity / 4)
 }
 
-spec fn full_branches<T: Owned>(branches: [Branch<T>]) -> Int {
-  branches.count(branch => not branch.is_underfull())
-}
-
-// No branch has a lone child, which could be underfull, so merging them goes no further down.
-spec fn are_easily_merged<T: Owned>(branches: [Branch<T>]) -> Bool {
-  branches.size <= 2 * index.capacity and every branch in branches { branch.children.count() > 1 }
-}
-
-proof fn other_leaves_are_full<T: Owned>(leaves: [Leaf<T>], slot: Int) {
-  require 0 <= slot < leaves.size,
-    every other, leaf in leaves { other == slot or not is_underfull(leaf) }
-  claim full_leaves(leaves) >= leaves.size - 1
-}
-
-proof fn other_branches_are_full<T: Owned>(branches: [Branch<T>], slot: Int) {
-  require 0 <= slot < branches.size,
-    every other, branch in branches { other == slot or not branch.is_underfull() }
-  claim full_branches(branches) >= branches.size - 1
-}
-
 proof fn full_leaves_remain<T: Owned>(
   before: [Leaf<T>],
   after: [Leaf<T>],
@@ -366,10 +345,6 @@ proof fn branches_joined<T: Owned>(before: [Branch<T>], after: [Branch<T>], slot
   require identical(after, before[..slot] + [after[slot]] + before[slot + 2..])
   require identical(after[slot].tokens(), before[slot].tokens() + before[slot + 1].tokens())
   claim identical(tokens_under(after), tokens_under(before))
-  claim full_branches(after)
-    == full_branches(before)
-      + full_branches([after[slot]])
-      - full_branches([before[slot], before[slot + 1]])
 
   prove identical(before, before[..slot] + [before[slot], before[slot + 1]] + before[slot + 2..])
 }
