@@ -209,8 +209,6 @@ pub proof fn stray_is_next(
   require lists_unmatched(kinds, start, end, found, target, floor)
   require level(kinds, closer + 1) == target, never_below(kinds, 0, closer, target + 1)
   claim lists_unmatched(kinds, start, end, found + [closer], target - 1, floor)
-
-  prove every at in found { at < closer } by { prove found.has(at) }
 }
 
 // The last opener that rises from a level that nothing after it comes back to.

@@ -287,7 +287,6 @@ fn Buffer.move_cursor(edit self, gap: Size) {
   }
 
   @typed.reserve_exact(typing_room)
-  prove @is_consistent()
   @mark_cursor(lowest_before, lowest)
 }
 
@@ -489,7 +488,6 @@ pub fn Buffer.last_at(self, end: Size, height: Height) -> Size? {
     return gap
   }
 
-  prove never_below(@kinds(), min(end, @window.start), end, target + 1)
   try search.last_at(@root, min(end, @window.start), height)
 }
 

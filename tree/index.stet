@@ -104,16 +104,7 @@ pub inline fn Index.update(edit self, slot: Int, before: Summary, after: Summary
 
     lowest = @lowest(0, capacity - 1)
     if lowest != 0 {
-      for other in 0..capacity {
-        invariant every each in 0..capacity {
-          @floors[each]
-            == was.floors[each]
-              + shift(each, slot, before, after)
-              - if each < other { lowest } else { 0 }
-        }
-
-        @floors[other] -= lowest
-      }
+      for other in 0..capacity { @floors[other] -= lowest }
     }
   }
 

@@ -42,8 +42,6 @@ fn root_over<T: Owned>(take children: Children<T>) -> Branch<T> {
   claim result.is_root() and identical(result.tokens(), children.tokens())
 
   while children.count() > index.capacity {
-    invariant children.are_balanced() and children.can_top()
-    invariant identical(children.tokens(), (old children).tokens())
     decreases children.count()
 
     children = :branches(split(children))
@@ -108,7 +106,6 @@ simd fn Branch.insert(edit self, gap: Int, take more: More<T>) {
       } else {
         @index.update(slot, before, leaves[slot].summary(), parts)
         proof leaves_replaced(first, leaves, slot, [leaves[slot]], inside, inside, added)
-        prove totals_of(leaves) == parts.with_item_at(slot, leaves[slot].totals())
       }
     }
     :branches(branches) => {
@@ -122,7 +119,6 @@ simd fn Branch.insert(edit self, gap: Int, take more: More<T>) {
       } else {
         proof branches[slot].summary_is_true()
         @index.update(slot, before, branches[slot].summary(), parts)
-        prove summaries_of(branches) == parts.with_item_at(slot, branches[slot].index.summary)
       }
     }
   }
@@ -146,7 +142,6 @@ pub inline fn Branch.slot_at(self, gap: Int) -> Int {
   claim gap < @start(result + 1) or result == @children.count() - 1
 
   proof @summary_is_true()
-  proof @index.is_bounded(@children.summaries())
   slot = @index.slot_at(gap)
   proof @child_is_indexed(slot)
   slot
@@ -429,7 +424,6 @@ fn merge_branches<T: Owned>(edit branches: List<Branch<T>>) {
 
   var slot = 0
   while slot < branches.size and branches.size > 1 {
-    invariant 0 <= slot <= branches.size and 0 < branches.size <= (old branches).size
     invariant identical(tokens_under(branches), tokens_under(old branches))
     invariant are_level(branches, height)
     invariant every done in 0..slot { not branches[done].is_underfull() }

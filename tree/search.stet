@@ -135,7 +135,6 @@ pub simd fn first_at<T: Owned>(branch: Branch<T>, start: Int, height: Int) -> In
   slot = branch.slot_at(start)
   proof branch.summary_is_true()
   proof branch.floors_hold(slot, slot + 1, branch.index.floors[slot])
-  proof branch.floor_is_reached(slot)
   if branch.index.floors[slot] <= height
       and first_in_child(branch, slot, start - branch.index.starts[slot], height) is some(gap) {
     return gap
@@ -198,7 +197,6 @@ pub simd fn last_at<T: Owned>(branch: Branch<T>, end: Int, height: Int) -> Int? 
   slot = branch.slot_at(end - 1)
   proof branch.summary_is_true()
   proof branch.floors_hold(slot, slot + 1, branch.index.floors[slot])
-  proof branch.floor_is_reached(slot)
   if branch.index.floors[slot] <= height and last_in_child(branch, slot, end, height) is some(gap) {
     return gap
   }

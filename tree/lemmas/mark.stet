@@ -47,8 +47,6 @@ pub proof fn plain_keeps_marks(
 ) {
   require are_marks(mark, earlier, count, front, back, ahead), 0 <= count <= front.size
   claim are_marks(mark, earlier, count + 1, front + [:plain], back, ahead)
-
-  prove mark.describes(front + [:plain], back, ahead)
 }
 
 // `next` is the mark after a bracket is typed, if its innermost opener is right.

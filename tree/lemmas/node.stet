@@ -345,8 +345,6 @@ proof fn branches_joined<T: Owned>(before: [Branch<T>], after: [Branch<T>], slot
   require identical(after, before[..slot] + [after[slot]] + before[slot + 2..])
   require identical(after[slot].tokens(), before[slot].tokens() + before[slot + 1].tokens())
   claim identical(tokens_under(after), tokens_under(before))
-
-  prove identical(before, before[..slot] + [before[slot], before[slot + 1]] + before[slot + 2..])
 }
 
 proof fn widths_are_even(count: Int, pieces: Int) {

@@ -55,7 +55,6 @@ proof fn least_floor_is_true<T: Owned>(branch: Branch<T>, first: Int, last: Int,
 
   branch.index.is_bounded(branch.children.summaries())
   if first < end {
-    prove least <= branch.index.floors[first] < far
     branch.floors_hold(first, end, least)
     branch.floor_is_reached(first)
     branch.floor_is_reached(end - 1)
