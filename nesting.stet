@@ -13,7 +13,7 @@ import ./rules {
   are_partners, has_partner_in, is_item, is_pair, is_paired_closer, is_paired_opener, is_unmatched,
   keeps_pairs, separates_no_pair, stack,
 }
-import ./tree/buffer { Buffer, hand_over }
+import ./tree/buffer { Buffer, hand_over, too_large }
 import ./tree/leaf { spliced }
 import ./tree/summary { Height, is_first_at, is_last_at, least_level, level, max_size }
 
@@ -151,7 +151,8 @@ pub fn Sequence.tokens<T: Owned + Copy>(self, span: Span) -> List<Token<T>> {
 pub fn Sequence.insert(edit self, gap: Int, kind: Kind, take value: T) {
   require 0 <= gap <= @size()
   claim terminates
-  claim never panics except [Buffer.check_room, "deep recursion"]
+  claim never panics except [too_large, "deep recursion"]
+  claim before too_large() { (old self).size() + 1 > 1 << 48 }
   claim identical(
     @contents(),
     spliced((old self).contents(), gap, gap, [Token { kind, value: old value }]),
@@ -163,7 +164,8 @@ pub fn Sequence.insert(edit self, gap: Int, kind: Kind, take value: T) {
 pub fn Sequence.insert_all(edit self, gap: Int, take tokens: List<Token<T>>) {
   require 0 <= gap <= @size()
   claim terminates
-  claim never panics except [Buffer.check_room, "deep recursion"]
+  claim never panics except [too_large, "deep recursion"]
+  claim before too_large() { (old self).size() + (old tokens).size > 1 << 48 }
   claim identical(@contents(), spliced((old self).contents(), gap, gap, old tokens))
 
   @buffer.insert_all(gap, tokens)
@@ -196,7 +198,8 @@ pub fn Sequence.wrap(edit self, span: Span, take opener: T, take closer: T) -> i
     fails Unbalanced {
   require span.end <= @size()
   claim terminates
-  claim never panics except [Buffer.check_room, "deep recursion"]
+  claim never panics except [too_large, "deep recursion"]
+  claim before too_large() { (old self).size() + 2 > 1 << 48 }
   spec before = (old self).contents()
   spec wrapped = [Token { kind: :opener, value: old opener }]
     + before[span.start..span.end]

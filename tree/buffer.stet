@@ -250,10 +250,12 @@ pub fn Buffer.remove_all(edit self, start: Size, end: Size) -> List<Token<T>> {
   removed
 }
 
-// Memory runs out long before a sequence is this large.
-pub inline fn Buffer.check_room(self, count: Size) {
-  if @size + count > max_size { panic("a sequence can't hold more than 2^48 tokens") }
+inline fn Buffer.check_room(self, count: Size) {
+  if @size + count > max_size { too_large() }
 }
+
+// Memory runs out long before a sequence is this large.
+pub fn too_large() -> never { panic("a sequence can't hold more than 2^48 tokens") }
 
 // Moves what was typed into the tree, and leaves no cursor.
 fn Buffer.settle(edit self) {
