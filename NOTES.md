@@ -1,14 +1,7 @@
 # Notes
 
 ## Open questions
-- **Does an opener that's never closed add to the depth?** Here it does: the depth is the height of
-  the scan's stack, so it never depends on what comes later. Such an opener isn't part of a pair, so
-  it encloses nothing.
-- **Is a range that holds an unmatched bracket balanced?** Here it isn't, even if it separates no
-  pair. Wrapping `)` would give it a partner, so wrapping is refused. A selection can therefore grow
-  to a range that can't be wrapped.
-- **Are there several shapes of bracket?** The spec only marks openers and closers, so `(` pairs
-  with `]`. A caller who cares can compare the two tokens' values.
+None.
 
 ## Rules that must always hold
 1. An edit changes just the tokens that I named. None is lost, repeated or moved out of order.
@@ -21,8 +14,14 @@
    refused, and changes nothing.
 6. A keystroke or a query takes logarithmic time, however far away its answer is and whatever edits
    came before.
+7. I can release my program that imports the package, at the first try and with no extra option or
+   step, whatever type its tokens' values have. It gives the same answers as when I run it.
 
 ## Other rules
+- An opener that's never closed adds to the depth, and encloses nothing.
+- A range that holds an unmatched bracket isn't balanced, and can't be wrapped. So a selection can
+  grow to a range that can't be wrapped.
+- Any closer pairs with any opener.
 - An unmatched bracket is an item like any plain token, so the tokens after an unclosed opener are
   its siblings, though they're deeper.
 - Either bracket of a pair stands for the whole pair when asking for a sibling.
