@@ -1,17 +1,11 @@
 #!/bin/sh
-# Adds the package to a new project, and proves a program that leans on its claims. An importer
-# proves them again for its own types, which the package's own proof can't try. Run it from the
-# package's top. It takes a few minutes.
+# Releases a program that leans on the package's claims. An importer proves them again for its own
+# types, which the package's own proof can't try. Run it from the package's top. It takes a few
+# minutes.
 set -eu
+. test/helpers/project.sh
 
-package=$PWD
-project=$(mktemp -d)
-trap 'rm -rf "$project"' EXIT
-cd "$project"
-stet new . tool empty > /dev/null
-stet add "$package" local/nesting
-
-cat > src/main.stet <<'END'
+release claims <<'END'
 import local/nesting { Sequence, Span, Token }
 
 data Word { text: Text, weight: F64, notes: Map<Text, Int> = Map() }
@@ -65,6 +59,5 @@ fn main() {
   Console.print("{use_every_call(() => [0; 200])}")
 }
 END
-
+prints "1 2 ( ) 53 53 53"
 stet prove --time-limit none
-test "$(stet run src/main.stet | xargs)" = "1 2 ( ) 53 53 53"

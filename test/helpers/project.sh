@@ -1,0 +1,31 @@
+# For scripts that use the package as a user does. Source it from the package's top.
+
+package=$PWD
+projects=$(mktemp -d)
+trap 'rm -rf "$projects"' EXIT
+
+fail() {
+  echo "$1" >&2
+  exit 1
+}
+
+# release NAME: enters a new project that adds the package, and releases the program that's on
+# standard input.
+release() {
+  echo "Releasing $1"
+  mkdir "$projects/$1"
+  cd "$projects/$1"
+  stet new . tool empty < /dev/null > /dev/null
+  cat > src/main.stet
+  stet add "$package" local/nesting
+  stet release
+}
+
+# prints LINES [INPUT]: checks the released program's output, and that of `stet run`. LINES has a
+# space between each line and the next.
+prints() {
+  for program in out/main "stet run"; do
+    output=$(echo "${2-}" | $program) || fail "$program failed"
+    [ "$output" = "$(echo "$1" | tr ' ' '\n')" ] || fail "$program printed $output, and not $1"
+  done
+}
