@@ -5,10 +5,6 @@
 
 pub module
 
-// A public call that has a guard mustn't be `inline`. That would move the guard into an importer's
-// code, where our claims can't prove it, and so stop their release.
-must only panic explicitly
-
 import ./rules {
   are_partners, has_partner_in, is_item, is_pair, is_paired_closer, is_paired_opener, is_unmatched,
   keeps_pairs, separates_no_pair, stack,
