@@ -9,9 +9,9 @@ import ./rules {
   are_partners, has_partner_in, is_item, is_pair, is_paired_closer, is_paired_opener, is_unmatched,
   keeps_pairs, separates_no_pair, stack,
 }
-import ./tree/buffer { Buffer, hand_over, too_large }
-import ./tree/leaf { spliced }
-import ./tree/summary { Height, is_first_at, is_last_at, least_level, level, max_size }
+import ./buffer { Buffer, hand_over, too_large }
+import ./leaf { spliced }
+import ./summary { Height, is_first_at, is_last_at, least_level, level, max_size }
 
 // A token is an `:opener`, a `:closer` or `:plain`.
 pub type Kind = summary.Kind

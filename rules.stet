@@ -3,7 +3,7 @@
 
 part lemmas/rules
 
-import ./tree/summary { Kind, is_lowest, least_level, level, never_below }
+import ./summary { Kind, is_lowest, least_level, level, never_below }
 
 // The positions of the openers that are open when the scan reaches a gap, outermost first.
 pub spec fn stack(kinds: [Kind], gap: Int) -> [Int] {
