@@ -46,7 +46,7 @@ pub inline fn Buffer.is_last_typed(self, at: Size) -> Bool {
   at + 1 == @window.cursor and not @typed.is_empty()
 }
 
-pub inline fn Buffer.last_typed_partner(self) -> Size? {
+internal inline fn Buffer.last_typed_partner(self) -> Size? {
   spec at = @window.cursor - 1
   proved require @is_sound(), @typed.size > 0
   claim match @kinds()[at] {
@@ -61,7 +61,7 @@ pub inline fn Buffer.last_typed_partner(self) -> Size? {
   if @mark.past_bracket == @window.cursor { @mark.partner } else { none }
 }
 
-pub inline fn Buffer.cursor_depth(self) -> Size {
+internal inline fn Buffer.cursor_depth(self) -> Size {
   proved require @is_sound(), @window.is_open()
   claim is_lowest(@kinds(), 0, @window.cursor, @cursor_level() - result) by { @cursor_is_marked() }
 
@@ -69,7 +69,7 @@ pub inline fn Buffer.cursor_depth(self) -> Size {
 }
 
 // The innermost opener that's open at the cursor.
-pub inline fn Buffer.opener_behind(self) -> Size? {
+internal inline fn Buffer.opener_behind(self) -> Size? {
   proved require @is_sound(), @window.is_open()
   claim is_last_at(@kinds(), 0, @window.cursor, @cursor_level() - 1, result) by {
     @cursor_is_marked()
@@ -79,7 +79,7 @@ pub inline fn Buffer.opener_behind(self) -> Size? {
 }
 
 // The first closer after the cursor that has no opener after it.
-pub inline fn Buffer.closer_ahead(self) -> Size? {
+internal inline fn Buffer.closer_ahead(self) -> Size? {
   proved require @is_consistent(), @window.is_open(), @ahead.describes(@back())
   claim is_first_at(@kinds(), @window.cursor, @size, @cursor_level() - 1, shifted(result, 1))
 
@@ -87,7 +87,7 @@ pub inline fn Buffer.closer_ahead(self) -> Size? {
   @window.cursor + try @ahead.closer_distance
 }
 
-pub inline fn Buffer.unmatched_count(self) -> Size {
+internal inline fn Buffer.unmatched_count(self) -> Size {
   proved require @is_sound()
   claim result == level(@kinds(), @size) - 2 * least_level(@kinds(), 0, @size)
 
@@ -95,7 +95,7 @@ pub inline fn Buffer.unmatched_count(self) -> Size {
   if @window.is_open() { @mark.unmatched } else { @root.summary().loose_brackets() }
 }
 
-pub inline fn Buffer.type_in(edit self, gap: Size, kind: Kind, take value: T) {
+internal inline fn Buffer.type_in(edit self, gap: Size, kind: Kind, take value: T) {
   proved require @is_sound(), gap <= @size
   claim @is_sound()
   claim identical(@tokens, spliced(old @tokens, gap, gap, [Token { kind, value }]))
@@ -186,7 +186,7 @@ fn Buffer.mark_bracket(edit self, kind: Kind) {
   @mark = next
 }
 
-pub inline fn Buffer.remove(edit self, at: Size) -> Token<T> {
+internal inline fn Buffer.remove(edit self, at: Size) -> Token<T> {
   proved require @is_sound(), at < @size
   claim @is_sound()
   claim identical(@tokens, (old @tokens).without(at)) and identical(result, (old @tokens)[at])
@@ -215,7 +215,7 @@ fn Buffer.remove_from_tree(edit self, at: Size) -> Token<T> {
 }
 
 // Inserts a token, without expecting more to be typed after it.
-pub fn Buffer.insert(edit self, gap: Size, kind: Kind, take value: T) {
+internal fn Buffer.insert(edit self, gap: Size, kind: Kind, take value: T) {
   proved require @is_sound(), gap <= @size
   claim @is_sound()
   claim identical(@tokens, spliced(old @tokens, gap, gap, [Token { kind, value }]))
@@ -227,7 +227,7 @@ pub fn Buffer.insert(edit self, gap: Size, kind: Kind, take value: T) {
   @tokens = proof_only(@root.tokens())
 }
 
-pub fn Buffer.insert_all(edit self, gap: Size, take tokens: List<Token<T>>) {
+internal fn Buffer.insert_all(edit self, gap: Size, take tokens: List<Token<T>>) {
   proved require @is_sound(), gap <= @size
   claim @is_sound() and identical(@tokens, spliced(old @tokens, gap, gap, tokens))
 
@@ -238,7 +238,7 @@ pub fn Buffer.insert_all(edit self, gap: Size, take tokens: List<Token<T>>) {
   @tokens = proof_only(@root.tokens())
 }
 
-pub fn Buffer.remove_all(edit self, start: Size, end: Size) -> List<Token<T>> {
+internal fn Buffer.remove_all(edit self, start: Size, end: Size) -> List<Token<T>> {
   proved require @is_sound(), start <= end <= @size
   claim @is_sound() and identical(@tokens, spliced(old @tokens, start, end, []))
   claim identical(result, (old @tokens)[start..end])
@@ -330,7 +330,7 @@ inline fn Buffer.in_tree(self, at: Size) -> Int {
   if at < @window.cursor { at } else { at - @typed.size }
 }
 
-pub inline fn Buffer.kind(self, at: Size) -> Kind {
+internal inline fn Buffer.kind(self, at: Size) -> Kind {
   proved require @is_consistent(), at < @size
   claim result == @kinds()[at]
 
@@ -340,7 +340,7 @@ pub inline fn Buffer.kind(self, at: Size) -> Kind {
   place.leaf().heights.kind(place.at)
 }
 
-pub fn Buffer.value(self, at: Size) -> read T {
+internal fn Buffer.value(self, at: Size) -> read T {
   proved require @is_consistent(), at < @size
   claim identical(result, @tokens[at].value)
 
@@ -350,7 +350,7 @@ pub fn Buffer.value(self, at: Size) -> read T {
 }
 
 // Calls `visit` with the position, kind and value of each token from `start` up to `end`.
-pub inline fn Buffer.each<T: Owned, E>(
+internal inline fn Buffer.each<T: Owned, E>(
   self,
   start: Size,
   end: Size,
@@ -441,7 +441,7 @@ pub inline fn hand_over<T: Owned, E>(at: Int, kind: Kind, value: T, visit: fn(In
   visit(at, kind, value)
 }
 
-pub inline fn Buffer.height(self, gap: Size) -> Height {
+internal inline fn Buffer.height(self, gap: Size) -> Height {
   proved require @is_consistent(), gap <= @size
   claim result == level(@kinds(), gap) - @bottom()
 
@@ -451,7 +451,7 @@ pub inline fn Buffer.height(self, gap: Size) -> Height {
 }
 
 // Finds the first gap after `start` that's at a height, which is below `start`'s own.
-pub fn Buffer.first_at(self, start: Size, height: Height) -> Size? {
+internal fn Buffer.first_at(self, start: Size, height: Height) -> Size? {
   spec target = @bottom() + height
   proved require @is_consistent(), start <= @size, target < level(@kinds(), start)
   claim is_first_at(@kinds(), start, @size, target, result)
@@ -474,7 +474,7 @@ pub fn Buffer.first_at(self, start: Size, height: Height) -> Size? {
 }
 
 // The mirror image of `first_at`.
-pub fn Buffer.last_at(self, end: Size, height: Height) -> Size? {
+internal fn Buffer.last_at(self, end: Size, height: Height) -> Size? {
   spec target = @bottom() + height
   proved require @is_consistent(), end <= @size, target < level(@kinds(), end)
   claim is_last_at(@kinds(), 0, end, target, result)
@@ -494,7 +494,7 @@ pub fn Buffer.last_at(self, end: Size, height: Height) -> Size? {
 }
 
 // The least height from gap `start` to gap `end`, including both.
-pub fn Buffer.lowest(self, start: Size, end: Size) -> Int {
+internal fn Buffer.lowest(self, start: Size, end: Size) -> Int {
   proved require @is_consistent(), start <= end <= @size
   claim is_lowest(@kinds(), start, end, @bottom() + result)
 
@@ -519,7 +519,7 @@ pub fn Buffer.lowest(self, start: Size, end: Size) -> Int {
 }
 
 // Whether the gaps on both sides of a span are known to go lower than its lowest.
-pub inline fn Buffer.is_known_above(self, start: Size, end: Size, lowest: Height) -> Bool {
+internal inline fn Buffer.is_known_above(self, start: Size, end: Size, lowest: Height) -> Bool {
   spec floor = @bottom() + lowest
   proved require @is_sound(), end <= @size, never_below(@kinds(), start, end, floor)
   claim if result {

@@ -28,7 +28,7 @@ pub type Heights { of_gap: [u8; gaps] }
 pub type Levels = [i16; gaps]
 
 // Takes the levels of gaps 0 to `size`, and ignores the others.
-pub simd fn Heights.of(size: u8, levels: [i16]) -> Heights {
+internal simd fn Heights.of(size: u8, levels: [i16]) -> Heights {
   require levels.size == gaps
   proved require are_small(levels)
   proved require every at in 0..Int(size) { -1 <= levels[at + 1] - levels[at] <= 1 }
@@ -89,7 +89,7 @@ pub inline fn Heights.of_one(kind: Kind) -> Heights {
 
 pub fn Heights.at(self, gap: u8) -> u8 { @of_gap[gap] }
 
-pub fn Heights.kind(self, at: u8) -> Kind {
+internal fn Heights.kind(self, at: u8) -> Kind {
   proved require at < capacity and -1 <= @height(at + 1) - @height(at) <= 1
   claim result == @kind_at(at)
 
@@ -113,7 +113,7 @@ pub fn Heights.summary(self, size: u8) -> Summary {
 }
 
 // The least height from gap `start` to gap `end`, including both.
-pub inline fn Heights.lowest(self, start: u8, end: u8) -> u8 {
+internal inline fn Heights.lowest(self, start: u8, end: u8) -> u8 {
   proved require start <= end
   claim every gap in Int(start)..=Int(end) { result <= @height(gap) }
   claim any gap in Int(start)..=Int(end) { result == @height(gap) }
@@ -188,7 +188,7 @@ pub inline fn Heights.last_at(self, end: u8, height: u8) -> Int? {
 }
 
 // Inserts a run of `count` tokens into one of `size`.
-pub simd fn Heights.insert(edit self, size: u8, at: u8, more: Heights, count: u8) {
+internal simd fn Heights.insert(edit self, size: u8, at: u8, more: Heights, count: u8) {
   require at <= size, Int(size) + count <= capacity
   spec before = (old self).kinds(size)
   proved require @is_sound(size), more.is_sound(count)
@@ -212,7 +212,7 @@ pub simd fn Heights.insert(edit self, size: u8, at: u8, more: Heights, count: u8
 }
 
 // Removes the tokens from `start` up to `end`, out of `size`.
-pub simd fn Heights.remove(edit self, size: u8, start: u8, end: u8) {
+internal simd fn Heights.remove(edit self, size: u8, start: u8, end: u8) {
   require start <= end <= size
   spec before = (old self).kinds(size)
   proved require @is_sound(size)

@@ -28,7 +28,7 @@ pub type Index {
   pub readonly summary: Summary,
 }
 
-pub inline fn Index.of(count: Int, summary_at: fn(Int) -> Summary, parts: Parts) -> Index {
+internal inline fn Index.of(count: Int, summary_at: fn(Int) -> Summary, parts: Parts) -> Index {
   require 0 < count <= capacity
   proved require parts.size == count, are_possible(parts), parts.sum(part => part.size) <= max_size
   proved require every slot in 0..count { summary_at(slot) == parts[slot] }
@@ -77,7 +77,13 @@ pub inline fn Index.of(count: Int, summary_at: fn(Int) -> Summary, parts: Parts)
 }
 
 // Records that one child's summary has changed.
-pub inline fn Index.update(edit self, slot: Int, before: Summary, after: Summary, parts: Parts) {
+internal inline fn Index.update(
+  edit self,
+  slot: Int,
+  before: Summary,
+  after: Summary,
+  parts: Parts,
+) {
   proved require @describes(parts), parts.get(slot) == before, after.is_possible()
   proved require @summary.size - before.size + after.size <= max_size
   claim @describes(parts.with_item_at(slot, after))
@@ -123,7 +129,7 @@ pub inline fn Index.update(edit self, slot: Int, before: Summary, after: Summary
 }
 
 // Records that one child has become two. There has to be a slot to spare.
-pub fn Index.divide(
+internal fn Index.divide(
   edit self,
   slot: Int,
   before: Summary,
@@ -151,7 +157,7 @@ pub fn Index.divide(
 }
 
 // Finds the child that has the token after a gap. The last gap belongs to the last child.
-pub inline fn Index.slot_at(self, gap: Int) -> Int {
+internal inline fn Index.slot_at(self, gap: Int) -> Int {
   proved require @is_sorted(), @starts[0] <= gap
   claim 0 <= result < capacity and @starts[result] <= gap
   claim result == capacity - 1 or gap < @starts[result + 1]
@@ -161,7 +167,7 @@ pub inline fn Index.slot_at(self, gap: Int) -> Int {
 }
 
 // Finds the first child after a slot that reaches down to a height.
-pub inline fn Index.first_reaching(self, after: Int, height: Int) -> Int? {
+internal inline fn Index.first_reaching(self, after: Int, height: Int) -> Int? {
   proved require 0 <= after < capacity
   claim if result is some(slot) { after < slot < capacity and @floors[slot] <= height }
   claim every slot in after + 1..(result else capacity) { @floors[slot] > height }
@@ -171,7 +177,7 @@ pub inline fn Index.first_reaching(self, after: Int, height: Int) -> Int? {
   if later == 0 { none } else { after + 1 + later.trailing_zeros() }
 }
 
-pub inline fn Index.last_reaching(self, before: Int, height: Int) -> Int? {
+internal inline fn Index.last_reaching(self, before: Int, height: Int) -> Int? {
   proved require 0 <= before < capacity
   claim if result is some(slot) { 0 <= slot < before and @floors[slot] <= height }
   claim every slot in (result else -1) + 1..before { @floors[slot] > height }

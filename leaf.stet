@@ -20,7 +20,7 @@ pub fn Leaf.empty() -> Leaf<T> {
 }
 
 // `levels` starts with those of the values' gaps.
-pub fn Leaf.of(take values: List<T>, levels: [i16]) -> Leaf<T> {
+internal fn Leaf.of(take values: List<T>, levels: [i16]) -> Leaf<T> {
   proved require values.size <= capacity, levels.size == gaps, are_small(levels)
   proved require every at in 0..values.size { -1 <= levels[at + 1] - levels[at] <= 1 }
   claim identical(result.values, values)
@@ -126,7 +126,7 @@ fn Leaf.insert_fitting(edit self, at: u8, take more: Leaf<T>) {
 }
 
 // The same as `insert`, but it seldom has to make a leaf for the token.
-pub fn Leaf.insert_one(edit self, at: u8, take token: Token<T>) -> Leaf<T>? {
+internal fn Leaf.insert_one(edit self, at: u8, take token: Token<T>) -> Leaf<T>? {
   proved require at <= @size()
   claim @has_inserted(old self, at, [token], result)
 

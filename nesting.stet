@@ -3,6 +3,8 @@
 // Token `i` lies between gap `i` and gap `i + 1`, so a cursor is a gap from 0 to the size. As with
 // a List, it's the caller's mistake to pass a position that's outside the sequence.
 
+// In every module here, a function that has a `proved require` is private or `internal`. If it were
+// `pub`, each user's release would have to prove it for their type, with the claims behind it.
 pub module
 
 import ./rules {

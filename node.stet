@@ -62,7 +62,7 @@ pub fn Branch.summary(self) -> Summary { @index.summary }
 pub fn Branch.size(self) -> Size { @index.summary.size }
 
 // Inserts one token into a whole tree.
-pub fn insert<T: Owned>(edit root: Branch<T>, gap: Int, take token: Token<T>) {
+internal fn insert<T: Owned>(edit root: Branch<T>, gap: Int, take token: Token<T>) {
   proved require root.is_root(), 0 <= gap <= root.tokens().size < max_size
   claim root.is_root() and identical(root.tokens(), spliced((old root).tokens(), gap, gap, [token]))
 
@@ -71,7 +71,7 @@ pub fn insert<T: Owned>(edit root: Branch<T>, gap: Int, take token: Token<T>) {
 }
 
 // Inserts one leaf's tokens into a whole tree.
-pub fn insert_leaf<T: Owned>(edit root: Branch<T>, gap: Int, take more: Leaf<T>) {
+internal fn insert_leaf<T: Owned>(edit root: Branch<T>, gap: Int, take more: Leaf<T>) {
   proved require root.is_root(), 0 <= gap <= root.tokens().size <= max_size - more.tokens().size
   claim root.is_root()
     and identical(root.tokens(), spliced((old root).tokens(), gap, gap, more.tokens()))
@@ -136,7 +136,7 @@ inline fn More.put_in(take self, edit leaf: Leaf<T>, at: u8) -> Leaf<T>? {
 }
 
 // Finds the child that has the token after a gap. The last gap belongs to the last child.
-pub inline fn Branch.slot_at(self, gap: Int) -> Int {
+internal inline fn Branch.slot_at(self, gap: Int) -> Int {
   proved require @children.fit(), 0 <= gap <= @tokens().size
   claim @has_child(result) and @index.starts[result] <= gap <= @start(result + 1)
   claim gap < @start(result + 1) or result == @children.count() - 1
@@ -148,7 +148,7 @@ pub inline fn Branch.slot_at(self, gap: Int) -> Int {
 }
 
 // Inserts any number of tokens into a whole tree.
-pub fn insert_all<T: Owned>(edit root: Branch<T>, gap: Int, take tokens: List<Token<T>>) {
+internal fn insert_all<T: Owned>(edit root: Branch<T>, gap: Int, take tokens: List<Token<T>>) {
   proved require root.is_root(), 0 <= gap <= root.tokens().size <= max_size - tokens.size
   claim root.is_root() and identical(root.tokens(), spliced((old root).tokens(), gap, gap, tokens))
 
@@ -202,7 +202,7 @@ fn grow_taller<T: Owned>(edit root: Branch<T>) {
 }
 
 // Removes a range from a whole tree, which gets shorter while its root has only one child.
-pub fn remove<T: Owned>(edit root: Branch<T>, start: Int, end: Int) -> List<Token<T>> {
+internal fn remove<T: Owned>(edit root: Branch<T>, start: Int, end: Int) -> List<Token<T>> {
   proved require root.is_root(), 0 <= start <= end <= root.tokens().size
   claim root.is_root() and identical(root.tokens(), spliced((old root).tokens(), start, end, []))
   claim identical(result, (old root).tokens()[start..end])

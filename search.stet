@@ -18,7 +18,7 @@ import ./summary {
 // of the parent's lowest gap.
 pub data Place<T: Owned> { leaves: [Leaf<T>], index: read Index, floor: Int, slot: Int, at: u8 }
 
-pub inline fn Place.leaf(self) -> read Leaf<T> {
+internal inline fn Place.leaf(self) -> read Leaf<T> {
   proved require @is_in_range()
 
   @leaves[@slot]
@@ -30,14 +30,14 @@ inline fn Place.leaf_floor(self) -> Int {
   @floor + @index.floors[@slot]
 }
 
-pub inline fn Place.height(self) -> Int {
+internal inline fn Place.height(self) -> Int {
   proved require @is_in_range()
 
   @leaf_floor() + @leaf().heights.at(@at)
 }
 
 // Finds the leaf that has the token after a gap. The last gap belongs to the last leaf.
-pub simd fn locate<T: Owned>(root: Branch<T>, gap: Size) -> Place<T> {
+internal simd fn locate<T: Owned>(root: Branch<T>, gap: Size) -> Place<T> {
   proved require root.children.fit(), gap <= root.tokens().size
   claim result.is_at(root, gap)
 
@@ -45,7 +45,7 @@ pub simd fn locate<T: Owned>(root: Branch<T>, gap: Size) -> Place<T> {
 }
 
 // Also finds the least heights from the first gap to that one, and from that one to the last.
-pub simd fn survey<T: Owned>(root: Branch<T>, gap: Size) -> (Place<T>, Int, Int) {
+internal simd fn survey<T: Owned>(root: Branch<T>, gap: Size) -> (Place<T>, Int, Int) {
   proved require root.children.fit(), gap <= root.tokens().size
   claim result.0.is_at(root, gap)
   claim is_lowest(root.kinds(), 0, gap, root.bottom() + result.1)
@@ -126,7 +126,7 @@ inline fn least_floor<T: Owned>(branch: Branch<T>, first: Int, last: Int) -> Int
 }
 
 // Finds the first gap after `start` that's at a height, which is below `start`'s own.
-pub simd fn first_at<T: Owned>(branch: Branch<T>, start: Int, height: Int) -> Int? {
+internal simd fn first_at<T: Owned>(branch: Branch<T>, start: Int, height: Int) -> Int? {
   proved require branch.children.fit(), 0 <= start <= branch.tokens().size
   proved require branch.bottom() + height < level(branch.kinds(), start)
   claim is_first_at(branch.kinds(), start, branch.tokens().size, branch.bottom() + height, result)
@@ -187,7 +187,7 @@ inline fn first_in_leaf<T: Owned>(leaf: Leaf<T>, start: u8, height: u8) -> Int? 
 }
 
 // The mirror image of `first_at`.
-pub simd fn last_at<T: Owned>(branch: Branch<T>, end: Int, height: Int) -> Int? {
+internal simd fn last_at<T: Owned>(branch: Branch<T>, end: Int, height: Int) -> Int? {
   proved require branch.children.fit(), 0 <= end <= branch.tokens().size
   proved require branch.bottom() + height < level(branch.kinds(), end)
   claim is_last_at(branch.kinds(), 0, end, branch.bottom() + height, result)
@@ -249,7 +249,7 @@ inline fn last_in_leaf<T: Owned>(leaf: Leaf<T>, end: u8, height: u8) -> Int? {
 }
 
 // The least height from gap `start` to gap `end`, including both.
-pub simd fn lowest<T: Owned>(branch: Branch<T>, start: Int, end: Int) -> Int {
+internal simd fn lowest<T: Owned>(branch: Branch<T>, start: Int, end: Int) -> Int {
   proved require branch.children.fit(), 0 <= start <= end <= branch.tokens().size
   claim is_lowest(branch.kinds(), start, end, branch.bottom() + result)
   decreases (branch.children.tree_height(), 1)

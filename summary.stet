@@ -24,7 +24,7 @@ const kinds_by_step: [Kind; 3] = [:closer, :plain, :opener]
 
 // The kind of the token that's between two neighboring levels. This is a lookup so that it takes no
 // branch, which would be mispredicted at each bracket.
-pub fn kind_between(before: Int, after: Int) -> Kind {
+internal fn kind_between(before: Int, after: Int) -> Kind {
   proved require -1 <= after - before <= 1
   claim result.step == after - before
 
@@ -67,7 +67,7 @@ pub fn Summary.of_kinds(kinds: [Kind]) -> Summary {
 }
 
 // Summarizes this run followed by the next.
-pub fn Summary.then(self, next: Summary) -> Summary {
+internal fn Summary.then(self, next: Summary) -> Summary {
   proved require @is_possible(), next.is_possible(), @size + next.size <= max_size
   claim result.is_possible()
 
@@ -79,20 +79,20 @@ pub fn Summary.then(self, next: Summary) -> Summary {
 }
 
 // Counts the closers that have no partner inside the run.
-pub fn Summary.loose_closers(self) -> Int {
+internal fn Summary.loose_closers(self) -> Int {
   proved require @is_possible()
 
   -@lowest
 }
 
 // Counts the openers that have no partner inside the run. They all follow its loose closers.
-pub fn Summary.loose_openers(self) -> Int {
+internal fn Summary.loose_openers(self) -> Int {
   proved require @is_possible()
 
   @net - @lowest
 }
 
-pub fn Summary.loose_brackets(self) -> Int {
+internal fn Summary.loose_brackets(self) -> Int {
   proved require @is_possible()
 
   @loose_closers() + @loose_openers()

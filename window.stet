@@ -58,7 +58,7 @@ pub fn Window.is_open(self) -> Bool { @cursor != nowhere }
 pub fn Window.close(edit self) { (@start, @cursor, @end) = (nowhere, nowhere, nowhere) }
 
 // Copies the heights of a gap's leaf, and of the leaves beside it that have the same parent.
-pub simd fn Window.fill<T: Owned>(
+internal simd fn Window.fill<T: Owned>(
   edit self,
   gap: Size,
   place: Place<T>,
@@ -126,7 +126,7 @@ inline fn copy_heights(heights: Heights, floor: Int, edit side: [i16], first: In
 }
 
 // Adds a token before the cursor.
-pub inline fn Window.push(edit self, kind: Kind) {
+internal inline fn Window.push(edit self, kind: Kind) {
   proved require @is_open(), @cursor - @start < reach + typing_room, @kinds.size < max_size
   proved require (@height - @base).abs() <= typing_room
   claim @kinds == (old @kinds)[..old @cursor] + [kind] + (old @kinds)[old @cursor..]
@@ -143,7 +143,7 @@ pub inline fn Window.push(edit self, kind: Kind) {
 }
 
 // Removes the token before the cursor, which has to be one that was pushed.
-pub inline fn Window.pop(edit self) -> Kind {
+internal inline fn Window.pop(edit self) -> Kind {
   proved require @start < @cursor
   claim @kinds == (old @kinds).without(@cursor) and result == (old @kinds)[@cursor]
   claim @start == old @start and @cursor == old @cursor - 1 and @base == old @base
@@ -162,7 +162,7 @@ inline fn Window.index_before(self, gap: Size) -> Int { row_size + (gap - @start
 
 inline fn Window.index_after(self, gap: Size) -> Int { @resume + (gap - @cursor) }
 
-pub inline fn Window.height_at(self, gap: Size) -> Int {
+internal inline fn Window.height_at(self, gap: Size) -> Int {
   proved require @is_open(), @start <= gap <= @end
   claim result == level(@kinds, gap) - @bottom()
 
@@ -173,7 +173,7 @@ pub inline fn Window.height_at(self, gap: Size) -> Int {
   }
 }
 
-pub inline fn Window.kind(self, at: Size) -> Kind {
+internal inline fn Window.kind(self, at: Size) -> Kind {
   proved require @start <= at < @end
   claim result == @kinds[at]
 
@@ -185,7 +185,7 @@ pub inline fn Window.kind(self, at: Size) -> Kind {
 }
 
 // A leaf's worth of levels from a gap on. Those past the cursor mean nothing.
-pub fn Window.levels_from(self, gap: Size) -> [i16] {
+internal fn Window.levels_from(self, gap: Size) -> [i16] {
   proved require @is_open(), @start <= gap <= @start + reach
   claim result.size == gaps and are_small(result)
   claim every at in 0..min(@cursor - gap, gaps - 1) {
@@ -196,7 +196,7 @@ pub fn Window.levels_from(self, gap: Size) -> [i16] {
 }
 
 // Writes the kinds of as many tokens as there's room for, which all have to be before the cursor.
-pub simd fn Window.write_kinds(self, start: Size, edit kinds: [Kind]) {
+internal simd fn Window.write_kinds(self, start: Size, edit kinds: [Kind]) {
   proved require @is_open(), @start <= start <= @cursor - kinds.size
   claim kinds == @kinds[start..start + kinds.size]
 
@@ -204,7 +204,7 @@ pub simd fn Window.write_kinds(self, start: Size, edit kinds: [Kind]) {
 }
 
 // Finds the first gap from `start` to the window's end that's at a height, below `start`'s own.
-pub simd fn Window.first_at(self, start: Size, height: Height) -> Int? {
+internal simd fn Window.first_at(self, start: Size, height: Height) -> Int? {
   spec target = @bottom() + height
   proved require @is_open(), @start <= start <= @end, target < level(@kinds, start)
   claim is_first_at(@kinds, start, @end, target, result)
@@ -220,7 +220,7 @@ pub simd fn Window.first_at(self, start: Size, height: Height) -> Int? {
 }
 
 // The mirror image of `first_at`.
-pub simd fn Window.last_at(self, end: Size, height: Height) -> Int? {
+internal simd fn Window.last_at(self, end: Size, height: Height) -> Int? {
   spec target = @bottom() + height
   proved require @is_open(), @start <= end <= @end, target < level(@kinds, end)
   claim is_last_at(@kinds, @start, end, target, result) by {
@@ -237,7 +237,7 @@ pub simd fn Window.last_at(self, end: Size, height: Height) -> Int? {
 }
 
 // The least height from gap `start` to gap `end`, including both.
-pub simd fn Window.lowest(self, start: Size, end: Size) -> Int {
+internal simd fn Window.lowest(self, start: Size, end: Size) -> Int {
   proved require @is_open(), @start <= start <= end <= @end
   claim is_lowest(@kinds, start, end, @bottom() + result)
 
