@@ -5,6 +5,7 @@
 
 // In every module here, a function that has a `proved require` is private or `internal`. If it were
 // `pub`, each user's release would have to prove it for their type, with the claims behind it.
+// A public call that has a guard isn't `inline`, which would put it under a user's own `must` line.
 pub module
 
 import ./rules {

@@ -59,5 +59,35 @@ fn main() {
   Console.print("{use_every_call(() => [0; 200])}")
 }
 END
-prints "1 2 ( ) 53 53 53"
+prints "1 2|(|)|53|53|53"
 stet prove --time-limit none
+
+release commands <<'END'
+// A guard of the package's would stop this release, if a public call inlined it into this code.
+must only panic explicitly
+
+import local/nesting { Sequence, Token }
+
+// README.md says that a claim about a stored function needs a field such as `name`.
+data Command { name: Text, run: fn(Int) -> Int }
+
+fn halve(number: Int) -> Int { number / 2 }
+
+pub fn type_pair(edit code: Sequence<Command>, gap: Int) -> Size? {
+  claim if 0 <= gap <= (old code).size() { result == gap + 1 }
+
+  if not (0 <= gap <= code.size()) { return none }
+  code.insert(gap, :opener, Command { name: "halve", run: halve })
+  if gap >= code.size() { return none }
+  code.insert(gap + 1, :closer, Command { name: "halve", run: halve })
+  if gap < code.size() { code.partner(gap) } else { none }
+}
+
+fn main() {
+  var code = Sequence.of([Token { kind: :plain, value: Command { name: "halve", run: halve } }])
+  Console.print("{type_pair(edit code, 1) else -1}")
+  if code.size() > 0 { Console.print("{code.remove(0).value.run(8)}") }
+  Console.print("{code.depth(0)} {code.unmatched_count()} {code.enclosing(0) is none}")
+}
+END
+prints "2|4|0 0 true"

@@ -5,7 +5,7 @@ set -eu
 
 sed -n '/^```stet$/,/^```$/p' README.md | grep -v '^```' > "$projects/example.stet"
 release readme < "$projects/example.stet"
-prints "[0] 2 [(x)]"
+prints "[0]|2|[(x)]"
 
 release numbers <<'END'
 import local/nesting { Sequence }
@@ -38,7 +38,7 @@ fn main() {
   Console.print("{code.unmatched(code.whole())}")
 }
 END
-prints "1999999 none 1999998 [0]"
+prints "1999999|none|1999998|[0]"
 
 release position <<'END'
 import io

@@ -46,7 +46,7 @@ fn main() {
   use_every_call(() => (Ticket { number: 1 }, Hidden(1)))
 }
 END
-prints "53 1 53 1 53 1 53 1 53 1 53 1 53"
+prints "53|1|53|1|53|1|53|1|53|1|53|1|53"
 
 # No list has every type. A proof is made for one type and may fail for the next, so a program that
 # claims nothing mustn't need any.

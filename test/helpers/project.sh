@@ -22,10 +22,10 @@ release() {
 }
 
 # prints LINES [INPUT]: checks the released program's output, and that of `stet run`. LINES has a
-# space between each line and the next.
+# | between each line and the next.
 prints() {
   for program in out/main "stet run"; do
     output=$(echo "${2-}" | $program) || fail "$program failed"
-    [ "$output" = "$(echo "$1" | tr ' ' '\n')" ] || fail "$program printed $output, and not $1"
+    [ "$output" = "$(echo "$1" | tr '|' '\n')" ] || fail "$program printed $output, and not $1"
   done
 }
