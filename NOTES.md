@@ -1,7 +1,11 @@
 # Notes
 
 ## Open questions
-None.
+- **May every user's cut and paste be slower, so that rule 7 has no exception?** Here it may not. A
+  program whose own claims or `must` line rest on the package's can't be released for a few types
+  that hold a stored function, since Stet's prover can't follow a list of them. README.md gives the
+  way around. Wrapping each value inside the package mends that too, but costs 15 to 30% on a large
+  cut or paste.
 
 ## Rules that must always hold
 1. An edit changes just the tokens that I named. None is lost, repeated or moved out of order.
@@ -15,7 +19,8 @@ None.
 6. A keystroke or a query takes logarithmic time, however far away its answer is and whatever edits
    came before.
 7. I can release my program that imports the package, at the first try and with no extra option or
-   step, whatever type its tokens' values have. It gives the same answers as when I run it.
+   step, whatever type its tokens' values have. It gives the same answers as when I run it. The
+   open question has the one known exception.
 
 ## Other rules
 - An opener that's never closed adds to the depth, and encloses nothing.

@@ -25,6 +25,23 @@ fn main() {
 ```
 demo/main.stet is a longer example, which underlines what each call finds.
 
+## Releasing your program
+`stet release` needs no option or extra step. These times are for a first release, on four cores.
+- **If your program has no claims or `must` line,** its release needs no proof of the package's
+  claims, so it works for any type of value. The example above takes about 6 seconds, and each
+  further type of value typically adds as long again.
+- **If a claim or a `must` line of yours covers code that uses a Sequence,** your release proves the
+  package's claims that it rests on again, for your type. That takes about 25 seconds for one type,
+  and about 75 for the three in slow/importer.sh. Under `must only panic explicitly`, test each
+  position against `size()` before you pass it.
+- **Those proofs fail for a few types that hold a stored function,** such as `fn(Int) -> Int`, or a
+  record of one and some numbers. Stet's prover can't follow a list of them, and `stet prove` says
+  so too. A record that also has a Text, such as the function's name, works.
+
+`stet add` reports one `panic` and 221 guards. The panic is the limit on size. Eight guards check
+the stack in the tree's recursions, which go no deeper than its levels. The others are proved here
+never to fail, for Int values, and your release keeps them as tests at run time.
+
 ## The calls
 Token `i` lies between gap `i` and gap `i + 1`, so a cursor is a gap, and a `Span` runs from one gap
 to another. As with a List, a position outside the sequence panics, and so does growing past 2^48
@@ -102,11 +119,8 @@ in its words. They're proved of the code that runs, cursor and all, after any ed
 - The tree's height is proved to be logarithmic, but that a call only goes down a few of its paths
   is only tested.
 - `each`'s claims are about its calls of a one-line helper, `hand_over`, which calls your closure.
-- The proofs here are for Int and Char values. Your own `stet prove` or release proves what it
-  relies on again, for your type. That includes the package's guards, so expect it to take from ten
-  seconds to a minute the first time.
-- `stet add` reports one `panic` and eight guards. The panic is the limit on size. The guards check
-  the stack in the tree's recursions, which go no deeper than its levels.
+- The proofs here are for Int and Char values. They're only made again for your type if your own
+  proofs rest on them.
 
 ## What's only tested
 - That a position outside the sequence panics. It's checked on every call, and a test tries each.
@@ -118,5 +132,8 @@ in its words. They're proved of the code that runs, cursor and all, after any ed
 - That rules.stet says what the spec means. Every query is also compared with a separate plain
   model, on every sequence of up to seven tokens, and on long ones as they're typed into, cut and
   pasted.
-- That the proofs go through for other types. slow/importer.sh tries three in a new project. The
-  gate doesn't run it, so run it after changing a claim or a proof.
+- That your program can be released, and then gives the same answers as when it's run.
+  test/release.sh releases four programs in new projects, including the example above.
+  test/release_types.sh tries seven types, and checks that the release needed none of our claims.
+- That the proofs go through for other types. slow/importer.sh releases programs with claims about
+  four. The gate doesn't run it, so run it after changing a claim or a proof.
