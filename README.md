@@ -98,7 +98,8 @@ rules.stet defines the left-to-right scan with a stack, and the claims in nestin
 in its words. They're proved of the code that runs, cursor and all, after any edits and at any size:
 - `of`, `insert`, `insert_all`, `remove` and `remove_all` add or take out just the tokens that were
   named. `size`, `whole`, `kind`, `value` and `tokens` read what's there.
-- `each` hands over each of a span's tokens once, in order, and stops at the first failure.
+- `each` hands over each of a span's tokens once, in order. It stops at the first failure, and
+  fails with that.
 - `partner`, `depth`, `enclosing`, `item` and `is_balanced` agree with the scan.
 - `unmatched` lists exactly the span's brackets that have no partner, in order. `unmatched_count`
   counts those of the whole sequence.
@@ -111,14 +112,15 @@ in its words. They're proved of the code that runs, cursor and all, after any ed
   other bracket's partner changes. A `wrap` that fails changes nothing.
 - A Pair's `inside` and `outside` are the spans without its brackets and with them.
 - A call with valid positions ends, and doesn't panic unless it would pass 2^48 tokens, or runs out
-  of memory or stack. For `each`, that's proved with the closure that `tokens` gives it.
+  of memory or stack.
 - The tree stays balanced: all its leaves are equally deep, and each level multiplies the tokens by
   at least eight. So it's never more than 14 levels tall.
 
 ### Where the proofs stop
 - The tree's height is proved to be logarithmic, but that a call only goes down a few of its paths
   is only tested.
-- `each`'s claims are about its calls of a one-line helper, `hand_over`, which calls your closure.
+- `each` is proved for the closures that it's passed here. The one in proved.stet records what it's
+  given, and can fail at any position.
 - The proofs here are for Int and Char values. They're only made again for your type if your own
   proofs rest on them.
 

@@ -4,4 +4,27 @@
 // guards there, without the claims that those proofs need.
 must only panic explicitly
 
-import ./nesting
+import ./nesting { Sequence, Span, Token }
+
+pub data Stopped { at: Int }
+
+// Records what a closure of `each` is given, and has it fail at position `stop`. `each` is only
+// proved for the closures that it's passed, so this one has to be able to fail. These claims are
+// about the closure itself, where `each`'s own are about the helper that calls it.
+pub fn record_until(sequence: Sequence<Int>, span: Span, stop: Int, edit seen: List<Token<Int>>)
+    fails Stopped {
+  require span.end <= sequence.size(), seen.is_empty()
+  claim terminates
+  claim never panics
+  spec stops = span.start <= stop < span.end
+  claim if stops { fails Stopped { at } and at == stop } else { succeeds }
+  claim identical(seen, sequence.contents()[span.start..if stops { stop + 1 } else { span.end }])
+
+  sequence.each(span, (at, kind, value) => {
+    invariant identical(seen, sequence.contents()[span.start..at])
+    invariant not (span.start <= stop < at)
+
+    seen.push(Token { kind, value })
+    if at == stop { fail Stopped { at } }
+  })
+}
