@@ -9,14 +9,18 @@ fail() {
   exit 1
 }
 
-# release NAME: enters a new project that adds the package, and releases the program that's on
-# standard input.
-release() {
-  echo "Releasing $1"
+# new_project NAME: enters a new project, whose program is on standard input.
+new_project() {
   mkdir "$projects/$1"
   cd "$projects/$1"
   stet new . tool empty < /dev/null > /dev/null
   cat > src/main.stet
+}
+
+# release NAME: does the same, adds the package, and releases the program.
+release() {
+  echo "Releasing $1"
+  new_project "$1"
   stet add "$package" local/nesting
   stet release
 }
