@@ -28,3 +28,18 @@ pub fn record_until(sequence: Sequence<Int>, span: Span, stop: Int, edit seen: L
     if at == stop { fail Stopped { at } }
   })
 }
+
+// A closure of `each` may walk the sequence too, and neither walk disturbs the other.
+pub fn read_inside_each(sequence: Sequence<Int>, span: Span) -> List<Token<Int>> {
+  require span.end <= sequence.size()
+  claim identical(result, sequence.contents()[span.start..span.end])
+
+  var tokens = List<Token<Int>>()
+  sequence.each(span, (at, _, _) => {
+    invariant identical(tokens, sequence.contents()[span.start..at])
+
+    tokens.append(sequence.tokens(Span { start: at, end: at + 1 }))
+  })
+
+  tokens
+}
