@@ -362,11 +362,11 @@ internal inline fn Buffer.each<T: Owned, E>(
       and at < end
       and kind == @kinds()[at]
       and identical(value, @tokens[at].value)
-  }
+  } except [visit]
 
   claim if succeeds {
     hand_over.calls.size == end - start and hand_over never failed
-  }
+  } except [visit]
 
   var at = start, rest = Rest<T> {}, kinds = [Kind.plain; heights.capacity]
   while at < end {
@@ -435,7 +435,8 @@ fn Buffer.next_run(
   }
 }
 
-// `each` calls `visit` through this, since a claim can't name a closure's calls.
+// `each` calls `visit` through this, since a claim can't name a closure's calls. Each claim about
+// it needs `except [visit]`, or it would forbid a closure to call `each` or `tokens` itself.
 pub inline fn hand_over<T: Owned, E>(at: Int, kind: Kind, value: T, visit: fn(Int, Kind, T) fails E)
     fails E {
   visit(at, kind, value)

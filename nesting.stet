@@ -119,12 +119,12 @@ pub fn Sequence.each<T: Owned, E>(self, span: Span, visit: fn(Int, Kind, T) fail
       and at < span.end
       and kind == @kinds()[at]
       and identical(value, @contents()[at].value)
-  }
+  } except [visit]
 
-  claim before hand_over(_) { hand_over never failed }
+  claim before hand_over(_) { hand_over never failed } except [visit]
   claim if succeeds {
     hand_over.calls.size == span.end - span.start and hand_over never failed
-  }
+  } except [visit]
 
   @buffer.each(span.start, span.end, (at, kind, value) => visit(at, kind, value))
 }
