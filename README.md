@@ -127,8 +127,9 @@ in its words. They're proved of the code that runs, cursor and all, after any ed
 ## What's only tested
 - That a position outside the sequence panics. It's checked on every call, and a test tries each.
 - The logarithmic time. test/million.stet types into a nest that's a million pairs deep, and asks
-  for far partners, siblings and selections, with a time limit. The time of a call on many tokens
-  is only measured, by the programs in bench/.
+  for far partners, siblings and selections, with a time limit. test/unbalanced.stet times small
+  reads, cuts and pastes, and searches past a million unmatched brackets. The time of a call on
+  many tokens is only measured, by the programs in bench/.
 - That the compiler's vector instructions do what the proved code says. test/session.stet compares
   the built code with a scan, between keystrokes too, on 9,000 tokens and on 300,000.
 - That rules.stet says what the spec means. Every query is also compared with a separate plain
