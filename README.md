@@ -132,6 +132,7 @@ in its words. They're proved of the code that runs, cursor and all, after any ed
   many tokens is only measured, by the programs in bench/.
 - That the compiler's vector instructions do what the proved code says. test/session.stet compares
   the built code with a scan, between keystrokes too, on 9,000 tokens and on 300,000.
+  test/without_avx512.sh runs it again without those instructions.
 - That rules.stet says what the spec means. Every query is also compared with a separate plain
   model, on every sequence of up to seven tokens, and on long ones as they're typed into, cut and
   pasted.
