@@ -109,12 +109,13 @@ in its words. They're proved of the code that runs, cursor and all, after any ed
 - `expand` takes the step that the table describes. That's always to a larger span, which holds the
   selection and separates no pair, until everything is selected.
 - `wrap` succeeds exactly when the span is balanced. The two new brackets are then partners, and no
-  other bracket's partner changes. A `wrap` that fails changes nothing.
+  other bracket's partner changes. A `wrap` that fails names the span, and leaves the sequence as
+  it was.
 - A Pair's `inside` and `outside` are the spans without its brackets and with them.
 - A call with valid positions ends, and doesn't panic unless it would pass 2^48 tokens, or runs out
   of memory or stack.
 - The tree stays balanced: all its leaves are equally deep, and each level multiplies the tokens by
-  at least eight. So it's never more than 14 levels tall.
+  at least eight. So it never has more than 14 levels of branches above its leaves.
 
 ### Where the proofs stop
 - The tree's height is proved to be logarithmic, but that a call only goes down a few of its paths

@@ -205,6 +205,7 @@ pub fn Sequence.wrap(edit self, span: Span, take opener: T, take closer: T) -> i
     + [Token { kind: :closer, value: old closer }]
   claim fails == not rules.is_balanced((old self).kinds(), span.start, span.end)
   claim if fails { identical(self, old self) }
+  claim if fails Unbalanced { span: refused } { refused == span }
   claim if succeeds {
     identical(@contents(), spliced(before, span.start, span.end, wrapped))
   }
