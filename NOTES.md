@@ -2,10 +2,14 @@
 
 ## Open questions
 - **May every user's cut and paste be slower, so that rule 7 has no exception?** Here it may not. A
-  program whose own claims or `must` line rest on the package's can't be released for a few types
-  that hold a stored function, since Stet's prover can't follow a list of them. README.md gives the
-  way around. Wrapping each value inside the package mends that too, but costs 15 to 30% on a large
-  cut or paste.
+  program that has any claim, even about other code, or a `must` line over its use of the package,
+  can't be released for a few types that hold a stored function, since Stet's prover can't follow a
+  list of them. README.md gives the way around. Wrapping each value inside the package would spare
+  users that, but costs 10 to 30% on a large cut or paste of numbers, since a list of records isn't
+  reversed with vector instructions.
+- **Should a refused `wrap` give back its two values?** Here it drops them, which matters if they
+  can't be copied or have a cleanup. Such a caller can ask `is_balanced` first. Returning them in
+  `Unbalanced` would make that type generic, for every caller.
 
 ## Rules that must always hold
 1. An edit changes just the tokens that I named. None is lost, repeated or moved out of order.
@@ -20,7 +24,7 @@
    came before.
 7. I can release my program that imports the package, at the first try and with no extra option or
    step, whatever type its tokens' values have. It gives the same answers as when I run it. The
-   open question has the one known exception.
+   first open question has the one known exception.
 
 ## Other rules
 - An opener that's never closed adds to the depth, and encloses nothing.

@@ -25,18 +25,21 @@ fn main() {
 ```
 demo/main.stet is a longer example, which underlines what each call finds.
 
+A value has to own its data, so use a Text and not a Str. Its type can't be a `must finish` one.
+
 ## Releasing your program
 `stet release` needs no option or extra step. These times are for a first release, on four cores.
 - **If your program has no claims or `must` line,** its release needs no proof of the package's
   claims, so it works for any type of value. The example above takes about 6 seconds, and each
   further type of value typically adds as long again.
-- **If a claim or a `must` line of yours covers code that uses a Sequence,** your release proves the
-  package's claims that it rests on again, for your type. That takes about 25 seconds for one type,
-  and about 75 for the three in slow/importer.sh. Under `must only panic explicitly`, test each
-  position against `size()` before you pass it.
+- **If it has any claim, even about other code,** or a `must` line over code that uses a Sequence,
+  your release proves many of the package's claims again, for your type. That takes 10 to 25
+  seconds for one type, and about 75 for the three in slow/importer.sh. Under
+  `must only panic explicitly`, test each position against `size()` before you pass it.
 - **Those proofs fail for a few types that hold a stored function,** such as `fn(Int) -> Int`, or a
   record of one and some numbers. Stet's prover can't follow a list of them, and `stet prove` says
-  so too. A record that also has a Text, such as the function's name, works.
+  so too. A record that also has a Text works. If you have no use for one, add the field
+  `unused: ProofOnly<Text> = proof_only("")`, which takes no memory.
 
 `stet add` reports one `panic` and 221 guards. The panic is the limit on size. Eight guards check
 the stack in the tree's recursions, which go no deeper than its levels. The others are proved here
@@ -140,5 +143,5 @@ in its words. They're proved of the code that runs, cursor and all, after any ed
 - That your program can be released, and then gives the same answers as when it's run.
   test/release.sh releases four programs in new projects, including the example above.
   test/release_types.sh tries seven types, and checks that the release needed none of our claims.
-- That the proofs go through for other types. slow/importer.sh releases programs with claims about
-  four. The gate doesn't run it, so run it after changing a claim or a proof.
+- That the proofs go through for other types. slow/importer.sh releases programs that have claims,
+  with five. The gate doesn't run it, so run it after changing a claim or a proof.

@@ -91,3 +91,26 @@ fn main() {
 }
 END
 prints "2|4|0 0 true"
+
+# Any claim makes a release prove the package's. This has README.md's field that takes no memory.
+release unrelated <<'END'
+import local/nesting { Sequence, Token }
+
+data Command { run: fn(Int) -> Int, unused: ProofOnly<Text> = proof_only("") }
+
+fn halve(number: Int) -> Int { number / 2 }
+
+fn margin(width: Size) -> Size {
+  claim result <= width
+
+  width / 8
+}
+
+fn main() {
+  var code = Sequence.of([Token { kind: :opener, value: Command { run: halve } }])
+  code.insert(1, :closer, Command { run: halve })
+  Console.print("{code.partner(0) else -1}")
+  Console.print("{code.remove_all(code.whole())[0].value.run(margin(80))}")
+}
+END
+prints "1|5"
