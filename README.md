@@ -124,9 +124,9 @@ in its words. They're proved of the code that runs, cursor and all, after any ed
 - The tree's height is proved to be logarithmic, but that a call only goes down a few of its paths
   is only tested.
 - `each` is proved for the closures that it's passed here. The one in proved.stet records what it's
-  given, and can fail at any position.
-- The proofs here are for Int and Char values. They're only made again for your type if your own
-  proofs rest on them.
+  given, and can fail at any position. Whether your own closure ends or panics is up to you.
+- The proofs here are for Int values, and some are for Char and Text too. They're only made again
+  for your type if your program has a claim or a `must` line.
 
 ## What's only tested
 - That a position outside the sequence panics. It's checked on every call, and a test tries each.
