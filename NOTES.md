@@ -1,16 +1,5 @@
 # Notes
 
-## Open questions
-- **May every user's cut and paste be slower, so that rule 7 has no exception?** Here it may not. A
-  program that has any claim, even about other code, or a `must` line over its use of the package,
-  can't be released for a few types that hold a stored function, since Stet's prover can't follow a
-  list of them. README.md gives the way around. Wrapping each value inside the package would spare
-  users that, but costs 10 to 30% on a large cut or paste of numbers, since a list of records isn't
-  reversed with vector instructions.
-- **Should a refused `wrap` give back its two values?** Here it drops them, which matters if they
-  can't be copied or have a cleanup. Such a caller can ask `is_balanced` first. Returning them in
-  `Unbalanced` would make that type generic, for every caller.
-
 ## Rules that must always hold
 1. An edit changes just the tokens that I named. None is lost, repeated or moved out of order.
 2. Partners, depths and enclosing pairs are those of a left-to-right scan with a stack, after any
@@ -21,10 +10,18 @@
 5. Wrapping a balanced range never changes any other bracket's partner. Wrapping any other range is
    refused, and changes nothing.
 6. A keystroke or a query takes logarithmic time, however far away its answer is and whatever edits
-   came before.
+   came before. That includes replacing a token and each question about the text, even with a
+   million tokens on one line or a million of zero width in a row.
 7. I can release my program that imports the package, at the first try and with no extra option or
-   step, whatever type its tokens' values have. It gives the same answers as when I run it. The
-   first open question has the one known exception.
+   step, whatever type its tokens' values have. It gives the same answers as when I run it. The one
+   limit is a value that holds a stored function, in a program that has a claim or a `must` line.
+   README.md gives the way around. Cut and paste may not get slower to lift it.
+8. After any edits, every place and lookup is what I'd get by laying the tokens' text end to end and
+   counting from the start.
+9. Extents never change an answer about brackets, and all these rules also hold with extents.
+10. If I replace a token by one of the same kind, every partner stays.
+11. A program that gives no extents needs no change for them and gets the same answers. They add at
+    most a tenth to its time and memory.
 
 ## Other rules
 - An opener that's never closed adds to the depth, and encloses nothing.
@@ -36,3 +33,15 @@
 - Either bracket of a pair stands for the whole pair when asking for a sibling.
 - An empty span is balanced, can be wrapped, and stays empty under `grow`.
 - A cursor that touches a pair from outside isn't in it, so `expand` goes to the pair around both.
+- A refused `wrap` drops its two values.
+- An extent has no negative number. Without a break its tail is its width, and otherwise its breaks
+  plus its tail are at most its width. Any other panics, as does a total width past 2^48.
+- Offsets, lines and columns count from 0, and a break belongs to the line that it ends. A negative
+  one panics, and so does a range that runs backward, even if it's all past the end.
+- A lookup never finds a token of zero width, and finds none at or past the end of the text. A column
+  past the end of its line finds the token that holds that line's break.
+- A selection's span runs from the first token with selected text to the last, and an offset past the
+  end counts as the end. An empty selection gives the empty span at the first gap with its offset, or
+  else the token that it's inside.
+- A screen's span has each token with text on its lines, and each of zero width that stands on one.
+  If there are none, it's the empty span at the end of the sequence.
