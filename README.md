@@ -55,6 +55,7 @@ tokens.
 | `Sequence<T>.new()`, `Sequence.of(tokens)` | Makes a sequence that's empty, or has a list of `Token { kind, value }`. |
 | `insert(gap, kind, value)`, `insert_all(gap, tokens)` | Inserts tokens. |
 | `remove(at)`, `remove_all(span)` | Removes tokens, and returns them. |
+| `replace(at, kind, value)` | Replaces one token, and returns the old one. |
 | `wrap(span, opener, closer)` | Puts a new pair around a balanced span, or fails with `Unbalanced`. |
 | `size()`, `whole()`, `kind(at)`, `value(at)` | Reads the size, the span of all the tokens, or one token. |
 | `each(span, visit)`, `tokens(span)` | Visits or copies the tokens in a span. |

@@ -190,6 +190,26 @@ pub fn Sequence.remove_all(edit self, span: Span) -> ignorable List<Token<T>> {
   @buffer.remove_all(span.start, span.end)
 }
 
+// Puts a new token in an old one's place, and returns the old one.
+pub fn Sequence.replace(edit self, at: Int, kind: Kind, take value: T) -> ignorable Token<T> {
+  require 0 <= at < @size()
+  claim terminates
+  claim never panics except ["deep recursion"]
+  claim identical(
+    @contents(),
+    (old self).contents().with_item_at(at, Token { kind, value: old value }),
+  )
+  claim identical(result, (old self).contents()[at])
+
+  // Every answer about brackets depends on the kinds alone, so then no partner changes.
+  claim if kind == result.kind { @kinds() == (old self).kinds() }
+
+  // This leaves the cursor after the token, so replacing it again takes constant time.
+  replaced = @buffer.remove(at)
+  @buffer.type_in(at, kind, value)
+  replaced
+}
+
 // Puts a new pair around a balanced span, and returns it. Every other bracket keeps its partner, or
 // stays unmatched. Around any other span the new brackets would take partners from the old, so that
 // fails and changes nothing.

@@ -104,7 +104,7 @@ test "wrapping any span of a short sequence changes no other partner" {
 }
 
 // A position is taken modulo the number of places that there are.
-type Step = insert(u8, Kind) | remove(u8)
+type Step = insert(u8, Kind) | remove(u8) | replace(u8, Kind)
 
 test "generated keystrokes agree with a scan" (steps: List<Step>) {
   var sequence = Sequence<Int>.new(), kinds = List<Kind>()
@@ -118,6 +118,10 @@ test "generated keystrokes agree with a scan" (steps: List<Step>) {
       :remove(pick) => if not kinds.is_empty() {
         at = Int(pick) % kinds.size
         expect sequence.remove(at).kind == kinds.remove(at)
+      }
+      :replace(pick, kind) => if not kinds.is_empty() {
+        at = Int(pick) % kinds.size
+        expect sequence.replace(at, kind, 0).kind == replace(edit kinds[at], kind)
       }
     }
   }

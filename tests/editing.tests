@@ -19,6 +19,15 @@ test "tokens are inserted and removed where the caller says" {
   expect spelled(code) == "()"
 }
 
+test "a replaced token is given back, and only a new kind changes partners" {
+  var code = sample("(a(b))")
+  expect code.replace(2, :opener, '[') == Token { kind: :opener, value: '(' }
+  expect spelled(code) == "(a[b))" and code.partner(2) == 4 and code.partner(0) == 5
+
+  expect code.replace(2, :plain, '-') == Token { kind: :opener, value: '[' }
+  expect spelled(code) == "(a-b))" and code.partner(0) == 4 and code.unmatched(code.whole()) == [5]
+}
+
 test "a span is read across many chunks" {
   text = "(ab)c".repeat(500)
   code = sample(text)
@@ -64,6 +73,7 @@ test "a value that can't be copied is stored, read and given back" {
   for number in 0..200 { tickets.insert(number, :plain, Ticket { number }) }
   expect tickets.value(150).number == 150
   expect tickets.remove(70).value.number == 70 and tickets.value(70).number == 71
+  expect tickets.replace(70, :plain, Ticket { number: 0 }).value.number == 71
 }
 
 // Three tokens. A cursor after the last has answers ready, which mustn't get past the checks.
@@ -96,6 +106,7 @@ test "a call panics exactly when its token is outside the sequence" {
   expect panics(is_typed, (edit code) => { _ = code.kind(at) }) == is_outside
   expect panics(is_typed, (edit code) => { _ = code.value(at) }) == is_outside
   expect panics(is_typed, (edit code) => { _ = code.remove(at) }) == is_outside
+  expect panics(is_typed, (edit code) => { _ = code.replace(at, :plain, 'x') }) == is_outside
   expect panics(is_typed, (edit code) => { _ = code.partner(at) }) == is_outside
   expect panics(is_typed, (edit code) => { _ = code.item(at) }) == is_outside
   expect panics(is_typed, (edit code) => { _ = code.next_sibling(at) }) == is_outside
