@@ -11,6 +11,7 @@ import ./leaf { Leaf, Token, kinds_of, spliced, tokens_in }
 import ./mark {
   Ahead, Mark, are_marks, bracket_adds_mark, front_has_levels, marks_unfold, plain_keeps_marks,
 }
+import ./measure { Measure }
 import ./node { Branch }
 import ./search
 import ./summary {
@@ -19,8 +20,8 @@ import ./summary {
 }
 import ./window { Window, typing_room }
 
-pub type Buffer<T: Owned> {
-  root: Branch<T>,
+pub type Buffer<T: Owned, M: Measure<T>> {
+  root: Branch<T, M>,
   pub readonly size: Size = 0,
   window: Window = Window.closed(),
   typed: List<T> = [],
@@ -34,7 +35,7 @@ pub type Buffer<T: Owned> {
   pub readonly tokens: ProofOnly<List<Token<T>>>,
 }
 
-pub fn Buffer.of(take tokens: List<Token<T>>) -> Buffer<T> {
+pub fn Buffer.of(take tokens: List<Token<T>>) -> Buffer<T, M> {
   claim result.is_sound() and identical(result.tokens, tokens)
 
   Buffer { size: tokens.size, tokens: proof_only(tokens), root: Branch.of_tokens(tokens) }
@@ -281,7 +282,8 @@ fn Buffer.move_cursor(edit self, gap: Size) {
   is_jump = gap < @window.start or gap > @window.end
   @settle()
   (place, lowest_before, lowest) = search.survey(@root, gap)
-  @window.fill(gap, place, proof_only(@root))
+  root: ProofOnly<Branch<T, M>> = proof_only(@root)
+  @window.fill(gap, place, root)
 
   // These values are about to be edited or drawn, and can arrive while the typing goes on.
   if is_jump {
@@ -350,7 +352,7 @@ internal fn Buffer.value(self, at: Size) -> read T {
 }
 
 // Calls `visit` with the position, kind and value of each token from `start` up to `end`.
-internal inline fn Buffer.each<T: Owned, E>(
+internal inline fn Buffer.each<T: Owned, M: Measure<T>, E>(
   self,
   start: Size,
   end: Size,

@@ -13,7 +13,9 @@ import ./rules {
   keeps_pairs, separates_no_pair, stack,
 }
 import ./buffer { Buffer, hand_over, too_large }
+import ./extent
 import ./leaf { spliced }
+import ./measure { KeepsExtents }
 import ./summary { Height, is_first_at, is_last_at, least_level, level, max_size }
 
 // A token is an `:opener`, a `:closer` or `:plain`.
@@ -21,6 +23,12 @@ pub type Kind = summary.Kind
 
 // A token's `kind`, and any `value` that you want to keep with it.
 pub type Token<T: Owned> = leaf.Token<T>
+
+// A token's `width`, how many line `breaks` it holds, and its `tail`, the width after the last one.
+pub type Extent = extent.Extent
+
+// Any `value` of yours, and the `extent` of its token.
+pub type Measured<V: Owned> = measure.Measured<V>
 
 // The tokens from gap `start` to gap `end`.
 pub data Span { start: Size, end: Size } where start <= end
@@ -54,10 +62,18 @@ Unbalanced is Shown {
   }
 }
 
-pub type Sequence<T: Owned> { buffer: Buffer<T> }
+pub type Sequence<T: Owned, M: Measure<T> = NoExtents> { buffer: Buffer<T, M> }
   claim @buffer.is_sound()
 
-pub fn Sequence.new() -> Sequence<T> {
+// A sequence that also knows where its tokens lie in the text. Each of its values has an extent.
+pub type MeasuredSequence<V: Owned> = Sequence<Measured<V>, WithExtents>
+
+// You only have to name these in code that's for both kinds of sequence.
+pub trait Measure<T: Owned> = measure.Measure<T>
+pub type NoExtents = measure.NoExtents
+pub type WithExtents = measure.WithExtents
+
+pub fn Sequence.new() -> Sequence<T, M> {
   claim terminates
   claim never panics
   claim result.size() == 0
@@ -66,7 +82,7 @@ pub fn Sequence.new() -> Sequence<T> {
 }
 
 // Takes linear time.
-pub fn Sequence.of(take tokens: List<Token<T>>) -> Sequence<T> {
+pub fn Sequence.of(take tokens: List<Token<T>>) -> Sequence<T, M> {
   claim terminates
   claim never panics
   claim identical(result.contents(), old tokens)
@@ -108,9 +124,19 @@ pub fn Sequence.value(self, at: Int) -> read T {
   @buffer.value(at)
 }
 
+pub fn Sequence.extent<T: Owned, M: Measure<T> + KeepsExtents>(self, at: Int) -> Extent {
+  require 0 <= at < @size()
+  claim terminates
+  claim never panics
+  claim result == M.extent_of(@contents()[at].value)
+
+  M.extent_of(@buffer.value(at))
+}
+
 // Calls `visit` with the position, kind and value of each token in a span, in order. It stops at
 // the first call that fails.
-pub fn Sequence.each<T: Owned, E>(self, span: Span, visit: fn(Int, Kind, T) fails E) fails E {
+pub fn Sequence.each<T: Owned, M: Measure<T>, E>(self, span: Span, visit: fn(Int, Kind, T) fails E)
+    fails E {
   require span.end <= @size()
 
   // Whether this ends or panics is up to `visit`. `tokens` shows that the walk itself is safe.
@@ -130,7 +156,7 @@ pub fn Sequence.each<T: Owned, E>(self, span: Span, visit: fn(Int, Kind, T) fail
 }
 
 // Returns a copy of the tokens in a span.
-pub fn Sequence.tokens<T: Owned + Copy>(self, span: Span) -> List<Token<T>> {
+pub fn Sequence.tokens<T: Owned + Copy, M: Measure<T>>(self, span: Span) -> List<Token<T>> {
   require span.end <= @size()
   claim terminates
   claim never panics

@@ -9,25 +9,29 @@ part lemmas/node
 import ./heights
 import ./index { Index, Parts }
 import ./leaf { Leaf, Token, kinds_of, leaves_of, spliced, tokens_in }
+import ./measure { Measure }
 import ./summary { Kind, Summary, level, lies_at, max_size, never_below }
 
-pub type Branch<T: Owned> { pub readonly index: Index, pub readonly children: Children<T> }
+pub type Branch<T: Owned, M: Measure<T>> {
+  pub readonly index: Index,
+  pub readonly children: Children<T, M>,
+}
   claim @children.are_balanced()
   claim if @children.fit() { @index.describes(@children.summaries()) }
 
-pub type Children<T: Owned> = leaves(List<Leaf<T>>) | branches(List<Branch<T>>)
+pub type Children<T: Owned, M: Measure<T>> = leaves(List<Leaf<T>>) | branches(List<Branch<T, M>>)
 
 // What's put into a leaf.
 type More<T: Owned> = one(Token<T>) | run(Leaf<T>)
 
-pub fn Branch.empty() -> Branch<T> {
+pub fn Branch.empty() -> Branch<T, M> {
   claim result.is_root() and result.tokens().size == 0
 
   Branch.of(:leaves([Leaf.empty()]))
 }
 
 // Makes a whole tree, in linear time.
-pub fn Branch.of_tokens(take tokens: List<Token<T>>) -> Branch<T> {
+pub fn Branch.of_tokens(take tokens: List<Token<T>>) -> Branch<T, M> {
   claim result.is_root() and identical(result.tokens(), tokens)
 
   if tokens.is_empty() { return Branch.empty() }
@@ -37,7 +41,7 @@ pub fn Branch.of_tokens(take tokens: List<Token<T>>) -> Branch<T> {
 }
 
 // Makes the shortest tree that has any number of nodes at its bottom.
-fn root_over<T: Owned>(take children: Children<T>) -> Branch<T> {
+fn root_over<T: Owned, M: Measure<T>>(take children: Children<T, M>) -> Branch<T, M> {
   proved require children.are_balanced(), children.can_top(), children.tokens().size <= max_size
   claim result.is_root() and identical(result.tokens(), children.tokens())
 
@@ -50,7 +54,7 @@ fn root_over<T: Owned>(take children: Children<T>) -> Branch<T> {
   Branch.of(children)
 }
 
-fn Branch.of(take children: Children<T>) -> Branch<T> {
+fn Branch.of(take children: Children<T, M>) -> Branch<T, M> {
   proved require children.are_balanced(), children.fit(), children.tokens().size <= max_size
   claim identical(result.children, children)
 
@@ -62,7 +66,11 @@ pub fn Branch.summary(self) -> Summary { @index.summary }
 pub fn Branch.size(self) -> Size { @index.summary.size }
 
 // Inserts one token into a whole tree.
-internal fn insert<T: Owned>(edit root: Branch<T>, gap: Int, take token: Token<T>) {
+internal fn insert<T: Owned, M: Measure<T>>(
+  edit root: Branch<T, M>,
+  gap: Int,
+  take token: Token<T>,
+) {
   proved require root.is_root(), 0 <= gap <= root.tokens().size < max_size
   claim root.is_root() and identical(root.tokens(), spliced((old root).tokens(), gap, gap, [token]))
 
@@ -71,7 +79,11 @@ internal fn insert<T: Owned>(edit root: Branch<T>, gap: Int, take token: Token<T
 }
 
 // Inserts one leaf's tokens into a whole tree.
-internal fn insert_leaf<T: Owned>(edit root: Branch<T>, gap: Int, take more: Leaf<T>) {
+internal fn insert_leaf<T: Owned, M: Measure<T>>(
+  edit root: Branch<T, M>,
+  gap: Int,
+  take more: Leaf<T>,
+) {
   proved require root.is_root(), 0 <= gap <= root.tokens().size <= max_size - more.tokens().size
   claim root.is_root()
     and identical(root.tokens(), spliced((old root).tokens(), gap, gap, more.tokens()))
@@ -148,7 +160,11 @@ internal inline fn Branch.slot_at(self, gap: Int) -> Int {
 }
 
 // Inserts any number of tokens into a whole tree.
-internal fn insert_all<T: Owned>(edit root: Branch<T>, gap: Int, take tokens: List<Token<T>>) {
+internal fn insert_all<T: Owned, M: Measure<T>>(
+  edit root: Branch<T, M>,
+  gap: Int,
+  take tokens: List<Token<T>>,
+) {
   proved require root.is_root(), 0 <= gap <= root.tokens().size <= max_size - tokens.size
   claim root.is_root() and identical(root.tokens(), spliced((old root).tokens(), gap, gap, tokens))
 
@@ -194,7 +210,7 @@ fn Branch.insert_leaves(edit self, gap: Int, take more: List<Leaf<T>>) {
   reindex(edit @index, @children)
 }
 
-fn grow_taller<T: Owned>(edit root: Branch<T>) {
+fn grow_taller<T: Owned, M: Measure<T>>(edit root: Branch<T, M>) {
   proved require root.children.can_top(), root.tokens().size <= max_size
   claim root.is_root() and identical(root.tokens(), (old root).tokens())
 
@@ -202,7 +218,11 @@ fn grow_taller<T: Owned>(edit root: Branch<T>) {
 }
 
 // Removes a range from a whole tree, which gets shorter while its root has only one child.
-internal fn remove<T: Owned>(edit root: Branch<T>, start: Int, end: Int) -> List<Token<T>> {
+internal fn remove<T: Owned, M: Measure<T>>(
+  edit root: Branch<T, M>,
+  start: Int,
+  end: Int,
+) -> List<Token<T>> {
   proved require root.is_root(), 0 <= start <= end <= root.tokens().size
   claim root.is_root() and identical(root.tokens(), spliced((old root).tokens(), start, end, []))
   claim identical(result, (old root).tokens()[start..end])
@@ -314,8 +334,8 @@ inline fn cut_leaves<T: Owned>(
 }
 
 // The same for branches.
-inline fn cut_branches<T: Owned>(
-  edit branches: List<Branch<T>>,
+inline fn cut_branches<T: Owned, M: Measure<T>>(
+  edit branches: List<Branch<T, M>>,
   starts: [Int; index.capacity],
   first: Int,
   last: Int,
@@ -411,7 +431,7 @@ fn merge_leaves<T: Owned>(edit leaves: List<Leaf<T>>) {
 }
 
 // allow(deep-input): Each call goes one level down the tree, whose height is proved logarithmic.
-fn merge_branches<T: Owned>(edit branches: List<Branch<T>>) {
+fn merge_branches<T: Owned, M: Measure<T>>(edit branches: List<Branch<T, M>>) {
   spec height = height_of(old branches)
   proved require branches.size > 0,
     are_level(branches, height),
@@ -445,7 +465,7 @@ fn merge_branches<T: Owned>(edit branches: List<Branch<T>>) {
   }
 }
 
-fn Branch.append(edit self, take next: Branch<T>) {
+fn Branch.append(edit self, take next: Branch<T, M>) {
   proved require @children.fit(),
     next.children.fit(),
     @children.tree_height() == next.children.tree_height()
@@ -471,7 +491,7 @@ fn Branch.append(edit self, take next: Branch<T>) {
   reindex(edit @index, @children)
 }
 
-fn split_if_overfull<T: Owned>(edit branches: List<Branch<T>>, slot: Int) {
+fn split_if_overfull<T: Owned, M: Measure<T>>(edit branches: List<Branch<T, M>>, slot: Int) {
   spec was = old branches
   proved require 0 <= slot < branches.size, tokens_under(branches).size <= max_size
   claim identical(tokens_under(branches), tokens_under(was))
@@ -495,7 +515,7 @@ fn split_if_overfull<T: Owned>(edit branches: List<Branch<T>>, slot: Int) {
 }
 
 // Shares children among as few branches as they fit in, of nearly equal widths.
-fn split<T: Owned>(take children: Children<T>) -> List<Branch<T>> {
+fn split<T: Owned, M: Measure<T>>(take children: Children<T, M>) -> List<Branch<T, M>> {
   proved require children.are_balanced(),
     children.count() > index.capacity,
     children.tokens().size <= max_size
@@ -504,7 +524,7 @@ fn split<T: Owned>(take children: Children<T>) -> List<Branch<T>> {
   claim are_level(result, children.tree_height()) and are_filled(result)
 
   spec was = children
-  var pieces = List<Branch<T>>()
+  var pieces = List<Branch<T, M>>()
 
   // Cutting from the end moves each child once. The first piece is cut off too, so that it doesn't
   // keep the memory of a large paste.
@@ -526,7 +546,7 @@ fn split<T: Owned>(take children: Children<T>) -> List<Branch<T>> {
 }
 
 // An index has no room for an overfull branch, but its parent is about to split that.
-fn reindex<T: Owned>(edit stale: Index, children: Children<T>) {
+fn reindex<T: Owned, M: Measure<T>>(edit stale: Index, children: Children<T, M>) {
   proved require children.are_balanced(), children.count() > 0, children.tokens().size <= max_size
   claim if children.fit() { stale.describes(children.summaries()) }
 
@@ -559,7 +579,7 @@ pub fn Children.count(self) -> Size {
   }
 }
 
-fn Children.split_off(edit self, at: Int) -> Children<T> {
+fn Children.split_off(edit self, at: Int) -> Children<T, M> {
   proved require @are_balanced(), 0 <= at < @count()
   claim @count() == at and result.count() == (old self).count() - at
   claim identical(@tokens() + result.tokens(), (old self).tokens())
@@ -584,13 +604,13 @@ pub spec fn Children.are_balanced(self) -> Bool {
   }
 }
 
-spec fn are_level<T: Owned>(branches: [Branch<T>], height: Int) -> Bool {
+spec fn are_level<T: Owned, M: Measure<T>>(branches: [Branch<T, M>], height: Int) -> Bool {
   every branch in branches {
     branch.children.fit() and branch.children.tree_height() == height
   }
 }
 
-spec fn are_filled<T: Owned>(branches: [Branch<T>]) -> Bool {
+spec fn are_filled<T: Owned, M: Measure<T>>(branches: [Branch<T, M>]) -> Bool {
   every branch in branches { not branch.is_underfull() }
 }
 
@@ -605,7 +625,7 @@ pub spec fn Children.tree_height(self) -> Int {
   }
 }
 
-spec fn height_of<T: Owned>(branches: [Branch<T>]) -> Int {
+spec fn height_of<T: Owned, M: Measure<T>>(branches: [Branch<T, M>]) -> Int {
   if branches.size == 0 { 1 } else { branches[0].children.tree_height() }
 }
 
@@ -616,7 +636,7 @@ spec fn Children.can_top(self) -> Bool {
 
 pub spec fn Branch.is_root(self) -> Bool { @children.fit() and @children.can_top() }
 
-spec fn Branch.has_grown_from(self, was: Branch<T>) -> Bool {
+spec fn Branch.has_grown_from(self, was: Branch<T, M>) -> Bool {
   @children.tree_height() == was.children.tree_height()
     and @children.count() >= was.children.count()
 }
@@ -632,7 +652,7 @@ pub spec fn totals_of<T: Owned>(leaves: [Leaf<T>]) -> [Summary] {
   leaves.map(leaf => leaf.totals())
 }
 
-spec fn summaries_of<T: Owned>(branches: [Branch<T>]) -> [Summary] {
+spec fn summaries_of<T: Owned, M: Measure<T>>(branches: [Branch<T, M>]) -> [Summary] {
   branches.map(branch => branch.index.summary)
 }
 
@@ -643,7 +663,7 @@ pub spec fn Children.tokens(self) -> [Token<T>] {
   }
 }
 
-spec fn tokens_under<T: Owned>(branches: [Branch<T>]) -> [Token<T>] {
+spec fn tokens_under<T: Owned, M: Measure<T>>(branches: [Branch<T, M>]) -> [Token<T>] {
   branches.flat_map(branch => branch.children.tokens())
 }
 

@@ -1,5 +1,8 @@
 import random
+import ./measure { NoExtents }
 import ./search
+
+type Tree = Branch<Int, NoExtents>
 
 // Each token has a number of its own, so that one which is lost or moved is noticed.
 fn numbered(edit rng: random.Rng, first: Int, count: Int) -> List<Token<Int>> {
@@ -8,7 +11,7 @@ fn numbered(edit rng: random.Rng, first: Int, count: Int) -> List<Token<Int>> {
 
 // Checks the shape and the indexes of a whole tree, and returns its tokens and its branches'
 // height.
-fn inspect(branch: Branch<Int>, is_root: Bool = true) -> (List<Token<Int>>, Int) {
+fn inspect(branch: Tree, is_root: Bool = true) -> (List<Token<Int>>, Int) {
   var parts = List<List<Token<Int>>>(), height = 1
   match branch.children {
     :leaves(leaves) => {
@@ -39,11 +42,11 @@ fn inspect(branch: Branch<Int>, is_root: Bool = true) -> (List<Token<Int>>, Int)
 test "a paste of any size makes a tree of the least height" {
   (count, height) =
     each((0, 1), (224, 1), (225, 1), (7168, 1), (7232, 2), (229_376, 2), (229_440, 3))
-  var rng = random.new(1), root = Branch<Int>.empty()
+  var rng = random.new(1), root = Tree.empty()
   tokens = numbered(edit rng, 0, count)
   insert_all(edit root, 0, tokens)
   expect inspect(root) == (tokens, height)
-  expect inspect(Branch.of_tokens(tokens)) == (tokens, height)
+  expect inspect(Tree.of_tokens(tokens)) == (tokens, height)
 
   for at, token in tokens {
     place = search.locate(root, at)
@@ -55,7 +58,7 @@ type Spot = front | middle | back
 
 test "typing in one spot keeps the tree balanced" {
   spot = each(Spot.all)
-  var rng = random.new(2), root = Branch<Int>.empty(), model = List<Token<Int>>()
+  var rng = random.new(2), root = Tree.empty(), model = List<Token<Int>>()
   for token in numbered(edit rng, 0, 12_000) {
     at = match spot {
       :front => 0
@@ -73,7 +76,7 @@ test "typing in one spot keeps the tree balanced" {
 test "a cut that leaves only scraps of a tall tree keeps it balanced" {
   keep_front = each(0, 1, 70, 1100, 9000)
   keep_back = each(0, 1, 70, 1100, 9000)
-  var rng = random.new(3), root = Branch<Int>.empty()
+  var rng = random.new(3), root = Tree.empty()
   tokens = numbered(edit rng, 0, 270_000)
   insert_all(edit root, 0, tokens)
 
@@ -84,7 +87,7 @@ test "a cut that leaves only scraps of a tall tree keeps it balanced" {
 
 test "deleting in one spot keeps the tree balanced" {
   spot = each(Spot.all)
-  var rng = random.new(4), root = Branch<Int>.empty(), model = numbered(edit rng, 0, 9000)
+  var rng = random.new(4), root = Tree.empty(), model = numbered(edit rng, 0, 9000)
   insert_all(edit root, 0, model)
   while not model.is_empty() {
     at = match spot {
@@ -99,7 +102,7 @@ test "deleting in one spot keeps the tree balanced" {
 }
 
 test "cuts and pastes of every scale agree with a list, and keep the tree balanced" {
-  var rng = random.new(each(0..6)), root = Branch<Int>.empty(), model = List<Token<Int>>(), made = 0
+  var rng = random.new(each(0..6)), root = Tree.empty(), model = List<Token<Int>>(), made = 0
   for _ in 0..120 {
     count = rng.below(1 << rng.below(16))
     if rng.below(30_000) >= model.size {

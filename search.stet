@@ -8,6 +8,7 @@ part lemmas/search
 import ./heights
 import ./index { Index, far }
 import ./leaf { Leaf, kinds_of, tokens_in }
+import ./measure { Measure }
 import ./node { Branch }
 import ./summary {
   first_of_part, is_first_at, is_last_at, is_lowest, last_of_part, level, level_of_part, lies_at,
@@ -37,7 +38,7 @@ internal inline fn Place.height(self) -> Int {
 }
 
 // Finds the leaf that has the token after a gap. The last gap belongs to the last leaf.
-internal simd fn locate<T: Owned>(root: Branch<T>, gap: Size) -> Place<T> {
+internal simd fn locate<T: Owned, M: Measure<T>>(root: Branch<T, M>, gap: Size) -> Place<T> {
   proved require root.children.fit(), gap <= root.tokens().size
   claim result.is_at(root, gap)
 
@@ -45,7 +46,10 @@ internal simd fn locate<T: Owned>(root: Branch<T>, gap: Size) -> Place<T> {
 }
 
 // Also finds the least heights from the first gap to that one, and from that one to the last.
-internal simd fn survey<T: Owned>(root: Branch<T>, gap: Size) -> (Place<T>, Int, Int) {
+internal simd fn survey<T: Owned, M: Measure<T>>(
+  root: Branch<T, M>,
+  gap: Size,
+) -> (Place<T>, Int, Int) {
   proved require root.children.fit(), gap <= root.tokens().size
   claim result.0.is_at(root, gap)
   claim is_lowest(root.kinds(), 0, gap, root.bottom() + result.1)
@@ -66,7 +70,11 @@ internal simd fn survey<T: Owned>(root: Branch<T>, gap: Size) -> (Place<T>, Int,
 }
 
 // If it `measures`, this also finds the least heights before the leaf and after it.
-inline fn descend<T: Owned>(root: Branch<T>, gap: Size, measures: Bool) -> (Place<T>, Int, Int) {
+inline fn descend<T: Owned, M: Measure<T>>(
+  root: Branch<T, M>,
+  gap: Size,
+  measures: Bool,
+) -> (Place<T>, Int, Int) {
   proved require root.children.fit(), gap <= root.tokens().size
   claim result.0.is_at(root, gap)
   claim if measures {
@@ -80,7 +88,7 @@ inline fn descend<T: Owned>(root: Branch<T>, gap: Size, measures: Bool) -> (Plac
     )
   }
 
-  var branch: read Branch<T> = root, at: Int = gap, floor = 0, before = far, after = far
+  var branch: read Branch<T, M> = root, at: Int = gap, floor = 0, before = far, after = far
   loop {
     invariant at < branch.tokens().size or gap == root.tokens().size
     invariant if measures {
@@ -116,7 +124,7 @@ inline fn descend<T: Owned>(root: Branch<T>, gap: Size, measures: Bool) -> (Plac
 }
 
 // The least height in the children from `first` to `last`, or `far` if there are none.
-inline fn least_floor<T: Owned>(branch: Branch<T>, first: Int, last: Int) -> Int {
+inline fn least_floor<T: Owned, M: Measure<T>>(branch: Branch<T, M>, first: Int, last: Int) -> Int {
   proved require branch.children.fit(), 0 <= first, last < index.capacity
   claim is_least_of(branch, first, min(last + 1, branch.children.count()), result)
 
@@ -126,7 +134,11 @@ inline fn least_floor<T: Owned>(branch: Branch<T>, first: Int, last: Int) -> Int
 }
 
 // Finds the first gap after `start` that's at a height, which is below `start`'s own.
-internal simd fn first_at<T: Owned>(branch: Branch<T>, start: Int, height: Int) -> Int? {
+internal simd fn first_at<T: Owned, M: Measure<T>>(
+  branch: Branch<T, M>,
+  start: Int,
+  height: Int,
+) -> Int? {
   proved require branch.children.fit(), 0 <= start <= branch.tokens().size
   proved require branch.bottom() + height < level(branch.kinds(), start)
   claim is_first_at(branch.kinds(), start, branch.tokens().size, branch.bottom() + height, result)
@@ -149,7 +161,12 @@ internal simd fn first_at<T: Owned>(branch: Branch<T>, start: Int, height: Int) 
   first_in_child(branch, later, 0, height)
 }
 
-inline fn first_in_child<T: Owned>(branch: Branch<T>, slot: Int, start: Int, height: Int) -> Int? {
+inline fn first_in_child<T: Owned, M: Measure<T>>(
+  branch: Branch<T, M>,
+  slot: Int,
+  start: Int,
+  height: Int,
+) -> Int? {
   spec from = branch.start(slot) + start
   proved require branch.children.fit(), 0 <= slot < branch.children.count()
   proved require 0 <= start, from <= branch.start(slot + 1)
@@ -187,7 +204,11 @@ inline fn first_in_leaf<T: Owned>(leaf: Leaf<T>, start: u8, height: u8) -> Int? 
 }
 
 // The mirror image of `first_at`.
-internal simd fn last_at<T: Owned>(branch: Branch<T>, end: Int, height: Int) -> Int? {
+internal simd fn last_at<T: Owned, M: Measure<T>>(
+  branch: Branch<T, M>,
+  end: Int,
+  height: Int,
+) -> Int? {
   proved require branch.children.fit(), 0 <= end <= branch.tokens().size
   proved require branch.bottom() + height < level(branch.kinds(), end)
   claim is_last_at(branch.kinds(), 0, end, branch.bottom() + height, result)
@@ -210,7 +231,12 @@ internal simd fn last_at<T: Owned>(branch: Branch<T>, end: Int, height: Int) -> 
   last_in_child(branch, earlier, branch.index.starts[earlier + 1], height)
 }
 
-inline fn last_in_child<T: Owned>(branch: Branch<T>, slot: Int, end: Int, height: Int) -> Int? {
+inline fn last_in_child<T: Owned, M: Measure<T>>(
+  branch: Branch<T, M>,
+  slot: Int,
+  end: Int,
+  height: Int,
+) -> Int? {
   proved require branch.children.fit(), 0 <= slot < branch.children.count()
   proved require branch.start(slot) <= end <= branch.start(slot + 1)
   proved require branch.index.floors[slot] <= height < level(branch.kinds(), end) - branch.bottom()
@@ -249,7 +275,11 @@ inline fn last_in_leaf<T: Owned>(leaf: Leaf<T>, end: u8, height: u8) -> Int? {
 }
 
 // The least height from gap `start` to gap `end`, including both.
-internal simd fn lowest<T: Owned>(branch: Branch<T>, start: Int, end: Int) -> Int {
+internal simd fn lowest<T: Owned, M: Measure<T>>(
+  branch: Branch<T, M>,
+  start: Int,
+  end: Int,
+) -> Int {
   proved require branch.children.fit(), 0 <= start <= end <= branch.tokens().size
   claim is_lowest(branch.kinds(), start, end, branch.bottom() + result)
   decreases (branch.children.tree_height(), 1)
@@ -277,7 +307,12 @@ internal simd fn lowest<T: Owned>(branch: Branch<T>, start: Int, end: Int) -> In
   least
 }
 
-inline fn lowest_in_child<T: Owned>(branch: Branch<T>, slot: Int, start: Int, end: Int) -> Int {
+inline fn lowest_in_child<T: Owned, M: Measure<T>>(
+  branch: Branch<T, M>,
+  slot: Int,
+  start: Int,
+  end: Int,
+) -> Int {
   proved require branch.children.fit(), 0 <= slot < branch.children.count()
   proved require branch.start(slot) <= start <= end <= branch.start(slot + 1)
   claim is_lowest(branch.kinds(), start, end, branch.bottom() + result)
@@ -305,7 +340,7 @@ pub spec fn Place.is_in_range(self) -> Bool {
 }
 
 // This is the place of a tree's gap. The leaves have the tokens around it, and their true heights.
-pub spec fn Place.is_at(self, root: Branch<T>, gap: Int) -> Bool {
+pub spec fn Place.is_at<T: Owned, M: Measure<T>>(self, root: Branch<T, M>, gap: Int) -> Bool {
   if not @is_in_range() { return false }
   leaf = @leaves[@slot]
   first = gap - @at
@@ -322,7 +357,12 @@ pub spec fn Place.is_at(self, root: Branch<T>, gap: Int) -> Bool {
 }
 
 // One of the leaves has a tree's tokens from `start` on, and its first gap is at the right height.
-pub spec fn Place.has_leaf(self, root: Branch<T>, slot: Int, start: Int) -> Bool {
+pub spec fn Place.has_leaf<T: Owned, M: Measure<T>>(
+  self,
+  root: Branch<T, M>,
+  slot: Int,
+  start: Int,
+) -> Bool {
   if not (0 <= slot < @leaves.size <= index.capacity) { return false }
   leaf = @leaves[slot]
   0 <= start <= root.tokens().size - leaf.values.size

@@ -8,6 +8,7 @@ part lemmas/window
 
 import masks
 import ./heights { Heights, are_small, gaps }
+import ./measure { Measure }
 import ./node { Branch }
 import ./search { Place }
 import ./summary {
@@ -58,11 +59,11 @@ pub fn Window.is_open(self) -> Bool { @cursor != nowhere }
 pub fn Window.close(edit self) { (@start, @cursor, @end) = (nowhere, nowhere, nowhere) }
 
 // Copies the heights of a gap's leaf, and of the leaves beside it that have the same parent.
-internal simd fn Window.fill<T: Owned>(
+internal simd fn Window.fill<T: Owned, M: Measure<T>>(
   edit self,
   gap: Size,
   place: Place<T>,
-  root: ProofOnly<Branch<T>>,
+  root: ProofOnly<Branch<T, M>>,
 ) {
   proved require place.is_at(root, gap), root.children.fit()
   claim @kinds == root.kinds() and @cursor == gap <= @start + reach and @is_open()

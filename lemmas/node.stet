@@ -54,7 +54,7 @@ pub proof fn leaf_lies_at<T: Owned>(leaves: [Leaf<T>], slot: Int) {
   )
 }
 
-proof fn branch_lies_at<T: Owned>(branches: [Branch<T>], slot: Int) {
+proof fn branch_lies_at<T: Owned, M: Measure<T>>(branches: [Branch<T, M>], slot: Int) {
   require 0 <= slot < branches.size
   claim identical(
     tokens_under(branches[..slot + 1]),
@@ -66,7 +66,7 @@ proof fn branch_lies_at<T: Owned>(branches: [Branch<T>], slot: Int) {
   )
 }
 
-proof fn pair_lies_at<T: Owned>(branches: [Branch<T>], slot: Int) {
+proof fn pair_lies_at<T: Owned, M: Measure<T>>(branches: [Branch<T, M>], slot: Int) {
   require 0 <= slot < branches.size - 1
   claim identical(
     tokens_under(branches),
@@ -82,7 +82,11 @@ proof fn leaves_are_in_order<T: Owned>(leaves: [Leaf<T>], first: Int, last: Int)
   claim tokens_in(leaves[..first]).size <= tokens_in(leaves[..last]).size
 }
 
-proof fn branches_are_in_order<T: Owned>(branches: [Branch<T>], first: Int, last: Int) {
+proof fn branches_are_in_order<T: Owned, M: Measure<T>>(
+  branches: [Branch<T, M>],
+  first: Int,
+  last: Int,
+) {
   require 0 <= first <= last <= branches.size
   claim tokens_under(branches[..first]).size <= tokens_under(branches[..last]).size
 }
@@ -222,9 +226,9 @@ proof fn leaves_replaced<T: Owned>(
     == totals_of(before)[..slot] + totals_of(pieces) + totals_of(before)[slot + 1..]
 }
 
-proof fn branch_replaced<T: Owned>(
-  before: [Branch<T>],
-  after: [Branch<T>],
+proof fn branch_replaced<T: Owned, M: Measure<T>>(
+  before: [Branch<T, M>],
+  after: [Branch<T, M>],
   slot: Int,
   start: Int,
   end: Int,
@@ -289,7 +293,11 @@ proof fn empty_leaves_dropped<T: Owned>(leaves: [Leaf<T>], first: Int, last: Int
   if last > first + 1 { empty_leaves_dropped(leaves, first, last - 1) }
 }
 
-proof fn empty_branches_dropped<T: Owned>(branches: [Branch<T>], first: Int, last: Int) {
+proof fn empty_branches_dropped<T: Owned, M: Measure<T>>(
+  branches: [Branch<T, M>],
+  first: Int,
+  last: Int,
+) {
   require 0 <= first <= last < branches.size
   require every slot in first + 1..last { branches[slot].tokens().size == 0 }
   claim identical(
@@ -340,7 +348,11 @@ proof fn leaves_regrouped<T: Owned>(
   prove identical(before, before[..slot] + [before[slot], before[slot + 1]] + before[slot + 2..])
 }
 
-proof fn branches_joined<T: Owned>(before: [Branch<T>], after: [Branch<T>], slot: Int) {
+proof fn branches_joined<T: Owned, M: Measure<T>>(
+  before: [Branch<T, M>],
+  after: [Branch<T, M>],
+  slot: Int,
+) {
   require 0 <= slot < after.size, after.size == before.size - 1
   require identical(after, before[..slot] + [after[slot]] + before[slot + 2..])
   require identical(after[slot].tokens(), before[slot].tokens() + before[slot + 1].tokens())

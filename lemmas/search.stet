@@ -2,7 +2,12 @@
 
 part of search
 
-pub proof fn Place.leaf_has_levels(self, root: Branch<T>, slot: Int, start: Int) {
+pub proof fn Place.leaf_has_levels<T: Owned, M: Measure<T>>(
+  self,
+  root: Branch<T, M>,
+  slot: Int,
+  start: Int,
+) {
   require @has_leaf(root, slot, start)
 
   spec leaf = @leaves[slot]
@@ -15,7 +20,7 @@ pub proof fn Place.leaf_has_levels(self, root: Branch<T>, slot: Int, start: Int)
 }
 
 // A child's levels are its parent's, less the level where it starts.
-proof fn child_has_level<T: Owned>(branch: Branch<T>, slot: Int, gap: Int) {
+proof fn child_has_level<T: Owned, M: Measure<T>>(branch: Branch<T, M>, slot: Int, gap: Int) {
   require branch.children.fit(), 0 <= slot < branch.children.count()
   require 0 <= gap <= branch.start(slot + 1) - branch.start(slot)
 
@@ -37,7 +42,12 @@ proof fn child_has_level<T: Owned>(branch: Branch<T>, slot: Int, gap: Int) {
 }
 
 // `least` is the least height in the children from `first` up to `end`, or `far` if there are none.
-spec fn is_least_of<T: Owned>(branch: Branch<T>, first: Int, end: Int, least: Int) -> Bool {
+spec fn is_least_of<T: Owned, M: Measure<T>>(
+  branch: Branch<T, M>,
+  first: Int,
+  end: Int,
+  least: Int,
+) -> Bool {
   if first >= end { return least == far }
   0 <= least < far
     and 0 <= branch.start(first)
@@ -45,7 +55,12 @@ spec fn is_least_of<T: Owned>(branch: Branch<T>, first: Int, end: Int, least: In
     and is_lowest(branch.kinds(), branch.start(first), branch.start(end), branch.bottom() + least)
 }
 
-proof fn least_floor_is_true<T: Owned>(branch: Branch<T>, first: Int, last: Int, least: Int) {
+proof fn least_floor_is_true<T: Owned, M: Measure<T>>(
+  branch: Branch<T, M>,
+  first: Int,
+  last: Int,
+  least: Int,
+) {
   require branch.children.fit(), 0 <= first, last < index.capacity, least <= far
   require every slot in first..=last { least <= branch.index.floors[slot] }
   require least == far or any slot in first..=last { least == branch.index.floors[slot] }
@@ -73,7 +88,12 @@ proof fn least_floor_is_true<T: Owned>(branch: Branch<T>, first: Int, last: Int,
 }
 
 // A branch has a tree's tokens from `start` on, and its lowest gap is at the height `floor`.
-spec fn is_below<T: Owned>(branch: Branch<T>, root: Branch<T>, start: Int, floor: Int) -> Bool {
+spec fn is_below<T: Owned, M: Measure<T>>(
+  branch: Branch<T, M>,
+  root: Branch<T, M>,
+  start: Int,
+  floor: Int,
+) -> Bool {
   root.children.fit()
     and branch.children.fit()
     and 0 <= start <= root.tokens().size - branch.tokens().size
@@ -82,9 +102,9 @@ spec fn is_below<T: Owned>(branch: Branch<T>, root: Branch<T>, start: Int, floor
     and floor >= 0
 }
 
-proof fn floor_is_small<T: Owned>(
-  branch: Branch<T>,
-  root: Branch<T>,
+proof fn floor_is_small<T: Owned, M: Measure<T>>(
+  branch: Branch<T, M>,
+  root: Branch<T, M>,
   start: Int,
   floor: Int,
   slot: Int,
@@ -99,9 +119,9 @@ proof fn floor_is_small<T: Owned>(
   branch.index.is_bounded(branch.children.summaries())
 }
 
-proof fn child_lies_in_root<T: Owned>(
-  branch: Branch<T>,
-  root: Branch<T>,
+proof fn child_lies_in_root<T: Owned, M: Measure<T>>(
+  branch: Branch<T, M>,
+  root: Branch<T, M>,
   start: Int,
   floor: Int,
   slot: Int,
@@ -120,7 +140,12 @@ proof fn child_lies_in_root<T: Owned>(
   level_of_part(root.kinds(), branch.kinds(), start, branch.start(slot))
 }
 
-proof fn Place.is_found(self, branch: Branch<T>, root: Branch<T>, gap: Int) {
+proof fn Place.is_found<T: Owned, M: Measure<T>>(
+  self,
+  branch: Branch<T, M>,
+  root: Branch<T, M>,
+  gap: Int,
+) {
   spec start = gap - @at - branch.start(@slot)
 
   require is_below(branch, root, start, @floor), @index == branch.index
@@ -140,8 +165,8 @@ proof fn Place.is_found(self, branch: Branch<T>, root: Branch<T>, gap: Int) {
 
 // `before` is the least height up to gap `start`, and `after` is the least from gap `end` on.
 // Either may leave out that gap itself, and is `far` if there's no other.
-spec fn are_least_outside<T: Owned>(
-  root: Branch<T>,
+spec fn are_least_outside<T: Owned, M: Measure<T>>(
+  root: Branch<T, M>,
   start: Int,
   end: Int,
   before: Int,
@@ -156,9 +181,9 @@ spec fn are_least_outside<T: Owned>(
     and (after == far or not never_below(kinds, end, kinds.size, root.bottom() + after + 1))
 }
 
-proof fn least_outside_child<T: Owned>(
-  branch: Branch<T>,
-  root: Branch<T>,
+proof fn least_outside_child<T: Owned, M: Measure<T>>(
+  branch: Branch<T, M>,
+  root: Branch<T, M>,
   start: Int,
   floor: Int,
   slot: Int,

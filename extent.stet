@@ -1,0 +1,18 @@
+// How much text a token, or a run of tokens, takes up.
+
+// The most that a sequence's widths may add up to.
+pub const max_width = 1 << 48
+
+// `breaks` counts the line breaks in some text, and `tail` is its width after the last of them.
+pub data Extent { width: Size, breaks: Size, tail: Size }
+  where width <= max_width and if breaks == 0 { tail == width } else { breaks + tail <= width }
+
+// The extent of text that has no line break.
+pub fn Extent.unbroken(width: Int) -> Extent {
+  require 0 <= width <= max_width
+  claim result.width == width and result.breaks == 0
+
+  Extent { width, breaks: 0, tail: width }
+}
+
+pub const no_text = Extent { width: 0, breaks: 0, tail: 0 }
