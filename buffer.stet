@@ -6,6 +6,7 @@
 
 part lemmas/buffer
 
+import ./extent { Extent, max_width }
 import ./heights
 import ./leaf { Leaf, Token, kinds_of, spliced, tokens_in }
 import ./mark {
@@ -23,6 +24,7 @@ import ./window { Window, typing_room }
 pub type Buffer<T: Owned, M: Measure<T>> {
   root: Branch<T, M>,
   pub readonly size: Size = 0,
+  pub readonly width: Size = 0,
   window: Window = Window.closed(),
   typed: List<T> = [],
   mark: Mark = Mark {},
@@ -38,7 +40,8 @@ pub type Buffer<T: Owned, M: Measure<T>> {
 pub fn Buffer.of(take tokens: List<Token<T>>) -> Buffer<T, M> {
   claim result.is_sound() and identical(result.tokens, tokens)
 
-  Buffer { size: tokens.size, tokens: proof_only(tokens), root: Branch.of_tokens(tokens) }
+  width = widened_by_all<T, M>(0, tokens)
+  Buffer { size: tokens.size, width, tokens: proof_only(tokens), root: Branch.of_tokens(tokens) }
 }
 
 pub inline fn Buffer.is_cursor(self, gap: Size) -> Bool { gap == @window.cursor }
@@ -124,6 +127,7 @@ inline fn Buffer.append_typed(edit self, kind: Kind, take value: T) {
 
   proof summary.levels_are_near(@kinds(), @typed_start(), gap)
   @tokens = proof_only(spliced(@tokens, gap, gap, [Token { kind, value }]))
+  @width = widened<T, M>(@width, value)
   @typed.push(value)
   @size += 1
   @window.push(kind)
@@ -201,6 +205,7 @@ internal inline fn Buffer.remove(edit self, at: Size) -> Token<T> {
   @size -= 1
   @tokens = proof_only(@tokens.without(at))
   token = Token { kind: @window.pop(), value: @typed.pop() else never }
+  @width -= M.extent_of(token.value).width
   proof levels_around(was.kinds(), @kinds(), at, 1)
   prove @front() == was.front()[..at] and @back() == was.back()
   token
@@ -224,6 +229,7 @@ internal fn Buffer.insert(edit self, gap: Size, kind: Kind, take value: T) {
   @check_room(1)
   @settle()
   @size += 1
+  @width = widened<T, M>(@width, value)
   node.insert(edit @root, gap, Token { kind, value })
   @tokens = proof_only(@root.tokens())
 }
@@ -235,6 +241,7 @@ internal fn Buffer.insert_all(edit self, gap: Size, take tokens: List<Token<T>>)
   @check_room(tokens.size)
   @settle()
   @size += tokens.size
+  @width = widened_by_all<T, M>(@width, tokens)
   node.insert_all(edit @root, gap, tokens)
   @tokens = proof_only(@root.tokens())
 }
@@ -247,6 +254,7 @@ internal fn Buffer.remove_all(edit self, start: Size, end: Size) -> List<Token<T
   @settle()
   @size -= end - start
   removed = node.remove(edit @root, start, end)
+  if M.has_extents { @width = @root.extent().width }
   @tokens = proof_only(@root.tokens())
   removed
 }
@@ -257,6 +265,25 @@ inline fn Buffer.check_room(self, count: Size) {
 
 // Memory runs out long before a sequence is this large.
 pub fn too_large() -> never { panic("a sequence can't hold more than 2^48 tokens") }
+
+// A sequence's width, once it has another value.
+inline fn widened<T: Owned, M: Measure<T>>(width: Size, value: T) -> Size {
+  total = width + M.extent_of(value).width
+  if M.has_extents and total > max_width { too_wide() }
+  total
+}
+
+fn widened_by_all<T: Owned, M: Measure<T>>(width: Size, tokens: [Token<T>]) -> Size {
+  proved require width <= max_width
+  claim result == width + M.width(tokens) <= max_width
+  claim before too_wide() { width + M.width(tokens) > max_width }
+
+  var total = width
+  for token in tokens { total = widened<T, M>(total, token.value) }
+  total
+}
+
+pub fn too_wide() -> never { panic("a sequence's total width can't be more than 2^48") }
 
 // Moves what was typed into the tree, and leaves no cursor.
 fn Buffer.settle(edit self) {
@@ -544,6 +571,7 @@ pub spec fn Buffer.bottom(self) -> Int { @root.bottom() }
 // The tokens are all there, and the answers that are ready at the cursor are right.
 pub spec fn Buffer.is_sound(self) -> Bool {
   @is_consistent()
+    and @is_measured()
     and if @window.is_open() {
       @ahead.describes(@back())
         and are_marks(@mark, @earlier_marks, @typed.size, @front(), @back(), @ahead)
@@ -568,6 +596,8 @@ pub spec fn Buffer.is_consistent(self) -> Bool {
     and @window.base == level(@kinds(), start) - @bottom()
     and @window.height == @cursor_level() - @bottom()
 }
+
+pub spec fn Buffer.is_measured(self) -> Bool { @width == M.width(@tokens) <= max_width }
 
 pub spec fn Buffer.cursor_level(self) -> Int { level(@kinds(), @window.cursor) }
 

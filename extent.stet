@@ -16,3 +16,20 @@ pub fn Extent.unbroken(width: Int) -> Extent {
 }
 
 pub const no_text = Extent { width: 0, breaks: 0, tail: 0 }
+
+// This is the extent of some others, laid end to end.
+pub spec fn Extent.measures(self, extents: [Extent]) -> Bool {
+  @width == width_of(extents) and @breaks == breaks_in(extents) and @tail == tail_of(extents)
+}
+
+pub spec fn width_of(extents: [Extent]) -> Int { extents.sum(extent => extent.width) }
+
+pub spec fn breaks_in(extents: [Extent]) -> Int { extents.sum(extent => extent.breaks) }
+
+pub spec fn tail_of(extents: [Extent]) -> Int {
+  claim result >= 0 and breaks_in(extents) + result <= width_of(extents)
+  claim if breaks_in(extents) == 0 { result == width_of(extents) }
+
+  last = extents.last() else return 0
+  last.tail + if last.breaks > 0 { 0 } else { tail_of(extents[..extents.size - 1]) }
+}

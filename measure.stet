@@ -3,7 +3,8 @@
 //
 // An extent is part of its token's value, so it goes wherever an edit moves that.
 
-import ./extent { Extent, no_text }
+import ./extent { Extent, max_width, no_text, width_of }
+import ./leaf { Token }
 
 pub data Measured<V: Owned> { value: V, extent: Extent }
 
@@ -31,9 +32,41 @@ pub WithExtents is Measure<any HasExtent> {
   fn extent_of(value: T) -> Extent { value.own_extent() }
 }
 
-// This is how the line above says "any Measured".
+// A leaf has Measured values, and a branch has its children's bare Extents.
 trait HasExtent: Owned { own_extent(self) -> Extent uses nothing }
 
 pub Measured<V> is HasExtent {
   fn own_extent(self) -> Extent { @extent }
+}
+
+pub Extent is HasExtent {
+  fn own_extent(self) -> Extent { self }
+}
+
+// The extent of some values' text, laid end to end.
+internal fn total<T: Owned, M: Measure<T>>(values: [T]) -> Extent {
+  proved require width_of(M.extents_of(values)) <= max_width
+  claim result.measures(M.extents_of(values))
+
+  var width = 0, breaks = 0, tail = 0
+  for value in values {
+    next = M.extent_of(value)
+    width += next.width
+    breaks += next.breaks
+    tail = next.tail + if next.breaks > 0 { 0 } else { tail }
+  }
+
+  Extent { width, breaks, tail }
+}
+
+pub spec fn Measure.extents_of(values: [T]) -> [Extent] {
+  values.map(value => Self.extent_of(value))
+}
+
+pub spec fn Measure.extents(tokens: [Token<T>]) -> [Extent] {
+  tokens.map(token => Self.extent_of(token.value))
+}
+
+pub spec fn Measure.width(tokens: [Token<T>]) -> Int {
+  if Self.has_extents { width_of(Self.extents(tokens)) } else { 0 }
 }

@@ -12,7 +12,7 @@ import ./rules {
   are_partners, has_partner_in, is_item, is_pair, is_paired_closer, is_paired_opener, is_unmatched,
   keeps_pairs, separates_no_pair, stack,
 }
-import ./buffer { Buffer, hand_over, too_large }
+import ./buffer { Buffer, hand_over, too_large, too_wide }
 import ./extent
 import ./leaf { spliced }
 import ./measure { KeepsExtents }
@@ -84,7 +84,8 @@ pub fn Sequence.new() -> Sequence<T, M> {
 // Takes linear time.
 pub fn Sequence.of(take tokens: List<Token<T>>) -> Sequence<T, M> {
   claim terminates
-  claim never panics
+  claim never panics except [too_wide]
+  claim before too_wide() { M.width(old tokens) > 1 << 48 }
   claim identical(result.contents(), old tokens)
 
   Sequence { buffer: Buffer.of(tokens) }
@@ -176,8 +177,9 @@ pub fn Sequence.tokens<T: Owned + Copy, M: Measure<T>>(self, span: Span) -> List
 pub fn Sequence.insert(edit self, gap: Int, kind: Kind, take value: T) {
   require 0 <= gap <= @size()
   claim terminates
-  claim never panics except [too_large, "deep recursion"]
+  claim never panics except [too_large, too_wide, "deep recursion"]
   claim before too_large() { (old self).size() + 1 > 1 << 48 }
+  claim before too_wide() { (old self).width() + M.extent_of(old value).width > 1 << 48 }
   claim identical(
     @contents(),
     spliced((old self).contents(), gap, gap, [Token { kind, value: old value }]),
@@ -189,8 +191,9 @@ pub fn Sequence.insert(edit self, gap: Int, kind: Kind, take value: T) {
 pub fn Sequence.insert_all(edit self, gap: Int, take tokens: List<Token<T>>) {
   require 0 <= gap <= @size()
   claim terminates
-  claim never panics except [too_large, "deep recursion"]
+  claim never panics except [too_large, too_wide, "deep recursion"]
   claim before too_large() { (old self).size() + (old tokens).size > 1 << 48 }
+  claim before too_wide() { (old self).width() + M.width(old tokens) > 1 << 48 }
   claim identical(@contents(), spliced((old self).contents(), gap, gap, old tokens))
 
   @buffer.insert_all(gap, tokens)
@@ -220,11 +223,10 @@ pub fn Sequence.remove_all(edit self, span: Span) -> ignorable List<Token<T>> {
 pub fn Sequence.replace(edit self, at: Int, kind: Kind, take value: T) -> ignorable Token<T> {
   require 0 <= at < @size()
   claim terminates
-  claim never panics except ["deep recursion"]
-  claim identical(
-    @contents(),
-    (old self).contents().with_item_at(at, Token { kind, value: old value }),
-  )
+  claim never panics except [too_wide, "deep recursion"]
+  spec after = (old self).contents().with_item_at(at, Token { kind, value: old value })
+  claim before too_wide() { M.width(after) > 1 << 48 }
+  claim identical(@contents(), after)
   claim identical(result, (old self).contents()[at])
 
   // Every answer about brackets depends on the kinds alone, so then no partner changes.
@@ -243,8 +245,12 @@ pub fn Sequence.wrap(edit self, span: Span, take opener: T, take closer: T) -> i
     fails Unbalanced {
   require span.end <= @size()
   claim terminates
-  claim never panics except [too_large, "deep recursion"]
+  claim never panics except [too_large, too_wide, "deep recursion"]
   claim before too_large() { (old self).size() + 2 > 1 << 48 }
+  claim before too_wide() {
+    (old self).width() + M.extent_of(old opener).width + M.extent_of(old closer).width > 1 << 48
+  }
+
   spec before = (old self).contents()
   spec wrapped = [Token { kind: :opener, value: old opener }]
     + before[span.start..span.end]
@@ -605,6 +611,13 @@ spec fn Sequence.level_of(self, height: Int) -> Int { @buffer.bottom() + height 
 pub spec fn Sequence.contents(self) -> [Token<T>] { @buffer.tokens }
 
 pub spec fn Sequence.kinds(self) -> [Kind] { @buffer.kinds() }
+
+// The tokens' total width, which is 0 if they have no extents.
+pub spec fn Sequence.width(self) -> Int {
+  claim result <= 1 << 48
+
+  M.width(@contents())
+}
 
 // Counts the branches on the way to any leaf, since all leaves are equally deep.
 pub spec fn Sequence.tree_height(self) -> Int { @buffer.tree_height() }

@@ -1,4 +1,5 @@
-// A B-tree of tokens, in which every branch records each child's size and lowest height.
+// A B-tree of tokens, in which every branch records each child's size and lowest height, and in a
+// measured tree its extent too.
 //
 // All leaves are equally deep, and the root is always a branch. Every other node is between a
 // quarter full and full, except for the leaf of a tree that has only one. An edit may leave a node
@@ -6,18 +7,22 @@
 
 part lemmas/node
 
+import ./extent { Extent, max_width }
 import ./heights
 import ./index { Index, Parts }
 import ./leaf { Leaf, Token, kinds_of, leaves_of, spliced, tokens_in }
-import ./measure { Measure }
+import ./measure { Measure, WithExtents }
 import ./summary { Kind, Summary, level, lies_at, max_size, never_below }
 
 pub type Branch<T: Owned, M: Measure<T>> {
   pub readonly index: Index,
+  pub readonly extents: List<Extent>,
   pub readonly children: Children<T, M>,
 }
   claim @children.are_balanced()
   claim if @children.fit() { @index.describes(@children.summaries()) }
+  claim M.width(@children.tokens()) <= max_width
+  claim if @children.fit() { @children.have_extents(@extents) }
 
 pub type Children<T: Owned, M: Measure<T>> = leaves(List<Leaf<T>>) | branches(List<Branch<T, M>>)
 
@@ -31,7 +36,8 @@ pub fn Branch.empty() -> Branch<T, M> {
 }
 
 // Makes a whole tree, in linear time.
-pub fn Branch.of_tokens(take tokens: List<Token<T>>) -> Branch<T, M> {
+internal fn Branch.of_tokens(take tokens: List<Token<T>>) -> Branch<T, M> {
+  proved require M.width(tokens) <= max_width
   claim result.is_root() and identical(result.tokens(), tokens)
 
   if tokens.is_empty() { return Branch.empty() }
@@ -43,6 +49,7 @@ pub fn Branch.of_tokens(take tokens: List<Token<T>>) -> Branch<T, M> {
 // Makes the shortest tree that has any number of nodes at its bottom.
 fn root_over<T: Owned, M: Measure<T>>(take children: Children<T, M>) -> Branch<T, M> {
   proved require children.are_balanced(), children.can_top(), children.tokens().size <= max_size
+  proved require M.width(children.tokens()) <= max_width
   claim result.is_root() and identical(result.tokens(), children.tokens())
 
   while children.count() > index.capacity {
@@ -56,14 +63,22 @@ fn root_over<T: Owned, M: Measure<T>>(take children: Children<T, M>) -> Branch<T
 
 fn Branch.of(take children: Children<T, M>) -> Branch<T, M> {
   proved require children.are_balanced(), children.fit(), children.tokens().size <= max_size
+  proved require M.width(children.tokens()) <= max_width
   claim identical(result.children, children)
 
-  Branch { index: children.index(), children }
+  Branch { index: children.index(), extents: children.extents(), children }
 }
 
 pub fn Branch.summary(self) -> Summary { @index.summary }
 
 pub fn Branch.size(self) -> Size { @index.summary.size }
+
+internal fn Branch.extent(self) -> Extent {
+  proved require M.has_extents, @children.fit()
+  claim result.measures(M.extents(@tokens()))
+
+  measure.total<Extent, WithExtents>(@extents)
+}
 
 // Inserts one token into a whole tree.
 internal fn insert<T: Owned, M: Measure<T>>(
@@ -72,6 +87,7 @@ internal fn insert<T: Owned, M: Measure<T>>(
   take token: Token<T>,
 ) {
   proved require root.is_root(), 0 <= gap <= root.tokens().size < max_size
+  proved require M.width(root.tokens()) + M.width([token]) <= max_width
   claim root.is_root() and identical(root.tokens(), spliced((old root).tokens(), gap, gap, [token]))
 
   root.insert(gap, :one(token))
@@ -85,6 +101,7 @@ internal fn insert_leaf<T: Owned, M: Measure<T>>(
   take more: Leaf<T>,
 ) {
   proved require root.is_root(), 0 <= gap <= root.tokens().size <= max_size - more.tokens().size
+  proved require M.width(root.tokens()) + M.width(more.tokens()) <= max_width
   claim root.is_root()
     and identical(root.tokens(), spliced((old root).tokens(), gap, gap, more.tokens()))
 
@@ -94,6 +111,7 @@ internal fn insert_leaf<T: Owned, M: Measure<T>>(
 
 simd fn Branch.insert(edit self, gap: Int, take more: More<T>) {
   proved require @children.fit(), 0 <= gap <= @tokens().size <= max_size - more.tokens().size
+  proved require M.width(@tokens()) + M.width(more.tokens()) <= max_width
   claim identical(@tokens(), spliced((old self).tokens(), gap, gap, more.tokens()))
   claim @has_grown_from(old self)
   decreases @children.tree_height()
@@ -115,9 +133,11 @@ simd fn Branch.insert(edit self, gap: Int, take more: More<T>) {
         leaves.reserve_exact(1)
         leaves.insert(slot + 1, rest)
         proof leaves_replaced(first, leaves, slot, halves, inside, inside, added)
+        remeasure(edit @extents, @children, slot, is_split: true)
       } else {
         @index.update(slot, before, leaves[slot].summary(), parts)
         proof leaves_replaced(first, leaves, slot, [leaves[slot]], inside, inside, added)
+        remeasure(edit @extents, @children, slot)
       }
     }
     :branches(branches) => {
@@ -127,10 +147,11 @@ simd fn Branch.insert(edit self, gap: Int, take more: More<T>) {
       proof branch_replaced(first, branches, slot, inside, inside, added)
       if branches[slot].is_overfull() {
         split_if_overfull(edit branches, slot)
-        reindex(edit @index, @children)
+        reindex(edit @index, edit @extents, @children)
       } else {
         proof branches[slot].summary_is_true()
         @index.update(slot, before, branches[slot].summary(), parts)
+        remeasure(edit @extents, @children, slot)
       }
     }
   }
@@ -166,6 +187,7 @@ internal fn insert_all<T: Owned, M: Measure<T>>(
   take tokens: List<Token<T>>,
 ) {
   proved require root.is_root(), 0 <= gap <= root.tokens().size <= max_size - tokens.size
+  proved require M.width(root.tokens()) + M.width(tokens) <= max_width
   claim root.is_root() and identical(root.tokens(), spliced((old root).tokens(), gap, gap, tokens))
 
   var more = leaves_of(tokens)
@@ -177,6 +199,7 @@ internal fn insert_all<T: Owned, M: Measure<T>>(
 
 fn Branch.insert_leaves(edit self, gap: Int, take more: List<Leaf<T>>) {
   proved require @children.fit(), 0 <= gap <= @tokens().size <= max_size - tokens_in(more).size
+  proved require M.width(@tokens()) + M.width(tokens_in(more)) <= max_width
   proved require more.size > 0 and not is_underfull(more[0])
   claim identical(@tokens(), spliced((old self).tokens(), gap, gap, tokens_in(more)))
   claim @has_grown_from(old self)
@@ -207,7 +230,7 @@ fn Branch.insert_leaves(edit self, gap: Int, take more: List<Leaf<T>>) {
     }
   }
 
-  reindex(edit @index, @children)
+  reindex(edit @index, edit @extents, @children)
 }
 
 fn grow_taller<T: Owned, M: Measure<T>>(edit root: Branch<T, M>) {
@@ -260,7 +283,8 @@ simd fn Branch.remove(edit self, start: Int, end: Int, edit removed: List<Token<
       cut_leaves(edit leaves, @index.starts, first, last, start, end, edit removed)
       if first == last and not is_underfull(leaves[first]) {
         prove totals_of(leaves) == parts.with_item_at(first, leaves[first].totals())
-        return @index.update(first, before, leaves[first].summary(), parts)
+        @index.update(first, before, leaves[first].summary(), parts)
+        return remeasure(edit @extents, @children, first)
       }
 
       proof empty_leaves_dropped(leaves, first, last)
@@ -273,7 +297,8 @@ simd fn Branch.remove(edit self, start: Int, end: Int, edit removed: List<Token<
       if first == last and not branches[first].is_underfull() {
         proof branches[first].summary_is_true()
         prove summaries_of(branches) == parts.with_item_at(first, branches[first].index.summary)
-        return @index.update(first, before, branches[first].summary(), parts)
+        @index.update(first, before, branches[first].summary(), parts)
+        return remeasure(edit @extents, @children, first)
       }
 
       proof empty_branches_dropped(branches, first, last)
@@ -282,7 +307,7 @@ simd fn Branch.remove(edit self, start: Int, end: Int, edit removed: List<Token<
     }
   }
 
-  reindex(edit @index, @children)
+  reindex(edit @index, edit @extents, @children)
 }
 
 // Removes a range from the leaves that it lies in, which are those from `first` to `last`.
@@ -436,6 +461,7 @@ fn merge_branches<T: Owned, M: Measure<T>>(edit branches: List<Branch<T, M>>) {
   proved require branches.size > 0,
     are_level(branches, height),
     tokens_under(branches).size <= max_size
+  proved require M.width(tokens_under(branches)) <= max_width
   claim identical(tokens_under(branches), tokens_under(old branches))
   claim are_level(branches, height) and (branches.size == 1 or are_filled(branches))
   claim 0 < branches.size <= (old branches).size
@@ -470,6 +496,7 @@ fn Branch.append(edit self, take next: Branch<T, M>) {
     next.children.fit(),
     @children.tree_height() == next.children.tree_height()
   proved require @tokens().size + next.tokens().size <= max_size
+  proved require M.width(@tokens()) + M.width(next.tokens()) <= max_width
   claim identical(@tokens(), (old self).tokens() + next.tokens())
   claim @children.tree_height() == next.children.tree_height()
   claim 0 < @children.count() <= 2 * index.capacity
@@ -488,12 +515,13 @@ fn Branch.append(edit self, take next: Branch<T, M>) {
     }
   }
 
-  reindex(edit @index, @children)
+  reindex(edit @index, edit @extents, @children)
 }
 
 fn split_if_overfull<T: Owned, M: Measure<T>>(edit branches: List<Branch<T, M>>, slot: Int) {
   spec was = old branches
   proved require 0 <= slot < branches.size, tokens_under(branches).size <= max_size
+  proved require M.width(tokens_under(branches)) <= max_width
   claim identical(tokens_under(branches), tokens_under(was))
   claim if was[slot].is_overfull() {
     end = slot + was[slot].children.count().ceil_div(index.capacity)
@@ -519,6 +547,7 @@ fn split<T: Owned, M: Measure<T>>(take children: Children<T, M>) -> List<Branch<
   proved require children.are_balanced(),
     children.count() > index.capacity,
     children.tokens().size <= max_size
+  proved require M.width(children.tokens()) <= max_width
   claim identical(tokens_under(result), children.tokens())
   claim result.size == children.count().ceil_div(index.capacity)
   claim are_level(result, children.tree_height()) and are_filled(result)
@@ -546,11 +575,32 @@ fn split<T: Owned, M: Measure<T>>(take children: Children<T, M>) -> List<Branch<
 }
 
 // An index has no room for an overfull branch, but its parent is about to split that.
-fn reindex<T: Owned, M: Measure<T>>(edit stale: Index, children: Children<T, M>) {
+fn reindex<T: Owned, M: Measure<T>>(
+  edit stale: Index,
+  edit extents: List<Extent>,
+  children: Children<T, M>,
+) {
   proved require children.are_balanced(), children.count() > 0, children.tokens().size <= max_size
+  proved require M.width(children.tokens()) <= max_width
   claim if children.fit() { stale.describes(children.summaries()) }
+  claim if children.fit() { children.have_extents(extents) }
 
-  if children.count() <= index.capacity { stale = children.index() }
+  if children.count() > index.capacity { return }
+  stale = children.index()
+  extents = children.extents()
+}
+
+// Records that one child's tokens have changed, and whether it has become two children.
+inline fn remeasure<T: Owned, M: Measure<T>>(
+  edit extents: List<Extent>,
+  children: Children<T, M>,
+  slot: Int,
+  is_split: Bool = false,
+) {
+  if M.has_extents {
+    extents[slot] = children.extent_at(slot)
+    if is_split { extents.insert(slot + 1, children.extent_at(slot + 1)) }
+  }
 }
 
 fn Branch.is_overfull(self) -> Bool { @children.count() > index.capacity }
@@ -569,6 +619,24 @@ fn Children.index(self) -> Index {
   match self {
     :leaves(leaves) => Index.of(leaves.size, slot => leaves[slot].summary(), parts)
     :branches(branches) => Index.of(branches.size, slot => branches[slot].summary(), parts)
+  }
+}
+
+fn Children.extents(self) -> List<Extent> {
+  proved require @are_balanced(), M.width(@tokens()) <= max_width
+  claim @have_extents(result)
+
+  if M.has_extents { List.filled_by(@count(), slot => @extent_at(slot)) } else { [] }
+}
+
+fn Children.extent_at(self, slot: Int) -> Extent {
+  proved require M.has_extents, @are_balanced(), M.width(@tokens()) <= max_width
+  proved require 0 <= slot < @count()
+  claim result.measures(M.extents(@tokens_at(slot)))
+
+  match self {
+    :leaves(leaves) => measure.total<T, M>(leaves[slot].values)
+    :branches(branches) => branches[slot].extent()
   }
 }
 
@@ -646,6 +714,13 @@ pub spec fn Children.summaries(self) -> [Summary] {
     :leaves(leaves) => totals_of(leaves)
     :branches(branches) => summaries_of(branches)
   }
+}
+
+// These are the children's extents, if the tree keeps any.
+pub spec fn Children.have_extents(self, extents: [Extent]) -> Bool {
+  if not M.has_extents { return true }
+  extents.size == @count()
+    and every slot in 0..extents.size { extents[slot].measures(M.extents(@tokens_at(slot))) }
 }
 
 pub spec fn totals_of<T: Owned>(leaves: [Leaf<T>]) -> [Summary] {

@@ -68,3 +68,30 @@ test "an extent that no text could have panics" {
   expect not is_refused(0, 0, 0) and not is_refused(3, 2, 1) and not is_refused(2, 1, 0)
   expect not is_refused(1 << 48, 1 << 48, 0)
 }
+
+fn wide(width: Int) -> Measured<Text> { Measured { value: "", extent: Extent.unbroken(width) } }
+
+test "an edit panics exactly when it takes the total width past 2^48" {
+  start = nine_tokens()
+  is_past = each(false, true)
+  room = (1 << 48) - 18 + Int(is_past)
+  halves: List<Token<Measured<Text>>> = [
+    token(:plain, "a"),
+    Token { kind: :plain, value: wide(room - 1) },
+  ]
+  expect panics(start, (edit code) => code.insert(4, :plain, wide(room))) == is_past
+  expect panics(start, (edit code) => code.insert_all(4, halves)) == is_past
+  expect panics(start, (edit code) => { _ = code.replace(3, :plain, wide(room + 1)) }) == is_past
+  expect panics(start, (edit code) => {
+    _ = code.wrap(span(1, 5), wide(room - 1), wide(1)) catch _ {}
+  }) == is_past
+
+  expect panics(start, (edit code) => {
+    code = MeasuredSequence<Text>.of(code.tokens(code.whole()) + halves)
+  }) == is_past
+
+  expect panics(start, (edit code) => {
+    code.remove_all(span(0, 3))
+    code.insert(0, :plain, wide(room + 13))
+  }) == is_past
+}
