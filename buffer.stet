@@ -6,9 +6,10 @@
 
 part lemmas/buffer
 
-import ./extent { Extent, max_width }
+import ./extent { Extent, max_width, no_text }
 import ./heights
 import ./leaf { Leaf, Token, kinds_of, spliced, tokens_in }
+import ./lookup
 import ./mark {
   Ahead, Mark, are_marks, bracket_adds_mark, front_has_levels, marks_unfold, plain_keeps_marks,
 }
@@ -32,6 +33,10 @@ pub type Buffer<T: Owned, M: Measure<T>> {
 
   // The mark from before each typed bracket, for a backspace to restore.
   earlier_marks: List<Mark> = [],
+
+  // In a measured sequence, the extents of the text before what was typed, and before the cursor.
+  before_typed: Extent = no_text,
+  before_cursor: Extent = no_text,
 
   // The tokens that all this stands for. `is_sound` ties them to the other fields.
   pub readonly tokens: ProofOnly<List<Token<T>>>,
@@ -128,6 +133,7 @@ inline fn Buffer.append_typed(edit self, kind: Kind, take value: T) {
   proof summary.levels_are_near(@kinds(), @typed_start(), gap)
   @tokens = proof_only(spliced(@tokens, gap, gap, [Token { kind, value }]))
   @width = widened<T, M>(@width, value)
+  if M.has_extents { @before_cursor = @before_cursor.then(M.extent_of(value)) }
   @typed.push(value)
   @size += 1
   @window.push(kind)
@@ -206,6 +212,10 @@ internal inline fn Buffer.remove(edit self, at: Size) -> Token<T> {
   @tokens = proof_only(@tokens.without(at))
   token = Token { kind: @window.pop(), value: @typed.pop() else never }
   @width -= M.extent_of(token.value).width
+  if M.has_extents {
+    @before_cursor = @before_typed.then(measure.total<T, M>(@typed))
+  }
+
   proof levels_around(was.kinds(), @kinds(), at, 1)
   prove @front() == was.front()[..at] and @back() == was.back()
   token
@@ -315,6 +325,11 @@ fn Buffer.move_cursor(edit self, gap: Size) {
   // These values are about to be edited or drawn, and can arrive while the typing goes on.
   if is_jump {
     for leaf in place.leaves[max(place.slot - 1, 0)..].first_items(3) { leaf.prefetch() }
+  }
+
+  if M.has_extents {
+    @before_typed = lookup.extent_before(@root, gap)
+    @before_cursor = @before_typed
   }
 
   @typed.reserve_exact(typing_room)
@@ -561,6 +576,19 @@ internal inline fn Buffer.is_known_above(self, start: Size, end: Size, lowest: H
     and @window.height - min(@mark.depth, @ahead.loose_closers) < lowest
 }
 
+internal fn Buffer.extent_before(self, gap: Size) -> Extent {
+  proved require M.has_extents, @is_consistent(), @is_measured(), gap <= @size
+  claim result.measures(M.extents(@tokens[..gap]))
+
+  if gap == @window.cursor { return @before_cursor }
+  if gap < @typed_start() { return lookup.extent_before(@root, gap) }
+  if gap < @window.cursor {
+    return @before_typed.then(measure.total<T, M>(@typed[..gap - @typed_start()]))
+  }
+
+  @before_cursor.then(lookup.extent_before(@root, gap - @typed.size).after(@before_typed))
+}
+
 pub spec fn Buffer.kinds(self) -> [Kind] { kinds_of(@tokens) }
 
 pub spec fn Buffer.tree_height(self) -> Int { @root.children.tree_height() }
@@ -597,7 +625,17 @@ pub spec fn Buffer.is_consistent(self) -> Bool {
     and @window.height == @cursor_level() - @bottom()
 }
 
-pub spec fn Buffer.is_measured(self) -> Bool { @width == M.width(@tokens) <= max_width }
+pub spec fn Buffer.is_measured(self) -> Bool {
+  require @is_consistent()
+
+  @width == M.width(@tokens) <= max_width
+    and if M.has_extents and @window.is_open() {
+      @before_typed.measures(M.extents(@tokens[..@typed_start()]))
+        and @before_cursor.measures(M.extents(@tokens[..@window.cursor]))
+    } else {
+      true
+    }
+}
 
 pub spec fn Buffer.cursor_level(self) -> Int { level(@kinds(), @window.cursor) }
 

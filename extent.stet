@@ -17,6 +17,26 @@ pub fn Extent.unbroken(width: Int) -> Extent {
 
 pub const no_text = Extent { width: 0, breaks: 0, tail: 0 }
 
+// This text followed by the next.
+internal inline fn Extent.then(self, next: Extent) -> Extent {
+  proved require @width + next.width <= max_width
+
+  Extent {
+    width: @width + next.width,
+    breaks: @breaks + next.breaks,
+    tail: next.tail + if next.breaks > 0 { 0 } else { @tail },
+  }
+}
+
+// What's left of this text after the one that it starts with. This undoes `then`.
+internal inline fn Extent.after(self, first: Extent) -> Extent {
+  Extent {
+    width: @width - first.width,
+    breaks: @breaks - first.breaks,
+    tail: @tail - if @breaks > first.breaks { 0 } else { first.tail },
+  }
+}
+
 // This is the extent of some others, laid end to end.
 pub spec fn Extent.measures(self, extents: [Extent]) -> Bool {
   @width == width_of(extents) and @breaks == breaks_in(extents) and @tail == tail_of(extents)

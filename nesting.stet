@@ -33,6 +33,9 @@ pub type Measured<V: Owned> = measure.Measured<V>
 // The tokens from gap `start` to gap `end`.
 pub data Span { start: Size, end: Size } where start <= end
 
+// Where a gap is in the text. Each number counts from 0.
+pub data Place { offset: Size, line: Size, column: Size }
+
 // The positions of two brackets that are partners.
 pub data Pair { opener: Size, closer: Size } where opener < closer < max_size
 
@@ -563,6 +566,13 @@ pub fn Sequence.previous_sibling(self, at: Int) -> Span? {
   }
 
   if previous.end == gap { previous } else { none }
+}
+
+pub fn Sequence.place<T: Owned, M: Measure<T> + KeepsExtents>(self, gap: Int) -> Place {
+  require 0 <= gap <= @size()
+
+  before = @buffer.extent_before(gap)
+  Place { offset: before.width, line: before.breaks, column: before.tail }
 }
 
 // Returns the nearest gap up to `end` that's at a height, or that's lowest if none goes so low.

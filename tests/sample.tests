@@ -1,6 +1,6 @@
 // Ways to write a sequence down in a test.
 
-import nesting { Kind, Sequence, Span, Token }
+import nesting { Extent, Kind, Measured, Sequence, Span, Token }
 
 // Makes a token of each character. Only ( and ) are brackets.
 pub fn lex(text: Str) -> List<Token<Char>> {
@@ -22,3 +22,15 @@ pub fn spelled(sequence: Sequence<Char>) -> Text {
 }
 
 pub fn span(start: Size, end: Size) -> Span { Span { start, end } }
+
+pub fn measured(text: Str) -> Measured<Text> {
+  tail = text.cut_last('\n').1 else text
+  Measured {
+    value: text,
+    extent: Extent { width: text.size, breaks: text.count("\n"), tail: tail.size },
+  }
+}
+
+pub fn token(kind: Kind, text: Str) -> Token<Measured<Text>> {
+  Token { kind, value: measured(text) }
+}

@@ -1,19 +1,9 @@
 // Examples of extents, and of the questions about the text.
 
-import nesting { Extent, Kind, Measured, MeasuredSequence, Token }
+import nesting { Extent, Kind, Measured, MeasuredSequence, Place, Token, Unbalanced }
 import sim
 import tasks
-import ./sample { span }
-
-fn measured(text: Str) -> Measured<Text> {
-  tail = text.cut_last('\n').1 else text
-  Measured {
-    value: text,
-    extent: Extent { width: text.size, breaks: text.count("\n"), tail: tail.size },
-  }
-}
-
-fn token(kind: Kind, text: Str) -> Token<Measured<Text>> { Token { kind, value: measured(text) } }
+import ./sample { measured, span, token }
 
 // A test that calls this runs with none, some and all of the tokens just typed.
 fn nine_tokens() -> MeasuredSequence<Text> {
@@ -94,4 +84,60 @@ test "an edit panics exactly when it takes the total width past 2^48" {
     code.remove_all(span(0, 3))
     code.insert(0, :plain, wide(room + 13))
   }) == is_past
+}
+
+fn place(offset: Size, line: Size, column: Size) -> Place { Place { offset, line, column } }
+
+fn places(code: MeasuredSequence<Text>) -> List<Place> {
+  List.filled_by(code.size() + 1, gap => code.place(gap))
+}
+
+test "each gap has an offset, a line and a column" {
+  expect places(nine_tokens()) == [
+    place(0, 0, 0),
+    place(3, 0, 3),
+    place(4, 0, 4),
+    place(13, 2, 4),
+    place(14, 2, 5),
+    place(15, 2, 6),
+    place(16, 3, 0),
+    place(16, 3, 0),
+    place(18, 3, 2),
+    place(18, 3, 2),
+  ]
+}
+
+test "replacing a token moves the places after it" {
+  var code = nine_tokens()
+  expect code.replace(3, :plain, measured("xyz")) == token(:plain, "x")
+  expect code.place(4) == place(16, 2, 7) and code.place(9) == place(20, 3, 2)
+  expect code.partner(1) == 4
+
+  code.replace(2, :opener, measured("["))
+  expect code.place(4) == place(8, 0, 8) and code.place(9) == place(12, 1, 2)
+  expect code.partner(2) == 4 and code.unmatched(code.whole()) == [1]
+}
+
+test "pasted tokens keep their extents, and only a wrap that succeeds adds its own" {
+  var code = nine_tokens()
+  clipboard = code.remove_all(span(2, 4))
+  code.insert_all(0, clipboard)
+  expect code.place(2) == place(10, 2, 5) and code.place(5) == place(15, 2, 10)
+
+  code.wrap(span(0, 2), measured("begin\n"), measured("end"))
+  expect code.partner(0) == 3
+  expect code.place(4) == place(19, 3, 8) and code.place(11) == place(27, 4, 2)
+
+  before = places(code)
+  expect code.wrap(span(5, 6), measured("begin\n"), measured("end")) fails Unbalanced { .. }
+  expect places(code) == before
+}
+
+test "a gap or a token outside the sequence has no place or extent" {
+  start = nine_tokens()
+  at = each(Int.min_value(), -1, 0, 8, 9, 10, 1 << 56, Int.max_value())
+  expect panics(start, (edit code) => { _ = code.place(at) }) == not (0 <= at <= 9)
+  expect panics(start, (edit code) => { _ = code.extent(at) }) == not (0 <= at < 9)
+  expect panics(start, (edit code) => { _ = code.replace(at, :plain, wide(1)) })
+    == not (0 <= at < 9)
 }
