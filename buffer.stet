@@ -6,7 +6,7 @@
 
 part lemmas/buffer
 
-import ./extent { Extent, max_width, no_text }
+import ./extent { Extent, Target, max_width, no_text }
 import ./heights
 import ./leaf { Leaf, Token, kinds_of, spliced, tokens_in }
 import ./lookup
@@ -587,6 +587,18 @@ internal fn Buffer.extent_before(self, gap: Size) -> Extent {
   }
 
   @before_cursor.then(lookup.extent_before(@root, gap - @typed.size).after(@before_typed))
+}
+
+// Finds the first token whose text goes beyond a target.
+internal fn Buffer.token_at(self, target: Target) -> Size? {
+  proved require M.has_extents, @is_consistent(), @is_measured()
+
+  if @typed.is_empty() or @before_typed.passes(target) { return lookup.token_at(@root, target) }
+  if @before_cursor.passes(target) {
+    return @typed_start() + (try measure.find<T, M>(@typed, target.after(@before_typed))).0
+  }
+
+  @typed.size + try lookup.token_at(@root, target.after(@before_cursor).behind(@before_typed))
 }
 
 pub spec fn Buffer.kinds(self) -> [Kind] { kinds_of(@tokens) }

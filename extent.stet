@@ -37,6 +37,39 @@ internal inline fn Extent.after(self, first: Extent) -> Extent {
   }
 }
 
+// Something to look for in a text: an offset, or a line and a column.
+pub type Target = offset(Count) | position(Count, Count)
+
+type Count = Int where it >= 0
+
+// Whether this text goes beyond a target.
+internal inline fn Extent.passes(self, target: Target) -> Bool {
+  match target {
+    :offset(offset) => @width > offset
+    :position(line, column) => @breaks > line or (@breaks == line and @tail > column)
+  }
+}
+
+// The same target, counted from the end of some text that doesn't pass it.
+internal inline fn Target.after(self, text: Extent) -> Target {
+  proved require not text.passes(self)
+
+  match self {
+    :offset(offset) => :offset(offset - text.width)
+    :position(line, column) =>
+      :position(line - text.breaks, column - if line == text.breaks { text.tail } else { 0 })
+  }
+}
+
+// The same target, once some text is put before it. This undoes `after`.
+internal inline fn Target.behind(self, text: Extent) -> Target {
+  match self {
+    :offset(offset) => :offset(offset + text.width)
+    :position(line, column) =>
+      :position(line + text.breaks, column + if line == 0 { text.tail } else { 0 })
+  }
+}
+
 // This is the extent of some others, laid end to end.
 pub spec fn Extent.measures(self, extents: [Extent]) -> Bool {
   @width == width_of(extents) and @breaks == breaks_in(extents) and @tail == tail_of(extents)

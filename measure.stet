@@ -3,7 +3,7 @@
 //
 // An extent is part of its token's value, so it goes wherever an edit moves that.
 
-import ./extent { Extent, max_width, no_text, width_of }
+import ./extent { Extent, Target, max_width, no_text, width_of }
 import ./leaf { Token }
 
 pub data Measured<V: Owned> { value: V, extent: Extent }
@@ -57,6 +57,18 @@ internal fn total<T: Owned, M: Measure<T>>(values: [T]) -> Extent {
   }
 
   Extent { width, breaks, tail }
+}
+
+// Finds the value whose text has a target, and also returns the target as counted from that value.
+internal inline fn find<T: Owned, M: Measure<T>>(values: [T], target: Target) -> (Size, Target)? {
+  var rest = target
+  for at, value in values {
+    next = M.extent_of(value)
+    if next.passes(rest) { return (at, rest) }
+    rest = rest.after(next)
+  }
+
+  none
 }
 
 pub spec fn Measure.extents_of(values: [T]) -> [Extent] {

@@ -13,7 +13,7 @@ import ./rules {
   keeps_pairs, separates_no_pair, stack,
 }
 import ./buffer { Buffer, hand_over, too_large, too_wide }
-import ./extent
+import ./extent { max_width }
 import ./leaf { spliced }
 import ./measure { KeepsExtents }
 import ./summary { Height, is_first_at, is_last_at, least_level, level, max_size }
@@ -573,6 +573,29 @@ pub fn Sequence.place<T: Owned, M: Measure<T> + KeepsExtents>(self, gap: Int) ->
 
   before = @buffer.extent_before(gap)
   Place { offset: before.width, line: before.breaks, column: before.tail }
+}
+
+// Finds the token whose text covers an offset. There's none at or past the end of the text.
+pub fn Sequence.token_at_offset<T: Owned, M: Measure<T> + KeepsExtents>(
+  self,
+  offset: Int,
+) -> Size? {
+  require offset >= 0
+
+  @buffer.token_at(:offset(offset))
+}
+
+// The same for a line and a column. A column past the end of its line finds the token that holds
+// that line's break.
+pub fn Sequence.token_at<T: Owned, M: Measure<T> + KeepsExtents>(
+  self,
+  line: Int,
+  column: Int,
+) -> Size? {
+  require line >= 0, column >= 0
+
+  // No line is longer than `max_width`, so all the columns from there on find the same token.
+  @buffer.token_at(:position(line, min(column, max_width)))
 }
 
 // Returns the nearest gap up to `end` that's at a height, or that's lowest if none goes so low.

@@ -3,13 +3,16 @@
 
 import nesting { Place }
 
-// `gaps` has the place of each gap.
-pub data Page { gaps: List<Place> }
+pub data Page { gaps: List<Place>, cells: List<Cell> = [] }
+
+// One character of the text, and the token that it belongs to.
+pub data Cell { place: Place, token: Size, is_break: Bool }
 
 pub fn Page.new(texts: [Text]) -> Page {
   var here = Place { offset: 0, line: 0, column: 0 }, page = Page { gaps: [here] }
-  for text in texts {
+  for token, text in texts {
     for character in text.bytes {
+      page.cells.push(Cell { place: here, token, is_break: character == '\n' })
       here.offset += 1
       here.column += 1
       if character == '\n' { (here.line, here.column) = (here.line + 1, 0) }
@@ -19,4 +22,12 @@ pub fn Page.new(texts: [Text]) -> Page {
   }
 
   page
+}
+
+pub fn Page.token_at_offset(self, offset: Int) -> Size? { @cells.get(offset)?.token }
+
+pub fn Page.token_at(self, line: Int, column: Int) -> Size? {
+  @cells.first_where(cell => {
+    cell.place.line == line and (cell.place.column == column or cell.is_break)
+  })?.token
 }

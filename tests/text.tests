@@ -141,3 +141,29 @@ test "a gap or a token outside the sequence has no place or extent" {
   expect panics(start, (edit code) => { _ = code.replace(at, :plain, wide(1)) })
     == not (0 <= at < 9)
 }
+
+test "an offset finds the token whose text covers it" {
+  code = nine_tokens()
+  expect [2, 3, 12, 13, 16].map(offset => code.token_at_offset(offset) else -1) == [0, 1, 2, 3, 7]
+  expect code.token_at_offset(each(18, 99, Int.max_value())) is none
+}
+
+test "a line and a column find their token, or the one that holds the line's break" {
+  code = nine_tokens()
+  expect code.token_at(0, 3) == 1 and code.token_at(2, 4) == 3 and code.token_at(3, 0) == 7
+  expect code.token_at(1, 0) == 2 and code.token_at(2, 3) == 2
+  expect code.token_at(3, 2) is none and code.token_at(4, 0) is none
+
+  far = each(99, Int.max_value())
+  expect code.token_at(0, far) == 2 and code.token_at(2, far) == 5
+  expect code.token_at(3, far) is none and code.token_at(far, far) is none
+}
+
+test "a negative offset, line or column panics" {
+  start = nine_tokens()
+  negative = each(-1, Int.min_value())
+  expect panics(start, (edit code) => { _ = code.token_at_offset(negative) })
+  expect panics(start, (edit code) => { _ = code.token_at(negative, 0) })
+  expect panics(start, (edit code) => { _ = code.token_at(0, negative) })
+  expect panics(start, (edit code) => { _ = code.token_at(99, negative) })
+}

@@ -1,6 +1,6 @@
 // Compares a measured sequence with its text as it's edited, and with one that has no extents.
 
-import nesting { Kind, Measured, MeasuredSequence, Sequence, Token }
+import nesting { Kind, Measured, MeasuredSequence, Place, Sequence, Token }
 import random
 import ./page { Page }
 import ./sample { measured, span, token }
@@ -72,10 +72,21 @@ fn Editor.page(self) -> Page {
 
 fn Editor.check_gap(self, page: Page, gap: Size) {
   expect @code.place(gap) == page.gaps[gap]
+  @check_lookups(page, page.gaps[gap])
   expect @code.depth(gap) == @plain.depth(gap) and @code.enclosing(gap) == @plain.enclosing(gap)
   if gap < @plain.size() {
     expect @code.partner(gap) == @plain.partner(gap)
     expect @code.extent(gap) == @plain.value(gap).extent
+  }
+}
+
+// Looks at a place, and a little to the right of it and below it.
+fn Editor.check_lookups(self, page: Page, place: Place) {
+  Place { offset, line, column } = place
+  for more in 0..3 {
+    expect @code.token_at_offset(offset + more) == page.token_at_offset(offset + more)
+    expect @code.token_at(line, column + more) == page.token_at(line, column + more)
+    expect @code.token_at(line + more, 0) == page.token_at(line + more, 0)
   }
 }
 
