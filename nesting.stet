@@ -598,6 +598,50 @@ pub fn Sequence.token_at<T: Owned, M: Measure<T> + KeepsExtents>(
   @buffer.token_at(:position(line, min(column, max_width)))
 }
 
+// Returns the span from the first token that has text between two offsets to the last. An offset
+// past the end counts as the end. If they're equal, that's the empty span at the first gap with
+// that offset, or else the token that it's inside.
+pub fn Sequence.span_of_offsets<T: Owned, M: Measure<T> + KeepsExtents>(
+  self,
+  from: Int,
+  to: Int,
+) -> Span {
+  require 0 <= from <= to
+
+  last = min(to, @buffer.width) - 1
+  end = if last < 0 { 0 } else { 1 + (@token_at_offset(last) else never) }
+  Span { start: min(@token_at_offset(from) else end, end), end }
+}
+
+// Returns the tokens that have text on the lines from `first` to `last`, including both, and those
+// of zero width that stand on one. If there are none, that's the empty span at the end.
+pub fn Sequence.span_of_lines<T: Owned, M: Measure<T> + KeepsExtents>(
+  self,
+  first: Int,
+  last: Int,
+) -> Span {
+  require 0 <= first <= last
+
+  end = if @break_of(last) is some(at) { at + 1 } else { @size() }
+  Span { start: @start_of(first), end }
+}
+
+// Finds the gap before the first token that's on a line, or the last gap if there's no such line.
+fn Sequence.start_of(self, line: Int) -> Size {
+  proved require M.has_extents, line >= 0
+
+  if line == 0 { return 0 }
+  at = @break_of(line - 1) else return @size()
+  if @buffer.token_at(:position(line, 0)) == at { at } else { at + 1 }
+}
+
+// Finds the token that holds a line's break.
+fn Sequence.break_of(self, line: Int) -> Size? {
+  proved require M.has_extents, line >= 0
+
+  @buffer.token_at(:position(line, max_width))
+}
+
 // Returns the nearest gap up to `end` that's at a height, or that's lowest if none goes so low.
 fn Sequence.reach_back(self, end: Size, height: Height) -> Size {
   spec target = max(@level_of(height), least_level(@kinds(), 0, end))

@@ -1,7 +1,7 @@
 // The tokens' text, laid end to end and counted a character at a time. Nothing here reads an extent
 // or calls the package's logic.
 
-import nesting { Place }
+import nesting { Place, Span }
 
 pub data Page { gaps: List<Place>, cells: List<Cell> = [] }
 
@@ -31,3 +31,26 @@ pub fn Page.token_at(self, line: Int, column: Int) -> Size? {
     cell.place.line == line and (cell.place.column == column or cell.is_break)
   })?.token
 }
+
+pub fn Page.span_of_offsets(self, from: Int, to: Int) -> Span {
+  start = min(from, @cells.size)
+  selected = @cells[start..min(to, @cells.size)].map(cell => cell.token)
+  if span_of(selected) is some(span) { return span }
+  if @gaps.find_where(place => place.offset == start) is some(gap) {
+    return Span { start: gap, end: gap }
+  }
+
+  Span { start: @cells[start].token, end: @cells[start].token + 1 }
+}
+
+pub fn Page.span_of_lines(self, first: Int, last: Int) -> Span {
+  size = @gaps.size - 1
+  var shown = @cells.filter(cell => first <= cell.place.line <= last).map(cell => cell.token)
+  for at in 0..size {
+    if @gaps[at] == @gaps[at + 1] and first <= @gaps[at].line <= last { shown.push(at) }
+  }
+
+  span_of(shown) else Span { start: size, end: size }
+}
+
+fn span_of(tokens: [Size]) -> Span? { Span { start: try tokens.min(), end: 1 + try tokens.max() } }

@@ -166,4 +166,70 @@ test "a negative offset, line or column panics" {
   expect panics(start, (edit code) => { _ = code.token_at(negative, 0) })
   expect panics(start, (edit code) => { _ = code.token_at(0, negative) })
   expect panics(start, (edit code) => { _ = code.token_at(99, negative) })
+  expect panics(start, (edit code) => { _ = code.span_of_offsets(negative, 2) })
+  expect panics(start, (edit code) => { _ = code.span_of_lines(negative, 2) })
+}
+
+test "a selection's span runs from the first token with selected text to the last" {
+  code = nine_tokens()
+  expect code.span_of_offsets(2, 4) == span(0, 2) and code.grow(span(0, 2)) == span(0, 5)
+  expect code.span_of_offsets(15, 17) == span(5, 8)
+  expect code.span_of_offsets(16, 18) == span(7, 8)
+  expect code.span_of_offsets(17, each(99, Int.max_value())) == span(7, 8)
+}
+
+test "an empty selection is at the first gap with its offset, or is the token around it" {
+  code = nine_tokens()
+  expect code.span_of_offsets(5, 5) == span(2, 3) and code.span_of_offsets(16, 16) == span(6, 6)
+  expect code.span_of_offsets(50, 99) == span(8, 8)
+}
+
+test "a screen has the tokens that have text on its lines, or stand on them" {
+  code = nine_tokens()
+  expect List.filled_by(4, line => code.span_of_lines(line, line))
+    == [span(0, 3), span(2, 3), span(2, 6), span(6, 9)]
+  expect code.span_of_lines(2, each(99, Int.max_value())) == span(2, 9)
+  expect code.span_of_lines(4, 9) == span(9, 9)
+}
+
+test "a range that runs backward panics, even past the end" {
+  start = nine_tokens()
+  (from, to) = each((4, 2), (2, 1), (99, 50))
+  expect panics(start, (edit code) => { _ = code.span_of_offsets(from, to) })
+  expect panics(start, (edit code) => { _ = code.span_of_lines(from, to) })
+}
+
+test "a sequence that has been emptied has one place, and nothing to find" {
+  var code = nine_tokens()
+  code.remove_all(code.whole())
+  expect places(code) == [place(0, 0, 0)]
+  expect code.token_at_offset(0) is none and code.token_at(0, 0) is none
+  (from, to) = each((0, 0), (0, 5), (3, 99))
+  expect code.span_of_offsets(from, to) == span(0, 0) and code.span_of_lines(from, to) == span(0, 0)
+}
+
+test "a lookup passes a very wide token, and a million of zero width" {
+  var code = MeasuredSequence<Text>.new()
+  code.insert(0, :plain, wide(5_000_000_000))
+  code.insert_all(1, List.filled(1_000_000, token(:plain, "")))
+  code.insert(1_000_001, :plain, measured("z"))
+  expect code.token_at_offset(4_999_999_999) == 0
+  expect code.token_at_offset(5_000_000_000) == 1_000_001
+  expect code.span_of_offsets(5_000_000_000, 5_000_000_000) == span(1, 1)
+}
+
+test "the widest text can be one line, or all breaks" {
+  most = 1 << 48
+  var code = MeasuredSequence<Text>.new()
+  code.insert(0, :plain, wide(most))
+  expect code.token_at(0, most - 1) == 0 and code.token_at(0, most) is none
+  expect code.place(1) == place(most, 0, most) and code.span_of_lines(1, 1) == span(1, 1)
+
+  code.replace(0, :plain, Measured {
+    value: "",
+    extent: Extent { width: most, breaks: most, tail: 0 },
+  })
+
+  expect code.token_at(most - 1, most) == 0 and code.token_at(most, 0) is none
+  expect code.place(1) == place(most, most, 0) and code.span_of_lines(most, most) == span(1, 1)
 }

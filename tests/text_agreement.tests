@@ -87,6 +87,11 @@ fn Editor.check_lookups(self, page: Page, place: Place) {
     expect @code.token_at_offset(offset + more) == page.token_at_offset(offset + more)
     expect @code.token_at(line, column + more) == page.token_at(line, column + more)
     expect @code.token_at(line + more, 0) == page.token_at(line + more, 0)
+    expect @code.span_of_lines(line, line + more) == page.span_of_lines(line, line + more)
+    expect @code.span_of_lines(line + more, line + 2) == page.span_of_lines(line + more, line + 2)
+    for from in offset..=offset + more {
+      expect @code.span_of_offsets(from, offset + more) == page.span_of_offsets(from, offset + more)
+    }
   }
 }
 
