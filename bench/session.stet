@@ -1,9 +1,11 @@
-// An editor's session in a large source file, as TICKET.md describes it. The answers are added up
-// and printed, so two builds can be compared, and the compiler can't leave out the work.
+// An editor's session in a large source file. The answers are added up and printed, so two builds
+// can be compared, and the compiler can't leave out the work.
 //
-// Usage: session [TOKENS BURSTS]
+// Usage: session [--extents] [TOKENS BURSTS]
 
-import nesting { Kind, Sequence, Span, Token }
+import nesting {
+  Extent, Kind, Measure, Measured, MeasuredSequence, NoExtents, Sequence, Span, Token, WithExtents,
+}
 import random
 
 const deepest = 30
@@ -12,8 +14,46 @@ const screen_size = 600
 const longest_selection = 200
 const longest_cut = 10_000
 
+// What differs between the two sessions. In both, a token's value stands for a number.
+trait Mode<T: Owned, M: Measure<T>>: Owned {
+  value_of(number: Int) -> T
+  number_of(value: T) -> Int
+  convert_cursor(code: Sequence<T, M>, cursor: Size) -> Int
+}
+
+data TokensOnly {}
+
+TokensOnly is Mode<Int, NoExtents> {
+  fn value_of(number: Int) -> Int { number }
+  fn number_of(value: Int) -> Int { value }
+  fn convert_cursor(_code: Sequence<Int>, _cursor: Size) -> Int { 0 }
+}
+
+data InText {}
+
+InText is Mode<Measured<Int>, WithExtents> {
+  // One token in eleven is a line break and its indentation. The others are up to seven wide.
+  fn value_of(number: Int) -> Measured<Int> {
+    tail = number & 7
+    breaks = Int(number % 11 == 0)
+    Measured { value: number, extent: Extent { width: breaks + tail, breaks, tail } }
+  }
+
+  fn number_of(value: Measured<Int>) -> Int { value.value }
+
+  // Goes from the gap to its place, and back both by the offset and by the line and column.
+  fn convert_cursor(code: MeasuredSequence<Int>, cursor: Size) -> Int {
+    place = code.place(cursor)
+    (code.token_at_offset(place.offset) else 0) + (code.token_at(place.line, place.column) else 0)
+  }
+}
+
 // A quarter of the tokens are brackets, and one pair is around all the others.
-fn source_file(edit rng: random.Rng, size: Int) -> List<Token<Int>> {
+fn source_file<T: Owned>(
+  edit rng: random.Rng,
+  size: Int,
+  value_of: fn(Int) -> T,
+) -> List<Token<T>> {
   var depth = 0
   List.filled_by(size, at => {
     roll = rng.below(8)
@@ -30,11 +70,16 @@ fn source_file(edit rng: random.Rng, size: Int) -> List<Token<Int>> {
     }
 
     depth += kind.step
-    Token { kind, value: at }
+    Token { kind, value: value_of(at) }
   })
 }
 
-type Editor { code: Sequence<Int>, rng: random.Rng, cursor: Size = 0, total: Int = 0 }
+type Editor<T: Owned, M: Measure<T>, How: Mode<T, M>> {
+  code: Sequence<T, M>,
+  rng: random.Rng,
+  cursor: Size = 0,
+  total: Int = 0,
+}
 
 fn Editor.press_key(edit self, value: Int) {
   roll = @rng.below(10)
@@ -42,12 +87,12 @@ fn Editor.press_key(edit self, value: Int) {
     @code.insert(
       @cursor,
       if roll == 2 { :opener } else if roll == 3 { :closer } else { :plain },
-      value,
+      How.value_of(value),
     )
     @cursor += 1
   } else if @cursor > 0 {
     @cursor -= 1
-    @total += @code.remove(@cursor).value
+    @total += How.number_of(@code.remove(@cursor).value)
   }
 
   if @cursor > 0 { @total += @code.partner(@cursor - 1) else 0 }
@@ -59,7 +104,7 @@ fn Editor.draw(edit self) {
   start = max(@cursor - screen_size / 2, 0)
   screen = Span { start, end: min(start + screen_size, @code.size()) }
   var sum = 0
-  @code.each(screen, (_, kind, value) => sum += value + Int(kind))
+  @code.each(screen, (_, kind, value) => sum += How.number_of(value) + Int(kind))
   @total += sum + @code.unmatched(screen).sum()
 }
 
@@ -85,7 +130,9 @@ fn Editor.wrap_selection(edit self) {
   end = min(@cursor + @rng.below(longest_selection + 1), @code.size())
   grown = @code.grow(Span { start: @cursor, end })
   @total += grown.start + grown.end
-  if @code.is_balanced(grown) { @total += @code.wrap(grown, -1, -2).closer }
+  if @code.is_balanced(grown) {
+    @total += @code.wrap(grown, How.value_of(-1), How.value_of(-2)).closer
+  }
 }
 
 fn Editor.cut_and_paste(edit self) {
@@ -95,21 +142,19 @@ fn Editor.cut_and_paste(edit self) {
   @code.insert_all(@rng.below(@code.size() + 1), clipboard)
 }
 
-fn main() {
-  var size = 2_000_000, bursts = 75_000
-  if Env.args() is [tokens, count] {
-    size = tokens.to_int() else panic("TOKENS is a number")
-    bursts = count.to_int() else panic("BURSTS is a number")
-  }
-
+fn run<T: Owned, M: Measure<T>, How: Mode<T, M>>(size: Int, bursts: Int) {
   var rng = random.new(1)
-  tokens = source_file(edit rng, size)
+  tokens = source_file(edit rng, size, How.value_of)
   start = Clock.monotonic()
-  var editor = Editor { code: Sequence.of(tokens), rng }
+  var editor = Editor<T, M, How> { code: Sequence<T, M>.of(tokens), rng }
   loaded = Clock.monotonic()
   for burst in 1..=bursts {
     editor.cursor = editor.rng.below(editor.code.size() + 1)
-    for _ in 0..burst_size { editor.press_key(burst) }
+    for _ in 0..burst_size {
+      editor.press_key(burst)
+      editor.total += How.convert_cursor(editor.code, editor.cursor)
+    }
+
     editor.draw()
     editor.step_over_siblings()
     editor.expand_selection()
@@ -121,4 +166,20 @@ fn main() {
   Console.print(
     "{editor.code.size()} tokens, {editor.code.unmatched_count()} unmatched, sum {editor.total}"
   )
+}
+
+fn main() {
+  args = Env.args()
+  has_extents = args is ["--extents", ..]
+  var size = 2_000_000, bursts = 75_000
+  if args[Int(has_extents)..] is [tokens, count] {
+    size = tokens.to_int() else panic("TOKENS is a number")
+    bursts = count.to_int() else panic("BURSTS is a number")
+  }
+
+  if has_extents {
+    run<Measured<Int>, WithExtents, InText>(size, bursts)
+  } else {
+    run<Int, NoExtents, TokensOnly>(size, bursts)
+  }
 }
