@@ -6,7 +6,7 @@
 
 part lemmas/buffer
 
-import ./extent { Extent, Target, max_width, no_text }
+import ./extent { Extent, Target, is_token_at, max_width, no_text, width_of }
 import ./heights
 import ./leaf { Leaf, Token, kinds_of, spliced, tokens_in }
 import ./lookup
@@ -40,6 +40,12 @@ pub type Buffer<T: Owned, M: Measure<T>> {
 
   // The tokens that all this stands for. `is_sound` ties them to the other fields.
   pub readonly tokens: ProofOnly<List<Token<T>>>,
+}
+
+pub fn Buffer.empty() -> Buffer<T, M> {
+  claim result.is_sound() and result.size == 0
+
+  Buffer { tokens: proof_only([]), root: Branch.empty() }
 }
 
 pub fn Buffer.of(take tokens: List<Token<T>>) -> Buffer<T, M> {
@@ -125,12 +131,19 @@ inline fn Buffer.append_typed(edit self, kind: Kind, take value: T) {
   spec was = old self
   spec gap = was.window.cursor
   proved require @is_consistent(), @window.is_open(), @typed.size < typing_room, @size < max_size
+  proved require @is_measured()
+  claim @is_measured()
   claim @is_consistent() and @window.cursor == gap + 1 and @typed.size == was.typed.size + 1
   claim identical(@tokens, spliced(was.tokens, gap, gap, [Token { kind, value }]))
   claim @front() == was.front() + [kind] and @back() == was.back()
   claim @mark == was.mark and @earlier_marks == was.earlier_marks and @ahead == was.ahead
 
   proof summary.levels_are_near(@kinds(), @typed_start(), gap)
+  proof if M.has_extents {
+    @tree_has_extents()
+    extent.continued(@extents(), 0, gap)
+  }
+
   @tokens = proof_only(spliced(@tokens, gap, gap, [Token { kind, value }]))
   @width = widened<T, M>(@width, value)
   if M.has_extents { @before_cursor = @before_cursor.then(M.extent_of(value)) }
@@ -138,6 +151,10 @@ inline fn Buffer.append_typed(edit self, kind: Kind, take value: T) {
   @size += 1
   @window.push(kind)
   prove @kinds() == @window.kinds
+  prove if M.has_extents {
+    @extents()[..@typed_start()] == was.extents()[..@typed_start()]
+      and @extents()[..gap] == was.extents()[..gap]
+  }
 }
 
 // The closers ahead pair up with the openers that are open at the cursor, and the rest of whichever
@@ -146,7 +163,7 @@ fn Buffer.mark_bracket(edit self, kind: Kind) {
   spec was = old self
   spec gap = was.window.cursor - 1
   proved require @is_consistent(), @typed.size > 0, @kinds()[gap] == kind, kind != :plain
-  proved require @ahead.describes(@back())
+  proved require @is_measured(), @ahead.describes(@back())
   proved require are_marks(@mark, @earlier_marks, @typed.size - 1, @kinds()[..gap], @back(), @ahead)
   claim @is_sound() and identical(@tokens, was.tokens)
 
@@ -211,13 +228,14 @@ internal inline fn Buffer.remove(edit self, at: Size) -> Token<T> {
   @size -= 1
   @tokens = proof_only(@tokens.without(at))
   token = Token { kind: @window.pop(), value: @typed.pop() else never }
-  @width -= M.extent_of(token.value).width
-  if M.has_extents {
-    @before_cursor = @before_typed.then(measure.total<T, M>(@typed))
-  }
-
   proof levels_around(was.kinds(), @kinds(), at, 1)
   prove @front() == was.front()[..at] and @back() == was.back()
+  if M.has_extents {
+    @width -= M.extent_of(token.value).width
+    prove @extents()[..@typed_start()] == was.extents()[..@typed_start()]
+    @before_cursor = @extent_into_typed(at)
+  }
+
   token
 }
 
@@ -286,10 +304,14 @@ inline fn widened<T: Owned, M: Measure<T>>(width: Size, value: T) -> Size {
 fn widened_by_all<T: Owned, M: Measure<T>>(width: Size, tokens: [Token<T>]) -> Size {
   proved require width <= max_width
   claim result == width + M.width(tokens) <= max_width
-  claim before too_wide() { width + M.width(tokens) > max_width }
 
   var total = width
-  for token in tokens { total = widened<T, M>(total, token.value) }
+  for at, token in tokens {
+    invariant total == width + M.width(tokens[..at]) <= max_width
+
+    total = widened<T, M>(total, token.value)
+  }
+
   total
 }
 
@@ -304,6 +326,7 @@ fn Buffer.settle(edit self) {
     start = @typed_start()
     run = Leaf.of(@typed.take(), @window.levels_from(start))
     prove identical(run.tokens(), @tokens[start..@window.cursor])
+    proof measure.splice_has_width<T, M>(@tokens, start, @window.cursor, [])
     node.insert_leaf(edit @root, start, run)
     @earlier_marks.clear()
   }
@@ -339,6 +362,7 @@ fn Buffer.move_cursor(edit self, gap: Size) {
 // Takes the least heights before the cursor and after it.
 inline fn Buffer.mark_cursor(edit self, lowest_before: Int, lowest: Int) {
   proved require @is_consistent(), @window.is_open(), @typed.size == 0, @earlier_marks.size == 0
+  proved require @is_measured()
   proved require is_lowest(@kinds(), 0, @window.cursor, @bottom() + lowest_before)
   proved require is_lowest(@kinds(), @window.cursor, @size, @bottom() + lowest)
   claim @is_sound() and @window.cursor == old @window.cursor and @typed.size == 0
@@ -578,28 +602,88 @@ internal inline fn Buffer.is_known_above(self, start: Size, end: Size, lowest: H
 
 internal fn Buffer.extent_before(self, gap: Size) -> Extent {
   proved require M.has_extents, @is_consistent(), @is_measured(), gap <= @size
-  claim result.measures(M.extents(@tokens[..gap]))
+  claim result.measures(@extents()[..gap])
 
   if gap == @window.cursor { return @before_cursor }
-  if gap < @typed_start() { return lookup.extent_before(@root, gap) }
+  if @typed_start() <= gap < @window.cursor { return @extent_into_typed(gap) }
+
+  spec settled = M.extents(@root.tokens())
+  proof @tree_has_extents()
+  in_tree = lookup.extent_before(@root, @in_tree(gap))
   if gap < @window.cursor {
-    return @before_typed.then(measure.total<T, M>(@typed[..gap - @typed_start()]))
+    prove settled[..gap] == @extents()[..gap]
+    return in_tree
   }
 
-  @before_cursor.then(lookup.extent_before(@root, gap - @typed.size).after(@before_typed))
+  proof extent.continued(@extents(), 0, gap)
+  proof extent.continued_after_part(
+    @extents(),
+    settled,
+    @typed_start(),
+    @window.cursor,
+    gap - @typed.size,
+  )
+  @before_cursor.then(in_tree.after(@before_typed))
+}
+
+// The extent of the text before a gap that's among the typed tokens, or at either end of them.
+fn Buffer.extent_into_typed(self, gap: Size) -> Extent {
+  proved require M.has_extents, @is_consistent(), @window.is_open(), M.width(@tokens) <= max_width
+  proved require @typed_start() <= gap <= @window.cursor,
+    @before_typed.measures(@extents()[..@typed_start()])
+  claim result.measures(@extents()[..gap])
+
+  values = @typed[..gap - @typed_start()]
+  proof @tree_has_extents()
+  proof extent.continued(@extents(), @typed_start(), gap)
+  prove M.extents_of(values) == @extents()[@typed_start()..gap]
+  @before_typed.then(measure.total<T, M>(values))
 }
 
 // Finds the first token whose text goes beyond a target.
 internal fn Buffer.token_at(self, target: Target) -> Size? {
   proved require M.has_extents, @is_consistent(), @is_measured()
+  proved require if target is :position(_, column) { column <= max_width }
+  claim is_token_at(@extents(), target, result)
 
-  if @typed.is_empty() or @before_typed.passes(target) { return lookup.token_at(@root, target) }
-  if @before_cursor.passes(target) {
-    return @typed_start() + (try measure.find<T, M>(@typed, target.after(@before_typed))).0
+  start = @typed_start()
+  spec settled = M.extents(@root.tokens())
+  proof @tree_has_extents()
+  if @typed.is_empty() or @before_typed.passes(target) {
+    found = lookup.token_at(@root, target)
+    proof if @typed.size > 0 {
+      extent.found_in_front(@extents(), settled, start, target, found)
+    }
+
+    return found
   }
 
-  @typed.size + try lookup.token_at(@root, target.after(@before_cursor).behind(@before_typed))
+  proof extent.continued(@extents(), start, @window.cursor)
+  if @before_cursor.passes(target) {
+    rest = target.after(@before_typed)
+    (at, _) = measure.find<T, M>(@typed, rest) else never
+    proof extent.found_in_part(@extents(), start, @window.cursor, target, rest, at)
+    return start + at
+  }
+
+  // In the tree, what follows the cursor comes right after what's before the typed tokens.
+  rest = target.after(@before_cursor)
+  moved = rest.behind(@before_typed)
+  found = lookup.token_at(@root, moved)
+  proof extent.found_after_part(
+    @extents(),
+    settled,
+    start,
+    @window.cursor,
+    target,
+    rest,
+    moved,
+    found,
+  )
+  @typed.size + try found
 }
+
+pub spec fn Buffer.extents(self) -> [Extent] { M.extents(@tokens) }
 
 pub spec fn Buffer.kinds(self) -> [Kind] { kinds_of(@tokens) }
 
@@ -642,8 +726,8 @@ pub spec fn Buffer.is_measured(self) -> Bool {
 
   @width == M.width(@tokens) <= max_width
     and if M.has_extents and @window.is_open() {
-      @before_typed.measures(M.extents(@tokens[..@typed_start()]))
-        and @before_cursor.measures(M.extents(@tokens[..@window.cursor]))
+      @before_typed.measures(@extents()[..@typed_start()])
+        and @before_cursor.measures(@extents()[..@window.cursor])
     } else {
       true
     }

@@ -1,5 +1,9 @@
 // How much text a token, or a run of tokens, takes up.
 
+part lemmas/extent
+
+import ./summary { shifted }
+
 // The most that a sequence's widths may add up to.
 pub const max_width = 1 << 48
 
@@ -30,6 +34,8 @@ internal inline fn Extent.then(self, next: Extent) -> Extent {
 
 // What's left of this text after the one that it starts with. This undoes `then`.
 internal inline fn Extent.after(self, first: Extent) -> Extent {
+  proved require @starts_with(first)
+
   Extent {
     width: @width - first.width,
     breaks: @breaks - first.breaks,
@@ -63,6 +69,11 @@ internal inline fn Target.after(self, text: Extent) -> Target {
 
 // The same target, once some text is put before it. This undoes `after`.
 internal inline fn Target.behind(self, text: Extent) -> Target {
+  proved require match self {
+    :offset(offset) => offset + text.width <= Int.max_value()
+    :position(line, column) => line + text.breaks <= Int.max_value() and column <= max_width
+  }
+
   match self {
     :offset(offset) => :offset(offset + text.width)
     :position(line, column) =>
@@ -75,14 +86,49 @@ pub spec fn Extent.measures(self, extents: [Extent]) -> Bool {
   @width == width_of(extents) and @breaks == breaks_in(extents) and @tail == tail_of(extents)
 }
 
+spec fn Extent.starts_with(self, first: Extent) -> Bool {
+  if @breaks > first.breaks {
+    @breaks - first.breaks + @tail <= @width - first.width
+  } else {
+    @breaks == first.breaks and @tail - first.tail == @width - first.width >= 0
+  }
+}
+
 pub spec fn width_of(extents: [Extent]) -> Int { extents.sum(extent => extent.width) }
 
 pub spec fn breaks_in(extents: [Extent]) -> Int { extents.sum(extent => extent.breaks) }
 
 pub spec fn tail_of(extents: [Extent]) -> Int {
-  claim result >= 0 and breaks_in(extents) + result <= width_of(extents)
+  claim result >= 0 and breaks_in(extents) >= 0 and breaks_in(extents) + result <= width_of(extents)
   claim if breaks_in(extents) == 0 { result == width_of(extents) }
 
   last = extents.last() else return 0
   last.tail + if last.breaks > 0 { 0 } else { tail_of(extents[..extents.size - 1]) }
+}
+
+// The text of these extents goes beyond a target.
+pub spec fn go_beyond(extents: [Extent], target: Target) -> Bool {
+  match target {
+    :offset(offset) => width_of(extents) > offset
+    :position(line, column) =>
+      breaks_in(extents) > line or (breaks_in(extents) == line and tail_of(extents) > column)
+  }
+}
+
+// `found` is the token that takes the text beyond a target, or none if the text ends first.
+pub spec fn is_token_at(extents: [Extent], target: Target, found: Int?) -> Bool {
+  at = found else return not go_beyond(extents, target)
+  0 <= at < extents.size
+    and not go_beyond(extents[..at], target)
+    and go_beyond(extents[..at + 1], target)
+}
+
+// This is the `whole` target, counted from the end of some extents' text.
+pub spec fn Target.is_after(self, extents: [Extent], whole: Target) -> Bool {
+  match self {
+    :offset(offset) => whole is :offset(whole_offset) and whole_offset == width_of(extents) + offset
+    :position(line, column) => whole is :position(whole_line, whole_column)
+      and whole_line == breaks_in(extents) + line
+      and whole_column == column + if line == 0 { tail_of(extents) } else { 0 }
+  }
 }

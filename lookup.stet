@@ -1,40 +1,59 @@
 // Converts between a measured tree's tokens and its text. Each call goes down one path, and reads
 // the extents that come before its answer in each node.
 
-import ./extent { Extent, Target, no_text }
+import ./extent { Extent, Target, continued, found_in_part, go_beyond, is_token_at }
 import ./measure { Measure, WithExtents, find, total }
 import ./node { Branch }
 
-internal fn extent_before<T: Owned, M: Measure<T>>(root: Branch<T, M>, gap: Size) -> Extent {
-  proved require M.has_extents, root.children.fit(), gap <= root.tokens().size
-  claim result.measures(M.extents(root.tokens()[..gap]))
+internal fn extent_before<T: Owned, M: Measure<T>>(branch: Branch<T, M>, gap: Int) -> Extent {
+  spec extents = M.extents(branch.tokens())
+  proved require M.has_extents, branch.children.fit(), 0 <= gap <= branch.tokens().size
+  claim result.measures(extents[..gap])
+  decreases branch.children.tree_height()
 
-  var branch: read Branch<T, M> = root, at: Int = gap, before = no_text
-  loop {
-    decreases branch.children.tree_height()
-
-    slot = branch.slot_at(at)
-    at -= branch.index.starts[slot]
-    before = before.then(total<Extent, WithExtents>(branch.extents[..slot]))
-    match branch.children {
-      :leaves(leaves) => return before.then(total<T, M>(leaves[slot].values[..at]))
-      :branches(branches) => branch = branches[slot]
-    }
+  slot = branch.slot_at(gap)
+  start = branch.index.starts[slot]
+  spec own = M.extents(branch.children.tokens_at(slot))
+  proof branch.extents_add_up(slot)
+  proof branch.children.child_has_extents(slot)
+  proof measure.widths_agree<T, M>(branch.tokens())
+  proof continued(extents, start, gap)
+  prove own[..gap - start] == extents[start..gap]
+  prove WithExtents.extents_of(branch.extents[..slot]) == branch.extents[..slot]
+  prove if branch.children is :leaves(leaves) {
+    M.extents_of(leaves[slot].values[..gap - start]) == own[..gap - start]
   }
+
+  inside = match branch.children {
+    :leaves(leaves) => total<T, M>(leaves[slot].values[..gap - start])
+    :branches(branches) => extent_before(branches[slot], gap - start)
+  }
+
+  total<Extent, WithExtents>(branch.extents[..slot]).then(inside)
 }
 
-internal fn token_at<T: Owned, M: Measure<T>>(root: Branch<T, M>, target: Target) -> Size? {
-  proved require M.has_extents, root.children.fit()
+internal fn token_at<T: Owned, M: Measure<T>>(branch: Branch<T, M>, target: Target) -> Size? {
+  spec extents = M.extents(branch.tokens())
+  proved require M.has_extents, branch.children.fit()
+  claim is_token_at(extents, target, result)
+  decreases branch.children.tree_height()
 
-  var branch: read Branch<T, M> = root, start = 0, rest = target
-  loop {
-    decreases branch.children.tree_height()
-
-    (slot, inside) = try find<Extent, WithExtents>(branch.extents, rest)
-    (start, rest) = (start + branch.index.starts[slot], inside)
-    match branch.children {
-      :leaves(leaves) => return start + (try find<T, M>(leaves[slot].values, rest)).0
-      :branches(branches) => branch = branches[slot]
-    }
+  proof branch.extents_add_up(branch.children.count())
+  prove WithExtents.extents_of(branch.extents) == branch.extents
+  (slot, rest) = try find<Extent, WithExtents>(branch.extents, target)
+  start = branch.index.starts[slot]
+  spec own = M.extents(branch.children.tokens_at(slot))
+  proof branch.summary_is_true()
+  proof branch.child_is_indexed(slot)
+  proof branch.extents_add_up(slot)
+  proof branch.children.child_has_extents(slot)
+  prove go_beyond(own, rest)
+  prove if branch.children is :leaves(leaves) { M.extents_of(leaves[slot].values) == own }
+  at = match branch.children {
+    :leaves(leaves) => (find<T, M>(leaves[slot].values, rest) else never).0
+    :branches(branches) => token_at(branches[slot], rest) else never
   }
+
+  proof found_in_part(extents, start, start + own.size, target, rest, at)
+  start + at
 }

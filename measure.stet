@@ -3,8 +3,10 @@
 //
 // An extent is part of its token's value, so it goes wherever an edit moves that.
 
-import ./extent { Extent, Target, max_width, no_text, width_of }
-import ./leaf { Token }
+part lemmas/measure
+
+import ./extent { Extent, Target, breaks_in, is_token_at, max_width, no_text, tail_of, width_of }
+import ./leaf { Token, spliced }
 
 pub data Measured<V: Owned> { value: V, extent: Extent }
 
@@ -12,9 +14,12 @@ pub data Measured<V: Owned> { value: V, extent: Extent }
 pub trait Measure<T: Owned>: Plain {
   internal const has_extents: Bool
   internal extent_of(value: T) -> Extent uses nothing
+    claim terminates
+    claim never panics
+    claim Self.has_extents or result.width == 0
 }
 
-pub trait KeepsExtents {
+pub trait KeepsExtents<T: Owned>: Measure<T> {
   else "Only a `MeasuredSequence` knows where its tokens lie in the text."
 }
 
@@ -25,7 +30,9 @@ pub NoExtents is Measure {
   fn extent_of(_value: T) -> Extent { no_text }
 }
 
-pub data WithExtents is KeepsExtents {}
+pub data WithExtents {}
+
+pub WithExtents is KeepsExtents<any HasExtent>
 
 pub WithExtents is Measure<any HasExtent> {
   has_extents = true
@@ -33,7 +40,11 @@ pub WithExtents is Measure<any HasExtent> {
 }
 
 // A leaf has Measured values, and a branch has its children's bare Extents.
-trait HasExtent: Owned { own_extent(self) -> Extent uses nothing }
+trait HasExtent: Owned {
+  own_extent(self) -> Extent uses nothing
+    claim terminates
+    claim never panics
+}
 
 pub Measured<V> is HasExtent {
   fn own_extent(self) -> Extent { @extent }
@@ -49,7 +60,11 @@ internal fn total<T: Owned, M: Measure<T>>(values: [T]) -> Extent {
   claim result.measures(M.extents_of(values))
 
   var width = 0, breaks = 0, tail = 0
-  for value in values {
+  for at, value in values {
+    spec done = M.extents_of(values)[..at]
+
+    invariant width == width_of(done) and breaks == breaks_in(done) and tail == tail_of(done)
+
     next = M.extent_of(value)
     width += next.width
     breaks += next.breaks
@@ -61,8 +76,17 @@ internal fn total<T: Owned, M: Measure<T>>(values: [T]) -> Extent {
 
 // Finds the value whose text has a target, and also returns the target as counted from that value.
 internal inline fn find<T: Owned, M: Measure<T>>(values: [T], target: Target) -> (Size, Target)? {
+  spec extents = M.extents_of(values)
+  claim if result is some((at, inside)) {
+    is_token_at(extents, target, at) and inside.is_after(extents[..at], target)
+  } else {
+    is_token_at(extents, target, none)
+  }
+
   var rest = target
   for at, value in values {
+    invariant rest.is_after(extents[..at], target)
+
     next = M.extent_of(value)
     if next.passes(rest) { return (at, rest) }
     rest = rest.after(next)
@@ -80,5 +104,7 @@ pub spec fn Measure.extents(tokens: [Token<T>]) -> [Extent] {
 }
 
 pub spec fn Measure.width(tokens: [Token<T>]) -> Int {
-  if Self.has_extents { width_of(Self.extents(tokens)) } else { 0 }
+  claim result >= 0
+
+  if Self.has_extents { tokens.sum(token => Self.extent_of(token.value).width) } else { 0 }
 }

@@ -6,6 +6,7 @@
 // In every module here, a function that has a `proved require` is private or `internal`. If it were
 // `pub`, each user's release would have to prove it for their type, with the claims behind it.
 // A public call that has a guard isn't `inline`, which would put it under a user's own `must` line.
+// proved.stet claims when a call reaches `too_large` or `too_wide`.
 pub module
 
 import ./rules {
@@ -13,7 +14,10 @@ import ./rules {
   keeps_pairs, separates_no_pair, stack,
 }
 import ./buffer { Buffer, hand_over, too_large, too_wide }
-import ./extent { max_width }
+import ./extent { Target, max_width }
+import ./layout {
+  column_at, covers, covers_offset, is_on_lines, is_past, last_line_of, line_at, offset_at,
+}
 import ./leaf { spliced }
 import ./measure { KeepsExtents }
 import ./summary { Height, is_first_at, is_last_at, least_level, level, max_size }
@@ -81,14 +85,13 @@ pub fn Sequence.new() -> Sequence<T, M> {
   claim never panics
   claim result.size() == 0
 
-  Sequence { buffer: Buffer.of([]) }
+  Sequence { buffer: Buffer.empty() }
 }
 
 // Takes linear time.
 pub fn Sequence.of(take tokens: List<Token<T>>) -> Sequence<T, M> {
   claim terminates
   claim never panics except [too_wide]
-  claim before too_wide() { M.width(old tokens) > 1 << 48 }
   claim identical(result.contents(), old tokens)
 
   Sequence { buffer: Buffer.of(tokens) }
@@ -128,11 +131,11 @@ pub fn Sequence.value(self, at: Int) -> read T {
   @buffer.value(at)
 }
 
-pub fn Sequence.extent<T: Owned, M: Measure<T> + KeepsExtents>(self, at: Int) -> Extent {
+pub fn Sequence.extent<T: Owned, M: KeepsExtents<T>>(self, at: Int) -> Extent {
   require 0 <= at < @size()
   claim terminates
   claim never panics
-  claim result == M.extent_of(@contents()[at].value)
+  claim result == @extents()[at]
 
   M.extent_of(@buffer.value(at))
 }
@@ -181,8 +184,6 @@ pub fn Sequence.insert(edit self, gap: Int, kind: Kind, take value: T) {
   require 0 <= gap <= @size()
   claim terminates
   claim never panics except [too_large, too_wide, "deep recursion"]
-  claim before too_large() { (old self).size() + 1 > 1 << 48 }
-  claim before too_wide() { (old self).width() + M.extent_of(old value).width > 1 << 48 }
   claim identical(
     @contents(),
     spliced((old self).contents(), gap, gap, [Token { kind, value: old value }]),
@@ -195,8 +196,6 @@ pub fn Sequence.insert_all(edit self, gap: Int, take tokens: List<Token<T>>) {
   require 0 <= gap <= @size()
   claim terminates
   claim never panics except [too_large, too_wide, "deep recursion"]
-  claim before too_large() { (old self).size() + (old tokens).size > 1 << 48 }
-  claim before too_wide() { (old self).width() + M.width(old tokens) > 1 << 48 }
   claim identical(@contents(), spliced((old self).contents(), gap, gap, old tokens))
 
   @buffer.insert_all(gap, tokens)
@@ -227,9 +226,10 @@ pub fn Sequence.replace(edit self, at: Int, kind: Kind, take value: T) -> ignora
   require 0 <= at < @size()
   claim terminates
   claim never panics except [too_wide, "deep recursion"]
-  spec after = (old self).contents().with_item_at(at, Token { kind, value: old value })
-  claim before too_wide() { M.width(after) > 1 << 48 }
-  claim identical(@contents(), after)
+  claim identical(
+    @contents(),
+    (old self).contents().with_item_at(at, Token { kind, value: old value }),
+  )
   claim identical(result, (old self).contents()[at])
 
   // Every answer about brackets depends on the kinds alone, so then no partner changes.
@@ -237,6 +237,7 @@ pub fn Sequence.replace(edit self, at: Int, kind: Kind, take value: T) -> ignora
 
   // This leaves the cursor after the token, so replacing it again takes constant time.
   replaced = @buffer.remove(at)
+  prove @buffer.size < max_size
   @buffer.type_in(at, kind, value)
   replaced
 }
@@ -249,11 +250,6 @@ pub fn Sequence.wrap(edit self, span: Span, take opener: T, take closer: T) -> i
   require span.end <= @size()
   claim terminates
   claim never panics except [too_large, too_wide, "deep recursion"]
-  claim before too_large() { (old self).size() + 2 > 1 << 48 }
-  claim before too_wide() {
-    (old self).width() + M.extent_of(old opener).width + M.extent_of(old closer).width > 1 << 48
-  }
-
   spec before = (old self).contents()
   spec wrapped = [Token { kind: :opener, value: old opener }]
     + before[span.start..span.end]
@@ -568,59 +564,99 @@ pub fn Sequence.previous_sibling(self, at: Int) -> Span? {
   if previous.end == gap { previous } else { none }
 }
 
-pub fn Sequence.place<T: Owned, M: Measure<T> + KeepsExtents>(self, gap: Int) -> Place {
-  require 0 <= gap <= @size()
+pub fn Sequence.place<T: Owned, M: KeepsExtents<T>>(self, gap: Int) -> Place {
+  require M.has_extents, 0 <= gap <= @size()
+  claim terminates
+  claim never panics except ["deep recursion"]
+  claim result.offset == offset_at(@extents(), gap)
+    and result.line == line_at(@extents(), gap)
+    and result.column == column_at(@extents(), gap)
 
+  proof layout.place_is_extent(@extents(), gap)
   before = @buffer.extent_before(gap)
   Place { offset: before.width, line: before.breaks, column: before.tail }
 }
 
 // Finds the token whose text covers an offset. There's none at or past the end of the text.
-pub fn Sequence.token_at_offset<T: Owned, M: Measure<T> + KeepsExtents>(
-  self,
-  offset: Int,
-) -> Size? {
-  require offset >= 0
+pub fn Sequence.token_at_offset<T: Owned, M: KeepsExtents<T>>(self, offset: Int) -> Size? {
+  require M.has_extents, offset >= 0
+  claim terminates
+  claim never panics except ["deep recursion"]
+  claim every at: Int { (result == at) == covers_offset(@extents(), at, offset) }
+  claim (result is none) == (offset >= offset_at(@extents(), @size()))
 
-  @buffer.token_at(:offset(offset))
+  // A click never lands on a token that can't be seen.
+  claim if result is some(at) { at < @size() and @extents()[at].width > 0 }
+
+  @find(:offset(offset))
 }
 
 // The same for a line and a column. A column past the end of its line finds the token that holds
 // that line's break.
-pub fn Sequence.token_at<T: Owned, M: Measure<T> + KeepsExtents>(
-  self,
-  line: Int,
-  column: Int,
-) -> Size? {
-  require line >= 0, column >= 0
+pub fn Sequence.token_at<T: Owned, M: KeepsExtents<T>>(self, line: Int, column: Int) -> Size? {
+  require M.has_extents, line >= 0, column >= 0
+  claim terminates
+  claim never panics except ["deep recursion"]
+  claim every at: Int { (result == at) == covers(@extents(), at, line, column) }
+  claim (result is none) == not is_past(@extents(), @size(), line, column)
+
+  // Nor does it land on a token that has no text on that line.
+  claim if result is some(at) {
+    is_on_lines(@extents(), at, line, line) and @extents()[at].width > 0
+  }
 
   // No line is longer than `max_width`, so all the columns from there on find the same token.
-  @buffer.token_at(:position(line, min(column, max_width)))
+  proof layout.columns_are_bounded(@extents())
+  @find(:position(line, min(column, max_width)))
+}
+
+inline fn Sequence.find(self, target: Target) -> Size? {
+  proved require M.has_extents, if target is :position(_, column) { column <= max_width }
+
+  found = @buffer.token_at(target)
+  proof layout.token_divides(@extents(), target, found)
+  found
 }
 
 // Returns the span from the first token that has text between two offsets to the last. An offset
 // past the end counts as the end. If they're equal, that's the empty span at the first gap with
 // that offset, or else the token that it's inside.
-pub fn Sequence.span_of_offsets<T: Owned, M: Measure<T> + KeepsExtents>(
-  self,
-  from: Int,
-  to: Int,
-) -> Span {
-  require 0 <= from <= to
+pub fn Sequence.span_of_offsets<T: Owned, M: KeepsExtents<T>>(self, from: Int, to: Int) -> Span {
+  require M.has_extents, 0 <= from <= to
+  claim terminates
+  claim never panics except ["deep recursion"]
+  spec low = min(from, offset_at(@extents(), @size()))
+  spec high = min(to, offset_at(@extents(), @size()))
+  claim result.end <= @size()
+  claim if low < high {
+    covers_offset(@extents(), result.start, low)
+      and covers_offset(@extents(), result.end - 1, high - 1)
+  } else if result.start == result.end {
+    offset_at(@extents(), result.start) == low
+      and every gap in 0..result.start { offset_at(@extents(), gap) < low }
+  } else {
+    result.end == result.start + 1
+      and offset_at(@extents(), result.start) < low < offset_at(@extents(), result.end)
+  }
 
+  proof measure.widths_agree<T, M>(@contents())
+  proof layout.place_is_extent(@extents(), @size())
   last = min(to, @buffer.width) - 1
-  end = if last < 0 { 0 } else { 1 + (@token_at_offset(last) else never) }
-  Span { start: min(@token_at_offset(from) else end, end), end }
+  end = if last < 0 { 0 } else { 1 + (@find(:offset(last)) else never) }
+  Span { start: min(@find(:offset(from)) else end, end), end }
 }
 
 // Returns the tokens that have text on the lines from `first` to `last`, including both, and those
 // of zero width that stand on one. If there are none, that's the empty span at the end.
-pub fn Sequence.span_of_lines<T: Owned, M: Measure<T> + KeepsExtents>(
-  self,
-  first: Int,
-  last: Int,
-) -> Span {
-  require 0 <= first <= last
+pub fn Sequence.span_of_lines<T: Owned, M: KeepsExtents<T>>(self, first: Int, last: Int) -> Span {
+  require M.has_extents, 0 <= first <= last
+  claim terminates
+  claim never panics except ["deep recursion"]
+  claim every at in 0..@size() {
+    (result.start <= at < result.end) == is_on_lines(@extents(), at, first, last)
+  }
+
+  claim result.end <= @size() and if result.start == result.end { result.end == @size() }
 
   end = if @break_of(last) is some(at) { at + 1 } else { @size() }
   Span { start: @start_of(first), end }
@@ -629,17 +665,25 @@ pub fn Sequence.span_of_lines<T: Owned, M: Measure<T> + KeepsExtents>(
 // Finds the gap before the first token that's on a line, or the last gap if there's no such line.
 fn Sequence.start_of(self, line: Int) -> Size {
   proved require M.has_extents, line >= 0
+  claim result <= @size() and (result == @size() or line_at(@extents(), result) <= line)
+  claim every at in 0..@size() { (at >= result) == (last_line_of(@extents(), at) >= line) }
 
+  proof layout.columns_are_bounded(@extents())
   if line == 0 { return 0 }
   at = @break_of(line - 1) else return @size()
-  if @buffer.token_at(:position(line, 0)) == at { at } else { at + 1 }
+  if @find(:position(line, 0)) == at { at } else { at + 1 }
 }
 
 // Finds the token that holds a line's break.
 fn Sequence.break_of(self, line: Int) -> Size? {
   proved require M.has_extents, line >= 0
+  claim if result is some(at) { at < @size() }
+  claim every gap in 0..=@size() {
+    (line_at(@extents(), gap) > line) == (gap > (result else @size()))
+  }
 
-  @buffer.token_at(:position(line, max_width))
+  proof layout.columns_are_bounded(@extents())
+  @find(:position(line, max_width))
 }
 
 // Returns the nearest gap up to `end` that's at a height, or that's lowest if none goes so low.
@@ -688,6 +732,8 @@ spec fn Sequence.level_of(self, height: Int) -> Int { @buffer.bottom() + height 
 pub spec fn Sequence.contents(self) -> [Token<T>] { @buffer.tokens }
 
 pub spec fn Sequence.kinds(self) -> [Kind] { @buffer.kinds() }
+
+pub spec fn Sequence.extents(self) -> [Extent] { M.extents(@contents()) }
 
 // The tokens' total width, which is 0 if they have no extents.
 pub spec fn Sequence.width(self) -> Int {

@@ -7,7 +7,7 @@
 
 part lemmas/node
 
-import ./extent { Extent, max_width }
+import ./extent { Extent, breaks_in, max_width, tail_of, width_of }
 import ./heights
 import ./index { Index, Parts }
 import ./leaf { Leaf, Token, kinds_of, leaves_of, spliced, tokens_in }
@@ -77,6 +77,9 @@ internal fn Branch.extent(self) -> Extent {
   proved require M.has_extents, @children.fit()
   claim result.measures(M.extents(@tokens()))
 
+  proof measure.widths_agree<T, M>(@tokens())
+  proof @extents_add_up(@children.count())
+  prove WithExtents.extents_of(@extents) == @extents
   measure.total<Extent, WithExtents>(@extents)
 }
 
@@ -119,6 +122,8 @@ simd fn Branch.insert(edit self, gap: Int, take more: More<T>) {
   spec added = more.tokens()
   parts: Parts = proof_only(@children.summaries())
   slot = @slot_at(gap)
+  proof @children.child_has_extents(slot)
+  proof measure.splice_has_width<T, M>(@tokens(), gap, gap, added)
   inside = gap - @index.starts[slot]
   match edit @children {
     :leaves(leaves) => {
@@ -207,6 +212,8 @@ fn Branch.insert_leaves(edit self, gap: Int, take more: List<Leaf<T>>) {
 
   spec added = tokens_in(more)
   slot = @slot_at(gap)
+  proof @children.child_has_extents(slot)
+  proof measure.splice_has_width<T, M>(@tokens(), gap, gap, added)
   inside = gap - @index.starts[slot]
   match edit @children {
     :leaves(leaves) => {
@@ -277,6 +284,7 @@ simd fn Branch.remove(edit self, start: Int, end: Int, edit removed: List<Token<
   last = @slot_at(end - 1)
   proof @summary_is_true()
   proof @children_are_in_order(first, last)
+  proof measure.splice_has_width<T, M>(@tokens(), start, end, [])
   match edit @children {
     :leaves(leaves) => {
       before = leaves[first].summary()
@@ -413,9 +421,8 @@ inline fn cut_branches<T: Owned, M: Measure<T>>(
 }
 
 // This is several times as fast as `remove_range`, on items as large as a node.
-fn drop_between<Node: Owned>(edit nodes: List<Node>, first: Int, last: Int) {
+inline fn drop_between<Node: Owned>(edit nodes: List<Node>, first: Int, last: Int) {
   proved require 0 <= first <= last < nodes.size
-  claim identical(nodes, (old nodes)[..first + 1] + (old nodes)[max(last, first + 1)..])
 
   if last <= first + 1 { return }
   after = nodes.split_off(last)
@@ -633,6 +640,12 @@ fn Children.extent_at(self, slot: Int) -> Extent {
   proved require M.has_extents, @are_balanced(), M.width(@tokens()) <= max_width
   proved require 0 <= slot < @count()
   claim result.measures(M.extents(@tokens_at(slot)))
+
+  proof @child_has_extents(slot)
+  proof measure.widths_agree<T, M>(@tokens_at(slot))
+  prove if self is :leaves(leaves) {
+    M.extents_of(leaves[slot].values) == M.extents(@tokens_at(slot))
+  }
 
   match self {
     :leaves(leaves) => measure.total<T, M>(leaves[slot].values)

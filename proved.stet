@@ -4,7 +4,8 @@
 // guards there, without the claims that those proofs need.
 must only panic explicitly
 
-import ./nesting { Sequence, Span, Token }
+import ./buffer { too_large, too_wide }
+import ./nesting { Kind, Measure, Measured, MeasuredSequence, Sequence, Span, Token }
 
 pub data Stopped { at: Int }
 
@@ -42,4 +43,97 @@ pub fn read_inside_each(sequence: Sequence<Int>, span: Span) -> List<Token<Int>>
   })
 
   tokens
+}
+
+// Generic code is only proved for the types that it's given, so these make every call on both kinds
+// of sequence.
+pub fn call_without_extents(edit sequence: Sequence<Int>) { make_shared_calls(edit sequence, 0) }
+
+pub fn call_with_extents(edit sequence: MeasuredSequence<Int>, value: Measured<Int>) {
+  if sequence.size() > 0 { _ = sequence.extent(0) }
+  _ = (sequence.place(0), sequence.token_at_offset(0), sequence.token_at(0, 0))
+  _ = (sequence.span_of_offsets(0, 0), sequence.span_of_lines(0, 0))
+  make_shared_calls(edit sequence, value)
+}
+
+fn make_shared_calls<T: Owned + Copy, M: Measure<T>>(edit sequence: Sequence<T, M>, value: T) {
+  proof sequence.tree_is_short()
+  insert(edit sequence, 0, :plain, value)
+  all = sequence.whole()
+  _ = (sequence.kind(0), sequence.value(0), sequence.tokens(all), sequence.partner(0))
+  _ = (
+    sequence.depth(0),
+    sequence.enclosing(0),
+    sequence.unmatched(all),
+    sequence.unmatched_count(),
+  )
+  _ = (sequence.next_sibling(0), sequence.previous_sibling(0), sequence.expand(all))
+  replace_token(edit sequence, 0, :plain, value)
+  sequence.remove(0)
+  wrap(edit sequence, Span { start: 0, end: 0 }, value, value)
+  clipboard = sequence.remove_all(sequence.whole())
+  insert_all(edit sequence, 0, clipboard)
+  _ = (Sequence<T, M>.new(), of<T, M>(clipboard))
+}
+
+// Each call that adds tokens only panics at a limit that it would pass. On the calls themselves
+// these claims would be about any measure's code, which the prover can't follow.
+fn of<T: Owned + Copy, M: Measure<T>>(tokens: List<Token<T>>) -> Sequence<T, M> {
+  claim before too_wide() { M.width(tokens) > 1 << 48 }
+
+  Sequence.of(tokens)
+}
+
+fn insert<T: Owned + Copy, M: Measure<T>>(
+  edit sequence: Sequence<T, M>,
+  gap: Size,
+  kind: Kind,
+  value: T,
+) {
+  require gap <= sequence.size()
+  claim before too_large() { (old sequence).size() + 1 > 1 << 48 }
+  claim before too_wide() { (old sequence).width() + M.extent_of(value).width > 1 << 48 }
+
+  sequence.insert(gap, kind, value)
+}
+
+fn insert_all<T: Owned + Copy, M: Measure<T>>(
+  edit sequence: Sequence<T, M>,
+  gap: Size,
+  tokens: List<Token<T>>,
+) {
+  require gap <= sequence.size()
+  claim before too_large() { (old sequence).size() + tokens.size > 1 << 48 }
+  claim before too_wide() { (old sequence).width() + M.width(tokens) > 1 << 48 }
+
+  sequence.insert_all(gap, tokens)
+}
+
+fn replace_token<T: Owned + Copy, M: Measure<T>>(
+  edit sequence: Sequence<T, M>,
+  at: Size,
+  kind: Kind,
+  value: T,
+) {
+  require at < sequence.size()
+  claim before too_wide() {
+    M.width((old sequence).contents().with_item_at(at, Token { kind, value })) > 1 << 48
+  }
+
+  sequence.replace(at, kind, value)
+}
+
+fn wrap<T: Owned + Copy, M: Measure<T>>(
+  edit sequence: Sequence<T, M>,
+  span: Span,
+  opener: T,
+  closer: T,
+) {
+  require span.end <= sequence.size()
+  claim before too_large() { (old sequence).size() + 2 > 1 << 48 }
+  claim before too_wide() {
+    (old sequence).width() + M.extent_of(opener).width + M.extent_of(closer).width > 1 << 48
+  }
+
+  _ = sequence.wrap(span, opener, closer) catch _ {}
 }

@@ -92,7 +92,7 @@ internal fn Summary.loose_openers(self) -> Int {
   @net - @lowest
 }
 
-internal fn Summary.loose_brackets(self) -> Int {
+internal fn Summary.loose_brackets(self) -> Size {
   proved require @is_possible()
 
   @loose_closers() + @loose_openers()

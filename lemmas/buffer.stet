@@ -106,3 +106,16 @@ proof fn Buffer.leaf_has_run(
   prove identical(tokens_in(leaves), leaves[0].tokens() + tokens_in(leaves[1..]))
   prove every at in 0..stop - first { identical(leaves[0].tokens()[first + at], @tokens[gap + at]) }
 }
+
+// The tree has the extents of the tokens that weren't typed.
+proof fn Buffer.tree_has_extents(self) {
+  require M.has_extents, @is_consistent()
+  claim width_of(@extents()) == M.width(@tokens)
+  claim if @typed.size == 0 { M.extents(@root.tokens()) == @extents() }
+  claim if @window.is_open() {
+    M.extents(@root.tokens()) == @extents()[..@typed_start()] + @extents()[@window.cursor..]
+      and M.extents_of(@typed) == @extents()[@typed_start()..@window.cursor]
+  }
+
+  measure.widths_agree<T, M>(@tokens)
+}

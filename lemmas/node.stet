@@ -75,6 +75,8 @@ proof fn pair_lies_at<T: Owned, M: Measure<T>>(branches: [Branch<T, M>], slot: I
       + branches[slot + 1].tokens()
       + tokens_under(branches[slot + 2..]),
   )
+  claim M.width(branches[slot].tokens()) + M.width(branches[slot + 1].tokens())
+    <= M.width(tokens_under(branches))
 }
 
 proof fn leaves_are_in_order<T: Owned>(leaves: [Leaf<T>], first: Int, last: Int) {
@@ -398,5 +400,35 @@ proof fn Children.are_large(self, count: Int) {
   if count > 0 {
     @are_large(count - 1)
     if self is :branches(branches) { branches[count - 1].is_large() }
+  }
+}
+
+// A child's extents are some of its parent's.
+pub proof fn Children.child_has_extents(self, slot: Int) {
+  require @are_balanced(), 0 <= slot < @count()
+  claim 0 <= @offset(slot) <= @offset(slot + 1) <= @tokens().size
+  claim M.extents(@tokens_at(slot)) == M.extents(@tokens())[@offset(slot)..@offset(slot + 1)]
+  claim M.width(@tokens_at(slot)) <= M.width(@tokens())
+
+  @child_is_summarized(slot)
+}
+
+// The extents of a branch's first children add up to what their tokens' extents do.
+pub proof fn Branch.extents_add_up(self, count: Int) {
+  require M.has_extents, @children.fit(), 0 <= count <= @children.count()
+
+  spec end = @children.offset(count)
+  spec own = M.extents(@tokens())[..end]
+  claim 0 <= end <= @tokens().size
+    and width_of(@extents[..count]) == width_of(own)
+    and breaks_in(@extents[..count]) == breaks_in(own)
+    and tail_of(@extents[..count]) == tail_of(own)
+
+  decreases count
+
+  if count > 0 {
+    @extents_add_up(count - 1)
+    @children.child_has_extents(count - 1)
+    extent.continued(M.extents(@tokens()), @children.offset(count - 1), end)
   }
 }
