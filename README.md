@@ -27,6 +27,52 @@ demo/main.stet is a longer example, which underlines what each call finds.
 
 A value has to own its data, so use a Text and not a Str. Its type can't be a `must finish` one.
 
+## Offsets, lines and columns
+A `MeasuredSequence` also knows where its tokens lie in the text. It has all of a Sequence's calls,
+and each of its values is a `Measured { value, extent }`. So every call that adds, cuts or copies a
+token carries its extent too.
+
+```stet
+import local/nesting { Extent, Measured, MeasuredSequence }
+
+// The unit is yours, and you needn't keep the text. Here widths are in bytes.
+fn measured(text: Str) -> Measured<Text> {
+  tail = text.cut_last('\n').1 else text
+  extent = Extent { width: text.size, breaks: text.count("\n"), tail: tail.size }
+  Measured { value: text, extent }
+}
+
+fn main() {
+  var code = MeasuredSequence<Text>.new()
+  code.insert(0, :plain, measured("x"))
+  code.wrap(code.whole(), measured("begin\n"), measured("\nend"))
+  code.replace(1, :plain, measured("xyz"))
+
+  place = code.place(2)  // This is the gap after "xyz".
+  Console.print("{place.offset} {place.line}:{place.column}")  // 9 1:3
+  if code.token_at(2, 0) is some(at) { Console.print("{code.partner(at) else at}") }  // 0
+}
+```
+An `Extent` has a token's `width`, the number of line `breaks` in it, and its `tail`, which is the
+width after its last break. `Extent.unbroken(width)` makes one that has no break. A width can be
+zero, and no number is negative. Without a break the tail is the width, and otherwise breaks plus
+tail are at most the width. Any other extent panics, as does a total width past 2^48.
+
+Everything counts from 0, and a break belongs to the line that it ends. A negative offset, line or
+column panics, and so does a range that runs backward.
+
+| Call | What it does |
+|-|-|
+| `extent(at)` | Reads a token's extent. |
+| `place(gap)` | Returns a gap's `Place { offset, line, column }`. |
+| `token_at_offset(offset)` | Finds the token whose text covers an offset, so never one of zero width. There's none at or past the end. |
+| `token_at(line, column)` | Does the same. A column past the end of its line finds the token that holds that line's break. |
+| `span_of_offsets(from, to)` | Returns a selection's span, from the first token with selected text to the last. An offset past the end counts as the end. An empty selection gives the empty span at the first gap with that offset, or else the token that it's inside. |
+| `span_of_lines(first, last)` | Returns a screen's span: each token with text on those lines, including both, and each of zero width that stands on one. If there are none, that's the empty span at the end. |
+
+A function that's for both kinds of sequence takes a `Sequence<T, M>`, with
+`<T: Owned, M: Measure<T>>`.
+
 ## Releasing your program
 `stet release` needs no option or extra step. These times are for a first release, on four cores.
 - **If your program has no claims or `must` line,** its release needs no proof of the package's

@@ -16,3 +16,12 @@ pub proof fn splice_has_width<T: Owned, M: Measure<T>>(
   claim M.width(spliced(tokens, start, end, more))
     == M.width(tokens) - M.width(tokens[start..end]) + M.width(more)
 }
+
+pub proof fn widths_add_up<T: Owned, M: Measure<T>>(
+  front: [Token<T>],
+  left: [Token<T>],
+  right: [Token<T>],
+  back: [Token<T>],
+) {
+  claim M.width(left) + M.width(right) <= M.width(front + left + right + back)
+}

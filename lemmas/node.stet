@@ -77,6 +77,14 @@ proof fn pair_lies_at<T: Owned, M: Measure<T>>(branches: [Branch<T, M>], slot: I
   )
   claim M.width(branches[slot].tokens()) + M.width(branches[slot + 1].tokens())
     <= M.width(tokens_under(branches))
+
+  // Without this, the search runs out for some types of value.
+  measure.widths_add_up<T, M>(
+    tokens_under(branches[..slot]),
+    branches[slot].tokens(),
+    branches[slot + 1].tokens(),
+    tokens_under(branches[slot + 2..]),
+  )
 }
 
 proof fn leaves_are_in_order<T: Owned>(leaves: [Leaf<T>], first: Int, last: Int) {

@@ -30,6 +30,7 @@ pub fn retype(edit code: Sequence<[Int; 200]>, at: Size) {
 
   token = code.remove(at)
   code.insert(at, token.kind, token.value)
+  code.replace(at, token.kind, token.value)
 }
 
 fn use_every_call<T: Owned>(make: fn() -> T) -> Int {
@@ -114,3 +115,49 @@ fn main() {
 }
 END
 prints "1|5"
+
+# The limit on the total width mustn't count against a program that gives no extents.
+release no_panic <<'END'
+import local/nesting { Sequence, Token }
+
+pub fn count_unmatched(tokens: List<Token<Char>>) -> Size {
+  claim never panics
+
+  Sequence.of(tokens).unmatched_count()
+}
+
+fn main() { Console.print("{count_unmatched([Token { kind: :opener, value: '(' }])}") }
+END
+prints 1
+
+release extents <<'END'
+must only panic explicitly
+
+import local/nesting { Extent, Measured, MeasuredSequence, Token }
+
+data Word { text: Text, weight: F64 = 1.0, notes: Map<Text, Int> = Map() }
+
+fn word() -> Measured<Word> {
+  Measured { value: Word { text: "a\nb" }, extent: Extent { width: 3, breaks: 1, tail: 1 } }
+}
+
+pub fn retype(edit code: MeasuredSequence<Word>, offset: Size) {
+  claim code.size() == (old code).size()
+
+  if code.token_at_offset(offset) is some(at) {
+    code.replace(at, code.kind(at), Measured { value: Word { text: "c" }, extent: Extent.unbroken(1) })
+  }
+}
+
+fn main() {
+  var code = MeasuredSequence<Word>.of([Token { kind: :plain, value: word() }])
+  code.insert(0, :plain, word())
+  code.wrap(code.whole(), word(), word())
+  clipboard = code.remove_all(code.span_of_offsets(2, 4))
+  code.insert_all(0, clipboard)
+  retype(edit code, 4)
+  Console.print("{code.place(code.size()).offset} {code.token_at(1, 1) else -1}")
+  Console.print("{code.grow(code.span_of_lines(0, 0)).end}")
+}
+END
+prints "10 1|4"

@@ -3,9 +3,11 @@
 set -eu
 . test/helpers/project.sh
 
-sed -n '/^```stet$/,/^```$/p' README.md | grep -v '^```' > "$projects/example.stet"
-release readme < "$projects/example.stet"
+awk -v to="$projects/example" '/^```$/ { on = 0 } on { print > (to n) } /^```stet$/ { on = ++n }' README.md
+release readme < "$projects/example1"
 prints "[0]|2|[(x)]"
+release readme_text < "$projects/example2"
+prints "9 1:3|0"
 
 release numbers <<'END'
 import local/nesting { Sequence }

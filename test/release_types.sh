@@ -4,7 +4,7 @@ set -eu
 . test/helpers/project.sh
 
 release types <<'END'
-import local/nesting { Sequence, Span, Token }
+import local/nesting { Extent, Measure, Measured, MeasuredSequence, NoExtents, Sequence, Span, Token, WithExtents }
 
 data Word { text: Text, weight: F64, notes: Map<Text, Int> = Map() } where text.size > 0
 data Command { run: fn(Int) -> Int }
@@ -14,8 +14,10 @@ sealed Hidden
 
 fn halve(number: Int) -> Int { number / 2 }
 
-fn use_every_call<T: Owned>(make: fn() -> T) {
-  var code = Sequence.of([Token { kind: :plain, value: make() }]), total = Sequence<T>.new().size()
+fn use_every_call<T: Owned, M: Measure<T>>(make: fn() -> T) {
+  var code = Sequence<T, M>.of([Token { kind: :plain, value: make() }])
+  var total = Sequence<T, M>.new().size()
+  _ = code.replace(0, :plain, make())
   code.insert(0, :opener, make())
   code.insert_all(2, [Token { kind: :closer, value: make() }])
   pair = code.wrap(code.grow(Span { start: 1, end: 3 }), make(), make())
@@ -29,11 +31,23 @@ fn use_every_call<T: Owned>(make: fn() -> T) {
   Console.print("{total + code.remove_all(code.whole()).size}")
 }
 
+fn use_no_extents<T: Owned>(make: fn() -> T) { use_every_call<T, NoExtents>(make) }
+
 // `tokens` is only for a value that can be copied.
 fn use_copies<T: Owned + Copy>(value: T) {
-  use_every_call(() => copy value)
+  use_no_extents(() => copy value)
   code = Sequence.of([Token { kind: :plain, value }])
   Console.print("{code.tokens(code.whole()).size}")
+}
+
+fn use_extents<V: Owned>(make: fn() -> V) {
+  extent = Extent { width: 3, breaks: 1, tail: 1 }
+  use_every_call<Measured<V>, WithExtents>(() => Measured { value: make(), extent })
+  var code = MeasuredSequence<V>.new()
+  for _ in 0..3 { code.insert(0, :plain, Measured { value: make(), extent }) }
+  found = (code.token_at_offset(7) else 0) + (code.token_at(1, 1) else 0)
+  spanned = code.span_of_offsets(2, 4).end + code.span_of_lines(3, 3).start
+  Console.print("{code.place(2).offset + code.extent(0).tail} {found} {spanned}")
 }
 
 fn main() {
@@ -43,10 +57,11 @@ fn main() {
   use_copies(Command { run: halve })
   use_copies(Frozen.of(Tree.fork([:tip(none)])))
   use_copies(Sequence<u8>.new())
-  use_every_call(() => (Ticket { number: 1 }, Hidden(1)))
+  use_no_extents(() => (Ticket { number: 1 }, Hidden(1)))
+  use_extents(() => (Ticket { number: 1 }, Command { run: halve }))
 }
 END
-prints "53|1|53|1|53|1|53|1|53|1|53|1|53"
+prints "53|1|53|1|53|1|53|1|53|1|53|1|53|53|7 3 4"
 
 # No list has every type. A proof is made for one type and may fail for the next, so a program that
 # claims nothing mustn't need any.
