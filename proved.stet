@@ -57,6 +57,7 @@ pub fn call_with_extents(edit sequence: MeasuredSequence<Int>, value: Measured<I
 }
 
 fn make_shared_calls<T: Owned + Copy, M: Measure<T>>(edit sequence: Sequence<T, M>, value: T) {
+  // This has the lemma proved for both kinds too.
   proof sequence.tree_is_short()
   insert(edit sequence, 0, :plain, value)
   all = sequence.whole()

@@ -116,6 +116,4 @@ proof fn Buffer.tree_has_extents(self) {
     M.extents(@root.tokens()) == @extents()[..@typed_start()] + @extents()[@window.cursor..]
       and M.extents_of(@typed) == @extents()[@typed_start()..@window.cursor]
   }
-
-  measure.widths_agree<T, M>(@tokens)
 }

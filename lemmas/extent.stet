@@ -22,8 +22,6 @@ pub proof fn continued(extents: [Extent], start: Int, end: Int) {
   claim is_joined(extents[..end], extents[..start], extents[start..end])
   claim width_of(extents[..end]) <= width_of(extents)
 
-  prove extents[..end] == extents[..start] + extents[start..end]
-
   joined(extents[..start], extents[start..end])
 }
 
@@ -41,7 +39,6 @@ pub proof fn found_in_part(
   claim is_token_at(extents, target, start + at)
 
   continued(extents, start, start + at)
-  continued(extents, start, start + at + 1)
 }
 
 // `others` lacks the extents from `start` up to `end`. What's found after that gap in it is the
@@ -61,14 +58,11 @@ pub proof fn found_after_part(
   require is_token_at(others, moved, found)
   claim is_token_at(extents, target, shifted(found, end - start))
 
-  prove others[..start] == extents[..start]
-
   at = found else others.size
   if at < start {
     continued(others, at + 1, start)
   } else {
     continued_after_part(extents, others, start, end, at)
-    if at < others.size { continued_after_part(extents, others, start, end, at + 1) }
   }
 }
 
@@ -84,9 +78,6 @@ pub proof fn continued_after_part(
   require start <= gap <= others.size
   claim is_joined(others[..gap], extents[..start], others[start..gap])
   claim is_joined(extents[..gap + end - start], extents[..end], others[start..gap])
-
-  prove others[..start] == extents[..start]
-    and others[start..gap] == extents[end..gap + end - start]
 
   continued(others, start, gap)
   continued(extents, end, gap + end - start)
@@ -105,9 +96,5 @@ pub proof fn found_in_front(
   claim is_token_at(extents, target, found)
 
   at = found else others.size
-  if at >= end {
-    continued(others, end, at)
-  } else {
-    prove others[..at] == extents[..at] and others[..at + 1] == extents[..at + 1]
-  }
+  if at >= end { continued(others, end, at) }
 }
