@@ -721,6 +721,7 @@ pub spec fn Buffer.is_consistent(self) -> Bool {
     and @window.height == @cursor_level() - @bottom()
 }
 
+// The total width is right, and so are the extents that are kept at the cursor.
 pub spec fn Buffer.is_measured(self) -> Bool {
   require @is_consistent()
 

@@ -564,6 +564,9 @@ pub fn Sequence.previous_sibling(self, at: Int) -> Span? {
   if previous.end == gap { previous } else { none }
 }
 
+// The calls from here to `span_of_lines` only compile for a MeasuredSequence. Each also requires
+// `M.has_extents`, since the prover can't tell that from the trait.
+
 pub fn Sequence.place<T: Owned, M: KeepsExtents<T>>(self, gap: Int) -> Place {
   require M.has_extents, 0 <= gap <= @size()
   claim terminates
@@ -610,6 +613,7 @@ pub fn Sequence.token_at<T: Owned, M: KeepsExtents<T>>(self, line: Int, column: 
   @find(:position(line, min(column, max_width)))
 }
 
+// Finds the first token whose text goes beyond a target.
 inline fn Sequence.find(self, target: Target) -> Size? {
   proved require M.has_extents, if target is :position(_, column) { column <= max_width }
 
@@ -643,6 +647,8 @@ pub fn Sequence.span_of_offsets<T: Owned, M: KeepsExtents<T>>(self, from: Int, t
   proof layout.place_is_extent(@extents(), @size())
   last = min(to, @buffer.width) - 1
   end = if last < 0 { 0 } else { 1 + (@find(:offset(last)) else never) }
+
+  // The token at `from` is only at or after `end` if the selection is empty and at a gap.
   Span { start: min(@find(:offset(from)) else end, end), end }
 }
 

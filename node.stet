@@ -14,6 +14,7 @@ import ./leaf { Leaf, Token, kinds_of, leaves_of, spliced, tokens_in }
 import ./measure { Measure, WithExtents }
 import ./summary { Kind, Summary, level, lies_at, max_size, never_below }
 
+// `extents` has one for each child in a measured tree, and is otherwise empty.
 pub type Branch<T: Owned, M: Measure<T>> {
   pub readonly index: Index,
   pub readonly extents: List<Extent>,

@@ -5,7 +5,7 @@
 must only panic explicitly
 
 import ./buffer { too_large, too_wide }
-import ./nesting { Kind, Measure, Measured, MeasuredSequence, Sequence, Span, Token }
+import ./nesting { Extent, Kind, Measure, Measured, MeasuredSequence, Sequence, Span, Token }
 
 pub data Stopped { at: Int }
 
@@ -45,12 +45,20 @@ pub fn read_inside_each(sequence: Sequence<Int>, span: Span) -> List<Token<Int>>
   tokens
 }
 
+// The package's claims count the extents that its measure reads. These are the ones that were
+// given.
+pub fn read_extent(sequence: MeasuredSequence<Int>, at: Size) -> Extent {
+  require at < sequence.size()
+  claim result == sequence.extents()[at] == sequence.contents()[at].value.extent
+
+  sequence.extent(at)
+}
+
 // Generic code is only proved for the types that it's given, so these make every call on both kinds
 // of sequence.
 pub fn call_without_extents(edit sequence: Sequence<Int>) { make_shared_calls(edit sequence, 0) }
 
 pub fn call_with_extents(edit sequence: MeasuredSequence<Int>, value: Measured<Int>) {
-  if sequence.size() > 0 { _ = sequence.extent(0) }
   _ = (sequence.place(0), sequence.token_at_offset(0), sequence.token_at(0, 0))
   _ = (sequence.span_of_offsets(0, 0), sequence.span_of_lines(0, 0))
   make_shared_calls(edit sequence, value)
