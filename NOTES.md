@@ -1,5 +1,12 @@
 # Notes
 
+## Open questions
+- **May a program's own trait line for `Sequence` need one more name?** Here it does, which is the one
+  known exception to rule 11. Sequence has a second type parameter, whose default applies everywhere
+  but in a line, so `Sequence<T> is MyTrait` has to become `Sequence<T, M> is MyTrait`. The compiler
+  points at it. Avoiding that would take two separate types, with every call declared on both, and no
+  function could then take either kind.
+
 ## Rules that must always hold
 1. An edit changes just the tokens that I named. None is lost, repeated or moved out of order.
 2. Partners, depths and enclosing pairs are those of a left-to-right scan with a stack, after any
@@ -21,7 +28,7 @@
 9. Extents never change an answer about brackets, and all these rules also hold with extents.
 10. If I replace a token by one of the same kind, every partner stays.
 11. A program that gives no extents needs no change for them and gets the same answers. They add at
-    most a tenth to its time and memory.
+    most a tenth to its time and memory. The open question has the one known exception.
 
 ## Other rules
 - An opener that's never closed adds to the depth, and encloses nothing.
@@ -38,10 +45,10 @@
   plus its tail are at most its width. Any other panics, as does a total width past 2^48.
 - Offsets, lines and columns count from 0, and a break belongs to the line that it ends. A negative
   one panics, and so does a range that runs backward, even if it's all past the end.
-- A lookup never finds a token of zero width, and finds none at or past the end of the text. A column
-  past the end of its line finds the token that holds that line's break.
-- A selection's span runs from the first token with selected text to the last, and an offset past the
-  end counts as the end. An empty selection gives the empty span at the first gap with its offset, or
-  else the token that it's inside.
+- A lookup never finds a token of zero width, and finds none at or past the end of the text. A
+  column past the end of its line finds the token that holds that line's break.
+- A selection's span runs from the first token with selected text to the last, and an offset past
+  the end counts as the end. An empty selection gives the empty span at the first gap with its
+  offset, or else the token that it's inside.
 - A screen's span has each token with text on its lines, and each of zero width that stands on one.
   If there are none, it's the empty span at the end of the sequence.

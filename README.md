@@ -1,7 +1,8 @@
 # nesting
 A token sequence for structured editors. Insert and remove tokens, marking each as an opener, a
 closer or plain, and then ask for a bracket's partner, the pair around the cursor or a balanced
-selection. Each answer takes logarithmic time, even while the brackets are unbalanced.
+selection. Each answer takes logarithmic time, even while the brackets are unbalanced. If you give
+each token's extent, it also finds tokens by offset, line and column.
 
 Add it to a Stet program with `stet add PATH/TO/THIS/FOLDER local/nesting`, and then:
 
@@ -71,7 +72,8 @@ column panics, and so does a range that runs backward.
 | `span_of_lines(first, last)` | Returns a screen's span: each token with text on those lines, including both, and each of zero width that stands on one. If there are none, that's the empty span at the end. |
 
 A function that's for both kinds of sequence takes a `Sequence<T, M>`, with
-`<T: Owned, M: Measure<T>>`.
+`<T: Owned, M: Measure<T>>`. A line for a trait of your own is always for both kinds, so it has to
+say `Sequence<T, M> is YourTrait`, even if you give no extents.
 
 ## Releasing your program
 `stet release` needs no option or extra step. These times are for a first release, on four cores.
@@ -79,17 +81,18 @@ A function that's for both kinds of sequence takes a `Sequence<T, M>`, with
   claims, so it works for any type of value. The example above takes about 6 seconds, and each
   further type of value typically adds as long again.
 - **If it has any claim, even about other code,** or a `must` line over code that uses a Sequence,
-  your release proves many of the package's claims again, for your type. That takes 10 to 25
-  seconds for one type, and about 75 for the three in slow/importer.sh. Under
+  your release proves many of the package's claims again, for your type. That takes 10 to 30
+  seconds for one type, and about 80 for the three in slow/importer.sh. Under
   `must only panic explicitly`, test each position against `size()` before you pass it.
 - **Those proofs fail for a few types that hold a stored function,** such as `fn(Int) -> Int`, or a
   record of one and some numbers. Stet's prover can't follow a list of them, and `stet prove` says
   so too. A record that also has a Text works. If you have no use for one, add the field
   `unused: ProofOnly<Text> = proof_only("")`, which takes no memory.
 
-`stet add` reports one `panic` and 221 guards. The panic is the limit on size. Eight guards check
-the stack in the tree's recursions, which go no deeper than its levels. The others are proved here
-never to fail, for Int values, and your release keeps them as tests at run time.
+`stet add` reports two calls of `panic` and 262 guards. The panics are the limits on size and on
+total width. Ten guards check the stack in the tree's recursions, which go no deeper than its levels.
+The others are proved here never to fail, for Int values with extents and without, and your release
+keeps them as tests at run time.
 
 ## The calls
 Token `i` lies between gap `i` and gap `i + 1`, so a cursor is a gap, and a `Span` runs from one gap
@@ -125,11 +128,22 @@ bracket that it lists.
 
 `insert` also leaves a cursor after its token. Typing there, backspacing over what was typed, and
 asking for the `depth`, the `enclosing` pair or the last token's `partner` seldom touch the tree.
-Moving the cursor is most of the cost of a lone `insert`, and the other edits don't place one.
+Moving the cursor is most of the cost of a lone `insert`. `replace` leaves one too, so lengthening
+the same word again doesn't touch the tree. The other edits don't place one.
 
 bench/session.stet loads 2 million tokens and gives them 3 million keystrokes, with the queries that
 an editor makes. That takes 0.6 s and 46 MB, of which the Int values are 32 MB. Without AVX-512 it
 takes about a sixth longer.
+
+With `--extents` it runs that session on a MeasuredSequence. After each keystroke it also asks for
+the cursor's `place`, and finds the token there both by its offset and by its line and column.
+**That takes 2 to 3 s and 148 MB.** The session ends with nearly 4 million tokens, whose extents are
+95 MB of that, at 24 bytes each. A lookup takes about 0.2 µs, since each branch also records its
+children's extents.
+
+A Sequence that has no extents is built without that code. Compared with the version before extents,
+the programs in bench/ take the same time, the session takes the same memory, and an empty sequence
+is 5% larger.
 
 bench/main.stet measured these at random positions, in a nest where partners are on average half the
 sequence apart:
@@ -144,10 +158,12 @@ bench/unusual.stet times other uses, such as tiny sequences. Even an empty one t
 the first `insert` adds about 4 KB.
 
 ## What's proved
-rules.stet defines the left-to-right scan with a stack, and the claims in nesting.stet are written
-in its words. They're proved of the code that runs, cursor and all, after any edits and at any size:
-- `of`, `insert`, `insert_all`, `remove` and `remove_all` add or take out just the tokens that were
-  named. `size`, `whole`, `kind`, `value` and `tokens` read what's there.
+rules.stet defines the left-to-right scan with a stack, and layout.stet defines counting the text from
+its start. The claims in nesting.stet are written in their words. They're proved of the code that
+runs, cursor and all, with extents and without, after any edits and at any size:
+- `of`, `insert`, `insert_all`, `remove`, `remove_all` and `replace` add or take out just the tokens
+  that were named. `size`, `whole`, `kind`, `value`, `extent` and `tokens` read what's there.
+- Replacing a token by one of the same kind changes no partner.
 - `each` hands over each of a span's tokens once, in order. It stops at the first failure, and
   fails with that.
 - `partner`, `depth`, `enclosing`, `item` and `is_balanced` agree with the scan.
@@ -162,8 +178,13 @@ in its words. They're proved of the code that runs, cursor and all, after any ed
   other bracket's partner changes. A `wrap` that fails names the span, and leaves the sequence as
   it was.
 - A Pair's `inside` and `outside` are the spans without its brackets and with them.
-- A call with valid positions ends, and doesn't panic unless it would pass 2^48 tokens, or runs out
-  of memory or stack.
+- Every answer about brackets depends on the tokens' kinds alone, so extents never change one.
+- `place` is what you get by adding up the extents from the first token.
+- `token_at_offset`, `token_at`, `span_of_offsets` and `span_of_lines` give exactly what their table
+  says, by those places. A token that's found never has zero width, and one that's found by its line
+  has text on that line.
+- A call with valid positions ends, and doesn't panic unless it would pass 2^48 tokens or a total
+  width of 2^48, or runs out of memory or stack.
 - The tree stays balanced: all its leaves are equally deep, and each level multiplies the tokens by
   at least eight. So it never has more than 14 levels of branches above its leaves.
 
@@ -176,19 +197,24 @@ in its words. They're proved of the code that runs, cursor and all, after any ed
   for your type if your program has a claim or a `must` line.
 
 ## What's only tested
-- That a position outside the sequence panics. It's checked on every call, and a test tries each.
+- That a position outside the sequence panics, as do a negative offset, line or column, a backward
+  range and an impossible extent. They're checked on every call, and a test tries each.
 - The logarithmic time. test/million.stet types into a nest that's a million pairs deep, and asks
   for far partners, siblings and selections, with a time limit. test/unbalanced.stet times small
-  reads, cuts and pastes, and searches past a million unmatched brackets. The time of a call on
-  many tokens is only measured, by the programs in bench/.
+  reads, cuts and pastes, and searches past a million unmatched brackets. test/long_text.stet
+  times the questions about the text and the edits of one token, with a million tokens on one line
+  and a million of zero width. The time of a call on many tokens is only measured, by the programs
+  in bench/, and so is what extents cost a program that gives none.
 - That the compiler's vector instructions do what the proved code says. test/session.stet compares
   the built code with a scan, between keystrokes too, on 9,000 tokens and on 300,000.
   test/without_avx512.sh runs it again without those instructions.
 - That rules.stet says what the spec means. Every query is also compared with a separate plain
   model, on every sequence of up to seven tokens, and on long ones as they're typed into, cut and
   pasted.
+- That layout.stet does too. Every question about the text is compared with a model that counts real
+  text a character at a time, on short sequences and on long ones as they're edited.
 - That your program can be released, and then gives the same answers as when it's run.
-  test/release.sh releases four programs in new projects, including the example above.
-  test/release_types.sh tries seven types, and checks that the release needed none of our claims.
+  test/release.sh releases five programs in new projects, including the examples above.
+  test/release_types.sh tries eight types, and checks that the release needed none of our claims.
 - That the proofs go through for other types. slow/importer.sh releases programs that have claims,
-  with five. The gate doesn't run it, so run it after changing a claim or a proof.
+  with seven. The gate doesn't run it, so run it after changing a claim or a proof.
