@@ -1,11 +1,11 @@
 # Notes
 
 ## Open questions
-- **May a program's own trait line for `Sequence` need one more name?** Here it does, which is the one
-  known exception to rule 11. Sequence has a second type parameter, whose default applies everywhere
-  but in a line, so `Sequence<T> is MyTrait` has to become `Sequence<T, M> is MyTrait`. The compiler
-  points at it. Avoiding that would take two separate types, with every call declared on both, and no
-  function could then take either kind.
+- **May a program's own trait line for `Sequence` need one more name?** Here it does, which is the
+  one known exception to rule 11. Sequence has a second type parameter, whose default applies
+  everywhere but in a line, so `Sequence<T> is MyTrait` has to become `Sequence<T, M> is MyTrait`.
+  The compiler points at it. Avoiding that would take two separate types, with every call declared
+  on both, and no function could then take either kind.
 
 ## Rules that must always hold
 1. An edit changes just the tokens that I named. None is lost, repeated or moved out of order.

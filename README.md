@@ -90,9 +90,9 @@ say `Sequence<T, M> is YourTrait`, even if you give no extents.
   `unused: ProofOnly<Text> = proof_only("")`, which takes no memory.
 
 `stet add` reports two calls of `panic` and 262 guards. The panics are the limits on size and on
-total width. Ten guards check the stack in the tree's recursions, which go no deeper than its levels.
-The others are proved here never to fail, for Int values with extents and without, and your release
-keeps them as tests at run time.
+total width. Ten guards check the stack in the tree's recursions, which go no deeper than its
+levels. The others are proved here never to fail, for Int values with extents and without, and your
+release keeps them as tests at run time.
 
 ## The calls
 Token `i` lies between gap `i` and gap `i + 1`, so a cursor is a gap, and a `Span` runs from one gap
@@ -158,9 +158,9 @@ bench/unusual.stet times other uses, such as tiny sequences. Even an empty one t
 the first `insert` adds about 4 KB.
 
 ## What's proved
-rules.stet defines the left-to-right scan with a stack, and layout.stet defines counting the text from
-its start. The claims in nesting.stet are written in their words. They're proved of the code that
-runs, cursor and all, with extents and without, after any edits and at any size:
+rules.stet defines the left-to-right scan with a stack, and layout.stet defines counting the text
+from its start. The claims in nesting.stet are written in their words. They're proved of the code
+that runs, cursor and all, with extents and without, after any edits and at any size:
 - `of`, `insert`, `insert_all`, `remove`, `remove_all` and `replace` add or take out just the tokens
   that were named. `size`, `whole`, `kind`, `value`, `extent` and `tokens` read what's there.
 - Replacing a token by one of the same kind changes no partner.
