@@ -130,6 +130,7 @@ fn main() { Console.print("{count_unmatched([Token { kind: :opener, value: '(' }
 END
 prints 1
 
+# As README.md says to under this `must` line, it tests each position before passing it.
 release extents <<'END'
 must only panic explicitly
 
@@ -144,7 +145,7 @@ fn word() -> Measured<Word> {
 pub fn retype(edit code: MeasuredSequence<Word>, offset: Size) {
   claim code.size() == (old code).size()
 
-  if code.token_at_offset(offset) is some(at) {
+  if code.token_at_offset(offset) is some(at) and at < code.size() {
     code.replace(at, code.kind(at), Measured { value: Word { text: "c" }, extent: Extent.unbroken(1) })
   }
 }
@@ -153,11 +154,15 @@ fn main() {
   var code = MeasuredSequence<Word>.of([Token { kind: :plain, value: word() }])
   code.insert(0, :plain, word())
   code.wrap(code.whole(), word(), word())
-  clipboard = code.remove_all(code.span_of_offsets(2, 4))
+  selection = code.span_of_offsets(2, 4)
+  if selection.end > code.size() { panic("the selection is outside the sequence") }
+  clipboard = code.remove_all(selection)
   code.insert_all(0, clipboard)
   retype(edit code, 4)
   Console.print("{code.place(code.size()).offset} {code.token_at(1, 1) else -1}")
-  Console.print("{code.grow(code.span_of_lines(0, 0)).end}")
+  screen = code.span_of_lines(0, 0)
+  if screen.end > code.size() { panic("the screen is outside the sequence") }
+  Console.print("{code.grow(screen).end}")
 }
 END
 prints "10 1|4"
