@@ -1,11 +1,11 @@
 # Notes
 
 ## Open questions
-- **May a program's own trait line for `Sequence` need one more name?** Here it does, which is the
-  one known exception to rule 11. Sequence has a second type parameter, whose default applies
-  everywhere but in a line, so `Sequence<T> is MyTrait` has to become `Sequence<T, M> is MyTrait`.
-  The compiler points at it. Avoiding that would take two separate types, with every call declared
-  on both, and no function could then take either kind.
+- **Should a pair stretch over a sibling that's an unmatched bracket?** Here it doesn't: nothing
+  changes, and I'm told so. The ticket on stretching only refuses a token with no partner or a pair
+  with no sibling, and an unmatched bracket is a sibling. But the pair would wrap a range that isn't
+  balanced, which rule 5 refuses. `( a ) [ b` would become `( a [ ) b`, where `)` closes `[` and `(`
+  has no partner, so there would be no stretched pair to return.
 
 ## Rules that must always hold
 1. An edit changes just the tokens that I named. None is lost, repeated or moved out of order.
@@ -28,7 +28,11 @@
 9. Extents never change an answer about brackets, and all these rules also hold with extents.
 10. If I replace a token by one of the same kind, every partner stays.
 11. A program that gives no extents needs no change for them and gets the same answers. They add at
-    most a tenth to its time and memory. The open question has the one known exception.
+    most a tenth to its time and memory. The one limit is that a program that gives the sequence a
+    trait of its own may have to name one more type parameter.
+12. A stretch moves one bracket. All the other tokens stay in their order, and every token keeps its
+    kind, value and extent.
+13. A stretch takes logarithmic time, however large the pair or its sibling is.
 
 ## Other rules
 - An opener that's never closed adds to the depth, and encloses nothing.
@@ -41,6 +45,11 @@
 - An empty span is balanced, can be wrapped, and stays empty under `grow`.
 - A cursor that touches a pair from outside isn't in it, so `expand` goes to the pair around both.
 - A refused `wrap` drops its two values.
+- Either bracket of a pair stretches it, forward over its next sibling or backward over its previous
+  one. A sibling that's a pair is taken in whole, and one of zero width counts like any other.
+- A stretch changes nothing, and says so without a panic, if the token has no partner, or the pair
+  has no sibling on that side, or that sibling is an unmatched bracket. So a pair never stretches
+  out of the pair around it, and no bracket's partner changes.
 - An extent has no negative number. Without a break its tail is its width, and otherwise its breaks
   plus its tail are at most its width. Any other panics, as does a total width past 2^48.
 - Offsets, lines and columns count from 0, and a break belongs to the line that it ends. A negative
