@@ -106,6 +106,7 @@ tokens.
 | `remove(at)`, `remove_all(span)` | Removes tokens, and returns them. |
 | `replace(at, kind, value)` | Replaces one token, and returns the old one. |
 | `wrap(span, opener, closer)` | Puts a new pair around a balanced span, or fails with `Unbalanced`. |
+| `stretch(at, direction)` | Stretches the pair that has a bracket at `at`, `:forward` over its next sibling or `:backward` over its previous one, and returns that `Pair`. It moves one bracket, so `( a ) b` becomes `( a b )`. It returns none, and changes nothing, if the token has no partner, there's no such sibling, or the sibling is an unmatched bracket. |
 | `size()`, `whole()`, `kind(at)`, `value(at)` | Reads the size, the span of all the tokens, or one token. |
 | `each(span, visit)`, `tokens(span)` | Visits or copies the tokens in a span. |
 | `partner(at)` | Finds a bracket's partner, if it has one. |

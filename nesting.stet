@@ -60,6 +60,9 @@ pub fn Pair.inside(self) -> Span {
   Span { start: @opener + 1, end: @closer }
 }
 
+// Toward the end of the sequence, or toward its start.
+pub type Direction = forward | backward
+
 // A span couldn't be wrapped, since one of its brackets has no partner inside it.
 pub data Unbalanced { span: Span }
 
@@ -274,6 +277,37 @@ pub fn Sequence.wrap(edit self, span: Span, take opener: T, take closer: T) -> i
   @buffer.insert(span.start, :opener, opener)
   proof rules.wrapping_keeps_pairs((old self).kinds(), @kinds(), span.start, span.end)
   Pair { opener: span.start, closer: span.end + 1 }
+}
+
+// Stretches the pair that has a bracket at `at` over its next or previous sibling, and returns it.
+// Returns none, and changes nothing, if that token has no partner or there's no such sibling. It
+// does the same if the sibling is an unmatched bracket, which `wrap` wouldn't take in either.
+pub fn Sequence.stretch(edit self, at: Int, direction: Direction) -> Pair? {
+  require 0 <= at < @size()
+
+  other = try @partner(at)
+  (opener, closer) = (min(at, other), max(at, other))
+  sibling = try if direction == :forward { @next_sibling(at) } else { @previous_sibling(at) }
+  if not @is_balanced(sibling) { return none }
+
+  match direction {
+    :forward => {
+      @move_token(closer, sibling.end - 1)
+      Pair { opener, closer: sibling.end - 1 }
+    }
+    :backward => {
+      @move_token(opener, sibling.start)
+      Pair { opener: sibling.start, closer }
+    }
+  }
+}
+
+// Removing it first keeps a sequence that's at a limit from passing it.
+fn Sequence.move_token(edit self, from: Size, to: Size) {
+  proved require from < @size(), to < @size()
+
+  Token { kind, value } = take @buffer.remove(from)
+  @buffer.insert(to, kind, value)
 }
 
 // Returns none for a plain token or an unmatched bracket.

@@ -111,6 +111,8 @@ test "a call panics exactly when its token is outside the sequence" {
   expect panics(is_typed, (edit code) => { _ = code.item(at) }) == is_outside
   expect panics(is_typed, (edit code) => { _ = code.next_sibling(at) }) == is_outside
   expect panics(is_typed, (edit code) => { _ = code.previous_sibling(at) }) == is_outside
+  expect panics(is_typed, (edit code) => { _ = code.stretch(at, :forward) }) == is_outside
+  expect panics(is_typed, (edit code) => { _ = code.stretch(at, :backward) }) == is_outside
 }
 
 test "a call panics exactly when its gap is outside the sequence" {
