@@ -1,7 +1,7 @@
 // Edits a large sequence and a plain list alike, and compares them by a scan with a stack. Other
 // tests run vector code a lane at a time, so this is the one that tries the real instructions.
 
-import nesting { Kind, Pair, Sequence, Span, Token }
+import nesting { Direction, Kind, Pair, Sequence, Span, Token }
 import random
 
 // `innermost` has the opener on top of the stack at each gap.
@@ -164,6 +164,37 @@ fn try_wrap(
 
 fn moved(at: Size, span: Span) -> Size { at + Int(at >= span.start) + Int(at >= span.end) }
 
+// Returns whether the pair around a gap was stretched.
+fn try_stretch(
+  edit code: Sequence<Int>,
+  edit tokens: List<Token<Int>>,
+  gap: Size,
+  direction: Direction,
+) -> Bool {
+  scan = Scan(tokens)
+  Pair { opener, closer } = scan.enclosing(gap) else return false
+  stretched = code.stretch(opener, direction)
+  sibling = if direction == :forward {
+    scan.next_sibling(opener)
+  } else {
+    scan.previous_sibling(opener)
+  }
+
+  if sibling is some(added) and scan.is_balanced(added) {
+    pair = Pair { opener: min(opener, added.start), closer: max(closer, added.end - 1) }
+    check(stretched == pair and code.partner(pair.opener) == pair.closer, "the stretched pair", gap)
+    last = tokens.remove(closer)
+    tokens.insert(pair.closer, last)
+    first = tokens.remove(opener)
+    tokens.insert(pair.opener, first)
+  } else {
+    check(stretched is none, "a refusal to stretch", gap)
+  }
+
+  check(code.tokens(code.whole()) == tokens, "a token after a stretch", gap)
+  stretched is not none
+}
+
 // Each run leans its own way, which makes deep nests as well as shallow ones.
 fn random_run(edit rng: random.Rng, size: Int) -> List<Token<Int>> {
   lean = [0, 0, 0, 0, -2, 2][rng.below(6)]
@@ -177,10 +208,10 @@ fn random_run(edit rng: random.Rng, size: Int) -> List<Token<Int>> {
 // A scan reads every token, so a large sequence is only asked about after a share of its
 // keystrokes.
 fn run_session(size: Int, rounds: Int, share_asked: F64) {
-  var rng = random.new(1), tokens = List<Token<Int>>(), wrapped = 0
+  var rng = random.new(1), tokens = List<Token<Int>>(), wrapped = 0, stretched = 0
   for _ in 0..size / 300 { tokens.append(random_run(edit rng, 300)) }
   var code = Sequence.of(tokens)
-  for _ in 0..rounds {
+  for round in 0..rounds {
     span = span_near(edit rng, rng.below(tokens.size + 1), tokens.size)
     clipboard = code.remove_all(span)
     check(clipboard == tokens[span.start..span.end], "a cut", span.start)
@@ -207,12 +238,13 @@ fn run_session(size: Int, rounds: Int, share_asked: F64) {
     compare(code, tokens, scan, cursor, edit rng)
     selection = scan.grow(span_near(edit rng, cursor, tokens.size))
     wrapped += Int(try_wrap(edit code, edit tokens, scan, selection))
+    stretched += Int(try_stretch(edit code, edit tokens, cursor, Direction.all[round % 2]))
   }
 
   check(0 < wrapped < rounds, "the number of wraps", wrapped)
-  Console.print(
-    "{rounds} rounds agreed with a scan, made {wrapped} wraps, and left {code.size()} tokens"
-  )
+  check(0 < stretched < rounds, "the number of stretches", stretched)
+  edits = "{wrapped} wraps and {stretched} stretches"
+  Console.print("{rounds} rounds agreed with a scan, made {edits}, and left {code.size()} tokens")
 }
 
 fn main() {

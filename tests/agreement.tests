@@ -1,6 +1,6 @@
 // Compares every query with the model: on all short sequences, and on long ones as they're edited.
 
-import nesting { Kind, Sequence, Span, Token, Unbalanced }
+import nesting { Direction, Kind, Sequence, Span, Token, Unbalanced }
 import random
 import ./model { Scan, covers }
 
@@ -100,6 +100,33 @@ test "wrapping any span of a short sequence changes no other partner" {
     sequence = Sequence.of(tokens_of(kinds))
     scan = Scan(kinds)
     for span in all_spans(size) { check_wrap(sequence, scan, span) }
+  }
+}
+
+// Stretches a copy of the sequence, and checks that every token has the partner that it had before.
+fn check_stretch(sequence: Sequence<Int>, scan: Scan, at: Size, direction: Direction) {
+  before = sequence.tokens(sequence.whole())
+  var stretched = copy sequence
+  answer = stretched.stretch(at, direction)
+  order = scan.stretched(at, direction) else {
+    expect answer is none and stretched.tokens(stretched.whole()) == before
+    return
+  }
+
+  pair = answer else panic("a stretch was refused")
+  expect scan.item(at) == Span { start: order[pair.opener], end: order[pair.closer] + 1 }
+  expect stretched.tokens(stretched.whole()) == order.map(was => before[was])
+  for now, was in order {
+    expect stretched.partner(now).map(other => order[other]) == scan.partners[was]
+  }
+}
+
+test "stretching any token of a short sequence agrees with a scan, and changes no partner" {
+  direction = each(Direction.all)
+  for kinds in all_sequences(each(0..=7)) {
+    sequence = Sequence.of(List.filled_by(kinds.size, at => Token { kind: kinds[at], value: at }))
+    scan = Scan(kinds)
+    for at in 0..kinds.size { check_stretch(sequence, scan, at, direction) }
   }
 }
 
@@ -248,6 +275,9 @@ test "bursts of typing agree with a scan after each keystroke" {
     check_around(sequence, tokens, cursor, edit rng)
     scan = Scan(tokens.map(token => token.kind))
     check_wrap(sequence, scan, sequence.grow(random_span(edit rng, tokens.size)))
+    if scan.enclosing(cursor) is some(pair) {
+      for direction in Direction.all { check_stretch(sequence, scan, pair.opener, direction) }
+    }
   }
 }
 
@@ -258,6 +288,19 @@ test "a short sequence agrees with a scan wherever it was typed into" {
       var sequence = Sequence.of(tokens_of(kinds[..typed.start] + kinds[typed.end..]))
       for at in typed.start..typed.end { sequence.insert(at, kinds[at], 0) }
       check_everything(sequence, kinds)
+    }
+  }
+}
+
+test "a short sequence is stretched alike wherever it was typed into" {
+  (size, direction) = (each(0..=5), each(Direction.all))
+  for kinds in all_sequences(size) {
+    tokens = List.filled_by(size, at => Token { kind: kinds[at], value: at })
+    scan = Scan(kinds)
+    for typed in all_spans(size) {
+      var sequence = Sequence.of(tokens[..typed.start] + tokens[typed.end..])
+      for at in typed.start..typed.end { sequence.insert(at, kinds[at], at) }
+      for at in 0..size { check_stretch(sequence, scan, at, direction) }
     }
   }
 }

@@ -1,6 +1,6 @@
 // The spec's words, done slowly and plainly. Nothing here calls the package's logic.
 
-import nesting { Kind, Pair, Span }
+import nesting { Direction, Kind, Pair, Span }
 
 // What a left-to-right scan with a stack finds. `depths` has an item for each gap.
 pub data Scan { kinds: List<Kind>, partners: List<Size?>, depths: List<Size>, pairs: List<Pair> }
@@ -80,6 +80,27 @@ pub fn Scan.next_sibling(self, at: Size) -> Span? {
 pub fn Scan.previous_sibling(self, at: Size) -> Span? {
   start = @item(at).start
   if start == 0 or @enclosing(start)?.opener == start - 1 { none } else { @item(start - 1) }
+}
+
+// The old positions in their order after a stretch, or none if that changes nothing. The pair wraps
+// its sibling along with all that it held, and only a balanced range can be wrapped.
+pub fn Scan.stretched(self, at: Size, direction: Direction) -> List<Size>? {
+  if @partners[at] is none { return none }
+  own = @item(at)
+  sibling = try if direction == :forward { @next_sibling(at) } else { @previous_sibling(at) }
+  if not @is_balanced(sibling) { return none }
+
+  held = positions(own.start + 1, own.end - 1)
+  added = positions(sibling.start, sibling.end)
+  positions(0, min(own.start, sibling.start))
+    + [own.start]
+    + (if direction == :forward { held + added } else { added + held })
+    + [own.end - 1]
+    + positions(max(own.end, sibling.end), @kinds.size)
+}
+
+fn positions(start: Int, end: Int) -> List<Size> {
+  List.filled_by(end - start, i => Size(start + i))
 }
 
 pub fn covers(outer: Span, inner: Span) -> Bool {

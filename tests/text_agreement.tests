@@ -1,6 +1,6 @@
 // Compares a measured sequence with its text as it's edited, and with one that has no extents.
 
-import nesting { Kind, Measured, MeasuredSequence, Place, Sequence, Token }
+import nesting { Direction, Kind, Measured, MeasuredSequence, Place, Sequence, Token }
 import random
 import ./page { Page }
 import ./sample { measured, span, token }
@@ -15,6 +15,7 @@ type Step =
   | delete
   | replace(Kind, u8)
   | wrap(u32)
+  | stretch(Direction)
   | cut(u32)
   | paste
 
@@ -51,6 +52,9 @@ fn Editor.apply(edit self, step: Step) {
       grown = @plain.grow(span(@cursor, min(@cursor + count, @code.size())))
       _ = @code.wrap(grown, measured("do\n"), measured("end")) catch _ {}
       _ = @plain.wrap(grown, measured("do\n"), measured("end")) catch _ {}
+    }
+    :stretch(direction) => if @plain.enclosing(@cursor) is some(pair) {
+      expect @code.stretch(pair.closer, direction) == @plain.stretch(pair.closer, direction)
     }
     :cut(count) => {
       selection = span(@cursor, min(@cursor + count, @code.size()))
@@ -150,7 +154,7 @@ test "a long sequence agrees with its page as its nodes are split and merged" {
   var rng = random.new(runs), editor = Editor(random_tokens(edit rng, runs))
   for _ in 0..rounds {
     count = u32(rng.below(1 << rng.below(15)))
-    for step in [Step.cut(count), :paste, :wrap(count)] {
+    for step in [Step.cut(count), :paste, :wrap(count), :stretch(:forward), :stretch(:backward)] {
       editor.apply(step)
       editor.cursor = rng.below(editor.code.size() + 1)
     }
