@@ -130,7 +130,8 @@ bracket that it lists.
 `insert` also leaves a cursor after its token. Typing there, backspacing over what was typed, and
 asking for the `depth`, the `enclosing` pair or the last token's `partner` seldom touch the tree.
 Moving the cursor is most of the cost of a lone `insert`. `replace` leaves one too, so lengthening
-the same word again doesn't touch the tree. The other edits don't place one.
+the same word again doesn't touch the tree, and `stretch` leaves one after the bracket that it moved.
+The other edits don't place one.
 
 bench/session.stet loads 2 million tokens and gives them 3 million keystrokes, with the queries that
 an editor makes. That takes 0.6 s and 46 MB, of which the Int values are 32 MB. Without AVX-512 it

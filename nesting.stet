@@ -287,27 +287,34 @@ pub fn Sequence.stretch(edit self, at: Int, direction: Direction) -> Pair? {
 
   other = try @partner(at)
   (opener, closer) = (min(at, other), max(at, other))
-  sibling = try if direction == :forward { @next_sibling(at) } else { @previous_sibling(at) }
-  if not @is_balanced(sibling) { return none }
-
   match direction {
     :forward => {
-      @move_token(closer, sibling.end - 1)
-      Pair { opener, closer: sibling.end - 1 }
+      to = try @far_end(closer + 1, :opener)
+      @move_token(closer, to)
+      Pair { opener, closer: to }
     }
     :backward => {
-      @move_token(opener, sibling.start)
-      Pair { opener: sibling.start, closer }
+      to = try @far_end(opener - 1, :closer)
+      @move_token(opener, to)
+      Pair { opener: to, closer }
     }
   }
 }
 
-// Removing it first keeps a sequence that's at a limit from passing it.
+// Finds the other end of a plain token, or of a pair whose bracket at `near` is of the given kind.
+// A bracket of the other kind is unmatched, or belongs to the pair around both siblings.
+fn Sequence.far_end(self, near: Int, bracket: Kind) -> Size? {
+  if not (0 <= near < @size()) { return none }
+  kind = @buffer.kind(near)
+  if kind == :plain { near } else if kind == bracket { @partner(near) } else { none }
+}
+
+// This leaves the cursor after the token, so moving it again doesn't change the tree.
 fn Sequence.move_token(edit self, from: Size, to: Size) {
   proved require from < @size(), to < @size()
 
   Token { kind, value } = take @buffer.remove(from)
-  @buffer.insert(to, kind, value)
+  @buffer.type_in(to, kind, value)
 }
 
 // Returns none for a plain token or an unmatched bracket.
