@@ -179,6 +179,10 @@ that runs, cursor and all, with extents and without, after any edits and at any 
 - `wrap` succeeds exactly when the span is balanced. The two new brackets are then partners, and no
   other bracket's partner changes. A `wrap` that fails names the span, and leaves the sequence as
   it was.
+- `stretch` succeeds exactly when the token has a partner and its pair has a sibling on that side
+  that's a plain token or a pair. It moves one bracket to the far side of that sibling, and returns
+  the pair's new positions. The other tokens stay in order, every token keeps its kind, value and
+  extent, and no bracket's partner changes. A `stretch` that returns none changes nothing.
 - A Pair's `inside` and `outside` are the spans without its brackets and with them.
 - Every answer about brackets depends on the tokens' kinds alone, so extents never change one.
 - `place` is what you get by adding up the extents from the first token.

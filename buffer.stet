@@ -287,6 +287,18 @@ internal fn Buffer.remove_all(edit self, start: Size, end: Size) -> List<Token<T
   removed
 }
 
+// This leaves the cursor after the token, so moving it again doesn't change the tree.
+internal fn Buffer.move_token(edit self, from: Size, to: Size) {
+  spec was = old self
+  proved require @is_sound(), from < @size, to < @size
+  claim @is_sound()
+    and identical(@tokens, spliced(was.tokens.without(from), to, to, [was.tokens[from]]))
+
+  Token { kind, value } = take @remove(from)
+  prove @size < max_size
+  @type_in(to, kind, value)
+}
+
 inline fn Buffer.check_room(self, count: Size) {
   if @size + count > max_size { too_large() }
 }

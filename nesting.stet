@@ -10,8 +10,8 @@
 pub module
 
 import ./rules {
-  are_partners, has_partner_in, is_item, is_pair, is_paired_closer, is_paired_opener, is_unmatched,
-  keeps_pairs, separates_no_pair, stack,
+  are_partners, has_partner_in, is_balanced_item, is_item, is_pair, is_paired_closer,
+  is_paired_opener, is_unmatched, keeps_pairs, move_keeps_pairs, separates_no_pair, stack,
 }
 import ./buffer { Buffer, hand_over, too_large, too_wide }
 import ./extent { Target, max_width }
@@ -284,37 +284,64 @@ pub fn Sequence.wrap(edit self, span: Span, take opener: T, take closer: T) -> i
 // does the same if the sibling is an unmatched bracket, which `wrap` wouldn't take in either.
 pub fn Sequence.stretch(edit self, at: Int, direction: Direction) -> Pair? {
   require 0 <= at < @size()
+  claim terminates
+  claim never panics except [too_wide, "deep recursion"]
+  spec was = old self
+  spec own = was.item(at)
+  claim every stretched: Pair {
+    (result == stretched)
+      == (is_pair(was.kinds(), own.start, own.end - 1) and match direction {
+        :forward => stretched.opener == own.start
+          and is_balanced_item(was.kinds(), own.end, stretched.closer + 1)
+        :backward => stretched.closer == own.end - 1
+          and is_balanced_item(was.kinds(), stretched.opener, own.start)
+      })
+  }
+
+  claim if result is none { identical(self, was) }
+
+  // One bracket moves. No token is lost or changed, and none gains or loses a partner.
+  claim if result is some(pair) {
+    (from, to) = if direction == :forward {
+      (own.end - 1, pair.closer)
+    } else {
+      (own.start, pair.opener)
+    }
+
+    identical(@contents(), spliced(was.contents().without(from), to, to, [was.contents()[from]]))
+      and move_keeps_pairs(was.kinds(), @kinds(), from, to)
+      and is_pair(@kinds(), pair.opener, pair.closer)
+  }
 
   other = try @partner(at)
   (opener, closer) = (min(at, other), max(at, other))
-  match direction {
-    :forward => {
-      to = try @far_end(closer + 1, :opener)
-      @move_token(closer, to)
-      Pair { opener, closer: to }
-    }
-    :backward => {
-      to = try @far_end(opener - 1, :closer)
-      @move_token(opener, to)
-      Pair { opener: to, closer }
-    }
+  prove own.start == opener and own.end == closer + 1 and is_pair(@kinds(), opener, closer)
+  (from, to) = match direction {
+    :forward => (closer, try @far_end(closer + 1, :opener))
+    :backward => (opener, try @far_end(opener - 1, :closer))
   }
+
+  @buffer.move_token(from, to)
+  proof rules.stretching_keeps_pairs(was.kinds(), @kinds(), opener, closer, from, to)
+  Pair { opener: min(opener, to), closer: max(closer, to) }
 }
 
 // Finds the other end of a plain token, or of a pair whose bracket at `near` is of the given kind.
 // A bracket of the other kind is unmatched, or belongs to the pair around both siblings.
 fn Sequence.far_end(self, near: Int, bracket: Kind) -> Size? {
+  proved require bracket != :plain
+  claim every far: Int {
+    (result == far)
+      == if bracket == :opener {
+        is_balanced_item(@kinds(), near, far + 1)
+      } else {
+        is_balanced_item(@kinds(), far, near + 1)
+      }
+  }
+
   if not (0 <= near < @size()) { return none }
   kind = @buffer.kind(near)
   if kind == :plain { near } else if kind == bracket { @partner(near) } else { none }
-}
-
-// This leaves the cursor after the token, so moving it again doesn't change the tree.
-fn Sequence.move_token(edit self, from: Size, to: Size) {
-  proved require from < @size(), to < @size()
-
-  Token { kind, value } = take @buffer.remove(from)
-  @buffer.type_in(to, kind, value)
 }
 
 // Returns none for a plain token or an unmatched bracket.

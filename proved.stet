@@ -5,7 +5,9 @@
 must only panic explicitly
 
 import ./buffer { too_large, too_wide }
-import ./nesting { Extent, Kind, Measure, Measured, MeasuredSequence, Sequence, Span, Token }
+import ./nesting {
+  Direction, Extent, Kind, Measure, Measured, MeasuredSequence, Sequence, Span, Token,
+}
 
 pub data Stopped { at: Int }
 
@@ -80,6 +82,7 @@ fn make_shared_calls<T: Owned + Copy, M: Measure<T>>(edit sequence: Sequence<T, 
   replace_token(edit sequence, 0, :plain, value)
   sequence.remove(0)
   wrap(edit sequence, Span { start: 0, end: 0 }, value, value)
+  stretch(edit sequence, 0, :forward)
   clipboard = sequence.remove_all(sequence.whole())
   insert_all(edit sequence, 0, clipboard)
   _ = (Sequence<T, M>.new(), of<T, M>(clipboard))
@@ -145,4 +148,16 @@ fn wrap<T: Owned + Copy, M: Measure<T>>(
   }
 
   _ = sequence.wrap(span, opener, closer) catch _ {}
+}
+
+// A stretch adds nothing, so it reaches neither limit.
+fn stretch<T: Owned + Copy, M: Measure<T>>(
+  edit sequence: Sequence<T, M>,
+  at: Size,
+  direction: Direction,
+) {
+  require at < sequence.size()
+  claim never panics except ["deep recursion"]
+
+  _ = sequence.stretch(at, direction)
 }

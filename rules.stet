@@ -59,6 +59,12 @@ pub spec fn is_balanced(kinds: [Kind], start: Int, end: Int) -> Bool {
   }
 }
 
+// An item that a pair can wrap.
+pub spec fn is_balanced_item(kinds: [Kind], start: Int, end: Int) -> Bool {
+  opaque
+  is_item(kinds, start, end) and is_balanced(kinds, start, end)
+}
+
 // Each pair has both of its brackets from `start` up to `end`, or neither.
 pub spec fn separates_no_pair(kinds: [Kind], start: Int, end: Int) -> Bool {
   every closer in 0..kinds.size {
@@ -78,6 +84,29 @@ pub spec fn keeps_pairs(before: [Kind], after: [Kind], start: Int, end: Int) -> 
   every opener in 0..before.size {
     every closer in 0..before.size {
       is_pair(after, moved(opener, start, end), moved(closer, start, end))
+        == is_pair(before, opener, closer)
+    }
+  }
+}
+
+// Where a token ends up when the one at `from` is taken out, and put back so that it's at `to`.
+pub spec fn displaced(at: Int, from: Int, to: Int) -> Int {
+  if at == from {
+    to
+  } else if from < at <= to {
+    at - 1
+  } else if to <= at < from {
+    at + 1
+  } else {
+    at
+  }
+}
+
+// Two tokens are a pair after that move exactly if they were one before.
+pub spec fn move_keeps_pairs(before: [Kind], after: [Kind], from: Int, to: Int) -> Bool {
+  every opener in 0..before.size {
+    every closer in 0..before.size {
+      is_pair(after, displaced(opener, from, to), displaced(closer, from, to))
         == is_pair(before, opener, closer)
     }
   }

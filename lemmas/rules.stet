@@ -354,3 +354,112 @@ proof fn raising_keeps_arch(
   claim is_arch(after, moved(opener, start, end), moved(closer, start, end))
     == is_arch(before, opener, closer)
 }
+
+// An item is balanced unless it's an unmatched bracket.
+pub proof fn balanced_item_by_kinds(kinds: [Kind], start: Int, end: Int) {
+  about is_balanced_item(kinds, start, end)
+  claim is_balanced_item(kinds, start, end)
+    == (is_pair(kinds, start, end - 1)
+      or (0 <= start < kinds.size and end == start + 1 and kinds[start] == :plain))
+  claim if is_balanced_item(kinds, start, end) { is_balanced(kinds, start, end) }
+
+  if 0 <= start <= end <= kinds.size { balance_by_levels(kinds, start, end) }
+}
+
+// The token at `from` has moved forward to `to`, so the gaps that it passed no longer count its
+// step.
+spec fn is_passed(before: [Kind], after: [Kind], from: Int, to: Int, upto: Int) -> Bool {
+  every gap in 0..=upto {
+    level(after, gap)
+      == if from < gap <= to {
+        level(before, gap + 1) - level(before, from + 1) + level(before, from)
+      } else {
+        level(before, gap)
+      }
+  }
+}
+
+pub proof fn stretching_keeps_pairs(
+  before: [Kind],
+  after: [Kind],
+  opener: Int,
+  closer: Int,
+  from: Int,
+  to: Int,
+) {
+  require is_pair(before, opener, closer), after.size == before.size
+  require (from == closer and is_balanced_item(before, from + 1, to + 1))
+    or (from == opener and is_balanced_item(before, to, from))
+  require every at in 0..before.size { after[displaced(at, from, to)] == before[at] }
+  claim move_keeps_pairs(before, after, from, to)
+    and is_pair(after, min(opener, to), max(closer, to))
+
+  moving_keeps_pairs(before, after, from, to)
+  prove is_pair(after, displaced(opener, from, to), displaced(closer, from, to))
+}
+
+// A token can move over a balanced span, in either direction.
+proof fn moving_keeps_pairs(before: [Kind], after: [Kind], from: Int, to: Int) {
+  require 0 <= from < before.size, 0 <= to < before.size, after.size == before.size
+  require every at in 0..before.size { after[displaced(at, from, to)] == before[at] }
+  require if from < to {
+    is_balanced(before, from + 1, to + 1)
+  } else {
+    is_balanced(before, to, from)
+  }
+
+  claim move_keeps_pairs(before, after, from, to)
+
+  if from < to {
+    balance_by_levels(before, from + 1, to + 1)
+    moving_passes(before, after, from, to, after.size)
+  } else {
+    balance_by_levels(before, to, from)
+    moving_passes(after, before, to, from, after.size)
+  }
+
+  prove every opener in 0..before.size {
+    every closer in 0..before.size {
+      is_arch(after, displaced(opener, from, to), displaced(closer, from, to))
+        == is_arch(before, opener, closer)
+    }
+  } by {
+    if from < to {
+      passing_keeps_arch(before, after, from, to, opener, closer)
+    } else {
+      passing_keeps_arch(
+        after,
+        before,
+        to,
+        from,
+        displaced(opener, from, to),
+        displaced(closer, from, to),
+      )
+    }
+  }
+}
+
+proof fn moving_passes(before: [Kind], after: [Kind], from: Int, to: Int, upto: Int) {
+  require 0 <= from <= to < before.size, 0 <= upto <= after.size, after.size == before.size
+  require every at in 0..before.size { after[displaced(at, from, to)] == before[at] }
+  claim is_passed(before, after, from, to, upto)
+
+  if upto > 0 { moving_passes(before, after, from, to, upto - 1) }
+}
+
+proof fn passing_keeps_arch(
+  before: [Kind],
+  after: [Kind],
+  from: Int,
+  to: Int,
+  opener: Int,
+  closer: Int,
+) {
+  require 0 <= from <= to < before.size, after.size == before.size
+  require 0 <= opener < before.size, 0 <= closer < before.size
+  require level(before, to + 1) == level(before, from + 1),
+    never_below(before, from + 1, to + 1, level(before, from + 1))
+  require is_passed(before, after, from, to, after.size)
+  claim is_arch(after, displaced(opener, from, to), displaced(closer, from, to))
+    == is_arch(before, opener, closer)
+}
