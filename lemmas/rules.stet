@@ -395,7 +395,6 @@ pub proof fn stretching_keeps_pairs(
     and is_pair(after, min(opener, to), max(closer, to))
 
   moving_keeps_pairs(before, after, from, to)
-  prove is_pair(after, displaced(opener, from, to), displaced(closer, from, to))
 }
 
 // A token can move over a balanced span, in either direction.
@@ -410,6 +409,7 @@ proof fn moving_keeps_pairs(before: [Kind], after: [Kind], from: Int, to: Int) {
 
   claim move_keeps_pairs(before, after, from, to)
 
+  // A move backward is a move forward with `before` and `after` swapped.
   if from < to {
     balance_by_levels(before, from + 1, to + 1)
     moving_passes(before, after, from, to, after.size)
