@@ -6,7 +6,7 @@ set -eu
 . test/helpers/project.sh
 
 release claims <<'END'
-import local/nesting { Sequence, Span, Token }
+import local/nesting { Pair, Sequence, Span, Token }
 
 data Word { text: Text, weight: F64, notes: Map<Text, Int> = Map() }
 
@@ -33,6 +33,15 @@ pub fn retype(edit code: Sequence<[Int; 200]>, at: Size) {
   code.replace(at, token.kind, token.value)
 }
 
+// Pressing the key again finds the pair where the last press left it.
+pub fn stretch_forward(edit code: Sequence<Word>, at: Size) -> Pair? {
+  require at < code.size()
+  claim code.size() == (old code).size()
+  claim if result is some(pair) { code.partner(pair.opener) == pair.closer }
+
+  code.stretch(at, :forward)
+}
+
 fn use_every_call<T: Owned>(make: fn() -> T) -> Int {
   var code = Sequence.of([Token { kind: :plain, value: make() }]), total = 0
   code.insert(0, :opener, make())
@@ -45,6 +54,8 @@ fn use_every_call<T: Owned>(make: fn() -> T) -> Int {
   _ = code.remove(0)
   total += code.unmatched(code.whole()).sum() + code.unmatched_count() + code.kind(0).step
   _ = code.value(0)
+  code.insert(0, :plain, make())
+  total += (code.stretch(1, :backward)?.closer else 0) + (code.stretch(0, :forward)?.closer else 0)
   total + code.remove_all(code.whole()).size
 }
 
@@ -55,12 +66,13 @@ fn main() {
   var words = Sequence<Word>.new()
   Console.print("{type_pair(edit words, 0) else -1} {words.tokens(words.whole()).size}")
   words.each(words.whole(), (at, _, word) => if at > 1 { panic("too far") } else { Console.print(word.text) })
+  Console.print("{stretch_forward(edit words, 0) is none}")
   Console.print("{use_every_call(() => Word { text: "x", weight: 0.5 })}")
   Console.print("{use_every_call(() => Ticket { number: 1 })}")
   Console.print("{use_every_call(() => [0; 200])}")
 }
 END
-prints "1 2|(|)|53|53|53"
+prints "1 2|(|)|true|57|57|57"
 stet prove --time-limit none
 
 release commands <<'END'
@@ -87,11 +99,12 @@ pub fn type_pair(edit code: Sequence<Command>, gap: Int) -> Size? {
 fn main() {
   var code = Sequence.of([Token { kind: :plain, value: Command { name: "halve", run: halve } }])
   Console.print("{type_pair(edit code, 1) else -1}")
-  if code.size() > 0 { Console.print("{code.remove(0).value.run(8)}") }
+  if code.size() > 1 { Console.print("{code.stretch(1, :backward)?.opener else -1}") }
+  if code.size() > 1 { Console.print("{code.remove(1).value.run(8)}") }
   Console.print("{code.depth(0)} {code.unmatched_count()} {code.enclosing(0) is none}")
 }
 END
-prints "2|4|0 0 true"
+prints "2|0|4|0 0 true"
 
 # Any claim makes a release prove the package's. This has README.md's field that takes no memory.
 release unrelated <<'END'
@@ -110,11 +123,11 @@ fn margin(width: Size) -> Size {
 fn main() {
   var code = Sequence.of([Token { kind: :opener, value: Command { run: halve } }])
   code.insert(1, :closer, Command { run: halve })
-  Console.print("{code.partner(0) else -1}")
+  Console.print("{code.partner(0) else -1} {code.stretch(0, :forward) is none}")
   Console.print("{code.remove_all(code.whole())[0].value.run(margin(80))}")
 }
 END
-prints "1|5"
+prints "1 true|5"
 
 # The limit on the total width mustn't count against a program that gives no extents.
 release no_panic <<'END'
@@ -163,6 +176,8 @@ fn main() {
   screen = code.span_of_lines(0, 0)
   if screen.end > code.size() { panic("the screen is outside the sequence") }
   Console.print("{code.grow(screen).end}")
+  code.insert(0, :plain, word())
+  if code.size() > 1 { Console.print("{code.stretch(1, :backward)?.opener else -1}") }
 }
 END
-prints "10 1|4"
+prints "10 1|4|0"

@@ -28,6 +28,8 @@ fn use_every_call<T: Owned, M: Measure<T>>(make: fn() -> T) {
   _ = code.remove(0)
   total += code.unmatched(code.whole()).sum() + code.unmatched_count() + code.kind(0).step
   _ = code.value(0)
+  code.insert(0, :plain, make())
+  total += (code.stretch(1, :backward)?.closer else 0) + (code.stretch(0, :forward)?.closer else 0)
   Console.print("{total + code.remove_all(code.whole()).size}")
 }
 
@@ -61,7 +63,7 @@ fn main() {
   use_extents(() => (Ticket { number: 1 }, Command { run: halve }))
 }
 END
-prints "53|1|53|1|53|1|53|1|53|1|53|1|53|53|7 3 4"
+prints "57|1|57|1|57|1|57|1|57|1|57|1|57|57|7 3 4"
 
 # No list has every type. A proof is made for one type and may fail for the next, so a program that
 # claims nothing mustn't need any.
