@@ -81,7 +81,7 @@ say `Sequence<T, M> is YourTrait`, even if you give no extents.
   claims, so it works for any type of value. The example above takes about 6 seconds, and each
   further type of value typically adds as long again.
 - **If it has any claim, even about other code,** or a `must` line over code that uses a Sequence,
-  your release proves many of the package's claims again, for your type. That takes 10 to 30
+  your release proves many of the package's claims again, for your type. That takes 10 to 50
   seconds for one type, and about 80 for the three in slow/importer.sh. Under
   `must only panic explicitly`, test each position against `size()` before you pass it.
 - **Those proofs fail for a few types that hold a stored function,** such as `fn(Int) -> Int`, or a
@@ -89,7 +89,7 @@ say `Sequence<T, M> is YourTrait`, even if you give no extents.
   so too. A record that also has a Text works. If you have no use for one, add the field
   `unused: ProofOnly<Text> = proof_only("")`, which takes no memory.
 
-`stet add` reports two calls of `panic` and 262 guards. The panics are the limits on size and on
+`stet add` reports two calls of `panic` and 263 guards. The panics are the limits on size and on
 total width. Ten guards check the stack in the tree's recursions, which go no deeper than its
 levels. The others are proved here never to fail, for Int values with extents and without, and your
 release keeps them as tests at run time.
@@ -130,8 +130,9 @@ bracket that it lists.
 `insert` also leaves a cursor after its token. Typing there, backspacing over what was typed, and
 asking for the `depth`, the `enclosing` pair or the last token's `partner` seldom touch the tree.
 Moving the cursor is most of the cost of a lone `insert`. `replace` leaves one too, so lengthening
-the same word again doesn't touch the tree, and `stretch` leaves one after the bracket that it moved.
-The other edits don't place one.
+the same word again doesn't touch the tree, and `stretch` leaves one after the bracket that it
+moved. The other edits don't place one. A million stretches in a row take 0.3 s, or 0.6 s with
+extents.
 
 bench/session.stet loads 2 million tokens and gives them 3 million keystrokes, with the queries that
 an editor makes. That takes 0.6 s and 46 MB, of which the Int values are 32 MB. Without AVX-512 it
@@ -209,14 +210,15 @@ that runs, cursor and all, with extents and without, after any edits and at any 
   for far partners, siblings and selections, with a time limit. test/unbalanced.stet times small
   reads, cuts and pastes, and searches past a million unmatched brackets. test/long_text.stet
   times the questions about the text and the edits of one token, with a million tokens on one line
-  and a million of zero width. The time of a call on many tokens is only measured, by the programs
-  in bench/, and so is what extents cost a program that gives none.
+  and a million of zero width. test/stretch.stet times stretches over a million tokens, and a
+  million in a row. The time of a call on many tokens is only measured, by the programs in bench/,
+  and so is what extents cost a program that gives none.
 - That the compiler's vector instructions do what the proved code says. test/session.stet compares
   the built code with a scan, between keystrokes too, on 9,000 tokens and on 300,000.
   test/without_avx512.sh runs it again without those instructions.
-- That rules.stet says what the spec means. Every query is also compared with a separate plain
-  model, on every sequence of up to seven tokens, and on long ones as they're typed into, cut and
-  pasted.
+- That rules.stet says what the spec means. Every query, and `stretch`, is also compared with a
+  separate plain model, on every sequence of up to seven tokens, and on long ones as they're typed
+  into, cut and pasted.
 - That layout.stet does too. Every question about the text is compared with a model that counts real
   text a character at a time, on short sequences and on long ones as they're edited.
 - That your program can be released, and then gives the same answers as when it's run.
