@@ -167,13 +167,13 @@ that runs, cursor and all, with extents and without, after any edits and at any 
 - `of`, `insert`, `insert_all`, `remove`, `remove_all` and `replace` add or take out just the tokens
   that were named. `size`, `whole`, `kind`, `value`, `extent` and `tokens` read what's there.
 - Replacing a token by one of the same kind changes no partner.
-- `each` hands over each of a span's tokens once, in order. It stops at the first failure, and
-  fails with that.
+- `each` hands over each of a span's tokens once, in order. If your closure fails, `each` stops and
+  passes that failure on, but that part is only proved without extents.
 - `partner`, `depth`, `enclosing`, `item` and `is_balanced` agree with the scan.
 - `unmatched` lists exactly the span's brackets that have no partner, in order. `unmatched_count`
   counts those of the whole sequence.
-- A sibling is the whole item that touches a token's own, and the two together separate no pair.
-  There's none only at the end of the sequence or of the pair around them.
+- `next_sibling` and `previous_sibling` return the whole item beside a token's own, and never step
+  into or out of a pair. They return none only at an end of the sequence or of the pair around it.
 - `grow` returns the smallest span that holds the selection and separates no pair.
 - `expand` takes the step that the table describes. That's always to a larger span, which holds the
   selection and separates no pair, until everything is selected.
@@ -192,16 +192,18 @@ that runs, cursor and all, with extents and without, after any edits and at any 
   has text on that line.
 - A call with valid positions ends, and doesn't panic unless it would pass 2^48 tokens or a total
   width of 2^48, or runs out of memory or stack.
-- The tree stays balanced: all its leaves are equally deep, and each level multiplies the tokens by
-  at least eight. So it never has more than 14 levels of branches above its leaves.
+- The tree stays balanced: all its leaves are equally deep, and each further level needs eight times
+  as many tokens. So it never has more than 14 levels of branches above its leaves.
 
 ### Where the proofs stop
 - The tree's height is proved to be logarithmic, but that a call only goes down a few of its paths
   is only tested.
-- `each` is proved for the closures that it's passed here. The one in proved.stet records what it's
-  given, and can fail at any position. Whether your own closure ends or panics is up to you.
-- The proofs here are for Int values, and some are for Char and Text too. They're only made again
-  for your type if your program has a claim or a `must` line.
+- `each` is only proved for the closures that this package passes it. With extents, a closure that
+  fails is neither proved nor tested. Whether your own closure ends or panics is up to you.
+- The whole list is only proved for Int values. If your program has a claim or a `must` line, your
+  release proves part of it again for your type, but not usually that calls end and don't panic.
+- Calls are proved to end, but Stet sees no limit on how deep they recurse. So a release can be
+  refused under `must terminate` or `must not panic`. REVIEWS.md lists both as bugs.
 
 ## What's only tested
 - That a position outside the sequence panics, as do a negative offset, line or column, a backward
