@@ -1,11 +1,7 @@
 # Notes
 
 ## Open questions
-- **Should a pair stretch over a sibling that's an unmatched bracket?** Here it doesn't: nothing
-  changes, and I'm told so. The ticket on stretching only refuses a token with no partner or a pair
-  with no sibling, and an unmatched bracket is a sibling. But the pair would wrap a range that isn't
-  balanced, which rule 5 refuses. `( a ) [ b` would become `( a [ ) b`, where `)` closes `[` and `(`
-  has no partner, so there would be no stretched pair to return.
+None.
 
 ## Rules that must always hold
 1. An edit changes just the tokens that I named. None is lost, repeated or moved out of order.
