@@ -168,7 +168,7 @@ that runs, cursor and all, with extents and without, after any edits and at any 
   that were named. `size`, `whole`, `kind`, `value`, `extent` and `tokens` read what's there.
 - Replacing a token by one of the same kind changes no partner.
 - `each` hands over each of a span's tokens once, in order. If your closure fails, `each` stops and
-  passes that failure on, but that part is only proved without extents.
+  passes that failure on.
 - `partner`, `depth`, `enclosing`, `item` and `is_balanced` agree with the scan.
 - `unmatched` lists exactly the span's brackets that have no partner, in order. `unmatched_count`
   counts those of the whole sequence.
@@ -198,8 +198,8 @@ that runs, cursor and all, with extents and without, after any edits and at any 
 ### Where the proofs stop
 - The tree's height is proved to be logarithmic, but that a call only goes down a few of its paths
   is only tested.
-- `each` is only proved for the closures that this package passes it. With extents, a closure that
-  fails is neither proved nor tested. Whether your own closure ends or panics is up to you.
+- `each` is only proved for the closures that this package passes it, one of which can fail at any
+  token. Whether your own closure ends or panics is up to you.
 - The whole list is only proved for Int values. If your program has a claim or a `must` line, your
   release proves part of it again for your type, but not usually that calls end and don't panic.
 - Calls are proved to end, but Stet sees no limit on how deep they recurse. So a release can be

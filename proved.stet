@@ -9,13 +9,17 @@ import ./nesting {
   Direction, Extent, Kind, Measure, Measured, MeasuredSequence, Sequence, Span, Token,
 }
 
-pub data Stopped { at: Int }
+data Stopped { at: Int }
 
 // Records what a closure of `each` is given, and has it fail at position `stop`. `each` is only
 // proved for the closures that it's passed, so this one has to be able to fail. These claims are
 // about the closure itself, where `each`'s own are about the helper that calls it.
-pub fn record_until(sequence: Sequence<Int>, span: Span, stop: Int, edit seen: List<Token<Int>>)
-    fails Stopped {
+fn record_until<T: Owned + Copy, M: Measure<T>>(
+  sequence: Sequence<T, M>,
+  span: Span,
+  stop: Int,
+  edit seen: List<Token<T>>,
+) fails Stopped {
   require span.end <= sequence.size(), seen.is_empty()
   claim terminates
   claim never panics
@@ -79,6 +83,8 @@ fn make_shared_calls<T: Owned + Copy, M: Measure<T>>(edit sequence: Sequence<T, 
     sequence.unmatched_count(),
   )
   _ = (sequence.next_sibling(0), sequence.previous_sibling(0), sequence.expand(all))
+  var seen = List<Token<T>>()
+  record_until(sequence, all, 0, edit seen) catch _ {}
   replace_token(edit sequence, 0, :plain, value)
   sequence.remove(0)
   wrap(edit sequence, Span { start: 0, end: 0 }, value, value)

@@ -233,3 +233,19 @@ test "the widest text can be one line, or all breaks" {
   expect code.token_at(most - 1, most) == 0 and code.token_at(most, 0) is none
   expect code.place(1) == place(most, most, 0) and code.span_of_lines(most, most) == span(1, 1)
 }
+
+data FailedWrite { at: Int }
+
+test "a walk stops at the first visit that fails, and passes that failure on" {
+  typed = each(0, 2, 5)
+  var code = MeasuredSequence<Text>.of(List.filled(5 - typed, token(:plain, "x")))
+  for at in 5 - typed..5 { code.insert(at, :plain, measured("x")) }
+
+  var visited = List<Int>()
+  expect code.each(span(1, 5), (at, _, _) => {
+    visited.push(at)
+    if at == 3 { fail FailedWrite { at } }
+  }) fails FailedWrite { at: 3 }
+
+  expect visited == [1, 2, 3]
+}
