@@ -4,6 +4,13 @@ package=$PWD
 projects=$(mktemp -d)
 trap 'rm -rf "$projects"' EXIT
 
+# A function whose claim is about other code. Any claim makes a release prove some of the package's.
+margin='fn margin(width: Size) -> Size {
+  claim result <= width
+
+  width / 8
+}'
+
 fail() {
   echo "$1" >&2
   exit 1
