@@ -5,16 +5,19 @@
 
 part lemmas/measure
 
+import cost
 import ./extent { Extent, Target, breaks_in, is_token_at, max_width, no_text, tail_of, width_of }
 import ./leaf { Token, spliced }
 
 pub data Measured<V: Owned> { value: V, extent: Extent }
 
 // Users can't write a measure, since their release would have to prove our claims of its code.
+// If tasks share a value, `terminates` is only proved of it along with a limit on waiting.
 pub trait Measure<T: Owned>: Plain {
   internal const has_extents: Bool
   internal extent_of(value: T) -> Extent uses nothing
     claim terminates
+    claim cost.wait_time() <= 0s
     claim never panics
     claim Self.has_extents or result.width == 0
 }
@@ -43,6 +46,7 @@ pub WithExtents is Measure<any HasExtent> {
 trait HasExtent: Owned {
   own_extent(self) -> Extent uses nothing
     claim terminates
+    claim cost.wait_time() <= 0s
     claim never panics
 }
 
