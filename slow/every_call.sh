@@ -150,4 +150,8 @@ END
 shared='shared type Value { count: Int = 0 }
 fn value() -> Value { Value {} }'
 
+nested='type Value = word(Text) | quoted(nesting.MeasuredSequence<Value>)
+fn value() -> Value { :word("x") }'
+
 check shared "plain measured" "" "$shared"
+check nested "plain measured" "" "$nested"
