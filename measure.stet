@@ -15,10 +15,15 @@ pub data Measured<V: Owned> { value: V, extent: Extent }
 // If tasks share a value, `terminates` is only proved of it along with a limit on waiting.
 pub trait Measure<T: Owned>: Plain {
   internal const has_extents: Bool
+
+  // Claims use this. `extent_of` supposes that its value meets its type's claims, which is circular
+  // if that value holds a sequence. Without `read`, nothing is proved for an unknown measure.
+  internal spec given_extent(value: read T) -> Extent
   internal extent_of(value: T) -> Extent uses nothing
     claim terminates
     claim cost.wait_time() <= 0s
     claim never panics
+    claim result == Self.given_extent(value)
     claim Self.has_extents or result.width == 0
 }
 
@@ -30,6 +35,7 @@ pub data NoExtents {}
 
 pub NoExtents is Measure {
   has_extents = false
+  spec fn given_extent(_value: read T) -> Extent { no_text }
   fn extent_of(_value: T) -> Extent { no_text }
 }
 
@@ -39,22 +45,27 @@ pub WithExtents is KeepsExtents<any HasExtent>
 
 pub WithExtents is Measure<any HasExtent> {
   has_extents = true
+  spec fn given_extent(value: read T) -> Extent { value.held_extent() }
   fn extent_of(value: T) -> Extent { value.own_extent() }
 }
 
 // A leaf has Measured values, and a branch has its children's bare Extents.
 trait HasExtent: Owned {
+  spec held_extent(self) -> Extent
   own_extent(self) -> Extent uses nothing
     claim terminates
     claim cost.wait_time() <= 0s
     claim never panics
+    claim result == @held_extent()
 }
 
 pub Measured<V> is HasExtent {
+  spec fn held_extent(self) -> Extent { @extent }
   fn own_extent(self) -> Extent { @extent }
 }
 
 pub Extent is HasExtent {
+  spec fn held_extent(self) -> Extent { self }
   fn own_extent(self) -> Extent { self }
 }
 
@@ -100,15 +111,15 @@ internal inline fn find<T: Owned, M: Measure<T>>(values: [T], target: Target) ->
 }
 
 pub spec fn Measure.extents_of(values: [T]) -> [Extent] {
-  values.map(value => Self.extent_of(value))
+  values.map(value => Self.given_extent(value))
 }
 
 pub spec fn Measure.extents(tokens: [Token<T>]) -> [Extent] {
-  tokens.map(token => Self.extent_of(token.value))
+  tokens.map(token => Self.given_extent(token.value))
 }
 
 pub spec fn Measure.width(tokens: [Token<T>]) -> Int {
   claim result >= 0
 
-  if Self.has_extents { tokens.sum(token => Self.extent_of(token.value).width) } else { 0 }
+  if Self.has_extents { tokens.sum(token => Self.given_extent(token.value).width) } else { 0 }
 }

@@ -181,3 +181,18 @@ fn main() {
 }
 END
 prints "10 1|4|0"
+
+# Nothing calls this function, so the claims behind it are proved for any value and any measure.
+release unused <<END
+import local/nesting { Measure, Sequence }
+
+$margin
+
+fn retype<T: Owned, M: Measure<T>>(edit code: Sequence<T, M>, take value: T) {
+  code.insert(0, :plain, value)
+  _ = code.remove(1)
+}
+
+fn main() { Console.print("{margin(8)} {Sequence<Int>.new().size()}") }
+END
+prints "1 0"
