@@ -3,10 +3,14 @@
 set -eu
 . test/helpers/project.sh
 
-awk -v to="$projects/example" '/^```$/ { on = 0 } on { print > (to n) } /^```stet$/ { on = ++n }' README.md
-release readme < "$projects/example1"
+release readme <<END
+$(example 1)
+END
 prints "[0]|2|[(x)]"
-release readme_text < "$projects/example2"
+
+release readme_text <<END
+$(example 2)
+END
 prints "9 1:3|0"
 
 release numbers <<'END'

@@ -16,6 +16,11 @@ fail() {
   exit 1
 }
 
+# example N: prints that one of README.md's examples, counting from 1.
+example() {
+  awk -v wanted="$1" '/^```$/ { on = 0 } on; /^```stet$/ { on = ++n == wanted }' "$package/README.md"
+}
+
 # new_project NAME: enters a new project, whose program is on standard input.
 new_project() {
   mkdir "$projects/$1"
