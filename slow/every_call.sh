@@ -147,6 +147,9 @@ END
   esac
 }
 
+numbers='type Value = Int
+fn value() -> Value { 7 }'
+
 shared='shared type Value { count: Int = 0 }
 fn value() -> Value { Value {} }'
 
@@ -155,3 +158,4 @@ fn value() -> Value { :word("x") }'
 
 check shared "plain measured" "" "$shared"
 check nested "plain measured" "" "$nested"
+check ending "plain measured" "must terminate" "$numbers"
