@@ -3,13 +3,18 @@
 
 import ./extent { Extent, Target, continued, found_in_part, go_beyond, is_token_at }
 import ./measure { Measure, WithExtents, find, total }
-import ./node { Branch }
+import ./node { Branch, TreeHeight, max_tree_height }
 
-internal fn extent_before<T: Owned, M: Measure<T>>(branch: Branch<T, M>, gap: Int) -> Extent {
+internal fn extent_before<T: Owned, M: Measure<T>>(
+  branch: Branch<T, M>,
+  gap: Int,
+  limit: TreeHeight = max_tree_height,
+) -> Extent {
   spec extents = M.extents(branch.tokens())
   proved require M.has_extents, branch.children.fit(), 0 <= gap <= branch.tokens().size
+  proved require branch.children.tree_height() <= limit
   claim result.measures(extents[..gap])
-  decreases branch.children.tree_height()
+  decreases limit
 
   slot = branch.slot_at(gap)
   start = branch.index.starts[slot]
@@ -26,17 +31,22 @@ internal fn extent_before<T: Owned, M: Measure<T>>(branch: Branch<T, M>, gap: In
 
   inside = match branch.children {
     :leaves(leaves) => total<T, M>(leaves[slot].values[..gap - start])
-    :branches(branches) => extent_before(branches[slot], gap - start)
+    :branches(branches) => extent_before(branches[slot], gap - start, limit - 1)
   }
 
   total<Extent, WithExtents>(branch.extents[..slot]).then(inside)
 }
 
-internal fn token_at<T: Owned, M: Measure<T>>(branch: Branch<T, M>, target: Target) -> Size? {
+internal fn token_at<T: Owned, M: Measure<T>>(
+  branch: Branch<T, M>,
+  target: Target,
+  limit: TreeHeight = max_tree_height,
+) -> Size? {
   spec extents = M.extents(branch.tokens())
   proved require M.has_extents, branch.children.fit()
+  proved require branch.children.tree_height() <= limit
   claim is_token_at(extents, target, result)
-  decreases branch.children.tree_height()
+  decreases limit
 
   proof branch.extents_add_up(branch.children.count())
   prove WithExtents.extents_of(branch.extents) == branch.extents
@@ -51,7 +61,7 @@ internal fn token_at<T: Owned, M: Measure<T>>(branch: Branch<T, M>, target: Targ
   prove if branch.children is :leaves(leaves) { M.extents_of(leaves[slot].values) == own }
   at = match branch.children {
     :leaves(leaves) => (find<T, M>(leaves[slot].values, rest) else never).0
-    :branches(branches) => token_at(branches[slot], rest) else never
+    :branches(branches) => token_at(branches[slot], rest, limit - 1) else never
   }
 
   proof found_in_part(extents, start, start + own.size, target, rest, at)

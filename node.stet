@@ -27,6 +27,13 @@ pub type Branch<T: Owned, M: Measure<T>> {
 
 pub type Children<T: Owned, M: Measure<T>> = leaves(List<Leaf<T>>) | branches(List<Branch<T, M>>)
 
+// No tree is taller than this, as `Branch.is_short` shows.
+pub const max_tree_height = 14
+
+// Each recursion down the tree takes a `limit` on its branch's height, and counts it down. A user's
+// `must` lines need a depth that's bounded by a number in the code, and not just in a proof.
+pub type TreeHeight = Int where 1 <= it <= max_tree_height
+
 // What's put into a leaf.
 type More<T: Owned> = one(Token<T>) | run(Leaf<T>)
 
@@ -59,7 +66,9 @@ fn root_over<T: Owned, M: Measure<T>>(take children: Children<T, M>) -> Branch<T
     children = :branches(split(children))
   }
 
-  Branch.of(children)
+  root = Branch.of(children)
+  proof root.is_short()
+  root
 }
 
 fn Branch.of(take children: Children<T, M>) -> Branch<T, M> {
@@ -94,7 +103,7 @@ internal fn insert<T: Owned, M: Measure<T>>(
   proved require M.width(root.tokens()) + M.width([token]) <= max_width
   claim root.is_root() and identical(root.tokens(), spliced((old root).tokens(), gap, gap, [token]))
 
-  root.insert(gap, :one(token))
+  root.insert(gap, :one(token), max_tree_height)
   grow_taller(edit root)
 }
 
@@ -109,16 +118,17 @@ internal fn insert_leaf<T: Owned, M: Measure<T>>(
   claim root.is_root()
     and identical(root.tokens(), spliced((old root).tokens(), gap, gap, more.tokens()))
 
-  root.insert(gap, :run(more))
+  root.insert(gap, :run(more), max_tree_height)
   grow_taller(edit root)
 }
 
-simd fn Branch.insert(edit self, gap: Int, take more: More<T>) {
+simd fn Branch.insert(edit self, gap: Int, take more: More<T>, limit: TreeHeight) {
   proved require @children.fit(), 0 <= gap <= @tokens().size <= max_size - more.tokens().size
   proved require M.width(@tokens()) + M.width(more.tokens()) <= max_width
+  proved require @children.tree_height() <= limit
   claim identical(@tokens(), spliced((old self).tokens(), gap, gap, more.tokens()))
   claim @has_grown_from(old self)
-  decreases @children.tree_height()
+  decreases limit
 
   spec added = more.tokens()
   parts: Parts = proof_only(@children.summaries())
@@ -149,7 +159,7 @@ simd fn Branch.insert(edit self, gap: Int, take more: More<T>) {
     :branches(branches) => {
       spec first = branches
       before = branches[slot].summary()
-      branches[slot].insert(inside, more)
+      branches[slot].insert(inside, more, limit - 1)
       proof branch_replaced(first, branches, slot, inside, inside, added)
       if branches[slot].is_overfull() {
         split_if_overfull(edit branches, slot)
@@ -199,17 +209,18 @@ internal fn insert_all<T: Owned, M: Measure<T>>(
   var more = leaves_of(tokens)
   if more.size == 1 { return insert_leaf(edit root, gap, more.remove(0)) }
   if more.is_empty() { return }
-  root.insert_leaves(gap, more)
+  root.insert_leaves(gap, more, max_tree_height)
   grow_taller(edit root)
 }
 
-fn Branch.insert_leaves(edit self, gap: Int, take more: List<Leaf<T>>) {
+fn Branch.insert_leaves(edit self, gap: Int, take more: List<Leaf<T>>, limit: TreeHeight) {
   proved require @children.fit(), 0 <= gap <= @tokens().size <= max_size - tokens_in(more).size
   proved require M.width(@tokens()) + M.width(tokens_in(more)) <= max_width
   proved require more.size > 0 and not is_underfull(more[0])
+  proved require @children.tree_height() <= limit
   claim identical(@tokens(), spliced((old self).tokens(), gap, gap, tokens_in(more)))
   claim @has_grown_from(old self)
-  decreases @children.tree_height()
+  decreases limit
 
   spec added = tokens_in(more)
   slot = @slot_at(gap)
@@ -232,7 +243,7 @@ fn Branch.insert_leaves(edit self, gap: Int, take more: List<Leaf<T>>) {
     }
     :branches(branches) => {
       spec first = branches
-      branches[slot].insert_leaves(inside, more)
+      branches[slot].insert_leaves(inside, more, limit - 1)
       proof branch_replaced(first, branches, slot, inside, inside, added)
       split_if_overfull(edit branches, slot)
     }
@@ -246,6 +257,7 @@ fn grow_taller<T: Owned, M: Measure<T>>(edit root: Branch<T, M>) {
   claim root.is_root() and identical(root.tokens(), (old root).tokens())
 
   if root.is_overfull() { root = root_over(replace(edit root.children, :leaves([]))) }
+  proof root.is_short()
 }
 
 // Removes a range from a whole tree, which gets shorter while its root has only one child.
@@ -261,7 +273,7 @@ internal fn remove<T: Owned, M: Measure<T>>(
   var removed = List<Token<T>>()
   if start == end { return removed }
   removed.reserve_exact(end - start)
-  root.remove(start, end, edit removed)
+  root.remove(start, end, edit removed, max_tree_height)
   spec left = root.tokens()
   while edit root.children is :branches(branches) and branches.size == 1 {
     invariant root.children.fit() and identical(root.tokens(), left)
@@ -270,15 +282,23 @@ internal fn remove<T: Owned, M: Measure<T>>(
     root = branches.remove(0)
   }
 
+  proof root.is_short()
   removed
 }
 
-simd fn Branch.remove(edit self, start: Int, end: Int, edit removed: List<Token<T>>) {
+simd fn Branch.remove(
+  edit self,
+  start: Int,
+  end: Int,
+  edit removed: List<Token<T>>,
+  limit: TreeHeight,
+) {
   proved require @children.fit(), 0 <= start < end <= @tokens().size
+  proved require @children.tree_height() <= limit
   claim identical(@tokens(), spliced((old self).tokens(), start, end, []))
   claim identical(removed, old removed + (old self).tokens()[start..end])
   claim @children.fit() and @children.tree_height() == (old self).children.tree_height()
-  decreases (@children.tree_height(), 1)
+  decreases limit
 
   parts: Parts = proof_only(@children.summaries())
   first = @slot_at(start)
@@ -302,7 +322,7 @@ simd fn Branch.remove(edit self, start: Int, end: Int, edit removed: List<Token<
     }
     :branches(branches) => {
       before = branches[first].summary()
-      cut_branches(edit branches, @index.starts, first, last, start, end, edit removed)
+      cut_branches(edit branches, @index.starts, first, last, start, end, edit removed, limit - 1)
       if first == last and not branches[first].is_underfull() {
         proof branches[first].summary_is_true()
         prove summaries_of(branches) == parts.with_item_at(first, branches[first].index.summary)
@@ -312,7 +332,7 @@ simd fn Branch.remove(edit self, start: Int, end: Int, edit removed: List<Token<
 
       proof empty_branches_dropped(branches, first, last)
       drop_between(edit branches, first, last)
-      merge_branches(edit branches)
+      merge_branches(edit branches, limit - 1)
     }
   }
 
@@ -376,12 +396,14 @@ inline fn cut_branches<T: Owned, M: Measure<T>>(
   start: Int,
   end: Int,
   edit removed: List<Token<T>>,
+  limit: TreeHeight,
 ) {
   spec all = tokens_under(old branches)
   proved require 0 <= first <= last < branches.size <= index.capacity,
     tokens_under(branches).size <= max_size
   proved require are_level(branches, height_of(branches)),
     branches.size == 1 or are_filled(branches)
+  proved require height_of(branches) <= limit
   proved require every slot in 0..branches.size {
     starts[slot] == tokens_under(branches[..slot]).size
   }
@@ -395,7 +417,6 @@ inline fn cut_branches<T: Owned, M: Measure<T>>(
   claim identical(removed, old removed + all[start..end])
   claim every slot in first + 1..last { branches[slot].tokens().size == 0 }
   claim branches[first].tokens().size <= (old branches)[first].tokens().size
-  decreases (height_of(branches) + 1, 0)
 
   spec was = branches
   for slot in first..last + 1 {
@@ -412,7 +433,7 @@ inline fn cut_branches<T: Owned, M: Measure<T>>(
     proof if was.size > 1 { was[slot].is_large() }
     spec done = branches[..slot]
     edit branch = branches[slot]
-    branch.remove(max(start - offset, 0), min(end - offset, branch.size()), edit removed)
+    branch.remove(max(start - offset, 0), min(end - offset, branch.size()), edit removed, limit)
     prove identical(branches[..slot + 1], done + [branches[slot]])
     proof cut_continues(all, start, end, offset, was[slot].tokens())
   }
@@ -463,18 +484,17 @@ fn merge_leaves<T: Owned>(edit leaves: List<Leaf<T>>) {
   }
 }
 
-// allow(deep-input): Each call goes one level down the tree, whose height is proved logarithmic.
-fn merge_branches<T: Owned, M: Measure<T>>(edit branches: List<Branch<T, M>>) {
+fn merge_branches<T: Owned, M: Measure<T>>(edit branches: List<Branch<T, M>>, limit: TreeHeight) {
   spec height = height_of(old branches)
   proved require branches.size > 0,
     are_level(branches, height),
     tokens_under(branches).size <= max_size
   proved require M.width(tokens_under(branches)) <= max_width
+  proved require height <= limit
   claim identical(tokens_under(branches), tokens_under(old branches))
   claim are_level(branches, height) and (branches.size == 1 or are_filled(branches))
   claim 0 < branches.size <= (old branches).size
-  claim terminates
-  decreases (height_of(branches), 1)
+  decreases 2 * limit + 1
 
   var slot = 0
   while slot < branches.size and branches.size > 1 {
@@ -488,7 +508,7 @@ fn merge_branches<T: Owned, M: Measure<T>>(edit branches: List<Branch<T, M>>) {
       slot = min(slot, branches.size - 2)
       proof pair_lies_at(was, slot)
       next = branches.remove(slot + 1)
-      branches[slot].append(next)
+      branches[slot].append(next, limit)
       proof branches_joined(was, branches, slot)
       count = branches.size
       split_if_overfull(edit branches, slot)
@@ -499,16 +519,16 @@ fn merge_branches<T: Owned, M: Measure<T>>(edit branches: List<Branch<T, M>>) {
   }
 }
 
-fn Branch.append(edit self, take next: Branch<T, M>) {
+fn Branch.append(edit self, take next: Branch<T, M>, limit: TreeHeight) {
   proved require @children.fit(),
     next.children.fit(),
-    @children.tree_height() == next.children.tree_height()
+    @children.tree_height() == next.children.tree_height() <= limit
   proved require @tokens().size + next.tokens().size <= max_size
   proved require M.width(@tokens()) + M.width(next.tokens()) <= max_width
   claim identical(@tokens(), (old self).tokens() + next.tokens())
   claim @children.tree_height() == next.children.tree_height()
   claim 0 < @children.count() <= 2 * index.capacity
-  decreases (@children.tree_height(), 0)
+  decreases 2 * limit
 
   match edit @children {
     :leaves(leaves) => {
@@ -519,7 +539,7 @@ fn Branch.append(edit self, take next: Branch<T, M>) {
     :branches(branches) => {
       :branches(more) = take next.children else never
       branches.append(more)
-      merge_branches(edit branches)
+      merge_branches(edit branches, limit - 1)
     }
   }
 
@@ -716,7 +736,9 @@ spec fn Children.can_top(self) -> Bool {
   @count() > if self is :leaves(_) { 0 } else { 1 }
 }
 
-pub spec fn Branch.is_root(self) -> Bool { @children.fit() and @children.can_top() }
+pub spec fn Branch.is_root(self) -> Bool {
+  @children.fit() and @children.can_top() and @children.tree_height() <= max_tree_height
+}
 
 spec fn Branch.has_grown_from(self, was: Branch<T, M>) -> Bool {
   @children.tree_height() == was.children.tree_height()

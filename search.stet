@@ -9,7 +9,7 @@ import ./heights
 import ./index { Index, far }
 import ./leaf { Leaf, kinds_of, tokens_in }
 import ./measure { Measure }
-import ./node { Branch }
+import ./node { Branch, TreeHeight, max_tree_height }
 import ./summary {
   first_of_part, is_first_at, is_last_at, is_lowest, last_of_part, level, level_of_part, lies_at,
   lowest_of_part, never_below, stays_above,
@@ -138,17 +138,20 @@ internal simd fn first_at<T: Owned, M: Measure<T>>(
   branch: Branch<T, M>,
   start: Int,
   height: Int,
+  limit: TreeHeight = max_tree_height,
 ) -> Int? {
   proved require branch.children.fit(), 0 <= start <= branch.tokens().size
   proved require branch.bottom() + height < level(branch.kinds(), start)
+  proved require branch.children.tree_height() <= limit
   claim is_first_at(branch.kinds(), start, branch.tokens().size, branch.bottom() + height, result)
-  decreases (branch.children.tree_height(), 1)
+  decreases limit
 
   slot = branch.slot_at(start)
   proof branch.summary_is_true()
   proof branch.floors_hold(slot, slot + 1, branch.index.floors[slot])
   if branch.index.floors[slot] <= height
-      and first_in_child(branch, slot, start - branch.index.starts[slot], height) is some(gap) {
+      and first_in_child(branch, slot, start - branch.index.starts[slot], height, limit)
+        is some(gap) {
     return gap
   }
 
@@ -158,7 +161,7 @@ internal simd fn first_at<T: Owned, M: Measure<T>>(
   prove never_below(branch.kinds(), start, branch.start(end), branch.bottom() + height + 1)
   later = try reaching
   proof branch.floor_is_reached(later)
-  first_in_child(branch, later, 0, height)
+  first_in_child(branch, later, 0, height, limit)
 }
 
 inline fn first_in_child<T: Owned, M: Measure<T>>(
@@ -166,20 +169,21 @@ inline fn first_in_child<T: Owned, M: Measure<T>>(
   slot: Int,
   start: Int,
   height: Int,
+  limit: TreeHeight,
 ) -> Int? {
   spec from = branch.start(slot) + start
   proved require branch.children.fit(), 0 <= slot < branch.children.count()
   proved require 0 <= start, from <= branch.start(slot + 1)
   proved require branch.index.floors[slot] <= height < level(branch.kinds(), from) - branch.bottom()
+  proved require branch.children.tree_height() <= limit
   claim is_first_at(branch.kinds(), from, branch.start(slot + 1), branch.bottom() + height, result)
-  decreases (branch.children.tree_height(), 0)
 
   spec kinds = kinds_of(branch.children.tokens_at(slot))
   proof child_has_level(branch, slot, start)
   above_floor = height - branch.index.floors[slot]
   found = match branch.children {
     :leaves(leaves) => first_in_leaf(leaves[slot], u8(start), u8(above_floor))
-    :branches(branches) => first_at(branches[slot], start, above_floor)
+    :branches(branches) => first_at(branches[slot], start, above_floor, limit - 1)
   }
 
   proof first_of_part(
@@ -208,17 +212,20 @@ internal simd fn last_at<T: Owned, M: Measure<T>>(
   branch: Branch<T, M>,
   end: Int,
   height: Int,
+  limit: TreeHeight = max_tree_height,
 ) -> Int? {
   proved require branch.children.fit(), 0 <= end <= branch.tokens().size
   proved require branch.bottom() + height < level(branch.kinds(), end)
+  proved require branch.children.tree_height() <= limit
   claim is_last_at(branch.kinds(), 0, end, branch.bottom() + height, result)
-  decreases (branch.children.tree_height(), 1)
+  decreases limit
 
   if end == 0 { return none }
   slot = branch.slot_at(end - 1)
   proof branch.summary_is_true()
   proof branch.floors_hold(slot, slot + 1, branch.index.floors[slot])
-  if branch.index.floors[slot] <= height and last_in_child(branch, slot, end, height) is some(gap) {
+  if branch.index.floors[slot] <= height
+      and last_in_child(branch, slot, end, height, limit) is some(gap) {
     return gap
   }
 
@@ -228,7 +235,7 @@ internal simd fn last_at<T: Owned, M: Measure<T>>(
   earlier = try reaching
   proof branch.floor_is_reached(earlier)
   proof branch.children_are_in_order(slot, earlier)
-  last_in_child(branch, earlier, branch.index.starts[earlier + 1], height)
+  last_in_child(branch, earlier, branch.index.starts[earlier + 1], height, limit)
 }
 
 inline fn last_in_child<T: Owned, M: Measure<T>>(
@@ -236,12 +243,13 @@ inline fn last_in_child<T: Owned, M: Measure<T>>(
   slot: Int,
   end: Int,
   height: Int,
+  limit: TreeHeight,
 ) -> Int? {
   proved require branch.children.fit(), 0 <= slot < branch.children.count()
   proved require branch.start(slot) <= end <= branch.start(slot + 1)
   proved require branch.index.floors[slot] <= height < level(branch.kinds(), end) - branch.bottom()
+  proved require branch.children.tree_height() <= limit
   claim is_last_at(branch.kinds(), branch.start(slot), end, branch.bottom() + height, result)
-  decreases (branch.children.tree_height(), 0)
 
   spec kinds = kinds_of(branch.children.tokens_at(slot))
   offset = branch.index.starts[slot]
@@ -249,7 +257,7 @@ inline fn last_in_child<T: Owned, M: Measure<T>>(
   above_floor = height - branch.index.floors[slot]
   found = match branch.children {
     :leaves(leaves) => last_in_leaf(leaves[slot], u8(end - offset), u8(above_floor))
-    :branches(branches) => last_at(branches[slot], end - offset, above_floor)
+    :branches(branches) => last_at(branches[slot], end - offset, above_floor, limit - 1)
   }
 
   proof last_of_part(
@@ -279,14 +287,16 @@ internal simd fn lowest<T: Owned, M: Measure<T>>(
   branch: Branch<T, M>,
   start: Int,
   end: Int,
+  limit: TreeHeight = max_tree_height,
 ) -> Int {
   proved require branch.children.fit(), 0 <= start <= end <= branch.tokens().size
+  proved require branch.children.tree_height() <= limit
   claim is_lowest(branch.kinds(), start, end, branch.bottom() + result)
-  decreases (branch.children.tree_height(), 1)
+  decreases limit
 
   first = branch.slot_at(start)
   last = branch.slot_at(end)
-  if first == last { return lowest_in_child(branch, first, start, end) }
+  if first == last { return lowest_in_child(branch, first, start, end, limit) }
 
   proof branch.summary_is_true()
   proof branch.children_are_in_order(first, last)
@@ -297,11 +307,11 @@ internal simd fn lowest<T: Owned, M: Measure<T>>(
   // A child at either end only has to be entered if it goes lower than those that are covered.
   var least = least_floor(branch, first + Int(start > 0), last - Int(end < branch.size()))
   if branch.index.floors[first] < least {
-    least = min(least, lowest_in_child(branch, first, start, branch.index.starts[first + 1]))
+    least = min(least, lowest_in_child(branch, first, start, branch.index.starts[first + 1], limit))
   }
 
   if branch.index.floors[last] < least {
-    least = min(least, lowest_in_child(branch, last, branch.index.starts[last], end))
+    least = min(least, lowest_in_child(branch, last, branch.index.starts[last], end, limit))
   }
 
   least
@@ -312,18 +322,19 @@ inline fn lowest_in_child<T: Owned, M: Measure<T>>(
   slot: Int,
   start: Int,
   end: Int,
+  limit: TreeHeight,
 ) -> Int {
   proved require branch.children.fit(), 0 <= slot < branch.children.count()
   proved require branch.start(slot) <= start <= end <= branch.start(slot + 1)
+  proved require branch.children.tree_height() <= limit
   claim is_lowest(branch.kinds(), start, end, branch.bottom() + result)
-  decreases (branch.children.tree_height(), 0)
 
   spec kinds = kinds_of(branch.children.tokens_at(slot))
   offset = branch.index.starts[slot]
   proof child_has_level(branch, slot, start - offset)
   least = match branch.children {
     :leaves(leaves) => Int(leaves[slot].heights.lowest(u8(start - offset), u8(end - offset)))
-    :branches(branches) => lowest(branches[slot], start - offset, end - offset)
+    :branches(branches) => lowest(branches[slot], start - offset, end - offset, limit - 1)
   }
 
   spec floor = branch.children.summaries()[slot].lowest + least

@@ -378,6 +378,7 @@ proof fn widths_are_even(count: Int, pieces: Int) {
 // The fewest tokens that a branch can have, if it isn't underfull.
 spec fn least_size(height: Int) -> Int {
   claim result == 64 * 8.power(max(height, 0)) and result >= 64
+  claim if height >= max_tree_height { result >= max_size }
 
   if height <= 0 { 64 } else { 8 * least_size(height - 1) }
 }
@@ -392,11 +393,13 @@ proof fn Branch.is_large(self) {
 
 // Each level of a tree multiplies its tokens by at least eight.
 pub proof fn Branch.is_short(self) {
-  require @is_root()
+  require @children.fit(), @children.can_top()
 
   spec height = @children.tree_height()
   claim height == 1 or 16 * 8.power(height) <= @tokens().size
+  claim height <= max_tree_height
 
+  @summary_is_true()
   if @children is :branches(branches) { @children.are_large(2) }
 }
 
