@@ -156,6 +156,14 @@ fn value() -> Value { Value {} }'
 nested='type Value = word(Text) | quoted(nesting.MeasuredSequence<Value>)
 fn value() -> Value { :word("x") }'
 
+strict='must not panic
+must terminate
+must be proved'
+
 check shared "plain measured" "" "$shared"
 check nested "plain measured" "" "$nested"
 check ending "plain measured" "must terminate" "$numbers"
+check safe_plain plain "must not panic" "$numbers"
+check safe_measured measured "must not panic" "$numbers"
+check strict_shared "plain measured" "$strict" "$shared"
+check strict_nested "plain measured" "$strict" "$nested"
