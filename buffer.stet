@@ -107,7 +107,7 @@ internal inline fn Buffer.unmatched_count(self) -> Size {
   claim result == level(@kinds(), @size) - 2 * least_level(@kinds(), 0, @size)
 
   proof if @window.is_open() { @cursor_is_marked() } else { @root.summary_is_true() }
-  if @window.is_open() { @mark.unmatched } else { @root.summary().loose_brackets() }
+  if @window.is_closed() { @root.summary().loose_brackets() } else { @mark.unmatched }
 }
 
 internal inline fn Buffer.type_in(edit self, gap: Size, kind: Kind, take value: T) {
@@ -335,7 +335,7 @@ fn Buffer.settle(edit self) {
   claim @is_sound() and not @window.is_open() and identical(@tokens, old @tokens)
 
   if not @typed.is_empty() {
-    start = @typed_start()
+    start = @first_typed()
     run = Leaf.of(@typed.take(), @window.levels_from(start))
     prove identical(run.tokens(), @tokens[start..@window.cursor])
     proof measure.splice_has_width<T, M>(@tokens, start, @window.cursor, [])
@@ -400,10 +400,10 @@ inline fn Buffer.mark_cursor(edit self, lowest_before: Int, lowest: Int) {
   prove @mark.describes(@front(), @back(), @ahead)
 }
 
-inline fn Buffer.typed_start(self) -> Int { @window.cursor - @typed.size }
+inline fn Buffer.first_typed(self) -> Int { @window.cursor - @typed.size }
 
 // How much typing has raised the gaps after the cursor.
-inline fn Buffer.typed_net(self) -> Int { @window.height - @window.base }
+inline fn Buffer.typed_rise(self) -> Int { @window.height - @window.base }
 
 // Where the tree has a token that wasn't typed, or the gap before that token.
 inline fn Buffer.in_tree(self, at: Size) -> Int {
@@ -424,7 +424,7 @@ internal fn Buffer.value(self, at: Size) -> read T {
   proved require @is_consistent(), at < @size
   claim identical(result, @tokens[at].value)
 
-  if @typed_start() <= at < @window.cursor { return @typed[at - @typed_start()] }
+  if @first_typed() <= at < @window.cursor { return @typed[at - @first_typed()] }
   place = search.locate(@root, @in_tree(at))
   place.leaf().values[place.at]
 }
@@ -485,9 +485,9 @@ fn Buffer.next_run(
   claim @has_run(at, kinds, result.values, result.offset)
   claim @continues_in(result.rest.leaves, result.rest.first, at + result.values.size)
 
-  offset = at - @typed_start()
+  offset = at - @first_typed()
   if 0 <= offset < @typed.size {
-    @window.write_kinds(@typed_start(), edit kinds[..@typed.size])
+    @window.write_kinds(@first_typed(), edit kinds[..@typed.size])
     return Run { values: @typed[offset..], offset, rest }
   }
 
@@ -528,7 +528,7 @@ internal inline fn Buffer.height(self, gap: Size) -> Height {
 
   proof @tree_has_levels()
   if @window.start <= gap <= @window.end { return @window.height_at(gap) }
-  search.locate(@root, @in_tree(gap)).height() + if gap < @window.start { 0 } else { @typed_net() }
+  search.locate(@root, @in_tree(gap)).height() + if gap < @window.start { 0 } else { @typed_rise() }
 }
 
 // Finds the first gap after `start` that's at a height, which is below `start`'s own.
@@ -540,7 +540,7 @@ internal fn Buffer.first_at(self, start: Size, height: Height) -> Size? {
   proof @tree_has_levels()
   if start < @window.start {
     found = search.first_at(@root, start, height)
-    if not @window.is_open() or (found is some(gap) and gap <= @window.start) { return try found }
+    if @window.is_closed() or (found is some(gap) and gap <= @window.start) { return try found }
   }
 
   prove never_below(@kinds(), start, max(start, @window.start), target + 1)
@@ -549,7 +549,7 @@ internal fn Buffer.first_at(self, start: Size, height: Height) -> Size? {
   }
 
   beyond = max(start, @window.end) - @typed.size
-  found = search.first_at(@root, beyond, height - @typed_net())
+  found = search.first_at(@root, beyond, height - @typed_rise())
   proof @floor_beyond(beyond, (found else @root.tokens().size + 1) - 1, target - @typed_net() + 1)
   @typed.size + try found
 }
@@ -562,7 +562,7 @@ internal fn Buffer.last_at(self, end: Size, height: Height) -> Size? {
 
   proof @tree_has_levels()
   if end > @window.end {
-    found = search.last_at(@root, end - @typed.size, height - @typed_net())
+    found = search.last_at(@root, end - @typed.size, height - @typed_rise())
     if found is some(gap) and gap + @typed.size >= @window.end { return gap + @typed.size }
   }
 
@@ -593,7 +593,7 @@ internal fn Buffer.lowest(self, start: Size, end: Size) -> Int {
     from = max(start, @window.end) - @typed.size
     beyond = search.lowest(@root, from, end - @typed.size)
     proof @floor_beyond(from, end - @typed.size, @bottom() + beyond)
-    least = min(least, beyond + @typed_net())
+    least = min(least, beyond + @typed_rise())
   }
 
   least
@@ -617,7 +617,7 @@ internal fn Buffer.extent_before(self, gap: Size) -> Extent {
   claim result.measures(@extents()[..gap])
 
   if gap == @window.cursor { return @before_cursor }
-  if @typed_start() <= gap < @window.cursor { return @extent_into_typed(gap) }
+  if @first_typed() <= gap < @window.cursor { return @extent_into_typed(gap) }
 
   spec settled = M.extents(@root.tokens())
   proof @tree_has_extents()
@@ -645,7 +645,7 @@ fn Buffer.extent_into_typed(self, gap: Size) -> Extent {
     @before_typed.measures(@extents()[..@typed_start()])
   claim result.measures(@extents()[..gap])
 
-  values = @typed[..gap - @typed_start()]
+  values = @typed[..gap - @first_typed()]
   proof @tree_has_extents()
   proof extent.continued(@extents(), @typed_start(), gap)
   prove M.extents_of(values) == @extents()[@typed_start()..gap]
@@ -658,7 +658,7 @@ internal fn Buffer.token_at(self, target: Target) -> Size? {
   proved require if target is :position(_, column) { column <= max_width }
   claim is_token_at(@extents(), target, result)
 
-  start = @typed_start()
+  start = @first_typed()
   spec settled = M.extents(@root.tokens())
   proof @tree_has_extents()
   if @typed.is_empty() or @before_typed.passes(target) {
@@ -745,6 +745,11 @@ pub spec fn Buffer.is_measured(self) -> Bool {
       true
     }
 }
+
+// These two are `first_typed` and `typed_rise`, for claims.
+spec fn Buffer.typed_start(self) -> Int { @window.cursor - @typed.size }
+
+spec fn Buffer.typed_net(self) -> Int { @window.height - @window.base }
 
 pub spec fn Buffer.cursor_level(self) -> Int { level(@kinds(), @window.cursor) }
 

@@ -58,7 +58,10 @@ internal inline fn Extent.passes(self, target: Target) -> Bool {
 
 // The same target, counted from the end of some text that doesn't pass it.
 internal inline fn Target.after(self, text: Extent) -> Target {
-  proved require not text.passes(self)
+  proved require match self {
+    :offset(offset) => text.width <= offset
+    :position(line, column) => text.breaks < line or (text.breaks == line and text.tail <= column)
+  }
 
   match self {
     :offset(offset) => :offset(offset - text.width)
@@ -70,8 +73,8 @@ internal inline fn Target.after(self, text: Extent) -> Target {
 // The same target, once some text is put before it. This undoes `after`.
 internal inline fn Target.behind(self, text: Extent) -> Target {
   proved require match self {
-    :offset(offset) => offset + text.width <= Int.max_value()
-    :position(line, column) => line + text.breaks <= Int.max_value() and column <= max_width
+    :offset(offset) => offset + text.width < 1 << 63
+    :position(line, column) => line + text.breaks < 1 << 63 and column <= max_width
   }
 
   match self {

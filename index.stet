@@ -3,7 +3,7 @@
 
 part lemmas/index
 
-import ./summary { Summary, max_size }
+import ./summary { Summarized, Summary, max_size }
 
 pub const capacity = 32
 
@@ -28,12 +28,13 @@ pub type Index {
   pub readonly summary: Summary,
 }
 
-internal inline fn Index.of(count: Int, summary_at: fn(Int) -> Summary, parts: Parts) -> Index {
-  require 0 < count <= capacity
-  proved require parts.size == count, are_possible(parts), parts.sum(part => part.size) <= max_size
-  proved require every slot in 0..count { summary_at(slot) == parts[slot] }
+internal inline fn Index.of(children: [any Summarized], parts: Parts) -> Index {
+  require 0 < children.size <= capacity
+  proved require are_possible(parts), parts.sum(part => part.size) <= max_size
+  proved require parts == children.map(child => child.true_summary())
   claim result.describes(parts)
 
+  count = children.size
   var starts = [0; capacity], floors = [0; capacity], summary = Summary {}
   for slot in 0..count {
     invariant summary.is_possible() and summary.size == parts[..slot].sum(part => part.size)
@@ -45,7 +46,7 @@ internal inline fn Index.of(count: Int, summary_at: fn(Int) -> Summary, parts: P
       any done in 0..slot { floors[done] == summary.lowest }
     }
 
-    child = summary_at(slot)
+    child = children[slot].summary()
     starts[slot] = summary.size
     floors[slot] = summary.net + child.lowest
     summary = summary.then(child)

@@ -1,7 +1,7 @@
 // A flat run of tokens, at the bottom of the tree.
 
 import ./heights { Heights, Levels, are_small, capacity, gaps }
-import ./summary { Kind, Summary }
+import ./summary { Kind, Summarized, Summary }
 
 pub data Token<T: Owned> { kind: Kind, value: T }
 
@@ -81,10 +81,9 @@ pub fn leaves_of<T: Owned>(take tokens: List<Token<T>>) -> List<Leaf<T>> {
 
 pub fn Leaf.size(self) -> u8 { u8(@values.size) }
 
-pub fn Leaf.summary(self) -> Summary {
-  claim result == @totals()
-
-  @heights.summary(@size())
+pub Leaf<T> is Summarized {
+  spec fn true_summary(self) -> Summary { @totals() }
+  fn summary(self) -> Summary { @heights.summary(@size()) }
 }
 
 // Starts to bring the values into the cache. There are eight Ints to a cache line.
@@ -117,7 +116,7 @@ pub fn Leaf.insert(edit self, at: u8, take more: Leaf<T>) -> Leaf<T>? {
 }
 
 fn Leaf.insert_fitting(edit self, at: u8, take more: Leaf<T>) {
-  proved require at <= @size(), @values.size + more.values.size <= capacity
+  proved require at <= @values.size, @values.size + more.values.size <= capacity
   claim identical(@tokens(), spliced((old self).tokens(), at, at, more.tokens()))
 
   @heights.insert(@size(), at, more.heights, more.size())
@@ -127,7 +126,7 @@ fn Leaf.insert_fitting(edit self, at: u8, take more: Leaf<T>) {
 
 // The same as `insert`, but it seldom has to make a leaf for the token.
 internal fn Leaf.insert_one(edit self, at: u8, take token: Token<T>) -> Leaf<T>? {
-  proved require at <= @size()
+  proved require at <= @values.size
   claim @has_inserted(old self, at, [token], result)
 
   one = Heights.of_one(token.kind)

@@ -5,6 +5,8 @@
 
 // In every module here, a function that has a `proved require` is private or `internal`. If it were
 // `pub`, each user's release would have to prove it for their type, with the claims behind it.
+// Those lines and the types' claims call only spec functions. A user's `must not panic` accepts no
+// proof that supposes a call of code to return, even one as simple as `size()`.
 // A public call that has a guard isn't `inline`, which would put it under a user's own `must` line.
 // proved.stet claims when a call reaches `too_large` or `too_wide`.
 pub module
@@ -355,7 +357,7 @@ pub fn Sequence.partner(self, at: Int) -> Size? {
 }
 
 fn Sequence.find_partner(self, at: Size) -> Size? {
-  proved require at < @size()
+  proved require at < @buffer.size
 
   match @buffer.kind(at) {
     :opener => @closer_after(at + 1, @buffer.height(at))
@@ -400,7 +402,7 @@ pub fn Sequence.enclosing(self, gap: Int) -> Pair? {
 }
 
 fn Sequence.pair_around(self, gap: Size, height: Height) -> Pair? {
-  proved require gap <= @size(), @level_of(height) == level(@kinds(), gap)
+  proved require gap <= @buffer.size, @level_of(height) == level(@kinds(), gap)
 
   // If the innermost open bracket is never closed, then neither are those around it.
   Pair { opener: try @opener_before(gap, height - 1), closer: try @closer_after(gap, height - 1) }
@@ -763,7 +765,7 @@ fn Sequence.break_of(self, line: Int) -> Size? {
 // Returns the nearest gap up to `end` that's at a height, or that's lowest if none goes so low.
 fn Sequence.reach_back(self, end: Size, height: Height) -> Size {
   spec target = max(@level_of(height), least_level(@kinds(), 0, end))
-  proved require end <= @size(), @level_of(height) <= level(@kinds(), end)
+  proved require end <= @buffer.size, @level_of(height) <= level(@kinds(), end)
   claim is_last_at(@kinds(), 0, end, target, result)
 
   if @buffer.height(end) == height { return end }
@@ -776,7 +778,7 @@ fn Sequence.reach_back(self, end: Size, height: Height) -> Size {
 // The mirror image of `reach_back`.
 fn Sequence.reach_forward(self, start: Size, height: Height) -> Size {
   spec target = max(@level_of(height), least_level(@kinds(), start, @size()))
-  proved require start <= @size(), @level_of(height) <= level(@kinds(), start)
+  proved require start <= @buffer.size, @level_of(height) <= level(@kinds(), start)
   claim is_first_at(@kinds(), start, @size(), target, result)
 
   if @buffer.height(start) == height { return start }
@@ -788,14 +790,14 @@ fn Sequence.reach_forward(self, start: Size, height: Height) -> Size {
 
 // Finds the last opener before a gap that rises from a height, which is below the gap's own.
 fn Sequence.opener_before(self, gap: Size, height: Height) -> Size? {
-  proved require gap <= @size(), @level_of(height) < level(@kinds(), gap)
+  proved require gap <= @buffer.size, @level_of(height) < level(@kinds(), gap)
 
   @buffer.last_at(gap, height)
 }
 
 // Finds the first closer after a gap that falls to a height, which is below the gap's own.
 fn Sequence.closer_after(self, gap: Size, height: Height) -> Size? {
-  proved require gap <= @size(), @level_of(height) < level(@kinds(), gap)
+  proved require gap <= @buffer.size, @level_of(height) < level(@kinds(), gap)
 
   (try @buffer.first_at(gap, height)) - 1
 }

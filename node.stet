@@ -12,7 +12,7 @@ import ./heights
 import ./index { Index, Parts }
 import ./leaf { Leaf, Token, kinds_of, leaves_of, spliced, tokens_in }
 import ./measure { Measure, WithExtents }
-import ./summary { Kind, Summary, level, lies_at, max_size, never_below }
+import ./summary { Kind, Summarized, Summary, level, lies_at, max_size, never_below }
 
 // `extents` has one for each child in a measured tree, and is otherwise empty.
 pub type Branch<T: Owned, M: Measure<T>> {
@@ -60,7 +60,7 @@ fn root_over<T: Owned, M: Measure<T>>(take children: Children<T, M>) -> Branch<T
   proved require M.width(children.tokens()) <= max_width
   claim result.is_root() and identical(result.tokens(), children.tokens())
 
-  while children.count() > index.capacity {
+  while children.length() > index.capacity {
     decreases children.count()
 
     children = :branches(split(children))
@@ -79,7 +79,10 @@ fn Branch.of(take children: Children<T, M>) -> Branch<T, M> {
   Branch { index: children.index(), extents: children.extents(), children }
 }
 
-pub fn Branch.summary(self) -> Summary { @index.summary }
+pub Branch<T, M> is Summarized {
+  spec fn true_summary(self) -> Summary { @index.summary }
+  fn summary(self) -> Summary { @index.summary }
+}
 
 pub fn Branch.size(self) -> Size { @index.summary.size }
 
@@ -216,7 +219,7 @@ internal fn insert_all<T: Owned, M: Measure<T>>(
 fn Branch.insert_leaves(edit self, gap: Int, take more: List<Leaf<T>>, limit: TreeHeight) {
   proved require @children.fit(), 0 <= gap <= @tokens().size <= max_size - tokens_in(more).size
   proved require M.width(@tokens()) + M.width(tokens_in(more)) <= max_width
-  proved require more.size > 0 and not is_underfull(more[0])
+  proved require more.size > 0 and is_filled(more[0])
   proved require @children.tree_height() <= limit
   claim identical(@tokens(), spliced((old self).tokens(), gap, gap, tokens_in(more)))
   claim @has_grown_from(old self)
@@ -458,13 +461,13 @@ inline fn drop_between<Node: Owned>(edit nodes: List<Node>, first: Int, last: In
 fn merge_leaves<T: Owned>(edit leaves: List<Leaf<T>>) {
   proved require leaves.size > 0
   claim identical(tokens_in(leaves), tokens_in(old leaves))
-  claim leaves.size == 1 or every leaf in leaves { not is_underfull(leaf) }
+  claim leaves.size == 1 or every leaf in leaves { is_filled(leaf) }
   claim max(1, full_leaves(old leaves)) <= leaves.size <= (old leaves).size
 
   var slot = 0
   while slot < leaves.size and leaves.size > 1 {
     invariant full_leaves(old leaves) <= full_leaves(leaves)
-    invariant every done in 0..slot { not is_underfull(leaves[done]) }
+    invariant every done in 0..slot { is_filled(leaves[done]) }
     decreases (leaves.size - slot, leaves.size)
 
     if is_underfull(leaves[slot]) {
@@ -500,7 +503,7 @@ fn merge_branches<T: Owned, M: Measure<T>>(edit branches: List<Branch<T, M>>, li
   while slot < branches.size and branches.size > 1 {
     invariant identical(tokens_under(branches), tokens_under(old branches))
     invariant are_level(branches, height)
-    invariant every done in 0..slot { not branches[done].is_underfull() }
+    invariant every done in 0..slot { branches[done].is_filled() }
     decreases (branches.size - slot, branches.size)
 
     if branches[slot].is_underfull() {
@@ -551,7 +554,7 @@ fn split_if_overfull<T: Owned, M: Measure<T>>(edit branches: List<Branch<T, M>>,
   proved require 0 <= slot < branches.size, tokens_under(branches).size <= max_size
   proved require M.width(tokens_under(branches)) <= max_width
   claim identical(tokens_under(branches), tokens_under(was))
-  claim if was[slot].is_overfull() {
+  claim if was[slot].children.count() > index.capacity {
     end = slot + was[slot].children.count().ceil_div(index.capacity)
     branches.size == was.size - 1 + end - slot
       and identical(branches, was[..slot] + branches[slot..end] + was[slot + 1..])
@@ -585,7 +588,7 @@ fn split<T: Owned, M: Measure<T>>(take children: Children<T, M>) -> List<Branch<
 
   // Cutting from the end moves each child once. The first piece is cut off too, so that it doesn't
   // keep the memory of a large paste.
-  for piece in reverse 0..children.count().ceil_div(index.capacity) {
+  for piece in reverse 0..children.length().ceil_div(index.capacity) {
     invariant identical(children.tokens() + tokens_under(pieces.reversed()), was.tokens())
 
     // Each piece that's still to be cut will be at least half full.
@@ -594,8 +597,8 @@ fn split<T: Owned, M: Measure<T>>(take children: Children<T, M>) -> List<Branch<
       and (piece == 0 or children.tree_height() == was.tree_height())
 
     proof widths_are_even(children.count(), piece + 1)
-    width = children.count() / (piece + 1)
-    pieces.push(Branch.of(children.split_off(children.count() - width)))
+    width = children.length() / (piece + 1)
+    pieces.push(Branch.of(children.split_off(children.length() - width)))
   }
 
   pieces.reverse()
@@ -613,7 +616,7 @@ fn reindex<T: Owned, M: Measure<T>>(
   claim if children.fit() { stale.describes(children.summaries()) }
   claim if children.fit() { children.have_extents(extents) }
 
-  if children.count() > index.capacity { return }
+  if children.length() > index.capacity { return }
   stale = children.index()
   extents = children.extents()
 }
@@ -631,10 +634,10 @@ inline fn remeasure<T: Owned, M: Measure<T>>(
   }
 }
 
-fn Branch.is_overfull(self) -> Bool { @children.count() > index.capacity }
+fn Branch.is_overfull(self) -> Bool { @children.length() > index.capacity }
 
 // A split leaves its pieces half full, so the next few removals don't have to merge them again.
-fn Branch.is_underfull(self) -> Bool { @children.count() < index.capacity / 4 }
+fn Branch.is_underfull(self) -> Bool { @children.length() < index.capacity / 4 }
 
 fn is_underfull<T: Owned>(leaf: Leaf<T>) -> Bool { leaf.size() <= heights.capacity / 4 }
 
@@ -645,8 +648,8 @@ fn Children.index(self) -> Index {
   parts: Parts = proof_only(@summaries())
   proof @sizes_add_up(@count())
   match self {
-    :leaves(leaves) => Index.of(leaves.size, slot => leaves[slot].summary(), parts)
-    :branches(branches) => Index.of(branches.size, slot => branches[slot].summary(), parts)
+    :leaves(leaves) => Index.of(leaves, parts)
+    :branches(branches) => Index.of(branches, parts)
   }
 }
 
@@ -654,7 +657,7 @@ fn Children.extents(self) -> List<Extent> {
   proved require @are_balanced(), M.width(@tokens()) <= max_width
   claim @have_extents(result)
 
-  if M.has_extents { List.filled_by(@count(), slot => @extent_at(slot)) } else { [] }
+  if M.has_extents { List.filled_by(@length(), slot => @extent_at(slot)) } else { [] }
 }
 
 fn Children.extent_at(self, slot: Int) -> Extent {
@@ -674,7 +677,9 @@ fn Children.extent_at(self, slot: Int) -> Extent {
   }
 }
 
-pub fn Children.count(self) -> Size {
+fn Children.length(self) -> Size {
+  claim result == @count()
+
   match self {
     :leaves(leaves) => leaves.size
     :branches(branches) => branches.size
@@ -695,12 +700,20 @@ fn Children.split_off(edit self, at: Int) -> Children<T, M> {
   }
 }
 
+// This is `length`, for claims.
+pub spec fn Children.count(self) -> Int {
+  match self {
+    :leaves(leaves) => leaves.size
+    :branches(branches) => branches.size
+  }
+}
+
 pub spec fn Children.fit(self) -> Bool { 0 < @count() <= index.capacity }
 
 // The children are equally tall, and none is overfull. Only one that's alone may be underfull.
 pub spec fn Children.are_balanced(self) -> Bool {
   match self {
-    :leaves(leaves) => leaves.size <= 1 or every leaf in leaves { not is_underfull(leaf) }
+    :leaves(leaves) => leaves.size <= 1 or every leaf in leaves { is_filled(leaf) }
     :branches(branches) =>
       are_level(branches, height_of(branches)) and (branches.size <= 1 or are_filled(branches))
   }
@@ -713,8 +726,12 @@ spec fn are_level<T: Owned, M: Measure<T>>(branches: [Branch<T, M>], height: Int
 }
 
 spec fn are_filled<T: Owned, M: Measure<T>>(branches: [Branch<T, M>]) -> Bool {
-  every branch in branches { not branch.is_underfull() }
+  every branch in branches { branch.is_filled() }
 }
+
+spec fn Branch.is_filled(self) -> Bool { @children.count() >= index.capacity / 4 }
+
+spec fn is_filled<T: Owned>(leaf: Leaf<T>) -> Bool { leaf.values.size > heights.capacity / 4 }
 
 // Counts the branches on the way from the children's parent to a leaf.
 pub spec fn Children.tree_height(self) -> Int {

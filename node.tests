@@ -9,6 +9,14 @@ fn numbered(edit rng: random.Rng, first: Int, count: Int) -> List<Token<Int>> {
   List.filled_by(count, i => Token { kind: Kind.all[rng.below(3)], value: first + i })
 }
 
+// A child whose summary was counted from its tokens.
+data Child { counted: Summary }
+
+Child is Summarized {
+  spec fn true_summary(self) -> Summary { @counted }
+  fn summary(self) -> Summary { @counted }
+}
+
 // Checks the shape and the indexes of a whole tree, and returns its tokens and its branches'
 // height.
 fn inspect(branch: Tree, is_root: Bool = true) -> (List<Token<Int>>, Int) {
@@ -35,7 +43,8 @@ fn inspect(branch: Tree, is_root: Bool = true) -> (List<Token<Int>>, Int) {
   }
 
   summaries = parts.map(part => Summary.of_kinds(part.map(token => token.kind)))
-  expect branch.index == Index.of(parts.size, slot => summaries[slot], proof_only(summaries))
+  expect branch.index
+    == Index.of(summaries.map(counted => Child { counted }), proof_only(summaries))
   (parts.flatten(), height)
 }
 

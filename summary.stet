@@ -54,6 +54,13 @@ pub inline fn kinds_between<N: Ordered>(levels: [N], edit kinds: [Kind]) {
 // first gap is at level 0.
 pub data Summary { size: Size = 0, net: Int = 0, lowest: Int = 0 }
 
+// A leaf or a branch.
+pub trait Summarized: Owned {
+  spec true_summary(self) -> Summary
+  summary(self) -> Summary uses nothing
+    claim result == @true_summary()
+}
+
 pub fn Summary.of_kinds(kinds: [Kind]) -> Summary {
   claim result.describes(kinds)
 

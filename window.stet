@@ -54,7 +54,7 @@ const nowhere = 1 << 56
 
 pub fn Window.closed() -> Window { Window {} }
 
-pub fn Window.is_open(self) -> Bool { @cursor != nowhere }
+pub fn Window.is_closed(self) -> Bool { @cursor == nowhere }
 
 pub fn Window.close(edit self) { (@start, @cursor, @end) = (nowhere, nowhere, nowhere) }
 
@@ -350,6 +350,8 @@ inline fn lowest(levels: [i16], first: Int, last: Int) -> i16 {
 
   least
 }
+
+pub spec fn Window.is_open(self) -> Bool { @cursor != nowhere }
 
 // The level that the window's heights are measured from.
 pub spec fn Window.bottom(self) -> Int { level(@kinds, @cursor) - @height }

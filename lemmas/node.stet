@@ -333,8 +333,8 @@ proof fn full_leaves_remain<T: Owned>(
   pieces: [Leaf<T>],
 ) {
   require 0 <= slot < before.size, identical(after, before[..slot] + pieces + before[slot + 1..])
-  require before.size == 1 or every leaf in before { not is_underfull(leaf) }
-  require pieces.size > 1 and not is_underfull(pieces[1])
+  require before.size == 1 or every leaf in before { is_filled(leaf) }
+  require pieces.size > 1 and is_filled(pieces[1])
   claim full_leaves(after) >= before.size
 
   prove full_leaves(before[..slot]) == slot
@@ -384,7 +384,7 @@ spec fn least_size(height: Int) -> Int {
 }
 
 proof fn Branch.is_large(self) {
-  require not @is_underfull()
+  require @is_filled()
   claim @tokens().size >= least_size(@children.tree_height())
   decreases (@children.tree_height(), 1, 0)
 
