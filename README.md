@@ -65,6 +65,7 @@ column panics, and so does a range that runs backward.
 | Call | What it does |
 |-|-|
 | `extent(at)` | Reads a token's extent. |
+| `total_width()` | Adds up all the tokens' widths, in constant time. |
 | `place(gap)` | Returns a gap's `Place { offset, line, column }`. |
 | `token_at_offset(offset)` | Finds the token whose text covers an offset, so never one of zero width. There's none at or past the end. |
 | `token_at(line, column)` | Does the same. A column past the end of its line finds the token that holds that line's break. |
@@ -93,6 +94,56 @@ say `Sequence<T, M> is YourTrait`, even if you give no extents.
 total width. Ten guards check the stack in the tree's recursions, which go no deeper than its
 levels. The others are proved here never to fail, for Int values with extents and without, and your
 release keeps them as tests at run time.
+
+### Under `must not panic`
+Your release has to prove that each call is within the limits, so test these just before it.
+
+| Before | Test that | With extents, also test that |
+|-|-|-|
+| Passing a token, a gap or a span | `0 <= at < size()`, `0 <= gap <= size()` or `span.end <= size()` | |
+| Passing an offset, a line or a column | It isn't negative, and a range doesn't run backward | |
+| `insert` | `size() + 1 <= 1 << 48` | `total_width() + width <= 1 << 48` |
+| `wrap` | `size() + 2 <= 1 << 48` | The same, with both values' widths |
+| `replace` | | The same. You may subtract `extent(at).width` |
+| `insert_all` | `size() + tokens.size <= 1 << 48` | The same, with all the widths, as `fit` does below |
+| `of` | | The widths add up to at most `1 << 48` |
+
+```stet
+must not panic
+
+import local/nesting { Extent, Measured, MeasuredSequence, Token }
+
+const limit = 1 << 48
+
+fn fit(tokens: [Token<Measured<Text>>], room: Int) -> Bool {
+  claim if result { tokens.sum(token => token.value.extent.width) <= room }
+
+  var left = room
+  for token in tokens {
+    if left < token.value.extent.width { return false }
+    left -= token.value.extent.width
+  }
+
+  left >= 0
+}
+
+fn main() {
+  var code = MeasuredSequence<Text>.new()
+  word = Measured<Text> { value: "abc", extent: Extent.unbroken(3) }
+  if code.size() + 1 <= limit and code.total_width() + word.extent.width <= limit {
+    code.insert(0, :plain, word)
+  }
+
+  copied = code.tokens(code.whole())
+  if code.size() + copied.size <= limit and fit(copied, limit - code.total_width()) {
+    code.insert_all(0, copied)
+  }
+
+  Console.print("{code.size()} {code.total_width()}")  // 2 6
+}
+```
+If one test of a limit is missing, Stet reports every call that could reach that limit. Your own
+code has to pass too, which includes a closure of `each`, and each `Span` or `Extent` that you build.
 
 ## The calls
 Token `i` lies between gap `i` and gap `i + 1`, so a cursor is a gap, and a `Span` runs from one gap

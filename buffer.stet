@@ -48,10 +48,10 @@ pub fn Buffer.empty() -> Buffer<T, M> {
   Buffer { tokens: proof_only([]), root: Branch.empty() }
 }
 
-pub fn Buffer.of(take tokens: List<Token<T>>) -> Buffer<T, M> {
+internal fn Buffer.of(take tokens: List<Token<T>>, width: Size) -> Buffer<T, M> {
+  proved require width == M.width(tokens) <= max_width
   claim result.is_sound() and identical(result.tokens, tokens)
 
-  width = widened_by_all<T, M>(0, tokens)
   Buffer { size: tokens.size, width, tokens: proof_only(tokens), root: Branch.of_tokens(tokens) }
 }
 
@@ -111,11 +111,10 @@ internal inline fn Buffer.unmatched_count(self) -> Size {
 }
 
 internal inline fn Buffer.type_in(edit self, gap: Size, kind: Kind, take value: T) {
-  proved require @is_sound(), gap <= @size
+  proved require @is_sound(), gap <= @size, @has_room(1, M.given_extent(value).width)
   claim @is_sound()
   claim identical(@tokens, spliced(old @tokens, gap, gap, [Token { kind, value }]))
 
-  @check_room(1)
   if gap != @window.cursor or @typed.size == typing_room { @move_cursor(gap) }
 
   spec was = self
@@ -130,8 +129,8 @@ internal inline fn Buffer.type_in(edit self, gap: Size, kind: Kind, take value: 
 inline fn Buffer.append_typed(edit self, kind: Kind, take value: T) {
   spec was = old self
   spec gap = was.window.cursor
-  proved require @is_consistent(), @window.is_open(), @typed.size < typing_room, @size < max_size
-  proved require @is_measured()
+  proved require @is_consistent(), @window.is_open(), @typed.size < typing_room
+  proved require @is_measured(), @has_room(1, M.given_extent(value).width)
   claim @is_measured()
   claim @is_consistent() and @window.cursor == gap + 1 and @typed.size == was.typed.size + 1
   claim identical(@tokens, spliced(was.tokens, gap, gap, [Token { kind, value }]))
@@ -145,7 +144,7 @@ inline fn Buffer.append_typed(edit self, kind: Kind, take value: T) {
   }
 
   @tokens = proof_only(spliced(@tokens, gap, gap, [Token { kind, value }]))
-  @width = widened<T, M>(@width, value)
+  @width += M.extent_of(value).width
   if M.has_extents { @before_cursor = @before_cursor.then(M.extent_of(value)) }
   @typed.push(value)
   @size += 1
@@ -250,26 +249,24 @@ fn Buffer.remove_from_tree(edit self, at: Size) -> Token<T> {
 
 // Inserts a token, without expecting more to be typed after it.
 internal fn Buffer.insert(edit self, gap: Size, kind: Kind, take value: T) {
-  proved require @is_sound(), gap <= @size
+  proved require @is_sound(), gap <= @size, @has_room(1, M.given_extent(value).width)
   claim @is_sound()
   claim identical(@tokens, spliced(old @tokens, gap, gap, [Token { kind, value }]))
 
-  @check_room(1)
   @settle()
   @size += 1
-  @width = widened<T, M>(@width, value)
+  @width += M.extent_of(value).width
   node.insert(edit @root, gap, Token { kind, value })
   @tokens = proof_only(@root.tokens())
 }
 
-internal fn Buffer.insert_all(edit self, gap: Size, take tokens: List<Token<T>>) {
-  proved require @is_sound(), gap <= @size
+internal fn Buffer.insert_all(edit self, gap: Size, take tokens: List<Token<T>>, width: Size) {
+  proved require @is_sound(), gap <= @size, width == M.width(tokens), @has_room(tokens.size, width)
   claim @is_sound() and identical(@tokens, spliced(old @tokens, gap, gap, tokens))
 
-  @check_room(tokens.size)
   @settle()
   @size += tokens.size
-  @width = widened_by_all<T, M>(@width, tokens)
+  @width += width
   node.insert_all(edit @root, gap, tokens)
   @tokens = proof_only(@root.tokens())
 }
@@ -295,39 +292,24 @@ internal fn Buffer.move_token(edit self, from: Size, to: Size) {
     and identical(@tokens, spliced(was.tokens.without(from), to, to, [was.tokens[from]]))
 
   Token { kind, value } = take @remove(from)
-  prove @size < max_size
   @type_in(to, kind, value)
 }
 
-inline fn Buffer.check_room(self, count: Size) {
+// Panics unless the sequence can take `count` more tokens, of that total width.
+pub inline fn Buffer.check_room(self, count: Size, width: Size) {
   if @size + count > max_size { too_large() }
+  if M.has_extents and @width + width > max_width { too_wide() }
+}
+
+// Some tokens' total width. It panics if no sequence could hold them.
+pub inline fn checked_width<T: Owned, M: Measure<T>>(tokens: [Token<T>]) -> Size {
+  if M.has_extents { measure.total_width<T, M>(tokens) else too_wide() } else { 0 }
 }
 
 // Memory runs out long before a sequence is this large.
-pub fn too_large() -> never { panic("a sequence can't hold more than 2^48 tokens") }
+pub inline fn too_large() -> never { panic("a sequence can't hold more than 2^48 tokens") }
 
-// A sequence's width, once it has another value.
-inline fn widened<T: Owned, M: Measure<T>>(width: Size, value: T) -> Size {
-  total = width + M.extent_of(value).width
-  if M.has_extents and total > max_width { too_wide() }
-  total
-}
-
-fn widened_by_all<T: Owned, M: Measure<T>>(width: Size, tokens: [Token<T>]) -> Size {
-  proved require width <= max_width
-  claim result == width + M.width(tokens) <= max_width
-
-  var total = width
-  for at, token in tokens {
-    invariant total == width + M.width(tokens[..at]) <= max_width
-
-    total = widened<T, M>(total, token.value)
-  }
-
-  total
-}
-
-pub fn too_wide() -> never { panic("a sequence's total width can't be more than 2^48") }
+pub inline fn too_wide() -> never { panic("a sequence's total width can't be more than 2^48") }
 
 // Moves what was typed into the tree, and leaves no cursor.
 fn Buffer.settle(edit self) {
@@ -750,6 +732,10 @@ pub spec fn Buffer.is_measured(self) -> Bool {
 spec fn Buffer.typed_start(self) -> Int { @window.cursor - @typed.size }
 
 spec fn Buffer.typed_net(self) -> Int { @window.height - @window.base }
+
+pub spec fn Buffer.has_room(self, count: Int, width: Int) -> Bool {
+  @size + count <= max_size and (not M.has_extents or @width + width <= max_width)
+}
 
 pub spec fn Buffer.cursor_level(self) -> Int { level(@kinds(), @window.cursor) }
 

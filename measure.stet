@@ -12,7 +12,8 @@ import ./leaf { Token, spliced }
 pub data Measured<V: Owned> { value: V, extent: Extent }
 
 // Users can't write a measure, since their release would have to prove our claims of its code.
-// If tasks share a value, `terminates` is only proved of it along with a limit on waiting.
+// If tasks share a value, `terminates` is only proved of it along with a limit on waiting. With
+// extents that's on `own_extent`, since the prover doesn't pass one on from a trait's member.
 pub trait Measure<T: Owned>: Plain {
   internal const has_extents: Bool
 
@@ -21,7 +22,7 @@ pub trait Measure<T: Owned>: Plain {
   internal spec given_extent(value: read T) -> Extent
   internal extent_of(value: T) -> Extent uses nothing
     claim terminates
-    claim cost.wait_time() <= 0s
+    claim Self.has_extents or cost.wait_time() <= 0s
     claim never panics
     claim result == Self.given_extent(value)
     claim Self.has_extents or result.width == 0
@@ -87,6 +88,21 @@ internal fn total<T: Owned, M: Measure<T>>(values: [T]) -> Extent {
   }
 
   Extent { width, breaks, tail }
+}
+
+// Returns none if that's more than any sequence can hold.
+pub fn total_width<T: Owned, M: Measure<T>>(tokens: [Token<T>]) -> Size? {
+  claim if M.width(tokens) <= max_width { result == M.width(tokens) } else { result is none }
+
+  var width: Size = 0
+  for at, token in tokens {
+    invariant width == M.width(tokens[..at]) <= max_width
+
+    width += M.extent_of(token.value).width
+    if width > max_width { return none }
+  }
+
+  width
 }
 
 // Finds the value whose text has a target, and also returns the target as counted from that value.

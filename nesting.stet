@@ -7,15 +7,19 @@
 // `pub`, each user's release would have to prove it for their type, with the claims behind it.
 // Those lines and the types' claims call only spec functions. A user's `must not panic` accepts no
 // proof that supposes a call of code to return, even one as simple as `size()`.
+//
 // A public call that has a guard isn't `inline`, which would put it under a user's own `must` line.
-// proved.stet claims when a call reaches `too_large` or `too_wide`.
+// A call that adds tokens is `inline`, and just tests the limits and calls its `_fitting` half. So
+// a user's own test can rule its panic out. That only works while it has no claim and edits no
+// field, so its claims are in proved.stet. A `require` would stop users who don't test the limits,
+// if they say `must only panic explicitly`.
 pub module
 
 import ./rules {
   are_partners, has_partner_in, is_balanced_item, is_item, is_pair, is_paired_closer,
   is_paired_opener, is_unmatched, keeps_pairs, move_keeps_pairs, separates_no_pair, stack,
 }
-import ./buffer { Buffer, hand_over, too_large, too_wide }
+import ./buffer { Buffer, checked_width, hand_over, too_large, too_wide }
 import ./extent { Target, max_width }
 import ./layout {
   column_at, covers, covers_offset, is_on_lines, is_past, last_line_of, line_at, offset_at,
@@ -94,12 +98,18 @@ pub fn Sequence.new() -> Sequence<T, M> {
 }
 
 // Takes linear time.
-pub fn Sequence.of(take tokens: List<Token<T>>) -> Sequence<T, M> {
+pub inline fn Sequence.of(take tokens: List<Token<T>>) -> Sequence<T, M> {
+  width = checked_width<T, M>(tokens)
+  Sequence<T, M>.of_fitting(tokens, width)
+}
+
+fn Sequence.of_fitting(take tokens: List<Token<T>>, width: Size) -> Sequence<T, M> {
+  proved require width == M.width(tokens) <= max_width
   claim terminates
-  claim never panics except [too_wide]
+  claim never panics
   claim identical(result.contents(), old tokens)
 
-  Sequence { buffer: Buffer.of(tokens) }
+  Sequence { buffer: Buffer.of(tokens, width) }
 }
 
 pub inline fn Sequence.size(self) -> Size {
@@ -185,10 +195,17 @@ pub fn Sequence.tokens<T: Owned + Copy, M: Measure<T>>(self, span: Span) -> List
   tokens
 }
 
-pub fn Sequence.insert(edit self, gap: Int, kind: Kind, take value: T) {
+pub inline fn Sequence.insert(edit self, gap: Int, kind: Kind, take value: T) {
   require 0 <= gap <= @size()
+
+  @buffer.check_room(1, M.extent_of(value).width)
+  @insert_fitting(gap, kind, value)
+}
+
+fn Sequence.insert_fitting(edit self, gap: Size, kind: Kind, take value: T) {
+  proved require gap <= @buffer.size, @buffer.has_room(1, M.given_extent(value).width)
   claim terminates
-  claim never panics except [too_large, too_wide, "deep recursion"]
+  claim never panics except ["deep recursion"]
   claim identical(
     @contents(),
     spliced((old self).contents(), gap, gap, [Token { kind, value: old value }]),
@@ -197,13 +214,21 @@ pub fn Sequence.insert(edit self, gap: Int, kind: Kind, take value: T) {
   @buffer.type_in(gap, kind, value)
 }
 
-pub fn Sequence.insert_all(edit self, gap: Int, take tokens: List<Token<T>>) {
+pub inline fn Sequence.insert_all(edit self, gap: Int, take tokens: List<Token<T>>) {
   require 0 <= gap <= @size()
+
+  width = checked_width<T, M>(tokens)
+  @buffer.check_room(tokens.size, width)
+  @insert_all_fitting(gap, tokens, width)
+}
+
+fn Sequence.insert_all_fitting(edit self, gap: Size, take tokens: List<Token<T>>, width: Size) {
+  proved require gap <= @buffer.size, width == M.width(tokens), @buffer.has_room(tokens.size, width)
   claim terminates
-  claim never panics except [too_large, too_wide, "deep recursion"]
+  claim never panics except ["deep recursion"]
   claim identical(@contents(), spliced((old self).contents(), gap, gap, old tokens))
 
-  @buffer.insert_all(gap, tokens)
+  @buffer.insert_all(gap, tokens, width)
 }
 
 pub fn Sequence.remove(edit self, at: Int) -> ignorable Token<T> {
@@ -227,10 +252,25 @@ pub fn Sequence.remove_all(edit self, span: Span) -> ignorable List<Token<T>> {
 }
 
 // Puts a new token in an old one's place, and returns the old one.
-pub fn Sequence.replace(edit self, at: Int, kind: Kind, take value: T) -> ignorable Token<T> {
+pub inline fn Sequence.replace(
+  edit self,
+  at: Int,
+  kind: Kind,
+  take value: T,
+) -> ignorable Token<T> {
   require 0 <= at < @size()
+
+  // The old token only has to be looked up if the new one wouldn't fit beside it.
+  excess = @buffer.width + M.extent_of(value).width - max_width
+  if M.has_extents and excess > 0 and excess > M.extent_of(@value(at)).width { too_wide() }
+  @replace_fitting(at, kind, value)
+}
+
+fn Sequence.replace_fitting(edit self, at: Size, kind: Kind, take value: T) -> Token<T> {
+  proved require at < @buffer.size
+  proved require @buffer.has_room(0, M.given_extent(value).width - @extents()[at].width)
   claim terminates
-  claim never panics except [too_wide, "deep recursion"]
+  claim never panics except ["deep recursion"]
   claim identical(
     @contents(),
     (old self).contents().with_item_at(at, Token { kind, value: old value }),
@@ -242,7 +282,6 @@ pub fn Sequence.replace(edit self, at: Int, kind: Kind, take value: T) -> ignora
 
   // This leaves the cursor after the token, so replacing it again takes constant time.
   replaced = @buffer.remove(at)
-  prove @buffer.size < max_size
   @buffer.type_in(at, kind, value)
   replaced
 }
@@ -250,31 +289,28 @@ pub fn Sequence.replace(edit self, at: Int, kind: Kind, take value: T) -> ignora
 // Puts a new pair around a balanced span, and returns it. Every other bracket keeps its partner, or
 // stays unmatched. Around any other span the new brackets would take partners from the old, so that
 // fails and changes nothing.
-pub fn Sequence.wrap(edit self, span: Span, take opener: T, take closer: T) -> ignorable Pair
+pub inline fn Sequence.wrap(edit self, span: Span, take opener: T, take closer: T) -> ignorable Pair
     fails Unbalanced {
   require span.end <= @size()
+
+  if not @is_balanced(span) { fail Unbalanced { span } }
+  @buffer.check_room(2, M.extent_of(opener).width + M.extent_of(closer).width)
+  @wrap_fitting(span, opener, closer)
+}
+
+fn Sequence.wrap_fitting(edit self, span: Span, take opener: T, take closer: T) -> Pair {
+  proved require span.end <= @buffer.size, rules.is_balanced(@kinds(), span.start, span.end)
+  proved require @buffer.has_room(2, M.given_extent(opener).width + M.given_extent(closer).width)
   claim terminates
-  claim never panics except [too_large, too_wide, "deep recursion"]
+  claim never panics except ["deep recursion"]
   spec before = (old self).contents()
   spec wrapped = [Token { kind: :opener, value: old opener }]
     + before[span.start..span.end]
     + [Token { kind: :closer, value: old closer }]
-  claim fails == not rules.is_balanced((old self).kinds(), span.start, span.end)
-  claim if fails { identical(self, old self) }
-  claim if fails Unbalanced { span: refused } { refused == span }
-  claim if succeeds {
-    identical(@contents(), spliced(before, span.start, span.end, wrapped))
-  }
+  claim identical(@contents(), spliced(before, span.start, span.end, wrapped))
+  claim result.opener == span.start and is_pair(@kinds(), result.opener, result.closer)
+  claim keeps_pairs((old self).kinds(), @kinds(), span.start, span.end)
 
-  claim if succeeds {
-    result.opener == span.start and is_pair(@kinds(), result.opener, result.closer)
-  }
-
-  claim if succeeds {
-    keeps_pairs((old self).kinds(), @kinds(), span.start, span.end)
-  }
-
-  if not @is_balanced(span) { fail Unbalanced { span } }
   @buffer.insert(span.end, :closer, closer)
   @buffer.insert(span.start, :opener, opener)
   proof rules.wrapping_keeps_pairs((old self).kinds(), @kinds(), span.start, span.end)
@@ -287,7 +323,7 @@ pub fn Sequence.wrap(edit self, span: Span, take opener: T, take closer: T) -> i
 pub fn Sequence.stretch(edit self, at: Int, direction: Direction) -> Pair? {
   require 0 <= at < @size()
   claim terminates
-  claim never panics except [too_wide, "deep recursion"]
+  claim never panics except ["deep recursion"]
   spec was = old self
   spec own = was.item(at)
   claim every stretched: Pair {
@@ -634,8 +670,16 @@ pub fn Sequence.previous_sibling(self, at: Int) -> Span? {
   if previous.end == gap { previous } else { none }
 }
 
-// The calls from here to `span_of_lines` only compile for a MeasuredSequence. Each also requires
+// The calls from here to `span_of_lines` only compile for a MeasuredSequence. Most also require
 // `M.has_extents`, since the prover can't tell that from the trait.
+
+pub inline fn Sequence.total_width<T: Owned, M: KeepsExtents<T>>(self) -> Size {
+  claim terminates
+  claim never panics
+  claim result == @width()
+
+  @buffer.width
+}
 
 pub fn Sequence.place<T: Owned, M: KeepsExtents<T>>(self, gap: Int) -> Place {
   require M.has_extents, 0 <= gap <= @size()
@@ -644,6 +688,11 @@ pub fn Sequence.place<T: Owned, M: KeepsExtents<T>>(self, gap: Int) -> Place {
   claim result.offset == offset_at(@extents(), gap)
     and result.line == line_at(@extents(), gap)
     and result.column == column_at(@extents(), gap)
+
+  // So a user can test the limit on width by this too.
+  claim if gap == @buffer.size { result.offset == @buffer.width } by {
+    measure.widths_agree<T, M>(@contents())
+  }
 
   proof layout.place_is_extent(@extents(), gap)
   before = @buffer.extent_before(gap)

@@ -301,7 +301,7 @@ simd fn Branch.remove(
   claim identical(@tokens(), spliced((old self).tokens(), start, end, []))
   claim identical(removed, old removed + (old self).tokens()[start..end])
   claim @children.fit() and @children.tree_height() == (old self).children.tree_height()
-  decreases limit
+  decreases 2 * limit
 
   parts: Parts = proof_only(@children.summaries())
   first = @slot_at(start)
@@ -420,6 +420,7 @@ inline fn cut_branches<T: Owned, M: Measure<T>>(
   claim identical(removed, old removed + all[start..end])
   claim every slot in first + 1..last { branches[slot].tokens().size == 0 }
   claim branches[first].tokens().size <= (old branches)[first].tokens().size
+  decreases 2 * limit + 1
 
   spec was = branches
   for slot in first..last + 1 {

@@ -5,9 +5,11 @@
 must only panic explicitly
 
 import ./buffer { too_large, too_wide }
+import ./leaf { spliced }
 import ./nesting {
-  Direction, Extent, Kind, Measure, Measured, MeasuredSequence, Sequence, Span, Token,
+  Extent, Kind, Measure, Measured, MeasuredSequence, Pair, Sequence, Span, Token, Unbalanced,
 }
+import ./rules { is_balanced, is_pair, keeps_pairs }
 
 data Stopped { at: Int }
 
@@ -66,7 +68,7 @@ pub fn call_without_extents(edit sequence: Sequence<Int>) { make_shared_calls(ed
 
 pub fn call_with_extents(edit sequence: MeasuredSequence<Int>, value: Measured<Int>) {
   _ = (sequence.place(0), sequence.token_at_offset(0), sequence.token_at(0, 0))
-  _ = (sequence.span_of_offsets(0, 0), sequence.span_of_lines(0, 0))
+  _ = (sequence.span_of_offsets(0, 0), sequence.span_of_lines(0, 0), sequence.total_width())
   make_shared_calls(edit sequence, value)
 }
 
@@ -85,19 +87,22 @@ fn make_shared_calls<T: Owned + Copy, M: Measure<T>>(edit sequence: Sequence<T, 
   _ = (sequence.next_sibling(0), sequence.previous_sibling(0), sequence.expand(all))
   var seen = List<Token<T>>()
   record_until(sequence, all, 0, edit seen) catch _ {}
-  replace_token(edit sequence, 0, :plain, value)
+  _ = replace_token(edit sequence, 0, :plain, value)
   sequence.remove(0)
-  wrap(edit sequence, Span { start: 0, end: 0 }, value, value)
-  stretch(edit sequence, 0, :forward)
+  _ = wrap(edit sequence, Span { start: 0, end: 0 }, value, value) catch _ { return }
+  _ = sequence.stretch(0, :forward)
   clipboard = sequence.remove_all(sequence.whole())
   insert_all(edit sequence, 0, clipboard)
   _ = (Sequence<T, M>.new(), of<T, M>(clipboard))
 }
 
-// Each call that adds tokens only panics at a limit that it would pass. On the calls themselves
-// these claims would be about any measure's code, which the prover can't follow.
+// These are the claims of the calls that add tokens, which can't have their own. Each does what its
+// `_fitting` half does, and only panics at a limit that it would pass.
 fn of<T: Owned + Copy, M: Measure<T>>(tokens: List<Token<T>>) -> Sequence<T, M> {
+  claim terminates
+  claim never panics except [too_wide]
   claim before too_wide() { M.width(tokens) > 1 << 48 }
+  claim identical(result.contents(), tokens)
 
   Sequence.of(tokens)
 }
@@ -109,8 +114,14 @@ fn insert<T: Owned + Copy, M: Measure<T>>(
   value: T,
 ) {
   require gap <= sequence.size()
+  claim terminates
+  claim never panics except [too_large, too_wide, "deep recursion"]
   claim before too_large() { (old sequence).size() + 1 > 1 << 48 }
   claim before too_wide() { (old sequence).width() + M.extent_of(value).width > 1 << 48 }
+  claim identical(
+    sequence.contents(),
+    spliced((old sequence).contents(), gap, gap, [Token { kind, value }]),
+  )
 
   sequence.insert(gap, kind, value)
 }
@@ -121,8 +132,11 @@ fn insert_all<T: Owned + Copy, M: Measure<T>>(
   tokens: List<Token<T>>,
 ) {
   require gap <= sequence.size()
+  claim terminates
+  claim never panics except [too_large, too_wide, "deep recursion"]
   claim before too_large() { (old sequence).size() + tokens.size > 1 << 48 }
   claim before too_wide() { (old sequence).width() + M.width(tokens) > 1 << 48 }
+  claim identical(sequence.contents(), spliced((old sequence).contents(), gap, gap, tokens))
 
   sequence.insert_all(gap, tokens)
 }
@@ -132,11 +146,20 @@ fn replace_token<T: Owned + Copy, M: Measure<T>>(
   at: Size,
   kind: Kind,
   value: T,
-) {
+) -> Token<T> {
   require at < sequence.size()
+  claim terminates
+  claim never panics except [too_wide, "deep recursion"]
   claim before too_wide() {
     M.width((old sequence).contents().with_item_at(at, Token { kind, value })) > 1 << 48
   }
+
+  claim identical(
+    sequence.contents(),
+    (old sequence).contents().with_item_at(at, Token { kind, value }),
+  )
+  claim identical(result, (old sequence).contents()[at])
+  claim if kind == result.kind { sequence.kinds() == (old sequence).kinds() }
 
   sequence.replace(at, kind, value)
 }
@@ -146,24 +169,28 @@ fn wrap<T: Owned + Copy, M: Measure<T>>(
   span: Span,
   opener: T,
   closer: T,
-) {
+) -> Pair fails Unbalanced {
   require span.end <= sequence.size()
+  claim terminates
+  claim never panics except [too_large, too_wide, "deep recursion"]
   claim before too_large() { (old sequence).size() + 2 > 1 << 48 }
   claim before too_wide() {
     (old sequence).width() + M.extent_of(opener).width + M.extent_of(closer).width > 1 << 48
   }
 
-  _ = sequence.wrap(span, opener, closer) catch _ {}
-}
+  spec was = old sequence
+  spec wrapped = [Token { kind: :opener, value: opener }]
+    + was.contents()[span.start..span.end]
+    + [Token { kind: :closer, value: closer }]
+  claim fails == not is_balanced(was.kinds(), span.start, span.end)
+  claim if fails { identical(sequence, was) }
+  claim if fails Unbalanced { span: refused } { refused == span }
+  claim if succeeds {
+    identical(sequence.contents(), spliced(was.contents(), span.start, span.end, wrapped))
+      and result.opener == span.start
+      and is_pair(sequence.kinds(), result.opener, result.closer)
+      and keeps_pairs(was.kinds(), sequence.kinds(), span.start, span.end)
+  }
 
-// A stretch adds nothing, so it reaches neither limit.
-fn stretch<T: Owned + Copy, M: Measure<T>>(
-  edit sequence: Sequence<T, M>,
-  at: Size,
-  direction: Direction,
-) {
-  require at < sequence.size()
-  claim never panics except ["deep recursion"]
-
-  _ = sequence.stretch(at, direction)
+  sequence.wrap(span, opener, closer)
 }

@@ -144,7 +144,7 @@ internal simd fn first_at<T: Owned, M: Measure<T>>(
   proved require branch.bottom() + height < level(branch.kinds(), start)
   proved require branch.children.tree_height() <= limit
   claim is_first_at(branch.kinds(), start, branch.tokens().size, branch.bottom() + height, result)
-  decreases limit
+  decreases 2 * limit + 1
 
   slot = branch.slot_at(start)
   proof branch.summary_is_true()
@@ -177,6 +177,7 @@ inline fn first_in_child<T: Owned, M: Measure<T>>(
   proved require branch.index.floors[slot] <= height < level(branch.kinds(), from) - branch.bottom()
   proved require branch.children.tree_height() <= limit
   claim is_first_at(branch.kinds(), from, branch.start(slot + 1), branch.bottom() + height, result)
+  decreases 2 * limit
 
   spec kinds = kinds_of(branch.children.tokens_at(slot))
   proof child_has_level(branch, slot, start)
@@ -218,7 +219,7 @@ internal simd fn last_at<T: Owned, M: Measure<T>>(
   proved require branch.bottom() + height < level(branch.kinds(), end)
   proved require branch.children.tree_height() <= limit
   claim is_last_at(branch.kinds(), 0, end, branch.bottom() + height, result)
-  decreases limit
+  decreases 2 * limit + 1
 
   if end == 0 { return none }
   slot = branch.slot_at(end - 1)
@@ -250,6 +251,7 @@ inline fn last_in_child<T: Owned, M: Measure<T>>(
   proved require branch.index.floors[slot] <= height < level(branch.kinds(), end) - branch.bottom()
   proved require branch.children.tree_height() <= limit
   claim is_last_at(branch.kinds(), branch.start(slot), end, branch.bottom() + height, result)
+  decreases 2 * limit
 
   spec kinds = kinds_of(branch.children.tokens_at(slot))
   offset = branch.index.starts[slot]
@@ -292,7 +294,7 @@ internal simd fn lowest<T: Owned, M: Measure<T>>(
   proved require branch.children.fit(), 0 <= start <= end <= branch.tokens().size
   proved require branch.children.tree_height() <= limit
   claim is_lowest(branch.kinds(), start, end, branch.bottom() + result)
-  decreases limit
+  decreases 2 * limit + 1
 
   first = branch.slot_at(start)
   last = branch.slot_at(end)
@@ -328,6 +330,7 @@ inline fn lowest_in_child<T: Owned, M: Measure<T>>(
   proved require branch.start(slot) <= start <= end <= branch.start(slot + 1)
   proved require branch.children.tree_height() <= limit
   claim is_lowest(branch.kinds(), start, end, branch.bottom() + result)
+  decreases 2 * limit
 
   spec kinds = kinds_of(branch.children.tokens_at(slot))
   offset = branch.index.starts[slot]

@@ -97,7 +97,7 @@ fn fill_measured(edit code: Code, at: Size, span: Span, tokens: List<Token<Sized
   }
 }
 
-fn room(code: Code) -> Int { limit - code.place(code.size()).offset }
+fn room(code: Code) -> Int { limit - code.total_width() }
 
 fn fit(tokens: [Token<Sized>], width: Int) -> Bool {
   claim if result { tokens.sum(token => token.value.extent.width) <= width }

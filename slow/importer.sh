@@ -196,3 +196,23 @@ fn retype<T: Owned, M: Measure<T>>(edit code: Sequence<T, M>, take value: T) {
 fn main() { Console.print("{margin(8)} {Sequence<Int>.new().size()}") }
 END
 prints "1 0"
+
+# The last gap's offset tests the limit on width as well as `total_width` does.
+release offset <<'END'
+must not panic
+
+import local/nesting { Extent, Measured, MeasuredSequence }
+
+fn prepend(edit code: MeasuredSequence<Int>, value: Measured<Int>) {
+  if code.size() < 1 << 48 and code.place(code.size()).offset + value.extent.width <= 1 << 48 {
+    code.insert(0, :plain, value)
+  }
+}
+
+fn main() {
+  var code = MeasuredSequence<Int>.new()
+  for value in 0..3 { prepend(edit code, Measured { value, extent: Extent.unbroken(1 << 47) }) }
+  Console.print("{code.size()}")
+}
+END
+prints 2

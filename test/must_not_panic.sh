@@ -27,3 +27,8 @@ fn main() {
 }
 END
 prints 1
+
+release limits <<END
+$(example 3)
+END
+prints "2 6"

@@ -103,6 +103,7 @@ fn Editor.check_everything(self) {
   page = @page()
   expect @code.tokens(@code.whole()) == @plain.tokens(@plain.whole())
   expect @code.unmatched(@code.whole()) == @plain.unmatched(@plain.whole())
+  expect @code.total_width() == page.gaps[@plain.size()].offset
   for gap in 0..=@plain.size() { @check_gap(page, gap) }
 }
 
