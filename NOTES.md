@@ -16,9 +16,13 @@ None.
    came before. That includes replacing a token and each question about the text, even with a
    million tokens on one line or a million of zero width in a row.
 7. I can release my program that imports the package, at the first try and with no extra option or
-   step, whatever type its tokens' values have. It gives the same answers as when I run it. The one
-   limit is a value that holds a stored function, in a program that has a claim or a `must` line.
-   README.md gives the way around. Cut and paste may not get slower to lift it.
+   step, whatever its values, claims and `must` lines. It gives the same answers as when I run it.
+   Under `must not panic`, I test positions, size and width as README.md says. There are two limits,
+   and README.md gives a way around each:
+   - A value that holds a stored function, in a program that has a claim or a `must` line. Cut and
+     paste may not get slower to lift it.
+   - Under `must not panic`, a function of mine that edits either kind of sequence, unless my
+     program also calls it with extents.
 8. After any edits, every place and lookup is what I'd get by laying the tokens' text end to end and
    counting from the start.
 9. Extents never change an answer about brackets, and all these rules also hold with extents.

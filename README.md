@@ -145,6 +145,11 @@ fn main() {
 If one test of a limit is missing, Stet reports every call that could reach that limit. Your own
 code has to pass too, which includes a closure of `each`, and each `Span` or `Extent` that you build.
 
+**A function that edits a `Sequence<T, M>` can be refused, unless you also call it with extents.**
+Stet charges it with the code for extents, and only proves that code if your program uses it. So if
+you give no extents, have the function take a `Sequence<T>`. A line for your own trait can't do that,
+so make its edits in such a function instead of the trait. Code that only reads has no such limit.
+
 ## The calls
 Token `i` lies between gap `i` and gap `i + 1`, so a cursor is a gap, and a `Span` runs from one gap
 to another. As with a List, a position outside the sequence panics, and so does growing past 2^48

@@ -124,6 +124,10 @@ END
 # check NAME KINDS LINES VALUES: KINDS has `plain`, `measured` or both. LINES are the `must` lines,
 # and VALUES declares the type Value and the function `value`.
 check() {
+  # This is README.md's way around the limit on editing either kind under `must not panic`.
+  narrow=
+  if [ "$2" = plain ]; then narrow='/^fn shrink/ { s/, M: Measure<T>//; s/<T, M>/<T>/; }'; fi
+
   release "$1" <<END
 $3
 
@@ -132,7 +136,8 @@ import local/nesting { Measure, Sequence, Span, Token }
 $4
 
 pub $margin
-$(common_calls; for kind in $2; do "${kind}_calls"; done)
+$(common_calls | sed "$narrow")
+$(for kind in $2; do "${kind}_calls"; done)
 
 fn main() {
 $(for kind in $2; do echo "  use_$kind(1, Span { start: 1, end: 2 })"; done)
@@ -156,6 +161,10 @@ fn value() -> Value { Value {} }'
 nested='type Value = word(Text) | quoted(nesting.MeasuredSequence<Value>)
 fn value() -> Value { :word("x") }'
 
+# This has README.md's field that takes no memory.
+stored='data Value { run: fn(Size) -> Size, unused: ProofOnly<Text> = proof_only("") }
+fn value() -> Value { Value { run: margin } }'
+
 strict='must not panic
 must terminate
 must be proved'
@@ -167,3 +176,4 @@ check safe_plain plain "must not panic" "$numbers"
 check safe_measured measured "must not panic" "$numbers"
 check strict_shared "plain measured" "$strict" "$shared"
 check strict_nested "plain measured" "$strict" "$nested"
+check strict_stored "plain measured" "$strict" "$stored"
