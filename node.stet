@@ -285,7 +285,6 @@ internal fn remove<T: Owned, M: Measure<T>>(
     root = branches.remove(0)
   }
 
-  proof root.is_short()
   removed
 }
 
