@@ -27,8 +27,3 @@ fn main() {
 }
 END
 prints 1
-
-release limits <<END
-$(example 3)
-END
-prints "2 6"

@@ -1,0 +1,9 @@
+#!/bin/sh
+# Releases README.md's example of testing the limits under `must not panic`.
+set -eu
+. test/helpers/project.sh
+
+release limits <<END
+$(example 3)
+END
+prints "2 6"
