@@ -82,18 +82,20 @@ say `Sequence<T, M> is YourTrait`, even if you give no extents.
   claims, so it works for any type of value. The example above takes about 6 seconds, and each
   further type of value typically adds as long again.
 - **If it has any claim, even about other code,** or a `must` line over code that uses a Sequence,
-  your release proves many of the package's claims again, for your type. That takes 10 to 50
-  seconds for one type, and about 80 for the three in slow/importer.sh. Under
+  your release proves many of the package's claims again, for your type. That takes from 10
+  seconds to a few minutes, by how many different calls you make. The type may be one that tasks
+  share, or hold a sequence of its own type. `must terminate` asks nothing more of you. Under
   `must only panic explicitly`, test each position against `size()` before you pass it.
+  `must not panic` has a section below, with its one limit.
 - **Those proofs fail for a few types that hold a stored function,** such as `fn(Int) -> Int`, or a
   record of one and some numbers. Stet's prover can't follow a list of them, and `stet prove` says
   so too. A record that also has a Text works. If you have no use for one, add the field
   `unused: ProofOnly<Text> = proof_only("")`, which takes no memory.
 
-`stet add` reports two calls of `panic` and 263 guards. The panics are the limits on size and on
-total width. Ten guards check the stack in the tree's recursions, which go no deeper than its
-levels. The others are proved here never to fail, for Int values with extents and without, and your
-release keeps them as tests at run time.
+`stet add` reports two calls of `panic`, 268 guards and one loop, since it doesn't read the claims.
+The panics are the limits on size and on total width. The loop is proved here to end and the guards
+never to fail, for Int values with extents and without. Your release keeps the guards as tests at
+run time.
 
 ### Under `must not panic`
 Your release has to prove that each call is within the limits, so test these just before it.
@@ -143,12 +145,12 @@ fn main() {
 }
 ```
 If one test of a limit is missing, Stet reports every call that could reach that limit. Your own
-code has to pass too, which includes a closure of `each`, and each `Span` or `Extent` that you build.
+code has to pass too, including a closure of `each`, and each `Span` or `Extent` that you build.
 
 **A function that edits a `Sequence<T, M>` can be refused, unless you also call it with extents.**
 Stet charges it with the code for extents, and only proves that code if your program uses it. So if
-you give no extents, have the function take a `Sequence<T>`. A line for your own trait can't do that,
-so make its edits in such a function instead of the trait. Code that only reads has no such limit.
+you give no extents, have the function take a `Sequence<T>`. A trait's line is always for both
+kinds, so make those edits outside your trait. Code that only reads has no such limit.
 
 ## The calls
 Token `i` lies between gap `i` and gap `i + 1`, so a cursor is a gap, and a `Span` runs from one gap
@@ -218,8 +220,9 @@ the first `insert` adds about 4 KB.
 
 ## What's proved
 rules.stet defines the left-to-right scan with a stack, and layout.stet defines counting the text
-from its start. The claims in nesting.stet are written in their words. They're proved of the code
-that runs, cursor and all, with extents and without, after any edits and at any size:
+from its start. The claims in nesting.stet and proved.stet are written in their words. They're
+proved of the code that runs, cursor and all, with extents and without, after any edits and at any
+size:
 - `of`, `insert`, `insert_all`, `remove`, `remove_all` and `replace` add or take out just the tokens
   that were named. `size`, `whole`, `kind`, `value`, `extent` and `tokens` read what's there.
 - Replacing a token by one of the same kind changes no partner.
@@ -242,7 +245,8 @@ that runs, cursor and all, with extents and without, after any edits and at any 
   extent, and no bracket's partner changes. A `stretch` that returns none changes nothing.
 - A Pair's `inside` and `outside` are the spans without its brackets and with them.
 - Every answer about brackets depends on the tokens' kinds alone, so extents never change one.
-- `place` is what you get by adding up the extents from the first token.
+- `place` is what you get by adding up the extents from the first token, and `total_width` is the
+  sum of all the widths.
 - `token_at_offset`, `token_at`, `span_of_offsets` and `span_of_lines` give exactly what their table
   says, by those places. A token that's found never has zero width, and one that's found by its line
   has text on that line.
@@ -257,9 +261,11 @@ that runs, cursor and all, with extents and without, after any edits and at any 
 - `each` is only proved for the closures that this package passes it, one of which can fail at any
   token. Whether your own closure ends or panics is up to you.
 - The whole list is only proved for Int values. If your program has a claim or a `must` line, your
-  release proves part of it again for your type, but not usually that calls end and don't panic.
-- Calls are proved to end, but Stet sees no limit on how deep they recurse. So a release can be
-  refused under `must terminate` or `must not panic`. REVIEWS.md lists both as bugs.
+  release proves part of it again for your type. That calls end and don't panic is usually only in
+  that part if your `must` lines or claims ask for it.
+- No recursion goes deeper than the tree's 14 levels, but only a release under `must not panic`
+  checks that they fit on the stack. A `claim never panics` of yours still needs
+  `except ["deep recursion"]`, as it does for any recursion.
 
 ## What's only tested
 - That a position outside the sequence panics, as do a negative offset, line or column, a backward
@@ -280,7 +286,10 @@ that runs, cursor and all, with extents and without, after any edits and at any 
 - That layout.stet does too. Every question about the text is compared with a model that counts real
   text a character at a time, on short sequences and on long ones as they're edited.
 - That your program can be released, and then gives the same answers as when it's run.
-  test/release.sh releases five programs in new projects, including the examples above.
+  test/release.sh releases five programs in new projects, including the first two examples above.
   test/release_types.sh tries eight types, and checks that the release needed none of our claims.
-- That the proofs go through for other types. slow/importer.sh releases programs that have claims,
-  with seven. The gate doesn't run it, so run it after changing a claim or a proof.
+- That the proofs go through for other types, and under `must` lines. Five more scripts in test/
+  release small programs with shared values, inner documents, `must terminate` and `must not panic`.
+  slow/every_call.sh does that for programs that make every call, and slow/importer.sh for some
+  whose claims rest on ours. The gate doesn't run those two, so run them after changing a claim or a
+  proof.
