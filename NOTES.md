@@ -33,7 +33,8 @@ None.
 12. A stretch moves one bracket. All the other tokens stay in their order, and every token keeps its
     kind, value and extent.
 13. A stretch takes logarithmic time, however large the pair or its sibling is.
-14. A walk stops at the first visit that fails, and passes that failure on, with extents and without.
+14. A walk stops at the first visit that fails, and passes that failure on, with extents and
+    without.
 
 ## Other rules
 - An opener that's never closed adds to the depth, and encloses nothing.

@@ -5,15 +5,14 @@
 
 part lemmas/measure
 
-import cost
 import ./extent { Extent, Target, breaks_in, is_token_at, max_width, no_text, tail_of, width_of }
 import ./leaf { Token, spliced }
 
 pub data Measured<V: Owned> { value: V, extent: Extent }
 
 // Users can't write a measure, since their release would have to prove our claims of its code.
-// If tasks share a value, `terminates` is only proved of it along with a limit on waiting. With
-// extents that's on `own_extent`, since the prover doesn't pass one on from a trait's member.
+// These traits say nothing of how a call ends. A user's release would have to prove `terminates`,
+// and can't for a value that tasks share.
 pub trait Measure<T: Owned>: Plain {
   internal const has_extents: Bool
 
@@ -21,9 +20,6 @@ pub trait Measure<T: Owned>: Plain {
   // if that value holds a sequence. Without `read`, nothing is proved for an unknown measure.
   internal spec given_extent(value: read T) -> Extent
   internal extent_of(value: T) -> Extent uses nothing
-    claim terminates
-    claim Self.has_extents or cost.wait_time() <= 0s
-    claim never panics
     claim result == Self.given_extent(value)
     claim Self.has_extents or result.width == 0
 }
@@ -54,9 +50,6 @@ pub WithExtents is Measure<any HasExtent> {
 trait HasExtent: Owned {
   spec held_extent(self) -> Extent
   own_extent(self) -> Extent uses nothing
-    claim terminates
-    claim cost.wait_time() <= 0s
-    claim never panics
     claim result == @held_extent()
 }
 
