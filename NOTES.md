@@ -21,8 +21,7 @@ None.
    and README.md gives a way around each:
    - A value that holds a stored function, in a program that has a claim or a `must` line. Cut and
      paste may not get slower to lift it.
-   - Under `must not panic`, a function of mine that edits either kind of sequence, unless my
-     program also calls it with extents.
+   - Under `must not panic`, an edit in a function of mine that's for both kinds of sequence.
 8. After any edits, every place and lookup is what I'd get by laying the tokens' text end to end and
    counting from the start.
 9. Extents never change an answer about brackets, and all these rules also hold with extents.

@@ -147,10 +147,11 @@ fn main() {
 If one test of a limit is missing, Stet reports every call that could reach that limit. Your own
 code has to pass too, including a closure of `each`, and each `Span` or `Extent` that you build.
 
-**A function that edits a `Sequence<T, M>` can be refused, unless you also call it with extents.**
-Stet charges it with the code for extents, and only proves that code if your program uses it. So if
-you give no extents, have the function take a `Sequence<T>`. A trait's line is always for both
-kinds, so make those edits outside your trait. Code that only reads has no such limit.
+**Make your edits in a function that takes a `Sequence<T>` or a `MeasuredSequence<V>`.** One that's
+for both kinds, as a trait's line always is, can only be relied on to read:
+- It has no way to test the width, so it can't add or replace tokens.
+- It can only remove or stretch if you also do so with extents. Stet charges it with the code for
+  extents, and only proves that code if your program uses it.
 
 ## The calls
 Token `i` lies between gap `i` and gap `i + 1`, so a cursor is a gap, and a `Span` runs from one gap
