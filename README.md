@@ -289,7 +289,7 @@ size:
 - That your program can be released, and then gives the same answers as when it's run.
   test/release.sh releases five programs in new projects, including the first two examples above.
   test/release_types.sh tries eight types, and checks that the release needed none of our claims.
-- That the proofs go through for other types, and under `must` lines. Five more scripts in test/
+- That the proofs go through for other types, and under `must` lines. Other scripts in test/
   release small programs with shared values, inner documents, `must terminate` and `must not panic`.
   slow/every_call.sh does that for programs that make every call, and slow/importer.sh for some
   whose claims rest on ours. The gate doesn't run those two, so run them after changing a claim or a

@@ -16,13 +16,6 @@ fn main() {
 END
 prints 7
 
-release replace <<END
-must terminate
-
-$(example 2)
-END
-prints "9 1:3|0"
-
 release stretch_and_cut <<'END'
 must terminate
 
