@@ -402,7 +402,7 @@ internal inline fn Buffer.kind(self, at: Size) -> Kind {
   place.leaf().heights.kind(place.at)
 }
 
-internal fn Buffer.value(self, at: Size) -> read T {
+internal inline fn Buffer.value(self, at: Size) -> read T {
   proved require @is_consistent(), at < @size
   claim identical(result, @tokens[at].value)
 
@@ -436,7 +436,7 @@ internal inline fn Buffer.each<T: Owned, M: Measure<T>, E>(
     invariant hand_over.calls.size == at - start and hand_over never failed
     decreases end - at
 
-    run = @next_run(at, end, rest, edit kinds)
+    run = Walk { buffer: self, at, end, rest }.next_run(edit kinds)
     values = run.values.first_items(end - at)
     for i, kind in kinds[run.offset..run.offset + values.size] {
       invariant hand_over.calls.size == at + i - start and hand_over never failed
@@ -455,27 +455,28 @@ data Rest<T: Owned> { leaves: [Leaf<T>] = [], first: Int = 0 }
 data Run<T: Owned> { values: [T], offset: Size, rest: Rest<T> }
   where 0 < values.size <= heights.capacity - offset
 
-// Reads on from a gap, to the end of a leaf or of what was typed.
-fn Buffer.next_run(
-  self,
-  at: Size,
-  end: Size,
-  rest: Rest<T>,
-  edit kinds: [Kind; heights.capacity],
-) -> Run<T> {
-  proved require @is_consistent(), at < end <= @size, @continues_in(rest.leaves, rest.first, at)
-  claim @has_run(at, kinds, result.values, result.offset)
-  claim @continues_in(result.rest.leaves, result.rest.first, at + result.values.size)
+// A walk that has got as far as gap `at`. The claim stands in for a `proved require`, and
+// nesting.stet says why.
+type Walk<T: Owned, M: Measure<T>> { buffer: read Buffer<T, M>, at: Size, end: Size, rest: Rest<T> }
+  claim @buffer.is_consistent()
+    and @at < @end <= @buffer.size
+    and @buffer.continues_in(@rest.leaves, @rest.first, @at)
 
-  offset = at - @first_typed()
-  if 0 <= offset < @typed.size {
-    @window.write_kinds(@first_typed(), edit kinds[..@typed.size])
-    return Run { values: @typed[offset..], offset, rest }
+// Reads on to the end of a leaf, or of what was typed.
+fn Walk.next_run(self, edit kinds: [Kind; heights.capacity]) -> Run<T> {
+  claim @buffer.has_run(@at, kinds, result.values, result.offset)
+  claim @buffer.continues_in(result.rest.leaves, result.rest.first, @at + result.values.size)
+
+  Walk { buffer, at, end, rest } = self
+  offset = at - buffer.first_typed()
+  if 0 <= offset < buffer.typed.size {
+    buffer.window.write_kinds(buffer.first_typed(), edit kinds[..buffer.typed.size])
+    return Run { values: buffer.typed[offset..], offset, rest }
   }
 
   var leaves = rest.leaves, first = rest.first
   if leaves.is_empty() {
-    place = search.locate(@root, @in_tree(at))
+    place = search.locate(buffer.root, buffer.in_tree(at))
     (leaves, first) = (place.leaves[place.slot..], Int(place.at))
   }
 
@@ -485,7 +486,7 @@ fn Buffer.next_run(
 
   // A leaf that was typed into is read in two runs, with the typed tokens between them.
   stop = if offset < 0 { min(first - offset, leaf.values.size) } else { leaf.values.size }
-  proof @leaf_has_run(leaves, first, stop, at, kinds)
+  proof buffer.leaf_has_run(leaves, first, stop, at, kinds)
   Run {
     values: leaf.values[first..stop],
     offset: first,
@@ -594,7 +595,7 @@ internal inline fn Buffer.is_known_above(self, start: Size, end: Size, lowest: H
     and @window.height - min(@mark.depth, @ahead.loose_closers) < lowest
 }
 
-internal fn Buffer.extent_before(self, gap: Size) -> Extent {
+internal inline fn Buffer.extent_before(self, gap: Size) -> Extent {
   proved require M.has_extents, @is_consistent(), @is_measured(), gap <= @size
   claim result.measures(@extents()[..gap])
 
@@ -621,7 +622,7 @@ internal fn Buffer.extent_before(self, gap: Size) -> Extent {
 }
 
 // The extent of the text before a gap that's among the typed tokens, or at either end of them.
-fn Buffer.extent_into_typed(self, gap: Size) -> Extent {
+inline fn Buffer.extent_into_typed(self, gap: Size) -> Extent {
   proved require M.has_extents, @is_consistent(), @window.is_open(), M.width(@tokens) <= max_width
   proved require @typed_start() <= gap <= @window.cursor,
     @before_typed.measures(@extents()[..@typed_start()])

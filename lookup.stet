@@ -5,17 +5,24 @@ import ./extent { Extent, Target, continued, found_in_part, go_beyond, is_token_
 import ./measure { Measure, WithExtents, find, total }
 import ./node { Branch, TreeHeight, max_tree_height }
 
-internal fn extent_before<T: Owned, M: Measure<T>>(
-  branch: Branch<T, M>,
-  gap: Int,
-  limit: TreeHeight = max_tree_height,
-) -> Extent {
-  spec extents = M.extents(branch.tokens())
-  proved require M.has_extents, branch.children.fit(), 0 <= gap <= branch.tokens().size
-  proved require branch.children.tree_height() <= limit
-  claim result.measures(extents[..gap])
-  decreases limit
+internal inline fn extent_before<T: Owned, M: Measure<T>>(root: Branch<T, M>, gap: Int) -> Extent {
+  proved require M.has_extents, root.is_root(), root.has_gap(gap)
+  claim result.measures(M.extents(root.tokens())[..gap])
 
+  Prefix { branch: root, gap, limit: max_tree_height }.extent()
+}
+
+// A branch's tokens before a gap. The claim stands in for a `proved require`, and nesting.stet says
+// why.
+type Prefix<T: Owned, M: Measure<T>> { branch: read Branch<T, M>, gap: Int, limit: TreeHeight }
+  claim M.has_extents and @branch.has_gap(@gap) and @branch.children.tree_height() <= @limit
+
+fn Prefix.extent(self) -> Extent {
+  spec extents = M.extents(@branch.tokens())
+  claim result.measures(extents[..@gap])
+  decreases @limit
+
+  Prefix { branch, gap, limit } = self
   slot = branch.slot_at(gap)
   start = branch.index.starts[slot]
   spec own = M.extents(branch.children.tokens_at(slot))
@@ -31,7 +38,8 @@ internal fn extent_before<T: Owned, M: Measure<T>>(
 
   inside = match branch.children {
     :leaves(leaves) => total<T, M>(leaves[slot].values[..gap - start])
-    :branches(branches) => extent_before(branches[slot], gap - start, limit - 1)
+    :branches(branches) =>
+      Prefix { branch: branches[slot], gap: gap - start, limit: limit - 1 }.extent()
   }
 
   total<Extent, WithExtents>(branch.extents[..slot]).then(inside)

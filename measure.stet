@@ -64,7 +64,7 @@ pub Extent is HasExtent {
 }
 
 // The extent of some values' text, laid end to end.
-internal fn total<T: Owned, M: Measure<T>>(values: [T]) -> Extent {
+internal inline fn total<T: Owned, M: Measure<T>>(values: [T]) -> Extent {
   proved require width_of(M.extents_of(values)) <= max_width
   claim result.measures(M.extents_of(values))
 

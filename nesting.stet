@@ -13,6 +13,15 @@
 // a user's own test can rule its panic out. That only works while it has no claim and edits no
 // field, so its claims are in proved.stet. A `require` would stop users who don't test the limits,
 // if they say `must only panic explicitly`.
+//
+// A user's claim may ask a question that their code never runs. Stet won't try it if it reaches an
+// unused function with a `proved require` that calls a used one with another. An `inline` caller
+// counts as part of its own caller. So a question's helper that has a `proved require` is `inline`,
+// unless it's the only caller of each such function that it calls. If it can't be `inline`:
+// - It takes its arguments as a record whose claim is its condition, as `search.Gap` does.
+// - Or what it shares requires nothing, and claims `if` its condition holds, as `slot_at` does.
+//
+// slow/every_question.sh finds any function that breaks this.
 pub module
 
 import ./rules {
@@ -393,7 +402,7 @@ pub fn Sequence.partner(self, at: Int) -> Size? {
 }
 
 fn Sequence.find_partner(self, at: Size) -> Size? {
-  proved require at < @buffer.size
+  require at < @size()
 
   match @buffer.kind(at) {
     :opener => @closer_after(at + 1, @buffer.height(at))
@@ -437,7 +446,7 @@ pub fn Sequence.enclosing(self, gap: Int) -> Pair? {
   Pair { opener: try @buffer.opener_behind(), closer: try @buffer.closer_ahead() }
 }
 
-fn Sequence.pair_around(self, gap: Size, height: Height) -> Pair? {
+inline fn Sequence.pair_around(self, gap: Size, height: Height) -> Pair? {
   proved require gap <= @buffer.size, @level_of(height) == level(@kinds(), gap)
 
   // If the innermost open bracket is never closed, then neither are those around it.
@@ -788,7 +797,7 @@ pub fn Sequence.span_of_lines<T: Owned, M: KeepsExtents<T>>(self, first: Int, la
 }
 
 // Finds the gap before the first token that's on a line, or the last gap if there's no such line.
-fn Sequence.start_of(self, line: Int) -> Size {
+inline fn Sequence.start_of(self, line: Int) -> Size {
   proved require M.has_extents, line >= 0
   claim result <= @size() and (result == @size() or line_at(@extents(), result) <= line)
   claim every at in 0..@size() { (at >= result) == (last_line_of(@extents(), at) >= line) }
@@ -800,7 +809,7 @@ fn Sequence.start_of(self, line: Int) -> Size {
 }
 
 // Finds the token that holds a line's break.
-fn Sequence.break_of(self, line: Int) -> Size? {
+inline fn Sequence.break_of(self, line: Int) -> Size? {
   proved require M.has_extents, line >= 0
   claim if result is some(at) { at < @size() }
   claim every gap in 0..=@size() {
@@ -812,7 +821,7 @@ fn Sequence.break_of(self, line: Int) -> Size? {
 }
 
 // Returns the nearest gap up to `end` that's at a height, or that's lowest if none goes so low.
-fn Sequence.reach_back(self, end: Size, height: Height) -> Size {
+inline fn Sequence.reach_back(self, end: Size, height: Height) -> Size {
   spec target = max(@level_of(height), least_level(@kinds(), 0, end))
   proved require end <= @buffer.size, @level_of(height) <= level(@kinds(), end)
   claim is_last_at(@kinds(), 0, end, target, result)
@@ -825,7 +834,7 @@ fn Sequence.reach_back(self, end: Size, height: Height) -> Size {
 }
 
 // The mirror image of `reach_back`.
-fn Sequence.reach_forward(self, start: Size, height: Height) -> Size {
+inline fn Sequence.reach_forward(self, start: Size, height: Height) -> Size {
   spec target = max(@level_of(height), least_level(@kinds(), start, @size()))
   proved require start <= @buffer.size, @level_of(height) <= level(@kinds(), start)
   claim is_first_at(@kinds(), start, @size(), target, result)
@@ -838,14 +847,14 @@ fn Sequence.reach_forward(self, start: Size, height: Height) -> Size {
 }
 
 // Finds the last opener before a gap that rises from a height, which is below the gap's own.
-fn Sequence.opener_before(self, gap: Size, height: Height) -> Size? {
+inline fn Sequence.opener_before(self, gap: Size, height: Height) -> Size? {
   proved require gap <= @buffer.size, @level_of(height) < level(@kinds(), gap)
 
   @buffer.last_at(gap, height)
 }
 
 // Finds the first closer after a gap that falls to a height, which is below the gap's own.
-fn Sequence.closer_after(self, gap: Size, height: Height) -> Size? {
+inline fn Sequence.closer_after(self, gap: Size, height: Height) -> Size? {
   proved require gap <= @buffer.size, @level_of(height) < level(@kinds(), gap)
 
   (try @buffer.first_at(gap, height)) - 1

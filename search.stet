@@ -38,11 +38,21 @@ internal inline fn Place.height(self) -> Int {
 }
 
 // Finds the leaf that has the token after a gap. The last gap belongs to the last leaf.
-internal simd fn locate<T: Owned, M: Measure<T>>(root: Branch<T, M>, gap: Size) -> Place<T> {
+internal inline fn locate<T: Owned, M: Measure<T>>(root: Branch<T, M>, gap: Size) -> Place<T> {
   proved require root.children.fit(), gap <= root.tokens().size
   claim result.is_at(root, gap)
 
-  descend(root, gap, measures: false).0
+  Gap { root, at: gap }.place()
+}
+
+// One of a tree's gaps. The claim stands in for a `proved require`, and nesting.stet says why.
+type Gap<T: Owned, M: Measure<T>> { root: read Branch<T, M>, at: Size }
+  claim @root.has_gap(@at)
+
+simd fn Gap.place(self) -> Place<T> {
+  claim result.is_at(@root, @at)
+
+  descend(@root, @at, measures: false).0
 }
 
 // Also finds the least heights from the first gap to that one, and from that one to the last.
@@ -125,11 +135,13 @@ inline fn descend<T: Owned, M: Measure<T>>(
 
 // The least height in the children from `first` to `last`, or `far` if there are none.
 inline fn least_floor<T: Owned, M: Measure<T>>(branch: Branch<T, M>, first: Int, last: Int) -> Int {
-  proved require branch.children.fit(), 0 <= first, last < index.capacity
-  claim is_least_of(branch, first, min(last + 1, branch.children.count()), result)
+  spec are_slots = branch.children.fit() and 0 <= first and last < index.capacity
+  claim if are_slots {
+    is_least_of(branch, first, min(last + 1, branch.children.count()), result)
+  }
 
   least = branch.index.lowest(first, last)
-  proof least_floor_is_true(branch, first, last, least)
+  proof if are_slots { least_floor_is_true(branch, first, last, least) }
   least
 }
 
