@@ -1,7 +1,9 @@
 # Notes
 
 ## Open questions
-None.
+- Is the third limit in rule 7 acceptable? It's about edits inside a claim, and not questions. To
+  lift it, every release that has a claim would have to prove all of the package's edits, used or
+  not. That would be slower, so it stays until you say otherwise.
 
 ## Rules that must always hold
 1. An edit changes just the tokens that I named. None is lost, repeated or moved out of order.
@@ -17,11 +19,15 @@ None.
    million tokens on one line or a million of zero width in a row.
 7. I can release my program that imports the package, at the first try and with no extra option or
    step, whatever its values, claims and `must` lines. It gives the same answers as when I run it.
-   Under `must not panic`, I test positions, size and width as README.md says. There are two limits,
-   and README.md gives a way around each:
+   Under `must not panic`, I test positions, size and width as README.md says. A claim of mine can
+   ask any question, with extents and without, whether or not my running code asks it, and a false
+   one stops my release. There are three limits, and README.md gives a way around each:
    - A value that holds a stored function, in a program that has a claim or a `must` line. Cut and
      paste may not get slower to lift it.
    - Under `must not panic`, an edit in a function of mine that's for both kinds of sequence.
+   - A call of `of`, `new` or an edit that only a claim or a `spec fn` makes. Stet may say "the
+     prover wasn't run on it, because it assumes a claim that isn't confirmed". I make the call in
+     an ordinary `fn`, and put the claim there.
 8. After any edits, every place and lookup is what I'd get by laying the tokens' text end to end and
    counting from the start.
 9. Extents never change an answer about brackets, and all these rules also hold with extents.

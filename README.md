@@ -153,6 +153,36 @@ for both kinds, as a trait's line always is, can only be relied on to read:
 - It can only remove or stretch if you also do so with extents. Stet charges it with the code for
   extents, and only proves that code if your program uses it.
 
+## Claims about your sequence
+A claim can ask a sequence any of its questions, with extents or without. Your running code needn't
+ask them too.
+
+```stet
+import local/nesting { Sequence }
+
+fn type_pair(edit code: Sequence<Text>, gap: Size) {
+  require gap <= code.size()
+  claim code.size() == (old code).size() + 2
+  claim code.kind(gap) == :opener and code.partner(gap) == gap + 1
+
+  code.insert(gap, :opener, "(")
+  code.insert(gap + 1, :closer, ")")
+}
+
+fn main() {
+  var code = Sequence<Text>.new()
+  type_pair(edit code, 0)
+  Console.print("{code.size()}")  // 2
+}
+```
+Your release proves that for every sequence and gap, or else builds nothing. It also has to prove
+that each position in a claim is inside the sequence. To speak of all the tokens at once, a claim
+can use the lists `contents()`, `kinds()` and `extents()`.
+
+**Make and edit sequences in an ordinary `fn`, and put the claim there,** as above. If only a claim
+or a `spec fn` calls `of`, `new` or an edit, Stet may say "the prover wasn't run on it, because it
+assumes a claim that isn't confirmed". Nothing has to call your `fn`.
+
 ## The calls
 Token `i` lies between gap `i` and gap `i + 1`, so a cursor is a gap, and a `Span` runs from one gap
 to another. As with a List, a position outside the sequence panics, and so does growing past 2^48

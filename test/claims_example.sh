@@ -1,0 +1,9 @@
+#!/bin/sh
+# Releases README.md's example of a claim about a sequence.
+set -eu
+. test/helpers/project.sh
+
+release pair <<END
+$(example 4)
+END
+prints 2
