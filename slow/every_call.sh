@@ -4,6 +4,7 @@
 # README.md says to. Run this from the package's top. It takes several minutes.
 set -eu
 . test/helpers/project.sh
+. test/helpers/values.sh
 
 common_calls() {
   cat <<'END'
@@ -151,23 +152,6 @@ END
     *) prints "$plain|$measured" ;;
   esac
 }
-
-numbers='type Value = Int
-fn value() -> Value { 7 }'
-
-shared='shared type Value { count: Int = 0 }
-fn value() -> Value { Value {} }'
-
-nested='type Value = word(Text) | quoted(nesting.MeasuredSequence<Value>)
-fn value() -> Value { :word("x") }'
-
-# This has README.md's field that takes no memory.
-stored='data Value { run: fn(Size) -> Size, unused: ProofOnly<Text> = proof_only("") }
-fn value() -> Value { Value { run: margin } }'
-
-strict='must not panic
-must terminate
-must be proved'
 
 check shared "plain measured" "" "$shared"
 check nested "plain measured" "" "$nested"

@@ -6,6 +6,7 @@
 set -eu
 . test/helpers/project.sh
 . test/helpers/questions.sh
+. test/helpers/values.sh
 
 shared_calls='Code.new()
 Code.of(tokens)
@@ -75,3 +76,30 @@ try_each 'nesting.MeasuredSequence<Value>' "$shared_calls
 $measured_calls" 'nesting.Measured<Value>'
 [ ! -e refused ] || fail "claims were refused beside these calls:
 $(cat refused)"
+
+# check NAME LINES VALUES: releases the claims beside an insert, under those `must` lines.
+check() {
+  release "$1" <<END
+$2
+
+import local/nesting
+
+$(echo "$3" | sed '1s/^/pub /')
+
+pub $margin
+
+$(questions)
+
+fn main() {
+  var code = nesting.Sequence<Value>.new()
+  code.insert(0, :plain, value())
+  Console.print("{code.size()}")
+}
+END
+  prints 1
+}
+
+check strict_numbers "$strict" "$numbers"
+check strict_shared "$strict" "$shared"
+check strict_nested "$strict" "$nested"
+check strict_stored "$strict" "$stored"
