@@ -92,7 +92,7 @@ say `Sequence<T, M> is YourTrait`, even if you give no extents.
   so too. A record that also has a Text works. If you have no use for one, add the field
   `unused: ProofOnly<Text> = proof_only("")`, which takes no memory.
 
-`stet add` reports two calls of `panic`, 268 guards and one loop, since it doesn't read the claims.
+`stet add` reports two calls of `panic`, 262 guards and one loop, since it doesn't read the claims.
 The panics are the limits on size and on total width. The loop is proved here to end and the guards
 never to fail, for Int values with extents and without. Your release keeps the guards as tests at
 run time.
@@ -322,5 +322,10 @@ size:
 - That the proofs go through for other types, and under `must` lines. Other scripts in test/
   release small programs with shared values, inner documents, `must terminate` and `must not panic`.
   slow/every_call.sh does that for programs that make every call, and slow/importer.sh for some
-  whose claims rest on ours. The gate doesn't run those two, so run them after changing a claim or a
-  proof.
+  whose claims rest on ours.
+- That your claim can ask a question that your code doesn't, and that a false one stops your
+  release. The scripts test/claims*.sh release such programs, including the example above.
+  slow/every_question.sh claims every question beside each call alone, and slow/false_claim.sh
+  tries a false claim.
+
+The gate doesn't run the scripts in slow/, so run them after changing a claim or a proof.
