@@ -324,7 +324,7 @@ size:
   slow/every_call.sh does that for programs that make every call, and slow/importer.sh for some
   whose claims rest on ours.
 - That your claim can ask a question that your code doesn't, and that a false one stops your
-  release. The scripts test/claims*.sh release such programs, including the example above.
+  release. The scripts test/claims_*.sh release such programs, including the example above.
   slow/every_question.sh claims every question beside each call alone, and slow/false_claim.sh
   tries a false claim.
 
