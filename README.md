@@ -305,7 +305,7 @@ size:
   for far partners, siblings and selections, with a time limit. test/unbalanced.stet times small
   reads, cuts and pastes, and searches past a million unmatched brackets. test/long_text.stet
   times the questions about the text and the edits of one token, with a million tokens on one line
-  and a million of zero width. test/stretch.stet times stretches over a million tokens, and a
+  and a million of zero width. test/stretch.sh times stretches over a million tokens, and a
   million in a row. The time of a call on many tokens is only measured, by the programs in bench/,
   and so is what extents cost a program that gives none.
 - That the compiler's vector instructions do what the proved code says. test/session.stet compares
