@@ -329,3 +329,4 @@ size:
   tries a false claim.
 
 The gate doesn't run the scripts in slow/, so run them after changing a claim or a proof.
+slow/importer.sh fails today, on one claim that NOTES.md describes.

@@ -114,9 +114,10 @@ pub fn Heights.summary(self, size: u8) -> Summary {
 
 // The least height from gap `start` to gap `end`, including both.
 internal inline fn Heights.lowest(self, start: u8, end: u8) -> u8 {
-  proved require start <= end
   claim every gap in Int(start)..=Int(end) { result <= @height(gap) }
-  claim any gap in Int(start)..=Int(end) { result == @height(gap) }
+  claim if start <= end {
+    any gap in Int(start)..=Int(end) { result == @height(gap) }
+  }
 
   var lows = [unused; row_size]
   for row in 0..rows {

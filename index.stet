@@ -159,9 +159,11 @@ internal fn Index.divide(
 
 // Finds the child that has the token after a gap. The last gap belongs to the last child.
 internal inline fn Index.slot_at(self, gap: Int) -> Int {
-  proved require @is_sorted(), @starts[0] <= gap
-  claim 0 <= result < capacity and @starts[result] <= gap
-  claim result == capacity - 1 or gap < @starts[result + 1]
+  claim if @is_sorted() and @starts[0] <= gap {
+    0 <= result < capacity
+      and @starts[result] <= gap
+      and (result == capacity - 1 or gap < @starts[result + 1])
+  }
 
   later = slots_where(slot => @starts[slot] > gap)
   capacity - 1 - later.count_ones()

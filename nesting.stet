@@ -17,8 +17,10 @@
 // A user's claim may ask a question that their code never runs. Stet won't try it if it reaches an
 // unused function with a `proved require` that calls a used one with another. An `inline` caller
 // counts as part of its own caller. So a question's helper that has a `proved require` is `inline`,
-// unless it's the only caller of each such function that it calls. If it can't be `inline`, it
-// takes its arguments as a record whose claim is its condition, as `search.Gap` does.
+// unless it's the only caller of each such function that it calls. If it can't be `inline`:
+// - It takes its arguments as a record whose claim is its condition, as `search.Gap` does.
+// - Or what it shares requires nothing, and claims `if` its condition holds, as `slot_at` does.
+//
 // slow/every_question.sh finds any function that breaks this.
 pub module
 

@@ -189,13 +189,15 @@ inline fn More.put_in(take self, edit leaf: Leaf<T>, at: u8) -> Leaf<T>? {
 
 // Finds the child that has the token after a gap. The last gap belongs to the last child.
 internal inline fn Branch.slot_at(self, gap: Int) -> Int {
-  proved require @children.fit(), 0 <= gap <= @tokens().size
-  claim @has_child(result) and @index.starts[result] <= gap <= @start(result + 1)
-  claim gap < @start(result + 1) or result == @children.count() - 1
+  claim if @has_gap(gap) {
+    @has_child(result)
+      and @index.starts[result] <= gap <= @start(result + 1)
+      and (gap < @start(result + 1) or result == @children.count() - 1)
+  }
 
-  proof @summary_is_true()
+  proof if @has_gap(gap) { @summary_is_true() }
   slot = @index.slot_at(gap)
-  proof @child_is_indexed(slot)
+  proof if @has_gap(gap) { @child_is_indexed(slot) }
   slot
 }
 
@@ -757,6 +759,11 @@ pub spec fn Branch.is_root(self) -> Bool {
   @children.fit() and @children.can_top() and @children.tree_height() <= max_tree_height
 }
 
+// A search for this gap can start here.
+pub spec fn Branch.has_gap(self, gap: Int) -> Bool {
+  @children.fit() and 0 <= gap <= @tokens().size
+}
+
 spec fn Branch.has_grown_from(self, was: Branch<T, M>) -> Bool {
   @children.tree_height() == was.children.tree_height()
     and @children.count() >= was.children.count()
@@ -808,7 +815,3 @@ pub spec fn Branch.kinds(self) -> [Kind] { kinds_of(@tokens()) }
 
 // The level of the branch's lowest gap. A gap's height is its level above this.
 pub spec fn Branch.bottom(self) -> Int { @index.summary.lowest }
-
-pub spec fn Branch.has_gap(self, gap: Int) -> Bool {
-  @children.fit() and 0 <= gap <= @tokens().size
-}

@@ -2,9 +2,6 @@
 // only enters the nodes that hold its start or its answer, so it takes logarithmic time.
 //
 // Heights here are above the lowest gap of the branch that's searched.
-//
-// A search's arguments go in a record, whose claims stand in for a `proved require`. The top of
-// nesting.stet says why.
 
 part lemmas/search
 
@@ -48,7 +45,7 @@ internal inline fn locate<T: Owned, M: Measure<T>>(root: Branch<T, M>, gap: Size
   Gap { root, at: gap }.place()
 }
 
-// One of a tree's gaps.
+// One of a tree's gaps. The claim stands in for a `proved require`, and nesting.stet says why.
 type Gap<T: Owned, M: Measure<T>> { root: read Branch<T, M>, at: Size }
   claim @root.has_gap(@at)
 
@@ -138,16 +135,18 @@ inline fn descend<T: Owned, M: Measure<T>>(
 
 // The least height in the children from `first` to `last`, or `far` if there are none.
 inline fn least_floor<T: Owned, M: Measure<T>>(branch: Branch<T, M>, first: Int, last: Int) -> Int {
-  proved require branch.children.fit(), 0 <= first, last < index.capacity
-  claim is_least_of(branch, first, min(last + 1, branch.children.count()), result)
+  spec are_slots = branch.children.fit() and 0 <= first and last < index.capacity
+  claim if are_slots {
+    is_least_of(branch, first, min(last + 1, branch.children.count()), result)
+  }
 
   least = branch.index.lowest(first, last)
-  proof least_floor_is_true(branch, first, last, least)
+  proof if are_slots { least_floor_is_true(branch, first, last, least) }
   least
 }
 
 // Finds the first gap after `start` that's at a height, which is below `start`'s own.
-internal inline fn first_at<T: Owned, M: Measure<T>>(
+internal simd fn first_at<T: Owned, M: Measure<T>>(
   branch: Branch<T, M>,
   start: Int,
   height: Int,
@@ -157,33 +156,8 @@ internal inline fn first_at<T: Owned, M: Measure<T>>(
   proved require branch.bottom() + height < level(branch.kinds(), start)
   proved require branch.children.tree_height() <= limit
   claim is_first_at(branch.kinds(), start, branch.tokens().size, branch.bottom() + height, result)
-  decreases 3 * limit + 2
+  decreases 2 * limit + 1
 
-  Forward { branch, start, height, limit }.first_at()
-}
-
-// A search forward from a gap.
-type Forward<T: Owned, M: Measure<T>> {
-  branch: read Branch<T, M>,
-  start: Int,
-  height: Int,
-  limit: TreeHeight,
-}
-  claim @branch.children.fit() and 0 <= @start <= @branch.tokens().size
-  claim @branch.bottom() + @height < level(@branch.kinds(), @start)
-  claim @branch.children.tree_height() <= @limit
-
-simd fn Forward.first_at(self) -> Int? {
-  claim is_first_at(
-    @branch.kinds(),
-    @start,
-    @branch.tokens().size,
-    @branch.bottom() + @height,
-    result,
-  )
-  decreases 3 * @limit + 1
-
-  Forward { branch, start, height, limit } = self
   slot = branch.slot_at(start)
   proof branch.summary_is_true()
   proof branch.floors_hold(slot, slot + 1, branch.index.floors[slot])
@@ -215,7 +189,7 @@ inline fn first_in_child<T: Owned, M: Measure<T>>(
   proved require branch.index.floors[slot] <= height < level(branch.kinds(), from) - branch.bottom()
   proved require branch.children.tree_height() <= limit
   claim is_first_at(branch.kinds(), from, branch.start(slot + 1), branch.bottom() + height, result)
-  decreases 3 * limit
+  decreases 2 * limit
 
   spec kinds = kinds_of(branch.children.tokens_at(slot))
   proof child_has_level(branch, slot, start)
@@ -247,7 +221,7 @@ inline fn first_in_leaf<T: Owned>(leaf: Leaf<T>, start: u8, height: u8) -> Int? 
 }
 
 // The mirror image of `first_at`.
-internal inline fn last_at<T: Owned, M: Measure<T>>(
+internal simd fn last_at<T: Owned, M: Measure<T>>(
   branch: Branch<T, M>,
   end: Int,
   height: Int,
@@ -257,27 +231,8 @@ internal inline fn last_at<T: Owned, M: Measure<T>>(
   proved require branch.bottom() + height < level(branch.kinds(), end)
   proved require branch.children.tree_height() <= limit
   claim is_last_at(branch.kinds(), 0, end, branch.bottom() + height, result)
-  decreases 3 * limit + 2
+  decreases 2 * limit + 1
 
-  Backward { branch, end, height, limit }.last_at()
-}
-
-// A search backward from a gap.
-type Backward<T: Owned, M: Measure<T>> {
-  branch: read Branch<T, M>,
-  end: Int,
-  height: Int,
-  limit: TreeHeight,
-}
-  claim @branch.children.fit() and 0 <= @end <= @branch.tokens().size
-  claim @branch.bottom() + @height < level(@branch.kinds(), @end)
-  claim @branch.children.tree_height() <= @limit
-
-simd fn Backward.last_at(self) -> Int? {
-  claim is_last_at(@branch.kinds(), 0, @end, @branch.bottom() + @height, result)
-  decreases 3 * @limit + 1
-
-  Backward { branch, end, height, limit } = self
   if end == 0 { return none }
   slot = branch.slot_at(end - 1)
   proof branch.summary_is_true()
@@ -308,7 +263,7 @@ inline fn last_in_child<T: Owned, M: Measure<T>>(
   proved require branch.index.floors[slot] <= height < level(branch.kinds(), end) - branch.bottom()
   proved require branch.children.tree_height() <= limit
   claim is_last_at(branch.kinds(), branch.start(slot), end, branch.bottom() + height, result)
-  decreases 3 * limit
+  decreases 2 * limit
 
   spec kinds = kinds_of(branch.children.tokens_at(slot))
   offset = branch.index.starts[slot]
@@ -342,7 +297,7 @@ inline fn last_in_leaf<T: Owned>(leaf: Leaf<T>, end: u8, height: u8) -> Int? {
 }
 
 // The least height from gap `start` to gap `end`, including both.
-internal inline fn lowest<T: Owned, M: Measure<T>>(
+internal simd fn lowest<T: Owned, M: Measure<T>>(
   branch: Branch<T, M>,
   start: Int,
   end: Int,
@@ -351,26 +306,8 @@ internal inline fn lowest<T: Owned, M: Measure<T>>(
   proved require branch.children.fit(), 0 <= start <= end <= branch.tokens().size
   proved require branch.children.tree_height() <= limit
   claim is_lowest(branch.kinds(), start, end, branch.bottom() + result)
-  decreases 3 * limit + 2
+  decreases 2 * limit + 1
 
-  Between { branch, start, end, limit }.lowest()
-}
-
-// A branch's gaps from `start` to `end`.
-type Between<T: Owned, M: Measure<T>> {
-  branch: read Branch<T, M>,
-  start: Int,
-  end: Int,
-  limit: TreeHeight,
-}
-  claim @branch.children.fit() and 0 <= @start <= @end <= @branch.tokens().size
-  claim @branch.children.tree_height() <= @limit
-
-simd fn Between.lowest(self) -> Int {
-  claim is_lowest(@branch.kinds(), @start, @end, @branch.bottom() + result)
-  decreases 3 * @limit + 1
-
-  Between { branch, start, end, limit } = self
   first = branch.slot_at(start)
   last = branch.slot_at(end)
   if first == last { return lowest_in_child(branch, first, start, end, limit) }
@@ -405,7 +342,7 @@ inline fn lowest_in_child<T: Owned, M: Measure<T>>(
   proved require branch.start(slot) <= start <= end <= branch.start(slot + 1)
   proved require branch.children.tree_height() <= limit
   claim is_lowest(branch.kinds(), start, end, branch.bottom() + result)
-  decreases 3 * limit
+  decreases 2 * limit
 
   spec kinds = kinds_of(branch.children.tokens_at(slot))
   offset = branch.index.starts[slot]
