@@ -1,9 +1,6 @@
 # Notes
 
 ## Open questions
-- Rule 7 is broken for one known program, which used to be released: the first in slow/importer.sh.
-  The prover gives up on its true claim about a `partner` after a `stretch`. That's a bug to mend,
-  and not a limit. It comes from the `if` in the claims of `slot_at`.
 - Is the third limit in rule 7 acceptable? It's about edits inside a claim, and not questions. To
   lift it, every release that has a claim would have to prove all of the package's edits, used or
   not. That would be slower, so it stays until you say otherwise.

@@ -325,8 +325,7 @@ size:
   whose claims rest on ours.
 - That your claim can ask a question that your code doesn't, and that a false one stops your
   release. The scripts test/claims_*.sh release such programs, including the example above.
-  slow/every_question.sh claims every question beside each call alone, and slow/false_claim.sh
-  tries a false claim.
+  Beside each call alone, slow/every_question.sh claims every question's answer, and that each but
+  `unmatched` returns. slow/false_claim.sh tries a false claim.
 
 The gate doesn't run the scripts in slow/, so run them after changing a claim or a proof.
-slow/importer.sh fails today, on one claim that NOTES.md describes.

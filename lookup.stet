@@ -20,6 +20,10 @@ type Prefix<T: Owned, M: Measure<T>> { branch: read Branch<T, M>, gap: Int, limi
 fn Prefix.extent(self) -> Extent {
   spec extents = M.extents(@branch.tokens())
   claim result.measures(extents[..@gap])
+
+  // A user's proof needs these to know that `place` returns.
+  claim terminates
+  claim never panics except ["deep recursion"]
   decreases @limit
 
   Prefix { branch, gap, limit } = self

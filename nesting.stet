@@ -21,7 +21,9 @@
 // - It takes its arguments as a record whose claim is its condition, as `search.Gap` does.
 // - Or what it shares requires nothing, and claims `if` its condition holds, as `slot_at` does.
 //
-// slow/every_question.sh finds any function that breaks this.
+// A user's proof may also need to know that a question returns. Stet works that out by a short
+// search, so a helper can need a step that our own proof doesn't, as `search.descend` does.
+// slow/every_question.sh finds a function that breaks either rule.
 pub module
 
 import ./rules {

@@ -100,6 +100,8 @@ inline fn descend<T: Owned, M: Measure<T>>(
 
   var branch: read Branch<T, M> = root, at: Int = gap, floor = 0, before = far, after = far
   loop {
+    // Our own proof can do without this, but a user's needs it to know that the call returns.
+    invariant branch.has_gap(at)
     invariant at < branch.tokens().size or gap == root.tokens().size
     invariant if measures {
       are_least_outside(root, gap - at, gap - at + branch.tokens().size, before, after)
