@@ -1,5 +1,5 @@
-# Lemmas that claim every question's answer, and that it returns, for both kinds of sequence. A lemma
-# runs no code, so the program that includes these decides what runs. It also declares Value.
+# Lemmas that claim every question's answer, and that it returns, for both kinds of sequence. A
+# lemma runs no code, so the program that includes these decides what runs. It also declares Value.
 
 # shared_questions: prints the claims that suit either kind. `tokens` also makes a call of `each`.
 shared_questions() {
