@@ -3,6 +3,7 @@
 import nesting { Direction, Kind, Sequence, Span, Token, Unbalanced }
 import random
 import ./model { Scan, covers }
+import ./sample { partly_typed }
 
 fn check_gap(sequence: Sequence<Int>, scan: Scan, gap: Size) {
   expect sequence.depth(gap) == scan.depths[gap]
@@ -285,9 +286,7 @@ test "a short sequence agrees with a scan wherever it was typed into" {
   size = each(0..=5)
   for kinds in all_sequences(size) {
     for typed in all_spans(size) {
-      var sequence = Sequence.of(tokens_of(kinds[..typed.start] + kinds[typed.end..]))
-      for at in typed.start..typed.end { sequence.insert(at, kinds[at], 0) }
-      check_everything(sequence, kinds)
+      check_everything(partly_typed(tokens_of(kinds), typed), kinds)
     }
   }
 }
@@ -298,8 +297,7 @@ test "a short sequence is stretched alike wherever it was typed into" {
     tokens = List.filled_by(size, at => Token { kind: kinds[at], value: at })
     scan = Scan(kinds)
     for typed in all_spans(size) {
-      var sequence = Sequence.of(tokens[..typed.start] + tokens[typed.end..])
-      for at in typed.start..typed.end { sequence.insert(at, kinds[at], at) }
+      sequence: Sequence<Int> = partly_typed(tokens, typed)
       for at in 0..size { check_stretch(sequence, scan, at, direction) }
     }
   }

@@ -1,7 +1,6 @@
 import nesting { Pair, Sequence, Token, Unbalanced }
-import sim
-import tasks
-import ./sample { lex, sample, span, spelled }
+import ./panicking { panics }
+import ./sample { Ticket, lex, partly_typed, sample, span, spelled }
 
 test "tokens are inserted and removed where the caller says" {
   var code = Sequence<Char>.new()
@@ -66,8 +65,6 @@ test "each stops at its closure's first failure" {
   }) fails Found { at: 1 }
 }
 
-unique type Ticket { number: Int }
-
 test "a value that can't be copied is stored, read and given back" {
   var tickets = Sequence<Ticket>.new()
   for number in 0..200 { tickets.insert(number, :plain, Ticket { number }) }
@@ -76,70 +73,54 @@ test "a value that can't be copied is stored, read and given back" {
   expect tickets.replace(70, :plain, Ticket { number: 0 }).value.number == 71
 }
 
-// Three tokens. A cursor after the last has answers ready, which mustn't get past the checks.
-fn three_tokens(is_typed: Bool) -> Sequence<Char> {
-  var code = sample(if is_typed { "(a" } else { "(a)" })
-  if is_typed { code.insert(2, :closer, ')') }
-  code
-}
-
-// Returns whether a call on three tokens panics.
-fn panics(is_typed: Bool, call: fn(edit Sequence<Char>)) -> Bool {
-  sim.allow_panics(1)
-  tasks.isolated(() => {
-    var code = three_tokens(is_typed)
-    call(edit code)
-  }) catch tasks.StopReport { .. } {
-    return true
-  }
-
-  false
-}
+// A test that calls this runs with a cursor after the last token, and with none. A cursor has
+// answers ready, which mustn't get past the checks.
+fn three_tokens() -> Sequence<Char> { partly_typed(lex("(a)"), each(span(0, 0), span(2, 3))) }
 
 // 2^56 is where a sequence that has no cursor says that its cursor is.
 const positions = [Int.min_value(), -1, 0, 2, 3, 4, (1 << 56) - 1, 1 << 56, Int.max_value()]
 
 test "a call panics exactly when its token is outside the sequence" {
-  is_typed = each(false, true)
+  start = three_tokens()
   at = positions[each(0..positions.size)]
   is_outside = not (0 <= at < 3)
-  expect panics(is_typed, (edit code) => { _ = code.kind(at) }) == is_outside
-  expect panics(is_typed, (edit code) => { _ = code.value(at) }) == is_outside
-  expect panics(is_typed, (edit code) => { _ = code.remove(at) }) == is_outside
-  expect panics(is_typed, (edit code) => { _ = code.replace(at, :plain, 'x') }) == is_outside
-  expect panics(is_typed, (edit code) => { _ = code.partner(at) }) == is_outside
-  expect panics(is_typed, (edit code) => { _ = code.item(at) }) == is_outside
-  expect panics(is_typed, (edit code) => { _ = code.next_sibling(at) }) == is_outside
-  expect panics(is_typed, (edit code) => { _ = code.previous_sibling(at) }) == is_outside
-  expect panics(is_typed, (edit code) => { _ = code.stretch(at, :forward) }) == is_outside
-  expect panics(is_typed, (edit code) => { _ = code.stretch(at, :backward) }) == is_outside
+  expect panics(start, (edit code) => { _ = code.kind(at) }) == is_outside
+  expect panics(start, (edit code) => { _ = code.value(at) }) == is_outside
+  expect panics(start, (edit code) => { _ = code.remove(at) }) == is_outside
+  expect panics(start, (edit code) => { _ = code.replace(at, :plain, 'x') }) == is_outside
+  expect panics(start, (edit code) => { _ = code.partner(at) }) == is_outside
+  expect panics(start, (edit code) => { _ = code.item(at) }) == is_outside
+  expect panics(start, (edit code) => { _ = code.next_sibling(at) }) == is_outside
+  expect panics(start, (edit code) => { _ = code.previous_sibling(at) }) == is_outside
+  expect panics(start, (edit code) => { _ = code.stretch(at, :forward) }) == is_outside
+  expect panics(start, (edit code) => { _ = code.stretch(at, :backward) }) == is_outside
 }
 
 test "a call panics exactly when its gap is outside the sequence" {
-  is_typed = each(false, true)
+  start = three_tokens()
   gap = positions[each(0..positions.size)]
   is_outside = not (0 <= gap <= 3)
-  expect panics(is_typed, (edit code) => code.insert(gap, :plain, 'x')) == is_outside
-  expect panics(is_typed, (edit code) => code.insert_all(gap, lex("x"))) == is_outside
-  expect panics(is_typed, (edit code) => code.insert_all(gap, [])) == is_outside
-  expect panics(is_typed, (edit code) => { _ = code.depth(gap) }) == is_outside
-  expect panics(is_typed, (edit code) => { _ = code.enclosing(gap) }) == is_outside
+  expect panics(start, (edit code) => code.insert(gap, :plain, 'x')) == is_outside
+  expect panics(start, (edit code) => code.insert_all(gap, lex("x"))) == is_outside
+  expect panics(start, (edit code) => code.insert_all(gap, [])) == is_outside
+  expect panics(start, (edit code) => { _ = code.depth(gap) }) == is_outside
+  expect panics(start, (edit code) => { _ = code.enclosing(gap) }) == is_outside
 }
 
 test "a call panics exactly when its span ends outside the sequence" {
-  is_typed = each(false, true)
+  start = three_tokens()
   given =
     each(span(0, 3), span(3, 3), span(1, 4), span(4, 4), span(0, 1 << 56), span(1 << 56, 1 << 56))
   is_outside = given.end > 3
-  expect panics(is_typed, (edit code) => code.each(given, (_, _, _) => {})) == is_outside
-  expect panics(is_typed, (edit code) => { _ = code.tokens(given) }) == is_outside
-  expect panics(is_typed, (edit code) => { _ = code.remove_all(given) }) == is_outside
-  expect panics(is_typed, (edit code) => {
+  expect panics(start, (edit code) => code.each(given, (_, _, _) => {})) == is_outside
+  expect panics(start, (edit code) => { _ = code.tokens(given) }) == is_outside
+  expect panics(start, (edit code) => { _ = code.remove_all(given) }) == is_outside
+  expect panics(start, (edit code) => {
     _ = code.wrap(given, '[', ']') catch _ {}
   }) == is_outside
 
-  expect panics(is_typed, (edit code) => { _ = code.is_balanced(given) }) == is_outside
-  expect panics(is_typed, (edit code) => { _ = code.unmatched(given) }) == is_outside
-  expect panics(is_typed, (edit code) => { _ = code.grow(given) }) == is_outside
-  expect panics(is_typed, (edit code) => { _ = code.expand(given) }) == is_outside
+  expect panics(start, (edit code) => { _ = code.is_balanced(given) }) == is_outside
+  expect panics(start, (edit code) => { _ = code.unmatched(given) }) == is_outside
+  expect panics(start, (edit code) => { _ = code.grow(given) }) == is_outside
+  expect panics(start, (edit code) => { _ = code.expand(given) }) == is_outside
 }

@@ -1,19 +1,33 @@
 // Ways to write a sequence down in a test.
 
-import nesting { Extent, Kind, Measured, Sequence, Span, Token }
+import nesting { Extent, Kind, Measure, Measured, Sequence, Span, Token }
 
-// Makes a token of each character. Only ( and ) are brackets.
+// A value that can't be copied.
+pub unique type Ticket { pub number: Int }
+
+// Makes a token of each character. Square brackets count too, to show which bracket went where.
 pub fn lex(text: Str) -> List<Token<Char>> {
   text.char_list().map(value => Token { kind: kind_of(value), value })
 }
 
 table kind_of(character: Char) -> Kind {
-  '('  => :opener
-  ')'  => :closer
-  else => :plain
+  '(' or '[' => :opener
+  ')' or ']' => :closer
+  else       => :plain
 }
 
 pub fn sample(text: Str) -> Sequence<Char> { Sequence.of(lex(text)) }
+
+// Makes a sequence of all the tokens. Those in a span are typed last, so they aren't in its tree
+// yet.
+pub fn partly_typed<T: Owned + Copy, M: Measure<T>>(
+  tokens: [Token<T>],
+  typed: Span,
+) -> Sequence<T, M> {
+  var sequence = Sequence<T, M>.of(tokens[..typed.start] + tokens[typed.end..])
+  for at in typed.start..typed.end { sequence.insert(at, tokens[at].kind, tokens[at].value) }
+  sequence
+}
 
 pub fn spelled(sequence: Sequence<Char>) -> Text {
   var text = ""

@@ -1,59 +1,47 @@
 // Examples of stretching a pair over the item beside it.
 
 import nesting { Direction, Extent, Kind, Measured, MeasuredSequence, Pair, Place, Sequence, Token }
-import sim
-import tasks
-import ./sample { measured, spelled, token }
-
-// Makes a token of each character. Square brackets count too, to show which bracket went where.
-fn bracketed(text: Str) -> Sequence<Char> {
-  Sequence.of(text.char_list().map(value => Token { kind: kind_of(value), value }))
-}
-
-table kind_of(character: Char) -> Kind {
-  '(' or '[' => :opener
-  ')' or ']' => :closer
-  else       => :plain
-}
+import ./panicking { panics }
+import ./sample { Ticket, measured, sample, spelled, token }
 
 fn pair(opener: Size, closer: Size) -> Pair { Pair { opener, closer } }
 
 test "either bracket stretches its pair forward, until there's no sibling left" {
-  var code = bracketed("(a)bc")
+  var code = sample("(a)bc")
   expect code.stretch(0, :forward) == pair(0, 3) and spelled(code) == "(ab)c"
   expect code.stretch(3, :forward) == pair(0, 4) and spelled(code) == "(abc)"
   expect code.stretch(0, each(Direction.all)) is none and spelled(code) == "(abc)"
 }
 
 test "a pair stretches backward, and takes in a whole pair" {
-  var code = bracketed("f[xy](a)")
+  var code = sample("f[xy](a)")
   expect code.stretch(7, :backward) == pair(1, 7) and spelled(code) == "f([xy]a)"
   expect code.partner(2) == 5
   expect code.stretch(1, :backward) == pair(0, 7) and spelled(code) == "(f[xy]a)"
 }
 
 test "a pair never stretches out of the pair around it, and a plain token has no pair" {
-  var code = bracketed("[(a)]b")
+  var code = sample("[(a)]b")
   expect code.stretch(each(1, 2), each(Direction.all)) is none and spelled(code) == "[(a)]b"
   expect code.stretch(0, :forward) == pair(0, 5) and spelled(code) == "[(a)b]"
   expect code.stretch(1, :forward) == pair(1, 4) and spelled(code) == "[(ab)]"
 }
 
 test "an empty pair stretches over another" {
-  var first = bracketed("()[]"), second = bracketed("()[]")
+  var first = sample("()[]"), second = sample("()[]")
   expect first.stretch(1, :forward) == pair(0, 3) and spelled(first) == "([])"
   expect second.stretch(2, :backward) == pair(0, 3) and spelled(second) == "[()]"
 }
 
 test "an unmatched bracket doesn't stretch, but a pair after it does" {
-  var code = bracketed("[a(b)c")
+  var code = sample("[a(b)c")
   expect code.stretch(0, :forward) is none and spelled(code) == "[a(b)c"
   expect code.stretch(2, :forward) == pair(2, 5) and spelled(code) == "[a(bc)"
 }
 
 test "a pair doesn't stretch over an unmatched bracket, which would take its partner" {
   text = each("](a)]", "[(a)[", "](a)[")
-  var code = bracketed(text)
+  var code = sample(text)
   expect code.stretch(each(1, 3), each(Direction.all)) is none
   expect spelled(code) == text and code.partner(1) == 3
 }
@@ -76,8 +64,6 @@ test "a bracket's extent moves with it, and a token of zero width is a sibling" 
   expect code.kind(4) == :closer and code.value(4) == measured("\nend")
 }
 
-unique type Ticket { number: Int }
-
 test "a bracket whose value can't be copied is moved" {
   var tickets = Sequence<Ticket>.new()
   for number, kind in [Kind.plain, :opener, :closer, :plain] {
@@ -97,10 +83,6 @@ test "a pair stretches in a text that's as wide as it can be" {
 }
 
 test "stretching a token outside the sequence panics" {
-  sim.allow_panics(1)
   (at, direction) = (each(-1, 5), each(Direction.all))
-  expect tasks.isolated(() => {
-    var code = bracketed("(a)bc")
-    code.stretch(at, direction)
-  }) fails tasks.StopReport { .. }
+  expect panics(sample("(a)bc"), (edit code) => { _ = code.stretch(at, direction) })
 }

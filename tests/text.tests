@@ -1,9 +1,8 @@
 // Examples of extents, and of the questions about the text.
 
 import nesting { Extent, Kind, Measured, MeasuredSequence, Place, Token, Unbalanced }
-import sim
-import tasks
-import ./sample { measured, span, token }
+import ./panicking { panics }
+import ./sample { measured, partly_typed, span, token }
 
 // A test that calls this runs with none, some and all of the tokens just typed.
 fn nine_tokens() -> MeasuredSequence<Text> {
@@ -18,22 +17,7 @@ fn nine_tokens() -> MeasuredSequence<Text> {
     token(:plain, "yz"),
     token(:closer, ""),
   ]
-  typed = each(span(0, 0), span(0, 1), span(2, 4), span(6, 7), span(0, 9))
-  var code = MeasuredSequence<Text>.of(tokens[..typed.start] + tokens[typed.end..])
-  for at in typed.start..typed.end { code.insert(at, tokens[at].kind, tokens[at].value) }
-  code
-}
-
-fn panics(code: MeasuredSequence<Text>, call: fn(edit MeasuredSequence<Text>)) -> Bool {
-  sim.allow_panics(1)
-  tasks.isolated(() => {
-    var edited = copy code
-    call(edit edited)
-  }) catch tasks.StopReport { .. } {
-    return true
-  }
-
-  false
+  partly_typed(tokens, each(span(0, 0), span(0, 1), span(2, 4), span(6, 7), span(0, 9)))
 }
 
 test "a token's extent is read back, and goes with a copy of it" {
@@ -237,10 +221,8 @@ test "the widest text can be one line, or all breaks" {
 data FailedWrite { at: Int }
 
 test "a walk stops at the first visit that fails, and passes that failure on" {
-  typed = each(0, 2, 5)
-  var code = MeasuredSequence<Text>.of(List.filled(5 - typed, token(:plain, "x")))
-  for at in 5 - typed..5 { code.insert(at, :plain, measured("x")) }
-
+  typed = span(each(5, 3, 0), 5)
+  code: MeasuredSequence<Text> = partly_typed(List.filled(5, token(:plain, "x")), typed)
   var visited = List<Int>()
   expect code.each(span(1, 5), (at, _, _) => {
     visited.push(at)

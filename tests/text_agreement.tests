@@ -1,9 +1,9 @@
 // Compares a measured sequence with its text as it's edited, and with one that has no extents.
 
-import nesting { Direction, Kind, Measured, MeasuredSequence, Place, Sequence, Token }
+import nesting { Direction, Kind, Measured, MeasuredSequence, Place, Sequence, Span, Token }
 import random
 import ./page { Page }
-import ./sample { measured, span, token }
+import ./sample { measured, partly_typed, span, token }
 
 const texts: List<Text> = ["", "a", "\n", "bc", "d\n", "\ne", "fg\n\nh"]
 
@@ -27,8 +27,8 @@ type Editor {
   clipboard: List<Token<Measured<Text>>> = [],
 }
 
-fn Editor.new(tokens: List<Token<Measured<Text>>>) -> Editor {
-  Editor { code: MeasuredSequence<Text>.of(tokens), plain: Sequence.of(tokens) }
+fn Editor.new(tokens: [Token<Measured<Text>>], typed: Span = span(0, 0)) -> Editor {
+  Editor { code: partly_typed(tokens, typed), plain: partly_typed(tokens, typed) }
 }
 
 fn Editor.apply(edit self, step: Step) {
@@ -113,10 +113,7 @@ test "every sequence of up to three texts agrees with its page, wherever it was 
   start = each(0..=end)
   for number in 0..texts.size.pow(size) {
     picks = List.filled_by(size, digit => u8(number / texts.size.pow(digit) % texts.size))
-    var editor = Editor((picks[..start] + picks[end..]).map(pick => token(:plain, texts[pick])))
-    editor.cursor = start
-    for pick in picks[start..end] { editor.apply(:insert(:plain, pick)) }
-    editor.check_everything()
+    Editor(picks.map(pick => token(:plain, texts[pick])), span(start, end)).check_everything()
   }
 }
 
