@@ -4,6 +4,7 @@
 
 import nesting { Extent, Kind, Measured, MeasuredSequence, Place, Span, Token }
 import random
+import ./helpers/checking { check }
 
 const run_size = 1_000_000
 const rounds = 100_000
@@ -18,10 +19,6 @@ const line_break = Measured { value: 4, extent: Extent { width: 2, breaks: 1, ta
 
 const line_width = 2 * run_size
 const first_break = 2 * run_size
-
-fn check(holds: Bool, what: Str, number: Int) {
-  if not holds { panic("{what} is wrong for {number}") }
-}
 
 fn span(start: Size, end: Size) -> Span { Span { start, end } }
 

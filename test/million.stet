@@ -3,16 +3,13 @@
 
 import nesting { Kind, Pair, Sequence, Span, Token }
 import random
+import ./helpers/checking { check }
 
 const pairs = 1_000_000
 const keystrokes = 50_000
 
 // This is many times what the test needs, and a small part of what scanning would.
 const time_limit = 20s
-
-fn check(holds: Bool, what: Str, gap: Int) {
-  if not holds { panic("{what} is wrong at {gap}") }
-}
 
 fn main() {
   var code = Sequence.of(List.filled_by(2 * pairs, at => {

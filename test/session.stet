@@ -3,6 +3,7 @@
 
 import nesting { Direction, Kind, Pair, Sequence, Span, Token }
 import random
+import ./helpers/checking { check }
 
 // `innermost` has the opener on top of the stack at each gap.
 data Scan {
@@ -74,10 +75,6 @@ fn Scan.expand(self, span: Span) -> Span? {
 
 fn Scan.is_balanced(self, span: Span) -> Bool {
   @grow(span) == span and not @unmatched.any(at => span.start <= at < span.end)
-}
-
-fn check(holds: Bool, what: Str, gap: Int) {
-  if not holds { panic("{what} is wrong at {gap}") }
 }
 
 // Picks a gap at any scale of distance from the cursor.

@@ -5,5 +5,5 @@ set -eu
 
 folder=$(mktemp -d)
 trap 'rm -rf "$folder"' EXIT
-stet build test/helpers/stretch.stet -o "$folder/stretch"
+stet build test/optimized/stretch.stet -o "$folder/stretch"
 "$folder/stretch"

@@ -7,6 +7,7 @@
 
 import nesting { Kind, Pair, Sequence, Span, Token }
 import random
+import ./helpers/checking { check }
 
 const run_size = 500_000
 const row_size = 3 * run_size + 2
@@ -19,10 +20,6 @@ const time_limit = 20s
 const opener = Token { kind: Kind.opener, value: 1 }
 const closer = Token { kind: Kind.closer, value: 2 }
 const item: List<Token<Int>> = [opener, Token { kind: :plain, value: 3 }, closer]
-
-fn check(holds: Bool, what: Str, gap: Int) {
-  if not holds { panic("{what} is wrong at {gap}") }
-}
 
 // `gap` is between two items of the first row.
 fn ask_in_row(code: Sequence<Int>, gap: Size) {

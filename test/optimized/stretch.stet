@@ -1,17 +1,14 @@
 // Times stretches where the pair and its sibling each have a million tokens, and a million
-// stretches in a row, with extents and without.
+// stretches in a row, with extents and without. test/stretch.sh builds and runs it.
 
 import nesting { Extent, Kind, Measure, Measured, NoExtents, Pair, Sequence, Token, WithExtents }
+import ../helpers/checking { check }
 
 const million = 1_000_000
 const rounds = 50_000
 
-// The ticket allows this for a million stretches. It's a small part of what scanning would take.
+// This is many times what an optimized build needs, and a small part of what scanning would.
 const time_limit = 10s
-
-fn check(holds: Bool, what: Str, number: Int) {
-  if not holds { panic("{what} is wrong for {number}") }
-}
 
 fn tokens_of<T: Owned + Copy>(kinds: [Kind], value: T) -> List<Token<T>> {
   kinds.map(kind => Token { kind, value })
