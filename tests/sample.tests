@@ -1,6 +1,6 @@
 // Ways to write a sequence down in a test.
 
-import nesting { Extent, Kind, Measure, Measured, Sequence, Span, Token }
+import nesting { Extent, Kind, Measure, Measured, MeasuredSequence, Sequence, Span, Token }
 
 // A value that can't be copied.
 pub unique type Ticket { pub number: Int }
@@ -47,4 +47,10 @@ pub fn measured(text: Str) -> Measured<Text> {
 
 pub fn token(kind: Kind, text: Str) -> Token<Measured<Text>> {
   Token { kind, value: measured(text) }
+}
+
+// Types a token for each text. One that starts with a bracket is of that kind.
+pub fn typed_texts(texts: [Str]) -> MeasuredSequence<Text> {
+  tokens = texts.map(text => token(kind_of(Char(text[0])), text))
+  partly_typed(tokens, span(0, tokens.size))
 }

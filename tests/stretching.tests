@@ -2,7 +2,7 @@
 
 import nesting { Direction, Extent, Kind, Measured, MeasuredSequence, Pair, Place, Sequence, Token }
 import ./panicking { panics }
-import ./sample { Ticket, measured, sample, spelled, token }
+import ./sample { Ticket, measured, sample, spelled, token, typed_texts }
 
 fn pair(opener: Size, closer: Size) -> Pair { Pair { opener, closer } }
 
@@ -62,6 +62,16 @@ test "a bracket's extent moves with it, and a token of zero width is a sibling" 
 
   expect code.stretch(0, :forward) == pair(0, 4)
   expect code.kind(4) == :closer and code.value(4) == measured("\nend")
+}
+
+test "a closer moves along its line and on to the next, and the total width stays" {
+  var code = typed_texts(["(", "f", ")", " ", ";c", "\n", "x"])
+  for step, (offset, line, column) in [(3, 0, 3), (5, 0, 5), (6, 1, 0), (7, 1, 1)] {
+    expect code.stretch(0, :forward) == pair(0, 3 + step)
+    expect code.place(3 + step) == Place { offset, line, column } and code.total_width() == 8
+  }
+
+  expect code.stretch(0, :forward) is none and code.total_width() == 8
 }
 
 test "a bracket whose value can't be copied is moved" {

@@ -1,8 +1,10 @@
 // Examples of extents, and of the questions about the text.
 
-import nesting { Extent, Kind, Measured, MeasuredSequence, Place, Token, Unbalanced }
-import ./panicking { panics }
-import ./sample { measured, partly_typed, span, token }
+import nesting {
+  Extent, Kind, Measured, MeasuredSequence, Pair, Place, Sequence, Token, Unbalanced,
+}
+import ./panicking { panic_message, panics }
+import ./sample { measured, partly_typed, span, token, typed_texts }
 
 // A test that calls this runs with none, some and all of the tokens just typed.
 fn nine_tokens() -> MeasuredSequence<Text> {
@@ -70,6 +72,25 @@ test "an edit panics exactly when it takes the total width past 2^48" {
   }) == is_past
 }
 
+test "the widest text refuses an unbalanced wrap, takes a pair of no width, and then is full" {
+  most = 1 << 48
+  var code = MeasuredSequence<Text>.new()
+  code.insert(0, :opener, wide(most))
+  expect code.wrap(code.whole(), wide(1), wide(1)) fails Unbalanced { .. }
+  expect code.size() == 1
+
+  expect code.wrap(span(1, 1), wide(0), wide(0)) == Pair { opener: 1, closer: 2 }
+  expect code.total_width() == most and code.token_at_offset(most) is none
+  expect panic_message(code, (edit full) => full.insert(3, :plain, wide(1)))
+    == "a sequence's total width can't be more than 2^48"
+}
+
+test "a sequence without extents has no limit on width, even if its values are Measured" {
+  var code = Sequence.of([Token { kind: :opener, value: wide(1 << 48) }])
+  code.insert(1, :closer, wide(1 << 48))
+  expect code.size() == 2 and code.partner(0) == 1
+}
+
 fn place(offset: Size, line: Size, column: Size) -> Place { Place { offset, line, column } }
 
 fn places(code: MeasuredSequence<Text>) -> List<Place> {
@@ -115,6 +136,24 @@ test "pasted tokens keep their extents, and only a wrap that succeeds adds its o
   before = places(code)
   expect code.wrap(span(5, 6), measured("begin\n"), measured("end")) fails Unbalanced { .. }
   expect places(code) == before
+}
+
+test "a paste that breaks a pair changes the brackets and the lines together" {
+  var code = typed_texts(["(", "a", "\n", "b", ")"])
+  clipboard = code.remove_all(span(3, 5))
+  code.insert_all(0, clipboard)
+  expect code.unmatched(code.whole()) == [1, 2] and code.depth(5) == 1 and code.enclosing(3) is none
+  expect code.place(5) == place(5, 1, 0)
+  expect code.token_at(0, 9) == 4 and code.token_at(1, 0) is none
+}
+
+test "a sequence and its copy are edited apart" {
+  var original = typed_texts(["(", "ab"])
+  var other = copy original
+  original.insert(2, :closer, measured(")"))
+  other.remove(1)
+  expect original.partner(0) == 2 and original.total_width() == 4
+  expect other.unmatched(other.whole()) == [0] and other.total_width() == 1
 }
 
 test "a gap or a token outside the sequence has no place or extent" {
