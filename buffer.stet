@@ -111,7 +111,7 @@ internal inline fn Buffer.unmatched_count(self) -> Size {
 }
 
 internal inline fn Buffer.type_in(edit self, gap: Size, kind: Kind, take value: T) {
-  proved require @is_sound(), gap <= @size, @has_room(1, M.given_extent(value).width)
+  proved require @is_sound(), gap <= @size, @has_room(1, M.spec_extent_of(value).width)
   claim @is_sound()
   claim identical(@tokens, spliced(old @tokens, gap, gap, [Token { kind, value }]))
 
@@ -130,14 +130,14 @@ inline fn Buffer.append_typed(edit self, kind: Kind, take value: T) {
   spec was = old self
   spec gap = was.window.cursor
   proved require @is_consistent(), @window.is_open(), @typed.size < typing_room
-  proved require @is_measured(), @has_room(1, M.given_extent(value).width)
+  proved require @is_measured(), @has_room(1, M.spec_extent_of(value).width)
   claim @is_measured()
   claim @is_consistent() and @window.cursor == gap + 1 and @typed.size == was.typed.size + 1
   claim identical(@tokens, spliced(was.tokens, gap, gap, [Token { kind, value }]))
   claim @front() == was.front() + [kind] and @back() == was.back()
   claim @mark == was.mark and @earlier_marks == was.earlier_marks and @ahead == was.ahead
 
-  proof summary.levels_are_near(@kinds(), @typed_start(), gap)
+  proof summary.levels_are_near(@kinds(), @spec_typed_start(), gap)
   proof if M.has_extents {
     @tree_has_extents()
     extent.continued(@extents(), 0, gap)
@@ -151,7 +151,7 @@ inline fn Buffer.append_typed(edit self, kind: Kind, take value: T) {
   @window.push(kind)
   prove @kinds() == @window.kinds
   prove if M.has_extents {
-    @extents()[..@typed_start()] == was.extents()[..@typed_start()]
+    @extents()[..@spec_typed_start()] == was.extents()[..@spec_typed_start()]
       and @extents()[..gap] == was.extents()[..gap]
   }
 }
@@ -231,7 +231,7 @@ internal inline fn Buffer.remove(edit self, at: Size) -> Token<T> {
   prove @front() == was.front()[..at] and @back() == was.back()
   if M.has_extents {
     @width -= M.extent_of(token.value).width
-    prove @extents()[..@typed_start()] == was.extents()[..@typed_start()]
+    prove @extents()[..@spec_typed_start()] == was.extents()[..@spec_typed_start()]
     @before_cursor = @extent_into_typed(at)
   }
 
@@ -249,7 +249,7 @@ fn Buffer.remove_from_tree(edit self, at: Size) -> Token<T> {
 
 // Inserts a token, without expecting more to be typed after it.
 internal fn Buffer.insert(edit self, gap: Size, kind: Kind, take value: T) {
-  proved require @is_sound(), gap <= @size, @has_room(1, M.given_extent(value).width)
+  proved require @is_sound(), gap <= @size, @has_room(1, M.spec_extent_of(value).width)
   claim @is_sound()
   claim identical(@tokens, spliced(old @tokens, gap, gap, [Token { kind, value }]))
 
@@ -317,7 +317,7 @@ fn Buffer.settle(edit self) {
   claim @is_sound() and not @window.is_open() and identical(@tokens, old @tokens)
 
   if not @typed.is_empty() {
-    start = @first_typed()
+    start = @typed_start()
     run = Leaf.of(@typed.take(), @window.levels_from(start))
     prove identical(run.tokens(), @tokens[start..@window.cursor])
     proof measure.splice_has_width<T, M>(@tokens, start, @window.cursor, [])
@@ -382,7 +382,7 @@ inline fn Buffer.mark_cursor(edit self, lowest_before: Int, lowest: Int) {
   prove @mark.describes(@front(), @back(), @ahead)
 }
 
-inline fn Buffer.first_typed(self) -> Int { @window.cursor - @typed.size }
+inline fn Buffer.typed_start(self) -> Int { @window.cursor - @typed.size }
 
 // How much typing has raised the gaps after the cursor.
 inline fn Buffer.typed_rise(self) -> Int { @window.height - @window.base }
@@ -406,7 +406,7 @@ internal inline fn Buffer.value(self, at: Size) -> read T {
   proved require @is_consistent(), at < @size
   claim identical(result, @tokens[at].value)
 
-  if @first_typed() <= at < @window.cursor { return @typed[at - @first_typed()] }
+  if @typed_start() <= at < @window.cursor { return @typed[at - @typed_start()] }
   place = search.locate(@root, @in_tree(at))
   place.leaf().values[place.at]
 }
@@ -468,9 +468,9 @@ fn Walk.next_run(self, edit kinds: [Kind; heights.capacity]) -> Run<T> {
   claim @buffer.continues_in(result.rest.leaves, result.rest.first, @at + result.values.size)
 
   Walk { buffer, at, end, rest } = self
-  offset = at - buffer.first_typed()
+  offset = at - buffer.typed_start()
   if 0 <= offset < buffer.typed.size {
-    buffer.window.write_kinds(buffer.first_typed(), edit kinds[..buffer.typed.size])
+    buffer.window.write_kinds(buffer.typed_start(), edit kinds[..buffer.typed.size])
     return Run { values: buffer.typed[offset..], offset, rest }
   }
 
@@ -533,7 +533,11 @@ internal fn Buffer.first_at(self, start: Size, height: Height) -> Size? {
 
   beyond = max(start, @window.end) - @typed.size
   found = search.first_at(@root, beyond, height - @typed_rise())
-  proof @floor_beyond(beyond, (found else @root.tokens().size + 1) - 1, target - @typed_net() + 1)
+  proof @floor_beyond(
+    beyond,
+    (found else @root.tokens().size + 1) - 1,
+    target - @spec_typed_rise() + 1,
+  )
   @typed.size + try found
 }
 
@@ -600,7 +604,7 @@ internal inline fn Buffer.extent_before(self, gap: Size) -> Extent {
   claim result.measures(@extents()[..gap])
 
   if gap == @window.cursor { return @before_cursor }
-  if @first_typed() <= gap < @window.cursor { return @extent_into_typed(gap) }
+  if @typed_start() <= gap < @window.cursor { return @extent_into_typed(gap) }
 
   spec settled = M.extents(@root.tokens())
   proof @tree_has_extents()
@@ -614,7 +618,7 @@ internal inline fn Buffer.extent_before(self, gap: Size) -> Extent {
   proof extent.continued_after_part(
     @extents(),
     settled,
-    @typed_start(),
+    @spec_typed_start(),
     @window.cursor,
     gap - @typed.size,
   )
@@ -624,14 +628,14 @@ internal inline fn Buffer.extent_before(self, gap: Size) -> Extent {
 // The extent of the text before a gap that's among the typed tokens, or at either end of them.
 inline fn Buffer.extent_into_typed(self, gap: Size) -> Extent {
   proved require M.has_extents, @is_consistent(), @window.is_open(), M.width(@tokens) <= max_width
-  proved require @typed_start() <= gap <= @window.cursor,
-    @before_typed.measures(@extents()[..@typed_start()])
+  proved require @spec_typed_start() <= gap <= @window.cursor,
+    @before_typed.measures(@extents()[..@spec_typed_start()])
   claim result.measures(@extents()[..gap])
 
-  values = @typed[..gap - @first_typed()]
+  values = @typed[..gap - @typed_start()]
   proof @tree_has_extents()
-  proof extent.continued(@extents(), @typed_start(), gap)
-  prove M.extents_of(values) == @extents()[@typed_start()..gap]
+  proof extent.continued(@extents(), @spec_typed_start(), gap)
+  prove M.extents_of(values) == @extents()[@spec_typed_start()..gap]
   @before_typed.then(measure.total<T, M>(values))
 }
 
@@ -641,7 +645,7 @@ internal fn Buffer.token_at(self, target: Target) -> Size? {
   proved require if target is :position(_, column) { column <= max_width }
   claim is_token_at(@extents(), target, result)
 
-  start = @first_typed()
+  start = @typed_start()
   spec settled = M.extents(@root.tokens())
   proof @tree_has_extents()
   if @typed.is_empty() or @before_typed.passes(target) {
@@ -706,7 +710,7 @@ pub spec fn Buffer.is_consistent(self) -> Bool {
     return @typed.size == 0 and identical(@root.tokens(), @tokens)
   }
 
-  start = @typed_start()
+  start = @spec_typed_start()
   @window.kinds == @kinds()
     and @typed.size <= typing_room
     and @window.start <= start <= @window.start + window.reach
@@ -722,17 +726,16 @@ pub spec fn Buffer.is_measured(self) -> Bool {
 
   @width == M.width(@tokens) <= max_width
     and if M.has_extents and @window.is_open() {
-      @before_typed.measures(@extents()[..@typed_start()])
+      @before_typed.measures(@extents()[..@spec_typed_start()])
         and @before_cursor.measures(@extents()[..@window.cursor])
     } else {
       true
     }
 }
 
-// These two are `first_typed` and `typed_rise`, for claims.
-spec fn Buffer.typed_start(self) -> Int { @window.cursor - @typed.size }
+spec fn Buffer.spec_typed_start(self) -> Int { @window.cursor - @typed.size }
 
-spec fn Buffer.typed_net(self) -> Int { @window.height - @window.base }
+spec fn Buffer.spec_typed_rise(self) -> Int { @window.height - @window.base }
 
 pub spec fn Buffer.has_room(self, count: Int, width: Int) -> Bool {
   @size + count <= max_size and (not M.has_extents or @width + width <= max_width)

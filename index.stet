@@ -31,7 +31,7 @@ pub type Index {
 internal inline fn Index.of(children: [any Summarized], parts: Parts) -> Index {
   require 0 < children.size <= capacity
   proved require are_possible(parts), parts.sum(part => part.size) <= max_size
-  proved require parts == children.map(child => child.true_summary())
+  proved require parts == children.map(child => child.spec_summary())
   claim result.describes(parts)
 
   count = children.size

@@ -82,7 +82,14 @@ pub fn leaves_of<T: Owned>(take tokens: List<Token<T>>) -> List<Leaf<T>> {
 pub fn Leaf.size(self) -> u8 { u8(@values.size) }
 
 pub Leaf<T> is Summarized {
-  spec fn true_summary(self) -> Summary { @totals() }
+  spec fn spec_summary(self) -> Summary {
+    claim result.describes(@kinds()) by { @heights.are_levels(@values.size) }
+    claim result.is_possible() by { summary.true_summary_is_possible(result, @kinds()) }
+
+    first = @heights.height(0)
+    Summary { size: @values.size, net: @heights.height(@values.size) - first, lowest: -first }
+  }
+
   fn summary(self) -> Summary { @heights.summary(@size()) }
 }
 
@@ -181,14 +188,6 @@ pub fn Leaf.split_off(edit self, at: u8) -> Leaf<T> {
 }
 
 pub spec fn Leaf.kinds(self) -> [Kind] { @heights.kinds(@values.size) }
-
-pub spec fn Leaf.totals(self) -> Summary {
-  claim result.describes(@kinds()) by { @heights.are_levels(@values.size) }
-  claim result.is_possible() by { summary.true_summary_is_possible(result, @kinds()) }
-
-  first = @heights.height(0)
-  Summary { size: @values.size, net: @heights.height(@values.size) - first, lowest: -first }
-}
 
 pub spec fn Leaf.tokens(self) -> [Token<T>] {
   claim result.size == @values.size and kinds_of(result) == @kinds()

@@ -60,7 +60,7 @@ internal fn token_at<T: Owned, M: Measure<T>>(
   claim is_token_at(extents, target, result)
   decreases limit
 
-  proof branch.extents_add_up(branch.children.count())
+  proof branch.extents_add_up(branch.children.spec_count())
   prove WithExtents.extents_of(branch.extents) == branch.extents
   (slot, rest) = try find<Extent, WithExtents>(branch.extents, target)
   start = branch.index.starts[slot]

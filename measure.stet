@@ -18,9 +18,9 @@ pub trait Measure<T: Owned>: Plain {
 
   // Claims use this. `extent_of` supposes that its value meets its type's claims, which is circular
   // if that value holds a sequence. Without `read`, nothing is proved for an unknown measure.
-  internal spec given_extent(value: read T) -> Extent
+  internal spec spec_extent_of(value: read T) -> Extent
   internal extent_of(value: T) -> Extent uses nothing
-    claim result == Self.given_extent(value)
+    claim result == Self.spec_extent_of(value)
     claim Self.has_extents or result.width == 0
 }
 
@@ -32,7 +32,7 @@ pub data NoExtents {}
 
 pub NoExtents is Measure {
   has_extents = false
-  spec fn given_extent(_value: read T) -> Extent { no_text }
+  spec fn spec_extent_of(_value: read T) -> Extent { no_text }
   fn extent_of(_value: T) -> Extent { no_text }
 }
 
@@ -42,24 +42,24 @@ pub WithExtents is KeepsExtents<any HasExtent>
 
 pub WithExtents is Measure<any HasExtent> {
   has_extents = true
-  spec fn given_extent(value: read T) -> Extent { value.held_extent() }
+  spec fn spec_extent_of(value: read T) -> Extent { value.spec_own_extent() }
   fn extent_of(value: T) -> Extent { value.own_extent() }
 }
 
 // A leaf has Measured values, and a branch has its children's bare Extents.
 trait HasExtent: Owned {
-  spec held_extent(self) -> Extent
+  spec spec_own_extent(self) -> Extent
   own_extent(self) -> Extent uses nothing
-    claim result == @held_extent()
+    claim result == @spec_own_extent()
 }
 
 pub Measured<V> is HasExtent {
-  spec fn held_extent(self) -> Extent { @extent }
+  spec fn spec_own_extent(self) -> Extent { @extent }
   fn own_extent(self) -> Extent { @extent }
 }
 
 pub Extent is HasExtent {
-  spec fn held_extent(self) -> Extent { self }
+  spec fn spec_own_extent(self) -> Extent { self }
   fn own_extent(self) -> Extent { self }
 }
 
@@ -120,15 +120,15 @@ internal inline fn find<T: Owned, M: Measure<T>>(values: [T], target: Target) ->
 }
 
 pub spec fn Measure.extents_of(values: [T]) -> [Extent] {
-  values.map(value => Self.given_extent(value))
+  values.map(value => Self.spec_extent_of(value))
 }
 
 pub spec fn Measure.extents(tokens: [Token<T>]) -> [Extent] {
-  tokens.map(token => Self.given_extent(token.value))
+  tokens.map(token => Self.spec_extent_of(token.value))
 }
 
 pub spec fn Measure.width(tokens: [Token<T>]) -> Int {
   claim result >= 0
 
-  if Self.has_extents { tokens.sum(token => Self.given_extent(token.value).width) } else { 0 }
+  if Self.has_extents { tokens.sum(token => Self.spec_extent_of(token.value).width) } else { 0 }
 }

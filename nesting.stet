@@ -214,7 +214,7 @@ pub inline fn Sequence.insert(edit self, gap: Int, kind: Kind, take value: T) {
 }
 
 fn Sequence.insert_fitting(edit self, gap: Size, kind: Kind, take value: T) {
-  proved require gap <= @buffer.size, @buffer.has_room(1, M.given_extent(value).width)
+  proved require gap <= @buffer.size, @buffer.has_room(1, M.spec_extent_of(value).width)
   claim terminates
   claim never panics except ["deep recursion"]
   claim identical(
@@ -279,7 +279,7 @@ pub inline fn Sequence.replace(
 
 fn Sequence.replace_fitting(edit self, at: Size, kind: Kind, take value: T) -> Token<T> {
   proved require at < @buffer.size
-  proved require @buffer.has_room(0, M.given_extent(value).width - @extents()[at].width)
+  proved require @buffer.has_room(0, M.spec_extent_of(value).width - @extents()[at].width)
   claim terminates
   claim never panics except ["deep recursion"]
   claim identical(
@@ -311,7 +311,10 @@ pub inline fn Sequence.wrap(edit self, span: Span, take opener: T, take closer: 
 
 fn Sequence.wrap_fitting(edit self, span: Span, take opener: T, take closer: T) -> Pair {
   proved require span.end <= @buffer.size, rules.is_balanced(@kinds(), span.start, span.end)
-  proved require @buffer.has_room(2, M.given_extent(opener).width + M.given_extent(closer).width)
+  proved require @buffer.has_room(
+    2,
+    M.spec_extent_of(opener).width + M.spec_extent_of(closer).width,
+  )
   claim terminates
   claim never panics except ["deep recursion"]
   spec before = (old self).contents()

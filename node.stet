@@ -60,8 +60,8 @@ fn root_over<T: Owned, M: Measure<T>>(take children: Children<T, M>) -> Branch<T
   proved require M.width(children.tokens()) <= max_width
   claim result.is_root() and identical(result.tokens(), children.tokens())
 
-  while children.length() > index.capacity {
-    decreases children.count()
+  while children.count() > index.capacity {
+    decreases children.spec_count()
 
     children = :branches(split(children))
   }
@@ -80,7 +80,7 @@ fn Branch.of(take children: Children<T, M>) -> Branch<T, M> {
 }
 
 pub Branch<T, M> is Summarized {
-  spec fn true_summary(self) -> Summary { @index.summary }
+  spec fn spec_summary(self) -> Summary { @index.summary }
   fn summary(self) -> Summary { @index.summary }
 }
 
@@ -91,7 +91,7 @@ internal fn Branch.extent(self) -> Extent {
   claim result.measures(M.extents(@tokens()))
 
   proof measure.widths_agree<T, M>(@tokens())
-  proof @extents_add_up(@children.count())
+  proof @extents_add_up(@children.spec_count())
   prove WithExtents.extents_of(@extents) == @extents
   measure.total<Extent, WithExtents>(@extents)
 }
@@ -192,7 +192,7 @@ internal inline fn Branch.slot_at(self, gap: Int) -> Int {
   claim if @has_gap(gap) {
     @has_child(result)
       and @index.starts[result] <= gap <= @start(result + 1)
-      and (gap < @start(result + 1) or result == @children.count() - 1)
+      and (gap < @start(result + 1) or result == @children.spec_count() - 1)
   }
 
   proof if @has_gap(gap) { @summary_is_true() }
@@ -315,7 +315,7 @@ simd fn Branch.remove(
       before = leaves[first].summary()
       cut_leaves(edit leaves, @index.starts, first, last, start, end, edit removed)
       if first == last and not is_underfull(leaves[first]) {
-        prove totals_of(leaves) == parts.with_item_at(first, leaves[first].totals())
+        prove leaf_summaries(leaves) == parts.with_item_at(first, leaves[first].spec_summary())
         @index.update(first, before, leaves[first].summary(), parts)
         return remeasure(edit @extents, @children, first)
       }
@@ -329,7 +329,7 @@ simd fn Branch.remove(
       cut_branches(edit branches, @index.starts, first, last, start, end, edit removed, limit - 1)
       if first == last and not branches[first].is_underfull() {
         proof branches[first].summary_is_true()
-        prove summaries_of(branches) == parts.with_item_at(first, branches[first].index.summary)
+        prove branch_summaries(branches) == parts.with_item_at(first, branches[first].index.summary)
         @index.update(first, before, branches[first].summary(), parts)
         return remeasure(edit @extents, @children, first)
       }
@@ -532,7 +532,7 @@ fn Branch.append(edit self, take next: Branch<T, M>, limit: TreeHeight) {
   proved require M.width(@tokens()) + M.width(next.tokens()) <= max_width
   claim identical(@tokens(), (old self).tokens() + next.tokens())
   claim @children.tree_height() == next.children.tree_height()
-  claim 0 < @children.count() <= 2 * index.capacity
+  claim 0 < @children.spec_count() <= 2 * index.capacity
   decreases 2 * limit
 
   match edit @children {
@@ -556,8 +556,8 @@ fn split_if_overfull<T: Owned, M: Measure<T>>(edit branches: List<Branch<T, M>>,
   proved require 0 <= slot < branches.size, tokens_under(branches).size <= max_size
   proved require M.width(tokens_under(branches)) <= max_width
   claim identical(tokens_under(branches), tokens_under(was))
-  claim if was[slot].children.count() > index.capacity {
-    end = slot + was[slot].children.count().ceil_div(index.capacity)
+  claim if was[slot].children.spec_count() > index.capacity {
+    end = slot + was[slot].children.spec_count().ceil_div(index.capacity)
     branches.size == was.size - 1 + end - slot
       and identical(branches, was[..slot] + branches[slot..end] + was[slot + 1..])
       and are_level(branches[slot..end], was[slot].children.tree_height())
@@ -578,11 +578,11 @@ fn split_if_overfull<T: Owned, M: Measure<T>>(edit branches: List<Branch<T, M>>,
 // Shares children among as few branches as they fit in, of nearly equal widths.
 fn split<T: Owned, M: Measure<T>>(take children: Children<T, M>) -> List<Branch<T, M>> {
   proved require children.are_balanced(),
-    children.count() > index.capacity,
+    children.spec_count() > index.capacity,
     children.tokens().size <= max_size
   proved require M.width(children.tokens()) <= max_width
   claim identical(tokens_under(result), children.tokens())
-  claim result.size == children.count().ceil_div(index.capacity)
+  claim result.size == children.spec_count().ceil_div(index.capacity)
   claim are_level(result, children.tree_height()) and are_filled(result)
 
   spec was = children
@@ -590,17 +590,17 @@ fn split<T: Owned, M: Measure<T>>(take children: Children<T, M>) -> List<Branch<
 
   // Cutting from the end moves each child once. The first piece is cut off too, so that it doesn't
   // keep the memory of a large paste.
-  for piece in reverse 0..children.length().ceil_div(index.capacity) {
+  for piece in reverse 0..children.count().ceil_div(index.capacity) {
     invariant identical(children.tokens() + tokens_under(pieces.reversed()), was.tokens())
 
     // Each piece that's still to be cut will be at least half full.
-    invariant 16 * piece <= children.count() <= 32 * piece
+    invariant 16 * piece <= children.spec_count() <= 32 * piece
     invariant children.are_balanced()
       and (piece == 0 or children.tree_height() == was.tree_height())
 
-    proof widths_are_even(children.count(), piece + 1)
-    width = children.length() / (piece + 1)
-    pieces.push(Branch.of(children.split_off(children.length() - width)))
+    proof widths_are_even(children.spec_count(), piece + 1)
+    width = children.count() / (piece + 1)
+    pieces.push(Branch.of(children.split_off(children.count() - width)))
   }
 
   pieces.reverse()
@@ -613,12 +613,14 @@ fn reindex<T: Owned, M: Measure<T>>(
   edit extents: List<Extent>,
   children: Children<T, M>,
 ) {
-  proved require children.are_balanced(), children.count() > 0, children.tokens().size <= max_size
+  proved require children.are_balanced(),
+    children.spec_count() > 0,
+    children.tokens().size <= max_size
   proved require M.width(children.tokens()) <= max_width
   claim if children.fit() { stale.describes(children.summaries()) }
   claim if children.fit() { children.have_extents(extents) }
 
-  if children.length() > index.capacity { return }
+  if children.count() > index.capacity { return }
   stale = children.index()
   extents = children.extents()
 }
@@ -636,10 +638,10 @@ inline fn remeasure<T: Owned, M: Measure<T>>(
   }
 }
 
-fn Branch.is_overfull(self) -> Bool { @children.length() > index.capacity }
+fn Branch.is_overfull(self) -> Bool { @children.count() > index.capacity }
 
 // A split leaves its pieces half full, so the next few removals don't have to merge them again.
-fn Branch.is_underfull(self) -> Bool { @children.length() < index.capacity / 4 }
+fn Branch.is_underfull(self) -> Bool { @children.count() < index.capacity / 4 }
 
 fn is_underfull<T: Owned>(leaf: Leaf<T>) -> Bool { leaf.size() <= heights.capacity / 4 }
 
@@ -648,7 +650,7 @@ fn Children.index(self) -> Index {
   claim result.describes(@summaries())
 
   parts: Parts = proof_only(@summaries())
-  proof @sizes_add_up(@count())
+  proof @sizes_add_up(@spec_count())
   match self {
     :leaves(leaves) => Index.of(leaves, parts)
     :branches(branches) => Index.of(branches, parts)
@@ -659,12 +661,12 @@ fn Children.extents(self) -> List<Extent> {
   proved require @are_balanced(), M.width(@tokens()) <= max_width
   claim @have_extents(result)
 
-  if M.has_extents { List.filled_by(@length(), slot => @extent_at(slot)) } else { [] }
+  if M.has_extents { List.filled_by(@count(), slot => @extent_at(slot)) } else { [] }
 }
 
 fn Children.extent_at(self, slot: Int) -> Extent {
   proved require M.has_extents, @are_balanced(), M.width(@tokens()) <= max_width
-  proved require 0 <= slot < @count()
+  proved require 0 <= slot < @spec_count()
   claim result.measures(M.extents(@tokens_at(slot)))
 
   proof @child_has_extents(slot)
@@ -679,8 +681,8 @@ fn Children.extent_at(self, slot: Int) -> Extent {
   }
 }
 
-fn Children.length(self) -> Size {
-  claim result == @count()
+fn Children.count(self) -> Size {
+  claim result == @spec_count()
 
   match self {
     :leaves(leaves) => leaves.size
@@ -689,8 +691,8 @@ fn Children.length(self) -> Size {
 }
 
 fn Children.split_off(edit self, at: Int) -> Children<T, M> {
-  proved require @are_balanced(), 0 <= at < @count()
-  claim @count() == at and result.count() == (old self).count() - at
+  proved require @are_balanced(), 0 <= at < @spec_count()
+  claim @spec_count() == at and result.spec_count() == (old self).spec_count() - at
   claim identical(@tokens() + result.tokens(), (old self).tokens())
   claim @are_balanced() and result.are_balanced()
   claim result.tree_height() == (old self).tree_height()
@@ -702,15 +704,14 @@ fn Children.split_off(edit self, at: Int) -> Children<T, M> {
   }
 }
 
-// This is `length`, for claims.
-pub spec fn Children.count(self) -> Int {
+pub spec fn Children.spec_count(self) -> Int {
   match self {
     :leaves(leaves) => leaves.size
     :branches(branches) => branches.size
   }
 }
 
-pub spec fn Children.fit(self) -> Bool { 0 < @count() <= index.capacity }
+pub spec fn Children.fit(self) -> Bool { 0 < @spec_count() <= index.capacity }
 
 // The children are equally tall, and none is overfull. Only one that's alone may be underfull.
 pub spec fn Children.are_balanced(self) -> Bool {
@@ -731,7 +732,7 @@ spec fn are_filled<T: Owned, M: Measure<T>>(branches: [Branch<T, M>]) -> Bool {
   every branch in branches { branch.is_filled() }
 }
 
-spec fn Branch.is_filled(self) -> Bool { @children.count() >= index.capacity / 4 }
+spec fn Branch.is_filled(self) -> Bool { @children.spec_count() >= index.capacity / 4 }
 
 spec fn is_filled<T: Owned>(leaf: Leaf<T>) -> Bool { leaf.values.size > heights.capacity / 4 }
 
@@ -752,7 +753,7 @@ spec fn height_of<T: Owned, M: Measure<T>>(branches: [Branch<T, M>]) -> Int {
 
 // A root's only child can be a leaf, but not a branch.
 spec fn Children.can_top(self) -> Bool {
-  @count() > if self is :leaves(_) { 0 } else { 1 }
+  @spec_count() > if self is :leaves(_) { 0 } else { 1 }
 }
 
 pub spec fn Branch.is_root(self) -> Bool {
@@ -766,28 +767,28 @@ pub spec fn Branch.has_gap(self, gap: Int) -> Bool {
 
 spec fn Branch.has_grown_from(self, was: Branch<T, M>) -> Bool {
   @children.tree_height() == was.children.tree_height()
-    and @children.count() >= was.children.count()
+    and @children.spec_count() >= was.children.spec_count()
 }
 
 pub spec fn Children.summaries(self) -> [Summary] {
   match self {
-    :leaves(leaves) => totals_of(leaves)
-    :branches(branches) => summaries_of(branches)
+    :leaves(leaves) => leaf_summaries(leaves)
+    :branches(branches) => branch_summaries(branches)
   }
 }
 
 // These are the children's extents, if the tree keeps any.
 pub spec fn Children.have_extents(self, extents: [Extent]) -> Bool {
   if not M.has_extents { return true }
-  extents.size == @count()
+  extents.size == @spec_count()
     and every slot in 0..extents.size { extents[slot].measures(M.extents(@tokens_at(slot))) }
 }
 
-pub spec fn totals_of<T: Owned>(leaves: [Leaf<T>]) -> [Summary] {
-  leaves.map(leaf => leaf.totals())
+pub spec fn leaf_summaries<T: Owned>(leaves: [Leaf<T>]) -> [Summary] {
+  leaves.map(leaf => leaf.spec_summary())
 }
 
-spec fn summaries_of<T: Owned, M: Measure<T>>(branches: [Branch<T, M>]) -> [Summary] {
+spec fn branch_summaries<T: Owned, M: Measure<T>>(branches: [Branch<T, M>]) -> [Summary] {
   branches.map(branch => branch.index.summary)
 }
 

@@ -13,7 +13,7 @@ fn numbered(edit rng: random.Rng, first: Int, count: Int) -> List<Token<Int>> {
 data Child { counted: Summary }
 
 Child is Summarized {
-  spec fn true_summary(self) -> Summary { @counted }
+  spec fn spec_summary(self) -> Summary { @counted }
   fn summary(self) -> Summary { @counted }
 }
 

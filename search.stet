@@ -139,7 +139,7 @@ inline fn descend<T: Owned, M: Measure<T>>(
 inline fn least_floor<T: Owned, M: Measure<T>>(branch: Branch<T, M>, first: Int, last: Int) -> Int {
   spec are_slots = branch.children.fit() and 0 <= first and last < index.capacity
   claim if are_slots {
-    is_least_of(branch, first, min(last + 1, branch.children.count()), result)
+    is_least_of(branch, first, min(last + 1, branch.children.spec_count()), result)
   }
 
   least = branch.index.lowest(first, last)
@@ -170,7 +170,7 @@ internal simd fn first_at<T: Owned, M: Measure<T>>(
   }
 
   reaching = branch.index.first_reaching(slot, height)
-  spec end = reaching else branch.children.count()
+  spec end = reaching else branch.children.spec_count()
   proof if slot + 1 < end { branch.floors_hold(slot + 1, end, height + 1) }
   prove never_below(branch.kinds(), start, branch.start(end), branch.bottom() + height + 1)
   later = try reaching
@@ -186,7 +186,7 @@ inline fn first_in_child<T: Owned, M: Measure<T>>(
   limit: TreeHeight,
 ) -> Int? {
   spec from = branch.start(slot) + start
-  proved require branch.children.fit(), 0 <= slot < branch.children.count()
+  proved require branch.children.fit(), 0 <= slot < branch.children.spec_count()
   proved require 0 <= start, from <= branch.start(slot + 1)
   proved require branch.index.floors[slot] <= height < level(branch.kinds(), from) - branch.bottom()
   proved require branch.children.tree_height() <= limit
@@ -213,7 +213,7 @@ inline fn first_in_child<T: Owned, M: Measure<T>>(
 }
 
 inline fn first_in_leaf<T: Owned>(leaf: Leaf<T>, start: u8, height: u8) -> Int? {
-  spec target = leaf.totals().lowest + height
+  spec target = leaf.spec_summary().lowest + height
   proved require start <= leaf.values.size, height < leaf.heights.height(start)
   claim is_first_at(leaf.kinds(), start, leaf.values.size, target, result)
 
@@ -260,7 +260,7 @@ inline fn last_in_child<T: Owned, M: Measure<T>>(
   height: Int,
   limit: TreeHeight,
 ) -> Int? {
-  proved require branch.children.fit(), 0 <= slot < branch.children.count()
+  proved require branch.children.fit(), 0 <= slot < branch.children.spec_count()
   proved require branch.start(slot) <= end <= branch.start(slot + 1)
   proved require branch.index.floors[slot] <= height < level(branch.kinds(), end) - branch.bottom()
   proved require branch.children.tree_height() <= limit
@@ -288,7 +288,7 @@ inline fn last_in_child<T: Owned, M: Measure<T>>(
 }
 
 inline fn last_in_leaf<T: Owned>(leaf: Leaf<T>, end: u8, height: u8) -> Int? {
-  spec target = leaf.totals().lowest + height
+  spec target = leaf.spec_summary().lowest + height
   proved require end <= leaf.values.size, height < leaf.heights.height(end)
   claim is_last_at(leaf.kinds(), 0, end, target, result)
 
@@ -340,7 +340,7 @@ inline fn lowest_in_child<T: Owned, M: Measure<T>>(
   end: Int,
   limit: TreeHeight,
 ) -> Int {
-  proved require branch.children.fit(), 0 <= slot < branch.children.count()
+  proved require branch.children.fit(), 0 <= slot < branch.children.spec_count()
   proved require branch.start(slot) <= start <= end <= branch.start(slot + 1)
   proved require branch.children.tree_height() <= limit
   claim is_lowest(branch.kinds(), start, end, branch.bottom() + result)

@@ -56,9 +56,9 @@ pub data Summary { size: Size = 0, net: Int = 0, lowest: Int = 0 }
 
 // A leaf or a branch.
 pub trait Summarized: Owned {
-  spec true_summary(self) -> Summary
+  spec spec_summary(self) -> Summary
   summary(self) -> Summary uses nothing
-    claim result == @true_summary()
+    claim result == @spec_summary()
 }
 
 pub fn Summary.of_kinds(kinds: [Kind]) -> Summary {

@@ -6,19 +6,20 @@ part of buffer
 pub proof fn Buffer.tree_has_levels(self) {
   require @is_consistent()
   claim @root.tokens().size == @size - @typed.size and -max_size <= @bottom() <= 0
-  claim every gap in 0..=min(@typed_start(), @size) {
+  claim every gap in 0..=min(@spec_typed_start(), @size) {
     level(@root.kinds(), gap) == level(@kinds(), gap)
   }
 
   claim if @window.is_open() {
-    @typed_net().abs() <= typing_room and every gap in @typed_start()..=@root.tokens().size {
-      level(@root.kinds(), gap) + @typed_net() == level(@kinds(), gap + @typed.size)
-    }
+    @spec_typed_rise().abs() <= typing_room
+      and every gap in @spec_typed_start()..=@root.tokens().size {
+        level(@root.kinds(), gap) + @spec_typed_rise() == level(@kinds(), gap + @typed.size)
+      }
   }
 
   @root.summary_is_true()
   if @window.is_open() {
-    summary.levels_are_near(@kinds(), @typed_start(), @window.cursor)
+    summary.levels_are_near(@kinds(), @spec_typed_start(), @window.cursor)
   }
 }
 
@@ -30,11 +31,14 @@ pub proof fn Buffer.is_short(self) {
 }
 
 proof fn Buffer.floor_beyond(self, start: Int, end: Int, floor: Int) {
-  require @is_consistent(), @window.is_open(), @typed_start() <= start, end <= @root.tokens().size
+  require @is_consistent(),
+    @window.is_open(),
+    @spec_typed_start() <= start,
+    end <= @root.tokens().size
   claim never_below(@root.kinds(), start, end, floor)
-    == never_below(@kinds(), start + @typed.size, end + @typed.size, floor + @typed_net())
+    == never_below(@kinds(), start + @typed.size, end + @typed.size, floor + @spec_typed_rise())
 
-  floor_around(@kinds(), @root.kinds(), @typed_start(), @typed.size, start, end, floor)
+  floor_around(@kinds(), @root.kinds(), @spec_typed_start(), @typed.size, start, end, floor)
 }
 
 proof fn Buffer.cursor_is_marked(self) {
@@ -62,7 +66,8 @@ proof fn Buffer.cursor_is_marked(self) {
 // From `first` on, any leaves have the tree's tokens that come after a gap.
 spec fn Buffer.continues_in(self, leaves: [Leaf<T>], first: Int, gap: Int) -> Bool {
   if leaves.size == 0 { return true }
-  start = (if gap < @window.cursor { min(gap, @typed_start()) } else { gap - @typed.size }) - first
+  start =
+    (if gap < @window.cursor { min(gap, @spec_typed_start()) } else { gap - @typed.size }) - first
   tokens = tokens_in(leaves)
   0 <= first < leaves[0].values.size
     and (every leaf in leaves { leaf.values.size > 0 })
@@ -94,7 +99,7 @@ proof fn Buffer.leaf_has_run(
   require kinds.size == heights.capacity,
     every at in 0..kinds.size { kinds[at] == leaves[0].heights.kind_at(at) }
   require first <= stop <= leaves[0].values.size
-  require @window.cursor <= gap or next <= @typed_start()
+  require @window.cursor <= gap or next <= @spec_typed_start()
 
   claim @has_run(gap, kinds, leaves[0].values[first..stop], first)
   claim if stop < leaves[0].values.size {
@@ -113,7 +118,7 @@ proof fn Buffer.tree_has_extents(self) {
   claim width_of(@extents()) == M.width(@tokens)
   claim if @typed.size == 0 { M.extents(@root.tokens()) == @extents() }
   claim if @window.is_open() {
-    M.extents(@root.tokens()) == @extents()[..@typed_start()] + @extents()[@window.cursor..]
-      and M.extents_of(@typed) == @extents()[@typed_start()..@window.cursor]
+    M.extents(@root.tokens()) == @extents()[..@spec_typed_start()] + @extents()[@window.cursor..]
+      and M.extents_of(@typed) == @extents()[@spec_typed_start()..@window.cursor]
   }
 }

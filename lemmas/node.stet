@@ -3,7 +3,7 @@
 part of node
 
 pub spec fn Children.tokens_at(self, slot: Int) -> [Token<T>] {
-  require 0 <= slot < @count()
+  require 0 <= slot < @spec_count()
 
   match self {
     :leaves(leaves) => leaves[slot].tokens()
@@ -13,7 +13,7 @@ pub spec fn Children.tokens_at(self, slot: Int) -> [Token<T>] {
 
 // Counts the tokens before a child.
 pub spec fn Children.offset(self, slot: Int) -> Int {
-  require 0 <= slot <= @count()
+  require 0 <= slot <= @spec_count()
 
   match self {
     :leaves(leaves) => tokens_in(leaves[..slot]).size
@@ -23,7 +23,7 @@ pub spec fn Children.offset(self, slot: Int) -> Int {
 
 // Where the index says that a child starts, or that the last one ends.
 pub spec fn Branch.start(self, slot: Int) -> Int {
-  if 0 <= slot < min(@children.count(), index.capacity) {
+  if 0 <= slot < min(@children.spec_count(), index.capacity) {
     @index.starts[slot]
   } else {
     @index.summary.size
@@ -32,7 +32,7 @@ pub spec fn Branch.start(self, slot: Int) -> Int {
 
 // The index is right about where a child's tokens are, and about its floor.
 pub spec fn Branch.has_child(self, slot: Int) -> Bool {
-  if not (0 <= slot < @children.count() <= index.capacity) { return false }
+  if not (0 <= slot < @children.spec_count() <= index.capacity) { return false }
   start = @index.starts[slot]
   tokens = @children.tokens_at(slot)
   child = @children.summaries()[slot]
@@ -103,7 +103,7 @@ proof fn branches_are_in_order<T: Owned, M: Measure<T>>(
 
 // A child's summary is true of its own tokens, and of their place among its parent's.
 pub proof fn Children.child_is_summarized(self, slot: Int) {
-  require @are_balanced(), 0 <= slot < @count()
+  require @are_balanced(), 0 <= slot < @spec_count()
 
   spec start = @offset(slot)
   spec tokens = @tokens_at(slot)
@@ -132,7 +132,7 @@ pub proof fn Children.child_is_summarized(self, slot: Int) {
 }
 
 pub proof fn Branch.child_is_indexed(self, slot: Int) {
-  require @children.fit(), 0 <= slot < @children.count()
+  require @children.fit(), 0 <= slot < @children.spec_count()
   claim @has_child(slot)
   decreases (@children.tree_height(), 1, slot)
 
@@ -145,7 +145,7 @@ pub proof fn Branch.child_is_indexed(self, slot: Int) {
 
 // The children from `first` up to `end` have no gap below the least of their floors.
 pub proof fn Branch.floors_hold(self, first: Int, end: Int, floor: Int) {
-  require @children.fit(), 0 <= first < end <= @children.count()
+  require @children.fit(), 0 <= first < end <= @children.spec_count()
   require every slot in first..end { @index.floors[slot] >= floor }
   claim never_below(@kinds(), @start(first), @start(end), floor + @index.summary.lowest)
   decreases (@children.tree_height(), 2, end)
@@ -157,7 +157,7 @@ pub proof fn Branch.floors_hold(self, first: Int, end: Int, floor: Int) {
 
 // Some gap of a child is at its floor.
 pub proof fn Branch.floor_is_reached(self, slot: Int) {
-  require @children.fit(), 0 <= slot < @children.count()
+  require @children.fit(), 0 <= slot < @children.spec_count()
   claim 0 <= @start(slot) <= @start(slot + 1) <= @tokens().size
   claim not never_below(
     @kinds(),
@@ -177,7 +177,7 @@ pub proof fn Branch.summary_is_true(self) {
   claim @index.summary.size == @tokens().size <= max_size
   decreases (@children.tree_height(), 3, 0)
 
-  count = @children.count()
+  count = @children.spec_count()
   @child_is_indexed(count - 1)
   @children.child_is_summarized(count - 1)
   @floors_hold(0, count, 0)
@@ -191,20 +191,22 @@ pub proof fn Branch.summary_is_true(self) {
 }
 
 pub proof fn Branch.children_are_in_order(self, first: Int, last: Int) {
-  require @children.fit(), 0 <= first < @children.count(), 0 <= last < @children.count()
+  require @children.fit(), 0 <= first < @children.spec_count(), 0 <= last < @children.spec_count()
   claim if last < first {
     @start(last) <= @start(last + 1) <= @start(first) <= @start(first + 1)
   }
 
-  claim every slot in 0..@children.count() { @index.starts[slot] == @children.offset(slot) }
+  claim every slot in 0..@children.spec_count() { @index.starts[slot] == @children.offset(slot) }
 
-  prove every slot in 0..@children.count() { @index.starts[slot] == @children.offset(slot) } by {
+  prove every slot in 0..@children.spec_count() {
+    @index.starts[slot] == @children.offset(slot)
+  } by {
     @child_is_indexed(slot)
   }
 }
 
 proof fn Children.sizes_add_up(self, count: Int) {
-  require @are_balanced(), 0 <= count <= @count()
+  require @are_balanced(), 0 <= count <= @spec_count()
   claim @summaries()[..count].sum(part => part.size) == @offset(count)
   claim every slot in 0..count { @summaries()[slot].is_possible() }
   decreases count
@@ -232,8 +234,8 @@ proof fn leaves_replaced<T: Owned>(
   spec offset = tokens_in(before[..slot]).size
   claim offset + end <= tokens_in(before).size
     and identical(tokens_in(after), spliced(tokens_in(before), offset + start, offset + end, more))
-  claim totals_of(after)
-    == totals_of(before)[..slot] + totals_of(pieces) + totals_of(before)[slot + 1..]
+  claim leaf_summaries(after)
+    == leaf_summaries(before)[..slot] + leaf_summaries(pieces) + leaf_summaries(before)[slot + 1..]
 }
 
 proof fn branch_replaced<T: Owned, M: Measure<T>>(
@@ -404,7 +406,7 @@ pub proof fn Branch.is_short(self) {
 }
 
 proof fn Children.are_large(self, count: Int) {
-  require @are_balanced(), @count() > 1, 0 <= count <= @count()
+  require @are_balanced(), @spec_count() > 1, 0 <= count <= @spec_count()
   claim @offset(count) >= count * least_size(@tree_height() - 1)
   decreases (@tree_height(), 0, count)
 
@@ -416,7 +418,7 @@ proof fn Children.are_large(self, count: Int) {
 
 // A child's extents are some of its parent's.
 pub proof fn Children.child_has_extents(self, slot: Int) {
-  require @are_balanced(), 0 <= slot < @count()
+  require @are_balanced(), 0 <= slot < @spec_count()
   claim 0 <= @offset(slot) <= @offset(slot + 1) <= @tokens().size
   claim M.extents(@tokens_at(slot)) == M.extents(@tokens())[@offset(slot)..@offset(slot + 1)]
   claim M.width(@tokens_at(slot)) <= M.width(@tokens())
@@ -426,7 +428,7 @@ pub proof fn Children.child_has_extents(self, slot: Int) {
 
 // The extents of a branch's first children add up to what their tokens' extents do.
 pub proof fn Branch.extents_add_up(self, count: Int) {
-  require M.has_extents, @children.fit(), 0 <= count <= @children.count()
+  require M.has_extents, @children.fit(), 0 <= count <= @children.spec_count()
 
   spec end = @children.offset(count)
   spec own = M.extents(@tokens())[..end]

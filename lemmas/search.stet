@@ -21,7 +21,7 @@ pub proof fn Place.leaf_has_levels<T: Owned, M: Measure<T>>(
 
 // A child's levels are its parent's, less the level where it starts.
 proof fn child_has_level<T: Owned, M: Measure<T>>(branch: Branch<T, M>, slot: Int, gap: Int) {
-  require branch.children.fit(), 0 <= slot < branch.children.count()
+  require branch.children.fit(), 0 <= slot < branch.children.spec_count()
   require 0 <= gap <= branch.start(slot + 1) - branch.start(slot)
 
   spec start = branch.start(slot)
@@ -65,7 +65,7 @@ proof fn least_floor_is_true<T: Owned, M: Measure<T>>(
   require every slot in first..=last { least <= branch.index.floors[slot] }
   require least == far or any slot in first..=last { least == branch.index.floors[slot] }
 
-  spec end = min(last + 1, branch.children.count())
+  spec end = min(last + 1, branch.children.spec_count())
   claim is_least_of(branch, first, end, least)
 
   branch.index.is_bounded(branch.children.summaries())
@@ -109,9 +109,9 @@ proof fn floor_is_small<T: Owned, M: Measure<T>>(
   floor: Int,
   slot: Int,
 ) {
-  require is_below(branch, root, start, floor), 0 <= slot < branch.children.count()
+  require is_below(branch, root, start, floor), 0 <= slot < branch.children.spec_count()
   claim floor <= 1 << 52 and lies_at(root.kinds(), branch.kinds(), start)
-  claim every each in 0..branch.children.count() { 0 <= branch.index.floors[each] <= 1 << 52 }
+  claim every each in 0..branch.children.spec_count() { 0 <= branch.index.floors[each] <= 1 << 52 }
   claim branch.index.summary.size == branch.tokens().size
 
   root.summary_is_true()
@@ -126,7 +126,7 @@ proof fn child_lies_in_root<T: Owned, M: Measure<T>>(
   floor: Int,
   slot: Int,
 ) {
-  require is_below(branch, root, start, floor), 0 <= slot < branch.children.count()
+  require is_below(branch, root, start, floor), 0 <= slot < branch.children.spec_count()
 
   spec first = start + branch.start(slot)
   spec tokens = branch.children.tokens_at(slot)
@@ -192,10 +192,10 @@ proof fn least_outside_child<T: Owned, M: Measure<T>>(
   earlier: Int,
   later: Int,
 ) {
-  require is_below(branch, root, start, floor), 0 <= slot < branch.children.count()
+  require is_below(branch, root, start, floor), 0 <= slot < branch.children.spec_count()
   require are_least_outside(root, start, start + branch.tokens().size, before, after)
   require is_least_of(branch, 0, slot, earlier),
-    is_least_of(branch, slot + 1, branch.children.count(), later)
+    is_least_of(branch, slot + 1, branch.children.spec_count(), later)
   claim are_least_outside(
     root,
     start + branch.start(slot),
