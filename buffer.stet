@@ -335,13 +335,13 @@ fn Buffer.move_cursor(edit self, gap: Size) {
 
   is_jump = gap < @window.start or gap > @window.end
   @settle()
-  (place, lowest_before, lowest) = search.survey(@root, gap)
+  (location, lowest_before, lowest) = search.survey(@root, gap)
   root: ProofOnly<Branch<T, M>> = proof_only(@root)
-  @window.fill(gap, place, root)
+  @window.fill(gap, location, root)
 
   // These values are about to be edited or drawn, and can arrive while the typing goes on.
   if is_jump {
-    for leaf in place.leaves[max(place.slot - 1, 0)..].first_items(3) { leaf.prefetch() }
+    for leaf in location.leaves[max(location.slot - 1, 0)..].first_items(3) { leaf.prefetch() }
   }
 
   if M.has_extents {
@@ -397,9 +397,9 @@ internal inline fn Buffer.kind(self, at: Size) -> Kind {
   claim result == @kinds()[at]
 
   if @window.start <= at < @window.end { return @window.kind(at) }
-  place = search.locate(@root, @in_tree(at))
-  prove identical(place.leaves[place.slot].tokens()[place.at], @tokens[at])
-  place.leaf().heights.kind(place.at)
+  location = search.locate(@root, @in_tree(at))
+  prove identical(location.leaves[location.slot].tokens()[location.at], @tokens[at])
+  location.leaf().heights.kind(location.at)
 }
 
 internal inline fn Buffer.value(self, at: Size) -> read T {
@@ -407,8 +407,8 @@ internal inline fn Buffer.value(self, at: Size) -> read T {
   claim identical(result, @tokens[at].value)
 
   if @typed_start() <= at < @window.cursor { return @typed[at - @typed_start()] }
-  place = search.locate(@root, @in_tree(at))
-  place.leaf().values[place.at]
+  location = search.locate(@root, @in_tree(at))
+  location.leaf().values[location.at]
 }
 
 // Calls `visit` with the position, kind and value of each token from `start` up to `end`.
@@ -476,8 +476,8 @@ fn Walk.next_run(self, edit kinds: [Kind; heights.capacity]) -> Run<T> {
 
   var leaves = rest.leaves, first = rest.first
   if leaves.is_empty() {
-    place = search.locate(buffer.root, buffer.in_tree(at))
-    (leaves, first) = (place.leaves[place.slot..], Int(place.at))
+    location = search.locate(buffer.root, buffer.in_tree(at))
+    (leaves, first) = (location.leaves[location.slot..], Int(location.at))
   }
 
   leaf = leaves[0]

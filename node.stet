@@ -4,6 +4,8 @@
 // All leaves are equally deep, and the root is always a branch. Every other node is between a
 // quarter full and full, except for the leaf of a tree that has only one. An edit may leave a node
 // outside those limits, and its parent then mends that on the way back up.
+//
+// A bare *height* is always a gap's. A node's *tree height* counts its branches down to a leaf.
 
 part lemmas/node
 
@@ -30,8 +32,8 @@ pub type Children<T: Owned, M: Measure<T>> = leaves(List<Leaf<T>>) | branches(Li
 // No tree is taller than this, as `Branch.is_short` shows.
 pub const max_tree_height = 14
 
-// Each recursion down the tree takes a `limit` on its branch's height, and counts it down. A user's
-// `must` lines need a depth that's bounded by a number in the code, and not just in a proof.
+// Each recursion down the tree takes a `limit` on its branch's `tree_height`, and counts it down. A
+// user's `must` lines need a depth that's bounded by a number in the code, and not just in a proof.
 pub type TreeHeight = Int where 1 <= it <= max_tree_height
 
 // What's put into a leaf.
@@ -405,9 +407,9 @@ inline fn cut_branches<T: Owned, M: Measure<T>>(
   spec all = tokens_under(old branches)
   proved require 0 <= first <= last < branches.size <= index.capacity,
     tokens_under(branches).size <= max_size
-  proved require are_level(branches, height_of(branches)),
+  proved require are_level(branches, tree_height_of(branches)),
     branches.size == 1 or are_filled(branches)
-  proved require height_of(branches) <= limit
+  proved require tree_height_of(branches) <= limit
   proved require every slot in 0..branches.size {
     starts[slot] == tokens_under(branches[..slot]).size
   }
@@ -416,7 +418,7 @@ inline fn cut_branches<T: Owned, M: Measure<T>>(
   proved require starts[last] < end <= tokens_under(branches[..last + 1]).size,
     start < end <= tokens_under(branches).size
   claim is_same_outside(branches, old branches, first, last + 1)
-  claim are_level(branches, height_of(old branches))
+  claim are_level(branches, tree_height_of(old branches))
   claim identical(tokens_under(branches), spliced(all, start, end, []))
   claim identical(removed, old removed + all[start..end])
   claim every slot in first + 1..last { branches[slot].tokens().size == 0 }
@@ -490,21 +492,21 @@ fn merge_leaves<T: Owned>(edit leaves: List<Leaf<T>>) {
 }
 
 fn merge_branches<T: Owned, M: Measure<T>>(edit branches: List<Branch<T, M>>, limit: TreeHeight) {
-  spec height = height_of(old branches)
+  spec tree_height = tree_height_of(old branches)
   proved require branches.size > 0,
-    are_level(branches, height),
+    are_level(branches, tree_height),
     tokens_under(branches).size <= max_size
   proved require M.width(tokens_under(branches)) <= max_width
-  proved require height <= limit
+  proved require tree_height <= limit
   claim identical(tokens_under(branches), tokens_under(old branches))
-  claim are_level(branches, height) and (branches.size == 1 or are_filled(branches))
+  claim are_level(branches, tree_height) and (branches.size == 1 or are_filled(branches))
   claim 0 < branches.size <= (old branches).size
   decreases 2 * limit + 1
 
   var slot = 0
   while slot < branches.size and branches.size > 1 {
     invariant identical(tokens_under(branches), tokens_under(old branches))
-    invariant are_level(branches, height)
+    invariant are_level(branches, tree_height)
     invariant every done in 0..slot { branches[done].is_filled() }
     decreases (branches.size - slot, branches.size)
 
@@ -575,7 +577,7 @@ fn split_if_overfull<T: Owned, M: Measure<T>>(edit branches: List<Branch<T, M>>,
   prove identical(branches, was[..slot] + added + was[slot + 1..])
 }
 
-// Shares children among as few branches as they fit in, of nearly equal widths.
+// Shares children among as few branches as they fit in, with nearly as many in each.
 fn split<T: Owned, M: Measure<T>>(take children: Children<T, M>) -> List<Branch<T, M>> {
   proved require children.are_balanced(),
     children.spec_count() > index.capacity,
@@ -598,9 +600,9 @@ fn split<T: Owned, M: Measure<T>>(take children: Children<T, M>) -> List<Branch<
     invariant children.are_balanced()
       and (piece == 0 or children.tree_height() == was.tree_height())
 
-    proof widths_are_even(children.spec_count(), piece + 1)
-    width = children.count() / (piece + 1)
-    pieces.push(Branch.of(children.split_off(children.count() - width)))
+    proof shares_are_even(children.spec_count(), piece + 1)
+    share = children.count() / (piece + 1)
+    pieces.push(Branch.of(children.split_off(children.count() - share)))
   }
 
   pieces.reverse()
@@ -718,13 +720,13 @@ pub spec fn Children.are_balanced(self) -> Bool {
   match self {
     :leaves(leaves) => leaves.size <= 1 or every leaf in leaves { is_filled(leaf) }
     :branches(branches) =>
-      are_level(branches, height_of(branches)) and (branches.size <= 1 or are_filled(branches))
+      are_level(branches, tree_height_of(branches)) and (branches.size <= 1 or are_filled(branches))
   }
 }
 
-spec fn are_level<T: Owned, M: Measure<T>>(branches: [Branch<T, M>], height: Int) -> Bool {
+spec fn are_level<T: Owned, M: Measure<T>>(branches: [Branch<T, M>], tree_height: Int) -> Bool {
   every branch in branches {
-    branch.children.fit() and branch.children.tree_height() == height
+    branch.children.fit() and branch.children.tree_height() == tree_height
   }
 }
 
@@ -747,7 +749,7 @@ pub spec fn Children.tree_height(self) -> Int {
   }
 }
 
-spec fn height_of<T: Owned, M: Measure<T>>(branches: [Branch<T, M>]) -> Int {
+spec fn tree_height_of<T: Owned, M: Measure<T>>(branches: [Branch<T, M>]) -> Int {
   if branches.size == 0 { 1 } else { branches[0].children.tree_height() }
 }
 

@@ -17,10 +17,9 @@ Child is Summarized {
   fn summary(self) -> Summary { @counted }
 }
 
-// Checks the shape and the indexes of a whole tree, and returns its tokens and its branches'
-// height.
+// Checks the shape and the indexes of a whole tree, and returns its tokens and its tree height.
 fn inspect(branch: Tree, is_root: Bool = true) -> (List<Token<Int>>, Int) {
-  var parts = List<List<Token<Int>>>(), height = 1
+  var parts = List<List<Token<Int>>>(), tree_height = 1
   match branch.children {
     :leaves(leaves) => {
       expect (if is_root { 1 } else { 8 }) <= leaves.size <= 32
@@ -34,9 +33,9 @@ fn inspect(branch: Tree, is_root: Bool = true) -> (List<Token<Int>>, Int) {
     :branches(branches) => {
       expect (if is_root { 2 } else { 8 }) <= branches.size <= 32
       for slot, child in branches {
-        (below, child_height) = inspect(child, is_root: false)
-        expect slot == 0 or height == child_height + 1
-        height = child_height + 1
+        (below, child_tree_height) = inspect(child, is_root: false)
+        expect slot == 0 or tree_height == child_tree_height + 1
+        tree_height = child_tree_height + 1
         parts.push(below)
       }
     }
@@ -45,21 +44,21 @@ fn inspect(branch: Tree, is_root: Bool = true) -> (List<Token<Int>>, Int) {
   summaries = parts.map(part => Summary.of_kinds(part.map(token => token.kind)))
   expect branch.index
     == Index.of(summaries.map(counted => Child { counted }), proof_only(summaries))
-  (parts.flatten(), height)
+  (parts.flatten(), tree_height)
 }
 
-test "a paste of any size makes a tree of the least height" {
-  (count, height) =
+test "a paste of any size makes the shortest tree" {
+  (count, tree_height) =
     each((0, 1), (224, 1), (225, 1), (7168, 1), (7232, 2), (229_376, 2), (229_440, 3))
   var rng = random.new(1), root = Tree.empty()
   tokens = numbered(edit rng, 0, count)
   insert_all(edit root, 0, tokens)
-  expect inspect(root) == (tokens, height)
-  expect inspect(Tree.of_tokens(tokens)) == (tokens, height)
+  expect inspect(root) == (tokens, tree_height)
+  expect inspect(Tree.of_tokens(tokens)) == (tokens, tree_height)
 
   for at, token in tokens {
-    place = search.locate(root, at)
-    expect place.leaf().values[place.at] == token.value
+    location = search.locate(root, at)
+    expect location.leaf().values[location.at] == token.value
   }
 }
 

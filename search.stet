@@ -17,77 +17,78 @@ import ./summary {
 
 // A position in a leaf, with that leaf's neighbors and their parent's index. `floor` is the height
 // of the parent's lowest gap.
-pub data Place<T: Owned> { leaves: [Leaf<T>], index: read Index, floor: Int, slot: Int, at: u8 }
+pub data Location<T: Owned> { leaves: [Leaf<T>], index: read Index, floor: Int, slot: Int, at: u8 }
 
-internal inline fn Place.leaf(self) -> read Leaf<T> {
+internal inline fn Location.leaf(self) -> read Leaf<T> {
   proved require @is_in_range()
 
   @leaves[@slot]
 }
 
-inline fn Place.leaf_floor(self) -> Int {
+inline fn Location.leaf_floor(self) -> Int {
   proved require @is_in_range()
 
   @floor + @index.floors[@slot]
 }
 
-internal inline fn Place.height(self) -> Int {
+internal inline fn Location.height(self) -> Int {
   proved require @is_in_range()
 
   @leaf_floor() + @leaf().heights.at(@at)
 }
 
 // Finds the leaf that has the token after a gap. The last gap belongs to the last leaf.
-internal inline fn locate<T: Owned, M: Measure<T>>(root: Branch<T, M>, gap: Size) -> Place<T> {
+internal inline fn locate<T: Owned, M: Measure<T>>(root: Branch<T, M>, gap: Size) -> Location<T> {
   proved require root.children.fit(), gap <= root.tokens().size
   claim result.is_at(root, gap)
 
-  Gap { root, at: gap }.place()
+  Gap { root, at: gap }.location()
 }
 
 // One of a tree's gaps. The claim stands in for a `proved require`, and nesting.stet says why.
 type Gap<T: Owned, M: Measure<T>> { root: read Branch<T, M>, at: Size }
   claim @root.has_gap(@at)
 
-simd fn Gap.place(self) -> Place<T> {
+simd fn Gap.location(self) -> Location<T> {
   claim result.is_at(@root, @at)
 
-  descend(@root, @at, measures: false).0
+  descend(@root, @at, surveys: false).0
 }
 
 // Also finds the least heights from the first gap to that one, and from that one to the last.
 internal simd fn survey<T: Owned, M: Measure<T>>(
   root: Branch<T, M>,
   gap: Size,
-) -> (Place<T>, Int, Int) {
+) -> (Location<T>, Int, Int) {
   proved require root.children.fit(), gap <= root.tokens().size
   claim result.0.is_at(root, gap)
   claim is_lowest(root.kinds(), 0, gap, root.bottom() + result.1)
   claim is_lowest(root.kinds(), gap, root.tokens().size, root.bottom() + result.2)
 
-  (place, before, after) = descend(root, gap, measures: true)
-  leaf = place.leaf()
-  proof place.leaf_has_levels(root, place.slot, gap - place.at)
-  leaf_before = place.leaf_floor() + leaf.heights.lowest(0, place.at)
-  leaf_after = place.leaf_floor() + leaf.heights.lowest(place.at, heights.capacity)
-  spec first = gap - place.at
+  (location, before, after) = descend(root, gap, surveys: true)
+  leaf = location.leaf()
+  proof location.leaf_has_levels(root, location.slot, gap - location.at)
+  leaf_before = location.leaf_floor() + leaf.heights.lowest(0, location.at)
+  leaf_after = location.leaf_floor() + leaf.heights.lowest(location.at, heights.capacity)
+  spec first = gap - location.at
   prove every at in 0..=leaf.values.size {
-    level(root.kinds(), first + at) == root.bottom() + place.leaf_floor() + leaf.heights.height(at)
+    level(root.kinds(), first + at)
+      == root.bottom() + location.leaf_floor() + leaf.heights.height(at)
   }
 
   prove is_lowest(root.kinds(), gap, first + leaf.values.size, root.bottom() + leaf_after)
-  (place, min(before, leaf_before), min(after, leaf_after))
+  (location, min(before, leaf_before), min(after, leaf_after))
 }
 
-// If it `measures`, this also finds the least heights before the leaf and after it.
+// If it `surveys`, this also finds the least heights before the leaf and after it.
 inline fn descend<T: Owned, M: Measure<T>>(
   root: Branch<T, M>,
   gap: Size,
-  measures: Bool,
-) -> (Place<T>, Int, Int) {
+  surveys: Bool,
+) -> (Location<T>, Int, Int) {
   proved require root.children.fit(), gap <= root.tokens().size
   claim result.0.is_at(root, gap)
-  claim if measures {
+  claim if surveys {
     first = gap - result.0.at
     are_least_outside(
       root,
@@ -103,7 +104,7 @@ inline fn descend<T: Owned, M: Measure<T>>(
     // Our own proof can do without this, but a user's needs it to know that the call returns.
     invariant branch.has_gap(at)
     invariant at < branch.tokens().size or gap == root.tokens().size
-    invariant if measures {
+    invariant if surveys {
       are_least_outside(root, gap - at, gap - at + branch.tokens().size, before, after)
     }
 
@@ -112,7 +113,7 @@ inline fn descend<T: Owned, M: Measure<T>>(
     slot = branch.slot_at(at)
     spec first = gap - at
     proof floor_is_small(branch, root, first, floor, slot)
-    if measures {
+    if surveys {
       earlier = least_floor(branch, 0, slot - 1)
       later = least_floor(branch, slot + 1, index.capacity - 1)
       proof least_outside_child(branch, root, first, floor, slot, before, after, earlier, later)
@@ -123,9 +124,9 @@ inline fn descend<T: Owned, M: Measure<T>>(
     at -= branch.index.starts[slot]
     match branch.children {
       :leaves(leaves) => {
-        place = Place { leaves, index: branch.index, floor, slot, at: u8(at) }
-        proof place.is_found(branch, root, gap)
-        return (place, before, after)
+        location = Location { leaves, index: branch.index, floor, slot, at: u8(at) }
+        proof location.is_found(branch, root, gap)
+        return (location, before, after)
       }
       :branches(branches) => {
         floor += branch.index.floors[slot]
@@ -360,15 +361,16 @@ inline fn lowest_in_child<T: Owned, M: Measure<T>>(
   branch.index.floors[slot] + least
 }
 
-pub spec fn Place.is_in_range(self) -> Bool {
+pub spec fn Location.is_in_range(self) -> Bool {
   0 <= @slot < @leaves.size <= index.capacity
     and @at <= @leaves[@slot].values.size
     and 0 <= @floor <= 1 << 52
     and every slot in 0..@leaves.size { 0 <= @index.floors[slot] <= 1 << 52 }
 }
 
-// This is the place of a tree's gap. The leaves have the tokens around it, and their true heights.
-pub spec fn Place.is_at<T: Owned, M: Measure<T>>(self, root: Branch<T, M>, gap: Int) -> Bool {
+// This is the location of a tree's gap. The leaves have the tokens around it, and their true
+// heights.
+pub spec fn Location.is_at<T: Owned, M: Measure<T>>(self, root: Branch<T, M>, gap: Int) -> Bool {
   if not @is_in_range() { return false }
   leaf = @leaves[@slot]
   first = gap - @at
@@ -385,7 +387,7 @@ pub spec fn Place.is_at<T: Owned, M: Measure<T>>(self, root: Branch<T, M>, gap: 
 }
 
 // One of the leaves has a tree's tokens from `start` on, and its first gap is at the right height.
-pub spec fn Place.has_leaf<T: Owned, M: Measure<T>>(
+pub spec fn Location.has_leaf<T: Owned, M: Measure<T>>(
   self,
   root: Branch<T, M>,
   slot: Int,

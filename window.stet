@@ -10,7 +10,7 @@ import masks
 import ./heights { Heights, are_small, gaps }
 import ./measure { Measure }
 import ./node { Branch }
-import ./search { Place }
+import ./search { Location }
 import ./summary {
   Height, Kind, is_first_at, is_last_at, is_lowest, kind_between, kinds_between, level,
   levels_around, max_size, stays_above,
@@ -62,27 +62,27 @@ pub fn Window.close(edit self) { (@start, @cursor, @end) = (nowhere, nowhere, no
 internal simd fn Window.fill<T: Owned, M: Measure<T>>(
   edit self,
   gap: Size,
-  place: Place<T>,
+  location: Location<T>,
   root: ProofOnly<Branch<T, M>>,
 ) {
-  proved require place.is_at(root, gap), root.children.fit()
+  proved require location.is_at(root, gap), root.children.fit()
   claim @kinds == root.kinds() and @cursor == gap <= @start + reach and @is_open()
   claim @height == @base == level(@kinds, gap) - root.bottom()
 
   proof root.summary_is_true()
   @before.grow_to(side_size, 0)
   @after.grow_to(side_size, 0)
-  Place { leaves, index, slot, at, .. } = place
+  Location { leaves, index, slot, at, .. } = location
   leaf = leaves[slot]
   origin = index.floors[slot] + leaf.heights.at(at)
   spec kinds = root.kinds()
   spec first = gap - at
-  proof place.leaf_has_levels(root, slot, first)
+  proof location.leaf_has_levels(root, slot, first)
 
   var earlier = 0, later = 0
   if slot > 0 {
     earlier = leaves[slot - 1].size()
-    proof place.leaf_has_levels(root, slot - 1, first - earlier)
+    proof location.leaf_has_levels(root, slot - 1, first - earlier)
     copy_heights(leaves[slot - 1].heights, index.floors[slot - 1] - origin, edit @before, row_size)
   }
 
@@ -90,7 +90,7 @@ internal simd fn Window.fill<T: Owned, M: Measure<T>>(
   copy_heights(leaf.heights, index.floors[slot] - origin, edit @after, row_size)
   if slot + 1 < leaves.size {
     later = leaves[slot + 1].size()
-    proof place.leaf_has_levels(root, slot + 1, first + leaf.values.size)
+    proof location.leaf_has_levels(root, slot + 1, first + leaf.values.size)
     copy_heights(
       leaves[slot + 1].heights,
       index.floors[slot + 1] - origin,
@@ -100,7 +100,7 @@ internal simd fn Window.fill<T: Owned, M: Measure<T>>(
   }
 
   (@start, @cursor, @end) = (gap - at - earlier, gap, gap - at + leaf.size() + later)
-  (@height, @base, @resume) = (place.height(), place.height(), row_size + Int(at))
+  (@height, @base, @resume) = (location.height(), location.height(), row_size + Int(at))
   @kinds = proof_only(kinds)
 }
 

@@ -371,18 +371,18 @@ proof fn branches_joined<T: Owned, M: Measure<T>>(
   claim identical(tokens_under(after), tokens_under(before))
 }
 
-proof fn widths_are_even(count: Int, pieces: Int) {
+proof fn shares_are_even(count: Int, pieces: Int) {
   require pieces > 0, 16 * pieces <= count <= 32 * pieces
   claim 16 <= count / pieces <= 32
   claim 16 * (pieces - 1) <= count - count / pieces <= 32 * (pieces - 1)
 }
 
 // The fewest tokens that a branch can have, if it isn't underfull.
-spec fn least_size(height: Int) -> Int {
-  claim result == 64 * 8.power(max(height, 0)) and result >= 64
-  claim if height >= max_tree_height { result >= max_size }
+spec fn least_size(tree_height: Int) -> Int {
+  claim result == 64 * 8.power(max(tree_height, 0)) and result >= 64
+  claim if tree_height >= max_tree_height { result >= max_size }
 
-  if height <= 0 { 64 } else { 8 * least_size(height - 1) }
+  if tree_height <= 0 { 64 } else { 8 * least_size(tree_height - 1) }
 }
 
 proof fn Branch.is_large(self) {
@@ -397,9 +397,9 @@ proof fn Branch.is_large(self) {
 pub proof fn Branch.is_short(self) {
   require @children.fit(), @children.can_top()
 
-  spec height = @children.tree_height()
-  claim height == 1 or 16 * 8.power(height) <= @tokens().size
-  claim height <= max_tree_height
+  spec tree_height = @children.tree_height()
+  claim tree_height == 1 or 16 * 8.power(tree_height) <= @tokens().size
+  claim tree_height <= max_tree_height
 
   @summary_is_true()
   if @children is :branches(branches) { @children.are_large(2) }

@@ -2,7 +2,7 @@
 
 part of search
 
-pub proof fn Place.leaf_has_levels<T: Owned, M: Measure<T>>(
+pub proof fn Location.leaf_has_levels<T: Owned, M: Measure<T>>(
   self,
   root: Branch<T, M>,
   slot: Int,
@@ -140,7 +140,7 @@ proof fn child_lies_in_root<T: Owned, M: Measure<T>>(
   level_of_part(root.kinds(), branch.kinds(), start, branch.start(slot))
 }
 
-proof fn Place.is_found<T: Owned, M: Measure<T>>(
+proof fn Location.is_found<T: Owned, M: Measure<T>>(
   self,
   branch: Branch<T, M>,
   root: Branch<T, M>,
