@@ -4,7 +4,7 @@
 // after the cursor is further along and at another height than the tree says, and this module makes
 // up for that. Heights are measured from the tree's lowest gap, and typing can go below it.
 
-part lemmas/buffer
+part buffer/limits, lemmas/buffer
 
 import ./extent { Extent, Target, is_token_at, max_width, no_text, width_of }
 import ./heights
@@ -294,22 +294,6 @@ internal fn Buffer.move_token(edit self, from: Size, to: Size) {
   Token { kind, value } = take @remove(from)
   @type_in(to, kind, value)
 }
-
-// Panics unless the sequence can take `count` more tokens, of that total width.
-pub inline fn Buffer.check_room(self, count: Size, width: Size) {
-  if @size + count > max_size { too_large() }
-  if M.has_extents and @width + width > max_width { too_wide() }
-}
-
-// Some tokens' total width. It panics if no sequence could hold them.
-pub inline fn checked_width<T: Owned, M: Measure<T>>(tokens: [Token<T>]) -> Size {
-  if M.has_extents { measure.total_width<T, M>(tokens) else too_wide() } else { 0 }
-}
-
-// Memory runs out long before a sequence is this large.
-pub inline fn too_large() -> never { panic("a sequence can't hold more than 2^48 tokens") }
-
-pub inline fn too_wide() -> never { panic("a sequence's total width can't be more than 2^48") }
 
 // Moves what was typed into the tree, and leaves no cursor.
 fn Buffer.settle(edit self) {
@@ -736,10 +720,6 @@ pub spec fn Buffer.is_measured(self) -> Bool {
 spec fn Buffer.spec_typed_start(self) -> Int { @window.cursor - @typed.size }
 
 spec fn Buffer.spec_typed_rise(self) -> Int { @window.height - @window.base }
-
-pub spec fn Buffer.has_room(self, count: Int, width: Int) -> Bool {
-  @size + count <= max_size and (not M.has_extents or @width + width <= max_width)
-}
 
 pub spec fn Buffer.cursor_level(self) -> Int { level(@kinds(), @window.cursor) }
 

@@ -4,7 +4,7 @@ part lemmas/extent
 
 import ./summary { shifted }
 
-// The most that a sequence's widths may add up to.
+// The most that a sequence's widths may add up to. buffer/limits.stet enforces it.
 pub const max_width = 1 << 48
 
 // `breaks` counts the line breaks in some text, and `tail` is its width after the last of them.

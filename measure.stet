@@ -83,21 +83,6 @@ internal inline fn total<T: Owned, M: Measure<T>>(values: [T]) -> Extent {
   Extent { width, breaks, tail }
 }
 
-// Returns none if that's more than any sequence can hold.
-pub fn total_width<T: Owned, M: Measure<T>>(tokens: [Token<T>]) -> Size? {
-  claim if M.width(tokens) <= max_width { result == M.width(tokens) } else { result is none }
-
-  var width: Size = 0
-  for at, token in tokens {
-    invariant width == M.width(tokens[..at]) <= max_width
-
-    width += M.extent_of(token.value).width
-    if width > max_width { return none }
-  }
-
-  width
-}
-
 // Finds the value whose text has a target, and also returns the target as counted from that value.
 internal inline fn find<T: Owned, M: Measure<T>>(values: [T], target: Target) -> (Size, Target)? {
   spec extents = M.extents_of(values)

@@ -9,10 +9,10 @@
 // proof that supposes a call of code to return, even one as simple as `size()`.
 //
 // A public call that has a guard isn't `inline`, which would put it under a user's own `must` line.
-// A call that adds tokens is `inline`, and just tests the limits and calls its `_fitting` half. So
-// a user's own test can rule its panic out. That only works while it has no claim and edits no
-// field, so its claims are in proved.stet. A `require` would stop users who don't test the limits,
-// if they say `must only panic explicitly`.
+// A call that adds tokens is `inline`, and just tests the limits and calls its `_within_limits`
+// half. So a user's own test can rule its panic out. That only works while it has no claim and
+// edits no field, so its claims are in proved.stet. A `require` would stop users who don't test the
+// limits, if they say `must only panic explicitly`.
 //
 // A user's claim may ask a question that their code never runs. Stet won't try it if it reaches an
 // unused function with a `proved require` that calls a used one with another. An `inline` caller
@@ -30,7 +30,7 @@ import ./rules {
   are_partners, has_partner_in, is_balanced_item, is_item, is_pair, is_paired_closer,
   is_paired_opener, is_unmatched, keeps_pairs, move_keeps_pairs, separates_no_pair, stack,
 }
-import ./buffer { Buffer, checked_width, hand_over, too_large, too_wide }
+import ./buffer { Buffer, checked_width, hand_over }
 import ./extent { Target, max_width }
 import ./layout {
   column_at, covers, covers_offset, is_on_lines, is_past, last_line_of, line_at, offset_at,
@@ -111,10 +111,10 @@ pub fn Sequence.new() -> Sequence<T, M> {
 // Takes linear time.
 pub inline fn Sequence.of(take tokens: List<Token<T>>) -> Sequence<T, M> {
   width = checked_width<T, M>(tokens)
-  Sequence<T, M>.of_fitting(tokens, width)
+  Sequence<T, M>.of_within_limits(tokens, width)
 }
 
-fn Sequence.of_fitting(take tokens: List<Token<T>>, width: Size) -> Sequence<T, M> {
+fn Sequence.of_within_limits(take tokens: List<Token<T>>, width: Size) -> Sequence<T, M> {
   proved require width == M.width(tokens) <= max_width
   claim terminates
   claim never panics
@@ -210,10 +210,10 @@ pub inline fn Sequence.insert(edit self, gap: Int, kind: Kind, take value: T) {
   require 0 <= gap <= @size()
 
   @buffer.check_room(1, M.extent_of(value).width)
-  @insert_fitting(gap, kind, value)
+  @insert_within_limits(gap, kind, value)
 }
 
-fn Sequence.insert_fitting(edit self, gap: Size, kind: Kind, take value: T) {
+fn Sequence.insert_within_limits(edit self, gap: Size, kind: Kind, take value: T) {
   proved require gap <= @buffer.size, @buffer.has_room(1, M.spec_extent_of(value).width)
   claim terminates
   claim never panics except ["deep recursion"]
@@ -230,10 +230,15 @@ pub inline fn Sequence.insert_all(edit self, gap: Int, take tokens: List<Token<T
 
   width = checked_width<T, M>(tokens)
   @buffer.check_room(tokens.size, width)
-  @insert_all_fitting(gap, tokens, width)
+  @insert_all_within_limits(gap, tokens, width)
 }
 
-fn Sequence.insert_all_fitting(edit self, gap: Size, take tokens: List<Token<T>>, width: Size) {
+fn Sequence.insert_all_within_limits(
+  edit self,
+  gap: Size,
+  take tokens: List<Token<T>>,
+  width: Size,
+) {
   proved require gap <= @buffer.size, width == M.width(tokens), @buffer.has_room(tokens.size, width)
   claim terminates
   claim never panics except ["deep recursion"]
@@ -272,12 +277,15 @@ pub inline fn Sequence.replace(
   require 0 <= at < @size()
 
   // The old token only has to be looked up if the new one wouldn't fit beside it.
-  excess = @buffer.width + M.extent_of(value).width - max_width
-  if M.has_extents and excess > 0 and excess > M.extent_of(@value(at)).width { too_wide() }
-  @replace_fitting(at, kind, value)
+  width = M.extent_of(value).width
+  if M.has_extents and @buffer.is_too_wide(width, freed: 0) {
+    @buffer.check_width(width, freed: M.extent_of(@value(at)).width)
+  }
+
+  @replace_within_limits(at, kind, value)
 }
 
-fn Sequence.replace_fitting(edit self, at: Size, kind: Kind, take value: T) -> Token<T> {
+fn Sequence.replace_within_limits(edit self, at: Size, kind: Kind, take value: T) -> Token<T> {
   proved require at < @buffer.size
   proved require @buffer.has_room(0, M.spec_extent_of(value).width - @extents()[at].width)
   claim terminates
@@ -306,10 +314,10 @@ pub inline fn Sequence.wrap(edit self, span: Span, take opener: T, take closer: 
 
   if not @is_balanced(span) { fail Unbalanced { span } }
   @buffer.check_room(2, M.extent_of(opener).width + M.extent_of(closer).width)
-  @wrap_fitting(span, opener, closer)
+  @wrap_within_limits(span, opener, closer)
 }
 
-fn Sequence.wrap_fitting(edit self, span: Span, take opener: T, take closer: T) -> Pair {
+fn Sequence.wrap_within_limits(edit self, span: Span, take opener: T, take closer: T) -> Pair {
   proved require span.end <= @buffer.size, rules.is_balanced(@kinds(), span.start, span.end)
   proved require @buffer.has_room(
     2,

@@ -97,7 +97,7 @@ fn make_shared_calls<T: Owned + Copy, M: Measure<T>>(edit sequence: Sequence<T, 
 }
 
 // These are the claims of the calls that add tokens, which can't have their own. Each does what its
-// `_fitting` half does, and only panics at a limit that it would pass.
+// `_within_limits` half does, and only panics at a limit that it would pass.
 fn of<T: Owned + Copy, M: Measure<T>>(tokens: List<Token<T>>) -> Sequence<T, M> {
   claim terminates
   claim never panics except [too_wide]

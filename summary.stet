@@ -17,7 +17,8 @@ pub table Kind | step: Int {
 // saying so spares the sums of heights their overflow tests.
 pub type Height = Int where -(1 << 57) <= it <= 1 << 57
 
-// The most tokens that a sequence can hold. It's as many as a List can.
+// The most tokens that a sequence can hold. It's as many as a List can, and buffer/limits.stet
+// enforces it.
 pub const max_size = 1 << 48
 
 const kinds_by_step: [Kind; 3] = [:closer, :plain, :opener]
