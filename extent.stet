@@ -48,6 +48,9 @@ pub type Target = offset(Count) | position(Count, Count)
 
 type Count = Int where it >= 0
 
+// A user may look for any offset or line, so only the size of an Int limits a target's.
+const max_count = Int.max_value()
+
 // Whether this text goes beyond a target.
 internal inline fn Extent.passes(self, target: Target) -> Bool {
   match target {
@@ -73,8 +76,8 @@ internal inline fn Target.after(self, text: Extent) -> Target {
 // The same target, once some text is put before it. This undoes `after`.
 internal inline fn Target.behind(self, text: Extent) -> Target {
   proved require match self {
-    :offset(offset) => offset + text.width < 1 << 63
-    :position(line, column) => line + text.breaks < 1 << 63 and column <= max_width
+    :offset(offset) => offset + text.width <= max_count
+    :position(line, column) => line + text.breaks <= max_count and column <= max_width
   }
 
   match self {

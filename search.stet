@@ -12,8 +12,12 @@ import ./measure { Measure }
 import ./node { Branch, TreeHeight, max_tree_height }
 import ./summary {
   first_of_part, is_first_at, is_last_at, is_lowest, last_of_part, level, level_of_part, lies_at,
-  lowest_of_part, never_below, stays_above,
+  lowest_of_part, max_size, never_below, stays_above,
 }
+
+// No floor comes near this, since each token moves the level by at most one. It's small enough that
+// two floors and a height in a leaf still add up to a `Height`.
+const max_floor = 16 * max_size
 
 // A position in a leaf, with that leaf's neighbors and their parent's index. `floor` is the height
 // of the parent's lowest gap.
@@ -364,8 +368,8 @@ inline fn lowest_in_child<T: Owned, M: Measure<T>>(
 pub spec fn Location.is_in_range(self) -> Bool {
   0 <= @slot < @leaves.size <= index.capacity
     and @at <= @leaves[@slot].values.size
-    and 0 <= @floor <= 1 << 52
-    and every slot in 0..@leaves.size { 0 <= @index.floors[slot] <= 1 << 52 }
+    and 0 <= @floor <= max_floor
+    and every slot in 0..@leaves.size { 0 <= @index.floors[slot] <= max_floor }
 }
 
 // This is the location of a tree's gap. The leaves have the tokens around it, and their true

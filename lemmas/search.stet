@@ -110,8 +110,11 @@ proof fn floor_is_small<T: Owned, M: Measure<T>>(
   slot: Int,
 ) {
   require is_below(branch, root, start, floor), 0 <= slot < branch.children.spec_count()
-  claim floor <= 1 << 52 and lies_at(root.kinds(), branch.kinds(), start)
-  claim every each in 0..branch.children.spec_count() { 0 <= branch.index.floors[each] <= 1 << 52 }
+  claim floor <= max_floor and lies_at(root.kinds(), branch.kinds(), start)
+  claim every each in 0..branch.children.spec_count() {
+    0 <= branch.index.floors[each] <= max_floor
+  }
+
   claim branch.index.summary.size == branch.tokens().size
 
   root.summary_is_true()
