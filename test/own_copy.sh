@@ -18,7 +18,7 @@ fn main() {
 END
 
 mkdir nesting
-cp -R "$package"/*.stet "$package/lemmas" nesting
+cp -R "$package"/*.stet "$package/buffer" "$package/lemmas" "$package/sequence" nesting
 rm nesting/package.stet nesting/proved.stet
 echo "folder nesting restricted" >> package.stet
 output=$(stet run)
