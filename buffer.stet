@@ -74,6 +74,7 @@ inline fn Buffer.in_tree(self, at: Size) -> Int {
   if at < @window.cursor { at } else { at - @typed.size }
 }
 
+// Release trick: inline helper.
 internal inline fn Buffer.kind(self, at: Size) -> Kind {
   proved require @is_consistent(), at < @size
   claim result == @kinds()[at]
@@ -84,6 +85,7 @@ internal inline fn Buffer.kind(self, at: Size) -> Kind {
   location.leaf().heights.kind(location.at)
 }
 
+// Release trick: inline helper.
 internal inline fn Buffer.value(self, at: Size) -> read T {
   proved require @is_consistent(), at < @size
   claim identical(result, @tokens[at].value)

@@ -49,6 +49,7 @@ pub type Target = offset(Count) | position(Count, Count)
 type Count = Int where it >= 0
 
 // A user may look for any offset or line, so only the size of an Int limits a target's.
+// Release trick: spec only. A condition can name this, but can't make the call itself.
 const max_count = Int.max_value()
 
 // Whether this text goes beyond a target.
@@ -61,6 +62,7 @@ internal inline fn Extent.passes(self, target: Target) -> Bool {
 
 // The same target, counted from the end of some text that doesn't pass it.
 internal inline fn Target.after(self, text: Extent) -> Target {
+  // Release trick: spec only. This spells out `not text.passes(self)`.
   proved require match self {
     :offset(offset) => text.width <= offset
     :position(line, column) => text.breaks < line or (text.breaks == line and text.tail <= column)

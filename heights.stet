@@ -89,6 +89,7 @@ pub inline fn Heights.of_one(kind: Kind) -> Heights {
 
 pub fn Heights.at(self, gap: u8) -> u8 { @of_gap[gap] }
 
+// Release trick: inline helper.
 internal inline fn Heights.kind(self, at: u8) -> Kind {
   proved require at < capacity and -1 <= @height(at + 1) - @height(at) <= 1
   claim result == @kind_at(at)
@@ -113,6 +114,7 @@ pub fn Heights.summary(self, size: u8) -> Summary {
 }
 
 // The least height from gap `start` to gap `end`, including both.
+// Release trick: claim if.
 internal inline fn Heights.lowest(self, start: u8, end: u8) -> u8 {
   claim every gap in Int(start)..=Int(end) { result <= @height(gap) }
   claim if start <= end {

@@ -158,6 +158,7 @@ internal fn Index.divide(
 }
 
 // Finds the child that has the token after a gap. The last gap belongs to the last child.
+// Release trick: claim if.
 internal inline fn Index.slot_at(self, gap: Int) -> Int {
   claim if @is_sorted() and @starts[0] <= gap {
     0 <= result < capacity

@@ -12,8 +12,8 @@ internal inline fn extent_before<T: Owned, M: Measure<T>>(root: Branch<T, M>, ga
   Prefix { branch: root, gap, limit: max_tree_height }.extent()
 }
 
-// A branch's tokens before a gap. The claim stands in for a `proved require`, and nesting.stet says
-// why.
+// A branch's tokens before a gap.
+// Release trick: record.
 type Prefix<T: Owned, M: Measure<T>> { branch: read Branch<T, M>, gap: Int, limit: TreeHeight }
   claim M.has_extents and @branch.has_gap(@gap) and @branch.children.tree_height() <= @limit
 
@@ -21,7 +21,7 @@ fn Prefix.extent(self) -> Extent {
   spec extents = M.extents(@branch.tokens())
   claim result.measures(extents[..@gap])
 
-  // A user's proof needs these to know that `place` returns.
+  // Release trick: known to return. `place` needs these two claims.
   claim terminates
   claim never panics except ["deep recursion"]
   decreases @limit

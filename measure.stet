@@ -11,13 +11,14 @@ import ./leaf { Token, spliced }
 pub data Measured<V: Owned> { value: V, extent: Extent }
 
 // Users can't write a measure, since their release would have to prove our claims of its code.
-// These traits say nothing of how a call ends. A user's release would have to prove `terminates`,
-// and can't for a value that tasks share.
+// Release trick: any value. These traits say nothing of how a call ends, since a user's release
+// can't prove `terminates` for a value that tasks share.
 pub trait Measure<T: Owned>: Plain {
   internal const has_extents: Bool
 
-  // Claims use this. `extent_of` supposes that its value meets its type's claims, which is circular
-  // if that value holds a sequence. Without `read`, nothing is proved for an unknown measure.
+  // Release trick: any value. Claims use this, since `extent_of` supposes that its value meets its
+  // type's claims, which is circular if that value holds a sequence. Without `read`, nothing is
+  // proved for an unknown measure.
   internal spec spec_extent_of(value: read T) -> Extent
   internal extent_of(value: T) -> Extent uses nothing
     claim result == Self.spec_extent_of(value)

@@ -4,28 +4,8 @@
 // a List, it's the caller's mistake to pass a position that's outside the sequence.
 //
 // This file has the types and the simplest calls. The others are in sequence/, a subject to a file.
+// To change the package, read INTERNALS.md first.
 
-// In every module here, a function that has a `proved require` is private or `internal`. If it were
-// `pub`, each user's release would have to prove it for their type, with the claims behind it.
-// Those lines and the types' claims call only spec functions. A user's `must not panic` accepts no
-// proof that supposes a call of code to return, even one as simple as `size()`.
-//
-// A public call that has a guard isn't `inline`, which would put it under a user's own `must` line.
-// A call that adds tokens is `inline`, and just tests the limits and calls its `_within_limits`
-// half. So a user's own test can rule its panic out. That only works while it has no claim and
-// edits no field, so its claims are in proved.stet. A `require` would stop users who don't test the
-// limits, if they say `must only panic explicitly`.
-//
-// A user's claim may ask a question that their code never runs. Stet won't try it if it reaches an
-// unused function with a `proved require` that calls a used one with another. An `inline` caller
-// counts as part of its own caller. So a question's helper that has a `proved require` is `inline`,
-// unless it's the only caller of each such function that it calls. If it can't be `inline`:
-// - It takes its arguments as a record whose claim is its condition, as `search.Gap` does.
-// - Or what it shares requires nothing, and claims `if` its condition holds, as `slot_at` does.
-//
-// A user's proof may also need to know that a question returns. Stet works that out by a short
-// search, so a helper can need a step that our own proof doesn't, as `search.descend` does.
-// slow/every_question.sh finds a function that breaks either rule.
 pub module
 
 part sequence/brackets, sequence/editing, sequence/selecting, sequence/text, sequence/walking
@@ -113,6 +93,7 @@ pub fn Sequence.new() -> Sequence<T, M> {
 }
 
 pub inline fn Sequence.size(self) -> Size {
+  // Release trick: inline limits.
   claim terminates
   claim never panics
   claim result == @contents().size

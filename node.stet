@@ -32,8 +32,8 @@ pub type Children<T: Owned, M: Measure<T>> = leaves(List<Leaf<T>>) | branches(Li
 // No tree is taller than this, as `Branch.is_short` shows.
 pub const max_tree_height = 14
 
-// Each recursion down the tree takes a `limit` on its branch's `tree_height`, and counts it down. A
-// user's `must` lines need a depth that's bounded by a number in the code, and not just in a proof.
+// The `limit` that each recursion down the tree takes, and counts down.
+// Release trick: counted depth.
 pub type TreeHeight = Int where 1 <= it <= max_tree_height
 
 // What's put into a leaf.
@@ -190,6 +190,7 @@ inline fn More.put_in(take self, edit leaf: Leaf<T>, at: u8) -> Leaf<T>? {
 }
 
 // Finds the child that has the token after a gap. The last gap belongs to the last child.
+// Release trick: claim if.
 internal inline fn Branch.slot_at(self, gap: Int) -> Int {
   claim if @has_gap(gap) {
     @has_child(result)
@@ -734,6 +735,7 @@ spec fn are_filled<T: Owned, M: Measure<T>>(branches: [Branch<T, M>]) -> Bool {
   every branch in branches { branch.is_filled() }
 }
 
+// Release trick: spec only. These two are the opposites of `is_underfull`.
 spec fn Branch.is_filled(self) -> Bool { @children.spec_count() >= index.capacity / 4 }
 
 spec fn is_filled<T: Owned>(leaf: Leaf<T>) -> Bool { leaf.values.size > heights.capacity / 4 }

@@ -1,7 +1,6 @@
 // What's proved here, and not asked of a user's release. Users can't import this file.
 
-// In a module that users import, this line would stop their release. It would demand proofs of our
-// guards there, without the claims that those proofs need.
+// Release trick: no must line. In a module that users import, this would stop their release.
 must only panic explicitly
 
 import ./buffer { too_large, too_wide }
@@ -96,8 +95,9 @@ fn make_shared_calls<T: Owned + Copy, M: Measure<T>>(edit sequence: Sequence<T, 
   _ = (Sequence<T, M>.new(), of<T, M>(clipboard))
 }
 
-// These are the claims of the calls that add tokens, which can't have their own. Each does what its
-// `_within_limits` half does, and only panics at a limit that it would pass.
+// These are the claims of the calls that add tokens. Each does what its `_within_limits` half does,
+// and only panics at a limit that it would pass.
+// Release trick: inline limits. That's why the calls can't have these claims themselves.
 fn of<T: Owned + Copy, M: Measure<T>>(tokens: List<Token<T>>) -> Sequence<T, M> {
   claim terminates
   claim never panics except [too_wide]

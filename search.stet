@@ -35,6 +35,7 @@ inline fn Location.leaf_floor(self) -> Int {
   @floor + @index.floors[@slot]
 }
 
+// Release trick: inline helper.
 internal inline fn Location.height(self) -> Int {
   proved require @is_in_range()
 
@@ -49,7 +50,8 @@ internal inline fn locate<T: Owned, M: Measure<T>>(root: Branch<T, M>, gap: Size
   Gap { root, at: gap }.location()
 }
 
-// One of a tree's gaps. The claim stands in for a `proved require`, and nesting.stet says why.
+// One of a tree's gaps.
+// Release trick: record.
 type Gap<T: Owned, M: Measure<T>> { root: read Branch<T, M>, at: Size }
   claim @root.has_gap(@at)
 
@@ -105,7 +107,7 @@ inline fn descend<T: Owned, M: Measure<T>>(
 
   var branch: read Branch<T, M> = root, at: Int = gap, floor = 0, before = far, after = far
   loop {
-    // Our own proof can do without this, but a user's needs it to know that the call returns.
+    // Release trick: known to return. Our own proof can do without this first invariant.
     invariant branch.has_gap(at)
     invariant at < branch.tokens().size or gap == root.tokens().size
     invariant if surveys {
@@ -141,6 +143,7 @@ inline fn descend<T: Owned, M: Measure<T>>(
 }
 
 // The least height in the children from `first` to `last`, or `far` if there are none.
+// Release trick: claim if.
 inline fn least_floor<T: Owned, M: Measure<T>>(branch: Branch<T, M>, first: Int, last: Int) -> Int {
   spec are_slots = branch.children.fit() and 0 <= first and last < index.capacity
   claim if are_slots {

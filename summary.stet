@@ -56,6 +56,7 @@ pub inline fn kinds_between<N: Ordered>(levels: [N], edit kinds: [Kind]) {
 pub data Summary { size: Size = 0, net: Int = 0, lowest: Int = 0 }
 
 // A leaf or a branch.
+// Release trick: spec only. `Index.of` takes these, since its condition couldn't call a closure.
 pub trait Summarized: Owned {
   spec spec_summary(self) -> Summary
   summary(self) -> Summary uses nothing

@@ -174,6 +174,7 @@ internal inline fn Window.height_at(self, gap: Size) -> Int {
   }
 }
 
+// Release trick: inline helper.
 internal inline fn Window.kind(self, at: Size) -> Kind {
   proved require @start <= at < @end
   claim result == @kinds[at]
@@ -351,6 +352,7 @@ inline fn lowest(levels: [i16], first: Int, last: Int) -> i16 {
   least
 }
 
+// Release trick: spec only. This is the opposite of `is_closed`.
 pub spec fn Window.is_open(self) -> Bool { @cursor != nowhere }
 
 // The level that the window's heights are measured from.

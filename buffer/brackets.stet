@@ -44,6 +44,7 @@ internal inline fn Buffer.closer_ahead(self) -> Size? {
   @window.cursor + try @ahead.closer_distance
 }
 
+// Release trick: inline helper.
 internal inline fn Buffer.unmatched_count(self) -> Size {
   proved require @is_sound()
   claim result == level(@kinds(), @size) - 2 * least_level(@kinds(), 0, @size)
@@ -65,6 +66,7 @@ internal inline fn Buffer.is_known_above(self, start: Size, end: Size, lowest: H
     and @window.height - min(@mark.depth, @ahead.loose_closers) < lowest
 }
 
+// Release trick: inline helper.
 internal inline fn Buffer.height(self, gap: Size) -> Height {
   proved require @is_consistent(), gap <= @size
   claim result == level(@kinds(), gap) - @bottom()

@@ -3,6 +3,8 @@
 //
 // `has_room` states that rule, and each edit that adds tokens requires it. The public calls test it
 // first, by the functions below. Without extents there's no width, so only the size is limited.
+//
+// Release trick: inline limits. Each test and panic here is `inline`, so a user's proof can see it.
 
 part of buffer
 

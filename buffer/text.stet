@@ -2,6 +2,7 @@
 
 part of buffer
 
+// Release trick: inline helper.
 internal inline fn Buffer.extent_before(self, gap: Size) -> Extent {
   proved require M.has_extents, @is_consistent(), @is_measured(), gap <= @size
   claim result.measures(@extents()[..gap])
@@ -72,6 +73,7 @@ internal fn Buffer.token_at(self, target: Target) -> Size? {
 }
 
 // The extent of the text before a gap that's among the typed tokens, or at either end of them.
+// Release trick: inline helper.
 inline fn Buffer.extent_into_typed(self, gap: Size) -> Extent {
   proved require M.has_extents, @is_consistent(), @window.is_open(), M.width(@tokens) <= max_width
   proved require @spec_typed_start() <= gap <= @window.cursor,

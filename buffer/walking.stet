@@ -53,8 +53,8 @@ data Rest<T: Owned> { leaves: [Leaf<T>] = [], first: Int = 0 }
 data Run<T: Owned> { values: [T], offset: Size, rest: Rest<T> }
   where 0 < values.size <= heights.capacity - offset
 
-// A walk that has got as far as gap `at`. The claim stands in for a `proved require`, and
-// nesting.stet says why.
+// A walk that has got as far as gap `at`.
+// Release trick: record.
 type Walk<T: Owned, M: Measure<T>> { buffer: read Buffer<T, M>, at: Size, end: Size, rest: Rest<T> }
   claim @buffer.is_consistent()
     and @at < @end <= @buffer.size

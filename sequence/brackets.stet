@@ -131,6 +131,7 @@ pub fn Sequence.unmatched(self, span: Span) -> List<Size> {
   found
 }
 
+// Release trick: plain require.
 fn Sequence.find_partner(self, at: Size) -> Size? {
   require at < @size()
 
@@ -141,6 +142,7 @@ fn Sequence.find_partner(self, at: Size) -> Size? {
   }
 }
 
+// Release trick: inline helper.
 inline fn Sequence.pair_around(self, gap: Size, height: Height) -> Pair? {
   proved require gap <= @buffer.size, @level_of(height) == level(@kinds(), gap)
 
@@ -149,6 +151,7 @@ inline fn Sequence.pair_around(self, gap: Size, height: Height) -> Pair? {
 }
 
 // Finds the last opener before a gap that rises from a height, which is below the gap's own.
+// Release trick: inline helper.
 inline fn Sequence.opener_before(self, gap: Size, height: Height) -> Size? {
   proved require gap <= @buffer.size, @level_of(height) < level(@kinds(), gap)
 
@@ -156,6 +159,7 @@ inline fn Sequence.opener_before(self, gap: Size, height: Height) -> Size? {
 }
 
 // Finds the first closer after a gap that falls to a height, which is below the gap's own.
+// Release trick: inline helper.
 inline fn Sequence.closer_after(self, gap: Size, height: Height) -> Size? {
   proved require gap <= @buffer.size, @level_of(height) < level(@kinds(), gap)
 

@@ -5,11 +5,13 @@ part of nesting
 
 // Takes linear time.
 pub inline fn Sequence.of(take tokens: List<Token<T>>) -> Sequence<T, M> {
+  // Release trick: inline limits.
   width = checked_width<T, M>(tokens)
   Sequence<T, M>.of_within_limits(tokens, width)
 }
 
 pub inline fn Sequence.insert(edit self, gap: Int, kind: Kind, take value: T) {
+  // Release trick: inline limits.
   require 0 <= gap <= @size()
 
   @buffer.check_room(1, M.extent_of(value).width)
@@ -17,6 +19,7 @@ pub inline fn Sequence.insert(edit self, gap: Int, kind: Kind, take value: T) {
 }
 
 pub inline fn Sequence.insert_all(edit self, gap: Int, take tokens: List<Token<T>>) {
+  // Release trick: inline limits.
   require 0 <= gap <= @size()
 
   width = checked_width<T, M>(tokens)
@@ -51,6 +54,7 @@ pub inline fn Sequence.replace(
   kind: Kind,
   take value: T,
 ) -> ignorable Token<T> {
+  // Release trick: inline limits.
   require 0 <= at < @size()
 
   // The old token only has to be looked up if the new one wouldn't fit beside it.
@@ -67,6 +71,7 @@ pub inline fn Sequence.replace(
 // fails and changes nothing.
 pub inline fn Sequence.wrap(edit self, span: Span, take opener: T, take closer: T) -> ignorable Pair
     fails Unbalanced {
+  // Release trick: inline limits.
   require span.end <= @size()
 
   if not @is_balanced(span) { fail Unbalanced { span } }

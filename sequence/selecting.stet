@@ -145,6 +145,7 @@ pub fn Sequence.previous_sibling(self, at: Int) -> Span? {
 }
 
 // Returns the nearest gap up to `end` that's at a height, or that's lowest if none goes so low.
+// Release trick: inline helper.
 inline fn Sequence.reach_back(self, end: Size, height: Height) -> Size {
   spec target = max(@level_of(height), least_level(@kinds(), 0, end))
   proved require end <= @buffer.size, @level_of(height) <= level(@kinds(), end)
@@ -158,6 +159,7 @@ inline fn Sequence.reach_back(self, end: Size, height: Height) -> Size {
 }
 
 // The mirror image of `reach_back`.
+// Release trick: inline helper.
 inline fn Sequence.reach_forward(self, start: Size, height: Height) -> Size {
   spec target = max(@level_of(height), least_level(@kinds(), start, @size()))
   proved require start <= @buffer.size, @level_of(height) <= level(@kinds(), start)

@@ -13,6 +13,7 @@ pub fn Sequence.extent<T: Owned, M: KeepsExtents<T>>(self, at: Int) -> Extent {
 }
 
 pub inline fn Sequence.total_width<T: Owned, M: KeepsExtents<T>>(self) -> Size {
+  // Release trick: inline limits.
   claim terminates
   claim never panics
   claim result == @width()
@@ -28,7 +29,7 @@ pub fn Sequence.place<T: Owned, M: KeepsExtents<T>>(self, gap: Int) -> Place {
     and result.line == line_at(@extents(), gap)
     and result.column == column_at(@extents(), gap)
 
-  // So a user can test the limit on width by this too.
+  // Release trick: inline limits. This lets a user test the limit on width by `place` too.
   claim if gap == @buffer.size { result.offset == @buffer.width } by {
     measure.widths_agree<T, M>(@contents())
   }
@@ -127,6 +128,7 @@ inline fn Sequence.find(self, target: Target) -> Size? {
 }
 
 // Finds the gap before the first token that's on a line, or the last gap if there's no such line.
+// Release trick: inline helper.
 inline fn Sequence.start_of(self, line: Int) -> Size {
   proved require M.has_extents, line >= 0
   claim result <= @size() and (result == @size() or line_at(@extents(), result) <= line)
@@ -139,6 +141,7 @@ inline fn Sequence.start_of(self, line: Int) -> Size {
 }
 
 // Finds the token that holds a line's break.
+// Release trick: inline helper.
 inline fn Sequence.break_of(self, line: Int) -> Size? {
   proved require M.has_extents, line >= 0
   claim if result is some(at) { at < @size() }
