@@ -21,6 +21,23 @@ rules.stet and layout.stet say what the right answers are, and the claims are wr
 words. lemmas/ has each module's lemmas, and proved.stet has the claims that users needn't prove
 again.
 
+## The release scripts
+Each of these releases programs that import the package, in new projects. The gate runs those in
+test/. It doesn't run those in slow/, so run them from the package's top after you change a claim, a
+proof or a release trick. Each in test/ is kept under a minute, which is why some subjects have
+several.
+
+| Scripts | What they guard |
+|-|-|
+| test/release_no_claims*.sh | A program that claims nothing is released for any type of value, and needs none of our claims. |
+| test/release_values_*.sh | One that has a claim is released for values that tasks share, or that hold a sequence. |
+| test/release_must_*.sh | One that has that `must` line is released. |
+| slow/every_call.sh | The last two hold for a program that makes every call. |
+| test/release_unrun_*.sh, slow/unrun_*.sh | A claim can use a call that the program never runs. |
+| test/release_known_to_return_*.sh | A user's proof knows that a question returns. slow/unrun_*.sh try every question. |
+| test/release_claim_example.sh, slow/claims_that_rest_on_ours.sh | A user's claims can be proved from ours. |
+| slow/false_claim.sh | A false claim stops a release. |
+
 ## Release tricks
 A user's release proves many of our claims again, for their own type of value and under their own
 `must` lines. That can fail where our own proof passes, so some code here is less simple than it

@@ -305,7 +305,7 @@ size:
   for far partners, siblings and selections, with a time limit. test/unbalanced.stet times small
   reads, cuts and pastes, and searches past a million unmatched brackets. test/long_text.stet
   times the questions about the text and the edits of one token, with a million tokens on one line
-  and a million of zero width. test/stretch.sh times stretches over a million tokens, and a
+  and a million of zero width. test/stretch_time.sh times stretches over a million tokens, and a
   million in a row. The time of a call on many tokens is only measured, by the programs in bench/,
   and so is what extents cost a program that gives none.
 - That the compiler's vector instructions do what the proved code says. test/session.stet compares
@@ -317,15 +317,15 @@ size:
 - That layout.stet does too. Every question about the text is compared with a model that counts real
   text a character at a time, on short sequences and on long ones as they're edited.
 - That your program can be released, and then gives the same answers as when it's run.
-  test/release.sh releases five programs in new projects, including the first two examples above.
-  test/release_types.sh tries eight types, and checks that the release needed none of our claims.
+  test/release_no_claims.sh releases five programs in new projects, including the first two examples above.
+  test/release_no_claims_any_type.sh tries eight types, and checks that the release needed none of our claims.
 - That the proofs go through for other types, and under `must` lines. Other scripts in test/
   release small programs with shared values, inner documents, `must terminate` and `must not panic`.
-  slow/every_call.sh does that for programs that make every call, and slow/importer.sh for some
+  slow/every_call.sh does that for programs that make every call, and slow/claims_that_rest_on_ours.sh for some
   whose claims rest on ours.
 - That your claim can ask a question that your code doesn't, and that a false one stops your
-  release. The scripts test/claims_*.sh release such programs, including the example above.
-  Beside each call alone, slow/every_question.sh claims every question's answer, and that each but
+  release. The scripts test/release_unrun_*.sh release such programs, including the example above.
+  Beside each call alone, slow/unrun_questions_beside_each_call.sh claims every question's answer, and that each but
   `unmatched` returns. slow/false_claim.sh tries a false claim.
 
 The gate doesn't run the scripts in slow/, so run them after changing a claim or a proof.

@@ -1,5 +1,5 @@
 // Times stretches where the pair and its sibling each have a million tokens, and a million
-// stretches in a row, with extents and without. test/stretch.sh builds and runs it.
+// stretches in a row, with extents and without. test/stretch_time.sh builds and runs it.
 
 import nesting { Extent, Kind, Measure, Measured, NoExtents, Pair, Sequence, Token, WithExtents }
 import ../helpers/checking { check }

@@ -1,8 +1,9 @@
 #!/bin/sh
 # Proves claims that ask every question, whatever the program runs. Whether they can be proved
-# depends on which of our functions its code reaches, as the top of nesting.stet says. If some mix
-# of calls reaches a helper and not its caller, then so does one of them alone. So this tries each
-# call alone, on each kind of sequence. Run it from the package's top. It takes several minutes.
+# depends on which of our functions its code reaches, as "Inline helper" in INTERNALS.md says. If
+# some mix of calls reaches a helper and not its caller, then so does one of them alone. So this
+# tries each call alone, on each kind of sequence. Run it from the package's top. It takes several
+# minutes.
 set -eu
 . test/helpers/project.sh
 . test/helpers/questions.sh
