@@ -6,6 +6,7 @@ each token's extent, it also finds tokens by offset, line and column.
 
 Add it to a Stet program with `stet add PATH/TO/THIS/FOLDER local/nesting`, and then:
 
+<!-- example: brackets -->
 ```stet
 import local/nesting { Sequence, Span }
 
@@ -33,6 +34,7 @@ A `MeasuredSequence` also knows where its tokens lie in the text. It has all of 
 and each of its values is a `Measured { value, extent }`. So every call that adds, cuts or copies a
 token carries its extent too.
 
+<!-- example: extents -->
 ```stet
 import local/nesting { Extent, Measured, MeasuredSequence }
 
@@ -110,6 +112,7 @@ Your release has to prove that each call is within the limits, so test these jus
 | `insert_all` | `size() + tokens.size <= 1 << 48` | The same, with all the widths, as `fit` does below |
 | `of` | | The widths add up to at most `1 << 48` |
 
+<!-- example: limits -->
 ```stet
 must not panic
 
@@ -157,6 +160,7 @@ for both kinds, as a trait's line always is, can only be relied on to read:
 A claim can ask a sequence any of its questions, with extents or without. Your running code needn't
 ask them too.
 
+<!-- example: claim -->
 ```stet
 import local/nesting { Sequence }
 

@@ -4,6 +4,6 @@ set -eu
 . test/helpers/project.sh
 
 release pair <<END
-$(example 4)
+$(example claim)
 END
 prints 2

@@ -4,6 +4,6 @@ set -eu
 . test/helpers/project.sh
 
 release limits <<END
-$(example 3)
+$(example limits)
 END
 prints "2 6"

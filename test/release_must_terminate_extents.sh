@@ -6,6 +6,6 @@ set -eu
 release replace <<END
 must terminate
 
-$(example 2)
+$(example extents)
 END
 prints "9 1:3|0"

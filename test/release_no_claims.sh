@@ -4,12 +4,12 @@ set -eu
 . test/helpers/project.sh
 
 release readme <<END
-$(example 1)
+$(example brackets)
 END
 prints "[0]|2|[(x)]"
 
 release readme_text <<END
-$(example 2)
+$(example extents)
 END
 prints "9 1:3|0"
 

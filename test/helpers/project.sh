@@ -16,9 +16,14 @@ fail() {
   exit 1
 }
 
-# example N: prints that one of README.md's examples, counting from 1.
+# example NAME: prints the code that follows <!-- example: NAME --> in one of the package's pages.
 example() {
-  awk -v wanted="$1" '/^```$/ { on = 0 } on; /^```stet$/ { on = ++n == wanted }' "$package/README.md"
+  awk -v marker="<!-- example: $1 -->" '
+    $0 == marker { found++; on = 1; getline; next }
+    /^```$/ { on = 0 }
+    on
+    END { exit found != 1 }
+  ' "$package"/*.md || fail "there isn't exactly one example named $1"
 }
 
 # new_project NAME: enters a new project, whose program is on standard input.
