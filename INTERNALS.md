@@ -21,6 +21,20 @@ rules.stet and layout.stet say what the right answers are, and the claims are wr
 words. lemmas/ has each module's lemmas, and proved.stet has the claims that users needn't prove
 again.
 
+## Adding a call
+Generic code is only proved and built where it's used, so a new public call has to be added to each
+of these. test/calls_are_listed.sh fails until it is.
+
+| File | What it then does for the call |
+|-|-|
+| proved.stet | Proves it with extents and without. |
+| test/release_no_claims_any_type.sh | Releases it for each type of value. |
+| slow/every_call.sh | Releases it beside a claim, and under each `must` line. |
+| slow/unrun_questions_beside_each_call.sh | Proves every question's claims beside that call alone. |
+| test/helpers/questions.sh | If it's a question, claims its answer and that it returns. |
+
+Give it a row in one of README.md's tables too, and say there what's proved of it.
+
 ## The release scripts
 Each of these releases programs that import the package, in new projects. The gate runs those in
 test/. It doesn't run those in slow/, so run them from the package's top after you change a claim, a

@@ -62,7 +62,7 @@ pub fn read_extent(sequence: MeasuredSequence<Int>, at: Size) -> Extent {
 }
 
 // Generic code is only proved for the types that it's given, so these make every call on both kinds
-// of sequence.
+// of sequence. test/calls_are_listed.sh checks that none is missing.
 pub fn call_without_extents(edit sequence: Sequence<Int>) { make_shared_calls(edit sequence, 0) }
 
 pub fn call_with_extents(edit sequence: MeasuredSequence<Int>, value: Measured<Int>) {
@@ -84,6 +84,7 @@ fn make_shared_calls<T: Owned + Copy, M: Measure<T>>(edit sequence: Sequence<T, 
     sequence.unmatched_count(),
   )
   _ = (sequence.next_sibling(0), sequence.previous_sibling(0), sequence.expand(all))
+  _ = (sequence.is_balanced(all), sequence.grow(all), sequence.item(0))
   var seen = List<Token<T>>()
   record_until(sequence, all, 0, edit seen) catch _ {}
   _ = replace_token(edit sequence, 0, :plain, value)

@@ -42,7 +42,7 @@ pub fn stretch_forward(edit code: Sequence<Word>, at: Size) -> Pair? {
   code.stretch(at, :forward)
 }
 
-fn use_every_call<T: Owned>(make: fn() -> T) -> Int {
+fn use_many_calls<T: Owned>(make: fn() -> T) -> Int {
   var code = Sequence.of([Token { kind: :plain, value: make() }]), total = 0
   code.insert(0, :opener, make())
   code.insert_all(2, [Token { kind: :closer, value: make() }])
@@ -67,9 +67,9 @@ fn main() {
   Console.print("{type_pair(edit words, 0) else -1} {words.tokens(words.whole()).size}")
   words.each(words.whole(), (at, _, word) => if at > 1 { panic("too far") } else { Console.print(word.text) })
   Console.print("{stretch_forward(edit words, 0) is none}")
-  Console.print("{use_every_call(() => Word { text: "x", weight: 0.5 })}")
-  Console.print("{use_every_call(() => Ticket { number: 1 })}")
-  Console.print("{use_every_call(() => [0; 200])}")
+  Console.print("{use_many_calls(() => Word { text: "x", weight: 0.5 })}")
+  Console.print("{use_many_calls(() => Ticket { number: 1 })}")
+  Console.print("{use_many_calls(() => [0; 200])}")
 }
 END
 prints "1 2|(|)|true|57|57|57"

@@ -50,6 +50,7 @@ fn use_extents<V: Owned>(make: fn() -> V) {
   found = (code.token_at_offset(7) else 0) + (code.token_at(1, 1) else 0)
   spanned = code.span_of_offsets(2, 4).end + code.span_of_lines(3, 3).start
   Console.print("{code.place(2).offset + code.extent(0).tail} {found} {spanned}")
+  Console.print("{code.size()} {code.total_width()}")
 }
 
 fn main() {
@@ -63,7 +64,7 @@ fn main() {
   use_extents(() => (Ticket { number: 1 }, Command { run: halve }))
 }
 END
-prints "57|1|57|1|57|1|57|1|57|1|57|1|57|57|7 3 4"
+prints "57|1|57|1|57|1|57|1|57|1|57|1|57|57|7 3 4|3 9"
 
 # No list has every type. A proof is made for one type and may fail for the next, so a program that
 # claims nothing mustn't need any.
