@@ -19,9 +19,9 @@ There are none.
    width in a row.
 7. I can release my program that imports the package, at the first try and with no extra option or
    step, whatever its values, claims and `must` lines. It gives the same answers as when I run it.
-   Under `must not panic`, I test positions, size and width as README.md says. A claim of mine can
-   ask any question, with extents and without, whether or not my running code asks it, and a false
-   one stops my release. There are three limits, and README.md gives a way around each:
+   Under `must not panic`, I test positions, size and width as RELEASING.md says. A claim of mine
+   can ask any question, with extents and without, whether or not my running code asks it, and a
+   false one stops my release. There are three limits, and RELEASING.md gives a way around each:
    - A value that holds a stored function, in a program that has a claim or a `must` line. Cut and
      paste may not get slower to lift it.
    - Under `must not panic`, an edit in a function of mine that's for both kinds of sequence.

@@ -81,7 +81,7 @@ must only panic explicitly
 
 import local/nesting { Sequence, Token }
 
-// README.md says that a claim about a stored function needs a field such as `name`.
+// RELEASING.md says that a claim about a stored function needs a field such as `name`.
 data Command { name: Text, run: fn(Int) -> Int }
 
 fn halve(number: Int) -> Int { number / 2 }
@@ -106,7 +106,7 @@ fn main() {
 END
 prints "2|0|4|0 0 true"
 
-# Any claim makes a release prove the package's. This has README.md's field that takes no memory.
+# Any claim makes a release prove the package's. This has RELEASING.md's field that takes no memory.
 release unrelated <<'END'
 import local/nesting { Sequence, Token }
 
@@ -143,7 +143,7 @@ fn main() { Console.print("{count_unmatched([Token { kind: :opener, value: '(' }
 END
 prints 1
 
-# As README.md says to under this `must` line, it tests each position before passing it.
+# As RELEASING.md says to under this `must` line, it tests each position before passing it.
 release extents <<'END'
 must only panic explicitly
 

@@ -1,7 +1,7 @@
 #!/bin/sh
 # Releases a program that has a claim and makes every call, for each kind of value and `must` line
 # that asks something different of the package's proofs. Before each call, it tests just what
-# README.md says to. Run this from the package's top. It takes several minutes.
+# RELEASING.md says to. Run this from the package's top. It takes several minutes.
 set -eu
 . test/helpers/project.sh
 . test/helpers/values.sh
@@ -125,7 +125,7 @@ END
 # check NAME KINDS LINES VALUES: KINDS has `plain`, `measured` or both. LINES are the `must` lines,
 # and VALUES declares the type Value and the function `value`.
 check() {
-  # This is README.md's way around the limit on editing either kind under `must not panic`.
+  # This is RELEASING.md's way around the limit on editing either kind under `must not panic`.
   narrow=
   if [ "$2" = plain ]; then narrow='/^fn shrink/ { s/, M: Measure<T>//; s/<T, M>/<T>/; }'; fi
 

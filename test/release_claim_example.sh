@@ -1,5 +1,5 @@
 #!/bin/sh
-# Releases README.md's example of a claim about a sequence.
+# Releases RELEASING.md's example of a claim about a sequence.
 set -eu
 . test/helpers/project.sh
 

@@ -1,5 +1,5 @@
 #!/bin/sh
-# Releases README.md's example of testing the limits under `must not panic`.
+# Releases RELEASING.md's example of testing the limits under `must not panic`.
 set -eu
 . test/helpers/project.sh
 

@@ -1,5 +1,5 @@
 #!/bin/sh
-# Releases README.md's way to claim something of an edit, or of `of`, that the program never runs.
+# Releases RELEASING.md's way to make a claim about an edit, or `of`, that the program never runs.
 set -eu
 . test/helpers/project.sh
 

@@ -10,7 +10,7 @@ fn value() -> Value { Value {} }'
 nested='type Value = word(Text) | quoted(nesting.MeasuredSequence<Value>)
 fn value() -> Value { :word("x") }'
 
-# This has README.md's field that takes no memory.
+# This has RELEASING.md's field that takes no memory.
 stored='data Value { run: fn(Size) -> Size, unused: ProofOnly<Text> = proof_only("") }
 fn value() -> Value { Value { run: margin } }'
 
