@@ -14,8 +14,9 @@ const row_size = 3 * run_size + 2
 const size = 2 * (row_size + run_size)
 const rounds = 200_000
 
-// This is many times what the test needs, and a small part of what scanning would.
-const time_limit = 20s
+// The gate builds this for development, and it then needs about 15 s on an idle machine. Scanning
+// would take many times this limit.
+const time_limit = 60s
 
 const opener = Token { kind: Kind.opener, value: 1 }
 const closer = Token { kind: Kind.closer, value: 2 }
