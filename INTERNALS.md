@@ -88,6 +88,7 @@ A user's claim may ask a question that their code never runs. Stet won't try tha
 reaches an unused function with a `proved require` that calls a used function with another. An
 `inline` function counts as part of its caller. So a question's helper that has a `proved require`
 is `inline`, unless it's the only caller of each such function that it calls.
+slow/unrun_questions_beside_each_call.sh finds a function that breaks this.
 
 An `inline` that has no mark isn't known to matter to a release. It's there for speed, or to show
 its body to our own proof. The next three tricks are for a helper that can't be `inline`.

@@ -93,7 +93,6 @@ pub fn Sequence.new() -> Sequence<T, M> {
 }
 
 pub inline fn Sequence.size(self) -> Size {
-  // Release trick: inline limits.
   claim terminates
   claim never panics
   claim result == @contents().size

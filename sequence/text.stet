@@ -13,7 +13,6 @@ pub fn Sequence.extent<T: Owned, M: KeepsExtents<T>>(self, at: Int) -> Extent {
 }
 
 pub inline fn Sequence.total_width<T: Owned, M: KeepsExtents<T>>(self) -> Size {
-  // Release trick: inline limits.
   claim terminates
   claim never panics
   claim result == @width()
